@@ -1,0 +1,38 @@
+import math { pi }
+
+const settings = Settings { ..Settings(100.0, 50.0), speed_limit: 100.0, frames_per_second: 20.0 }
+
+fn point(x: F32, y: F32) -> Point { Point { x, y } }
+fn resting_at(x: F32, y: F32) -> Bird { Bird { position: point(x, y), velocity: point(0.0, 0.0) } }
+
+test "a bird under the limit flies as it wants" {
+  bird = resting_at(10.0, 10.0).fly(point(40.0, -20.0), settings)
+  expect bird == Bird { position: point(12.0, 9.0), velocity: point(40.0, -20.0) }
+}
+
+test "a bird that wants to go too fast keeps its direction" {
+  bird = resting_at(10.0, 10.0).fly(point(3.0, 4.0) * each(F32(20), 21.0, 1e17), settings)
+  expect (bird.velocity - point(60.0, 80.0)).length() < 0.001
+  expect bird.velocity.to_f64().length() <= 100.0
+}
+
+test "a bird stops at an edge, and then bounces off it" {
+  low = resting_at(1.0, 1.0).fly(point(-40.0, -60.0), settings)
+  expect low.position == point(0.0, 0.0)
+  expect low.fly(low.velocity, settings).position == point(2.0, 3.0)
+
+  high = resting_at(99.0, 49.0).fly(point(40.0, 60.0), settings)
+  expect high.position == point(100.0, 50.0)
+  expect high.fly(high.velocity, settings).position == point(98.0, 47.0)
+}
+
+test "the heading turns from the x axis toward the y axis" {
+  (velocity, angle) = each(
+    (point(2.0, 0.0), 0.0),
+    (point(0.0, 2.0), pi / 2.0),
+    (point(-2.0, -2.0), -0.75 * pi),
+    (point(0.0, 0.0), 0.0),
+  )
+
+  expect F64(Bird { position: point(0.0, 0.0), velocity }.heading()).is_near(angle, 1e-6)
+}

@@ -1,0 +1,40 @@
+// The backdrop that the birds fly on, and the settings that a designer chooses for them.
+
+import vectors
+
+// A position or a velocity. Any unit of length will do, such as pixels or meters.
+pub type Point = vectors.Vec2<F32>
+
+// The sums square lengths and divide one by another. These limits keep that within an F32's range.
+pub const max_length: F32 = 1e6
+pub type Length = F32 where 1e-6 <= it <= max_length
+
+// A side is long enough for the lengths that `Settings.new` takes from it.
+pub type Side = F32 where 1e-3 <= it <= max_length
+
+// With longer frames, birds would overshoot each turn and shake.
+pub type FrameRate = F32 where 20.0 <= it <= 1e6
+
+// The backdrop runs from (0, 0) to (width, height).
+pub data Settings {
+  width: Side,
+  height: Side,
+  speed_limit: Length,  // This is the distance in a second.
+  frames_per_second: FrameRate,
+}
+
+// Returns settings that are in proportion to the backdrop, whatever its unit is.
+pub fn Settings.new(width: Side, height: Side) -> Settings {
+  size = min(width, height)
+  Settings { width, height, speed_limit: size * 0.4, frames_per_second: 60.0 }
+}
+
+// This is false for a NaN.
+pub fn Settings.is_on_backdrop(self, point: Point) -> Bool {
+  0.0 <= point.x <= @width and 0.0 <= point.y <= @height
+}
+
+// An F64 holds the square of an F32 exactly, so rounding can't hide a speed that's too high.
+pub fn is_within_limit(velocity: Point, limit: Length) -> Bool {
+  velocity.to_f64().length_squared() <= F64(limit) * F64(limit)
+}
