@@ -21,12 +21,21 @@ pub data Settings {
   height: Side,
   speed_limit: Length,  // This is the distance in a second.
   frames_per_second: FrameRate,
+  sight: Length,    // A bird follows the flockmates within this distance.
+  spacing: Length,  // It pushes away from those within this one.
 }
 
 // Returns settings that are in proportion to the backdrop, whatever its unit is.
 pub fn Settings.new(width: Side, height: Side) -> Settings {
   size = min(width, height)
-  Settings { width, height, speed_limit: size * 0.4, frames_per_second: 60.0 }
+  Settings {
+    width,
+    height,
+    speed_limit: size * 0.4,
+    frames_per_second: 60.0,
+    sight: size * 0.05,
+    spacing: size * 0.012,
+  }
 }
 
 // This is false for a NaN.

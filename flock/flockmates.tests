@@ -1,0 +1,87 @@
+import random
+import vectors { Vec2, vec2 }
+
+const hd = Settings { ..Settings(1920.0, 1080.0), sight: 50.0, spacing: 10.0 }
+
+fn bird(x: F32, y: F32, velocity_x: F32 = 0.0) -> Bird {
+  Bird { position: vec2(x, y), velocity: vec2(velocity_x, 0.0) }
+}
+
+test "a bird that's alone senses only its own velocity" {
+  senses = sense([bird(100.0, 100.0, 7.0), bird(151.0, 100.0, 99.0)], hd)[0]
+  expect senses.separation == Point.zero() and senses.cohesion == Point.zero()
+  expect senses.alignment == vec2(7.0, 0.0)
+}
+
+test "a flockmate at half the sight has three quarters of the weight" {
+  senses = sense([bird(100.0, 100.0), bird(100.0, 125.0, 70.0)], hd)[0]
+  expect senses.separation == Point.zero()
+  expect (senses.alignment - Point { x: 30.0, y: 0.0 }).length() < 1e-4
+  expect (senses.cohesion - Point { x: 0.0, y: 1.5 / 7.0 }).length() < 1e-6
+}
+
+test "birds that are too close push each other apart" {
+  senses = sense([bird(100.0, 100.0), bird(105.0, 100.0)], hd)
+  expect (senses[0].separation - Point { x: -1.25, y: 0.0 }).length() < 1e-6
+  expect senses[1].separation == -senses[0].separation
+}
+
+// Compares each bird's sums with those of a loop over every other bird, in F64.
+fn expect_plain_sums(birds: [Bird], settings: Settings) {
+  (sight, spacing) = (F64(settings.sight), F64(settings.spacing))
+  for i, senses in sense(birds, settings) {
+    var push = Vec2<F64>.zero(), velocity = push, offset = push, weights = 0.0, close = 0.0
+    for other in birds {
+      to_other = other.position.to_f64() - birds[i].position.to_f64()
+      distance = to_other.length()
+      if distance < sight {
+        weight = 1.0 - (distance / sight).powi(2)
+        weights += weight
+        velocity += other.velocity.to_f64() * weight
+        offset += to_other * weight
+      }
+
+      if distance < spacing {
+        apart = (distance / spacing).powi(2)
+        push -= to_other / spacing * ((1.0 - apart) / (apart + 0.05))
+        close += 1.0
+      }
+    }
+
+    limit = F64(settings.speed_limit)
+    expect (senses.separation.to_f64() - push).length() <= 2e-6 * close
+    expect (senses.alignment.to_f64() - velocity / weights).length() <= 2e-6 * limit
+    expect (senses.cohesion.to_f64() - offset / weights / sight).length() <= 2e-6
+  }
+}
+
+// Scatters birds over a square at one corner of the backdrop. Some are on its edges, and some share
+// a spot.
+fn scatter(count: Size, settings: Settings, spread: F32, seed: Int) -> List<Bird> {
+  var rng = random.new(seed), birds = List<Bird>()
+  corner = vec2(settings.width, settings.height) * F32(rng.below(2))
+  for _ in 0..count {
+    (x, y) = rng.float32_pair()
+    spot = corner + (vec2(x, y) - 0.5) * (2.0 * spread)
+    inside = spot.max(Point.zero()).min(vec2(settings.width, settings.height))
+    position = if rng.chance(0.1) { rng.choice(birds)?.position else inside } else { inside }
+    (u, v) = rng.float32_pair()
+    birds.push(Bird { position, velocity: (vec2(u, v) - 0.5) * settings.speed_limit })
+  }
+
+  birds
+}
+
+test "the sums match a plain loop, however full the last vector is" {
+  expect_plain_sums(scatter(each(0..2 * lanes + 2), hd, 8.0, 1), hd)
+}
+
+test "the sums match a plain loop across many cells" (count: u8, seed: Int) {
+  small = Settings { ..hd, width: 300.0, height: 200.0 }
+  expect_plain_sums(scatter(count, small, 300.0, seed), small)
+}
+
+test "the sums match a plain loop with any settings" (settings: Settings, count: u8, seed: Int) {
+  spread = each(settings.spacing, 3.0 * settings.sight, settings.width)
+  expect_plain_sums(scatter(count % 50, settings, spread, seed), settings)
+}
