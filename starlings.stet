@@ -5,7 +5,9 @@ pub module
 import math { tau }
 import random
 import ./flock/flight
+import ./flock/flockmates
 import ./flock/stage
+import ./flock/steering { Weather }
 
 pub type Bird = flight.Bird
 pub type FrameRate = stage.FrameRate
@@ -13,6 +15,7 @@ pub type Length = stage.Length
 pub type Point = stage.Point
 pub type Settings = stage.Settings
 pub type Side = stage.Side
+pub type Strength = stage.Strength
 
 // A case that holds a number gives the item's position in the caller's list.
 pub type Problem = bird_off_backdrop(Int) | bird_too_fast(Int)
@@ -27,7 +30,12 @@ Problem is Shown {
 }
 
 // A bird keeps its position in `birds` from frame to frame.
-pub type Flock { pub readonly settings: Settings, pub readonly birds: List<Bird> }
+pub type Flock {
+  pub readonly settings: Settings,
+  pub readonly birds: List<Bird>,
+  pub readonly frame: Int,  // The number of steps so far.
+  whims: List<Point>,       // One for each bird.
+}
   // Every bird is on the backdrop and within the speed limit.
   claim every bird in @birds { bird.is_valid(@settings) }
 
@@ -35,12 +43,11 @@ pub type Flock { pub readonly settings: Settings, pub readonly birds: List<Bird>
 // the same flock.
 pub fn Flock.new(count: Size, settings: Settings, seed: Int = 0) -> Flock {
   var rng = random.new(seed)
-  size = Point { x: settings.width, y: settings.height }
   birds = List.filled_by(count, _ => {
     (turn, area) = rng.float32_pair()
     outward = Point { x: (turn * F32(tau)).cos(), y: (turn * F32(tau)).sin() }
     Bird {
-      position: size * (outward * (0.35 * area.sqrt()) + 0.5),
+      position: settings.size() * (outward * (0.35 * area.sqrt()) + 0.5),
       velocity: outward.perpendicular() * (0.5 * settings.speed_limit),
     }
   })
@@ -60,12 +67,21 @@ pub fn Flock.from_birds(take birds: List<Bird>, settings: Settings) -> Flock fai
     if not stage.is_within_limit(bird.velocity, settings.speed_limit) { fail :bird_too_fast(i) }
   }
 
-  Flock { settings, birds }
+  whims = List.filled_by(birds.size, steering.whim_of)
+  Flock { settings, birds, frame: 0, whims }
 }
 
 // Moves the flock on by one frame. `birds` then has each one's new position and heading.
 pub fn Flock.step(edit self) {
   claim @birds.size == old @birds.size and identical(@settings, old @settings)
 
-  for edit bird in @birds { bird = bird.fly(bird.velocity, @settings) }
+  // Every bird reacts to where the others were as the frame began.
+  senses = flockmates.sense(@birds, @settings)
+  weather = Weather(F64(@frame) / F64(@settings.frames_per_second), @settings)
+  for i, edit bird in @birds {
+    wanted = steering.steer(bird, senses[i], @whims[i], weather, @settings)
+    bird = bird.fly(wanted, @settings)
+  }
+
+  @frame += 1
 }

@@ -15,6 +15,9 @@ pub type Side = F32 where 1e-3 <= it <= max_length
 // With longer frames, birds would overshoot each turn and shake.
 pub type FrameRate = F32 where 20.0 <= it <= 1e6
 
+// Scales one of the urges, where 1 is its usual strength. Much more would overshoot within a frame.
+pub type Strength = F32 where 0.0 <= it <= 5.0
+
 // The backdrop runs from (0, 0) to (width, height).
 pub data Settings {
   width: Side,
@@ -23,6 +26,9 @@ pub data Settings {
   frames_per_second: FrameRate,
   sight: Length,    // A bird follows the flockmates within this distance.
   spacing: Length,  // It pushes away from those within this one.
+  separation: Strength = 1.0,
+  alignment: Strength = 1.0,
+  cohesion: Strength = 1.0,
 }
 
 // Returns settings that are in proportion to the backdrop, whatever its unit is.
@@ -33,10 +39,13 @@ pub fn Settings.new(width: Side, height: Side) -> Settings {
     height,
     speed_limit: size * 0.4,
     frames_per_second: 60.0,
-    sight: size * 0.05,
-    spacing: size * 0.012,
+    sight: size * 0.06,
+    spacing: size * 0.028,
   }
 }
+
+pub fn Settings.size(self) -> Point { Point { x: @width, y: @height } }
+pub fn Settings.shorter_side(self) -> F32 { min(@width, @height) }
 
 // This is false for a NaN.
 pub fn Settings.is_on_backdrop(self, point: Point) -> Bool {

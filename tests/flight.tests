@@ -1,8 +1,5 @@
-import starlings { Bird, Flock, Point, Settings }
-
-const hd = Settings(1920.0, 1080.0)
-
-fn point(x: F32, y: F32) -> Point { Point { x, y } }
+import starlings { Bird, Flock, Settings }
+import ./checks { closest_pair, hd, pile, point, step_and_check, step_and_compare }
 
 test "a seed always gives the same flock" {
   expect Flock(50, hd, 7).birds == Flock(50, hd, 7).birds
@@ -25,28 +22,55 @@ test "a flock can't start with a bird that breaks the rules" {
   expect Flock.from_birds([good, Bird { ..good, velocity: wrong }], hd) fails :bird_too_fast(1)
 }
 
-// Steps the flock, and checks its rules in F64 without any of the package's own tests of them.
-fn step_and_check(edit flock: Flock) {
-  before = flock.birds
-  settings = flock.settings
-  limit = F64(settings.speed_limit)
-
-  // A position is rounded to an F32, so a move may look this much longer than it was.
-  rounding = F64(max(settings.width, settings.height)) * 1.2e-7
-
-  flock.step()
-  expect flock.birds.size == before.size
-  for i, bird in flock.birds {
-    expect 0.0 <= bird.position.x <= settings.width and 0.0 <= bird.position.y <= settings.height
-    expect bird.velocity.to_f64().length() <= limit
-    expect bird.heading().is_finite()
-
-    moved = (bird.position.to_f64() - before[i].position.to_f64()).length()
-    expect moved <= limit / F64(settings.frames_per_second) + rounding
-  }
+test "each step keeps the rules and agrees with the plain version" (
+  settings: Settings,
+  count: u8,
+  seed: Int,
+) {
+  var flock = Flock(count % 40, settings, seed)
+  for _ in 0..10 { step_and_compare(edit flock) }
 }
 
-test "birds keep the rules with any settings" (settings: Settings, count: u8, seed: Int) {
-  var flock = Flock(count % 40, settings, seed)
-  for _ in 0..10 { step_and_check(edit flock) }
+test "a long flight agrees with the plain version at every step" {
+  var flock = Flock(60, Settings { ..hd, frames_per_second: 20.0 })
+  for _ in 0..300 { step_and_compare(edit flock) }
+}
+
+// This once made a NaN, by taking the sine of a huge angle.
+test "a backdrop may be far longer than it's high" {
+  var flock = Flock(5, Settings(1e6, 0.001))
+  for _ in 0..10 { step_and_compare(edit flock) }
+}
+
+test "birds on the same spot stay valid, and part" {
+  spot = each(point(960.0, 540.0), point(0.0, 0.0), point(1920.0, 1080.0))
+  velocity = each(point(0.0, 0.0), point(-hd.speed_limit, 0.0))
+  var flock = Flock.from_birds(pile(each(2, 9, 30), spot, velocity), hd)
+  for _ in 0..120 { step_and_compare(edit flock) }
+  expect closest_pair(flock.birds.map(bird => bird.position)) > 2.0
+}
+
+test "a flock keeps flying, in step with its neighbors and clear of the edges" {
+  var flock = Flock(200, Settings { ..hd, frames_per_second: 30.0 }, each(1, 2))
+  var speeds = 0.0, agreement = 0.0, samples = 0.0
+  for frame in 1..=600 {
+    step_and_check(edit flock)
+    expect flock.birds.all(
+      bird => 0.0 < bird.position.x < 1920.0 and 0.0 < bird.position.y < 1080.0
+    )
+
+    // Headings clash for a moment whenever the flock folds through itself, so it takes many
+    // samples.
+    if frame % 20 != 0 { continue }
+
+    for bird in flock.birds {
+      others = flock.birds.filter(other => other != bird)
+      nearest = others.min_by(other => (other.position - bird.position).length()) else bird
+      agreement += F64((bird.heading() - nearest.heading()).cos())
+      speeds += F64(bird.velocity.length() / hd.speed_limit)
+      samples += 1.0
+    }
+  }
+
+  expect speeds / samples > 0.5 and agreement / samples > 0.9
 }

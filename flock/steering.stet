@@ -1,0 +1,86 @@
+// Decides the velocity that each bird wants.
+//
+// An urge is a change of velocity in a second. Here velocities are fractions of the speed limit, so
+// a flock moves the same way in any unit of length.
+
+import math { tau }
+import ./flight { Bird }
+import ./flockmates { Senses }
+import ./stage { Point, Settings }
+
+// Turns of this angle spread directions evenly around a circle, however many there are.
+const golden_angle = 2.399_963_229_728_653
+
+const cruising_speed: F32 = 0.7
+
+// What keeps the flock changing shape, for one frame. Its cycles are out of step with each other.
+pub type Weather {
+  roost: Point,   // A wandering point that the flock is drawn to.
+  ripple: Point,  // A wave of turns, in radians for each unit along x and along y.
+  ripple_phase: F32,
+  whim_turn: Point,  // The cosine and sine of the angle that every whim has turned through.
+}
+
+pub fn Weather.new(seconds: F64, settings: Settings) -> Weather {
+  roost = Point {
+    x: F32(0.5 + 0.3 * (0.47 * seconds).sin()),
+    y: F32(0.5 + 0.2 * (0.83 * seconds).sin()),
+  }
+
+  Weather {
+    roost: roost * settings.size(),
+    ripple: direction(0.31 * seconds) * 9.0 / settings.size(),
+    ripple_phase: F32((1.3 * seconds).floor_mod(tau)),
+    whim_turn: direction(4.0 * seconds),
+  }
+}
+
+// Returns a direction that's different for each bird. It parts birds that have the same position
+// and velocity, which every other urge would treat alike forever.
+pub fn whim_of(bird_number: Int) -> Point { direction(F64(bird_number) * golden_angle) }
+
+fn direction(angle: F64) -> Point { Point { x: F32(angle.cos()), y: F32(angle.sin()) } }
+
+// Returns the velocity that the bird wants for this frame, which may be over the limit.
+pub fn steer(
+  bird: Bird,
+  senses: Senses,
+  whim: Point,
+  weather: Weather,
+  settings: Settings,
+) -> Point {
+  velocity = bird.velocity / settings.speed_limit
+  urge = flocking(velocity, senses, settings)
+    + roaming(bird.position, velocity, weather, settings)
+    + shunning_edges(bird.position, settings)
+    + whim.rotate(weather.whim_turn) * 0.5
+
+  (velocity + urge / settings.frames_per_second) * settings.speed_limit
+}
+
+fn flocking(velocity: Point, senses: Senses, settings: Settings) -> Point {
+  // The push levels off, so that a crush of birds opens out and doesn't explode.
+  separation = senses.separation / (1.0 + senses.separation.length() / 4.0)
+  alignment = senses.alignment / settings.speed_limit - velocity
+  separation * (0.6 * settings.separation)
+    + alignment * (3.0 * settings.alignment)
+    + senses.cohesion * (0.8 * settings.cohesion)
+}
+
+// Keeps a bird at its cruising speed, near the roost, and weaving as the ripple passes.
+fn roaming(position: Point, velocity: Point, weather: Weather, settings: Settings) -> Point {
+  speed = velocity.length()
+  cruise = velocity * (2.0 * (cruising_speed - speed) / (speed + 0.1))
+  homing = (weather.roost - position) / settings.size() * 1.5
+  weave =
+    velocity.perpendicular() * (1.2 * (position.dot(weather.ripple) - weather.ripple_phase).sin())
+  cruise + homing + weave
+}
+
+// Pushes inward from a margin along each edge, and harder toward the edge itself.
+fn shunning_edges(position: Point, settings: Settings) -> Point {
+  margin = 0.2 * settings.shorter_side()
+  near = (-position / margin + 1.0).max(Point.zero())
+  far = ((position - settings.size()) / margin + 1.0).max(Point.zero())
+  (near * near - far * far) * 5.0
+}

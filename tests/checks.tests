@@ -1,0 +1,58 @@
+// What the tests share.
+
+import starlings { Bird, Flock, Point, Settings }
+import ./plain { plain_step }
+
+pub const hd = Settings(1920.0, 1080.0)
+
+pub fn point(x: F32, y: F32) -> Point { Point { x, y } }
+
+pub fn pile(count: Size, position: Point, velocity: Point = point(0.0, 0.0)) -> List<Bird> {
+  List.filled(count, Bird { position, velocity })
+}
+
+// A position is rounded to an F32, so it may be this far from the exact one.
+fn position_rounding(settings: Settings) -> F64 {
+  F64(max(settings.width, settings.height)) * 1.2e-7
+}
+
+// Steps the flock, and checks its rules in F64 without any of the package's own tests of them.
+pub fn step_and_check(edit flock: Flock) {
+  before = flock.birds
+  settings = flock.settings
+  limit = F64(settings.speed_limit)
+
+  flock.step()
+  expect flock.birds.size == before.size
+  for i, bird in flock.birds {
+    expect 0.0 <= bird.position.x <= settings.width and 0.0 <= bird.position.y <= settings.height
+    expect bird.velocity.to_f64().length() <= limit
+    expect bird.heading().is_finite()
+
+    moved = (bird.position.to_f64() - before[i].position.to_f64()).length()
+    expect moved <= limit / F64(settings.frames_per_second) + position_rounding(settings)
+  }
+}
+
+// Does the same, and also compares the step with the plain version's.
+pub fn step_and_compare(edit flock: Flock) {
+  settings = flock.settings
+  velocity_error = 1e-5 * F64(settings.speed_limit)
+  position_error = velocity_error / F64(settings.frames_per_second) + position_rounding(settings)
+
+  plain = plain_step(flock)
+  step_and_check(edit flock)
+  for i, bird in flock.birds {
+    expect (bird.velocity.to_f64() - plain[i].velocity).length() <= velocity_error
+    expect (bird.position.to_f64() - plain[i].position).length() <= position_error
+  }
+}
+
+pub fn closest_pair(points: [Point]) -> F32 {
+  var closest = F32.infinity()
+  for i, a in points {
+    for b in points[..i] { closest = min(closest, (a - b).length()) }
+  }
+
+  closest
+}

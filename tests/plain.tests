@@ -1,0 +1,91 @@
+// A plain version of one step, in F64. Each bird looks at every other in turn, with no grid and no
+// vectors. It calls none of the package's code.
+
+import starlings { Flock, Settings }
+import vectors { Vec2, vec2 }
+
+type Vec = Vec2<F64>
+pub data PlainBird { position: Vec2<F64>, velocity: Vec2<F64> }
+
+pub fn plain_step(flock: Flock) -> List<PlainBird> {
+  settings = flock.settings
+  (limit, rate) = (F64(settings.speed_limit), F64(settings.frames_per_second))
+  size = vec2(F64(settings.width), F64(settings.height))
+  seconds = F64(flock.frame) / rate
+  birds = flock.birds.map(bird => {
+    PlainBird { position: bird.position.to_f64(), velocity: bird.velocity.to_f64() }
+  })
+
+  var next = List<PlainBird>()
+  for i, bird in birds {
+    whim = unit(F64(i) * 137.507_764_050_037_85.to_radians() + 4.0 * seconds)
+    urge = flocking(bird, birds, settings)
+      + roaming(bird, size, limit, seconds)
+      + edges(bird.position, size)
+      + whim * 0.5
+
+    var velocity = bird.velocity + urge * (limit / rate)
+    if bird.position.x == 0.0 { velocity.x = velocity.x.abs() }
+    if bird.position.y == 0.0 { velocity.y = velocity.y.abs() }
+    if bird.position.x == size.x { velocity.x = -velocity.x.abs() }
+    if bird.position.y == size.y { velocity.y = -velocity.y.abs() }
+    if velocity.length() > limit { velocity = velocity * (limit / velocity.length()) }
+
+    position = (bird.position + velocity / rate).max(Vec.zero()).min(size)
+    next.push(PlainBird { position, velocity })
+  }
+
+  next
+}
+
+fn unit(angle: F64) -> Vec { vec2(angle.cos(), angle.sin()) }
+
+fn flocking(bird: PlainBird, birds: [PlainBird], settings: Settings) -> Vec {
+  (sight, spacing) = (F64(settings.sight), F64(settings.spacing))
+  var push = Vec.zero(), velocities = Vec.zero(), offsets = Vec.zero(), weights = 0.0
+  for other in birds {
+    offset = other.position - bird.position
+    distance = offset.length()
+    if distance < spacing {
+      apart = (distance / spacing).powi(2)
+      push -= offset / spacing * ((1.0 - apart) / (apart + 0.05))
+    }
+
+    if distance < sight {
+      weight = 1.0 - (distance / sight).powi(2)
+      weights += weight
+      velocities += (other.velocity - bird.velocity) * weight
+      offsets += offset * weight
+    }
+  }
+
+  separation = push * (2.4 / (4.0 + push.length()))
+  alignment = velocities / weights * (3.0 / F64(settings.speed_limit))
+  cohesion = offsets / weights * (0.8 / sight)
+  separation * F64(settings.separation)
+    + alignment * F64(settings.alignment)
+    + cohesion * F64(settings.cohesion)
+}
+
+fn roaming(bird: PlainBird, size: Vec, limit: F64, seconds: F64) -> Vec {
+  (position, velocity) = (bird.position / size, bird.velocity / limit)
+  roost = vec2(0.5 + 0.3 * (0.47 * seconds).sin(), 0.5 + 0.2 * (0.83 * seconds).sin())
+  wave = (9.0 * position.dot(unit(0.31 * seconds)) - 1.3 * seconds).sin()
+  cruise = velocity * ((1.4 - 2.0 * velocity.length()) / (velocity.length() + 0.1))
+  cruise + (roost - position) * 1.5 + vec2(-velocity.y, velocity.x) * (1.2 * wave)
+}
+
+fn edges(position: Vec, size: Vec) -> Vec {
+  margin = min(size.x, size.y) / 5.0
+  var urge = Vec.zero()
+  for (distance, inward) in [
+    (position.x, vec2(1.0, 0.0)),
+    (position.y, vec2(0.0, 1.0)),
+    (size.x - position.x, vec2(-1.0, 0.0)),
+    (size.y - position.y, vec2(0.0, -1.0)),
+  ] {
+    if distance < margin { urge += inward * (5.0 * (1.0 - distance / margin).powi(2)) }
+  }
+
+  urge
+}
