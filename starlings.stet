@@ -18,13 +18,14 @@ pub type Side = stage.Side
 pub type Strength = stage.Strength
 
 // A case that holds a number gives the item's position in the caller's list.
-pub type Problem = bird_off_backdrop(Int) | bird_too_fast(Int)
+pub type Problem = bird_off_backdrop(Int) | bird_too_fast(Int) | dancer_not_finite(Int)
 
 Problem is Shown {
   fn text(self) -> Text {
     match self {
       :bird_off_backdrop(i) => "bird {i} isn't on the backdrop"
       :bird_too_fast(i) => "bird {i} isn't within the speed limit"
+      :dancer_not_finite(i) => "the position of dancer {i} isn't finite"
     }
   }
 }
@@ -71,16 +72,21 @@ pub fn Flock.from_birds(take birds: List<Bird>, settings: Settings) -> Flock fai
   Flock { settings, birds, frame: 0, whims }
 }
 
-// Moves the flock on by one frame. `birds` then has each one's new position and heading.
-pub fn Flock.step(edit self) {
+// Moves the flock on by one frame. `birds` then has each one's new position and heading. The
+// dancers may be anywhere, even off the backdrop, and may come and go.
+pub fn Flock.step(edit self, dancers: [Point]) fails Problem {
+  claim succeeds == dancers.all(dancer => dancer.is_finite())
+  claim if fails { identical(self, old self) }
   claim @birds.size == old @birds.size and identical(@settings, old @settings)
+
+  if dancers.find_where(dancer => not dancer.is_finite()) is some(i) { fail :dancer_not_finite(i) }
 
   // Every bird reacts to where the others were as the frame began.
   senses = flockmates.sense(@birds, @settings)
   weather = Weather(F64(@frame) / F64(@settings.frames_per_second), @settings)
   for i, edit bird in @birds {
-    wanted = steering.steer(bird, senses[i], @whims[i], weather, @settings)
-    bird = bird.fly(wanted, @settings)
+    wanted = steering.steer(bird, senses[i], @whims[i], dancers, weather, @settings)
+    bird = bird.fly(wanted, dancers, @settings)
   }
 
   @frame += 1

@@ -10,14 +10,15 @@ pub type Sheet { stills: List<Html> }
 
 pub fn Sheet.new() -> Sheet { Sheet { stills: [] } }
 
-pub fn Sheet.add_still(edit self, flock: Flock) {
-  Settings { width, height, .. } = flock.settings
+pub fn Sheet.add_still(edit self, flock: Flock, dancers: [Point]) {
+  Settings { width, height, berth, .. } = flock.settings
   left = F32(@stills.size % columns) * (width + gap)
   top = F32(@stills.size / columns) * (height + gap)
   wings = flock.birds.map(chevron).join("")
+  marks = dancers.map(dancer => mark(dancer, 0.6 * berth))
   @stills.push("""
     <g transform="translate({left} {top})">
-    <rect width="{width}" height="{height}" fill="#f4dcc0"/>
+    <rect width="{width}" height="{height}" fill="#f4dcc0"/>{marks}
     <path d="{wings}" fill="none" stroke="#1c1a2e" stroke-width="2.5"/>
     </g>
     """)
@@ -28,6 +29,12 @@ pub fn Sheet.svg(self, settings: Settings) -> Html {
   height = F32(@stills.size.ceil_div(columns)) * (settings.height + gap) - gap
   """
     <svg xmlns="http://www.w3.org/2000/svg" viewBox="0 0 {width} {height}">{@stills}</svg>
+    """
+}
+
+fn mark(dancer: Point, radius: F32) -> Html {
+  """
+    <circle cx="{dancer.x}" cy="{dancer.y}" r="{radius}" fill="#c8553d"/>
     """
 }
 

@@ -15,11 +15,12 @@ pub fn Bird.is_valid(self, settings: Settings) -> Bool {
 }
 
 // Returns the bird a frame later, having flown as near to the wanted velocity as the rules allow.
-pub fn Bird.fly(self, wanted: Point, settings: Settings) -> Bird {
+pub fn Bird.fly(self, wanted: Point, dancers: [Point], settings: Settings) -> Bird {
   // Steering stays far below this, so only a bug could fail it, such as one that makes a NaN.
   require wanted.x.abs() <= 1e18, wanted.y.abs() <= 1e18
 
   claim if @is_valid(settings) { result.is_valid(settings) }
+  claim not enters_berth(@position, result.position, dancers, settings)
 
   turned = Point {
     x: bounced(wanted.x, @position.x, settings.width),
@@ -29,7 +30,17 @@ pub fn Bird.fly(self, wanted: Point, settings: Settings) -> Bird {
   velocity = limited(turned, settings.speed_limit)
   ahead = @position + velocity / settings.frames_per_second
   position = Point { x: ahead.x.clamp(0.0, settings.width), y: ahead.y.clamp(0.0, settings.height) }
+
+  // Steering turns birds well before this, unless dancers and edges hem one in. Then it hovers.
+  if enters_berth(@position, position, dancers, settings) {
+    return Bird { position: @position, velocity }
+  }
+
   Bird { position, velocity }
+}
+
+pub fn enters_berth(from: Point, to: Point, dancers: [Point], settings: Settings) -> Bool {
+  dancers.any(dancer => settings.is_in_berth(to, dancer) and not settings.is_in_berth(from, dancer))
 }
 
 // Along one axis, points a bird that has reached an edge back toward the middle.

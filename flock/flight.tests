@@ -6,24 +6,24 @@ fn point(x: F32, y: F32) -> Point { Point { x, y } }
 fn resting_at(x: F32, y: F32) -> Bird { Bird { position: point(x, y), velocity: point(0.0, 0.0) } }
 
 test "a bird under the limit flies as it wants" {
-  bird = resting_at(10.0, 10.0).fly(point(40.0, -20.0), settings)
+  bird = resting_at(10.0, 10.0).fly(point(40.0, -20.0), [], settings)
   expect bird == Bird { position: point(12.0, 9.0), velocity: point(40.0, -20.0) }
 }
 
 test "a bird that wants to go too fast keeps its direction" {
-  bird = resting_at(10.0, 10.0).fly(point(3.0, 4.0) * each(F32(20), 21.0, 1e17), settings)
+  bird = resting_at(10.0, 10.0).fly(point(3.0, 4.0) * each(F32(20), 21.0, 1e17), [], settings)
   expect (bird.velocity - point(60.0, 80.0)).length() < 0.001
   expect bird.velocity.to_f64().length() <= 100.0
 }
 
 test "a bird stops at an edge, and then bounces off it" {
-  low = resting_at(1.0, 1.0).fly(point(-40.0, -60.0), settings)
+  low = resting_at(1.0, 1.0).fly(point(-40.0, -60.0), [], settings)
   expect low.position == point(0.0, 0.0)
-  expect low.fly(low.velocity, settings).position == point(2.0, 3.0)
+  expect low.fly(low.velocity, [], settings).position == point(2.0, 3.0)
 
-  high = resting_at(99.0, 49.0).fly(point(40.0, 60.0), settings)
+  high = resting_at(99.0, 49.0).fly(point(40.0, 60.0), [], settings)
   expect high.position == point(100.0, 50.0)
-  expect high.fly(high.velocity, settings).position == point(98.0, 47.0)
+  expect high.fly(high.velocity, [], settings).position == point(98.0, 47.0)
 }
 
 test "the heading turns from the x axis toward the y axis" {
@@ -35,4 +35,13 @@ test "the heading turns from the x axis toward the y axis" {
   )
 
   expect F64(Bird { position: point(0.0, 0.0), velocity }.heading()).is_near(angle, 1e-6)
+}
+
+test "a bird hovers rather than enter a berth, but may leave one" {
+  narrow = Settings { ..settings, berth: 5.0 }
+  dancers = [point(90.0, 40.0), point(16.0, 10.0)]
+  expect resting_at(10.0, 10.0).fly(point(40.0, 0.0), dancers, narrow).position == point(10.0, 10.0)
+  expect resting_at(10.0, 10.0).fly(point(20.0, 0.0), dancers, narrow).position == point(11.0, 10.0)
+  expect resting_at(15.0, 10.0).fly(point(-40.0, 0.0), dancers, narrow).position
+    == point(13.0, 10.0)
 }

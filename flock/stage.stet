@@ -26,6 +26,7 @@ pub data Settings {
   frames_per_second: FrameRate,
   sight: Length,    // A bird follows the flockmates within this distance.
   spacing: Length,  // It pushes away from those within this one.
+  berth: Length,    // It comes no nearer than this to a dancer's position.
   separation: Strength = 1.0,
   alignment: Strength = 1.0,
   cohesion: Strength = 1.0,
@@ -41,6 +42,7 @@ pub fn Settings.new(width: Side, height: Side) -> Settings {
     frames_per_second: 60.0,
     sight: size * 0.06,
     spacing: size * 0.028,
+    berth: size * 0.09,
   }
 }
 
@@ -55,4 +57,8 @@ pub fn Settings.is_on_backdrop(self, point: Point) -> Bool {
 // An F64 holds the square of an F32 exactly, so rounding can't hide a speed that's too high.
 pub fn is_within_limit(velocity: Point, limit: Length) -> Bool {
   velocity.to_f64().length_squared() <= F64(limit) * F64(limit)
+}
+
+pub fn Settings.is_in_berth(self, point: Point, dancer: Point) -> Bool {
+  (point.to_f64() - dancer.to_f64()).length_squared() < F64(@berth) * F64(@berth)
 }

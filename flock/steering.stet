@@ -13,6 +13,9 @@ const golden_angle = 2.399_963_229_728_653
 
 const cruising_speed: F32 = 0.7
 
+// Birds swirl around a dancer who is within this many berths.
+const swirl_range: F32 = 3.0
+
 // What keeps the flock changing shape, for one frame. Its cycles are out of step with each other.
 pub type Weather {
   roost: Point,   // A wandering point that the flock is drawn to.
@@ -46,14 +49,17 @@ pub fn steer(
   bird: Bird,
   senses: Senses,
   whim: Point,
+  dancers: [Point],
   weather: Weather,
   settings: Settings,
 ) -> Point {
   velocity = bird.velocity / settings.speed_limit
+  whim_now = whim.rotate(weather.whim_turn)
   urge = flocking(velocity, senses, settings)
     + roaming(bird.position, velocity, weather, settings)
     + shunning_edges(bird.position, settings)
-    + whim.rotate(weather.whim_turn) * 0.5
+    + swirling(bird.position, velocity, whim_now, dancers, settings)
+    + whim_now * 0.5
 
   (velocity + urge / settings.frames_per_second) * settings.speed_limit
 }
@@ -83,4 +89,47 @@ fn shunning_edges(position: Point, settings: Settings) -> Point {
   near = (-position / margin + 1.0).max(Point.zero())
   far = ((position - settings.size()) / margin + 1.0).max(Point.zero())
   (near * near - far * far) * 5.0
+}
+
+// Sweeps a bird around the dancers who are near, and drives it out if it nears a berth.
+fn swirling(
+  position: Point,
+  velocity: Point,
+  whim: Point,
+  dancers: [Point],
+  settings: Settings,
+) -> Point {
+  var urge = Point.zero(), crowding = F32(0)
+  for dancer in dancers {
+    // For a dancer who's very far away this overflows to infinity, which is still out of range.
+    offset = (position - dancer) / settings.berth
+    if offset.length_squared() >= swirl_range * swirl_range { continue }
+
+    // A bird that's right on the dancer has no way out but its whim.
+    distance = offset.length()
+    outward = (offset + whim * (0.01 * max(1.0 - distance, 0.0))) / (distance + 0.01)
+    around = outward.perpendicular()
+
+    // This is 1 in the berth, and fades to 0 at the end of the range.
+    closeness = min((swirl_range - distance) / (swirl_range - 1.0), 1.0)
+    circling = around * (0.85 - velocity.dot(around))
+    braking = outward * -velocity.dot(outward)
+    retreat = clear_of_edges(outward, position, settings) * (2.0 * max(1.6 - distance, 0.0))
+    urge += circling * (4.0 * closeness) + (braking + retreat) * (12.0 * closeness * closeness)
+    crowding += closeness * closeness
+  }
+
+  // A huddle acts as one dancer, since a stronger urge would overshoot within a frame.
+  urge / max(crowding, 1.0)
+}
+
+// Fades out the part of a push that's toward a nearby edge. Otherwise a dancer could pin birds in a
+// corner, where the only way out leads past the dancer.
+fn clear_of_edges(push: Point, position: Point, settings: Settings) -> Point {
+  room = Point {
+    x: if push.x < 0.0 { position.x } else { settings.width - position.x },
+    y: if push.y < 0.0 { position.y } else { settings.height - position.y },
+  }
+
+  push * room.map(length => min(length / settings.berth, 1.0))
 }

@@ -7,6 +7,8 @@ pub const hd = Settings(1920.0, 1080.0)
 
 pub fn point(x: F32, y: F32) -> Point { Point { x, y } }
 
+pub fn distance(a: Point, b: Point) -> F64 { (a.to_f64() - b.to_f64()).length() }
+
 pub fn pile(count: Size, position: Point, velocity: Point = point(0.0, 0.0)) -> List<Bird> {
   List.filled(count, Bird { position, velocity })
 }
@@ -17,31 +19,36 @@ fn position_rounding(settings: Settings) -> F64 {
 }
 
 // Steps the flock, and checks its rules in F64 without any of the package's own tests of them.
-pub fn step_and_check(edit flock: Flock) {
+pub fn step_and_check(edit flock: Flock, dancers: [Point] = []) {
   before = flock.birds
   settings = flock.settings
   limit = F64(settings.speed_limit)
 
-  flock.step()
+  flock.step(dancers)
   expect flock.birds.size == before.size
   for i, bird in flock.birds {
     expect 0.0 <= bird.position.x <= settings.width and 0.0 <= bird.position.y <= settings.height
     expect bird.velocity.to_f64().length() <= limit
     expect bird.heading().is_finite()
 
-    moved = (bird.position.to_f64() - before[i].position.to_f64()).length()
+    moved = distance(bird.position, before[i].position)
     expect moved <= limit / F64(settings.frames_per_second) + position_rounding(settings)
+
+    for dancer in dancers {
+      was_clear = distance(before[i].position, dancer) >= F64(settings.berth)
+      expect not was_clear or distance(bird.position, dancer) >= F64(settings.berth)
+    }
   }
 }
 
 // Does the same, and also compares the step with the plain version's.
-pub fn step_and_compare(edit flock: Flock) {
+pub fn step_and_compare(edit flock: Flock, dancers: [Point] = []) {
   settings = flock.settings
   velocity_error = 1e-5 * F64(settings.speed_limit)
   position_error = velocity_error / F64(settings.frames_per_second) + position_rounding(settings)
 
-  plain = plain_step(flock)
-  step_and_check(edit flock)
+  plain = plain_step(flock, dancers)
+  step_and_check(edit flock, dancers)
   for i, bird in flock.birds {
     expect (bird.velocity.to_f64() - plain[i].velocity).length() <= velocity_error
     expect (bird.position.to_f64() - plain[i].position).length() <= position_error

@@ -8,7 +8,7 @@ test "a seed always gives the same flock" {
 
 test "a flock may be empty" {
   var flock = Flock(0, hd)
-  flock.step()
+  flock.step([])
   expect flock.birds.is_empty()
 }
 

@@ -1,17 +1,19 @@
 // A plain version of one step, in F64. Each bird looks at every other in turn, with no grid and no
 // vectors. It calls none of the package's code.
 
-import starlings { Flock, Settings }
+import starlings { Flock, Point, Settings }
 import vectors { Vec2, vec2 }
 
 type Vec = Vec2<F64>
 pub data PlainBird { position: Vec2<F64>, velocity: Vec2<F64> }
 
-pub fn plain_step(flock: Flock) -> List<PlainBird> {
+pub fn plain_step(flock: Flock, dancer_points: [Point]) -> List<PlainBird> {
   settings = flock.settings
   (limit, rate) = (F64(settings.speed_limit), F64(settings.frames_per_second))
   size = vec2(F64(settings.width), F64(settings.height))
   seconds = F64(flock.frame) / rate
+  berth = F64(settings.berth)
+  dancers = dancer_points.map(dancer => dancer.to_f64())
   birds = flock.birds.map(bird => {
     PlainBird { position: bird.position.to_f64(), velocity: bird.velocity.to_f64() }
   })
@@ -22,6 +24,7 @@ pub fn plain_step(flock: Flock) -> List<PlainBird> {
     urge = flocking(bird, birds, settings)
       + roaming(bird, size, limit, seconds)
       + edges(bird.position, size)
+      + swirl(bird, dancers, whim, size, berth, limit)
       + whim * 0.5
 
     var velocity = bird.velocity + urge * (limit / rate)
@@ -31,8 +34,11 @@ pub fn plain_step(flock: Flock) -> List<PlainBird> {
     if bird.position.y == size.y { velocity.y = -velocity.y.abs() }
     if velocity.length() > limit { velocity = velocity * (limit / velocity.length()) }
 
-    position = (bird.position + velocity / rate).max(Vec.zero()).min(size)
-    next.push(PlainBird { position, velocity })
+    // The berth applies to the position that the caller will see, which is rounded.
+    ahead = (bird.position + velocity / rate).max(Vec.zero()).min(size).to_f32().to_f64()
+    is_blocked =
+      dancers.any(dancer => (ahead - dancer).length() < berth <= (bird.position - dancer).length())
+    next.push(PlainBird { position: if is_blocked { bird.position } else { ahead }, velocity })
   }
 
   next
@@ -88,4 +94,31 @@ fn edges(position: Vec, size: Vec) -> Vec {
   }
 
   urge
+}
+
+fn swirl(bird: PlainBird, dancers: [Vec], whim: Vec, size: Vec, berth: F64, limit: F64) -> Vec {
+  var urge = Vec.zero(), crowding = 0.0
+  for dancer in dancers {
+    var outward = (bird.position - dancer) / berth
+    distance = outward.length()
+    if distance < 1.0 { outward += whim * ((1.0 - distance) / 100.0) }
+    outward = outward / (distance + 0.01)
+
+    around = vec2(-outward.y, outward.x)
+    closeness = (1.5 - distance / 2.0).clamp(0.0, 1.0)
+    var retreat = if distance < 1.6 { outward * (3.2 - 2.0 * distance) } else { Vec.zero() }
+    retreat.x *= min(
+      if retreat.x > 0.0 { size.x - bird.position.x } else { bird.position.x },
+      berth,
+    ) / berth
+    retreat.y *= min(
+      if retreat.y > 0.0 { size.y - bird.position.y } else { bird.position.y },
+      berth,
+    ) / berth
+    urge += around * (4.0 * closeness * (0.85 - around.dot(bird.velocity) / limit))
+    urge += (retreat - outward * (outward.dot(bird.velocity) / limit)) * (12.0 * closeness.powi(2))
+    crowding += closeness.powi(2)
+  }
+
+  if crowding > 1.0 { urge / crowding } else { urge }
 }
