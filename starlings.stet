@@ -6,6 +6,7 @@ import math { tau }
 import random
 import ./flock/flight
 import ./flock/flockmates
+import ./flock/shapes
 import ./flock/stage
 import ./flock/steering { Weather }
 
@@ -14,6 +15,8 @@ pub type FrameRate = stage.FrameRate
 pub type Length = stage.Length
 pub type Point = stage.Point
 pub type Settings = stage.Settings
+pub type Shape = shapes.Shape
+pub type ShapeProblem = shapes.ShapeProblem
 pub type Side = stage.Side
 pub type Strength = stage.Strength
 

@@ -9,6 +9,10 @@ pub fn point(x: F32, y: F32) -> Point { Point { x, y } }
 
 pub fn distance(a: Point, b: Point) -> F64 { (a.to_f64() - b.to_f64()).length() }
 
+pub fn rectangle(x: F32, y: F32, width: F32, height: F32) -> List<Point> {
+  [point(x, y), point(x + width, y), point(x + width, y + height), point(x, y + height)]
+}
+
 pub fn pile(count: Size, position: Point, velocity: Point = point(0.0, 0.0)) -> List<Bird> {
   List.filled(count, Bird { position, velocity })
 }
