@@ -7,6 +7,7 @@ import random
 import ./flock/flight
 import ./flock/flockmates
 import ./flock/shapes
+import ./flock/sharing
 import ./flock/stage
 import ./flock/steering { Weather }
 
@@ -37,8 +38,10 @@ Problem is Shown {
 pub type Flock {
   pub readonly settings: Settings,
   pub readonly birds: List<Bird>,
-  pub readonly frame: Int,  // The number of steps so far.
-  whims: List<Point>,       // One for each bird.
+  pub readonly frame: Int,           // The number of steps so far.
+  pub readonly places: List<Point>,  // Each bird's place in the shape. It's empty if there's none.
+  shape: Shape?,
+  whims: List<Point>,  // One for each bird.
 }
   // Every bird is on the backdrop and within the speed limit.
   claim every bird in @birds { bird.is_valid(@settings) }
@@ -72,25 +75,39 @@ pub fn Flock.from_birds(take birds: List<Bird>, settings: Settings) -> Flock fai
   }
 
   whims = List.filled_by(birds.size, steering.whim_of)
-  Flock { settings, birds, frame: 0, whims }
+  Flock { settings, birds, frame: 0, places: [], shape: none, whims }
 }
 
 // Moves the flock on by one frame. `birds` then has each one's new position and heading. The
 // dancers may be anywhere, even off the backdrop, and may come and go.
-pub fn Flock.step(edit self, dancers: [Point]) fails Problem {
+//
+// The flock gathers into a shape for as long as each step is given one. It may differ in each
+// frame.
+pub fn Flock.step(edit self, dancers: [Point], shape: Shape? = none) fails Problem {
   claim succeeds == dancers.all(dancer => dancer.is_finite())
   claim if fails { identical(self, old self) }
   claim @birds.size == old @birds.size and identical(@settings, old @settings)
 
   if dancers.find_where(dancer => not dancer.is_finite()) is some(i) { fail :dancer_not_finite(i) }
 
+  if shape != @shape {
+    @places = if shape is some(cued) { places_in(cued, @birds, @settings) } else { [] }
+    @shape = shape
+  }
+
   // Every bird reacts to where the others were as the frame began.
   senses = flockmates.sense(@birds, @settings)
   weather = Weather(F64(@frame) / F64(@settings.frames_per_second), @settings)
   for i, edit bird in @birds {
-    wanted = steering.steer(bird, senses[i], @whims[i], dancers, weather, @settings)
+    wanted = steering.steer(bird, senses[i], @whims[i], @places.get(i), dancers, weather, @settings)
     bird = bird.fly(wanted, dancers, @settings)
   }
 
   @frame += 1
+}
+
+// A place that's off the backdrop moves to the nearest point on it.
+fn places_in(shape: Shape, birds: [Bird], settings: Settings) -> List<Point> {
+  places = shape.places(birds.size).map(place => place.max(Point.zero()).min(settings.size()))
+  sharing.share_out(places, birds)
 }

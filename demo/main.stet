@@ -1,6 +1,7 @@
 // A made-up rehearsal. It prints an SVG sheet of stills, and logs how long the flock took.
 
-import starlings { Flock, Point, Settings }
+import math { tau }
+import starlings { Flock, Point, Settings, Shape }
 import ./sheet { Sheet }
 
 const bird_count = 2000
@@ -12,10 +13,11 @@ fn main() {
   var flock = Flock(bird_count, settings)
   var sheet = Sheet(), spent = 0s
   for frame in 1..=frame_count {
-    dancers = dancers_at(F32(frame) / settings.frames_per_second)
+    seconds = F32(frame) / settings.frames_per_second
+    dancers = dancers_at(seconds)
 
     start = Clock.monotonic()
-    flock.step(dancers)
+    flock.step(dancers, shape_at(seconds))
     spent += Clock.monotonic() - start
 
     if frame % frames_per_still == 0 { sheet.add_still(flock, dancers) }
@@ -36,4 +38,25 @@ fn dancers_at(seconds: F32) -> [Point; 3] {
   middle = Point { x: 960.0 - 500.0 * (0.15 * seconds).cos(), y: 720.0 }
   arm = Point { x: 260.0 * (0.5 * seconds).cos(), y: 90.0 * (0.5 * seconds).sin() }
   [soloist, middle + arm, middle - arm]
+}
+
+// The cue sheet. The flock flies freely between cues.
+fn shape_at(seconds: F32) -> Shape? {
+  if 6.0 < seconds <= 12.5 { return Shape.filled([heart(Point { x: 960.0, y: 300.0 })]) }
+
+  // This halo rises, so it's a new shape in every frame.
+  if 18.0 < seconds <= 25.0 {
+    center = Point { x: 1200.0, y: 480.0 - 25.0 * (seconds - 18.0) }
+    return Shape.lines([Shape.circle_path(center, 250.0), Shape.circle_path(center, 170.0)])
+  }
+
+  none
+}
+
+fn heart(center: Point) -> List<Point> {
+  List.filled_by(100, i => {
+    t = F32(tau) * F32(i) / 100.0
+    height = 13.0 * t.cos() - 5.0 * (2.0 * t).cos() - 2.0 * (3.0 * t).cos() - (4.0 * t).cos()
+    center + Point { x: 16.0 * t.sin().powi(3), y: -height } * 19.0
+  })
 }

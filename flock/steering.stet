@@ -44,23 +44,33 @@ pub fn whim_of(bird_number: Int) -> Point { direction(F64(bird_number) * golden_
 
 fn direction(angle: F64) -> Point { Point { x: F32(angle.cos()), y: F32(angle.sin()) } }
 
-// Returns the velocity that the bird wants for this frame, which may be over the limit.
+// Returns the velocity that the bird wants for this frame, which may be over the limit. It has a
+// place only while the flock is gathering into a shape.
 pub fn steer(
   bird: Bird,
   senses: Senses,
   whim: Point,
+  place: Point?,
   dancers: [Point],
   weather: Weather,
   settings: Settings,
 ) -> Point {
   velocity = bird.velocity / settings.speed_limit
   whim_now = whim.rotate(weather.whim_turn)
-  urge = flocking(velocity, senses, settings)
-    + roaming(bird.position, velocity, weather, settings)
-    + shunning_edges(bird.position, settings)
-    + swirling(bird.position, velocity, whim_now, dancers, settings)
-    + whim_now * 0.5
+  var urge = flocking(velocity, senses, settings), freedom = F32(1)
+  if place is some(home) {
+    // A bird flies in with the flock, and ignores it as it nears its place, or the shape would
+    // blur.
+    far = (home - bird.position).length() / (0.25 * settings.shorter_side())
+    freedom = min(far * far, 1.0)
+    urge = urge * freedom + settling(home - bird.position, velocity, whim_now, settings)
+  } else {
+    urge += roaming(bird.position, velocity, weather, settings)
+      + shunning_edges(bird.position, settings)
+      + whim_now * 0.5
+  }
 
+  urge += swirling(bird.position, velocity, whim_now, freedom, dancers, settings)
   (velocity + urge / settings.frames_per_second) * settings.speed_limit
 }
 
@@ -83,6 +93,13 @@ fn roaming(position: Point, velocity: Point, weather: Weather, settings: Setting
   cruise + homing + weave
 }
 
+// Brings a bird to its place, slowing as it arrives, and then keeps it fluttering in a tiny circle.
+fn settling(to_place: Point, velocity: Point, whim: Point, settings: Settings) -> Point {
+  flutter = whim * (0.004 * settings.shorter_side())
+  approach = (to_place + flutter) * (3.0 / settings.speed_limit)
+  (approach / max(approach.length(), 1.0) - velocity) * 10.0
+}
+
 // Pushes inward from a margin along each edge, and harder toward the edge itself.
 fn shunning_edges(position: Point, settings: Settings) -> Point {
   margin = 0.2 * settings.shorter_side()
@@ -91,11 +108,13 @@ fn shunning_edges(position: Point, settings: Settings) -> Point {
   (near * near - far * far) * 5.0
 }
 
-// Sweeps a bird around the dancers who are near, and drives it out if it nears a berth.
+// Sweeps a bird around the dancers who are near, and drives it out if it nears a berth. The less
+// freedom it has to leave its place, the less it's swept.
 fn swirling(
   position: Point,
   velocity: Point,
   whim: Point,
+  freedom: F32,
   dancers: [Point],
   settings: Settings,
 ) -> Point {
@@ -115,7 +134,8 @@ fn swirling(
     circling = around * (0.85 - velocity.dot(around))
     braking = outward * -velocity.dot(outward)
     retreat = clear_of_edges(outward, position, settings) * (2.0 * max(1.6 - distance, 0.0))
-    urge += circling * (4.0 * closeness) + (braking + retreat) * (12.0 * closeness * closeness)
+    urge += circling * (4.0 * closeness * freedom)
+      + (braking + retreat) * (12.0 * closeness * closeness)
     crowding += closeness * closeness
   }
 

@@ -1,9 +1,10 @@
 // What the tests share.
 
-import starlings { Bird, Flock, Point, Settings }
+import starlings { Bird, Flock, Point, Settings, Shape }
 import ./plain { plain_step }
 
 pub const hd = Settings(1920.0, 1080.0)
+pub const slow_frames = Settings { ..hd, frames_per_second: 20.0 }
 
 pub fn point(x: F32, y: F32) -> Point { Point { x, y } }
 
@@ -23,12 +24,12 @@ fn position_rounding(settings: Settings) -> F64 {
 }
 
 // Steps the flock, and checks its rules in F64 without any of the package's own tests of them.
-pub fn step_and_check(edit flock: Flock, dancers: [Point] = []) {
+pub fn step_and_check(edit flock: Flock, dancers: [Point] = [], shape: Shape? = none) {
   before = flock.birds
   settings = flock.settings
   limit = F64(settings.speed_limit)
 
-  flock.step(dancers)
+  flock.step(dancers, shape)
   expect flock.birds.size == before.size
   for i, bird in flock.birds {
     expect 0.0 <= bird.position.x <= settings.width and 0.0 <= bird.position.y <= settings.height
@@ -46,13 +47,14 @@ pub fn step_and_check(edit flock: Flock, dancers: [Point] = []) {
 }
 
 // Does the same, and also compares the step with the plain version's.
-pub fn step_and_compare(edit flock: Flock, dancers: [Point] = []) {
+pub fn step_and_compare(edit flock: Flock, dancers: [Point] = [], shape: Shape? = none) {
   settings = flock.settings
   velocity_error = 1e-5 * F64(settings.speed_limit)
   position_error = velocity_error / F64(settings.frames_per_second) + position_rounding(settings)
 
-  plain = plain_step(flock, dancers)
-  step_and_check(edit flock, dancers)
+  before = flock
+  step_and_check(edit flock, dancers, shape)
+  plain = plain_step(before, dancers, flock.places)
   for i, bird in flock.birds {
     expect (bird.velocity.to_f64() - plain[i].velocity).length() <= velocity_error
     expect (bird.position.to_f64() - plain[i].position).length() <= position_error

@@ -1,7 +1,5 @@
 import starlings { Flock, Point, Settings }
-import ./checks { distance, hd, pile, point, step_and_check, step_and_compare }
-
-const slow_frames = Settings { ..hd, frames_per_second: 20.0 }
+import ./checks { distance, hd, pile, point, slow_frames, step_and_check, step_and_compare }
 
 fn is_clear(flock: Flock, dancers: [Point]) -> Bool {
   berth = F64(flock.settings.berth)

@@ -1,5 +1,5 @@
 import starlings { Bird, Flock, Settings }
-import ./checks { closest_pair, hd, pile, point, step_and_check, step_and_compare }
+import ./checks { closest_pair, hd, pile, point, slow_frames, step_and_check, step_and_compare }
 
 test "a seed always gives the same flock" {
   expect Flock(50, hd, 7).birds == Flock(50, hd, 7).birds
@@ -32,7 +32,7 @@ test "each step keeps the rules and agrees with the plain version" (
 }
 
 test "a long flight agrees with the plain version at every step" {
-  var flock = Flock(60, Settings { ..hd, frames_per_second: 20.0 })
+  var flock = Flock(60, slow_frames)
   for _ in 0..300 { step_and_compare(edit flock) }
 }
 

@@ -7,7 +7,8 @@ import vectors { Vec2, vec2 }
 type Vec = Vec2<F64>
 pub data PlainBird { position: Vec2<F64>, velocity: Vec2<F64> }
 
-pub fn plain_step(flock: Flock, dancer_points: [Point]) -> List<PlainBird> {
+// `places` has each bird's place in the shape, and is empty if there's no shape.
+pub fn plain_step(flock: Flock, dancer_points: [Point], places: [Point]) -> List<PlainBird> {
   settings = flock.settings
   (limit, rate) = (F64(settings.speed_limit), F64(settings.frames_per_second))
   size = vec2(F64(settings.width), F64(settings.height))
@@ -21,12 +22,19 @@ pub fn plain_step(flock: Flock, dancer_points: [Point]) -> List<PlainBird> {
   var next = List<PlainBird>()
   for i, bird in birds {
     whim = unit(F64(i) * 137.507_764_050_037_85.to_radians() + 4.0 * seconds)
-    urge = flocking(bird, birds, settings)
-      + roaming(bird, size, limit, seconds)
-      + edges(bird.position, size)
-      + swirl(bird, dancers, whim, size, berth, limit)
-      + whim * 0.5
+    var freedom = 1.0
+    var goal = roaming(bird, size, limit, seconds) + edges(bird.position, size) + whim * 0.5
+    if not places.is_empty() {
+      (place, side) = (places[i].to_f64(), min(size.x, size.y))
+      freedom = min(4.0 * (place - bird.position).length() / side, 1.0).powi(2)
+      var wanted = (place + whim * (side / 250.0) - bird.position) * 3.0
+      if wanted.length() > limit { wanted = wanted * (limit / wanted.length()) }
+      goal = (wanted - bird.velocity) * (10.0 / limit)
+    }
 
+    urge = goal
+      + flocking(bird, birds, settings) * freedom
+      + swirl(bird, dancers, whim, freedom, size, berth, limit)
     var velocity = bird.velocity + urge * (limit / rate)
     if bird.position.x == 0.0 { velocity.x = velocity.x.abs() }
     if bird.position.y == 0.0 { velocity.y = velocity.y.abs() }
@@ -96,7 +104,15 @@ fn edges(position: Vec, size: Vec) -> Vec {
   urge
 }
 
-fn swirl(bird: PlainBird, dancers: [Vec], whim: Vec, size: Vec, berth: F64, limit: F64) -> Vec {
+fn swirl(
+  bird: PlainBird,
+  dancers: [Vec],
+  whim: Vec,
+  freedom: F64,
+  size: Vec,
+  berth: F64,
+  limit: F64,
+) -> Vec {
   var urge = Vec.zero(), crowding = 0.0
   for dancer in dancers {
     var outward = (bird.position - dancer) / berth
@@ -115,7 +131,7 @@ fn swirl(bird: PlainBird, dancers: [Vec], whim: Vec, size: Vec, berth: F64, limi
       if retreat.y > 0.0 { size.y - bird.position.y } else { bird.position.y },
       berth,
     ) / berth
-    urge += around * (4.0 * closeness * (0.85 - around.dot(bird.velocity) / limit))
+    urge += around * (4.0 * freedom * closeness * (0.85 - around.dot(bird.velocity) / limit))
     urge += (retreat - outward * (outward.dot(bird.velocity) / limit)) * (12.0 * closeness.powi(2))
     crowding += closeness.powi(2)
   }

@@ -1,0 +1,112 @@
+import starlings { Flock, Point, Settings, Shape }
+import ./checks {
+  distance, hd, pile, point, rectangle, slow_frames, step_and_check, step_and_compare,
+}
+
+fn square(x: F32 = 700.0) -> Shape { Shape.filled([rectangle(x, 300.0, 400.0, 400.0)]) }
+fn ring() -> Shape { Shape.lines([Shape.circle_path(point(960.0, 540.0), 400.0)]) }
+fn in_order(points: [Point]) -> List<Point> { points.sorted_by(each => (each.x, each.y)) }
+
+// Whether the birds are at their places, allowing for their flutter.
+fn has_gathered(flock: Flock) -> Bool {
+  every i, bird in flock.birds { distance(bird.position, flock.places[i]) < 5.0 }
+}
+
+test "steps toward a shape agree with the plain version" (
+  settings: Settings,
+  count: u8,
+  seed: Int,
+) {
+  shape = Shape.filled([rectangle(0.0, 0.0, 1.5 * settings.width, 0.5 * settings.height)])
+  var flock = Flock(1 + count % 20, settings, seed)
+  for frame in 0..8 {
+    dancer = flock.birds[0].position + point(0.9, 0.9) * settings.berth
+    step_and_compare(edit flock, [dancer], if frame < 6 { shape } else { none })
+  }
+}
+
+test "the birds gather within six seconds, each at a place of its own" {
+  shape = each(square(), ring(), Shape.filled([rectangle(0.0, 0.0, 1920.0, 1080.0)]))
+  var flock =
+    each(Flock(40, slow_frames), Flock.from_birds(pile(40, point(300.0, 900.0)), slow_frames))
+  for _ in 0..120 { step_and_compare(edit flock, [], shape) }
+
+  expect in_order(flock.places) == in_order(shape.places(40))
+  expect has_gathered(flock)
+}
+
+test "the strongest flocking doesn't keep birds from a small shape" {
+  strong = Settings { ..slow_frames, separation: 5.0, alignment: 5.0, cohesion: 5.0 }
+  shape = Shape.filled([rectangle(900.0, 500.0, 20.0, 20.0)])
+  var flock = Flock(100, strong)
+  for _ in 0..160 { step_and_check(edit flock, [], shape) }
+  expect has_gathered(flock)
+}
+
+test "the flock follows each cue, and flies on when the shape is taken away" {
+  var flock = Flock(50, slow_frames)
+  for shape in [square(), ring()] {
+    for _ in 0..100 { step_and_check(edit flock, [], shape) }
+    expect in_order(flock.places) == in_order(shape.places(50)) and has_gathered(flock)
+  }
+
+  for _ in 0..60 { step_and_check(edit flock) }
+  expect flock.places.is_empty()
+  expect flock.birds.count(bird => bird.velocity.length() > 0.4 * hd.speed_limit) > 40
+}
+
+test "birds keep their places while the same shape is given, even if it's built anew" {
+  var flock = Flock(50, slow_frames)
+  flock.step([], square())
+  places = flock.places
+  for _ in 0..20 { flock.step([point(900.0, 500.0)], square()) }
+  expect flock.places == places
+}
+
+test "the flock follows a shape that moves in every frame" {
+  var flock = Flock(50, slow_frames)
+  for frame in 0..=150 {
+    step_and_check(edit flock, [], square(200.0 + 3.0 * F32(frame)))
+  }
+
+  // The square ends at 650, and the birds trail it by a third of a second, which is 20.
+  expect flock.birds.all(
+    bird => 620.0 < bird.position.x < 1040.0 and 295.0 < bird.position.y < 705.0
+  )
+}
+
+test "a shape parts around a dancer, and closes up afterward" {
+  (shape, dancer) = (square(), point(800.0, 400.0))
+  var flock = Flock(60, slow_frames)
+  for _ in 0..100 { step_and_check(edit flock, [], shape) }
+
+  for _ in 0..60 { step_and_compare(edit flock, [dancer], shape) }
+  for i, bird in flock.birds {
+    expect distance(bird.position, dancer) >= F64(hd.berth)
+    if distance(flock.places[i], dancer) > 2.0 * F64(hd.berth) {
+      expect distance(bird.position, flock.places[i]) < 10.0
+    }
+  }
+
+  for _ in 0..60 { step_and_check(edit flock, [], shape) }
+  expect has_gathered(flock)
+}
+
+test "places that are off the backdrop move to its edge" {
+  shape = Shape.lines([[point(-1e30, 100.0), point(-50.0, 900.0)]])
+  var flock = Flock(20, slow_frames)
+  for _ in 0..160 { step_and_check(edit flock, [], shape) }
+  expect flock.places.all(place => place.x == 0.0) and has_gathered(flock)
+}
+
+test "a flock of none or one can take a cue" {
+  var flock = Flock(each(0, 1), slow_frames)
+  for _ in 0..100 { step_and_compare(edit flock, [], ring()) }
+  expect has_gathered(flock)
+}
+
+test "a refused step doesn't take its cue" {
+  var flock = Flock(5, hd)
+  expect flock.step([point(F32.nan(), 0.0)], ring()) fails :dancer_not_finite(0)
+  expect flock.places.is_empty()
+}
