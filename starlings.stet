@@ -21,7 +21,7 @@ pub type ShapeProblem = shapes.ShapeProblem
 pub type Side = stage.Side
 pub type Strength = stage.Strength
 
-// A case that holds a number gives the item's position in the caller's list.
+// A case that holds a number gives the item's index in the caller's list.
 pub type Problem = bird_off_backdrop(Int) | bird_too_fast(Int) | dancer_not_finite(Int)
 
 Problem is Shown {
@@ -34,7 +34,7 @@ Problem is Shown {
   }
 }
 
-// A bird keeps its position in `birds` from frame to frame.
+// A bird keeps its index in `birds` from frame to frame.
 pub type Flock {
   pub readonly settings: Settings,
   pub readonly birds: List<Bird>,
@@ -43,12 +43,22 @@ pub type Flock {
   shape: Shape?,
   whims: List<Point>,  // One for each bird.
 }
-  // Every bird is on the backdrop and within the speed limit.
-  claim every bird in @birds { bird.is_valid(@settings) }
+  // Every bird is on the backdrop, which also rules out a NaN.
+  claim every bird in @birds {
+    0.0 <= bird.position.x <= @settings.width and 0.0 <= bird.position.y <= @settings.height
+  }
+
+  // No bird is over the speed limit.
+  claim every bird in @birds {
+    bird.velocity.to_f64().length_squared()
+      <= F64(@settings.speed_limit) * F64(@settings.speed_limit)
+  }
 
 // Returns a loose cloud of birds, wheeling around the middle of the backdrop. The same seed gives
 // the same flock.
 pub fn Flock.new(count: Size, settings: Settings, seed: Int = 0) -> Flock {
+  claim result.birds.size == count and identical(result.settings, settings)
+
   var rng = random.new(seed)
   birds = List.filled_by(count, _ => {
     (turn, area) = rng.float32_pair()
@@ -81,12 +91,20 @@ pub fn Flock.from_birds(take birds: List<Bird>, settings: Settings) -> Flock fai
 // Moves the flock on by one frame. `birds` then has each one's new position and heading. The
 // dancers may be anywhere, even off the backdrop, and may come and go.
 //
-// The flock gathers into a shape for as long as each step is given one. It may differ in each
-// frame.
+// The flock gathers into a shape for as long as each step is given one, which may move or change.
 pub fn Flock.step(edit self, dancers: [Point], shape: Shape? = none) fails Problem {
   claim succeeds == dancers.all(dancer => dancer.is_finite())
   claim if fails { identical(self, old self) }
   claim @birds.size == old @birds.size and identical(@settings, old @settings)
+
+  // No bird flies into a berth, though a dancer may step onto a bird.
+  claim every i, bird in @birds {
+    every dancer in dancers {
+      if @settings.is_in_berth(bird.position, dancer) {
+        @settings.is_in_berth((old @birds)[i].position, dancer)
+      }
+    }
+  }
 
   if dancers.find_where(dancer => not dancer.is_finite()) is some(i) { fail :dancer_not_finite(i) }
 
@@ -99,6 +117,10 @@ pub fn Flock.step(edit self, dancers: [Point], shape: Shape? = none) fails Probl
   senses = flockmates.sense(@birds, @settings)
   weather = Weather(F64(@frame) / F64(@settings.frames_per_second), @settings)
   for i, edit bird in @birds {
+    invariant every j in 0..i {
+      not flight.enters_berth((old @birds)[j].position, @birds[j].position, dancers, @settings)
+    }
+
     wanted = steering.steer(bird, senses[i], @whims[i], @places.get(i), dancers, weather, @settings)
     bird = bird.fly(wanted, dancers, @settings)
   }

@@ -22,6 +22,11 @@ pub fn Bird.fly(self, wanted: Point, dancers: [Point], settings: Settings) -> Bi
   claim if @is_valid(settings) { result.is_valid(settings) }
   claim not enters_berth(@position, result.position, dancers, settings)
 
+  // Away from the edges, a bird gets any velocity that's within the limit.
+  claim if 0.0 < @position.x < settings.width and 0.0 < @position.y < settings.height {
+    not is_within_limit(wanted, settings.speed_limit) or result.velocity == wanted
+  }
+
   turned = Point {
     x: bounced(wanted.x, @position.x, settings.width),
     y: bounced(wanted.y, @position.y, settings.height),

@@ -39,7 +39,7 @@ pub type Grid {
   pub readonly velocity_x: List<F32>,
   pub readonly velocity_y: List<F32>,
 
-  // The birds' positions in the flock, in the order of their slots.
+  // The birds' indexes in the flock, in the order of their slots.
   pub readonly order: List<Size>,
 }
 

@@ -12,7 +12,7 @@ const circle_sides = 128
 // Steps of this fraction spread points evenly along a row, whichever steps the row gets.
 const golden_fraction = 0.618_033_988_749_895
 
-// `point_not_finite` holds the position of the path, and of the point within it.
+// `point_not_finite` holds the index of the path, and of the point within it.
 pub type ShapeProblem = point_not_finite(Int, Int) | nothing_to_cover
 
 ShapeProblem is Shown {
