@@ -1,0 +1,46 @@
+// Runs the spec's rehearsal at full size, and fails if a bird breaks a rule or it takes too long.
+
+import starlings { Bird, Flock, Point, Settings, Shape }
+
+const settings = Settings(1920.0, 1080.0)
+const bird_count = 2000
+const frame_count = 600
+
+// Scripts are built without optimizing or vectors, so a rehearsal takes about 4 seconds here, and a
+// tenth of that in a real build. The limit leaves room for a slow or busy machine.
+const time_limit = 40s
+
+fn main() {
+  rehearse("a cloud", Flock(bird_count, settings))
+
+  // The slowest start, since every bird sees every other.
+  middle = Bird { position: Point { x: 960.0, y: 540.0 }, velocity: Point { x: 0.0, y: 0.0 } }
+  rehearse("one spot", Flock.from_birds(List.filled(bird_count, middle), settings))
+}
+
+fn rehearse(name: Str, take flock: Flock) {
+  start = Clock.monotonic()
+  for frame in 0..frame_count {
+    time = F32(frame) / settings.frames_per_second
+    dancers = List.filled_by(4, i => {
+      Point { x: 960.0 + 700.0 * (0.4 * time + 1.5 * F32(i)).sin(), y: 600.0 + 100.0 * F32(i) }
+    })
+
+    // The shape moves, so its places are shared out again in each frame.
+    path = Shape.circle_path(Point { x: 700.0 + 50.0 * time, y: 300.0 }, 200.0)
+    flock.step(dancers, if 200 <= frame < 450 { Shape.filled([path]) } else { none })
+    if flock.birds.size != bird_count or not flock.birds.all(keeps_the_rules) {
+      panic("from {name}, a bird broke a rule in frame {frame}")
+    }
+  }
+
+  spent = Clock.monotonic() - start
+  Console.print("from {name}: {bird_count} birds, {frame_count} frames, {spent.ms()} ms")
+  if spent > time_limit { panic("that's too slow") }
+}
+
+fn keeps_the_rules(bird: Bird) -> Bool {
+  0.0 <= bird.position.x <= settings.width
+    and 0.0 <= bird.position.y <= settings.height
+    and bird.velocity.to_f64().length() <= F64(settings.speed_limit)
+}
