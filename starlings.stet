@@ -41,8 +41,10 @@ pub type Flock {
   pub readonly frame: Int,           // The number of steps so far.
   pub readonly places: List<Point>,  // Each bird's place in the shape. It's empty if there's none.
   shape: Shape?,
-  whims: List<Point>,  // One for each bird.
+  whims: List<Point>,
 }
+  claim @whims.size == @birds.size
+
   // Every bird is on the backdrop, which also rules out a NaN.
   claim every bird in @birds {
     0.0 <= bird.position.x <= @settings.width and 0.0 <= bird.position.y <= @settings.height
