@@ -12,3 +12,16 @@
 5. On cue the birds gather into the shape, each at a place of its own, and they fly on when it's taken away.
 6. Bad input, such as a dancer whom the tracker has lost, is refused and leaves the flock as it was.
 7. A rehearsal of two thousand birds, a few dancers and several hundred frames takes seconds at most.
+
+## Other rules that a user would notice
+- Birds feel a dancer from three berths away. They all circle the same way, from the x axis toward the y axis, which is clockwise if y points down.
+- A bird whose move would enter a berth hovers for that frame, and keeps its velocity. Only the position at the end of a frame counts, so a bird may hop over a berth that's narrower than one frame's flight.
+- Birds turn away from an edge before they reach it. One that does reach it stops there, and bounces off in the next frame.
+- Without a shape, the flock cruises at about 70% of the speed limit, around a point that wanders over the backdrop. That point's path is the same for every seed.
+- Places are shared out whenever the shape differs from the last step's. Birds on the left get places on the left, and likewise from top to bottom.
+- A bird at its place flutters in a circle, whose radius is under 0.4% of the backdrop's shorter side. It ignores `spacing` there, so a small shape is as dense as it needs to be.
+- Birds trail a moving shape by about a third of a second.
+- A place that's off the backdrop moves to the nearest point on it, so several birds may share a corner.
+- A dancer's berth comes before a shape. A bird whose place is in a berth waits outside it.
+- A bird that isn't moving has no meaningful heading, but its heading is still a finite number.
+- A few birds may linger in a pocket between still dancers and an edge, since they won't cross a berth to leave it.
