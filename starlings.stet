@@ -119,6 +119,7 @@ pub fn Flock.step(edit self, dancers: [Point], shape: Shape? = none) fails Probl
   senses = flockmates.sense(@birds, @settings)
   weather = Weather(F64(@frame) / F64(@settings.frames_per_second), @settings)
   for i, edit bird in @birds {
+    // None of the birds that have moved so far entered a berth, which `fly` claims of each.
     invariant every j in 0..i {
       not flight.enters_berth((old @birds)[j].position, @birds[j].position, dancers, @settings)
     }
