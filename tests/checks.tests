@@ -1,5 +1,6 @@
 // What the tests share.
 
+import random { Rng }
 import starlings { Bird, Flock, Point, Settings, Shape }
 import ./plain { plain_step }
 
@@ -13,6 +14,13 @@ pub fn distance(a: Point, b: Point) -> F64 { (a.to_f64() - b.to_f64()).length() 
 pub fn rectangle(x: F32, y: F32, width: F32, height: F32) -> List<Point> {
   [point(x, y), point(x + width, y), point(x + width, y + height), point(x, y + height)]
 }
+
+pub fn unit(angle: F64) -> Point { point(F32(angle.cos()), F32(angle.sin())) }
+
+pub fn anywhere(edit rng: Rng) -> Point { point(F32(rng.float()), F32(rng.float())) * hd.size() }
+
+// Returns a shape whose places are all within 0.01 of the spot.
+pub fn dot_at(spot: Point) -> Shape { Shape.lines([[spot, spot + point(0.01, 0.0)]]) }
 
 pub fn pile(count: Size, position: Point, velocity: Point = point(0.0, 0.0)) -> List<Bird> {
   List.filled(count, Bird { position, velocity })
