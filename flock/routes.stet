@@ -1,0 +1,143 @@
+// Finds the shortest way between two points that stays on the backdrop and out of the berths.
+//
+// Such a way is like a taut string. It's made of straight legs that touch berths, and of bends
+// along their rims from one leg to the next. The legs between berths are the same for every bird.
+
+import math { tau }
+import ./berths { Berths, Vec }
+
+// Between two ways that are equally long, a bird takes the one that sets out more nearly in this
+// direction, so that rounding doesn't decide. Stages are seldom symmetric about it.
+pub const lean = Vec { x: 0.540_302_305_868_139_8, y: 0.841_470_984_807_896_5 }
+
+// `ahead` points along the first leg, and is as long as the straight line to the way's end. `cost`
+// is the way's length, to within a slack.
+pub data Way { ahead: Vec, cost: F64 }
+
+// A circle that a way bends around, from the x axis toward the y axis if its radius is positive,
+// and else in the other sense. Each end of a way is one with no radius.
+data Pivot { center: Vec, radius: F64 }
+
+// A straight line that touches one pivot at its start and another at its end.
+data Leg { start: Vec, end: Vec, heading: Vec, angle: F64, cost: F64 }
+
+// One sense of one berth's rim. A bend can't turn through any of the angles in `stops`, where the
+// rim runs into an edge or another berth. `departures` has the indexes of the links that start
+// here.
+data Rim { pivot: Pivot, stops: List<F64>, departures: List<Size> }
+
+data Link { leg: Leg, to_rim: Size }
+
+pub type Chart { pub readonly berths: Berths, rims: List<Rim>, links: List<Link> }
+
+// A way so far, which has just reached a rim. It came by a link, unless that was its first leg.
+data Trip { first_heading: Vec, last: Link, link: Size?, cost: F64, estimate: F64 }
+
+fn is_more_promising(a: Trip, b: Trip) -> Bool { a.estimate < b.estimate }
+
+pub fn Chart.new(take berths: Berths) -> Chart {
+  var rims = List<Rim>(), links = List<Link>()
+  for center in berths.dancers {
+    touching = berths.neighbors(center).filter(neighbor => neighbor.gap <= 0.0)
+    for sense in [1.0, -1.0] {
+      rims.push(Rim {
+        pivot: Pivot { center, radius: sense * berths.bend_radius() },
+        stops: touching.map(neighbor => angle_of(neighbor.direction.perpendicular() * sense)),
+        departures: [],
+      })
+    }
+  }
+
+  for from_rim in 0..rims.size {
+    for to_rim in 0..rims.size {
+      leg = leg_between(rims[from_rim].pivot, rims[to_rim].pivot, berths) else continue
+      rims[from_rim].departures.push(links.size)
+      links.push(Link { leg, to_rim })
+    }
+  }
+
+  Chart { berths, rims, links }
+}
+
+// Returns the way in a straight line, whatever lies on it.
+pub fn straight_way(from: Vec, to: Vec, berths: Berths) -> Way {
+  ahead = to - from
+  Way { ahead, cost: ahead.length() - berths.slack * lean.dot(ahead.normalize_or_zero()) }
+}
+
+// Returns none if there's no way. This is an A* search.
+pub fn Chart.way(self, from: Vec, to: Vec) -> Way? {
+  if @berths.is_clear(from, to) { return straight_way(from, to, @berths) }
+
+  var trips = Heap<Trip>()
+  for to_rim, rim in @rims {
+    leg = leg_between(Pivot { center: from, radius: 0.0 }, rim.pivot, @berths) else continue
+    cost = leg.cost - @berths.slack * lean.dot(leg.heading)
+    (last, estimate) = (Link { leg, to_rim }, cost + (to - leg.end).length())
+    trips.push(
+      Trip { first_heading: leg.heading, last, link: none, cost, estimate },
+      is_more_promising,
+    )
+  }
+
+  var best: Way? = none
+  var is_taken = List.filled(@links.size, false)
+  while trips.pop(is_more_promising) is some(trip) {
+    if best is some(way) and way.cost <= trip.estimate { break }
+    if trip.link is some(link) and replace(edit is_taken[link], true) { continue }
+
+    rim = @rims[trip.last.to_rim]
+    if leg_between(rim.pivot, Pivot { center: to, radius: 0.0 }, @berths) is some(leg)
+        and @cost_after(trip, leg) is some(cost)
+        and cost < (best?.cost else F64.infinity()) {
+      best = Way { ahead: trip.first_heading * (to - from).length(), cost }
+    }
+
+    for link in rim.departures {
+      if is_taken[link] { continue }
+      last = @links[link]
+      cost = @cost_after(trip, last.leg) else continue
+      estimate = cost + (to - last.leg.end).length()
+      trips.push(Trip { ..trip, last, link, cost, estimate }, is_more_promising)
+    }
+  }
+
+  best
+}
+
+// Returns the trip's cost once it has bent along its rim and flown the leg, if the bend is open.
+fn Chart.cost_after(self, trip: Trip, leg: Leg) -> F64? {
+  (rim, arrival) = (@rims[trip.last.to_rim], trip.last.leg)
+  bend = rim.pivot.turn(arrival.angle, leg.angle)
+  if rim.stops.any(stop => rim.pivot.turn(arrival.angle, stop) < bend) { return none }
+
+  trip.cost + bend * rim.pivot.radius.abs() + leg.cost
+}
+
+// Returns how far a bird turns around the pivot between two headings, from 0 to a full turn.
+fn Pivot.turn(self, from: F64, to: F64) -> F64 {
+  angle = if @radius > 0.0 { to - from } else { from - to }
+  if angle < 0.0 { angle + tau } else { angle }
+}
+
+// Returns none if there's no such line, or if it isn't in open sky.
+fn leg_between(from: Pivot, to: Pivot, berths: Berths) -> Leg? {
+  (offset, sideways) = (to.center - from.center, to.radius - from.radius)
+  squared = offset.length_squared() - sideways * sideways
+
+  // A leg can't cross between two circles that overlap. But a way may start or end just inside a
+  // circle, and then it joins the circle at the nearest point.
+  if squared <= 0.0 and from.radius != 0.0 and to.radius != 0.0 { return none }
+  length = max(squared, 0.0).sqrt()
+  heading = try (offset * length - offset.perpendicular() * sideways).normalize()
+
+  start = from.center - heading.perpendicular() * from.radius
+  end = to.center - heading.perpendicular() * to.radius
+  if from.radius != 0.0 and not berths.is_open(start) { return none }
+  if to.radius != 0.0 and not berths.is_open(end) { return none }
+  if not berths.is_clear(start, end) { return none }
+
+  Leg { start, end, heading, angle: angle_of(heading), cost: length }
+}
+
+fn angle_of(heading: Vec) -> F64 { heading.y.atan2(heading.x) }
