@@ -1,20 +1,20 @@
 # Notes
 
 ## Open questions about the spec
-- The spec doesn't say what happens at the backdrop's edges. Here a position off the backdrop counts as invalid, so birds turn back and never fly into the wings.
-- A dancer may move faster than the speed limit, or appear in the middle of the flock. The speed limit wins: the birds that are caught fly out, and never jump.
+None.
 
 ## Rules that must always hold
 1. No bird ever flies faster than the speed limit.
 2. Every bird is always somewhere on the backdrop, even after two land on the same spot. None is lost or added.
 3. From the same starting state, one step agrees with a plain bird-by-bird version, within rounding.
-4. No bird flies into a dancer's berth.
+4. No bird flies into a dancer's berth. One that a dancer steps onto flies out within the speed limit, and never jumps or takes the berth as a shortcut.
 5. On cue the birds gather into the shape, each at a place of its own, and they fly on when it's taken away.
 6. Bad input, such as a dancer whom the tracker has lost, is refused and leaves the flock as it was.
 7. A rehearsal of two thousand birds, a few dancers and several hundred frames takes seconds at most.
 
 ## Other rules that a user would notice
 - Birds feel a dancer from three berths away. They all circle the same way, from the x axis toward the y axis, which is clockwise if y points down.
+- A bird that's caught in a berth leaves by the shortest way, with or without a cue, and no faster than gets it out in that frame. That way only leads nearer to the dancer if edges or other berths close the shorter ones. Rule 4 still holds, so a bird that's ringed by other berths stays caught until they part.
 - A bird whose move would enter a berth hovers for that frame, and keeps its velocity. Only the position at the end of a frame counts, so a bird may hop over a berth that's narrower than one frame's flight.
 - Birds turn away from an edge before they reach it. One that does reach it stops there, and bounces off in the next frame.
 - Without a shape, the flock cruises at about 70% of the speed limit, around a point that wanders over the backdrop. That point's path is the same for every seed.

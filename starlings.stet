@@ -4,6 +4,8 @@ pub module
 
 import math { tau }
 import random
+import ./flock/berths { Berths }
+import ./flock/escape
 import ./flock/flight
 import ./flock/flockmates
 import ./flock/shapes
@@ -118,6 +120,7 @@ pub fn Flock.step(edit self, dancers: [Point], shape: Shape? = none) fails Probl
   // Every bird reacts to where the others were as the frame began.
   senses = flockmates.sense(@birds, @settings)
   weather = Weather(F64(@frame) / F64(@settings.frames_per_second), @settings)
+  berths = Berths(dancers, @settings)
   for i, edit bird in @birds {
     // None of the birds that have moved so far entered a berth, which `fly` claims of each.
     invariant every j in 0..i {
@@ -125,7 +128,7 @@ pub fn Flock.step(edit self, dancers: [Point], shape: Shape? = none) fails Probl
     }
 
     wanted = steering.steer(bird, senses[i], @whims[i], @places.get(i), dancers, weather, @settings)
-    bird = bird.fly(wanted, dancers, @settings)
+    bird = bird.fly(escape.if_caught(bird.position, wanted, berths, @settings), dancers, @settings)
   }
 
   @frame += 1

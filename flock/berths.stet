@@ -6,6 +6,10 @@ import ./stage { Point, Settings }
 // Ways are planned in F64, since a berth may be tiny beside the backdrop.
 pub type Vec = Vec2<F64>
 
+// Between two ways that are equally long, a bird takes the one that sets out more nearly in this
+// direction, so that rounding doesn't decide. Stages are seldom symmetric about it.
+pub const lean = Vec { x: 0.540_302_305_868_139_8, y: 0.841_470_984_807_896_5 }
+
 // `slack` is several times what rounding can move a bird by. Open sky begins one slack outside a
 // berth, ways bend at two and end at three, so that rounding closes none of them.
 pub data Berths { dancers: List<Vec>, radius: F64, slack: F64, backdrop: Vec }
@@ -69,4 +73,33 @@ pub fn Berths.neighbors(self, dancer: Vec) -> List<Neighbor> {
   }
 
   neighbors
+}
+
+// Returns the points of open sky that could be the nearest to a point that's in a berth, and none
+// for any other. Each is on the rim of a berth that holds it: straight out from the dancer, or in a
+// corner where the rim meets a neighbor.
+pub fn Berths.exits(self, point: Vec) -> List<Vec> {
+  rim = @radius + 3.0 * @slack
+  var exits = List<Vec>()
+  for dancer in @dancers {
+    if not @holds(dancer, point) { continue }
+
+    exits.push(dancer + ((point - dancer).normalize() else lean) * rim)
+    for neighbor in @neighbors(dancer) {
+      if neighbor.reach.abs() >= rim { continue }
+      middle = dancer + neighbor.direction * neighbor.reach
+      aside = neighbor.direction.perpendicular() * (rim * rim - neighbor.reach.powi(2)).sqrt()
+      exits.extend([middle + aside, middle - aside])
+    }
+  }
+
+  exits.filter(exit => @is_open(exit))
+}
+
+// Returns how far a point that's on or inside one rim is from the next berth or edge.
+pub fn Berths.room_at(self, point: Vec) -> F64 {
+  var rooms = @dancers.map(dancer => (point - dancer).length() - @radius)
+  rooms.extend([point.x, point.y, @backdrop.x - point.x, @backdrop.y - point.y])
+  rooms.sort_by(room => room)
+  max(rooms[1], 0.0)
 }

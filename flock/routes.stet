@@ -4,11 +4,7 @@
 // along their rims from one leg to the next. The legs between berths are the same for every bird.
 
 import math { tau }
-import ./berths { Berths, Vec }
-
-// Between two ways that are equally long, a bird takes the one that sets out more nearly in this
-// direction, so that rounding doesn't decide. Stages are seldom symmetric about it.
-pub const lean = Vec { x: 0.540_302_305_868_139_8, y: 0.841_470_984_807_896_5 }
+import ./berths { Berths, Vec, lean }
 
 // `ahead` points along the first leg, and is as long as the straight line to the way's end. `cost`
 // is the way's length, to within a slack.

@@ -4,7 +4,8 @@ import math { tau }
 import random { Rng }
 import starlings { Bird, Flock, Point, Settings, Shape }
 import ./checks {
-  anywhere, distance, dot_at, hd, point, slow_frames, step_and_check, swaying, unit,
+  anywhere, distance, dot_at, hd, pile, point, slow_frames, step_and_check, step_and_compare,
+  swaying, unit,
 }
 
 fn any_direction(edit rng: Rng) -> Point { unit(rng.float() * tau) }
@@ -58,7 +59,7 @@ test "a caught bird is out as soon as the nearest way out allows" (seed: Int, is
   var ways = birds.map(bird => straight_way_out(bird.position, dancers))
   var flock = Flock.from_birds(birds, settings)
   for frame in 0..60 {
-    step_and_check(edit flock, dancers, shape)
+    step_and_compare(edit flock, dancers, shape)
     for i, bird in flock.birds {
       if dancers.all(dancer => distance(bird.position, dancer) >= F64(hd.berth)) { ways[i] = none }
 
@@ -67,6 +68,20 @@ test "a caught bird is out as soon as the nearest way out allows" (seed: Int, is
       if ways[i] is some(way) { expect flown < way }
     }
   }
+}
+
+// A drawn stage once had this bird hover for good, since each frame's flight overshot the bend.
+test "a caught bird gets out through a narrow gap between two other berths" {
+  dancers = [
+    point(489.31207, 490.7228),
+    point(437.27478, 380.49377),
+    point(452.28134, 474.50427),
+    point(522.5498, 299.0927),
+  ]
+
+  var flock = Flock.from_birds(pile(1, point(486.16293, 390.40326)), slow_frames)
+  for _ in 0..7 { step_and_compare(edit flock, dancers) }
+  expect dancers.all(dancer => distance(flock.birds[0].position, dancer) >= F64(hd.berth))
 }
 
 test "swaying dancers never get deeper into the flock than they sway" (seed: Int, is_cued: Bool) {

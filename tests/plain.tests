@@ -3,6 +3,7 @@
 
 import starlings { Flock, Point, Settings }
 import vectors { Vec2, vec2 }
+import ./plain_ways { Sky, unit }
 
 type Vec = Vec2<F64>
 pub data PlainBird { position: Vec2<F64>, velocity: Vec2<F64> }
@@ -15,6 +16,7 @@ pub fn plain_step(flock: Flock, dancer_points: [Point], places: [Point]) -> List
   seconds = F64(flock.frame) / rate
   berth = F64(settings.berth)
   dancers = dancer_points.map(dancer => dancer.to_f64())
+  sky = Sky { dancers, berth, size }
   birds = flock.birds.map(bird => {
     PlainBird { position: bird.position.to_f64(), velocity: bird.velocity.to_f64() }
   })
@@ -27,8 +29,7 @@ pub fn plain_step(flock: Flock, dancer_points: [Point], places: [Point]) -> List
     if not places.is_empty() {
       (place, side) = (places[i].to_f64(), min(size.x, size.y))
       freedom = min(4.0 * (place - bird.position).length() / side, 1.0).powi(2)
-      var wanted = (place + whim * (side / 250.0) - bird.position) * 3.0
-      if wanted.length() > limit { wanted = wanted * (limit / wanted.length()) }
+      wanted = capped((place + whim * (side / 250.0) - bird.position) * 3.0, limit)
       goal = (wanted - bird.velocity) * (10.0 / limit)
     }
 
@@ -36,23 +37,43 @@ pub fn plain_step(flock: Flock, dancer_points: [Point], places: [Point]) -> List
       + flocking(bird, birds, settings) * freedom
       + swirl(bird, dancers, whim, freedom, size, berth, limit)
     var velocity = bird.velocity + urge * (limit / rate)
+    if sky.way_out(bird.position) is some(out) {
+      velocity = leaving(bird.position, velocity, out, sky, limit, rate)
+    }
+
     if bird.position.x == 0.0 { velocity.x = velocity.x.abs() }
     if bird.position.y == 0.0 { velocity.y = velocity.y.abs() }
     if bird.position.x == size.x { velocity.x = -velocity.x.abs() }
     if bird.position.y == size.y { velocity.y = -velocity.y.abs() }
-    if velocity.length() > limit { velocity = velocity * (limit / velocity.length()) }
+    velocity = capped(velocity, limit)
 
     // The berth applies to the position that the caller will see, which is rounded.
     ahead = (bird.position + velocity / rate).max(Vec.zero()).min(size).to_f32().to_f64()
-    is_blocked =
-      dancers.any(dancer => (ahead - dancer).length() < berth <= (bird.position - dancer).length())
+    is_blocked = is_entering(bird.position, ahead, sky)
     next.push(PlainBird { position: if is_blocked { bird.position } else { ahead }, velocity })
   }
 
   next
 }
 
-fn unit(angle: F64) -> Vec { vec2(angle.cos(), angle.sin()) }
+fn is_entering(from: Vec, to: Vec, sky: Sky) -> Bool {
+  sky.dancers.any(dancer => (to - dancer).length() < sky.berth <= (from - dancer).length())
+}
+
+fn capped(velocity: Vec, limit: F64) -> Vec {
+  if velocity.length() > limit { velocity * (limit / velocity.length()) } else { velocity }
+}
+
+// A caught bird flies out, and drifts with the speed that's left, by up to half the room outside.
+fn leaving(position: Vec, velocity: Vec, out: Vec, sky: Sky, limit: F64, rate: F64) -> Vec {
+  var straight = capped(out * rate, limit)
+  while is_entering(position, position + straight / rate, sky) { straight = straight / 2.0 }
+  lag = max(straight.length() - velocity.dot(out) / out.length(), 0.0)
+  drift = velocity + out * (lag / out.length()) - straight
+  spare =
+    min(limit - straight.length(), sky.second_nearest(position + straight / rate) * rate / 2.0)
+  straight + capped(drift, max(spare, 0.0))
+}
 
 fn flocking(bird: PlainBird, birds: [PlainBird], settings: Settings) -> Vec {
   (sight, spacing) = (F64(settings.sight), F64(settings.spacing))

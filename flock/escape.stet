@@ -1,0 +1,50 @@
+// Gets a bird out of the berths after a dancer has stepped onto it. This comes before every urge,
+// or a bird could be drawn on through the berth and over the dancer.
+
+import ./berths { Berths, Vec }
+import ./routes { Chart, Way, straight_way }
+import ./stage { Point, Settings }
+
+// Returns the velocity that takes a caught bird out by the shortest way. Any other bird gets the
+// one that it wants, and so does one that's shut in by other berths.
+pub fn if_caught(position: Point, wanted: Point, berths: Berths, settings: Settings) -> Point {
+  here = position.to_f64()
+  if not berths.covers(here) { return wanted }
+
+  // The way out stays in the berths that hold the bird, and only dancers this near can overlap
+  // those.
+  others = Berths {
+    ..berths,
+    dancers: berths.dancers.filter(dancer => {
+      not berths.holds(dancer, here) and (dancer - here).length() < 3.0 * berths.bend_radius()
+    }),
+  }
+
+  way = way_out(here, berths.exits(here), others) else return wanted
+
+  // It flies no further than the exit, so a dancer's sway only nudges it. Where the way bends
+  // through a narrow gap, a whole frame's flight could miss the bend and end in another berth.
+  rate = F64(settings.frames_per_second)
+  longest = F64(settings.speed_limit) / rate
+  forward = way.ahead / way.ahead.length()
+  var stride = min(way.ahead.length(), longest)
+  while others.covers(here + forward * stride) { stride /= 2.0 }
+
+  // It keeps as much of its own motion as it has speed and room for, and so slides along a rim.
+  own = wanted.to_f64() / rate
+  drift = own - forward * min(forward.dot(own), stride)
+  spare = min(longest - stride, berths.room_at(here + forward * stride) / 2.0)
+  ((forward * stride + drift.normalize_or_zero() * min(drift.length(), spare)) * rate).to_f32()
+}
+
+// Returns the shortest way to any of the exits that keeps out of the other berths.
+fn way_out(here: Vec, exits: [Vec], others: Berths) -> Way? {
+  nearest = try exits.min_by(exit => straight_way(here, exit, others).cost)
+
+  // This is the usual case, and it saves making a chart.
+  if others.is_clear(here, nearest) { return straight_way(here, nearest, others) }
+
+  chart = Chart(others)
+  ways = exits.filter_map(exit => chart.way(here, exit))
+  ways.min_by(way => way.cost)
+}

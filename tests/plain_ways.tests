@@ -1,0 +1,165 @@
+// The plain version's ways around the berths. It works by angles, draws every tangent afresh for
+// each bird, and tries them until no way gets shorter. It calls none of the package's code.
+
+import math { pi, tau }
+import vectors { Vec2, vec2 }
+
+type Vec = Vec2<F64>
+pub data Sky { dancers: List<Vec2<F64>>, berth: F64, size: Vec2<F64> }
+
+// A tangent from one circle to another, by their indexes.
+data Line { from: Int, to: Int, start: Vec, end: Vec, angle: F64, length: F64 }
+
+// The cost of the best way so far to a line's end, and the direction that it sets out in.
+data Best { cost: F64, first: Vec }
+
+pub fn unit(angle: F64) -> Vec2<F64> { vec2(angle.cos(), angle.sin()) }
+
+fn Sky.slack(self) -> F64 { max(@size.x, @size.y) / 1e6 }
+
+// Ties go to the way that sets out nearest to an angle of 1.
+fn Sky.lean(self, direction: Vec) -> F64 { -@slack() * direction.dot(unit(1.0)) }
+
+// Leaves out the dancers whose berths don't reach the backdrop.
+fn Sky.on_stage(self) -> List<Vec> {
+  @dancers.filter(dancer => {
+    vec2(dancer.x - dancer.x.clamp(0.0, @size.x), dancer.y - dancer.y.clamp(0.0, @size.y)).length()
+      < @berth
+  })
+}
+
+// Returns the distance to the second nearest of the edges and the berths.
+pub fn Sky.second_nearest(self, point: Vec2<F64>) -> F64 {
+  to_berths = @on_stage().map(dancer => (point - dancer).length() - @berth)
+  (to_berths + [point.x, @size.x - point.x, point.y, @size.y - point.y]).sorted_by(d => d)[1]
+}
+
+fn Sky.is_open(self, point: Vec) -> Bool {
+  0.0 <= point.x <= @size.x
+    and 0.0 <= point.y <= @size.y
+    and @on_stage().all(dancer => (point - dancer).length() >= @berth + @slack())
+}
+
+fn Sky.is_clear(self, from: Vec, to: Vec) -> Bool {
+  @on_stage().all(dancer => {
+    along = (dancer - from).dot(to - from) / (to - from).length_squared()
+    not (0.0 < along < 1.0) or (from.mix(to, along) - dancer).length() >= @berth + @slack()
+  })
+}
+
+// Returns the open points on the rims of the berths that hold the point, where a way out can end.
+fn Sky.exits(self, point: Vec) -> List<Vec> {
+  rim = @berth + 3.0 * @slack()
+  var exits = List<Vec>()
+  for dancer in @on_stage().filter(dancer => (point - dancer).length() < @berth) {
+    exits.push(dancer + ((point - dancer).normalize() else unit(1.0)) * rim)
+    for sign in [1.0, -1.0] {
+      // Where a circle doesn't reach, these give a NaN, which isn't open.
+      for x in [0.0, @size.x] {
+        exits.push(vec2(x, dancer.y + sign * (rim.powi(2) - (x - dancer.x).powi(2)).sqrt()))
+      }
+
+      for y in [0.0, @size.y] {
+        exits.push(vec2(dancer.x + sign * (rim.powi(2) - (y - dancer.y).powi(2)).sqrt(), y))
+      }
+
+      for other in @on_stage().filter(other => other != dancer) {
+        apart = other - dancer
+        spread = (apart.length() / (2.0 * rim)).acos()
+        exits.push(dancer + unit(apart.y.atan2(apart.x) + sign * spread) * rim)
+      }
+    }
+  }
+
+  exits.filter(exit => @is_open(exit))
+}
+
+// For a point in a berth, returns the direction of the best way out, times the distance to its
+// exit.
+pub fn Sky.way_out(self, point: Vec2<F64>) -> Vec2<F64>? {
+  others = Sky { ..self, dancers: @dancers.filter(dancer => (point - dancer).length() >= @berth) }
+  ways = @exits(point).filter_map(exit => {
+    others.best_way(point, exit).map(best => (best.cost, best.first * (exit - point).length()))
+  })
+
+  ways.min_by(way => way.0).map(way => way.1)
+}
+
+fn Sky.best_way(self, from: Vec, to: Vec) -> Best? {
+  if @is_clear(from, to) {
+    first = (to - from).normalize_or_zero()
+    return Best { cost: (to - from).length() + @lean(first), first }
+  }
+
+  // The way starts at circle 0 and ends at circle 1. A radius's sign is the sense of the turn.
+  radius = @berth + 2.0 * @slack()
+  var circles: List<(Vec, F64)> = [(from, 0.0), (to, 0.0)]
+  for dancer in @on_stage() { circles.extend([(dancer, radius), (dancer, -radius)]) }
+  lines = @tangents(circles)
+
+  var bests = lines.map(line => {
+    first = unit(line.angle)
+    Best { cost: if line.from == 0 { line.length + @lean(first) } else { F64.infinity() }, first }
+  })
+
+  var has_improved = true
+  while has_improved {
+    has_improved = false
+    for i, a in lines {
+      for j, b in lines {
+        if a.to != b.from or not bests[i].cost.is_finite() { continue }
+        cost = bests[i].cost + @bend(circles[a.to], a, b) + b.length
+        if cost < bests[j].cost {
+          bests[j] = Best { cost, first: bests[i].first }
+          has_improved = true
+        }
+      }
+    }
+  }
+
+  var best: Best? = none
+  for i, line in lines {
+    if line.to == 1 and bests[i].cost < (best?.cost else F64.infinity()) { best = bests[i] }
+  }
+
+  best
+}
+
+fn Sky.tangents(self, circles: [(Vec, F64)]) -> List<Line> {
+  var lines = List<Line>()
+  for from, (a, a_radius) in circles {
+    for to, (b, b_radius) in circles {
+      if from == 1 or to == 0 or a == b { continue }
+      sine = (b_radius - a_radius) / (b - a).length()
+      if sine.abs() >= 1.0 and from > 1 and to > 1 { continue }
+
+      tilt = sine.clamp(-1.0, 1.0).asin()
+      angle = (b - a).y.atan2((b - a).x) - tilt
+      (start, end) = (a + unit(angle - pi / 2.0) * a_radius, b + unit(angle - pi / 2.0) * b_radius)
+      if (from == 0 or @is_open(start)) and (to == 1 or @is_open(end)) and @is_clear(start, end) {
+        lines.push(Line { from, to, start, end, angle, length: (b - a).length() * tilt.cos() })
+      }
+    }
+  }
+
+  lines
+}
+
+// Returns the cost of the arc from one line to the next. That's infinite if the arc passes the
+// point that's nearest to an edge or to another dancer, and there's no room there.
+fn Sky.bend(self, circle: (Vec, F64), a: Line, b: Line) -> F64 {
+  (center, radius, sense) = (circle.0, circle.1.abs(), circle.1.sign())
+  var shut = List<F64>()
+  for i, room in [@size.x - center.x, @size.y - center.y, center.x, center.y] {
+    if room <= radius { shut.push(F64(i) * pi / 2.0) }
+  }
+
+  for other in @on_stage().map(dancer => dancer - center) {
+    if 0.0 < other.length() <= 2.0 * radius { shut.push(other.y.atan2(other.x)) }
+  }
+
+  first = a.angle - sense * pi / 2.0
+  sweep = (sense * (b.angle - a.angle)).floor_mod(tau)
+  if shut.any(angle => (sense * (angle - first)).floor_mod(tau) < sweep) { return F64.infinity() }
+  radius * sweep
+}
