@@ -31,6 +31,10 @@ pub fn swaying(pose: [Point], frame: Int, reach: F32 = 1.0) -> List<Point> {
   List.filled_by(pose.size, i => pose[i] + point(reach * (F32(frame) / 30.0 + F32(i)).sin(), 0.0))
 }
 
+pub fn has_arrived(flock: Flock) -> Bool {
+  every i, bird in flock.birds { distance(bird.position, flock.places[i]) <= 10.0 }
+}
+
 // A position is rounded to an F32, so it may be this far from the exact one.
 fn position_rounding(settings: Settings) -> F64 {
   F64(max(settings.width, settings.height)) * 1.2e-7
