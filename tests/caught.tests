@@ -4,11 +4,9 @@ import math { tau }
 import random { Rng }
 import starlings { Bird, Flock, Point, Settings, Shape }
 import ./checks {
-  anywhere, distance, dot_at, hd, pile, point, slow_frames, step_and_check, step_and_compare,
-  swaying, unit,
+  any_direction, anywhere, distance, dot_at, hd, pile, point, slow_frames, step_and_check,
+  step_and_compare, swaying, unit,
 }
-
-fn any_direction(edit rng: Rng) -> Point { unit(rng.float() * tau) }
 
 // Each dancer's berth overlaps an earlier one's. A huddle often reaches an edge or a corner.
 fn huddle(edit rng: Rng) -> List<Point> {

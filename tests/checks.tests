@@ -1,5 +1,6 @@
 // What the tests share.
 
+import math { tau }
 import random { Rng }
 import starlings { Bird, Flock, Point, Settings, Shape }
 import ./plain { plain_step }
@@ -17,6 +18,7 @@ pub fn rectangle(x: F32, y: F32, width: F32, height: F32) -> List<Point> {
 
 pub fn unit(angle: F64) -> Point { point(F32(angle.cos()), F32(angle.sin())) }
 
+pub fn any_direction(edit rng: Rng) -> Point { unit(rng.float() * tau) }
 pub fn anywhere(edit rng: Rng) -> Point { point(F32(rng.float()), F32(rng.float())) * hd.size() }
 
 // Returns a shape whose places are all within 0.01 of the spot.

@@ -1,0 +1,76 @@
+// On cue, every bird with a way to its place gets there. Each test draws the way first, and then
+// crowds dancers around it, so it knows that there's one without searching for it.
+
+import random { Rng }
+import starlings { Flock, Point, Settings }
+import ./checks {
+  any_direction, anywhere, distance, dot_at, has_arrived, hd, pile, point, slow_frames,
+  step_and_check, swaying,
+}
+
+// A way has half a berth's radius of open sky on each side.
+fn on_a_way(edit rng: Rng) -> Point {
+  margin = point(0.5, 0.5) * hd.berth
+  anywhere(edit rng).max(margin).min(hd.size() - margin)
+}
+
+// Returns the point of the way that's nearest to the spot.
+fn nearest_on(way: [Point], spot: Point) -> Point {
+  nearest = List.filled_by(way.size - 1, i => {
+    leg = way[i + 1] - way[i]
+    way[i] + leg * ((spot - way[i]).dot(leg) / max(leg.length_squared(), 1.0)).clamp(0.0, 1.0)
+  })
+
+  nearest.min_by(each => distance(each, spot)) else panic("a way has a leg")
+}
+
+// A dancer who's drawn too near the way steps back just far enough, so many gaps are the narrowest
+// that count.
+fn crowd_around(way: [Point], count: Int, clearance: F32, edit rng: Rng) -> List<Point> {
+  dancers = List.filled_by(count, _ => {
+    spot = anywhere(edit rng)
+    foot = nearest_on(way, spot)
+    foot + (spot - foot).normalize_or_zero() * max((spot - foot).length(), clearance + 0.01)
+  })
+
+  dancers.filter(dancer => distance(dancer, nearest_on(way, dancer)) >= F64(clearance))
+}
+
+// Gives the birds the time to fly the way, and four seconds to set out and settle. Then they have
+// to stay at their places for two more.
+fn expect_arrival(way: [Point], pose: [Point], sway: F32, settings: Settings) {
+  length = List.filled_by(way.size - 1, i => distance(way[i], way[i + 1])).sum()
+  rate = F64(settings.frames_per_second)
+  allowed = (length / F64(settings.speed_limit) + 4.0) * rate
+
+  shape = dot_at(way[way.size - 1])
+  var flock = Flock.from_birds(pile(3, way[0]), settings), frame = 0
+  while F64(frame) < allowed + 2.0 * rate {
+    step_and_check(edit flock, swaying(pose, frame, sway), shape)
+    if F64(frame) >= allowed { expect has_arrived(flock) }
+    frame += 1
+  }
+}
+
+test "birds get to a place that a way leads to, however the dancers stand" (seed: Int) {
+  set_time_limit(120s)
+  var rng = random.new(seed)
+  settings = if rng.chance(0.5) { hd } else { slow_frames }
+  sway = rng.choice([F32(0), 1.0, 15.0]) else 0.0
+  way = List.filled_by(rng.between(2, 5), _ => on_a_way(edit rng))
+  expect_arrival(
+    way,
+    crowd_around(way, rng.below(30), 1.5 * hd.berth + sway, edit rng),
+    sway,
+    settings,
+  )
+}
+
+test "birds get to a place that's just outside a berth, from any side" (seed: Int) {
+  var rng = random.new(seed)
+  (dancer, outward) = (point(960.0, 540.0), any_direction(edit rng))
+  sway = rng.choice([F32(0), 1.0]) else 0.0
+  place = dancer + outward * (hd.berth * F32(1.0 + 0.6 * rng.float().powi(3)) + sway + 0.01)
+  start = dancer + any_direction(edit rng) * 300.0
+  expect_arrival([start, dancer + outward.perpendicular() * 200.0, place], [dancer], sway, hd)
+}
