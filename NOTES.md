@@ -8,20 +8,21 @@ None.
 2. Every bird is always somewhere on the backdrop, even after two land on the same spot. None is lost or added.
 3. From the same starting state, one step agrees with a plain bird-by-bird version, within rounding.
 4. No bird flies into a dancer's berth. One that a dancer steps onto flies out within the speed limit, and never jumps or takes the berth as a shortcut.
-5. On cue the birds gather into the shape, each at a place of its own, and they fly on when it's taken away.
+5. On cue the birds gather into the shape, each at a place of its own, and they fly on when it's taken away. Every bird with a way to its place gets there, whether the dancers are still or swaying. One with no way waits outside the berths, and comes when a way opens.
 6. Bad input, such as a dancer whom the tracker has lost, is refused and leaves the flock as it was.
 7. A rehearsal of two thousand birds, a few dancers and several hundred frames takes seconds at most.
 
 ## Other rules that a user would notice
-- Birds feel a dancer from three berths away. They all circle the same way, from the x axis toward the y axis, which is clockwise if y points down.
+- Without a shape, birds feel a dancer from three berths away. They all circle the same way, from the x axis toward the y axis, which is clockwise if y points down. Birds on cue only swirl like this while they have no way to their places.
+- On cue, a bird may skim a berth, but it slows any approach so that the rim is always a tenth of a second away.
 - A bird that's caught in a berth leaves by the shortest way, with or without a cue, and no faster than gets it out in that frame. That way only leads nearer to the dancer if edges or other berths close the shorter ones. Rule 4 still holds, so a bird that's ringed by other berths stays caught until they part.
-- A bird whose move would enter a berth hovers for that frame, and keeps its velocity. Only the position at the end of a frame counts, so a bird may hop over a berth that's narrower than one frame's flight.
+- A bird whose move would enter a berth hovers for that frame, and keeps its velocity. Only the position at the end of a frame counts, so in free flight a bird may hop over a berth that's narrower than one frame's flight.
 - Birds turn away from an edge before they reach it. One that does reach it stops there, and bounces off in the next frame.
 - Without a shape, the flock cruises at about 70% of the speed limit, around a point that wanders over the backdrop. That point's path is the same for every seed.
 - Places are shared out whenever the shape differs from the last step's. Birds on the left get places on the left, and likewise from top to bottom.
 - A bird at its place flutters in a circle, whose radius is under 0.4% of the backdrop's shorter side. It ignores `spacing` there, so a small shape is as dense as it needs to be.
 - Birds trail a moving shape by about a third of a second.
 - A place that's off the backdrop moves to the nearest point on it, so several birds may share a corner.
-- A dancer's berth comes before a shape. A bird whose place is in a berth waits outside it.
+- A dancer's berth comes before a shape. A bird whose place is in a berth waits at the nearest point outside it, and one whose place is just outside goes right to it.
 - A bird that isn't moving has no meaningful heading, but its heading is still a finite number.
-- A few birds may linger in a pocket between still dancers and an edge, since they won't cross a berth to leave it.
+- In free flight, a few birds may linger in a pocket between still dancers and an edge, since they won't cross a berth to leave it.

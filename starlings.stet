@@ -5,9 +5,11 @@ pub module
 import math { tau }
 import random
 import ./flock/berths { Berths }
+import ./flock/easing
 import ./flock/escape
 import ./flock/flight
 import ./flock/flockmates
+import ./flock/routes { Chart }
 import ./flock/shapes
 import ./flock/sharing
 import ./flock/stage
@@ -121,14 +123,18 @@ pub fn Flock.step(edit self, dancers: [Point], shape: Shape? = none) fails Probl
   senses = flockmates.sense(@birds, @settings)
   weather = Weather(F64(@frame) / F64(@settings.frames_per_second), @settings)
   berths = Berths(dancers, @settings)
+  chart = if @places.is_empty() { none } else { Chart(berths) }
   for i, edit bird in @birds {
     // None of the birds that have moved so far entered a berth, which `fly` claims of each.
     invariant every j in 0..i {
       not flight.enters_berth((old @birds)[j].position, @birds[j].position, dancers, @settings)
     }
 
-    wanted = steering.steer(bird, senses[i], @whims[i], @places.get(i), dancers, weather, @settings)
-    bird = bird.fly(escape.if_caught(bird.position, wanted, berths, @settings), dancers, @settings)
+    course = if chart is some(ways) { ways.course(bird.position, @places[i]) } else { none }
+    var wanted = steering.steer(bird, senses[i], @whims[i], course, dancers, weather, @settings)
+    if course is not none { wanted = easing.ease_off(bird.position, wanted, berths) }
+    wanted = escape.if_caught(bird.position, wanted, berths, @settings)
+    bird = bird.fly(wanted, dancers, @settings)
   }
 
   @frame += 1

@@ -2,7 +2,7 @@
 // or a bird could be drawn on through the berth and over the dancer.
 
 import ./berths { Berths, Vec }
-import ./routes { Chart, Way, straight_way }
+import ./routes { Chart, Way, nearest, straight_way }
 import ./stage { Point, Settings }
 
 // Returns the velocity that takes a caught bird out by the shortest way. Any other bird gets the
@@ -39,10 +39,10 @@ pub fn if_caught(position: Point, wanted: Point, berths: Berths, settings: Setti
 
 // Returns the shortest way to any of the exits that keeps out of the other berths.
 fn way_out(here: Vec, exits: [Vec], others: Berths) -> Way? {
-  nearest = try exits.min_by(exit => straight_way(here, exit, others).cost)
+  first = try nearest(exits, here, others)
 
   // This is the usual case, and it saves making a chart.
-  if others.is_clear(here, nearest) { return straight_way(here, nearest, others) }
+  if others.is_clear(here, first) { return straight_way(here, first, others) }
 
   chart = Chart(others)
   ways = exits.filter_map(exit => chart.way(here, exit))

@@ -5,10 +5,15 @@
 
 import math { tau }
 import ./berths { Berths, Vec, lean }
+import ./stage { Point }
 
 // `ahead` points along the first leg, and is as long as the straight line to the way's end. `cost`
 // is the way's length, to within a slack.
 pub data Way { ahead: Vec, cost: F64 }
+
+// Where a bird on cue should head, and how far it is from its place. With no way there, it's the
+// straight line.
+pub data Course { ahead: Point, has_way: Bool }
 
 // A circle that a way bends around, from the x axis toward the y axis if its radius is positive,
 // and else in the other sense. Each end of a way is one with no radius.
@@ -53,6 +58,18 @@ pub fn Chart.new(take berths: Berths) -> Chart {
   }
 
   Chart { berths, rims, links }
+}
+
+// A place that's in a berth stands for the nearest open sky, so its bird waits beside it.
+pub fn Chart.course(self, position: Point, place: Point) -> Course {
+  (here, home) = (position.to_f64(), place.to_f64())
+  goal = nearest(@berths.exits(home), home, @berths) else home
+  way = if @berths.covers(goal) { none } else { @way(here, goal) }
+  Course { ahead: (way?.ahead else home - here).to_f32(), has_way: way is not none }
+}
+
+pub fn nearest(points: [Vec], from: Vec, berths: Berths) -> Vec? {
+  points.min_by(point => straight_way(from, point, berths).cost)
 }
 
 // Returns the way in a straight line, whatever lies on it.

@@ -6,6 +6,7 @@
 import math { tau }
 import ./flight { Bird }
 import ./flockmates { Senses }
+import ./routes { Course }
 import ./stage { Point, Settings }
 
 // Turns of this angle spread directions evenly around a circle, however many there are.
@@ -45,12 +46,12 @@ pub fn whim_of(bird_number: Int) -> Point { direction(F64(bird_number) * golden_
 fn direction(angle: F64) -> Point { Point { x: F32(angle.cos()), y: F32(angle.sin()) } }
 
 // Returns the velocity that the bird wants for this frame, which may be over the limit. It has a
-// place only while the flock is gathering into a shape.
+// course only while the flock is gathering into a shape.
 pub fn steer(
   bird: Bird,
   senses: Senses,
   whim: Point,
-  place: Point?,
+  course: Course?,
   dancers: [Point],
   weather: Weather,
   settings: Settings,
@@ -58,19 +59,23 @@ pub fn steer(
   velocity = bird.velocity / settings.speed_limit
   whim_now = whim.rotate(weather.whim_turn)
   var urge = flocking(velocity, senses, settings), freedom = F32(1)
-  if place is some(home) {
+  if course is some(to_place) {
     // A bird flies in with the flock, and ignores it as it nears its place, or the shape would
     // blur.
-    far = (home - bird.position).length() / (0.25 * settings.shorter_side())
+    far = to_place.ahead.length() / (0.25 * settings.shorter_side())
     freedom = min(far * far, 1.0)
-    urge = urge * freedom + settling(home - bird.position, velocity, whim_now, settings)
+    urge = urge * freedom + settling(to_place.ahead, velocity, whim_now, settings)
   } else {
     urge += roaming(bird.position, velocity, weather, settings)
       + shunning_edges(bird.position, settings)
       + whim_now * 0.5
   }
 
-  urge += swirling(bird.position, velocity, whim_now, freedom, dancers, settings)
+  // A way already leads around the dancers, and a swirl or a push could hold a bird back from it.
+  if not (course?.has_way else false) {
+    urge += swirling(bird.position, velocity, whim_now, freedom, dancers, settings)
+  }
+
   (velocity + urge / settings.frames_per_second) * settings.speed_limit
 }
 

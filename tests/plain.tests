@@ -24,19 +24,25 @@ pub fn plain_step(flock: Flock, dancer_points: [Point], places: [Point]) -> List
   var next = List<PlainBird>()
   for i, bird in birds {
     whim = unit(F64(i) * 137.507_764_050_037_85.to_radians() + 4.0 * seconds)
-    var freedom = 1.0
+    var freedom = 1.0, has_way = false
     var goal = roaming(bird, size, limit, seconds) + edges(bird.position, size) + whim * 0.5
     if not places.is_empty() {
       (place, side) = (places[i].to_f64(), min(size.x, size.y))
-      freedom = min(4.0 * (place - bird.position).length() / side, 1.0).powi(2)
-      wanted = capped((place + whim * (side / 250.0) - bird.position) * 3.0, limit)
+      way = sky.way_to_place(bird.position, place)
+      has_way = way is not none
+      ahead = way else place - bird.position
+      freedom = min(4.0 * ahead.length() / side, 1.0).powi(2)
+      wanted = capped((ahead + whim * (side / 250.0)) * 3.0, limit)
       goal = (wanted - bird.velocity) * (10.0 / limit)
     }
 
-    urge = goal
-      + flocking(bird, birds, settings) * freedom
-      + swirl(bird, dancers, whim, freedom, size, berth, limit)
+    var urge = goal + flocking(bird, birds, settings) * freedom
+    if not has_way {
+      urge += swirl(bird, dancers, whim, freedom, size, berth, limit)
+    }
+
     var velocity = bird.velocity + urge * (limit / rate)
+    if not places.is_empty() { velocity = sky.eased(bird.position, velocity) }
     if sky.way_out(bird.position) is some(out) {
       velocity = leaving(bird.position, velocity, out, sky, limit, rate)
     }

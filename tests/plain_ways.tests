@@ -85,6 +85,19 @@ pub fn Sky.way_out(self, point: Vec2<F64>) -> Vec2<F64>? {
   ways.min_by(way => way.0).map(way => way.1)
 }
 
+// Returns the direction of the best way to the place, times the distance to it. The nearest exit
+// stands in for a place that's in a berth.
+pub fn Sky.way_to_place(self, from: Vec2<F64>, place: Vec2<F64>) -> Vec2<F64>? {
+  var goal = place
+  if @dancers.any(dancer => (place - dancer).length() < @berth) {
+    exits = @exits(place)
+    goal =
+      try exits.min_by(exit => (exit - place).length() + @lean((exit - place).normalize_or_zero()))
+  }
+
+  @best_way(from, goal).map(best => best.first * (goal - from).length())
+}
+
 fn Sky.best_way(self, from: Vec, to: Vec) -> Best? {
   if @is_clear(from, to) {
     first = (to - from).normalize_or_zero()
@@ -162,4 +175,27 @@ fn Sky.bend(self, circle: (Vec, F64), a: Line, b: Line) -> F64 {
   sweep = (sense * (b.angle - a.angle)).floor_mod(tau)
   if shut.any(angle => (sense * (angle - first)).floor_mod(tau) < sweep) { return F64.infinity() }
   radius * sweep
+}
+
+// Returns the nearest velocity that would take at least a tenth of a second to reach each berth. It
+// tries the wanted one, the nearest at each berth's limit, and those at two limits.
+pub fn Sky.eased(self, position: Vec2<F64>, wanted: Vec2<F64>) -> Vec2<F64> {
+  limits = @on_stage().map(dancer => {
+    clearance = (dancer - position).length() - @berth - 2.0 * @slack()
+    ((dancer - position).normalize_or_zero(), max(clearance, 0.0) / 0.1)
+  })
+
+  var choices: List<Vec> = [wanted]
+  for (a, most_a) in limits {
+    choices.push(wanted + a * (most_a - wanted.dot(a)))
+    for (b, most_b) in limits {
+      if a.cross(b) <= 0.0 { continue }
+      choices.push((a.perpendicular() * most_b - b.perpendicular() * most_a) / a.cross(b))
+    }
+  }
+
+  rounding = 1e-12 * wanted.length()
+  choices.retain(choice => limits.all(((inward, most)) => choice.dot(inward) <= most + rounding))
+  choices.min_by(choice => (choice - wanted).length())
+    else panic("some velocity is within the limits")
 }
