@@ -2,7 +2,7 @@
 // crowds dancers around it, so it knows that there's one without searching for it.
 
 import random { Rng }
-import starlings { Flock, Point, Settings }
+import starlings { Bird, Flock, Point, Settings }
 import ./checks {
   any_direction, anywhere, distance, dot_at, has_arrived, hd, pile, point, slow_frames,
   step_and_check, swaying,
@@ -73,4 +73,30 @@ test "birds get to a place that's just outside a berth, from any side" (seed: In
   place = dancer + outward * (hd.berth * F32(1.0 + 0.6 * rng.float().powi(3)) + sway + 0.01)
   start = dancer + any_direction(edit rng) * 300.0
   expect_arrival([start, dancer + outward.perpendicular() * 200.0, place], [dancer], sway, hd)
+}
+
+// Whatever the narrowest gap that a bird will use, a tracker's jitter may open and shut one.
+test "a narrow gap that comes and goes doesn't keep birds from a wide one" (seed: Int) {
+  set_time_limit(120s)
+  var rng = random.new(seed)
+  gap = rng.choice([F32(0), hd.berth * F32(rng.float())]) else 0.0
+  jitter = rng.choice([F32(1), 3.0]) else 0.0
+
+  // The wall runs from the left edge, with the narrow gap after its first dancer.
+  wall = List.filled_by(9, i => {
+    point(if i == 0 { 90.0 } else { 90.0 + 2.0 * hd.berth + gap + 170.0 * F32(i - 1) }, 540.0)
+  })
+
+  birds = List.filled_by(6, _ => {
+    Bird { position: point(F32(rng.between(300, 900)), 650.0), velocity: point(0.0, 0.0) }
+  })
+
+  var flock = Flock.from_birds(birds, hd)
+  shape = dot_at(point(200.0, 100.0))
+  for _ in 0..900 {
+    dancers = wall.map(dancer => dancer + point(jitter * F32(2.0 * rng.float() - 1.0), 0.0))
+    step_and_check(edit flock, dancers, shape)
+  }
+
+  expect has_arrived(flock)
 }
