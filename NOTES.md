@@ -14,6 +14,7 @@ None.
 
 ## Other rules that a user would notice
 - Without a shape, birds feel a dancer from three berths away. They all circle the same way, from the x axis toward the y axis, which is clockwise if y points down. Birds on cue only swirl like this while they have no way to their places.
+- On cue, a bird takes the shortest way, except that it goes out of its way to avoid a gap that's narrower than a berth's radius, and further the narrower that is. It uses any gap that it can see its place through, or if there's no other way.
 - On cue, a bird may skim a berth, but it slows any approach so that the rim is always a tenth of a second away.
 - A bird that's caught in a berth leaves by the shortest way, with or without a cue, and no faster than gets it out in that frame. That way only leads nearer to the dancer if edges or other berths close the shorter ones. Rule 4 still holds, so a bird that's ringed by other berths stays caught until they part.
 - A bird whose move would enter a berth hovers for that frame, and keeps its velocity. Only the position at the end of a frame counts, so in free flight a bird may hop over a berth that's narrower than one frame's flight.

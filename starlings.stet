@@ -14,6 +14,7 @@ import ./flock/shapes
 import ./flock/sharing
 import ./flock/stage
 import ./flock/steering { Weather }
+import ./flock/tolls
 
 pub type Bird = flight.Bird
 pub type FrameRate = stage.FrameRate
@@ -123,7 +124,7 @@ pub fn Flock.step(edit self, dancers: [Point], shape: Shape? = none) fails Probl
   senses = flockmates.sense(@birds, @settings)
   weather = Weather(F64(@frame) / F64(@settings.frames_per_second), @settings)
   berths = Berths(dancers, @settings)
-  chart = if @places.is_empty() { none } else { Chart(berths) }
+  chart = if @places.is_empty() { none } else { Chart(berths, tolls.gates_among(berths)) }
   for i, edit bird in @birds {
     // None of the birds that have moved so far entered a berth, which `fly` claims of each.
     invariant every j in 0..i {

@@ -6,9 +6,10 @@
 import math { tau }
 import ./berths { Berths, Vec, lean }
 import ./stage { Point }
+import ./tolls { Gate, toll_between }
 
 // `ahead` points along the first leg, and is as long as the straight line to the way's end. `cost`
-// is the way's length, to within a slack.
+// is the way's length and its tolls, to within a slack.
 pub data Way { ahead: Vec, cost: F64 }
 
 // Where a bird on cue should head, and how far it is from its place. With no way there, it's the
@@ -29,14 +30,14 @@ data Rim { pivot: Pivot, stops: List<F64>, departures: List<Size> }
 
 data Link { leg: Leg, to_rim: Size }
 
-pub type Chart { pub readonly berths: Berths, rims: List<Rim>, links: List<Link> }
+pub type Chart { berths: Berths, gates: List<Gate>, rims: List<Rim>, links: List<Link> }
 
 // A way so far, which has just reached a rim. It came by a link, unless that was its first leg.
 data Trip { first_heading: Vec, last: Link, link: Size?, cost: F64, estimate: F64 }
 
 fn is_more_promising(a: Trip, b: Trip) -> Bool { a.estimate < b.estimate }
 
-pub fn Chart.new(take berths: Berths) -> Chart {
+pub fn Chart.new(take berths: Berths, take gates: List<Gate> = []) -> Chart {
   var rims = List<Rim>(), links = List<Link>()
   for center in berths.dancers {
     touching = berths.neighbors(center).filter(neighbor => neighbor.gap <= 0.0)
@@ -51,13 +52,13 @@ pub fn Chart.new(take berths: Berths) -> Chart {
 
   for from_rim in 0..rims.size {
     for to_rim in 0..rims.size {
-      leg = leg_between(rims[from_rim].pivot, rims[to_rim].pivot, berths) else continue
+      leg = leg_between(rims[from_rim].pivot, rims[to_rim].pivot, berths, gates) else continue
       rims[from_rim].departures.push(links.size)
       links.push(Link { leg, to_rim })
     }
   }
 
-  Chart { berths, rims, links }
+  Chart { berths, gates, rims, links }
 }
 
 // A place that's in a berth stands for the nearest open sky, so its bird waits beside it.
@@ -78,13 +79,14 @@ pub fn straight_way(from: Vec, to: Vec, berths: Berths) -> Way {
   Way { ahead, cost: ahead.length() - berths.slack * lean.dot(ahead.normalize_or_zero()) }
 }
 
-// Returns none if there's no way. This is an A* search.
+// Returns none if there's no way. A clear straight line pays no toll, or a bird that fluttered
+// across a gate beside its place would fly all the way round. Otherwise this is an A* search.
 pub fn Chart.way(self, from: Vec, to: Vec) -> Way? {
   if @berths.is_clear(from, to) { return straight_way(from, to, @berths) }
 
   var trips = Heap<Trip>()
   for to_rim, rim in @rims {
-    leg = leg_between(Pivot { center: from, radius: 0.0 }, rim.pivot, @berths) else continue
+    leg = leg_between(Pivot { center: from, radius: 0.0 }, rim.pivot, @berths, @gates) else continue
     cost = leg.cost - @berths.slack * lean.dot(leg.heading)
     (last, estimate) = (Link { leg, to_rim }, cost + (to - leg.end).length())
     trips.push(
@@ -100,7 +102,7 @@ pub fn Chart.way(self, from: Vec, to: Vec) -> Way? {
     if trip.link is some(link) and replace(edit is_taken[link], true) { continue }
 
     rim = @rims[trip.last.to_rim]
-    if leg_between(rim.pivot, Pivot { center: to, radius: 0.0 }, @berths) is some(leg)
+    if leg_between(rim.pivot, Pivot { center: to, radius: 0.0 }, @berths, @gates) is some(leg)
         and @cost_after(trip, leg) is some(cost)
         and cost < (best?.cost else F64.infinity()) {
       best = Way { ahead: trip.first_heading * (to - from).length(), cost }
@@ -124,7 +126,11 @@ fn Chart.cost_after(self, trip: Trip, leg: Leg) -> F64? {
   bend = rim.pivot.turn(arrival.angle, leg.angle)
   if rim.stops.any(stop => rim.pivot.turn(arrival.angle, stop) < bend) { return none }
 
-  trip.cost + bend * rim.pivot.radius.abs() + leg.cost
+  // Two chords cross the same gates as the bend does, even if it's more than half a turn.
+  halfway = arrival.angle + bend / 2.0 * rim.pivot.radius.sign()
+  middle = rim.pivot.center + Vec { x: halfway.sin(), y: -halfway.cos() } * rim.pivot.radius
+  toll = toll_between(arrival.end, middle, @gates) + toll_between(middle, leg.start, @gates)
+  trip.cost + bend * rim.pivot.radius.abs() + toll + leg.cost
 }
 
 // Returns how far a bird turns around the pivot between two headings, from 0 to a full turn.
@@ -134,7 +140,7 @@ fn Pivot.turn(self, from: F64, to: F64) -> F64 {
 }
 
 // Returns none if there's no such line, or if it isn't in open sky.
-fn leg_between(from: Pivot, to: Pivot, berths: Berths) -> Leg? {
+fn leg_between(from: Pivot, to: Pivot, berths: Berths, gates: [Gate]) -> Leg? {
   (offset, sideways) = (to.center - from.center, to.radius - from.radius)
   squared = offset.length_squared() - sideways * sideways
 
@@ -150,7 +156,13 @@ fn leg_between(from: Pivot, to: Pivot, berths: Berths) -> Leg? {
   if to.radius != 0.0 and not berths.is_open(end) { return none }
   if not berths.is_clear(start, end) { return none }
 
-  Leg { start, end, heading, angle: angle_of(heading), cost: length }
+  Leg {
+    start,
+    end,
+    heading,
+    angle: angle_of(heading),
+    cost: length + toll_between(start, end, gates),
+  }
 }
 
 fn angle_of(heading: Vec) -> F64 { heading.y.atan2(heading.x) }

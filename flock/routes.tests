@@ -1,6 +1,7 @@
 import math { pi }
 import vectors { vec2 }
 import ./stage { Point, Settings }
+import ./tolls { gates_among }
 
 const settings = Settings { ..Settings(1000.0, 600.0), berth: 50.0 }
 
@@ -8,7 +9,8 @@ const settings = Settings { ..Settings(1000.0, 600.0), berth: 50.0 }
 const slacks = 0.003
 
 fn chart_of(dancers: [(F32, F32)]) -> Chart {
-  Chart(Berths(dancers.map(((x, y)) => Point { x, y }), settings))
+  berths = Berths(dancers.map(((x, y)) => Point { x, y }), settings)
+  Chart(berths, gates_among(berths))
 }
 
 fn way_across(dancers: [(F32, F32)], y: F64) -> Way? {
@@ -43,4 +45,16 @@ test "there's no way through a wall, even one that a dancer off the backdrop com
   wall = List.filled_by(8, i => (F32(500), F32(i * 90 - 20)))
   expect way_across(wall, each(0.0, 25.0, 300.0, 600.0)) is none
   expect way_across(wall[1..], 300.0) is not none
+}
+
+test "a way takes a gap of a berth's radius, but goes around a much narrower one" {
+  expect (way_across([(500.0, 290.0), (500.0, 440.0)], 300.0)?.ahead.y else 0.0) > 0.0
+  expect (way_across([(500.0, 290.0), (500.0, 410.0)], 300.0)?.ahead.y else 0.0) < 0.0
+  expect (way_across([(500.0, 100.0)], 90.0)?.ahead.y else 0.0) < 0.0
+  expect (way_across([(500.0, 70.0)], 60.0)?.ahead.y else 0.0) > 0.0
+}
+
+test "a narrow gap is still a way if there's no other" {
+  wall = List.filled_by(7, i => (F32(500), F32(i * 90 + if i > 3 { 11 } else { 0 })))
+  expect way_across(wall + [(F32(500), F32(600))], 100.0) is not none
 }

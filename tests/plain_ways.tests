@@ -8,7 +8,10 @@ type Vec = Vec2<F64>
 pub data Sky { dancers: List<Vec2<F64>>, berth: F64, size: Vec2<F64> }
 
 // A tangent from one circle to another, by their indexes.
-data Line { from: Int, to: Int, start: Vec, end: Vec, angle: F64, length: F64 }
+data Line { from: Int, to: Int, start: Vec, end: Vec, angle: F64, cost: F64 }
+
+// A gap that's narrower than a berth's radius, on the line from a to b.
+data Narrow { a: Vec, b: Vec, width: F64 }
 
 // The cost of the best way so far to a line's end, and the direction that it sets out in.
 data Best { cost: F64, first: Vec }
@@ -79,7 +82,7 @@ fn Sky.exits(self, point: Vec) -> List<Vec> {
 pub fn Sky.way_out(self, point: Vec2<F64>) -> Vec2<F64>? {
   others = Sky { ..self, dancers: @dancers.filter(dancer => (point - dancer).length() >= @berth) }
   ways = @exits(point).filter_map(exit => {
-    others.best_way(point, exit).map(best => (best.cost, best.first * (exit - point).length()))
+    others.best_way(point, exit, []).map(best => (best.cost, best.first * (exit - point).length()))
   })
 
   ways.min_by(way => way.0).map(way => way.1)
@@ -95,10 +98,42 @@ pub fn Sky.way_to_place(self, from: Vec2<F64>, place: Vec2<F64>) -> Vec2<F64>? {
       try exits.min_by(exit => (exit - place).length() + @lean((exit - place).normalize_or_zero()))
   }
 
-  @best_way(from, goal).map(best => best.first * (goal - from).length())
+  @best_way(from, goal, @narrows()).map(best => best.first * (goal - from).length())
 }
 
-fn Sky.best_way(self, from: Vec, to: Vec) -> Best? {
+fn Sky.narrows(self) -> List<Narrow> {
+  radius = @berth + 2.0 * @slack()
+  var narrows = List<Narrow>()
+  for a in @on_stage() {
+    // A dancer's mirror image stands in for each edge.
+    mirrors = [
+      vec2(-a.x, a.y),
+      vec2(a.x, -a.y),
+      vec2(2.0 * @size.x - a.x, a.y),
+      vec2(a.x, 2.0 * @size.y - a.y),
+    ]
+    rooms = [a.x, a.y, @size.x - a.x, @size.y - a.y]
+    for i, b in mirrors { narrows.push(Narrow { a, b, width: rooms[i] - radius }) }
+    for b in @on_stage() {
+      narrows.push(Narrow { a, b, width: (b - a).length() - 2.0 * radius })
+    }
+  }
+
+  narrows.filter(narrow => 0.0 < narrow.width < @berth)
+}
+
+fn Sky.toll(self, from: Vec, to: Vec, narrows: [Narrow]) -> F64 {
+  crossed = narrows.filter(narrow => {
+    (before, after) =
+      ((narrow.b - narrow.a).cross(from - narrow.a), (narrow.b - narrow.a).cross(to - narrow.a))
+    crossing = from.mix(to, before / (before - after))
+    (before > 0.0) != (after > 0.0) and (crossing - narrow.a).dot(crossing - narrow.b) < 0.0
+  })
+
+  crossed.sum(narrow => 5.0 * @berth * (@berth - narrow.width) / narrow.width)
+}
+
+fn Sky.best_way(self, from: Vec, to: Vec, narrows: [Narrow]) -> Best? {
   if @is_clear(from, to) {
     first = (to - from).normalize_or_zero()
     return Best { cost: (to - from).length() + @lean(first), first }
@@ -108,11 +143,11 @@ fn Sky.best_way(self, from: Vec, to: Vec) -> Best? {
   radius = @berth + 2.0 * @slack()
   var circles: List<(Vec, F64)> = [(from, 0.0), (to, 0.0)]
   for dancer in @on_stage() { circles.extend([(dancer, radius), (dancer, -radius)]) }
-  lines = @tangents(circles)
+  lines = @tangents(circles, narrows)
 
   var bests = lines.map(line => {
     first = unit(line.angle)
-    Best { cost: if line.from == 0 { line.length + @lean(first) } else { F64.infinity() }, first }
+    Best { cost: if line.from == 0 { line.cost + @lean(first) } else { F64.infinity() }, first }
   })
 
   var has_improved = true
@@ -121,7 +156,7 @@ fn Sky.best_way(self, from: Vec, to: Vec) -> Best? {
     for i, a in lines {
       for j, b in lines {
         if a.to != b.from or not bests[i].cost.is_finite() { continue }
-        cost = bests[i].cost + @bend(circles[a.to], a, b) + b.length
+        cost = bests[i].cost + @bend(circles[a.to], a, b, narrows) + b.cost
         if cost < bests[j].cost {
           bests[j] = Best { cost, first: bests[i].first }
           has_improved = true
@@ -138,7 +173,7 @@ fn Sky.best_way(self, from: Vec, to: Vec) -> Best? {
   best
 }
 
-fn Sky.tangents(self, circles: [(Vec, F64)]) -> List<Line> {
+fn Sky.tangents(self, circles: [(Vec, F64)], narrows: [Narrow]) -> List<Line> {
   var lines = List<Line>()
   for from, (a, a_radius) in circles {
     for to, (b, b_radius) in circles {
@@ -150,7 +185,8 @@ fn Sky.tangents(self, circles: [(Vec, F64)]) -> List<Line> {
       angle = (b - a).y.atan2((b - a).x) - tilt
       (start, end) = (a + unit(angle - pi / 2.0) * a_radius, b + unit(angle - pi / 2.0) * b_radius)
       if (from == 0 or @is_open(start)) and (to == 1 or @is_open(end)) and @is_clear(start, end) {
-        lines.push(Line { from, to, start, end, angle, length: (b - a).length() * tilt.cos() })
+        cost = (b - a).length() * tilt.cos() + @toll(start, end, narrows)
+        lines.push(Line { from, to, start, end, angle, cost })
       }
     }
   }
@@ -160,7 +196,7 @@ fn Sky.tangents(self, circles: [(Vec, F64)]) -> List<Line> {
 
 // Returns the cost of the arc from one line to the next. That's infinite if the arc passes the
 // point that's nearest to an edge or to another dancer, and there's no room there.
-fn Sky.bend(self, circle: (Vec, F64), a: Line, b: Line) -> F64 {
+fn Sky.bend(self, circle: (Vec, F64), a: Line, b: Line, narrows: [Narrow]) -> F64 {
   (center, radius, sense) = (circle.0, circle.1.abs(), circle.1.sign())
   var shut = List<F64>()
   for i, room in [@size.x - center.x, @size.y - center.y, center.x, center.y] {
@@ -174,7 +210,9 @@ fn Sky.bend(self, circle: (Vec, F64), a: Line, b: Line) -> F64 {
   first = a.angle - sense * pi / 2.0
   sweep = (sense * (b.angle - a.angle)).floor_mod(tau)
   if shut.any(angle => (sense * (angle - first)).floor_mod(tau) < sweep) { return F64.infinity() }
-  radius * sweep
+
+  middle = center + unit(first + sense * sweep / 2.0) * radius
+  radius * sweep + @toll(a.end, middle, narrows) + @toll(middle, b.start, narrows)
 }
 
 // Returns the nearest velocity that would take at least a tenth of a second to reach each berth. It

@@ -2,10 +2,10 @@
 // crowds dancers around it, so it knows that there's one without searching for it.
 
 import random { Rng }
-import starlings { Bird, Flock, Point, Settings }
+import starlings { Bird, Flock, Point, Settings, Shape }
 import ./checks {
   any_direction, anywhere, distance, dot_at, has_arrived, hd, pile, point, slow_frames,
-  step_and_check, swaying,
+  step_and_check, step_and_compare, swaying,
 }
 
 // A way has half a berth's radius of open sky on each side.
@@ -99,4 +99,19 @@ test "a narrow gap that comes and goes doesn't keep birds from a wide one" (seed
   }
 
   expect has_arrived(flock)
+}
+
+// Dancers on a lattice make many ties, and many ways that touch a rim right in a gap.
+test "steps around dancers agree with the plain version" (seed: Int, is_on_lattice: Bool) {
+  var rng = random.new(seed)
+  spots = List.filled_by(12, _ => {
+    spot = anywhere(edit rng)
+    if is_on_lattice { spot.map(length => (length / 120.0).round() * 120.0) } else { spot }
+  })
+
+  birds = spots[..4].map(position => Bird { position, velocity: any_direction(edit rng) * 300.0 })
+  shape = Shape.lines([[spots[4], spots[4] + point(0.0, 240.0)]])
+  dancers = spots[5..rng.between(6, 12)]
+  var flock = Flock.from_birds(birds, slow_frames)
+  for _ in 0..15 { step_and_compare(edit flock, dancers, shape) }
 }
