@@ -4,7 +4,7 @@
 import random { Rng }
 import starlings { Bird, Flock, Point, Settings, Shape }
 import ./checks {
-  any_direction, anywhere, distance, dot_at, has_arrived, hd, pile, point, slow_frames,
+  any_direction, anywhere, distance, dot_at, has_arrived, hd, pile, point, rectangle, slow_frames,
   step_and_check, step_and_compare, swaying,
 }
 
@@ -99,6 +99,24 @@ test "a narrow gap that comes and goes doesn't keep birds from a wide one" (seed
   }
 
   expect has_arrived(flock)
+}
+
+// Birds whose places are in a berth wait on its rim, where others have to get past them.
+test "the strongest separation doesn't keep birds from passing those who wait" {
+  set_time_limit(120s)
+  settings = Settings { ..slow_frames, speed_limit: 2500.0, separation: 5.0, alignment: 0.0 }
+  dancers = List.filled_by(5, i => point(600.0 + 150.0 * F32(i), 600.0))
+  shape = Shape.filled([rectangle(560.0, 450.0, 800.0, 450.0)])
+  var flock = Flock(1000, settings, 1)
+  for _ in 0..300 { step_and_check(edit flock, dancers, shape) }
+
+  for i, place in flock.places {
+    if dancers.all(dancer => distance(place, dancer) >= F64(hd.berth)) {
+      expect distance(flock.birds[i].position, place) <= 10.0
+    }
+  }
+
+  step_and_compare(edit flock, dancers, shape)
 }
 
 // Dancers on a lattice make many ties, and many ways that touch a rim right in a gap.
