@@ -64,7 +64,8 @@ pub fn steer(
     // blur.
     far = to_place.ahead.length() / (0.25 * settings.shorter_side())
     freedom = min(far * far, 1.0)
-    urge = urge * freedom + settling(to_place.ahead, velocity, whim_now, settings)
+    urge = pressing_on(urge * freedom, to_place.ahead, settings)
+      + settling(to_place.ahead, velocity, whim_now, settings)
   } else {
     urge += roaming(bird.position, velocity, weather, settings)
       + shunning_edges(bird.position, settings)
@@ -103,6 +104,14 @@ fn settling(to_place: Point, velocity: Point, whim: Point, settings: Settings) -
   flutter = whim * (0.004 * settings.shorter_side())
   approach = (to_place + flutter) * (3.0 / settings.speed_limit)
   (approach / max(approach.length(), 1.0) - velocity) * 10.0
+}
+
+// Keeps flocking from holding a bird back by more than 80% of `settling`'s pull. Otherwise a strong
+// separation could shut out a latecomer, or one that has to pass the birds that wait on a rim.
+fn pressing_on(urge: Point, to_place: Point, settings: Settings) -> Point {
+  forward = to_place.normalize_or_zero()
+  pull = min(to_place.length() * (3.0 / settings.speed_limit), 1.0) * 10.0
+  urge - forward * min(urge.dot(forward) + 0.8 * pull, 0.0)
 }
 
 // Pushes inward from a margin along each edge, and harder toward the edge itself.

@@ -24,7 +24,7 @@ pub fn plain_step(flock: Flock, dancer_points: [Point], places: [Point]) -> List
   var next = List<PlainBird>()
   for i, bird in birds {
     whim = unit(F64(i) * 137.507_764_050_037_85.to_radians() + 4.0 * seconds)
-    var freedom = 1.0, has_way = false
+    var freedom = 1.0, has_way = false, social = flocking(bird, birds, settings)
     var goal = roaming(bird, size, limit, seconds) + edges(bird.position, size) + whim * 0.5
     if not places.is_empty() {
       (place, side) = (places[i].to_f64(), min(size.x, size.y))
@@ -34,9 +34,14 @@ pub fn plain_step(flock: Flock, dancer_points: [Point], places: [Point]) -> List
       freedom = min(4.0 * ahead.length() / side, 1.0).powi(2)
       wanted = capped((ahead + whim * (side / 250.0)) * 3.0, limit)
       goal = (wanted - bird.velocity) * (10.0 / limit)
+
+      social = social * freedom
+      forward = ahead.normalize_or_zero()
+      excess = -social.dot(forward) - 8.0 * capped(ahead * 3.0, limit).length() / limit
+      if excess > 0.0 { social += forward * excess }
     }
 
-    var urge = goal + flocking(bird, birds, settings) * freedom
+    var urge = goal + social
     if not has_way {
       urge += swirl(bird, dancers, whim, freedom, size, berth, limit)
     }
