@@ -124,14 +124,14 @@ pub fn Flock.step(edit self, dancers: [Point], shape: Shape? = none) fails Probl
   senses = flockmates.sense(@birds, @settings)
   weather = Weather(F64(@frame) / F64(@settings.frames_per_second), @settings)
   berths = Berths(dancers, @settings)
-  chart = if @places.is_empty() { none } else { Chart(berths, tolls.gates_among(berths)) }
+  var chart = if @places.is_empty() { none } else { Chart(berths, tolls.gates_among(berths)) }
   for i, edit bird in @birds {
     // None of the birds that have moved so far entered a berth, which `fly` claims of each.
     invariant every j in 0..i {
       not flight.enters_berth((old @birds)[j].position, @birds[j].position, dancers, @settings)
     }
 
-    course = if chart is some(ways) { ways.course(bird.position, @places[i]) } else { none }
+    course = if edit chart is some(ways) { ways.course(bird.position, @places[i]) } else { none }
     var wanted = steering.steer(bird, senses[i], @whims[i], course, dancers, weather, @settings)
     if course is not none { wanted = easing.ease_off(bird.position, wanted, berths) }
     wanted = escape.if_caught(bird.position, wanted, berths, @settings)

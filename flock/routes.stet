@@ -24,13 +24,19 @@ data Pivot { center: Vec, radius: F64 }
 data Leg { start: Vec, end: Vec, heading: Vec, angle: F64, cost: F64 }
 
 // One sense of one berth's rim. A bend can't turn through any of the angles in `stops`, where the
-// rim runs into an edge or another berth. `departures` has the indexes of the links that start
-// here.
-data Rim { pivot: Pivot, stops: List<F64>, departures: List<Size> }
+// rim runs into an edge or another berth. `gates` has those that a bend could cross, and
+// `departures` the indexes of the links that start here.
+data Rim { pivot: Pivot, stops: List<F64>, gates: List<Gate>, departures: List<Size> }
 
 data Link { leg: Leg, to_rim: Size }
 
-pub type Chart { berths: Berths, gates: List<Gate>, rims: List<Rim>, links: List<Link> }
+pub type Chart {
+  berths: Berths,
+  gates: List<Gate>,
+  rims: List<Rim>,
+  links: List<Link>,
+  cut_off: List<(Vec, Vec)> = [],  // Pairs of points that `course` has found no way between.
+}
 
 // A way so far, which has just reached a rim. It came by a link, unless that was its first leg.
 data Trip { first_heading: Vec, last: Link, link: Size?, cost: F64, estimate: F64 }
@@ -45,6 +51,7 @@ pub fn Chart.new(take berths: Berths, take gates: List<Gate> = []) -> Chart {
       rims.push(Rim {
         pivot: Pivot { center, radius: sense * berths.bend_radius() },
         stops: touching.map(neighbor => angle_of(neighbor.direction.perpendicular() * sense)),
+        gates: gates.filter(gate => gate.distance_to(center) <= berths.bend_radius()),
         departures: [],
       })
     }
@@ -61,12 +68,27 @@ pub fn Chart.new(take berths: Berths, take gates: List<Gate> = []) -> Chart {
   Chart { berths, gates, rims, links }
 }
 
-// A place that's in a berth stands for the nearest open sky, so its bird waits beside it.
-pub fn Chart.course(self, position: Point, place: Point) -> Course {
-  (here, home) = (position.to_f64(), place.to_f64())
-  goal = nearest(@berths.exits(home), home, @berths) else home
-  way = if @berths.covers(goal) { none } else { @way(here, goal) }
-  Course { ahead: (way?.ahead else home - here).to_f32(), has_way: way is not none }
+// A point that's in a berth stands for the nearest open sky, so a bird whose place is covered waits
+// beside it.
+pub fn Chart.course(edit self, position: Point, place: Point) -> Course {
+  if @uncovered(position.to_f64()) is some(from)
+      and @uncovered(place.to_f64()) is some(to)
+      and not @is_known_cut_off(from, to) {
+    if @way(from, to) is some(way) { return Course { ahead: way.ahead.to_f32(), has_way: true } }
+    if @berths.is_open(from) and @berths.is_open(to) { @cut_off.push((from, to)) }
+  }
+
+  Course { ahead: place - position, has_way: false }
+}
+
+fn Chart.uncovered(self, point: Vec) -> Vec? {
+  if @berths.covers(point) { nearest(@berths.exits(point), point, @berths) } else { point }
+}
+
+// A search that fails has tried every link, and birds may wait behind a wall for a long time. So
+// one bird's failure answers for those in sight of it, whose goals are in sight of its goal.
+fn Chart.is_known_cut_off(self, from: Vec, to: Vec) -> Bool {
+  @cut_off.any(((start, end)) => @berths.is_clear(end, to) and @berths.is_clear(start, from))
 }
 
 pub fn nearest(points: [Vec], from: Vec, berths: Berths) -> Vec? {
@@ -96,10 +118,10 @@ pub fn Chart.way(self, from: Vec, to: Vec) -> Way? {
   }
 
   var best: Way? = none
-  var is_taken = List.filled(@links.size, false)
+  var least_costs = List.filled(@links.size, F64.infinity())
   while trips.pop(is_more_promising) is some(trip) {
     if best is some(way) and way.cost <= trip.estimate { break }
-    if trip.link is some(link) and replace(edit is_taken[link], true) { continue }
+    if trip.link is some(link) and trip.cost > least_costs[link] { continue }
 
     rim = @rims[trip.last.to_rim]
     if leg_between(rim.pivot, Pivot { center: to, radius: 0.0 }, @berths, @gates) is some(leg)
@@ -109,9 +131,13 @@ pub fn Chart.way(self, from: Vec, to: Vec) -> Way? {
     }
 
     for link in rim.departures {
-      if is_taken[link] { continue }
+      // The first test saves working out most bends.
       last = @links[link]
+      if trip.cost + last.leg.cost >= least_costs[link] { continue }
       cost = @cost_after(trip, last.leg) else continue
+      if cost >= least_costs[link] { continue }
+
+      least_costs[link] = cost
       estimate = cost + (to - last.leg.end).length()
       trips.push(Trip { ..trip, last, link, cost, estimate }, is_more_promising)
     }
@@ -126,11 +152,13 @@ fn Chart.cost_after(self, trip: Trip, leg: Leg) -> F64? {
   bend = rim.pivot.turn(arrival.angle, leg.angle)
   if rim.stops.any(stop => rim.pivot.turn(arrival.angle, stop) < bend) { return none }
 
+  cost = trip.cost + bend * rim.pivot.radius.abs() + leg.cost
+  if rim.gates.is_empty() { return cost }
+
   // Two chords cross the same gates as the bend does, even if it's more than half a turn.
   halfway = arrival.angle + bend / 2.0 * rim.pivot.radius.sign()
   middle = rim.pivot.center + Vec { x: halfway.sin(), y: -halfway.cos() } * rim.pivot.radius
-  toll = toll_between(arrival.end, middle, @gates) + toll_between(middle, leg.start, @gates)
-  trip.cost + bend * rim.pivot.radius.abs() + toll + leg.cost
+  cost + toll_between(arrival.end, middle, rim.gates) + toll_between(middle, leg.start, rim.gates)
 }
 
 // Returns how far a bird turns around the pivot between two headings, from 0 to a full turn.

@@ -11,6 +11,11 @@ const half_gap_toll = 5.0
 // A line across a narrow gap. It starts at a dancer, and ends at another or beyond an edge.
 pub data Gate { from: Vec, to: Vec, toll: F64 }
 
+pub fn Gate.distance_to(self, point: Vec) -> F64 {
+  along = (point - @from).dot(@to - @from) / (@to - @from).length_squared()
+  (point - @from.mix(@to, along.clamp(0.0, 1.0))).length()
+}
+
 // A gap between two berths has a gate from each side, so it costs twice as much as one at an edge.
 pub fn gates_among(berths: Berths) -> List<Gate> {
   berths.dancers.flat_map(dancer => {

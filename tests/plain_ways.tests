@@ -88,17 +88,17 @@ pub fn Sky.way_out(self, point: Vec2<F64>) -> Vec2<F64>? {
   ways.min_by(way => way.0).map(way => way.1)
 }
 
-// Returns the direction of the best way to the place, times the distance to it. The nearest exit
-// stands in for a place that's in a berth.
-pub fn Sky.way_to_place(self, from: Vec2<F64>, place: Vec2<F64>) -> Vec2<F64>? {
-  var goal = place
-  if @dancers.any(dancer => (place - dancer).length() < @berth) {
-    exits = @exits(place)
-    goal =
-      try exits.min_by(exit => (exit - place).length() + @lean((exit - place).normalize_or_zero()))
-  }
+// Returns the direction of the best way to the place, times the distance to it.
+pub fn Sky.way_to_place(self, position: Vec2<F64>, place: Vec2<F64>) -> Vec2<F64>? {
+  (from, to) = (try @stand_in(position), try @stand_in(place))
+  @best_way(from, to, @narrows()).map(best => best.first * (to - from).length())
+}
 
-  @best_way(from, goal, @narrows()).map(best => best.first * (goal - from).length())
+// The nearest exit stands in for a point that's in a berth.
+fn Sky.stand_in(self, point: Vec) -> Vec? {
+  if @dancers.all(dancer => (point - dancer).length() >= @berth) { return point }
+  exits = @exits(point)
+  exits.min_by(exit => (exit - point).length() + @lean((exit - point).normalize_or_zero()))
 }
 
 fn Sky.narrows(self) -> List<Narrow> {

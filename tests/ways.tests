@@ -5,7 +5,7 @@ import random { Rng }
 import starlings { Bird, Flock, Point, Settings, Shape }
 import ./checks {
   any_direction, anywhere, distance, dot_at, has_arrived, hd, pile, point, rectangle, slow_frames,
-  step_and_check, step_and_compare, swaying,
+  step_and_check, step_and_compare, swaying, unit,
 }
 
 // A way has half a berth's radius of open sky on each side.
@@ -132,4 +132,20 @@ test "steps around dancers agree with the plain version" (seed: Int, is_on_latti
   dancers = spots[5..rng.between(6, 12)]
   var flock = Flock.from_birds(birds, slow_frames)
   for _ in 0..15 { step_and_compare(edit flock, dancers, shape) }
+}
+
+test "each bird finds its own way, when others nearby have none" {
+  // A wall divides the stage, and a ring of dancers shuts in a spot on its right.
+  wall = List.filled_by(7, i => point(500.0, F32(60 + 160 * i)))
+  ring = List.filled_by(6, i => point(1300.0, 540.0) + unit(F64(i) * 1.047) * 180.0)
+  starts = [point(300.0, 500.0), point(1300.0, 540.0), point(700.0, 520.0), point(300.0, 560.0)]
+  birds = starts.map(position => Bird { position, velocity: point(0.0, 0.0) })
+  shape = dot_at(point(1800.0, 500.0))
+  var flock = Flock.from_birds(birds, slow_frames)
+  for _ in 0..3 { step_and_compare(edit flock, wall + ring, shape) }
+  for _ in 0..150 { step_and_check(edit flock, wall + ring, shape) }
+
+  expect flock.birds[0].position.x < 500.0 and flock.birds[3].position.x < 500.0
+  expect distance(flock.birds[1].position, starts[1]) < 155.0  // The ring is thinnest at 156.
+  expect distance(flock.birds[2].position, flock.places[2]) <= 10.0
 }
