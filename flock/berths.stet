@@ -37,6 +37,10 @@ pub fn Berths.holds(self, dancer: Vec, point: Vec) -> Bool {
   (point - dancer).length_squared() < @radius * @radius
 }
 
+pub fn Berths.is_inside_bend(self, dancer: Vec, point: Vec) -> Bool {
+  (point - dancer).length_squared() < @bend_radius() * @bend_radius()
+}
+
 // Whether the point is in any berth.
 pub fn Berths.covers(self, point: Vec) -> Bool { @dancers.any(dancer => @holds(dancer, point)) }
 
@@ -75,14 +79,21 @@ pub fn Berths.neighbors(self, dancer: Vec) -> List<Neighbor> {
   neighbors
 }
 
-// Returns the points of open sky that could be the nearest to a point that's in a berth, and none
-// for any other. Each is on the rim of a berth that holds it: straight out from the dancer, or in a
-// corner where the rim meets a neighbor.
+// Whether some gap is too narrow to bend through, but not for a straight line.
+pub fn Berths.has_hairline(self) -> Bool {
+  @dancers.any(dancer => {
+    @neighbors(dancer).any(neighbor => neighbor.gap <= 0.0 and neighbor.reach >= @radius + @slack)
+  })
+}
+
+// Returns the points of open sky that could be the nearest to a point that's in a berth, or within
+// rounding of one. Each is on the rim of such a berth: straight out from the dancer, or in a corner
+// where the rim meets a neighbor.
 pub fn Berths.exits(self, point: Vec) -> List<Vec> {
   rim = @radius + 3.0 * @slack
   var exits = List<Vec>()
   for dancer in @dancers {
-    if not @holds(dancer, point) { continue }
+    if not @is_inside_bend(dancer, point) { continue }
 
     exits.push(dancer + ((point - dancer).normalize() else lean) * rim)
     for neighbor in @neighbors(dancer) {

@@ -68,25 +68,28 @@ pub fn Chart.new(take berths: Berths, take gates: List<Gate> = []) -> Chart {
   Chart { berths, gates, rims, links }
 }
 
-// A point that's in a berth stands for the nearest open sky, so a bird whose place is covered waits
-// beside it.
+// A bird whose place is in a berth waits beside it.
 pub fn Chart.course(edit self, position: Point, place: Point) -> Course {
-  if @uncovered(position.to_f64()) is some(from)
-      and @uncovered(place.to_f64()) is some(to)
+  if @stand_in(position.to_f64()) is some(from)
+      and @stand_in(place.to_f64()) is some(to)
       and not @is_known_cut_off(from, to) {
     if @way(from, to) is some(way) { return Course { ahead: way.ahead.to_f32(), has_way: true } }
-    if @berths.is_open(from) and @berths.is_open(to) { @cut_off.push((from, to)) }
+    if not @berths.has_hairline() { @cut_off.push((from, to)) }
   }
 
   Course { ahead: place - position, has_way: false }
 }
 
-fn Chart.uncovered(self, point: Vec) -> Vec? {
-  if @berths.covers(point) { nearest(@berths.exits(point), point, @berths) } else { point }
+// The nearest exit stands in for a point that's inside the circle that ways bend around. Otherwise
+// a bird that's wedged between a berth and an edge might find no leg to start on.
+fn Chart.stand_in(self, point: Vec) -> Vec? {
+  if not @berths.dancers.any(dancer => @berths.is_inside_bend(dancer, point)) { return point }
+  nearest(@berths.exits(point), point, @berths)
 }
 
 // A search that fails has tried every link, and birds may wait behind a wall for a long time. So
-// one bird's failure answers for those in sight of it, whose goals are in sight of its goal.
+// one bird's failure answers for those in sight of it, whose goals are in sight of its goal. That
+// isn't so beside a hairline gap, which only some of them would be lined up with.
 fn Chart.is_known_cut_off(self, from: Vec, to: Vec) -> Bool {
   @cut_off.any(((start, end)) => @berths.is_clear(end, to) and @berths.is_clear(start, from))
 }

@@ -54,7 +54,7 @@ fn Sky.is_clear(self, from: Vec, to: Vec) -> Bool {
 fn Sky.exits(self, point: Vec) -> List<Vec> {
   rim = @berth + 3.0 * @slack()
   var exits = List<Vec>()
-  for dancer in @on_stage().filter(dancer => (point - dancer).length() < @berth) {
+  for dancer in @on_stage().filter(dancer => (point - dancer).length() < @berth + 2.0 * @slack()) {
     exits.push(dancer + ((point - dancer).normalize() else unit(1.0)) * rim)
     for sign in [1.0, -1.0] {
       // Where a circle doesn't reach, these give a NaN, which isn't open.
@@ -80,6 +80,7 @@ fn Sky.exits(self, point: Vec) -> List<Vec> {
 // For a point in a berth, returns the direction of the best way out, times the distance to its
 // exit.
 pub fn Sky.way_out(self, point: Vec2<F64>) -> Vec2<F64>? {
+  if @dancers.all(dancer => (point - dancer).length() >= @berth) { return none }
   others = Sky { ..self, dancers: @dancers.filter(dancer => (point - dancer).length() >= @berth) }
   ways = @exits(point).filter_map(exit => {
     others.best_way(point, exit, []).map(best => (best.cost, best.first * (exit - point).length()))
@@ -94,9 +95,12 @@ pub fn Sky.way_to_place(self, position: Vec2<F64>, place: Vec2<F64>) -> Vec2<F64
   @best_way(from, to, @narrows()).map(best => best.first * (to - from).length())
 }
 
-// The nearest exit stands in for a point that's in a berth.
+// The nearest exit stands in for a point that's in a berth, or within two slacks of one.
 fn Sky.stand_in(self, point: Vec) -> Vec? {
-  if @dancers.all(dancer => (point - dancer).length() >= @berth) { return point }
+  if @on_stage().all(dancer => (point - dancer).length() >= @berth + 2.0 * @slack()) {
+    return point
+  }
+
   exits = @exits(point)
   exits.min_by(exit => (exit - point).length() + @lean((exit - point).normalize_or_zero()))
 }

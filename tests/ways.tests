@@ -149,3 +149,54 @@ test "each bird finds its own way, when others nearby have none" {
   expect distance(flock.birds[1].position, starts[1]) < 155.0  // The ring is thinnest at 156.
   expect distance(flock.birds[2].position, flock.places[2]) <= 10.0
 }
+
+fn compare_near_dancers(settings: Settings, seed: Int) {
+  var rng = random.new(seed), flock = Flock(4, settings, seed)
+  shape = Shape.lines([[Point.zero(), settings.size()]])
+
+  // Each dancer is within three berths of a bird or a place.
+  spots = flock.birds.map(bird => bird.position) + shape.places(4)
+  dancers = rng.sample(spots, 4).map(spot => {
+    spot + any_direction(edit rng) * (3.0 * settings.berth * F32(rng.float()))
+  })
+
+  for _ in 0..8 { step_and_compare(edit flock, dancers, shape) }
+}
+
+test "steps around dancers agree with the plain version, whatever the settings" (
+  settings: Settings,
+  seed: Int,
+) {
+  compare_near_dancers(settings, seed)
+}
+
+// In these, one bird's failed search once answered for another that was lined up with a gap.
+test "steps agree with the plain version where rounding is as wide as a gap" {
+  calm = Settings {
+    ..slow_frames,
+    sight: 1.0,
+    spacing: 1.0,
+    separation: 0.0,
+    alignment: 0.0,
+    cohesion: 0.0,
+  }
+
+  compare_near_dancers(
+    Settings { ..calm, width: 238_210.0, height: 0.701_480_3, speed_limit: 1.0, berth: 0.5 },
+    9,
+  )
+  compare_near_dancers(
+    Settings { ..calm, width: 2.0, height: 940_316.0, speed_limit: 44.0, berth: 0.85 },
+    0,
+  )
+}
+
+test "a bird that's wedged between a berth and an edge finds its way" {
+  dancer = point(960.0, 1000.0)
+  wedge =
+    point(960.0 + (hd.berth * hd.berth - 80.0 * 80.0).sqrt() + each(F32(0.001), 0.005), 1080.0)
+  var flock = Flock.from_birds(pile(1, wedge), hd)
+  shape = dot_at(point(300.0, 1000.0))
+  for _ in 0..300 { step_and_compare(edit flock, [dancer], shape) }
+  expect has_arrived(flock)
+}
