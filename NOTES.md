@@ -16,7 +16,7 @@ None.
 - Without a shape, birds feel a dancer from three berths away. They all circle the same way, from the x axis toward the y axis, which is clockwise if y points down. Birds on cue only swirl like this while they have no way to their places.
 - On cue, a bird takes the shortest way, except that it goes out of its way to avoid a gap that's narrower than a berth's radius, and further the narrower that is. It uses any gap that it can see its place through, or if there's no other way.
 - On cue, a bird may skim a berth, but it slows any approach so that the rim is always a tenth of a second away.
-- A bird that's caught in a berth leaves by the shortest way, with or without a cue, and no faster than gets it out in that frame. That way only leads nearer to the dancer if edges or other berths close the shorter ones. Rule 4 still holds, so a bird that's ringed by other berths stays caught until they part.
+- A caught bird is hurried no more than gets it out in that frame, so a sway only nudges it. Its way out only leads nearer to the dancer if edges or other berths close the shorter ones.
 - A bird whose move would enter a berth hovers for that frame, and keeps its velocity. Only the position at the end of a frame counts, so in free flight a bird may hop over a berth that's narrower than one frame's flight.
 - Birds turn away from an edge before they reach it. One that does reach it stops there, and bounces off in the next frame.
 - Without a shape, the flock cruises at about 70% of the speed limit, around a point that wanders over the backdrop. That point's path is the same for every seed.
@@ -25,6 +25,6 @@ None.
 - A bird at its place flutters in a circle, whose radius is under 0.4% of the backdrop's shorter side. It ignores `spacing` there, so a small shape is as dense as it needs to be.
 - Birds trail a moving shape by about a third of a second.
 - A place that's off the backdrop moves to the nearest point on it, so several birds may share a corner.
-- A dancer's berth comes before a shape. A bird whose place is in a berth waits at the nearest point outside it, and one whose place is just outside goes right to it.
+- A dancer's berth comes before a shape. A bird whose place is in a berth waits at the nearest point outside it, if it can get there, and one whose place is just outside goes right to it.
 - A bird that isn't moving has no meaningful heading, but its heading is still a finite number.
 - In free flight, a few birds may linger in a pocket between still dancers and an edge, since they won't cross a berth to leave it.

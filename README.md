@@ -41,6 +41,13 @@ demo/main.stet is a longer rehearsal, with three dancers and two cues. This draw
 
 A shape may move or change in every frame. Building one fails if a point isn't finite, or if it has no length or area. To go back to a cue in rehearsal, keep a copy of the Flock.
 
+## Dancers and cues
+On cue, every bird that has a way to its place flies around the dancers and gets there, whether they're still or swaying, and on whichever side the way lies.
+- A gap counts as a way if it's at least a berth's radius wide, between two berths or between a berth and an edge. So leave 3 × `berth` between two dancers, or 2 × `berth` between a dancer and an edge.
+- A bird may use a narrower gap or go around, so don't count on one to let birds through or to hold them back.
+- A bird with no way waits outside the berths, and comes when a way opens. So does one whose place is in a berth.
+- A bird that a dancer steps onto flies out by the shortest way, within the speed limit, with or without a cue. It won't enter another berth to do so, so one that's ringed by other dancers stays until they part.
+
 ## Settings
 The backdrop runs from (0, 0) to (width, height), in any unit. `Settings(width, height)` chooses the rest in proportion to the shorter side. To change some, write `Settings { ..Settings(12.0, 7.0), berth: 0.9, frames_per_second: 30.0 }`.
 
@@ -57,13 +64,15 @@ The backdrop runs from (0, 0) to (width, height), in any unit. `Settings(width, 
 A setting outside its range panics, so test one from a file first, as in `Length.of(x)`. For fewer than 20 frames a second, take several steps for each frame that you draw.
 
 ## Speed
-Birds are sorted into a grid, and each one sums its flockmates eight at a time, with distance masks (flock/flockmates.stet). On one core of a recent x86-64 server, the demo's 2,000 birds and 900 frames take about 0.4 seconds. The work grows with the number of birds that each can see: with the default settings, a frame takes 0.2 ms for 2,000 birds and 7 ms for 20,000. For a larger flock, shrink `sight` and `spacing`.
+Birds are sorted into a grid, and each one sums its flockmates eight at a time, with distance masks (flock/flockmates.stet). On one core of a recent x86-64 server, the demo's 2,000 birds and 900 frames take about 0.5 seconds. The work grows with the number of birds that each can see: with the default settings, a frame takes 0.2 ms for 2,000 birds and 7 ms for 20,000. For a larger flock, shrink `sight` and `spacing`.
+
+On cue, each bird that has a berth between it and its place searches for a way in every frame (flock/routes.stet). For 2,000 birds and five to ten dancers, such a frame takes 2 to 10 ms. That grows quickly with the cast, and most when only narrow gaps lead to the shape: it can pass 100 ms for 14 dancers who stand like that, or for 100 anywhere.
 
 ## What's proved
 These hold for any settings, dancers and shape, whenever a call returns:
 - Every bird's position is on the backdrop, and so is never a NaN or infinite.
 - No bird's velocity is over the speed limit.
-- A step never takes a bird from outside a dancer's berth to inside it, by the dancer's position in that step. A dancer can still move onto a bird.
+- A step never takes a bird from outside a dancer's berth to inside it, by the dancer's position in that step. A dancer can still move onto a bird, and what that bird then does in the berth is only tested.
 - A flock has the number of birds that you asked for, and no step changes that.
 - A step fails exactly when a dancer's position isn't finite, and then it changes nothing.
 
@@ -71,8 +80,9 @@ These hold for any settings, dancers and shape, whenever a call returns:
 That steering gives a finite velocity is checked for each bird in every step, and a bug there would panic. Indexes are checked too. It isn't proved that no check fails, but the tests try extreme settings, and up to 2,000 birds on one spot.
 
 ## What's only tested
-- One step agrees with a plain bird-by-bird version in F64 (tests/plain.tests): each velocity to within 1/100,000 of the speed limit, and each position to match, apart from its rounding to an F32. That version is given the package's own `places`. A bird that would land within rounding of a berth's edge could be stopped by one version and not the other.
+- One step agrees with a plain bird-by-bird version in F64 (tests/plain.tests): each velocity to within 1/100,000 of the speed limit, and each position to match, apart from its rounding to an F32. That version is given the package's own `places`, and finds its own ways around the dancers. A bird that would land within rounding of a berth's edge could be stopped by one version and not the other, and one with two ways that tie within rounding could take either.
 - The distance that a bird moves in a frame is within the speed limit, apart from the same rounding.
-- Birds on the same spot part. They swirl around dancers, and leave a berth that they're caught in.
+- Birds on the same spot part. They swirl around dancers.
+- All of "Dancers and cues" above: that birds with a way arrive, that the others wait, and that a caught bird leaves and takes no shortcut. The tests draw stages of up to 29 still or swaying dancers (tests/ways.tests and tests/caught.tests).
 - Places are spread evenly over a shape, and each goes to one bird. The birds reach them, and fly on afterward.
 - The rehearsal takes seconds at most (test/rehearsal.stet).
