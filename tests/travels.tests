@@ -1,0 +1,120 @@
+// On cue, every bird with a way gets to its place while the dancers are still traveling. Each test
+// draws a group that can't shut a bird in, and sends it through a shape and on across the stage.
+
+import math { pi, tau }
+import random { Rng }
+import starlings { Bird, Flock, Point, Settings, Shape }
+import ./checks { distance, has_arrived, hd, point, step_and_check, unit }
+
+// The group travels along the x axis of its `pose`, which lies along `forward` on the stage.
+// `spin` is in radians a second.
+data Group { pose: List<Point>, start: Point, forward: Point, speed: F32, spin: F32 = 0.0 }
+
+fn Group.at(self, seconds: F32) -> List<Point> {
+  @pose.map(dancer => {
+    traveled = dancer.rotate(unit(F64(@spin * seconds))) + point(@speed * seconds, 0.0)
+    @start + traveled.rotate(@forward)
+  })
+}
+
+fn reach_of(pose: [Point]) -> F32 {
+  pose.map(dancer => dancer.length()).max_by(length => length) else panic("a pose has a dancer")
+}
+
+// Small berths and slow birds leave a group room to travel a long way in any direction.
+fn any_settings(edit rng: Rng) -> Settings {
+  strengths = List.filled_by(3, _ => rng.choice([F32(0), 1.0, 1.0, 5.0]) else 1.0)
+  Settings {
+    ..hd,
+    width: 2000.0,
+    height: 2000.0,
+    berth: 20.0,
+    speed_limit: 100.0,
+    frames_per_second: rng.choice([F32(20), 30.0, 60.0]) else 60.0,
+    separation: strengths[0],
+    alignment: strengths[1],
+    cohesion: strengths[2],
+  }
+}
+
+fn any_speed(settings: Settings, edit rng: Rng) -> F32 {
+  settings.speed_limit * (rng.choice([F32(0.5), F32(0.2 + 0.3 * rng.float())]) else 0.5)
+}
+
+// Returns a chain of dancers that starts at zero, with a link for each heading. Each berth overlaps
+// the last or leaves a narrow gap, and a long link keeps a bend from closing into a pocket.
+fn chain(headings: [F64], berth: F32, edit rng: Rng) -> List<Point> {
+  shortest = if headings.all(heading => heading == headings[0]) { 0.3 } else { 1.75 }
+  var pose: List<Point> = [Point.zero()]
+  for i, heading in headings {
+    apart = rng.choice([1.99, 2.01, shortest + (2.5 - shortest) * rng.float()]) else 2.0
+    pose.push(pose[i] + unit(heading) * (berth * F32(apart)))
+  }
+
+  pose
+}
+
+// Birds rest on a line across the group's path. Once the group is past it, they have three seconds,
+// and the time to fly three times the group's width. The group doesn't stop.
+fn expect_return(group: Group, settings: Settings) {
+  reach = reach_of(group.pose) + settings.berth
+  middle = group.start + group.forward * reach
+  ends = [reach, -reach].map(aside => middle + group.forward.perpendicular() * aside)
+  shape = Shape.lines([ends.map(end => end.max(Point.zero()).min(settings.size()))])
+  birds = shape.places(16).map(position => Bird { position, velocity: Point.zero() })
+
+  allowed = 2.0 * reach / group.speed + 3.0 + 6.0 * reach / settings.speed_limit
+  var flock = Flock.from_birds(birds, settings)
+  while F32(flock.frame) < allowed * settings.frames_per_second {
+    dancers = group.at(F32(flock.frame) / settings.frames_per_second)
+    step_and_check(edit flock, dancers, shape)
+    for bird in flock.birds {
+      expect dancers.all(dancer => distance(bird.position, dancer) >= 0.95 * F64(settings.berth))
+    }
+  }
+
+  expect has_arrived(flock)
+}
+
+test "a group doesn't carry birds away, whichever way it faces, travels or turns" (seed: Int) {
+  set_time_limit(120s)
+  var rng = random.new(seed)
+  settings = any_settings(edit rng)
+
+  // It's a line, an arc or a cup, and half of the time it's open to the front.
+  links = rng.between(1, 5)
+  bend = min(pi / 3.0, pi / F64(max(links - 1, 1))) * (rng.choice([0.0, 1.0, rng.float()]) else 0.0)
+  facing = if rng.chance(0.5) { -pi / 2.0 } else { rng.float() * tau }
+  headings = List.filled_by(links, i => facing + bend * (F64(i) - F64(links - 1) / 2.0))
+  dancers = chain(headings, settings.berth, edit rng)
+  pose = dancers.map(dancer => dancer - dancers[links] / 2.0)
+
+  // No dancer's speed is over the drawn one, even with the turn.
+  (speed, turning) = (any_speed(settings, edit rng), rng.choice([F32(0), 0.0, 0.3]) else 0.0)
+  forward = unit(rng.float() * tau)
+  expect_return(
+    Group {
+      pose,
+      start: settings.size() / 2.0 - forward * 750.0,
+      forward,
+      speed: speed * (1.0 - turning),
+      spin: speed * turning / reach_of(pose),
+    },
+    settings,
+  )
+}
+
+test "a group doesn't carry birds away along an edge" (seed: Int) {
+  set_time_limit(120s)
+  var rng = random.new(seed)
+  settings = any_settings(edit rng)
+
+  // The first berth meets the edge or leaves a gap, and the chain leans no more than leaves a way.
+  side = rng.choice([1.0, -1.0]) else 1.0
+  headings = List.filled_by(rng.below(3), _ => side * pi * (1.0 + rng.float()) / 3.0)
+  height = settings.berth * (rng.choice([F32(0.99), 1.01, F32(0.5 + 1.5 * rng.float())]) else 1.0)
+  forward = unit(F64(rng.below(4)) * pi / 2.0)
+  start = settings.size() / 2.0 + point(-750.0, F32(side) * (height - 1000.0)).rotate(forward)
+  pose = chain(headings, settings.berth, edit rng)
+  expect_return(Group { pose, start, forward, speed: any_speed(settings, edit rng) }, settings)
+}
