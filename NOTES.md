@@ -8,7 +8,7 @@ None.
 2. Every bird is always somewhere on the backdrop, even after two land on the same spot. None is lost or added.
 3. From the same starting state, one step agrees with a plain bird-by-bird version, within rounding.
 4. No bird flies into a dancer's berth. One that a dancer steps onto flies out within the speed limit, and never jumps or takes the berth as a shortcut.
-5. On cue the birds gather into the shape, each at a place of its own, and they fly on when it's taken away. Every bird with a way to its place gets there, whether the dancers are still or swaying. One with no way waits outside the berths, and comes when a way opens.
+5. On cue the birds gather into the shape, each at a place of its own, and they fly on when it's taken away. Every bird with a way to its place gets there, whether the dancers are still, swaying or traveling at up to half the speed limit. One with no way waits outside the berths, and comes when a way opens.
 6. Bad input, such as a dancer whom the tracker has lost, is refused and leaves the flock as it was.
 7. A rehearsal of two thousand birds, a few dancers and several hundred frames takes seconds at most.
 
@@ -17,6 +17,7 @@ None.
 - On cue, a bird takes the shortest way, except that it goes out of its way to avoid a gap that's narrower than a berth's radius, and further the narrower that is. It uses any gap that it can see its place through, or if there's no other way.
 - On cue, a bird may skim a berth, but it slows any approach so that the rim is always a tenth of a second away.
 - A caught bird is hurried no more than gets it out in that frame, so a sway only nudges it. Its way out only leads nearer to the dancer if edges or other berths close the shorter ones.
+- A caught bird with a way to its place flies on along that way in the same frame that gets it out, with the speed that's left. So it slides around a traveling group, and rides with it a little as it does. Birds don't foresee where a dancer is going.
 - A bird whose move would enter a berth hovers for that frame, and keeps its velocity. Only the position at the end of a frame counts, so in free flight a bird may hop over a berth that's narrower than one frame's flight.
 - Birds turn away from an edge before they reach it. One that does reach it stops there, and bounces off in the next frame.
 - Without a shape, the flock cruises at about 70% of the speed limit, around a point that wanders over the backdrop. That point's path is the same for every seed.

@@ -62,13 +62,19 @@ pub fn Berths.is_clear(self, from: Vec, to: Vec) -> Bool {
   })
 }
 
+// Returns the direction and the distance from the point to each edge.
+pub fn Berths.edges(self, point: Vec) -> [(Vec, F64); 4] {
+  [
+    (vec2(-1.0, 0.0), point.x),
+    (vec2(0.0, -1.0), point.y),
+    (vec2(1.0, 0.0), @backdrop.x - point.x),
+    (vec2(0.0, 1.0), @backdrop.y - point.y),
+  ]
+}
+
 pub fn Berths.neighbors(self, dancer: Vec) -> List<Neighbor> {
-  var neighbors = [
-    (vec2(-1.0, 0.0), dancer.x),
-    (vec2(0.0, -1.0), dancer.y),
-    (vec2(1.0, 0.0), @backdrop.x - dancer.x),
-    (vec2(0.0, 1.0), @backdrop.y - dancer.y),
-  ].map(((direction, reach)) => Neighbor { direction, reach, gap: reach - @bend_radius() })
+  var neighbors = @edges(dancer)
+    .map(((direction, reach)) => { Neighbor { direction, reach, gap: reach - @bend_radius() } })
 
   for other in @dancers {
     direction = (other - dancer).normalize() else continue

@@ -8,35 +8,49 @@ import ./stage { Point }
 // distance in the longest frame.
 const closing_rate = 10.0
 
-// Returns the velocity that's nearest to the wanted one, and within every berth's limit. Meeting
-// one limit at a time wouldn't do, since in a narrow gap each would turn the bird into the other
-// berth, where it would hover for good.
+// The direction to a berth or an edge, and the most speed that a bird may have in that direction.
+data Limit { inward: Vec, allowed: F64 }
+
 pub fn ease_off(position: Point, wanted: Point, berths: Berths) -> Point {
-  here = position.to_f64()
-  var velocity = wanted.to_f64()
-  for i, dancer in berths.dancers {
-    (inward, allowed) = limit_toward(dancer, here, berths)
-    if velocity.dot(inward) <= allowed { continue }
+  nearest_within(berth_limits(position.to_f64(), berths), wanted.to_f64()).to_f32()
+}
+
+// Eases off from the edges too. Beside a rim, a bird that stopped at one could end up in the berth.
+pub fn ease_off_with_edges(here: Vec, wanted: Vec, berths: Berths) -> Vec {
+  edge_limits =
+    berths.edges(here).map(((inward, reach)) => { Limit { inward, allowed: closing_rate * reach } })
+
+  nearest_within(berth_limits(here, berths) + edge_limits, wanted)
+}
+
+fn berth_limits(here: Vec, berths: Berths) -> List<Limit> {
+  berths.dancers.map(dancer => {
+    clearance = max((dancer - here).length() - berths.bend_radius(), 0.0)
+    Limit { inward: (dancer - here).normalize_or_zero(), allowed: closing_rate * clearance }
+  })
+}
+
+// Returns the velocity that's nearest to the wanted one, and within every limit. Meeting one limit
+// at a time wouldn't do, since in a narrow gap each would turn the bird into the other berth, where
+// it would hover for good.
+fn nearest_within(limits: [Limit], wanted: Vec) -> Vec {
+  var velocity = wanted
+  for i, limit in limits {
+    if velocity.dot(limit.inward) <= limit.allowed { continue }
 
     // The answer so far is right at this limit, as far along it as the earlier ones let it slide.
-    along = inward.perpendicular()
-    var slide = wanted.to_f64().dot(along)
-    for earlier in berths.dancers[..i] {
-      (other_inward, other_allowed) = limit_toward(earlier, here, berths)
-      (slope, room) = (along.dot(other_inward), other_allowed - allowed * inward.dot(other_inward))
+    along = limit.inward.perpendicular()
+    var slide = wanted.dot(along)
+    for earlier in limits[..i] {
+      slope = along.dot(earlier.inward)
+      room = earlier.allowed - limit.allowed * limit.inward.dot(earlier.inward)
 
       // Parallel limits never cross, though rounding can make them seem to.
       if slide * slope > room and slope.abs() > 1e-9 { slide = room / slope }
     }
 
-    velocity = inward * allowed + along * slide
+    velocity = limit.inward * limit.allowed + along * slide
   }
 
-  velocity.to_f32()
-}
-
-// Returns the direction to the dancer, and the most speed that a bird may have in that direction.
-fn limit_toward(dancer: Vec, here: Vec, berths: Berths) -> (Vec, F64) {
-  clearance = max((dancer - here).length() - berths.bend_radius(), 0.0)
-  ((dancer - here).normalize_or_zero(), closing_rate * clearance)
+  velocity
 }

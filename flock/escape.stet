@@ -2,12 +2,20 @@
 // or a bird could be drawn on through the berth and over the dancer.
 
 import ./berths { Berths, Vec }
+import ./easing
 import ./routes { Chart, Way, nearest, straight_way }
 import ./stage { Point, Settings }
 
 // Returns the velocity that takes a caught bird out by the shortest way. Any other bird gets the
-// one that it wants, and so does one that's shut in by other berths.
-pub fn if_caught(position: Point, wanted: Point, berths: Berths, settings: Settings) -> Point {
+// one that it wants, and so does one that's shut in by other berths. `has_way` says whether the
+// bird is on cue and has a way to its place.
+pub fn if_caught(
+  position: Point,
+  wanted: Point,
+  has_way: Bool,
+  berths: Berths,
+  settings: Settings,
+) -> Point {
   here = position.to_f64()
   if not berths.covers(here) { return wanted }
 
@@ -20,12 +28,15 @@ pub fn if_caught(position: Point, wanted: Point, berths: Berths, settings: Setti
     }),
   }
 
-  way = way_out(here, berths.exits(here), others) else return wanted
+  (exit, way) = way_out(here, berths.exits(here), others) else return wanted
+  (limit, rate) = (F64(settings.speed_limit), F64(settings.frames_per_second))
+  longest = limit / rate
+  if has_way and way.cost + berths.slack <= longest {
+    return out_and_on(exit, (exit - here) * rate, wanted.to_f64(), limit, berths).to_f32()
+  }
 
   // It flies no further than the exit, so a dancer's sway only nudges it. Where the way bends
   // through a narrow gap, a whole frame's flight could miss the bend and end in another berth.
-  rate = F64(settings.frames_per_second)
-  longest = F64(settings.speed_limit) / rate
   forward = way.ahead / way.ahead.length()
   var stride = min(way.ahead.length(), longest)
   while others.covers(here + forward * stride) { stride /= 2.0 }
@@ -37,14 +48,24 @@ pub fn if_caught(position: Point, wanted: Point, berths: Berths, settings: Setti
   ((forward * stride + drift.normalize_or_zero() * min(drift.length(), spare)) * rate).to_f32()
 }
 
-// Returns the shortest way to any of the exits that keeps out of the other berths.
-fn way_out(here: Vec, exits: [Vec], others: Berths) -> Way? {
+// Takes a bird to the exit, by the velocity `out`, and on from there in the same frame with all the
+// speed that's left. A dancer who travels catches the bird again in every frame, so this is all the
+// headway that it makes. It's enough to get around one who moves at half the speed limit.
+fn out_and_on(exit: Vec, out: Vec, wanted: Vec, limit: F64, berths: Berths) -> Vec {
+  onward = easing.ease_off_with_edges(exit, wanted - out, berths)
+  heading = onward.normalize_or_zero()
+  spare = max(limit * limit - out.cross(heading).powi(2), 0.0).sqrt() - out.dot(heading)
+  out + heading * min(onward.length(), spare)
+}
+
+// Returns the exit with the shortest way that keeps out of the other berths, and that way.
+fn way_out(here: Vec, exits: [Vec], others: Berths) -> (Vec, Way)? {
   first = try nearest(exits, here, others)
 
   // This is the usual case, and it saves making a chart.
-  if others.is_clear(here, first) { return straight_way(here, first, others) }
+  if others.is_clear(here, first) { return (first, straight_way(here, first, others)) }
 
   chart = Chart(others)
-  ways = exits.filter_map(exit => chart.way(here, exit))
-  ways.min_by(way => way.cost)
+  ways = exits.filter_map(exit => chart.way(here, exit).map(way => (exit, way)))
+  ways.min_by(((_, way)) => way.cost)
 }

@@ -47,9 +47,13 @@ pub fn plain_step(flock: Flock, dancer_points: [Point], places: [Point]) -> List
     }
 
     var velocity = bird.velocity + urge * (limit / rate)
-    if not places.is_empty() { velocity = sky.eased(bird.position, velocity) }
+    if not places.is_empty() { velocity = sky.eased(bird.position, velocity, false) }
     if sky.way_out(bird.position) is some(out) {
-      velocity = leaving(bird.position, velocity, out, sky, limit, rate)
+      velocity = if has_way and out.longest * rate <= limit {
+        going_on(bird.position, velocity, out.exit, sky, limit, rate)
+      } else {
+        leaving(bird.position, velocity, out.ahead, sky, limit, rate)
+      }
     }
 
     if bird.position.x == 0.0 { velocity.x = velocity.x.abs() }
@@ -75,7 +79,22 @@ fn capped(velocity: Vec, limit: F64) -> Vec {
   if velocity.length() > limit { velocity * (limit / velocity.length()) } else { velocity }
 }
 
-// A caught bird flies out, and drifts with the speed that's left, by up to half the room outside.
+// A caught bird with a way to its place reaches the exit, and adds as much of the rest of its
+// velocity as the berths, the edges and the speed limit allow. That share is found by halving.
+fn going_on(position: Vec, velocity: Vec, exit: Vec, sky: Sky, limit: F64, rate: F64) -> Vec {
+  to_exit = (exit - position) * rate
+  rest = sky.eased(exit, velocity - to_exit, true)
+  var share = 0.0
+  for halvings in 1..=50 {
+    more = share + 0.5.powi(halvings)
+    if (to_exit + rest * more).length() <= limit { share = more }
+  }
+
+  to_exit + rest * share
+}
+
+// Any other caught bird flies out, and drifts with the speed that's left, by up to half the room
+// outside.
 fn leaving(position: Vec, velocity: Vec, out: Vec, sky: Sky, limit: F64, rate: F64) -> Vec {
   var straight = capped(out * rate, limit)
   while is_entering(position, position + straight / rate, sky) { straight = straight / 2.0 }

@@ -16,6 +16,10 @@ data Narrow { a: Vec, b: Vec, width: F64 }
 // The cost of the best way so far to a line's end, and the direction that it sets out in.
 data Best { cost: F64, first: Vec }
 
+// `ahead` is the direction that a way out starts in, times the distance to its exit. `longest` is
+// the most that the way's length could be, given its cost.
+pub data WayOut { exit: Vec2<F64>, ahead: Vec2<F64>, longest: F64 }
+
 pub fn unit(angle: F64) -> Vec2<F64> { vec2(angle.cos(), angle.sin()) }
 
 fn Sky.slack(self) -> F64 { max(@size.x, @size.y) / 1e6 }
@@ -77,16 +81,16 @@ fn Sky.exits(self, point: Vec) -> List<Vec> {
   exits.filter(exit => @is_open(exit))
 }
 
-// For a point in a berth, returns the direction of the best way out, times the distance to its
-// exit.
-pub fn Sky.way_out(self, point: Vec2<F64>) -> Vec2<F64>? {
+// Returns the best way out, for a point that's in a berth.
+pub fn Sky.way_out(self, point: Vec2<F64>) -> WayOut? {
   if @dancers.all(dancer => (point - dancer).length() >= @berth) { return none }
   others = Sky { ..self, dancers: @dancers.filter(dancer => (point - dancer).length() >= @berth) }
   ways = @exits(point).filter_map(exit => {
-    others.best_way(point, exit, []).map(best => (best.cost, best.first * (exit - point).length()))
+    best = try others.best_way(point, exit, [])
+    WayOut { exit, ahead: best.first * (exit - point).length(), longest: best.cost + @slack() }
   })
 
-  ways.min_by(way => way.0).map(way => way.1)
+  ways.min_by(way => way.longest)
 }
 
 // Returns the direction of the best way to the place, times the distance to it.
@@ -219,13 +223,23 @@ fn Sky.bend(self, circle: (Vec, F64), a: Line, b: Line, narrows: [Narrow]) -> F6
   radius * sweep + @toll(a.end, middle, narrows) + @toll(middle, b.start, narrows)
 }
 
-// Returns the nearest velocity that would take at least a tenth of a second to reach each berth. It
-// tries the wanted one, the nearest at each berth's limit, and those at two limits.
-pub fn Sky.eased(self, position: Vec2<F64>, wanted: Vec2<F64>) -> Vec2<F64> {
-  limits = @on_stage().map(dancer => {
+// Returns the nearest velocity that would take at least a tenth of a second to reach each berth,
+// and each edge if it minds them. It tries the wanted one, the nearest at each limit, and those at
+// two limits.
+pub fn Sky.eased(self, position: Vec2<F64>, wanted: Vec2<F64>, minds_edges: Bool) -> Vec2<F64> {
+  var limits = @on_stage().map(dancer => {
     clearance = (dancer - position).length() - @berth - 2.0 * @slack()
     ((dancer - position).normalize_or_zero(), max(clearance, 0.0) / 0.1)
   })
+
+  if minds_edges {
+    limits.extend([
+      (vec2(1.0, 0.0), (@size.x - position.x) / 0.1),
+      (vec2(0.0, 1.0), (@size.y - position.y) / 0.1),
+      (vec2(-1.0, 0.0), position.x / 0.1),
+      (vec2(0.0, -1.0), position.y / 0.1),
+    ])
+  }
 
   var choices: List<Vec> = [wanted]
   for (a, most_a) in limits {

@@ -4,7 +4,10 @@
 import math { pi, tau }
 import random { Rng }
 import starlings { Bird, Flock, Point, Settings, Shape }
-import ./checks { distance, has_arrived, hd, point, step_and_check, unit }
+import ./checks {
+  any_direction, anywhere, distance, has_arrived, hd, point, slow_frames, step_and_check,
+  step_and_compare, unit,
+}
 
 // The group travels along the x axis of its `pose`, which lies along `forward` on the stage.
 // `spin` is in radians a second.
@@ -117,4 +120,28 @@ test "a group doesn't carry birds away along an edge" (seed: Int) {
   start = settings.size() / 2.0 + point(-750.0, F32(side) * (height - 1000.0)).rotate(forward)
   pose = chain(headings, settings.berth, edit rng)
   expect_return(Group { pose, start, forward, speed: any_speed(settings, edit rng) }, settings)
+}
+
+// The birds start on the rims, and the group is often at an edge or in a corner.
+test "steps around traveling dancers agree with the plain version" (seed: Int) {
+  var rng = random.new(seed)
+  settings = if rng.chance(0.5) { hd } else { slow_frames }
+  headings = List.filled_by(rng.below(4), _ => rng.float() * tau)
+  group = Group {
+    pose: chain(headings, hd.berth, edit rng),
+    start: anywhere(edit rng),
+    forward: any_direction(edit rng),
+    speed: hd.speed_limit * F32(1.5 * rng.float().powi(2)),
+  }
+
+  birds = group.at(0.0).map(dancer => {
+    spot = dancer + group.forward.rotate(unit(pi * (rng.float() - 0.5))) * hd.berth
+    Bird { position: spot.max(Point.zero()).min(hd.size()), velocity: Point.zero() }
+  })
+
+  shape = Shape.lines([[group.start, group.start - group.forward * 300.0]])
+  var flock = Flock.from_birds(birds, settings)
+  for frame in 0..20 {
+    step_and_compare(edit flock, group.at(F32(frame) / settings.frames_per_second), shape)
+  }
 }
