@@ -5,7 +5,7 @@ import math { pi, tau }
 import random { Rng }
 import starlings { Bird, Flock, Point, Settings, Shape }
 import ./checks {
-  any_direction, anywhere, distance, has_arrived, hd, point, slow_frames, step_and_check,
+  any_direction, anywhere, distance, has_arrived, hd, point, rectangle, slow_frames, step_and_check,
   step_and_compare, unit,
 }
 
@@ -24,14 +24,15 @@ fn reach_of(pose: [Point]) -> F32 {
   pose.map(dancer => dancer.length()).max_by(length => length) else panic("a pose has a dancer")
 }
 
-// Small berths and slow birds leave a group room to travel a long way in any direction.
+// Small berths and slow birds leave a group room to travel a long way in any direction. The smaller
+// berth is about as far as a dancer travels in the longest frame.
 fn any_settings(edit rng: Rng) -> Settings {
   strengths = List.filled_by(3, _ => rng.choice([F32(0), 1.0, 1.0, 5.0]) else 1.0)
   Settings {
     ..hd,
     width: 2000.0,
     height: 2000.0,
-    berth: 20.0,
+    berth: rng.choice([F32(20), 20.0, 3.0]) else 20.0,
     speed_limit: 100.0,
     frames_per_second: rng.choice([F32(20), 30.0, 60.0]) else 60.0,
     separation: strengths[0],
@@ -120,6 +121,42 @@ test "a group doesn't carry birds away along an edge" (seed: Int) {
   start = settings.size() / 2.0 + point(-750.0, F32(side) * (height - 1000.0)).rotate(forward)
   pose = chain(headings, settings.berth, edit rng)
   expect_return(Group { pose, start, forward, speed: any_speed(settings, edit rng) }, settings)
+}
+
+// Returns a cup that's open to the front, so that the birds in it have to outfly it. The way out is
+// a little over a berth's radius wide, and it travels at half the speed limit.
+fn deep_cup(settings: Settings) -> Group {
+  arm = List.filled_by(3, i => point(1.8 * F32(i), 1.55))
+  pose = arm + [point(-1.0, 0.0)] + arm.map(dancer => dancer * point(1.0, -1.0))
+  Group {
+    pose: pose.map(dancer => dancer * settings.berth),
+    start: point(300.0, 540.0),
+    forward: point(1.0, 0.0),
+    speed: settings.speed_limit / 2.0,
+  }
+}
+
+test "birds get out of a cup that travels, even if its berths are small" {
+  settings = Settings { ..hd, berth: each(F32(8), 12.0, 30.0) }
+  expect_return(deep_cup(settings), settings)
+}
+
+// Each bird sees many flockmates who are at rest, and is urged to match them.
+test "the strongest alignment doesn't keep birds in a cup that travels" {
+  set_time_limit(120s)
+  settings = Settings { ..slow_frames, width: 6000.0, sight: 1000.0, alignment: 5.0 }
+  shape = Shape.filled([rectangle(800.0, 100.0, 5000.0, 880.0)])
+  cup = deep_cup(settings)
+
+  birds = shape.places(150).map(position => Bird { position, velocity: Point.zero() })
+  var flock = Flock.from_birds(birds, settings)
+  for frame in 0..400 { step_and_check(edit flock, cup.at(F32(frame) / 20.0), shape) }
+  step_and_compare(edit flock, cup.at(20.0), shape)
+
+  // The cup left these places more than ten seconds ago.
+  for i, place in flock.places {
+    if place.x < 2000.0 { expect distance(flock.birds[i].position, place) <= 10.0 }
+  }
 }
 
 // The birds start on the rims, and the group is often at an edge or in a corner.
