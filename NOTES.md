@@ -15,7 +15,7 @@ None.
 ## Other rules that a user would notice
 - Without a shape, birds feel a dancer from three berths away. They all circle the same way, from the x axis toward the y axis, which is clockwise if y points down. Birds on cue only swirl like this while they have no way to their places.
 - On cue, a bird takes the shortest way, except that it goes out of its way to avoid a gap that's narrower than a berth's radius, and further the narrower that is. It uses any gap that it can see its place through, or if there's no other way.
-- On cue, a bird may skim a berth, but it slows any approach so that the rim is always a tenth of a second away.
+- On cue, a bird may skim a berth, but it slows any approach so that the rim is always a tenth of a second away. If it can fly a berth's radius in less time than that, it keeps that time instead, but at least a frame.
 - A caught bird is hurried no more than gets it out in that frame, so a sway only nudges it. Its way out only leads nearer to the dancer if edges or other berths close the shorter ones.
 - A caught bird with a way to its place flies on along that way in the same frame that gets it out, with the speed that's left. So it slides around a traveling group, and rides with it a little as it does. Birds don't foresee where a dancer is going.
 - A bird whose move would enter a berth hovers for that frame, and keeps its velocity. Only the position at the end of a frame counts, so in free flight a bird may hop over a berth that's narrower than one frame's flight.

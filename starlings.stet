@@ -133,7 +133,10 @@ pub fn Flock.step(edit self, dancers: [Point], shape: Shape? = none) fails Probl
 
     course = if edit chart is some(ways) { ways.course(bird.position, @places[i]) } else { none }
     var wanted = steering.steer(bird, senses[i], @whims[i], course, dancers, weather, @settings)
-    if course is not none { wanted = easing.ease_off(bird.position, wanted, berths) }
+    if course is not none {
+      wanted = easing.ease_off(bird.position, wanted, berths, @settings)
+    }
+
     wanted = escape.if_caught(bird.position, wanted, course?.has_way else false, berths, @settings)
     bird = bird.fly(wanted, dancers, @settings)
   }

@@ -2,32 +2,36 @@
 // hit it. Unlike a push, this lets it come as near as its way or its place needs.
 
 import ./berths { Berths, Vec }
-import ./stage { Point }
-
-// In a second, a bird may cover this many times its distance from a berth. That's half of the
-// distance in the longest frame.
-const closing_rate = 10.0
+import ./stage { Point, Settings }
 
 // The direction to a berth or an edge, and the most speed that a bird may have in that direction.
 data Limit { inward: Vec, allowed: F64 }
 
-pub fn ease_off(position: Point, wanted: Point, berths: Berths) -> Point {
-  nearest_within(berth_limits(position.to_f64(), berths), wanted.to_f64()).to_f32()
+pub fn ease_off(position: Point, wanted: Point, berths: Berths, settings: Settings) -> Point {
+  nearest_within(berth_limits(position.to_f64(), berths, settings), wanted.to_f64()).to_f32()
 }
 
 // Eases off from the edges too. Beside a rim, a bird that stopped at one could end up in the berth.
-pub fn ease_off_with_edges(here: Vec, wanted: Vec, berths: Berths) -> Vec {
-  edge_limits =
-    berths.edges(here).map(((inward, reach)) => { Limit { inward, allowed: closing_rate * reach } })
+pub fn ease_off_with_edges(here: Vec, wanted: Vec, berths: Berths, settings: Settings) -> Vec {
+  edge_limits = berths.edges(here)
+    .map(((inward, reach)) => { Limit { inward, allowed: closing_rate(settings) * reach } })
 
-  nearest_within(berth_limits(here, berths) + edge_limits, wanted)
+  nearest_within(berth_limits(here, berths, settings) + edge_limits, wanted)
 }
 
-fn berth_limits(here: Vec, berths: Berths) -> List<Limit> {
+fn berth_limits(here: Vec, berths: Berths, settings: Settings) -> List<Limit> {
+  rate = closing_rate(settings)
   berths.dancers.map(dancer => {
     clearance = max((dancer - here).length() - berths.bend_radius(), 0.0)
-    Limit { inward: (dancer - here).normalize_or_zero(), allowed: closing_rate * clearance }
+    Limit { inward: (dancer - here).normalize_or_zero(), allowed: rate * clearance }
   })
+}
+
+// In a second, a bird may cover this many times its distance from a berth. It's more if berths are
+// small, or a bird couldn't overtake traveling dancers through a gap between them. But it's never
+// more than the whole distance in one frame.
+fn closing_rate(settings: Settings) -> F64 {
+  (F64(settings.speed_limit) / F64(settings.berth)).clamp(10.0, F64(settings.frames_per_second))
 }
 
 // Returns the velocity that's nearest to the wanted one, and within every limit. Meeting one limit

@@ -29,10 +29,10 @@ pub fn if_caught(
   }
 
   (exit, way) = way_out(here, berths.exits(here), others) else return wanted
-  (limit, rate) = (F64(settings.speed_limit), F64(settings.frames_per_second))
-  longest = limit / rate
+  rate = F64(settings.frames_per_second)
+  longest = F64(settings.speed_limit) / rate
   if has_way and way.cost + berths.slack <= longest {
-    return out_and_on(exit, (exit - here) * rate, wanted.to_f64(), limit, berths).to_f32()
+    return out_and_on(exit, (exit - here) * rate, wanted.to_f64(), berths, settings).to_f32()
   }
 
   // It flies no further than the exit, so a dancer's sway only nudges it. Where the way bends
@@ -51,9 +51,9 @@ pub fn if_caught(
 // Takes a bird to the exit, by the velocity `out`, and on from there in the same frame with all the
 // speed that's left. A dancer who travels catches the bird again in every frame, so this is all the
 // headway that it makes. It's enough to get around one who moves at half the speed limit.
-fn out_and_on(exit: Vec, out: Vec, wanted: Vec, limit: F64, berths: Berths) -> Vec {
-  onward = easing.ease_off_with_edges(exit, wanted - out, berths)
-  heading = onward.normalize_or_zero()
+fn out_and_on(exit: Vec, out: Vec, wanted: Vec, berths: Berths, settings: Settings) -> Vec {
+  onward = easing.ease_off_with_edges(exit, wanted - out, berths, settings)
+  (heading, limit) = (onward.normalize_or_zero(), F64(settings.speed_limit))
   spare = max(limit * limit - out.cross(heading).powi(2), 0.0).sqrt() - out.dot(heading)
   out + heading * min(onward.length(), spare)
 }

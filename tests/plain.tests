@@ -16,7 +16,7 @@ pub fn plain_step(flock: Flock, dancer_points: [Point], places: [Point]) -> List
   seconds = F64(flock.frame) / rate
   berth = F64(settings.berth)
   dancers = dancer_points.map(dancer => dancer.to_f64())
-  sky = Sky { dancers, berth, size }
+  sky = Sky { dancers, berth, size, lead: max(min(0.1, berth / limit), 1.0 / rate) }
   birds = flock.birds.map(bird => {
     PlainBird { position: bird.position.to_f64(), velocity: bird.velocity.to_f64() }
   })

@@ -5,7 +5,9 @@ import math { pi, tau }
 import vectors { Vec2, vec2 }
 
 type Vec = Vec2<F64>
-pub data Sky { dancers: List<Vec2<F64>>, berth: F64, size: Vec2<F64> }
+
+// `lead` is the least time, in seconds, that a bird on cue keeps between itself and a rim.
+pub data Sky { dancers: List<Vec2<F64>>, berth: F64, size: Vec2<F64>, lead: F64 }
 
 // A tangent from one circle to another, by their indexes.
 data Line { from: Int, to: Int, start: Vec, end: Vec, angle: F64, cost: F64 }
@@ -223,21 +225,20 @@ fn Sky.bend(self, circle: (Vec, F64), a: Line, b: Line, narrows: [Narrow]) -> F6
   radius * sweep + @toll(a.end, middle, narrows) + @toll(middle, b.start, narrows)
 }
 
-// Returns the nearest velocity that would take at least a tenth of a second to reach each berth,
-// and each edge if it minds them. It tries the wanted one, the nearest at each limit, and those at
-// two limits.
+// Returns the nearest velocity that would take at least the lead to reach each berth, and each edge
+// if it minds them. It tries the wanted one, the nearest at each limit, and those at two limits.
 pub fn Sky.eased(self, position: Vec2<F64>, wanted: Vec2<F64>, minds_edges: Bool) -> Vec2<F64> {
   var limits = @on_stage().map(dancer => {
     clearance = (dancer - position).length() - @berth - 2.0 * @slack()
-    ((dancer - position).normalize_or_zero(), max(clearance, 0.0) / 0.1)
+    ((dancer - position).normalize_or_zero(), max(clearance, 0.0) / @lead)
   })
 
   if minds_edges {
     limits.extend([
-      (vec2(1.0, 0.0), (@size.x - position.x) / 0.1),
-      (vec2(0.0, 1.0), (@size.y - position.y) / 0.1),
-      (vec2(-1.0, 0.0), position.x / 0.1),
-      (vec2(0.0, -1.0), position.y / 0.1),
+      (vec2(1.0, 0.0), (@size.x - position.x) / @lead),
+      (vec2(0.0, 1.0), (@size.y - position.y) / @lead),
+      (vec2(-1.0, 0.0), position.x / @lead),
+      (vec2(0.0, -1.0), position.y / @lead),
     ])
   }
 
