@@ -22,7 +22,7 @@ None.
 - Birds turn away from an edge before they reach it. One that does reach it stops there, and bounces off in the next frame.
 - Without a shape, the flock cruises at about 70% of the speed limit, around a point that wanders over the backdrop. That point's path is the same for every seed.
 - Places are shared out whenever the shape differs from the last step's. Birds on the left get places on the left, and likewise from top to bottom.
-- On cue, flockmates can slow a bird on its way, but not stop it, however strong their urges are.
+- On cue, flockmates can slow a bird on its way, but not stop it, however strong their urges are. While a berth is between it and its place, they slow it by a fifth at most.
 - A bird at its place flutters in a circle, whose radius is under 0.4% of the backdrop's shorter side. It ignores `spacing` there, so a small shape is as dense as it needs to be.
 - Birds trail a moving shape by about a third of a second.
 - A place that's off the backdrop moves to the nearest point on it, so several birds may share a corner.

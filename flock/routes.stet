@@ -10,11 +10,11 @@ import ./tolls { Gate, toll_between }
 
 // `ahead` points along the first leg, and is as long as the straight line to the way's end. `cost`
 // is the way's length and its tolls, to within a slack.
-pub data Way { ahead: Vec, cost: F64 }
+pub data Way { ahead: Vec, cost: F64, is_bent: Bool = false }
 
 // Where a bird on cue should head, and how far it is from its place. With no way there, it's the
-// straight line.
-pub data Course { ahead: Point, has_way: Bool }
+// straight line. `is_bent` says that the way goes around a berth.
+pub data Course { ahead: Point, has_way: Bool, is_bent: Bool = false }
 
 // A circle that a way bends around, from the x axis toward the y axis if its radius is positive,
 // and else in the other sense. Each end of a way is one with no radius.
@@ -73,7 +73,10 @@ pub fn Chart.course(edit self, position: Point, place: Point) -> Course {
   if @stand_in(position.to_f64()) is some(from)
       and @stand_in(place.to_f64()) is some(to)
       and not @is_known_cut_off(from, to) {
-    if @way(from, to) is some(way) { return Course { ahead: way.ahead.to_f32(), has_way: true } }
+    if @way(from, to) is some(way) {
+      return Course { ahead: way.ahead.to_f32(), has_way: true, is_bent: way.is_bent }
+    }
+
     if not @berths.has_hairline() { @cut_off.push((from, to)) }
   }
 
@@ -130,7 +133,7 @@ pub fn Chart.way(self, from: Vec, to: Vec) -> Way? {
     if leg_between(rim.pivot, Pivot { center: to, radius: 0.0 }, @berths, @gates) is some(leg)
         and @cost_after(trip, leg) is some(cost)
         and cost < (best?.cost else F64.infinity()) {
-      best = Way { ahead: trip.first_heading * (to - from).length(), cost }
+      best = Way { ahead: trip.first_heading * (to - from).length(), cost, is_bent: true }
     }
 
     for link in rim.departures {

@@ -64,7 +64,7 @@ pub fn steer(
     // blur.
     far = to_place.ahead.length() / (0.25 * settings.shorter_side())
     freedom = min(far * far, 1.0)
-    urge = pressing_on(urge * freedom, to_place.ahead, settings)
+    urge = pressing_on(urge * freedom, to_place, settings)
       + settling(to_place.ahead, velocity, whim_now, settings)
   } else {
     urge += roaming(bird.position, velocity, weather, settings)
@@ -107,11 +107,13 @@ fn settling(to_place: Point, velocity: Point, whim: Point, settings: Settings) -
 }
 
 // Keeps flocking from holding a bird back by more than 80% of `settling`'s pull. Otherwise a strong
-// separation could shut out a latecomer, or one that has to pass the birds that wait on a rim.
-fn pressing_on(urge: Point, to_place: Point, settings: Settings) -> Point {
-  forward = to_place.normalize_or_zero()
-  pull = min(to_place.length() * (3.0 / settings.speed_limit), 1.0) * 10.0
-  urge - forward * min(urge.dot(forward) + 0.8 * pull, 0.0)
+// separation could shut out a latecomer, or one that has to pass the birds that wait on a rim. On a
+// way around a berth it's 20%, since the bird may have to outfly dancers at half the speed limit.
+fn pressing_on(urge: Point, course: Course, settings: Settings) -> Point {
+  forward = course.ahead.normalize_or_zero()
+  share: F32 = if course.is_bent { 0.2 } else { 0.8 }
+  pull = min(course.ahead.length() * (3.0 / settings.speed_limit), 1.0) * 10.0
+  urge - forward * min(urge.dot(forward) + share * pull, 0.0)
 }
 
 // Pushes inward from a margin along each edge, and harder toward the edge itself.

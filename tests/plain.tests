@@ -30,14 +30,15 @@ pub fn plain_step(flock: Flock, dancer_points: [Point], places: [Point]) -> List
       (place, side) = (places[i].to_f64(), min(size.x, size.y))
       way = sky.way_to_place(bird.position, place)
       has_way = way is not none
-      ahead = way else place - bird.position
+      (ahead, is_detour) = way else (place - bird.position, false)
       freedom = min(4.0 * ahead.length() / side, 1.0).powi(2)
       wanted = capped((ahead + whim * (side / 250.0)) * 3.0, limit)
       goal = (wanted - bird.velocity) * (10.0 / limit)
 
       social = social * freedom
       forward = ahead.normalize_or_zero()
-      excess = -social.dot(forward) - 8.0 * capped(ahead * 3.0, limit).length() / limit
+      most_drag = if is_detour { 2.0 } else { 8.0 }
+      excess = -social.dot(forward) - most_drag * capped(ahead * 3.0, limit).length() / limit
       if excess > 0.0 { social += forward * excess }
     }
 

@@ -95,10 +95,12 @@ pub fn Sky.way_out(self, point: Vec2<F64>) -> WayOut? {
   ways.min_by(way => way.longest)
 }
 
-// Returns the direction of the best way to the place, times the distance to it.
-pub fn Sky.way_to_place(self, position: Vec2<F64>, place: Vec2<F64>) -> Vec2<F64>? {
+// Returns the direction of the best way to the place, times the distance to it, and whether a berth
+// is on the straight line.
+pub fn Sky.way_to_place(self, position: Vec2<F64>, place: Vec2<F64>) -> (Vec2<F64>, Bool)? {
   (from, to) = (try @stand_in(position), try @stand_in(place))
-  @best_way(from, to, @narrows()).map(best => best.first * (to - from).length())
+  best = try @best_way(from, to, @narrows())
+  (best.first * (to - from).length(), not @is_clear(from, to))
 }
 
 // The nearest exit stands in for a point that's in a berth, or within two slacks of one.
