@@ -1,7 +1,7 @@
 # Notes
 
 ## Open questions about the spec
-None.
+- Does rule 5 have to hold for dancers who cover most of a berth's radius in one frame? That takes a far smaller berth or a far higher speed limit than the default. In rare poses such a group still carries a bird along, and README.md says to take more steps.
 
 ## Rules that must always hold
 1. No bird ever flies faster than the speed limit.

@@ -42,11 +42,14 @@ demo/main.stet is a longer rehearsal, with three dancers and two cues. This draw
 A shape may move or change in every frame. Building one fails if a point isn't finite, or if it has no length or area. To go back to a cue in rehearsal, keep a copy of the Flock.
 
 ## Dancers and cues
-On cue, every bird that has a way to its place flies around the dancers and gets there, whether they're still or swaying, and on whichever side the way lies.
+On cue, every bird that has a way to its place flies around the dancers and gets there, whether they're still, swaying or traveling, and on whichever side the way lies.
+- Dancers may travel in any direction at up to half of `speed_limit`, which is 216 a second by default on a 1920 by 1080 backdrop. Faster ones may overrun birds or carry them along.
+- A shape closes behind a group while it's still moving. That takes longer behind a wide or hollow group, since birds have further to go around it.
+- If berths are so small that a dancer covers most of one's radius in a frame, a group can still carry a bird along in rare poses. Take several steps for each frame that you draw. With the default settings, a dancer at half the speed limit covers a 27th of it.
 - A gap counts as a way if it's at least a berth's radius wide, between two berths or between a berth and an edge. So leave 3 × `berth` between two dancers, or 2 × `berth` between a dancer and an edge.
-- A bird may use a narrower gap or go around, so don't count on one to let birds through or to hold them back.
+- A bird may use a narrower gap or go around, so don't count on one to let birds through or to hold them back. A traveling group may carry a bird that it has shut in behind one.
 - A bird with no way waits outside the berths, and comes when a way opens. So does one whose place is in a berth.
-- A bird that a dancer steps onto flies out by the shortest way, within the speed limit, with or without a cue. It won't enter another berth to do so, so one that's ringed by other dancers stays until they part.
+- A bird that a dancer steps onto flies out by the shortest way, within the speed limit, with or without a cue. It won't enter another berth to do so, so one that's ringed by other dancers stays until they part. Birds don't foresee a move, so berths that close on each other or on an edge can overrun one for a moment.
 
 ## Settings
 The backdrop runs from (0, 0) to (width, height), in any unit. `Settings(width, height)` chooses the rest in proportion to the shorter side. To change some, write `Settings { ..Settings(12.0, 7.0), berth: 0.9, frames_per_second: 30.0 }`.
@@ -80,9 +83,9 @@ These hold for any settings, dancers and shape, whenever a call returns:
 That steering gives a finite velocity is checked for each bird in every step, and a bug there would panic. Indexes are checked too. It isn't proved that no check fails, but the tests try extreme settings, and up to 2,000 birds on one spot.
 
 ## What's only tested
-- One step agrees with a plain bird-by-bird version in F64 (tests/plain.tests): each velocity to within 1/100,000 of the speed limit, and each position to match, apart from its rounding to an F32. That version is given the package's own `places`, and finds its own ways around the dancers. A bird that would land within rounding of a berth's edge could be stopped by one version and not the other, and one with two ways that tie within rounding could take either.
+- One step agrees with a plain bird-by-bird version in F64 (tests/plain.tests): each velocity to within 1/100,000 of the speed limit, and each position to match, apart from its rounding to an F32. That version is given the package's own `places`, and finds its own ways around the dancers. A bird that would land within rounding of a berth's edge could be stopped by one version and not the other, and one with two ways that tie within rounding could take either. So could a caught bird whose way out is within rounding of one frame's flight fly on from there in one version only.
 - The distance that a bird moves in a frame is within the speed limit, apart from the same rounding.
 - Birds on the same spot part. They swirl around dancers.
-- All of "Dancers and cues" above: that birds with a way arrive, that the others wait, and that a caught bird leaves and takes no shortcut. The tests draw stages of up to 29 still or swaying dancers (tests/ways.tests and tests/caught.tests).
+- All of "Dancers and cues" above: that birds with a way arrive, that the others wait, and that a caught bird leaves and takes no shortcut. The tests draw stages of up to 29 still or swaying dancers (tests/ways.tests and tests/caught.tests), and groups of up to six who travel (tests/travels.tests). Lifts also cross a shape of 2,000 birds (tests/lifts.tests).
 - Places are spread evenly over a shape, and each goes to one bird. The birds reach them, and fly on afterward.
 - The rehearsal takes seconds at most (test/rehearsal.stet).
