@@ -9,6 +9,9 @@ const min_rows = 1024
 
 const circle_sides = 128
 
+// The number of places that one core works out at a time.
+const batch = 1024
+
 // Steps of this fraction spread points evenly along a row, whichever steps the row gets.
 const golden_fraction = 0.618_033_988_749_895
 
@@ -61,8 +64,13 @@ pub fn Shape.filled(outlines: [List<Point>]) -> Shape fails ShapeProblem {
 
   borders = row_borders(outlines)
   middles = List.filled_by(max(borders.size - 1, 0), i => (borders[i] + borders[i + 1]) / 2.0)
+  var (all_xs, starts) = crossings(outlines, middles)
   var strokes = List<Stroke>(), row_ends = List<F64>()
-  for row, xs in crossings(outlines, middles) {
+  strokes.reserve(all_xs.size / 2)
+  row_ends.reserve(middles.size)
+  for row in 0..middles.size {
+    edit xs = all_xs[starts[row]..starts[row + 1]]
+    xs.sort_by(x => x)
     for i in 1..xs.size by 2 {
       if xs[i] - xs[i - 1] <= sliver { continue }
       area = (xs[i] - xs[i - 1]) * (borders[row + 1] - borders[row])
@@ -89,23 +97,72 @@ pub fn Shape.places(self, count: Size) -> List<Point> {
   claim result.size == count
 
   share = covered(@strokes) / F64(count)
-  List.filled_by(count, i => {
-    amount = (F64(i) + 0.5) * share
-    if @row_ends.is_empty() { return @point_at(amount) }
-
-    // Neighboring rows would put their places nearly above each other, so the amount picks only the
-    // row.
-    row = @row_ends[..@row_ends.size - 1].partition_point(end => end < amount)
-    start = if row == 0 { 0.0 } else { @row_ends[row - 1] }
-    along = ((F64(i) + 0.5) * golden_fraction).floor_mod(1.0)
-    @point_at(start + along * (@row_ends[row] - start))
+  var places = List.filled(count, Point.zero())
+  places.parallel_chunks(batch, (first, edit chunk) => {
+    if @row_ends.is_empty() {
+      @place_on_lines(first, share, edit chunk)
+    } else {
+      @place_in_rows(first, share, edit chunk)
+    }
   })
+
+  places
 }
 
-// Returns the point where the strokes have covered the given length or area.
-fn Shape.point_at(self, amount: F64) -> Point {
-  stroke = @strokes[@strokes[..@strokes.size - 1].partition_point(each => each.end < amount)]
-  stroke.from.mix(stroke.to, (amount - stroke.start) / (stroke.end - stroke.start)).to_f32()
+// `first` is the number of the first of these places, among all of them.
+fn Shape.place_on_lines(self, first: Int, share: F64, edit places: [Point]) {
+  var stroke = stroke_at(@strokes, (F64(first) + 0.5) * share)
+  for i, edit place in places {
+    amount = (F64(first + i) + 0.5) * share
+    stroke = @next_stroke_at(stroke, amount)
+    place = @strokes[stroke].point_at(amount)
+  }
+}
+
+// Neighboring rows would put their places nearly above each other, so a place's share of the area
+// picks only its row.
+fn Shape.place_in_rows(self, first: Int, share: F64, edit places: [Point]) {
+  last_row = @row_ends.size - 1
+  var row = @row_ends[..last_row].partition_point(end => end < (F64(first) + 0.5) * share)
+  var low = stroke_at(@strokes, @row_start(row)), high = @next_stroke_at(low, @row_ends[row])
+  for i, edit place in places {
+    middle = F64(first + i) + 0.5
+    while row < last_row and @row_ends[row] < middle * share {
+      row += 1
+      (low, high) = (high, @next_stroke_at(high, @row_ends[row]))
+    }
+
+    (start, turns) = (@row_start(row), middle * golden_fraction)
+    amount = start + (turns - turns.floor()) * (@row_ends[row] - start)
+    place = @strokes[low + stroke_at(@strokes[low..high + 1], amount)].point_at(amount)
+  }
+}
+
+fn Shape.row_start(self, row: Int) -> F64 {
+  if row == 0 { 0.0 } else { @row_ends[row - 1] }
+}
+
+// Returns the index of the stroke in which the given length or area has been covered.
+inline fn stroke_at(strokes: [Stroke], amount: F64) -> Int {
+  if strokes.size > 8 {
+    return strokes[..strokes.size - 1].partition_point(s => s.end < amount)
+  }
+
+  // The next place is seldom in the same stroke of its row, so a branch would be mispredicted.
+  var index = 0
+  for stroke in strokes[..strokes.size - 1] { index += Int(stroke.end < amount) }
+  index
+}
+
+// Does the same, for a stroke that's known to be at `from` or soon after.
+fn Shape.next_stroke_at(self, from: Int, amount: F64) -> Int {
+  var index = from
+  while index < @strokes.size - 1 and @strokes[index].end < amount { index += 1 }
+  index
+}
+
+fn Stroke.point_at(self, amount: F64) -> Point {
+  @from.mix(@to, (amount - @start) / (@end - @start)).to_f32()
 }
 
 fn check_finite(paths: [List<Point>]) fails ShapeProblem {
@@ -126,29 +183,55 @@ fn add_stroke(edit strokes: List<Stroke>, from: Vec2<F64>, to: Vec2<F64>, amount
 
 // Returns the heights between rows, in order. Each corner is on one, so no thin part is missed.
 fn row_borders(outlines: [List<Point>]) -> List<F64> {
-  var borders = outlines.flat_map(outline => outline.map(point => F64(point.y)))
-  low = borders.min() else return []
-  high = borders.max() else return []
-  for i in 1..min_rows { borders.push(low + (high - low) * F64(i) / F64(min_rows)) }
-  borders.sort_by(y => y)
+  corners = outlines.flat_map(outline => outline.map(point => F64(point.y))).sorted_by(y => y)
+  low = corners.first() else return []
+  high = corners.last() else return []
+
+  var borders = List<F64>(), next = 0
+  borders.reserve(corners.size + min_rows)
+  for i in 1..min_rows {
+    border = low + (high - low) * F64(i) / F64(min_rows)
+    while next < corners.size and corners[next] <= border {
+      borders.push(corners[next])
+      next += 1
+    }
+
+    borders.push(border)
+  }
+
+  borders.extend(corners[next..])
   borders.dedup()
   borders
 }
 
-// For each of the rising heights, returns where the outlines cross it, from left to right.
-fn crossings(outlines: [List<Point>], heights: [F64]) -> List<List<F64>> {
-  var rows = List.filled(heights.size, List<F64>())
+// Returns where the outlines cross each of the rising heights, all in one list, and the index where
+// each height's crossings start. The last index is the list's end.
+fn crossings(outlines: [List<Point>], heights: [F64]) -> (List<F64>, List<Int>) {
+  var starts = List.filled(heights.size + 1, 0)
+  each_side(outlines, heights, (_, _, first, end) => {
+    for edit count in starts[first..end] { count += 1 }
+  })
+
+  // Each count becomes its row's end, and filling the row backward then leaves it at the start.
+  for row in 1..starts.size { starts[row] += starts[row - 1] }
+  var xs = List.filled(starts[heights.size], 0.0)
+  each_side(outlines, heights, (a, b, first, end) => {
+    for row in first..end {
+      starts[row] -= 1
+      xs[starts[row]] = a.x + (b.x - a.x) * (heights[row] - a.y) / (b.y - a.y)
+    }
+  })
+
+  (xs, starts)
+}
+
+// Gives `visit` each side's two corners, and the range of the heights that it crosses.
+fn each_side(outlines: [List<Point>], heights: [F64], visit: fn(Vec2<F64>, Vec2<F64>, Int, Int)) {
   for outline in outlines {
     for i, corner in outline {
       (a, b) = (corner.to_f64(), outline[(i + 1) % outline.size].to_f64())
       first = heights.partition_point(y => y < min(a.y, b.y))
-      end = heights.partition_point(y => y < max(a.y, b.y))
-      for row in first..end {
-        rows[row].push(a.x + (b.x - a.x) * (heights[row] - a.y) / (b.y - a.y))
-      }
+      visit(a, b, first, heights.partition_point(y => y < max(a.y, b.y)))
     }
   }
-
-  for edit xs in rows { xs.sort_by(x => x) }
-  rows
 }
