@@ -1,3 +1,6 @@
+import random
+import ./shapes { Shape }
+
 fn point(x: Int, y: Int) -> Point { Point { x: F32(x), y: F32(y) } }
 fn resting_at(position: Point) -> Bird { Bird { position, velocity: Point.zero() } }
 
@@ -14,4 +17,48 @@ test "birds keep their places in a shape that moves and grows" {
   positions = List.filled_by(100, i => point(i * 37 % 101, i * i * i % 101))
   moved = positions.map(position => position * 3.0 + point(500, -40))
   expect share_out(moved.reversed(), positions.map(resting_at)) == moved
+}
+
+type Seeker { number: Size, position: Point }
+
+// The plain version sorts both lists afresh for every cut.
+fn plain_line_up(edit seekers: [Seeker], edit places: [Point]) {
+  if places.size < 2 { return }
+
+  var low = places[0], high = places[0]
+  for place in places { (low, high) = (low.min(place), high.max(place)) }
+  axis = (high - low).dominant_axis()
+  seekers.sort_by(seeker => seeker.position.component(axis))
+  places.sort_by(place => place.component(axis))
+
+  half = places.size / 2
+  plain_line_up(edit seekers[..half], edit places[..half])
+  plain_line_up(edit seekers[half..], edit places[half..])
+}
+
+fn expect_plain_sharing(take places: List<Point>, positions: [Point]) {
+  shared = share_out(places, positions.map(resting_at))
+  var seekers = List.filled_by(positions.size, i => Seeker { number: i, position: positions[i] })
+  plain_line_up(edit seekers, edit places)
+  expect every i, seeker in seekers { shared[seeker.number] == places[i] }
+}
+
+// Few columns or rows make many ties, and a long shape is cut along one axis many times.
+fn scatter(count: Size, edit rng: random.Rng) -> List<Point> {
+  spans = List.filled_by(2, _ => rng.choice([1, 3, 40, 40, 100_000]) else 1)
+  List.filled_by(count, _ => {
+    point(rng.below(spans[0]), rng.below(spans[1])) * if rng.chance(0.1) { -1.0 } else { 1.0 }
+  })
+}
+
+test "each bird gets the place that the plain version gives it" (seed: Int, count: u16) {
+  var rng = random.new(seed)
+  size = count % (rng.choice([10, 300, 1500]) else 1)
+  expect_plain_sharing(scatter(size, edit rng), scatter(size, edit rng))
+}
+
+test "ten thousand birds get the plain version's places in a disc" {
+  disc = Shape.filled([Shape.circle_path(point(960, 540), 375.0)])
+  positions = List.filled_by(10_000, i => point(i * 37 % 1901, i * i * i % 1069))
+  expect_plain_sharing(disc.places(10_000), positions)
 }
