@@ -9,6 +9,7 @@ import ./flock/easing
 import ./flock/escape
 import ./flock/flight
 import ./flock/flockmates
+import ./flock/grid { Grid }
 import ./flock/routes { Chart }
 import ./flock/shapes
 import ./flock/sharing
@@ -121,7 +122,13 @@ pub fn Flock.step(edit self, dancers: [Point], shape: Shape? = none) fails Probl
   }
 
   // Every bird reacts to where the others were as the frame began.
-  senses = flockmates.sense(@birds, @settings)
+  sorted = Grid(@birds, @settings)
+  urges = flockmates.urges(sorted, @settings)
+  var senses = List.filled(@birds.size, Point.zero())
+  for slot in 0..@birds.size {
+    senses[sorted.numbers[slot]] = urges[slot / 16].at(slot % 16)
+  }
+
   weather = Weather(F64(@frame) / F64(@settings.frames_per_second), @settings)
   berths = Berths(dancers, @settings)
   var chart = if @places.is_empty() { none } else { Chart(berths, tolls.gates_among(berths)) }

@@ -1,5 +1,6 @@
 import random
 import vectors { Vec2, vec2 }
+import ./flight { Bird }
 
 const hd = Settings { ..Settings(1920.0, 1080.0), sight: 50.0, spacing: 10.0 }
 
@@ -7,29 +8,57 @@ fn bird(x: F32, y: F32, velocity_x: F32 = 0.0) -> Bird {
   Bird { position: vec2(x, y), velocity: vec2(velocity_x, 0.0) }
 }
 
+// Each urge by itself, for a strength of 1.
+data Senses { separation: Point, alignment: Point, cohesion: Point }
+
+fn urges_by_bird(birds: [Bird], settings: Settings) -> List<Point> {
+  sorted = Grid(birds, settings)
+  found = urges(sorted, settings)
+  var by_bird = List.filled(birds.size, Point.zero())
+  for slot in 0..birds.size {
+    by_bird[sorted.numbers[slot]] = found[slot / lanes].at(slot % lanes)
+  }
+
+  by_bird
+}
+
+fn senses_of(birds: [Bird], settings: Settings) -> List<Senses> {
+  calm = Settings { ..settings, separation: 0.0, alignment: 0.0, cohesion: 0.0 }
+  separation = urges_by_bird(birds, Settings { ..calm, separation: 1.0 })
+  alignment = urges_by_bird(birds, Settings { ..calm, alignment: 1.0 })
+  cohesion = urges_by_bird(birds, Settings { ..calm, cohesion: 1.0 })
+  List.filled_by(birds.size, i => Senses {
+    separation: separation[i] / 0.6,
+    alignment: birds[i].velocity + alignment[i] / 3.0 * settings.speed_limit,
+    cohesion: cohesion[i] / 0.8,
+  })
+}
+
+fn leveled(push: Vec2<F64>) -> Vec2<F64> { push / (1.0 + push.length() / 4.0) }
+
 test "a bird that's alone senses only its own velocity" {
-  senses = sense([bird(100.0, 100.0, 7.0), bird(151.0, 100.0, 99.0)], hd)[0]
+  senses = senses_of([bird(100.0, 100.0, 7.0), bird(151.0, 100.0, 99.0)], hd)[0]
   expect senses.separation == Point.zero() and senses.cohesion == Point.zero()
   expect senses.alignment == vec2(7.0, 0.0)
 }
 
 test "a flockmate at half the sight has three quarters of the weight" {
-  senses = sense([bird(100.0, 100.0), bird(100.0, 125.0, 70.0)], hd)[0]
+  senses = senses_of([bird(100.0, 100.0), bird(100.0, 125.0, 70.0)], hd)[0]
   expect senses.separation == Point.zero()
   expect (senses.alignment - Point { x: 30.0, y: 0.0 }).length() < 1e-4
   expect (senses.cohesion - Point { x: 0.0, y: 1.5 / 7.0 }).length() < 1e-6
 }
 
 test "birds that are too close push each other apart" {
-  senses = sense([bird(100.0, 100.0), bird(105.0, 100.0)], hd)
-  expect (senses[0].separation - Point { x: -1.25, y: 0.0 }).length() < 1e-6
+  senses = senses_of([bird(100.0, 100.0), bird(105.0, 100.0)], hd)
+  expect (senses[0].separation - leveled(vec2(-1.25, 0.0)).to_f32()).length() < 1e-6
   expect senses[1].separation == -senses[0].separation
 }
 
 // Compares each bird's sums with those of a loop over every other bird, in F64.
 fn expect_plain_sums(birds: [Bird], settings: Settings) {
   (sight, spacing) = (F64(settings.sight), F64(settings.spacing))
-  for i, senses in sense(birds, settings) {
+  for i, senses in senses_of(birds, settings) {
     var push = Vec2<F64>.zero(), velocity = push, offset = push, weights = 0.0, close = 0.0
     for other in birds {
       to_other = other.position.to_f64() - birds[i].position.to_f64()
@@ -49,7 +78,7 @@ fn expect_plain_sums(birds: [Bird], settings: Settings) {
     }
 
     limit = F64(settings.speed_limit)
-    expect (senses.separation.to_f64() - push).length() <= 2e-6 * close
+    expect (senses.separation.to_f64() - leveled(push)).length() <= 2e-6 * close
     expect (senses.alignment.to_f64() - velocity / weights).length() <= 2e-6 * limit
     expect (senses.cohesion.to_f64() - offset / weights / sight).length() <= 2e-6
   }
@@ -84,4 +113,9 @@ test "the sums match a plain loop across many cells" (count: u8, seed: Int) {
 test "the sums match a plain loop with any settings" (settings: Settings, count: u8, seed: Int) {
   spread = each(settings.spacing, 3.0 * settings.sight, settings.width)
   expect_plain_sums(scatter(count % 50, settings, spread, seed), settings)
+}
+
+test "the sums match a plain loop when the lists of flockmates fill up" {
+  set_time_limit(120s)
+  expect_plain_sums(scatter(1500, hd, each(F32(12), 60.0), 2), Settings { ..hd, spacing: 30.0 })
 }

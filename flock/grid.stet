@@ -1,95 +1,139 @@
-// Sorts the birds into cells, so that a bird's flockmates lie in a few unbroken runs of memory.
+// Sorts the birds into level strips, and from left to right in each. So birds in neighboring slots
+// are near each other, and their flockmates lie in a few unbroken runs of memory.
 
 import ./flight { Bird }
-import ./stage { Length, Point, Settings, max_length }
+import ./rows { Points, Row, lanes }
+import ./stage { Length, Point, Settings }
 
-// The number of birds that are read at once. Eight F32s fill an AVX2 register.
-pub const lanes = 8
+// About how much of the backdrop a flock covers. Only the speed depends on this.
+const usual_cover: F32 = 0.15
 
-// Further from every bird than any setting can reach.
-const nowhere: F32 = -2.0 * max_length
+// An F32 holds any part's number exactly. Beyond that many parts, they're just longer.
+const most_parts = 1 << 15
+type Part = u32 where it < most_parts
 
 // Divides one side of the backdrop into equal parts.
-type Ruler { last: Size, parts_per_unit: F32 }
+type Ruler { last: Part, part_size: F32, parts_per_unit: F32 }
 
 fn Ruler.new(side: F32, part_size: F32, max_parts: Int) -> Ruler {
   require max_parts >= 1
 
-  parts = (side / part_size).to_int_clamped(1, max_parts)
-  Ruler { last: parts - 1, parts_per_unit: F32(parts) / side }
+  parts = (side / part_size).to_int_clamped(1, min(max_parts, most_parts))
+  Ruler { last: u32(parts - 1), part_size: side / F32(parts), parts_per_unit: F32(parts) / side }
 }
 
 // This never goes down as the position goes up, so rounding can't hide a bird from a search.
-inline fn Ruler.part_at(self, position: F32) -> Size {
-  (position * @parts_per_unit).to_int_clamped(0, @last)
+inline fn Ruler.part_at(self, position: F32) -> Part {
+  (part, last) = (position * @parts_per_unit, F32(@last))
+  u32((if part < last { part } else { last }).to_int_clamped(0, most_parts - 1))
 }
 
-// Each bird has a slot in the four lists, row by row and from left to right. Each row ends with
-// blank slots that are `nowhere`, so a read of `lanes` slots that starts at a bird stays in its
-// row.
-pub type Grid {
-  reach: Length,
-  rows: Ruler,
-  columns: Ruler,
+// Returns the distance from a position to a part, less what rounding could add to it.
+inline fn Ruler.distance_to(self, part: F32, position: F32) -> F32 {
+  middle = (part + 0.5) * @part_size
+  distance = (position - middle).abs() - (0.5 * @part_size + 1e-6 * middle)
+  if distance > 0.0 { distance } else { 0.0 }
+}
 
-  // Each cell's first slot. A row has one more entry, for where its last cell ends.
-  starts: List<Size>,
+// Each bird has a slot in the five lists. They end with at least a row of spare slots, so a row can
+// be read from any bird on.
+pub type Grid {
+  strips: Ruler,
+  columns: Ruler,
+  starts: List<u32>,  // Each cell's first slot, and then the number of birds.
+  pub readonly count: Size,
   pub readonly x: List<F32>,
   pub readonly y: List<F32>,
   pub readonly velocity_x: List<F32>,
   pub readonly velocity_y: List<F32>,
+  pub readonly numbers: List<u32>,  // The birds' indexes in the flock.
+} where y.size == x.size and velocity_x.size == x.size and velocity_y.size == x.size
 
-  // The birds' indexes in the flock, in the order of their slots.
-  pub readonly order: List<Size>,
-}
+pub fn Grid.new(birds: [Bird], settings: Settings) -> Grid {
+  // A strip is about as high as a row of birds in it is wide. If the reach is tiny, the cells grow
+  // instead, so that their number stays in proportion to the birds.
+  reach: Length = max(settings.sight, settings.spacing)
+  room = usual_cover * settings.width * settings.height / F32(birds.size + 1)
+  height = (room * F32(lanes)).sqrt().clamp(reach / 6.0, reach * 0.7)
+  max_strips = birds.size.isqrt() + 1
+  strips = Ruler(settings.height, height, max_strips)
+  columns = Ruler(settings.width, height / 3.0, 4 * max_strips)
 
-pub fn Grid.new(birds: [Bird], settings: Settings, reach: Length) -> Grid {
-  // Narrow columns cost nothing to search, and trim each run closely. If the reach is tiny, the
-  // cells grow instead, so that their number stays in proportion to the birds.
-  max_rows = birds.size.isqrt() + 1
-  rows = Ruler(settings.height, reach, max_rows)
-  columns = Ruler(settings.width, reach / 4.0, 4 * max_rows)
-  stride = columns.last + 2
-  cells = birds.map(bird => {
-    rows.part_at(bird.position.y) * stride + columns.part_at(bird.position.x)
-  })
-
-  var starts = List.filled((rows.last + 1) * stride, Size(0))
+  cells = cells_of(birds, strips, columns)
+  var starts = List.filled((strips.last + 1) * (columns.last + 1) + 1, u32(0))
   for cell in cells { starts[cell] += 1 }
 
-  // Each count becomes the slot where its cell ends.
-  var slots = 0
-  for row in 0..=rows.last {
-    for edit start in starts[row * stride..(row + 1) * stride] {
-      slots += start
-      start = slots
-    }
-
-    slots += lanes
+  // Each count becomes the slot where its cell ends. Filling it backward leaves that at its start.
+  var end: u32 = 0
+  for edit start in starts {
+    end += start
+    start = end
   }
 
-  // Each cell is filled from its end, which leaves its entry at its start.
-  var x = List.filled(slots, nowhere), y = List.filled(slots, nowhere)
+  slots = birds.size + lanes
+  var numbers = List.filled(slots, u32(0))
+  for i, cell in cells {
+    starts[cell] -= 1
+    numbers[starts[cell]] = u32(i)
+  }
+
+  var x = List.filled(slots, F32(0)), y = List.filled(slots, F32(0))
   var velocity_x = List.filled(slots, F32(0)), velocity_y = List.filled(slots, F32(0))
-  var order = List.filled(birds.size, Size(0))
-  for i, bird in birds {
-    starts[cells[i]] -= 1
-    slot = starts[cells[i]]
-    (x[slot], y[slot]) = (bird.position.x, bird.position.y)
-    (velocity_x[slot], velocity_y[slot]) = (bird.velocity.x, bird.velocity.y)
-    order[slot - rows.part_at(bird.position.y) * lanes] = i
+  for slot in 0..birds.size {
+    Bird { position, velocity } = birds[numbers[slot]]
+    (x[slot], y[slot]) = (position.x, position.y)
+    (velocity_x[slot], velocity_y[slot]) = (velocity.x, velocity.y)
   }
 
-  Grid { reach, rows, columns, starts, x, y, velocity_x, velocity_y, order }
+  Grid { strips, columns, starts, count: birds.size, x, y, velocity_x, velocity_y, numbers }
 }
 
-// Gives `visit` the first and the end slot of some runs, which hold every bird within reach of the
-// point, among others. Each is in a different row.
-pub inline fn Grid.each_run_near(self, point: Point, visit: fn(Size, Size)) {
-  left = @columns.part_at(point.x - @reach)
-  right = @columns.part_at(point.x + @reach)
-  for row in @rows.part_at(point.y - @reach)..@rows.part_at(point.y + @reach) + 1 {
-    first_cell = row * (@columns.last + 2)
-    visit(@starts[first_cell + left], @starts[first_cell + right + 1])
+fn cells_of(birds: [Bird], strips: Ruler, columns: Ruler) -> List<u32> {
+  var cells = List.filled(birds.size, u32(0))
+  for i in 0..birds.size {
+    (x, y) = (birds[i].position.x, birds[i].position.y)
+    cells[i] = strips.part_at(y) * (columns.last + 1) + columns.part_at(x)
   }
+
+  cells
+}
+
+pub inline fn Grid.positions(self, slot: Size) -> Points {
+  Points { x: Row.load(@x, slot), y: Row.load(@y, slot) }
+}
+
+pub inline fn Grid.velocities(self, slot: Size) -> Points {
+  Points { x: Row.load(@velocity_x, slot), y: Row.load(@velocity_y, slot) }
+}
+
+// The slots from `firsts[k]` up to `ends[k]`, in each of some strips.
+pub data Runs { count: Int where 0 <= it <= lanes, firsts: [u32; lanes], ends: [u32; lanes] }
+
+// Returns the first and the end strip that could have a bird within the radius of the point.
+pub inline fn Grid.strips_near(self, point: Point, radius: F32) -> (Size, Size) {
+  (@strips.part_at(point.y - radius), @strips.part_at(point.y + radius) + 1)
+}
+
+// Returns runs that hold every bird within the radius of the point, among others, for as many of
+// the given strips as there are lanes.
+pub inline fn Grid.runs_near(self, point: Point, radius: F32, strip: Size, end: Size) -> Runs {
+  require strip < end
+
+  aside = Row.by(k => @strips.distance_to(F32(strip) + F32(k), point.y))
+  half_width = (Row.all(radius * radius) - aside * aside).at_least(0.0).sqrt()
+  var runs = Runs { count: min(end - strip, lanes), firsts: [0; lanes], ends: [0; lanes] }
+  for k in 0..lanes {
+    runs.firsts[k] = @columns.part_at(point.x - half_width.at[k])
+  }
+
+  for k in 0..lanes {
+    runs.ends[k] = @columns.part_at(point.x + half_width.at[k]) + 1
+  }
+
+  for k in 0..runs.count {
+    starts = @starts[(strip + k) * (@columns.last + 1)..]
+    (runs.firsts[k], runs.ends[k]) = (starts[runs.firsts[k]], starts[runs.ends[k]])
+  }
+
+  runs
 }

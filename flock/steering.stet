@@ -5,7 +5,6 @@
 
 import math { tau }
 import ./flight { Bird }
-import ./flockmates { Senses }
 import ./routes { Course }
 import ./stage { Point, Settings }
 
@@ -49,7 +48,7 @@ fn direction(angle: F64) -> Point { Point { x: F32(angle.cos()), y: F32(angle.si
 // course only while the flock is gathering into a shape.
 pub fn steer(
   bird: Bird,
-  senses: Senses,
+  flocking: Point,
   whim: Point,
   course: Course?,
   dancers: [Point],
@@ -58,7 +57,7 @@ pub fn steer(
 ) -> Point {
   velocity = bird.velocity / settings.speed_limit
   whim_now = whim.rotate(weather.whim_turn)
-  var urge = flocking(velocity, senses, settings), freedom = F32(1)
+  var urge = flocking, freedom = F32(1)
   if course is some(to_place) {
     // A bird flies in with the flock, and ignores it as it nears its place, or the shape would
     // blur.
@@ -78,15 +77,6 @@ pub fn steer(
   }
 
   (velocity + urge / settings.frames_per_second) * settings.speed_limit
-}
-
-fn flocking(velocity: Point, senses: Senses, settings: Settings) -> Point {
-  // The push levels off, so that a crush of birds opens out and doesn't explode.
-  separation = senses.separation / (1.0 + senses.separation.length() / 4.0)
-  alignment = senses.alignment / settings.speed_limit - velocity
-  separation * (0.6 * settings.separation)
-    + alignment * (3.0 * settings.alignment)
-    + senses.cohesion * (0.8 * settings.cohesion)
 }
 
 // Keeps a bird at its cruising speed, near the roost, and weaving as the ripple passes.

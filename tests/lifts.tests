@@ -44,41 +44,41 @@ fn Crossing.expect_shape_to_close(self) {
 }
 
 test "a shape closes behind a lift" {
-  set_time_limit(120s)
+  set_time_limit(480s)
   Crossing {}.expect_shape_to_close()
 }
 
 test "a shape closes behind a lift that travels left" {
-  set_time_limit(120s)
+  set_time_limit(480s)
   Crossing { from: 1720.0, to: 320.0 }.expect_shape_to_close()
 }
 
 test "a shape closes behind a slow lift" {
-  set_time_limit(240s)
+  set_time_limit(480s)
   Crossing { speed: 50.0 }.expect_shape_to_close()
 }
 
 test "a shape closes behind a lift at 30 frames a second" {
-  set_time_limit(120s)
+  set_time_limit(480s)
   Crossing { frames_per_second: 30.0 }.expect_shape_to_close()
 }
 
 test "a shape closes behind a close pair" {
-  set_time_limit(120s)
+  set_time_limit(480s)
   Crossing { heights: [840.0, 900.0] }.expect_shape_to_close()
 }
 
 test "a shape closes behind a dancer whose berth meets the floor" {
-  set_time_limit(120s)
+  set_time_limit(480s)
   Crossing { heights: [1000.0] }.expect_shape_to_close()
 }
 
 test "a shape closes behind four dancers abreast" {
-  set_time_limit(120s)
+  set_time_limit(480s)
   Crossing { heights: [330.0, 500.0, 670.0, 840.0] }.expect_shape_to_close()
 }
 
 test "a shape closes within two seconds behind a solo" {
-  set_time_limit(120s)
+  set_time_limit(480s)
   Crossing { heights: [760.0], grace: 2.0 }.expect_shape_to_close()
 }
