@@ -4,18 +4,11 @@ pub module
 
 import math { tau }
 import random
-import ./flock/berths { Berths }
-import ./flock/easing
-import ./flock/escape
 import ./flock/flight
-import ./flock/flockmates
-import ./flock/grid { Grid }
-import ./flock/routes { Chart }
+import ./flock/moving
 import ./flock/shapes
 import ./flock/sharing
 import ./flock/stage
-import ./flock/steering { Weather }
-import ./flock/tolls
 
 pub type Bird = flight.Bird
 pub type FrameRate = stage.FrameRate
@@ -47,17 +40,14 @@ pub type Flock {
   pub readonly frame: Int,           // The number of steps so far.
   pub readonly places: List<Point>,  // Each bird's place in the shape. It's empty if there's none.
   shape: Shape?,
-  whims: List<Point>,
 }
-  claim @whims.size == @birds.size
-
   // Every bird is on the backdrop, which also rules out a NaN.
-  claim every bird in @birds {
+  tested claim every bird in @birds {
     0.0 <= bird.position.x <= @settings.width and 0.0 <= bird.position.y <= @settings.height
   }
 
   // No bird is over the speed limit.
-  claim every bird in @birds {
+  tested claim every bird in @birds {
     bird.velocity.to_f64().length_squared()
       <= F64(@settings.speed_limit) * F64(@settings.speed_limit)
   }
@@ -92,8 +82,7 @@ pub fn Flock.from_birds(take birds: List<Bird>, settings: Settings) -> Flock fai
     if not stage.is_within_limit(bird.velocity, settings.speed_limit) { fail :bird_too_fast(i) }
   }
 
-  whims = List.filled_by(birds.size, steering.whim_of)
-  Flock { settings, birds, frame: 0, places: [], shape: none, whims }
+  Flock { settings, birds, frame: 0, places: [], shape: none }
 }
 
 // Moves the flock on by one frame. `birds` then has each one's new position and heading. The
@@ -106,7 +95,7 @@ pub fn Flock.step(edit self, dancers: [Point], shape: Shape? = none) fails Probl
   claim @birds.size == old @birds.size and identical(@settings, old @settings)
 
   // No bird flies into a berth, though a dancer may step onto a bird.
-  claim every i, bird in @birds {
+  tested claim every i, bird in @birds {
     every dancer in dancers {
       if @settings.is_in_berth(bird.position, dancer) {
         @settings.is_in_berth((old @birds)[i].position, dancer)
@@ -121,33 +110,13 @@ pub fn Flock.step(edit self, dancers: [Point], shape: Shape? = none) fails Probl
     @shape = shape
   }
 
-  // Every bird reacts to where the others were as the frame began.
-  sorted = Grid(@birds, @settings)
-  urges = flockmates.urges(sorted, @settings)
-  var senses = List.filled(@birds.size, Point.zero())
-  for slot in 0..@birds.size {
-    senses[sorted.numbers[slot]] = urges[slot / 16].at(slot % 16)
-  }
-
-  weather = Weather(F64(@frame) / F64(@settings.frames_per_second), @settings)
-  berths = Berths(dancers, @settings)
-  var chart = if @places.is_empty() { none } else { Chart(berths, tolls.gates_among(berths)) }
-  for i, edit bird in @birds {
-    // None of the birds that have moved so far entered a berth, which `fly` claims of each.
-    invariant every j in 0..i {
-      not flight.enters_berth((old @birds)[j].position, @birds[j].position, dancers, @settings)
-    }
-
-    course = if edit chart is some(ways) { ways.course(bird.position, @places[i]) } else { none }
-    var wanted = steering.steer(bird, senses[i], @whims[i], course, dancers, weather, @settings)
-    if course is not none {
-      wanted = easing.ease_off(bird.position, wanted, berths, @settings)
-    }
-
-    wanted = escape.if_caught(bird.position, wanted, course?.has_way else false, berths, @settings)
-    bird = bird.fly(wanted, dancers, @settings)
-  }
-
+  moving.advance(
+    edit @birds,
+    @places,
+    dancers,
+    F64(@frame) / F64(@settings.frames_per_second),
+    @settings,
+  )
   @frame += 1
 }
 

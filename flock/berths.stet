@@ -85,13 +85,6 @@ pub fn Berths.neighbors(self, dancer: Vec) -> List<Neighbor> {
   neighbors
 }
 
-// Whether some gap is too narrow to bend through, but not for a straight line.
-pub fn Berths.has_hairline(self) -> Bool {
-  @dancers.any(dancer => {
-    @neighbors(dancer).any(neighbor => neighbor.gap <= 0.0 and neighbor.reach >= @radius + @slack)
-  })
-}
-
 // Returns the points of open sky that could be the nearest to a point that's in a berth, or within
 // rounding of one. Each is on the rim of such a berth: straight out from the dancer, or in a corner
 // where the rim meets a neighbor.

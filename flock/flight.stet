@@ -1,10 +1,20 @@
-// Moves one bird by one frame. Steering only proposes a velocity, and the rules that must hold
+// Moves birds by one frame. Steering only proposes a velocity, and the rules that must hold
 // whatever it proposes are kept here.
 
+import masks { Lane16 }
+import ./rows { Mask, Points, all_lanes, lanes, mask_where }
+import ./spots { Bounds, Spots }
 import ./stage { Length, Point, Settings, is_within_limit }
 
 // The velocity is the distance in a second.
 pub data Bird { position: Point, velocity: Point }
+
+// A bird in each lane.
+pub data Birds { positions: Points, velocities: Points }
+
+pub inline fn Birds.at(self, k: Lane16) -> Bird {
+  Bird { position: @positions.at(k), velocity: @velocities.at(k) }
+}
 
 // Returns the way that the bird faces, in radians from the x axis toward the y axis, from -pi to
 // pi.
@@ -14,42 +24,73 @@ pub fn Bird.is_valid(self, settings: Settings) -> Bool {
   settings.is_on_backdrop(@position) and is_within_limit(@velocity, settings.speed_limit)
 }
 
-// Returns the bird a frame later, having flown as near to the wanted velocity as the rules allow.
-pub fn Bird.fly(self, wanted: Point, dancers: [Point], settings: Settings) -> Bird {
+// Returns the birds a frame later, having flown as near to the wanted velocities as the rules
+// allow.
+pub simd fn fly(positions: Points, wanted: Points, dancers: Spots, settings: Settings) -> Birds {
   // Steering stays far below this, so only a bug could fail it, such as one that makes a NaN.
-  require wanted.x.abs() <= 1e18, wanted.y.abs() <= 1e18
+  require mask_where(k => (wanted.x.at[k].abs() <= 1e18) & (wanted.y.at[k].abs() <= 1e18))
+    == all_lanes
 
-  claim if @is_valid(settings) { result.is_valid(settings) }
-  claim not enters_berth(@position, result.position, dancers, settings)
+  // No bird flies into a berth.
+  tested claim every k in 0..lanes {
+    every i in 0..dancers.rows.size * lanes {
+      if settings.is_in_berth(result.positions.at(k), dancers.at(i)) {
+        settings.is_in_berth(positions.at(k), dancers.at(i))
+      }
+    }
+  }
+
+  velocities = Points.by(k => velocity_for(positions.at(k), wanted.at(k), settings))
+  ahead = Points.by(k => position_after(positions.at(k), velocities.at(k), settings))
+
+  // Steering turns birds well before this, unless dancers and edges hem one in. Then it hovers.
+  var hovering: Mask = 0
+  dancers.each_near(Bounds.of(ahead), settings.berth, i => {
+    dancer = dancers.at(i)
+    inside = mask_where(k => settings.is_in_berth(ahead.at(k), dancer))
+    if inside != 0 {
+      hovering |= inside & ~mask_where(k => settings.is_in_berth(positions.at(k), dancer))
+    }
+  })
+
+  Birds { positions: positions.only(hovering, ahead), velocities }
+}
+
+inline fn velocity_for(position: Point, wanted: Point, settings: Settings) -> Point {
+  claim if wanted.x.abs() <= 1e18 and wanted.y.abs() <= 1e18 {
+    is_within_limit(result, settings.speed_limit)
+  }
 
   // Away from the edges, a bird gets any velocity that's within the limit.
-  claim if 0.0 < @position.x < settings.width and 0.0 < @position.y < settings.height {
-    not is_within_limit(wanted, settings.speed_limit) or result.velocity == wanted
+  claim if 0.0 < position.x < settings.width and 0.0 < position.y < settings.height {
+    not is_within_limit(wanted, settings.speed_limit) or result == wanted
   }
 
   turned = Point {
-    x: bounced(wanted.x, @position.x, settings.width),
-    y: bounced(wanted.y, @position.y, settings.height),
+    x: bounced(wanted.x, position.x, settings.width),
+    y: bounced(wanted.y, position.y, settings.height),
   }
 
-  velocity = limited(turned, settings.speed_limit)
-  ahead = @position + velocity / settings.frames_per_second
-  position = Point { x: ahead.x.clamp(0.0, settings.width), y: ahead.y.clamp(0.0, settings.height) }
-
-  // Steering turns birds well before this, unless dancers and edges hem one in. Then it hovers.
-  if enters_berth(@position, position, dancers, settings) {
-    return Bird { position: @position, velocity }
-  }
-
-  Bird { position, velocity }
+  // This aims a little low, so that rounding can't carry the speed over the limit.
+  limit = settings.speed_limit
+  scale = if is_within_limit(turned, limit) { 1.0 } else { limit * 0.999_999 / turned.length() }
+  turned * scale
 }
 
-pub fn enters_berth(from: Point, to: Point, dancers: [Point], settings: Settings) -> Bool {
-  dancers.any(dancer => settings.is_in_berth(to, dancer) and not settings.is_in_berth(from, dancer))
+inline fn position_after(position: Point, velocity: Point, settings: Settings) -> Point {
+  claim settings.is_on_backdrop(result)
+
+  ahead = position + velocity / settings.frames_per_second
+  Point { x: within(ahead.x, settings.width), y: within(ahead.y, settings.height) }
+}
+
+inline fn within(position: F32, side: F32) -> F32 {
+  above = if position > 0.0 { position } else { 0.0 }
+  if above < side { above } else { side }
 }
 
 // Along one axis, points a bird that has reached an edge back toward the middle.
-fn bounced(velocity: F32, position: F32, side: F32) -> F32 {
+inline fn bounced(velocity: F32, position: F32, side: F32) -> F32 {
   if position <= 0.0 {
     velocity.abs()
   } else if position >= side {
@@ -57,21 +98,4 @@ fn bounced(velocity: F32, position: F32, side: F32) -> F32 {
   } else {
     velocity
   }
-}
-
-// Slows a velocity to the limit, and keeps its direction.
-fn limited(velocity: Point, limit: Length) -> Point {
-  require velocity.x.abs() <= 1e18, velocity.y.abs() <= 1e18
-
-  claim is_within_limit(result, limit)
-
-  if is_within_limit(velocity, limit) { return velocity }
-
-  // This aims a little low, so that rounding can't carry the speed over the limit.
-  speed = velocity.to_f64().length()
-  prove speed >= 1e-7
-  direction = velocity.to_f64() / speed
-  prove direction.x.abs() <= 1.01 and direction.y.abs() <= 1.01
-  prove direction.length_squared() <= 1.000_000_001
-  (direction * (F64(limit) * 0.999_999)).to_f32()
 }

@@ -5,6 +5,10 @@ const settings = Settings { ..Settings(100.0, 50.0), speed_limit: 100.0, frames_
 fn point(x: F32, y: F32) -> Point { Point { x, y } }
 fn resting_at(x: F32, y: F32) -> Bird { Bird { position: point(x, y), velocity: point(0.0, 0.0) } }
 
+fn Bird.fly(self, wanted: Point, dancers: [Point], stage: Settings) -> Bird {
+  fly(Points.all(@position), Points.all(wanted), Spots(dancers), stage).at(lanes - 1)
+}
+
 test "a bird under the limit flies as it wants" {
   bird = resting_at(10.0, 10.0).fly(point(40.0, -20.0), [], settings)
   expect bird == Bird { position: point(12.0, 9.0), velocity: point(40.0, -20.0) }

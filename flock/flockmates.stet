@@ -111,7 +111,7 @@ inline fn Group.urges(
 
   // Each bird counts itself, so the mean exists even when it's alone. The push levels off, so that
   // a crush of birds opens out and doesn't explode.
-  sums.draws.scaled(Row.all(1.0) / sums.weights)
+  sums.draws.scaled(sums.weights.inverse())
     - pulls.draws(@offsets, velocities)
     + pushes.scaled(Row.all(2.4 * settings.separation) / (pushes.length() + Row.all(4.0 * spacing)))
 }

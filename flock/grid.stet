@@ -1,8 +1,8 @@
 // Sorts the birds into level strips, and from left to right in each. So birds in neighboring slots
 // are near each other, and their flockmates lie in a few unbroken runs of memory.
 
-import ./flight { Bird }
-import ./rows { Points, Row, lanes }
+import ./flight { Bird, Birds }
+import ./rows { Points, Row, first_lanes, lanes }
 import ./stage { Length, Point, Settings }
 
 // About how much of the backdrop a flock covers. Only the speed depends on this.
@@ -70,7 +70,7 @@ pub fn Grid.new(birds: [Bird], settings: Settings) -> Grid {
     start = end
   }
 
-  slots = birds.size + lanes
+  slots = birds.size.round_up(lanes) + lanes
   var numbers = List.filled(slots, u32(0))
   for i, cell in cells {
     starts[cell] -= 1
@@ -136,4 +136,24 @@ pub inline fn Grid.runs_near(self, point: Point, radius: F32, strip: Size, end: 
   }
 
   runs
+}
+
+// Returns a row of birds and their numbers. If too few are left, the first one fills it up.
+pub inline fn Grid.row(self, slot: Size) -> (Birds, [u32; lanes]) {
+  require slot < @count
+
+  birds = Birds { positions: @positions(slot), velocities: @velocities(slot) }
+  var numbers = [u32(0); lanes]
+  numbers[..].copy_from(@numbers[slot..slot + lanes])
+  if slot + lanes <= @count { return (birds, numbers) }
+
+  numbers[@count - slot..].fill(@numbers[slot])
+  real = first_lanes(@count - slot)
+  (
+    Birds {
+      positions: birds.positions.only(real, Points.all(birds.positions.at(0))),
+      velocities: birds.velocities.only(real, Points.all(birds.velocities.at(0))),
+    },
+    numbers,
+  )
 }

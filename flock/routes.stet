@@ -30,13 +30,7 @@ data Rim { pivot: Pivot, stops: List<F64>, gates: List<Gate>, departures: List<S
 
 data Link { leg: Leg, to_rim: Size }
 
-pub type Chart {
-  berths: Berths,
-  gates: List<Gate>,
-  rims: List<Rim>,
-  links: List<Link>,
-  cut_off: List<(Vec, Vec)> = [],  // Pairs of points that `course` has found no way between.
-}
+pub type Chart { berths: Berths, gates: List<Gate>, rims: List<Rim>, links: List<Link> }
 
 // A way so far, which has just reached a rim. It came by a link, unless that was its first leg.
 data Trip { first_heading: Vec, last: Link, link: Size?, cost: F64, estimate: F64 }
@@ -69,15 +63,11 @@ pub fn Chart.new(take berths: Berths, take gates: List<Gate> = []) -> Chart {
 }
 
 // A bird whose place is in a berth waits beside it.
-pub fn Chart.course(edit self, position: Point, place: Point) -> Course {
+pub fn Chart.course(self, position: Point, place: Point) -> Course {
   if @stand_in(position.to_f64()) is some(from)
       and @stand_in(place.to_f64()) is some(to)
-      and not @is_known_cut_off(from, to) {
-    if @way(from, to) is some(way) {
-      return Course { ahead: way.ahead.to_f32(), has_way: true, is_bent: way.is_bent }
-    }
-
-    if not @berths.has_hairline() { @cut_off.push((from, to)) }
+      and @way(from, to) is some(way) {
+    return Course { ahead: way.ahead.to_f32(), has_way: true, is_bent: way.is_bent }
   }
 
   Course { ahead: place - position, has_way: false }
@@ -88,13 +78,6 @@ pub fn Chart.course(edit self, position: Point, place: Point) -> Course {
 fn Chart.stand_in(self, point: Vec) -> Vec? {
   if not @berths.dancers.any(dancer => @berths.is_inside_bend(dancer, point)) { return point }
   nearest(@berths.exits(point), point, @berths)
-}
-
-// A search that fails has tried every link, and birds may wait behind a wall for a long time. So
-// one bird's failure answers for those in sight of it, whose goals are in sight of its goal. That
-// isn't so beside a hairline gap, which only some of them would be lined up with.
-fn Chart.is_known_cut_off(self, from: Vec, to: Vec) -> Bool {
-  @cut_off.any(((start, end)) => @berths.is_clear(end, to) and @berths.is_clear(start, from))
 }
 
 pub fn nearest(points: [Vec], from: Vec, berths: Berths) -> Vec? {

@@ -8,6 +8,7 @@ pub const lanes = 16
 
 // Has a bit for each lane, with the first lane's lowest.
 pub type Mask = u16
+pub const all_lanes: Mask = 0xffff
 
 pub data Row { at: [F32; lanes] }
 pub Row is vector
@@ -49,16 +50,35 @@ pub inline fn Row.mul_add(self, factor: Row, plus: Row) -> Row {
   Row.by(k => @at[k].mul_add(factor.at[k], plus.at[k]))
 }
 
-// These two are one instruction each, since they needn't pass a NaN on as `min` and `max` do.
-pub inline fn Row.at_most(self, most: F32) -> Row {
-  Row.by(k => if @at[k] < most { @at[k] } else { most })
+// These two are one instruction each, since they needn't pass a NaN on as the prelude's do.
+pub inline fn Row.min(self, other: Row) -> Row {
+  Row.by(k => if @at[k] < other.at[k] { @at[k] } else { other.at[k] })
 }
 
-pub inline fn Row.at_least(self, least: F32) -> Row {
-  Row.by(k => if @at[k] > least { @at[k] } else { least })
+pub inline fn Row.max(self, other: Row) -> Row {
+  Row.by(k => if @at[k] > other.at[k] { @at[k] } else { other.at[k] })
+}
+
+pub inline fn Row.at_most(self, most: F32) -> Row { @min(Row.all(most)) }
+pub inline fn Row.at_least(self, least: F32) -> Row { @max(Row.all(least)) }
+pub inline fn Row.inverse(self) -> Row { Row.all(1.0) / self }
+
+// Returns the sines of angles that are given in whole turns, to within 3e-7.
+pub inline fn Row.sine_of_turns(self) -> Row {
+  part = self - Row.by(k => @at[k].round_half_even())
+
+  // The wave is symmetric about its peaks, a quarter of a turn each way from zero.
+  near = part.min(-part + 0.5).max(-part - 0.5)
+  var sum = Row.all(39.759_827)
+  for factor in [F32(-76.581_17), 81.602_48, -41.341_68, 6.283_185_3] {
+    sum = sum.mul_add(near * near, Row.all(factor))
+  }
+
+  sum * near
 }
 
 pub inline fn Row.below(self, limit: F32) -> Mask { mask_where(k => @at[k] < limit) }
+pub inline fn Row.above(self, limit: F32) -> Mask { mask_where(k => @at[k] > limit) }
 
 // Returns this row's values in the lanes of the mask, and the other's in the rest.
 pub inline fn Row.only(self, mask: Mask, other: Row = Row { at: [0.0; lanes] }) -> Row {
@@ -102,12 +122,29 @@ pub inline fn Points.all(point: Point) -> Points {
   Points { x: Row.all(point.x), y: Row.all(point.y) }
 }
 
+pub inline fn Points.by(value: fn(Lane16) -> Point) -> Points {
+  var x = [F32(0); lanes], y = [F32(0); lanes]
+  for k in 0..lanes {
+    point = value(k)
+    (x[k], y[k]) = (point.x, point.y)
+  }
+
+  Points { x: Row { at: x }, y: Row { at: y } }
+}
+
 pub inline fn Points.zero() -> Points { Points.all(Point.zero()) }
 pub inline fn Points.at(self, k: Lane16) -> Point { Point { x: @x.at[k], y: @y.at[k] } }
 pub inline fn Points.scaled(self, by: Row) -> Points { Points { x: @x * by, y: @y * by } }
 pub inline fn Points.dot(self, other: Points) -> Row { @x.mul_add(other.x, @y * other.y) }
+pub inline fn Points.perpendicular(self) -> Points { Points { x: -@y, y: @x } }
 pub inline fn Points.length(self) -> Row { @dot(self).sqrt() }
 
 pub inline fn Points.only(self, mask: Mask, other: Points) -> Points {
   Points { x: @x.only(mask, other.x), y: @y.only(mask, other.y) }
+}
+
+pub inline fn Points.stretched(self, by: Point) -> Points { Points { x: @x * by.x, y: @y * by.y } }
+
+pub inline fn Points.at_most(self, most: F32) -> Points {
+  Points { x: @x.at_most(most), y: @y.at_most(most) }
 }

@@ -1,27 +1,33 @@
-// Decides the velocity that each bird wants.
+// Decides the velocity that each bird wants, for a row of birds at once.
 //
 // An urge is a change of velocity in a second. Here velocities are fractions of the speed limit, so
 // a flock moves the same way in any unit of length.
 
 import math { tau }
-import ./flight { Bird }
-import ./routes { Course }
+import ./flight { Birds }
+import ./rows { Mask, Points, Row, all_lanes, lanes }
+import ./spots { Bounds, Spots }
 import ./stage { Point, Settings }
 
-// Turns of this angle spread directions evenly around a circle, however many there are.
-const golden_angle = 2.399_963_229_728_653
+// Steps of this much of a turn spread directions evenly around a circle, however many there are.
+const golden_turn = 0.381_966_011_250_105_15
 
 const cruising_speed: F32 = 0.7
 
 // Birds swirl around a dancer who is within this many berths.
 const swirl_range: F32 = 3.0
 
+// Where birds on cue should head, and how far they are from their places. With no way there, it's
+// the straight line. `is_bent` has those whose ways go around a berth.
+pub data Courses { ahead: Points, has_way: Mask, is_bent: Mask }
+
 // What keeps the flock changing shape, for one frame. Its cycles are out of step with each other.
+// Its angles are in whole turns.
 pub type Weather {
   roost: Point,   // A wandering point that the flock is drawn to.
-  ripple: Point,  // A wave of turns, in radians for each unit along x and along y.
+  ripple: Point,  // A wave of turns, as its angle for each unit along x and along y.
   ripple_phase: F32,
-  whim_turn: Point,  // The cosine and sine of the angle that every whim has turned through.
+  whim_turn: F64,  // The angle that every whim has turned through.
 }
 
 pub fn Weather.new(seconds: F64, settings: Settings) -> Weather {
@@ -30,132 +36,166 @@ pub fn Weather.new(seconds: F64, settings: Settings) -> Weather {
     y: F32(0.5 + 0.2 * (0.83 * seconds).sin()),
   }
 
+  ripple = Point {
+    x: F32(9.0 / tau * (0.31 * seconds).cos()),
+    y: F32(9.0 / tau * (0.31 * seconds).sin()),
+  }
+
   Weather {
     roost: roost * settings.size(),
-    ripple: direction(0.31 * seconds) * 9.0 / settings.size(),
-    ripple_phase: F32((1.3 * seconds).floor_mod(tau)),
-    whim_turn: direction(4.0 * seconds),
+    ripple: ripple / settings.size(),
+    ripple_phase: F32((1.3 / tau * seconds).floor_mod(1.0)),
+    whim_turn: (4.0 / tau * seconds).floor_mod(1.0),
   }
 }
 
 // Returns a direction that's different for each bird. It parts birds that have the same position
 // and velocity, which every other urge would treat alike forever.
-pub fn whim_of(bird_number: Int) -> Point { direction(F64(bird_number) * golden_angle) }
+inline fn Weather.whims(self, numbers: [u32; lanes]) -> Points {
+  angles = Row.by(k => {
+    turns = F64(numbers[k]) * golden_turn + @whim_turn
+    F32(turns - turns.round_half_even())
+  })
 
-fn direction(angle: F64) -> Point { Point { x: F32(angle.cos()), y: F32(angle.sin()) } }
+  Points { x: (angles + 0.25).sine_of_turns(), y: angles.sine_of_turns() }
+}
 
-// Returns the velocity that the bird wants for this frame, which may be over the limit. It has a
-// course only while the flock is gathering into a shape.
-pub fn steer(
-  bird: Bird,
-  flocking: Point,
-  whim: Point,
-  course: Course?,
-  dancers: [Point],
+// Returns the velocities that the birds want for this frame, which may be over the limit. They have
+// courses only while the flock is gathering into a shape.
+pub simd fn steer(
+  birds: Birds,
+  numbers: [u32; lanes],
+  flocking: Points,
+  courses: Courses?,
+  dancers: Spots,
   weather: Weather,
   settings: Settings,
-) -> Point {
-  velocity = bird.velocity / settings.speed_limit
-  whim_now = whim.rotate(weather.whim_turn)
-  var urge = flocking, freedom = F32(1)
-  if course is some(to_place) {
+) -> Points {
+  velocities = birds.velocities * (1.0 / settings.speed_limit)
+  whims = weather.whims(numbers)
+  var urges = flocking, freedom = Row.all(1.0), has_way: Mask = 0
+  if courses is some(to_places) {
     // A bird flies in with the flock, and ignores it as it nears its place, or the shape would
     // blur.
-    far = to_place.ahead.length() / (0.25 * settings.shorter_side())
-    freedom = min(far * far, 1.0)
-    urge = pressing_on(urge * freedom, to_place, settings)
-      + settling(to_place.ahead, velocity, whim_now, settings)
+    distances = to_places.ahead.length()
+    far = distances * (4.0 / settings.shorter_side())
+    freedom = (far * far).at_most(1.0)
+    urges = pressing_on(urges.scaled(freedom), to_places, distances, settings)
+      + settling(to_places.ahead, velocities, whims, settings)
+    has_way = to_places.has_way
   } else {
-    urge += roaming(bird.position, velocity, weather, settings)
-      + shunning_edges(bird.position, settings)
-      + whim_now * 0.5
+    urges += roaming(birds.positions, velocities, weather, settings)
+      + shunning_edges(birds.positions, settings)
+      + whims * 0.5
   }
 
   // A way already leads around the dancers, and a swirl or a push could hold a bird back from it.
-  if not (course?.has_way else false) {
-    urge += swirling(bird.position, velocity, whim_now, freedom, dancers, settings)
+  if has_way != all_lanes {
+    swirls = swirling(birds.positions, velocities, whims, freedom, dancers, settings)
+    urges = urges.only(has_way, urges + swirls)
   }
 
-  (velocity + urge / settings.frames_per_second) * settings.speed_limit
+  birds.velocities + urges * (settings.speed_limit / settings.frames_per_second)
 }
 
 // Keeps a bird at its cruising speed, near the roost, and weaving as the ripple passes.
-fn roaming(position: Point, velocity: Point, weather: Weather, settings: Settings) -> Point {
-  speed = velocity.length()
-  cruise = velocity * (2.0 * (cruising_speed - speed) / (speed + 0.1))
-  homing = (weather.roost - position) / settings.size() * 1.5
-  weave =
-    velocity.perpendicular() * (1.2 * (position.dot(weather.ripple) - weather.ripple_phase).sin())
-  cruise + homing + weave
+inline fn roaming(
+  positions: Points,
+  velocities: Points,
+  weather: Weather,
+  settings: Settings,
+) -> Points {
+  speeds = velocities.length()
+  cruise = velocities.scaled((Row.all(cruising_speed) - speeds) * 2.0 / (speeds + 0.1))
+  homing =
+    (Points.all(weather.roost) - positions).stretched(settings.size().map(side => 1.5 / side))
+  wave = positions.dot(Points.all(weather.ripple)) - Row.all(weather.ripple_phase)
+  cruise + homing + velocities.perpendicular().scaled(wave.sine_of_turns() * 1.2)
 }
 
 // Brings a bird to its place, slowing as it arrives, and then keeps it fluttering in a tiny circle.
-fn settling(to_place: Point, velocity: Point, whim: Point, settings: Settings) -> Point {
-  flutter = whim * (0.004 * settings.shorter_side())
-  approach = (to_place + flutter) * (3.0 / settings.speed_limit)
-  (approach / max(approach.length(), 1.0) - velocity) * 10.0
+inline fn settling(ahead: Points, velocities: Points, whims: Points, settings: Settings) -> Points {
+  flutter = whims * (0.004 * settings.shorter_side())
+  approach = (ahead + flutter) * (3.0 / settings.speed_limit)
+  (approach.scaled(approach.length().at_least(1.0).inverse()) - velocities) * 10.0
 }
 
 // Keeps flocking from holding a bird back by more than 80% of `settling`'s pull. Otherwise a strong
 // separation could shut out a latecomer, or one that has to pass the birds that wait on a rim. On a
 // way around a berth it's 20%, since the bird may have to outfly dancers at half the speed limit.
-fn pressing_on(urge: Point, course: Course, settings: Settings) -> Point {
-  forward = course.ahead.normalize_or_zero()
-  share: F32 = if course.is_bent { 0.2 } else { 0.8 }
-  pull = min(course.ahead.length() * (3.0 / settings.speed_limit), 1.0) * 10.0
-  urge - forward * min(urge.dot(forward) + share * pull, 0.0)
+inline fn pressing_on(
+  urges: Points,
+  courses: Courses,
+  distances: Row,
+  settings: Settings,
+) -> Points {
+  forward = courses.ahead.scaled(distances.inverse().only(distances.above(0.0)))
+  shares = Row.all(0.2).only(courses.is_bent, Row.all(0.8))
+  pulls = (distances * (3.0 / settings.speed_limit)).at_most(1.0) * 10.0
+  urges - forward.scaled((urges.dot(forward) + shares * pulls).at_most(0.0))
 }
 
 // Pushes inward from a margin along each edge, and harder toward the edge itself.
-fn shunning_edges(position: Point, settings: Settings) -> Point {
-  margin = 0.2 * settings.shorter_side()
-  near = (-position / margin + 1.0).max(Point.zero())
-  far = ((position - settings.size()) / margin + 1.0).max(Point.zero())
+inline fn shunning_edges(positions: Points, settings: Settings) -> Points {
+  per_margin = 5.0 / settings.shorter_side()
+  Points {
+    x: shunning_ends(positions.x, settings.width, per_margin),
+    y: shunning_ends(positions.y, settings.height, per_margin),
+  }
+}
+
+inline fn shunning_ends(positions: Row, side: F32, per_margin: F32) -> Row {
+  near = (-positions * per_margin + 1.0).at_least(0.0)
+  far = ((positions - Row.all(side)) * per_margin + 1.0).at_least(0.0)
   (near * near - far * far) * 5.0
 }
 
 // Sweeps a bird around the dancers who are near, and drives it out if it nears a berth. The less
 // freedom it has to leave its place, the less it's swept.
-fn swirling(
-  position: Point,
-  velocity: Point,
-  whim: Point,
-  freedom: F32,
-  dancers: [Point],
+inline fn swirling(
+  positions: Points,
+  velocities: Points,
+  whims: Points,
+  freedom: Row,
+  dancers: Spots,
   settings: Settings,
-) -> Point {
-  var urge = Point.zero(), crowding = F32(0)
-  for dancer in dancers {
-    // For a dancer who's very far away this overflows to infinity, which is still out of range.
-    offset = (position - dancer) / settings.berth
-    if offset.length_squared() >= swirl_range * swirl_range { continue }
+) -> Points {
+  // The part of a push that's toward a nearby edge fades out. Otherwise a dancer could pin birds in
+  // a corner, where the only way out leads past the dancer.
+  per_berth = 1.0 / settings.berth
+  room_before = (positions * per_berth).at_most(1.0)
+  room_after = ((Points.all(settings.size()) - positions) * per_berth).at_most(1.0)
+
+  var urges = Points.zero(), crowding = Row.all(0.0)
+  dancers.each_near(Bounds.of(positions), swirl_range * settings.berth, i => {
+    offsets = (positions - Points.all(dancers.at(i))) * per_berth
+    distances = offsets.length()
 
     // A bird that's right on the dancer has no way out but its whim.
-    distance = offset.length()
-    outward = (offset + whim * (0.01 * max(1.0 - distance, 0.0))) / (distance + 0.01)
+    nudges = whims.scaled((-distances + 1.0).at_least(0.0) * 0.01)
+    outward = (offsets + nudges).scaled((distances + 0.01).inverse())
     around = outward.perpendicular()
 
     // This is 1 in the berth, and fades to 0 at the end of the range.
-    closeness = min((swirl_range - distance) / (swirl_range - 1.0), 1.0)
-    circling = around * (0.85 - velocity.dot(around))
-    braking = outward * -velocity.dot(outward)
-    retreat = clear_of_edges(outward, position, settings) * (2.0 * max(1.6 - distance, 0.0))
-    urge += circling * (4.0 * closeness * freedom)
-      + (braking + retreat) * (12.0 * closeness * closeness)
+    closeness =
+      ((Row.all(swirl_range) - distances) / (swirl_range - 1.0)).at_most(1.0).at_least(0.0)
+    circling = (-velocities.dot(around) + 0.85) * closeness * freedom * 4.0
+    retreat = (-distances + 1.6).at_least(0.0) * 2.0
+    braking = velocities.dot(outward)
+    room = Points {
+      x: room_before.x.only(outward.x.below(0.0), room_after.x),
+      y: room_before.y.only(outward.y.below(0.0), room_after.y),
+    }
+
+    away = Points {
+      x: outward.x * (room.x * retreat - braking),
+      y: outward.y * (room.y * retreat - braking),
+    }
+
+    urges += around.scaled(circling) + away.scaled(closeness * closeness * 12.0)
     crowding += closeness * closeness
-  }
+  })
 
   // A huddle acts as one dancer, since a stronger urge would overshoot within a frame.
-  urge / max(crowding, 1.0)
-}
-
-// Fades out the part of a push that's toward a nearby edge. Otherwise a dancer could pin birds in a
-// corner, where the only way out leads past the dancer.
-fn clear_of_edges(push: Point, position: Point, settings: Settings) -> Point {
-  room = Point {
-    x: if push.x < 0.0 { position.x } else { settings.width - position.x },
-    y: if push.y < 0.0 { position.y } else { settings.height - position.y },
-  }
-
-  push * room.map(length => min(length / settings.berth, 1.0))
+  urges.scaled(crowding.at_least(1.0).inverse())
 }
