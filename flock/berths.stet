@@ -1,10 +1,9 @@
 // The dancers' berths in one frame, and the open sky that they leave on the backdrop.
 
-import vectors { Vec2, vec2 }
+import vectors { vec2 }
+import ./spots { Bounds, Spots }
 import ./stage { Point, Settings }
-
-// Ways are planned in F64, since a berth may be tiny beside the backdrop.
-pub type Vec = Vec2<F64>
+import ./wides { Vec, Vecs, Which, Wide, which }
 
 // Between two ways that are equally long, a bird takes the one that sets out more nearly in this
 // direction, so that rounding doesn't decide. Stages are seldom symmetric about it.
@@ -12,104 +11,218 @@ pub const lean = Vec { x: 0.540_302_305_868_139_8, y: 0.841_470_984_807_896_5 }
 
 // `slack` is several times what rounding can move a bird by. Open sky begins one slack outside a
 // berth, ways bend at two and end at three, so that rounding closes none of them.
-pub data Berths { dancers: List<Vec>, radius: F64, slack: F64, backdrop: Vec }
+pub type Berths {
+  pub readonly dancers: List<Vec>,
+  pub readonly spots: Spots,
+  pub readonly radius: F64,
+  pub readonly slack: F64,
+  pub readonly backdrop: Vec,
+
+  // For each dancer, the others whose berths could cover part of its rim.
+  overlaps: List<List<Vec>> = [],
+
+  // For each dancer, the points of open sky where its rim meets an edge or another rim.
+  corners: List<List<Vec>> = [],
+}
 
 // Another berth or an edge, as a dancer sees it. `reach` is the distance to the edge, or halfway to
 // the other dancer. `gap` is the width that's left for a way, which is negative if there's none.
-pub data Neighbor { direction: Vec, reach: F64, gap: F64 }
+pub data Neighbor { direction: Vec, reach: F64, gap: F64, dancer: Size? = none }
 
 // Leaves out the dancers whose berths are wholly off the backdrop.
 pub fn Berths.new(dancers: [Point], settings: Settings) -> Berths {
   (radius, backdrop) = (F64(settings.berth), settings.size().to_f64())
-  Berths {
-    dancers: dancers.map(dancer => dancer.to_f64()).filter(dancer => {
-      (dancer - dancer.max(Vec.zero()).min(backdrop)).length() < radius
-    }),
+  on_stage = dancers.map(dancer => dancer.to_f64()).filter(dancer => {
+    (dancer - dancer.max(Vec.zero()).min(backdrop)).length() < radius
+  })
+
+  var berths = Berths.around(on_stage, radius, backdrop)
+  for i in 0..berths.dancers.size { berths.corners.push(berths.corners_of(i)) }
+  berths
+}
+
+// Returns just some of the berths, for finding ways. They have no exits.
+pub fn Berths.only(self, keep: fn(Vec) -> Bool) -> Berths {
+  Berths.around(@dancers.filter(keep), @radius, @backdrop)
+}
+
+fn Berths.around(take dancers: List<Vec>, radius: F64, backdrop: Vec) -> Berths {
+  spots = Spots(dancers.map(dancer => dancer.to_f32()))
+  var berths = Berths {
+    dancers,
+    spots,
     radius,
     slack: 1e-6 * backdrop.max_abs_component(),
     backdrop,
   }
+
+  for i in 0..berths.dancers.size {
+    var others = List<Vec>()
+    berths.each_near(Bounds.at(berths.dancers[i].to_f32()), 2.0 * berths.exit_radius(), j => {
+      if j != i { others.push(berths.dancers[j]) }
+    })
+
+    berths.overlaps.push(others)
+  }
+
+  berths
 }
 
-pub fn Berths.bend_radius(self) -> F64 { @radius + 2.0 * @slack }
+fn Berths.corners_of(self, i: Size) -> List<Vec> {
+  (dancer, rim) = (@dancers[i], @exit_radius())
+  var corners = List<Vec>()
+  @each_neighbor(i, rim, neighbor => {
+    if neighbor.reach.abs() >= rim { return }
+    middle = dancer + neighbor.direction * neighbor.reach
+    aside = neighbor.direction.perpendicular() * (rim * rim - neighbor.reach.powi(2)).sqrt()
+    for corner in [middle + aside, middle - aside] {
+      if @is_open_beside(i, corner) { corners.push(corner) }
+    }
+  })
+
+  corners
+}
+
+pub inline fn Berths.open_radius(self) -> F64 { @radius + @slack }
+pub inline fn Berths.bend_radius(self) -> F64 { @radius + 2.0 * @slack }
+pub inline fn Berths.exit_radius(self) -> F64 { @radius + 3.0 * @slack }
 
 pub fn Berths.holds(self, dancer: Vec, point: Vec) -> Bool {
   (point - dancer).length_squared() < @radius * @radius
 }
 
-pub fn Berths.is_inside_bend(self, dancer: Vec, point: Vec) -> Bool {
-  (point - dancer).length_squared() < @bend_radius() * @bend_radius()
-}
-
 // Whether the point is in any berth.
 pub fn Berths.covers(self, point: Vec) -> Bool { @dancers.any(dancer => @holds(dancer, point)) }
 
-// Whether a bird that's sent to the point is sure to land on the backdrop, and in no berth.
-pub fn Berths.is_open(self, point: Vec) -> Bool {
-  least = @radius + @slack
-  0.0 <= point.x <= @backdrop.x
-    and 0.0 <= point.y <= @backdrop.y
-    and @dancers.all(dancer => (point - dancer).length_squared() >= least * least)
+// Gives `visit` the index of each dancer who's within reach of the bounds, and maybe a few more.
+// The slack allows for bounds that were rounded.
+pub inline fn Berths.each_near(self, bounds: Bounds, reach: F64, visit: fn(Size)) {
+  @spots.each_near(bounds, F32(reach + @slack), visit)
 }
 
-// Whether no berth lies between the two points. It doesn't look at the points themselves.
-pub fn Berths.is_clear(self, from: Vec, to: Vec) -> Bool {
-  (line, least) = (to - from, @radius + @slack)
-  squared = line.length_squared()
-  @dancers.all(dancer => {
-    aside = line.cross(dancer - from)
-    not (0.0 < line.dot(dancer - from) < squared) or aside * aside >= least * least * squared
-  })
+pub inline fn Berths.any_near(self, bounds: Bounds, reach: F64) -> Bool {
+  @spots.any_near(bounds, F32(reach + @slack))
 }
 
-// Returns the direction and the distance from the point to each edge.
-pub fn Berths.edges(self, point: Vec) -> [(Vec, F64); 4] {
+// Returns the direction to each edge, and the distance from the origin to it in that direction.
+pub inline fn Berths.edges(self) -> [(Vec, F64); 4] {
   [
-    (vec2(-1.0, 0.0), point.x),
-    (vec2(0.0, -1.0), point.y),
-    (vec2(1.0, 0.0), @backdrop.x - point.x),
-    (vec2(0.0, 1.0), @backdrop.y - point.y),
+    (vec2(-1.0, 0.0), 0.0),
+    (vec2(0.0, -1.0), 0.0),
+    (vec2(1.0, 0.0), @backdrop.x),
+    (vec2(0.0, 1.0), @backdrop.y),
   ]
 }
 
-pub fn Berths.neighbors(self, dancer: Vec) -> List<Neighbor> {
-  var neighbors = @edges(dancer)
-    .map(((direction, reach)) => { Neighbor { direction, reach, gap: reach - @bend_radius() } })
-
-  for other in @dancers {
-    direction = (other - dancer).normalize() else continue
-    reach = (other - dancer).length() / 2.0
-    neighbors.push(Neighbor { direction, reach, gap: 2.0 * (reach - @bend_radius()) })
+// Gives `visit` the edges, and then each berth whose `reach` is at most the given one, or a little
+// more.
+pub fn Berths.each_neighbor(self, i: Size, most: F64, visit: fn(Neighbor)) {
+  dancer = @dancers[i]
+  for (direction, edge) in @edges() {
+    reach = edge - dancer.dot(direction)
+    visit(Neighbor { direction, reach, gap: reach - @bend_radius() })
   }
 
-  neighbors
+  @each_near(Bounds.at(dancer.to_f32()), 2.0 * most, j => {
+    direction = (@dancers[j] - dancer).normalize() else return
+    reach = (@dancers[j] - dancer).length() / 2.0
+    visit(Neighbor { direction, reach, gap: 2.0 * (reach - @bend_radius()), dancer: j })
+  })
 }
 
-// Returns the points of open sky that could be the nearest to a point that's in a berth, or within
-// rounding of one. Each is on the rim of such a berth: straight out from the dancer, or in a corner
-// where the rim meets a neighbor.
-pub fn Berths.exits(self, point: Vec) -> List<Vec> {
-  rim = @radius + 3.0 * @slack
-  var exits = List<Vec>()
-  for dancer in @dancers {
-    if not @is_inside_bend(dancer, point) { continue }
+// Whether a bird that's sent to a point by this dancer's rim is sure to land on the backdrop, and
+// in no other berth.
+pub fn Berths.is_open_beside(self, i: Size, point: Vec) -> Bool {
+  least = @open_radius()
+  0.0 <= point.x <= @backdrop.x
+    and 0.0 <= point.y <= @backdrop.y
+    and @overlaps[i].all(dancer => (point - dancer).length_squared() >= least * least)
+}
 
-    exits.push(dancer + ((point - dancer).normalize() else lean) * rim)
-    for neighbor in @neighbors(dancer) {
-      if neighbor.reach.abs() >= rim { continue }
-      middle = dancer + neighbor.direction * neighbor.reach
-      aside = neighbor.direction.perpendicular() * (rim * rim - neighbor.reach.powi(2)).sqrt()
-      exits.extend([middle + aside, middle - aside])
-    }
+// Does the same for a point in each lane.
+pub inline fn Berths.open_beside(self, i: Size, points: Vecs) -> Which {
+  var open = @on_backdrop(points)
+  for dancer in @overlaps[i] { open &= ~points.within(@open_radius(), dancer) }
+  open
+}
+
+pub inline fn Berths.on_backdrop(self, points: Vecs) -> Which {
+  ~(points.x.min(points.y).below(Wide.zero())
+    | points.x.above(Wide.all(@backdrop.x))
+    | points.y.above(Wide.all(@backdrop.y)))
+}
+
+// Returns the lanes where the berth lies on the line that runs from a point. It doesn't look at the
+// line's ends.
+pub inline fn Berths.blocks(self, dancer: Vec, from: Vecs, line: Vecs) -> Which {
+  (offset, squared) = (Vecs.all(dancer) - from, line.length_squared())
+  (ahead, aside) = (line.dot(offset), line.cross(offset))
+  (aside * aside).below(squared * (@open_radius() * @open_radius()))
+    & ahead.above(Wide.zero())
+    & ahead.below(squared)
+}
+
+// Gives `visit` the points of open sky that could be the nearest to a point that's in a berth, or
+// within rounding of one, with the lanes that each is for. Each is on the rim of such a berth:
+// straight out from the dancer, or in a corner. Returns the lanes that have such a point.
+pub inline fn Berths.each_exit(self, points: Vecs, visit: fn(Vecs, Which)) -> Which {
+  var inside: Which = 0
+  @each_near(points.bounds(), @bend_radius(), i => {
+    held = points.within(@bend_radius(), @dancers[i])
+    if held == 0 { return }
+
+    inside |= held
+    offsets = points - Vecs.all(@dancers[i])
+    distances = offsets.length()
+    outward =
+      offsets.scaled(distances.inverse_or_zero()).only(distances.above(Wide.zero()), Vecs.all(lean))
+    straight_out = Vecs.all(@dancers[i]) + outward * @exit_radius()
+    visit(straight_out, held & @open_beside(i, straight_out))
+    for corner in @corners[i] { visit(Vecs.all(corner), held) }
+  })
+
+  inside
+}
+
+// `points` has the nearest exit in the lanes that are `inside`, unless they're `shut_in` and have
+// none. `costs` has the straight way's cost.
+pub data Exits { points: Vecs, costs: Wide, inside: Which, shut_in: Which }
+
+// A point that needs no exit is left as it is.
+pub simd fn Berths.nearest_exits(self, points: Vecs) -> Exits {
+  var nearest = points, costs = Wide.all(F64.infinity())
+  inside = @each_exit(points, (exits, chosen) => {
+    // The first test saves most square roots.
+    (ahead, most) = (exits - points, costs + Wide.all(@slack))
+    if (chosen & ahead.length_squared().below(most * most)) == 0 { return }
+
+    new_costs = @straight_costs(ahead)
+    better = chosen & new_costs.below(costs)
+    (nearest, costs) = (exits.only(better, nearest), new_costs.only(better, costs))
+  })
+
+  Exits { points: nearest, costs, inside, shut_in: inside & ~costs.below(Wide.all(F64.infinity())) }
+}
+
+// Returns the length of each line, less what it leans by.
+pub inline fn Berths.straight_costs(self, ahead: Vecs) -> Wide {
+  lengths = ahead.length()
+  lengths - ahead.dot(Vecs.all(lean * @slack)) * lengths.inverse_or_zero()
+}
+
+// Returns how far a point that's on or inside one rim is from the next berth or edge, if that's no
+// more than `most`. Otherwise it returns something more than that.
+pub inline fn Berths.room_at(self, points: Vecs, most: F64) -> Wide {
+  var least = Wide.all(F64.infinity()), next = Wide.all(F64.infinity())
+  for (direction, edge) in @edges() {
+    room = Wide.all(edge) - points.dot(Vecs.all(direction))
+    (least, next) = (least.min(room), next.min(least.max(room)))
   }
 
-  exits.filter(exit => @is_open(exit))
-}
+  @each_near(points.bounds(), @radius + most, i => {
+    room = (points - Vecs.all(@dancers[i])).length() - Wide.all(@radius)
+    (least, next) = (least.min(room), next.min(least.max(room)))
+  })
 
-// Returns how far a point that's on or inside one rim is from the next berth or edge.
-pub fn Berths.room_at(self, point: Vec) -> F64 {
-  var rooms = @dancers.map(dancer => (point - dancer).length() - @radius)
-  rooms.extend([point.x, point.y, @backdrop.x - point.x, @backdrop.y - point.y])
-  rooms.sort_by(room => room)
-  max(rooms[1], 0.0)
+  next.max(Wide.zero())
 }

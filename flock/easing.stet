@@ -1,46 +1,63 @@
 // Limits how fast a bird on cue closes in on each berth, so that it glides along a rim and doesn't
 // hit it. Unlike a push, this lets it come as near as its way or its place needs.
 
-import ./berths { Berths, Vec }
-import ./stage { Point, Settings }
+import ./berths { Berths }
+import ./stage { Settings }
+import ./wides { Vecs, Wide }
 
 // The direction to a berth or an edge, and the most speed that a bird may have in that direction.
-data Limit { inward: Vec, allowed: F64 }
+pub data Limit { inward: Vecs, allowed: Wide }
 
-pub fn ease_off(position: Point, wanted: Point, berths: Berths, settings: Settings) -> Point {
-  nearest_within(berth_limits(position.to_f64(), berths, settings), wanted.to_f64()).to_f32()
-}
-
-// Eases off from the edges too. Beside a rim, a bird that stopped at one could end up in the berth.
-pub fn ease_off_with_edges(here: Vec, wanted: Vec, berths: Berths, settings: Settings) -> Vec {
-  edge_limits = berths.edges(here)
-    .map(((inward, reach)) => { Limit { inward, allowed: closing_rate(settings) * reach } })
-
-  nearest_within(berth_limits(here, berths, settings) + edge_limits, wanted)
-}
-
-fn berth_limits(here: Vec, berths: Berths, settings: Settings) -> List<Limit> {
+// A bird that `minds_edges` eases off from those too. Beside a rim, one that stopped at an edge
+// could end up in the berth. `limits` is only room to work in.
+pub simd fn ease_off(
+  here: Vecs,
+  wanted: Vecs,
+  minds_edges: Bool,
+  berths: Berths,
+  settings: Settings,
+  edit limits: List<Limit>,
+) -> Vecs {
+  // Easing never speeds a bird up, so a limit that's over its speed can be left out.
   rate = closing_rate(settings)
-  berths.dancers.map(dancer => {
-    clearance = max((dancer - here).length() - berths.bend_radius(), 0.0)
-    Limit { inward: (dancer - here).normalize_or_zero(), allowed: rate * clearance }
+  reach = berths.bend_radius() + wanted.length_squared().most().sqrt() / rate
+  limits.clear()
+  berths.each_near(here.bounds(), reach, i => {
+    if here.within(reach, berths.dancers[i]) == 0 { return }
+
+    offsets = Vecs.all(berths.dancers[i]) - here
+    distances = offsets.length()
+    limits.push(Limit {
+      inward: offsets.scaled(distances.inverse_or_zero()),
+      allowed: (distances - Wide.all(berths.bend_radius())).max(Wide.zero()) * rate,
+    })
   })
+
+  if minds_edges {
+    for (direction, edge) in berths.edges() {
+      inward = Vecs.all(direction)
+      limits.push(Limit { inward, allowed: (Wide.all(edge) - here.dot(inward)) * rate })
+    }
+  }
+
+  nearest_within(limits, wanted)
 }
 
 // In a second, a bird may cover this many times its distance from a berth. It's more if berths are
 // small, or a bird couldn't overtake traveling dancers through a gap between them. But it's never
 // more than the whole distance in one frame.
-fn closing_rate(settings: Settings) -> F64 {
+pub fn closing_rate(settings: Settings) -> F64 {
   (F64(settings.speed_limit) / F64(settings.berth)).clamp(10.0, F64(settings.frames_per_second))
 }
 
 // Returns the velocity that's nearest to the wanted one, and within every limit. Meeting one limit
 // at a time wouldn't do, since in a narrow gap each would turn the bird into the other berth, where
 // it would hover for good.
-fn nearest_within(limits: [Limit], wanted: Vec) -> Vec {
-  var velocity = wanted
+inline fn nearest_within(limits: [Limit], wanted: Vecs) -> Vecs {
+  var velocities = wanted
   for i, limit in limits {
-    if velocity.dot(limit.inward) <= limit.allowed { continue }
+    too_fast = velocities.dot(limit.inward).above(limit.allowed)
+    if too_fast == 0 { continue }
 
     // The answer so far is right at this limit, as far along it as the earlier ones let it slide.
     along = limit.inward.perpendicular()
@@ -50,11 +67,13 @@ fn nearest_within(limits: [Limit], wanted: Vec) -> Vec {
       room = earlier.allowed - limit.allowed * limit.inward.dot(earlier.inward)
 
       // Parallel limits never cross, though rounding can make them seem to.
-      if slide * slope > room and slope.abs() > 1e-9 { slide = room / slope }
+      crossing = too_fast & (slide * slope).above(room) & slope.abs().above(Wide.all(1e-9))
+      if crossing != 0 { slide = (room / slope).only(crossing, slide) }
     }
 
-    velocity = limit.inward * limit.allowed + along * slide
+    velocities =
+      (limit.inward.scaled(limit.allowed) + along.scaled(slide)).only(too_fast, velocities)
   }
 
-  velocity
+  velocities
 }

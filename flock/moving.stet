@@ -1,17 +1,19 @@
 // Moves the whole flock on by one frame, a row of birds at a time and on all cores.
 
 import ./berths { Berths }
-import ./easing
+import ./chart { Chart }
+import ./easing { Limit }
 import ./escape
 import ./flight { Bird, Birds }
 import ./flockmates
 import ./grid { Grid }
-import ./routes { Chart }
+import ./routes { Search }
 import ./rows { Points, first_lanes, lanes, mask_where }
-import ./spots { Spots }
+import ./spots { Bounds, Spots }
 import ./stage { Point, Settings }
 import ./steering { Courses, Weather }
 import ./tolls
+import ./wides { Vecs }
 
 // The number of rows that one core takes at a time.
 const batch = 8
@@ -57,32 +59,47 @@ simd fn Scene.move_rows(
   places: [Point],
   edit moved: [Birds],
 ) {
+  var search = Search(), limits = List<Limit>()
   for i in 0..moved.size {
     (birds, numbers) = sorted.row((first + i) * lanes)
     real = first_lanes(sorted.count - (first + i) * lanes)
     flocking = urges[first + i].only(real, Points.all(urges[first + i].at(0)))
     var courses: Courses? = none
     if @chart is some(chart) {
-      found = List.filled_by(lanes, k => chart.course(birds.positions.at(k), places[numbers[k]]))
-      courses = Courses {
-        ahead: Points.by(k => found[k].ahead),
-        has_way: mask_where(k => found[k].has_way),
-        is_bent: mask_where(k => found[k].is_bent),
-      }
+      courses = search.courses(birds.positions, Points.by(k => places[numbers[k]]), chart)
     }
 
     steered = steering.steer(birds, numbers, flocking, courses, @dancers, @weather, @settings)
-    wanted = Points.by(k => {
-      position = birds.positions.at(k)
-      var velocity = steered.at(k)
-      if courses is not none {
-        velocity = easing.ease_off(position, velocity, @berths, @settings)
-      }
-
-      has_way = ((courses?.has_way else 0) >> k) & 1 != 0
-      escape.if_caught(position, velocity, has_way, @berths, @settings)
-    })
-
+    wanted = @minding_berths(birds.positions, steered, courses, edit limits)
     moved[i] = flight.fly(birds.positions, wanted, @dancers, @settings)
   }
+}
+
+// Eases birds on cue off the berths, and gets caught birds out.
+inline fn Scene.minding_berths(
+  self,
+  positions: Points,
+  steered: Points,
+  courses: Courses?,
+  edit limits: List<Limit>,
+) -> Points {
+  var reach = @berths.bend_radius()
+  if courses is not none {
+    reach += F64(steered.dot(steered).most().sqrt()) / easing.closing_rate(@settings)
+  }
+
+  if not @berths.any_near(Bounds.of(positions), reach) { return steered }
+
+  var halves = [Vecs.half_of(steered, 0), Vecs.half_of(steered, 1)]
+  for half in 0..2 {
+    here = Vecs.half_of(positions, half)
+    if courses is not none {
+      halves[half] = easing.ease_off(here, halves[half], false, @berths, @settings, edit limits)
+    }
+
+    has_way = wides.half_of(courses?.has_way else 0, half)
+    halves[half] = escape.if_caught(here, halves[half], has_way, @berths, @settings, edit limits)
+  }
+
+  wides.joined(halves[0], halves[1])
 }

@@ -1,185 +1,333 @@
-// Finds the shortest way between two points that stays on the backdrop and out of the berths.
+// Finds the shortest ways between points that stay on the backdrop and out of the berths, for half
+// a row of birds at once.
 //
-// Such a way is like a taut string. It's made of straight legs that touch berths, and of bends
-// along their rims from one leg to the next. The legs between berths are the same for every bird.
+// The search opens berths one by one, starting with those that are least out of the birds' way. It
+// finds every way that only touches open berths, and stops when no other could be on a shorter one.
+// Any birds can be searched for together, but it's quickest if they and their goals are close.
 
-import math { tau }
-import ./berths { Berths, Vec, lean }
-import ./stage { Point }
-import ./tolls { Gate, toll_between }
+import ./berths { Berths, lean }
+import ./chart { Chart, Legs, Rim, angles_of }
+import ./rows { Points, Row, all_lanes, lanes, mask_where }
+import ./spots { Bounds }
+import ./steering { Courses }
+import ./wides { Vec, Vecs, Which, Wide, joined, joined_mask }
 
-// `ahead` points along the first leg, and is as long as the straight line to the way's end. `cost`
-// is the way's length and its tolls, to within a slack.
-pub data Way { ahead: Vec, cost: F64, is_bent: Bool = false }
+// `ahead` points along the first leg, and is as long as the straight line to the way's end. `found`
+// has the lanes that have a way, and `is_bent` those whose way goes around a berth.
+pub data Ways { ahead: Vecs, found: Which, is_bent: Which, bent_costs: Wide }
 
-// Where a bird on cue should head, and how far it is from its place. With no way there, it's the
-// straight line. `is_bent` says that the way goes around a berth.
-pub data Course { ahead: Point, has_way: Bool, is_bent: Bool = false }
+// Returns each way's length and tolls, to within a slack. That's infinite where there's no way.
+pub inline fn Ways.costs(self, berths: Berths) -> Wide {
+  @bent_costs.only(@is_bent, berths.straight_costs(@ahead)).only(@found, Wide.all(F64.infinity()))
+}
 
-// A circle that a way bends around, from the x axis toward the y axis if its radius is positive,
-// and else in the other sense. Each end of a way is one with no radius.
-data Pivot { center: Vec, radius: F64 }
+// The cheapest ways so far to the end of a link, and the headings that they set out in.
+data Trip { link: Size, costs: Wide, first_headings: Vecs, is_fresh: Bool }
 
-// A straight line that touches one pivot at its start and another at its end.
-data Leg { start: Vec, end: Vec, heading: Vec, angle: F64, cost: F64 }
+// A rim of an open berth. `first` has the legs to it from the starts, if any is worth having.
+// `last` has those from it to the goals, once `has_last` says that they've been looked for.
+data Visit { rim: Size, first: Legs? = none, last: Legs? = none, has_last: Bool = false }
 
-// One sense of one berth's rim. A bend can't turn through any of the angles in `stops`, where the
-// rim runs into an edge or another berth. `gates` has those that a bend could cross, and
-// `departures` the indexes of the links that start here.
-data Rim { pivot: Pivot, stops: List<F64>, gates: List<Gate>, departures: List<Size> }
+// The starts or the goals, and a circle around them.
+data Ends { points: Vecs, center: Vec, spread: F64 }
 
-data Link { leg: Leg, to_rim: Size }
+// This keeps its lists from one search to the next, and can only be used with one chart.
+pub type Search {
+  starts: Ends,
+  goals: Ends,
+  best: Wide = Wide.zero(),  // This is minus infinity in lanes that need no search.
+  headings: Vecs = Vecs.all(Vec.zero()),
 
-pub type Chart { berths: Berths, gates: List<Gate>, rims: List<Rim>, links: List<Link> }
+  // For each berth that isn't open, the distance from the starts to the goals by its dancer.
+  detours: List<Row> = [],
+  visits: List<Visit> = [],
+  trips: List<Trip> = [],
 
-// A way so far, which has just reached a rim. It came by a link, unless that was its first leg.
-data Trip { first_heading: Vec, last: Link, link: Size?, cost: F64, estimate: F64 }
+  // For each rim and each link, one more than its index in those lists, or else zero.
+  visit_of: List<u32> = [],
+  trip_of: List<u32> = [],
+}
 
-fn is_more_promising(a: Trip, b: Trip) -> Bool { a.estimate < b.estimate }
+pub fn Search.new() -> Search {
+  nowhere = Ends { points: Vecs.all(Vec.zero()), center: Vec.zero(), spread: 0.0 }
+  Search { starts: nowhere, goals: nowhere }
+}
 
-pub fn Chart.new(take berths: Berths, take gates: List<Gate> = []) -> Chart {
-  var rims = List<Rim>(), links = List<Link>()
-  for center in berths.dancers {
-    touching = berths.neighbors(center).filter(neighbor => neighbor.gap <= 0.0)
-    for sense in [1.0, -1.0] {
-      rims.push(Rim {
-        pivot: Pivot { center, radius: sense * berths.bend_radius() },
-        stops: touching.map(neighbor => angle_of(neighbor.direction.perpendicular() * sense)),
-        gates: gates.filter(gate => gate.distance_to(center) <= berths.bend_radius()),
-        departures: [],
-      })
+// A bird whose place is in a berth waits beside it. The nearest exit also stands in for a bird
+// that's inside the circle that ways bend around. Otherwise one that's wedged between a berth and
+// an edge might find no leg to start on.
+pub simd fn Search.courses(edit self, positions: Points, places: Points, chart: Chart) -> Courses {
+  straight = places - positions
+  if not chart.berths.any_near(Bounds.around(positions, places), chart.berths.bend_radius()) {
+    return Courses { ahead: straight, has_way: all_lanes, is_bent: 0 }
+  }
+
+  first = @half_of_ways(Vecs.half_of(positions, 0), Vecs.half_of(places, 0), chart)
+  second = @half_of_ways(Vecs.half_of(positions, 1), Vecs.half_of(places, 1), chart)
+  has_way = joined_mask(first.found, second.found)
+  Courses {
+    ahead: joined(first.ahead, second.ahead).only(has_way, straight),
+    has_way,
+    is_bent: joined_mask(first.is_bent, second.is_bent),
+  }
+}
+
+inline fn Search.half_of_ways(edit self, positions: Vecs, places: Vecs, chart: Chart) -> Ways {
+  (from, to) = (chart.berths.nearest_exits(positions), chart.berths.nearest_exits(places))
+  @ways(from.points, to.points, ~(from.shut_in | to.shut_in), chart)
+}
+
+// Returns the ways for the chosen lanes. A clear straight line pays no toll, or a bird that
+// fluttered across a gate beside its place would fly all the way round.
+pub simd fn Search.ways(edit self, from: Vecs, to: Vecs, chosen: Which, chart: Chart) -> Ways {
+  (berths, straight) = (chart.berths, to - from)
+  var blocked: Which = 0
+  berths.each_near(from.bounds_with(to), berths.open_radius(), i => {
+    blocked |= berths.blocks(berths.dancers[i], from, straight)
+  })
+
+  blocked &= chosen
+  if blocked == 0 {
+    return Ways { ahead: straight, found: chosen, is_bent: 0, bent_costs: Wide.zero() }
+  }
+
+  (@starts, @goals) = (Ends(from, blocked), Ends(to, blocked))
+  @best = Wide.all(F64.infinity()).only(blocked, Wide.all(-F64.infinity()))
+  @run(chart)
+  is_bent = blocked & @best.below(Wide.all(F64.infinity()))
+  Ways {
+    ahead: @headings.scaled(straight.length()).only(is_bent, straight),
+    found: (chosen ^ blocked) | is_bent,
+    is_bent,
+    bent_costs: @best,
+  }
+}
+
+inline fn Ends.new(points: Vecs, chosen: Which) -> Ends {
+  require chosen != 0
+
+  kept = points.only(chosen, Vecs.all(points.at(chosen.trailing_zeros())))
+  center = Vec { x: kept.x.least() + kept.x.most(), y: kept.y.least() + kept.y.most() } * 0.5
+  Ends { points: kept, center, spread: (kept - Vecs.all(center)).length_squared().most().sqrt() }
+}
+
+simd fn Search.run(edit self, chart: Chart) {
+  @visit_of.grow_to(chart.rims.size, 0)
+  @trip_of.grow_to(chart.links.size, 0)
+  @detours.clear()
+  (start, goal) = (Points.all(@starts.center.to_f32()), Points.all(@goals.center.to_f32()))
+  for dancers in chart.berths.spots.rows {
+    @detours.push((dancers - start).length() + (dancers - goal).length())
+  }
+
+  // A way that touches a berth is shorter than the detour by no more than this, even with rounding.
+  saving = 2.001 * chart.berths.radius + @starts.spread + @goals.spread + 8.0 * chart.berths.slack
+  for _ in 0..chart.berths.dancers.size {
+    (dancer, detour) = @take_least_detour()
+    if F64(detour) - saving >= @best.most() { break }
+    @open(dancer, chart)
+  }
+
+  for visit in @visits { @visit_of[visit.rim] = 0 }
+  for trip in @trips { @trip_of[trip.link] = 0 }
+  @visits.clear()
+  @trips.clear()
+}
+
+inline fn Search.take_least_detour(edit self) -> (Size, F32) {
+  var leasts = Row.all(F32.infinity())
+  for detours in @detours { leasts = leasts.min(detours) }
+  least = leasts.least()
+  for row, edit detours in @detours {
+    found = mask_where(k => detours.at[k] == least)
+    if found == 0 { continue }
+
+    first = found & ~(found - 1)
+    detours = Row.all(F32.infinity()).only(first, detours)
+    return (row * lanes + found.trailing_zeros(), least)
+  }
+
+  panic("some berth has the least detour")
+}
+
+simd fn Search.open(edit self, dancer: Size, chart: Chart) {
+  if not @may_touch(chart.berths.dancers[dancer], chart) { return }
+
+  sight = Sight(@starts.points, chart.rims[2 * dancer])
+  for rim in 2 * dancer..2 * dancer + 2 {
+    @visits.push(Visit { rim, first: @legs(sight, rim, true, chart) })
+    @visit_of[rim] = u32(@visits.size)
+  }
+
+  // Each link between this berth and one that's already open can be used now.
+  for rim in 2 * dancer..2 * dancer + 2 {
+    visit = @visit_of[rim] - 1
+    if @visits[visit].first is some(first) {
+      @finish(visit, first, first.headings, chart)
+      for link in chart.rims[rim].first_link..chart.rims[rim].end_link {
+        if @visit_of[chart.links[link].to_rim] != 0 { @set_out(first, link, chart) }
+      }
     }
   }
 
-  for from_rim in 0..rims.size {
-    for to_rim in 0..rims.size {
-      leg = leg_between(rims[from_rim].pivot, rims[to_rim].pivot, berths, gates) else continue
-      rims[from_rim].departures.push(links.size)
-      links.push(Link { leg, to_rim })
+  for rim in 2 * dancer..2 * dancer + 2 {
+    for link in chart.rims[rim].arrivals {
+      from_rim = chart.links[link].from_rim
+      if @visit_of[from_rim] == 0 { continue }
+
+      if @visits[@visit_of[from_rim] - 1].first is some(first) { @set_out(first, link, chart) }
+      for before in chart.rims[from_rim].arrivals {
+        if @trip_of[before] != 0 { _ = @go_on(@trip_of[before] - 1, link, chart) }
+      }
     }
   }
 
-  Chart { berths, gates, rims, links }
+  @follow_fresh_trips(chart)
 }
 
-// A bird whose place is in a berth waits beside it.
-pub fn Chart.course(self, position: Point, place: Point) -> Course {
-  if @stand_in(position.to_f64()) is some(from)
-      and @stand_in(place.to_f64()) is some(to)
-      and @way(from, to) is some(way) {
-    return Course { ahead: way.ahead.to_f32(), has_way: true, is_bent: way.is_bent }
-  }
-
-  Course { ahead: place - position, has_way: false }
+// Whether a way that touches the berth could be the best. It's at least as long as the one by its
+// dancer, less the berth's width.
+inline fn Search.may_touch(self, dancer: Vec, chart: Chart) -> Bool {
+  distances =
+    (@starts.points - Vecs.all(dancer)).length() + (@goals.points - Vecs.all(dancer)).length()
+  (distances - Wide.all(2.0 * (chart.berths.exit_radius() + chart.berths.slack))).below(@best) != 0
 }
 
-// The nearest exit stands in for a point that's inside the circle that ways bend around. Otherwise
-// a bird that's wedged between a berth and an edge might find no leg to start on.
-fn Chart.stand_in(self, point: Vec) -> Vec? {
-  if not @berths.dancers.any(dancer => @berths.is_inside_bend(dancer, point)) { return point }
-  nearest(@berths.exits(point), point, @berths)
-}
+// Goes on from each trip that has got cheaper, until none does.
+inline fn Search.follow_fresh_trips(edit self, chart: Chart) {
+  var next: Size = 0
 
-pub fn nearest(points: [Vec], from: Vec, berths: Berths) -> Vec? {
-  points.min_by(point => straight_way(from, point, berths).cost)
-}
+  // allow(may-not-terminate): it only goes back after a cost has fallen, and none is negative.
+  while next < @trips.size {
+    trip = next
+    next += 1
+    if not @trips[trip].is_fresh { continue }
 
-// Returns the way in a straight line, whatever lies on it.
-pub fn straight_way(from: Vec, to: Vec, berths: Berths) -> Way {
-  ahead = to - from
-  Way { ahead, cost: ahead.length() - berths.slack * lean.dot(ahead.normalize_or_zero()) }
-}
+    @trips[trip].is_fresh = false
+    link = chart.links[@trips[trip].link]
+    if @promising(@trips[trip].costs, Vecs.all(link.end) - @goals.points) == 0 { continue }
 
-// Returns none if there's no way. A clear straight line pays no toll, or a bird that fluttered
-// across a gate beside its place would fly all the way round. Otherwise this is an A* search.
-pub fn Chart.way(self, from: Vec, to: Vec) -> Way? {
-  if @berths.is_clear(from, to) { return straight_way(from, to, @berths) }
-
-  var trips = Heap<Trip>()
-  for to_rim, rim in @rims {
-    leg = leg_between(Pivot { center: from, radius: 0.0 }, rim.pivot, @berths, @gates) else continue
-    cost = leg.cost - @berths.slack * lean.dot(leg.heading)
-    (last, estimate) = (Link { leg, to_rim }, cost + (to - leg.end).length())
-    trips.push(
-      Trip { first_heading: leg.heading, last, link: none, cost, estimate },
-      is_more_promising,
+    @finish(
+      @visit_of[link.to_rim] - 1,
+      link.legs(@trips[trip].costs),
+      @trips[trip].first_headings,
+      chart,
     )
-  }
-
-  var best: Way? = none
-  var least_costs = List.filled(@links.size, F64.infinity())
-  while trips.pop(is_more_promising) is some(trip) {
-    if best is some(way) and way.cost <= trip.estimate { break }
-    if trip.link is some(link) and trip.cost > least_costs[link] { continue }
-
-    rim = @rims[trip.last.to_rim]
-    if leg_between(rim.pivot, Pivot { center: to, radius: 0.0 }, @berths, @gates) is some(leg)
-        and @cost_after(trip, leg) is some(cost)
-        and cost < (best?.cost else F64.infinity()) {
-      best = Way { ahead: trip.first_heading * (to - from).length(), cost, is_bent: true }
-    }
-
-    for link in rim.departures {
-      // The first test saves working out most bends.
-      last = @links[link]
-      if trip.cost + last.leg.cost >= least_costs[link] { continue }
-      cost = @cost_after(trip, last.leg) else continue
-      if cost >= least_costs[link] { continue }
-
-      least_costs[link] = cost
-      estimate = cost + (to - last.leg.end).length()
-      trips.push(Trip { ..trip, last, link, cost, estimate }, is_more_promising)
+    for onward in chart.rims[link.to_rim].first_link..chart.rims[link.to_rim].end_link {
+      if @visit_of[chart.links[onward].to_rim] != 0 and @go_on(trip, onward, chart) {
+        next = min(next, @trip_of[onward] - 1)
+      }
     }
   }
-
-  best
 }
 
-// Returns the trip's cost once it has bent along its rim and flown the leg, if the bend is open.
-fn Chart.cost_after(self, trip: Trip, leg: Leg) -> F64? {
-  (rim, arrival) = (@rims[trip.last.to_rim], trip.last.leg)
-  bend = rim.pivot.turn(arrival.angle, leg.angle)
-  if rim.stops.any(stop => rim.pivot.turn(arrival.angle, stop) < bend) { return none }
-
-  cost = trip.cost + bend * rim.pivot.radius.abs() + leg.cost
-  if rim.gates.is_empty() { return cost }
-
-  // Two chords cross the same gates as the bend does, even if it's more than half a turn.
-  halfway = arrival.angle + bend / 2.0 * rim.pivot.radius.sign()
-  middle = rim.pivot.center + Vec { x: halfway.sin(), y: -halfway.cos() } * rim.pivot.radius
-  cost + toll_between(arrival.end, middle, rim.gates) + toll_between(middle, leg.start, rim.gates)
+// Returns the lanes where a way with these costs could be the best, if it has a line still to fly.
+inline fn Search.promising(self, costs: Wide, line: Vecs) -> Which {
+  room = (@best - costs).max(Wide.zero())
+  line.length_squared().below(room * room)
 }
 
-// Returns how far a bird turns around the pivot between two headings, from 0 to a full turn.
-fn Pivot.turn(self, from: F64, to: F64) -> F64 {
-  angle = if @radius > 0.0 { to - from } else { from - to }
-  if angle < 0.0 { angle + tau } else { angle }
+// Tries a link right after the first legs.
+simd fn Search.set_out(edit self, first: Legs, link: Size, chart: Chart) {
+  onward = chart.links[link]
+  rest = (Vecs.all(onward.end) - @goals.points).length()
+  costs =
+    chart.costs_through(onward.from_rim, first, onward.legs(Wide.all(onward.cost)), @best - rest)
+  _ = @offer(link, costs, first.headings, costs.below(@best - rest))
 }
 
-// Returns none if there's no such line, or if it isn't in open sky.
-fn leg_between(from: Pivot, to: Pivot, berths: Berths, gates: [Gate]) -> Leg? {
-  (offset, sideways) = (to.center - from.center, to.radius - from.radius)
-  squared = offset.length_squared() - sideways * sideways
+// Tries a link after a trip, and returns whether that was any cheaper.
+inline fn Search.go_on(edit self, trip: Size, link: Size, chart: Chart) -> Bool {
+  onward = chart.links[link]
+  bend = chart.links[@trips[trip].link].first_bend + link - chart.rims[onward.from_rim].first_link
+  costs = @trips[trip].costs + Wide.all(chart.bends[bend] + onward.cost)
+  promising = @promising(costs, Vecs.all(onward.end) - @goals.points)
+  @offer(link, costs, @trips[trip].first_headings, promising)
+}
 
-  // A leg can't cross between two circles that overlap. But a way may start or end just inside a
-  // circle, and then it joins the circle at the nearest point.
-  if squared <= 0.0 and from.radius != 0.0 and to.radius != 0.0 { return none }
-  length = max(squared, 0.0).sqrt()
-  heading = try (offset * length - offset.perpendicular() * sideways).normalize()
+inline fn Search.offer(
+  edit self,
+  link: Size,
+  costs: Wide,
+  first_headings: Vecs,
+  chosen: Which,
+) -> Bool {
+  if chosen == 0 { return false }
+  if @trip_of[link] == 0 {
+    kept = costs.only(chosen, Wide.all(F64.infinity()))
+    @trips.push(Trip { link, costs: kept, first_headings, is_fresh: true })
+    @trip_of[link] = u32(@trips.size)
+    return true
+  }
 
-  start = from.center - heading.perpendicular() * from.radius
-  end = to.center - heading.perpendicular() * to.radius
-  if from.radius != 0.0 and not berths.is_open(start) { return none }
-  if to.radius != 0.0 and not berths.is_open(end) { return none }
-  if not berths.is_clear(start, end) { return none }
+  edit trip = @trips[@trip_of[link] - 1]
+  better = chosen & costs.below(trip.costs)
+  if better == 0 { return false }
 
-  Leg {
-    start,
-    end,
-    heading,
-    angle: angle_of(heading),
-    cost: length + toll_between(start, end, gates),
+  trip.costs = costs.only(better, trip.costs)
+  trip.first_headings = first_headings.only(better, trip.first_headings)
+  trip.is_fresh = true
+  true
+}
+
+// Tries the last legs from a rim, after the given ones to it.
+simd fn Search.finish(edit self, visit: Size, arrival: Legs, first_headings: Vecs, chart: Chart) {
+  rim = @visits[visit].rim
+  if not @visits[visit].has_last {
+    last = @legs(Sight(@goals.points, chart.rims[rim]), rim, false, chart)
+    (@visits[visit].last, @visits[visit].has_last) = (last, true)
+  }
+
+  if @visits[visit].last is some(last) {
+    costs = chart.costs_through(rim, arrival, last, @best)
+    better = costs.below(@best)
+    (@best, @headings) = (costs.only(better, @best), first_headings.only(better, @headings))
   }
 }
 
-fn angle_of(heading: Vec) -> F64 { heading.y.atan2(heading.x) }
+// How a berth looks from some points. A tangent's heading is `along` plus or minus `aside`.
+data Sight { lengths: Wide, along: Vecs, aside: Vecs }
+
+// A way may start or end just inside a circle, and then it joins the circle at the nearest point.
+inline fn Sight.new(points: Vecs, rim: Rim) -> Sight {
+  offsets = Vecs.all(rim.center) - points
+  (squares, least) = (offsets.length_squared(), Wide.all(rim.radius * rim.radius))
+  lengths = (squares - least).max(Wide.zero()).sqrt()
+  var norms = squares
+  if squares.below(least) != 0 { norms = (squares * squares.max(least)).sqrt() }
+  scaled = offsets.scaled(norms.inverse_or_zero())
+  Sight { lengths, along: scaled.scaled(lengths), aside: scaled.perpendicular() }
+}
+
+// Returns the legs from the starts to a rim, or from it to the goals. It leaves out those that
+// aren't in open sky or can't be on a best way, and returns none if that's all of them.
+simd fn Search.legs(self, sight: Sight, rim: Size, is_first: Bool, chart: Chart) -> Legs? {
+  (berths, circle) = (chart.berths, chart.rims[rim])
+  ends = if is_first { @starts } else { @goals }
+  other_ends = if is_first { @goals.points } else { @starts.points }
+  headings = sight.along * (if is_first { 1.0 } else { -1.0 }) - sight.aside * circle.radius
+  touches = circle.touched_by(headings)
+  var open = @promising(sight.lengths - Wide.all(berths.slack), touches - other_ends)
+  if open == 0 { return none }
+
+  open &= berths.open_beside(rim / 2, touches)
+  if open == 0 { return none }
+
+  // Each leg is within this of the line from the middle of the ends to the dancer.
+  (from, to) = (ends.center.to_f32(), circle.center.to_f32())
+  aside = max(ends.spread, berths.bend_radius()) + 4.0 * berths.slack
+  line = touches - ends.points
+  berths.spots.each_near_line(from, to, F32(aside + berths.radius), i => {
+    if i != rim / 2 { open &= ~berths.blocks(berths.dancers[i], ends.points, line) }
+  })
+
+  if open == 0 { return none }
+
+  var costs = sight.lengths
+  chart.gate_spots.each_near_line(from, to, F32(aside + berths.radius / 2.0), i => {
+    costs += chart.gates[i].toll_between(ends.points, touches)
+  })
+
+  if is_first { costs -= headings.dot(Vecs.all(lean * berths.slack)) }
+  Legs { headings, angles: angles_of(headings), costs: costs.only(open, Wide.all(F64.infinity())) }
+}

@@ -13,8 +13,17 @@ fn chart_of(dancers: [(F32, F32)]) -> Chart {
   Chart(berths, gates_among(berths))
 }
 
+data Way { ahead: Vec, cost: F64 }
+
+fn way_on(chart: Chart, from: Vec, to: Vec) -> Way? {
+  var search = Search()
+  ways = search.ways(Vecs.all(from), Vecs.all(to), 1, chart)
+  if ways.found == 0 { return none }
+  Way { ahead: ways.ahead.at(0), cost: ways.costs(chart.berths).at[0] }
+}
+
 fn way_across(dancers: [(F32, F32)], y: F64) -> Way? {
-  chart_of(dancers).way(vec2(400.0, y), vec2(600.0, y))
+  way_on(chart_of(dancers), vec2(400.0, y), vec2(600.0, y))
 }
 
 test "a way that no berth is on is straight" {
@@ -37,7 +46,7 @@ test "a way passes on the shorter side, unless an edge or another berth closes t
 
 test "a way along a row of berths runs straight past them" {
   chart = chart_of([(300.0, 300.0), (360.0, 300.0), (420.0, 300.0)])
-  way = chart.way(vec2(200.0, 300.0), vec2(520.0, 300.0)) else panic("there's a way")
+  way = way_on(chart, vec2(200.0, 300.0), vec2(520.0, 300.0)) else panic("there's a way")
   expect way.cost.is_near(120.0 + 100.0 * 3.0.sqrt() + 50.0 * pi / 3.0, slacks)
 }
 

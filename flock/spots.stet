@@ -7,10 +7,13 @@ import ./stage { Point }
 // A rectangle with level sides.
 pub data Bounds { low: Point, high: Point }
 
-pub inline fn Bounds.of(points: Points) -> Bounds {
+pub inline fn Bounds.of(points: Points) -> Bounds { Bounds.around(points, points) }
+pub inline fn Bounds.at(point: Point) -> Bounds { Bounds { low: point, high: point } }
+
+pub inline fn Bounds.around(a: Points, b: Points) -> Bounds {
   Bounds {
-    low: Point { x: points.x.least(), y: points.y.least() },
-    high: Point { x: points.x.most(), y: points.y.most() },
+    low: Point { x: a.x.min(b.x).least(), y: a.y.min(b.y).least() },
+    high: Point { x: a.x.max(b.x).most(), y: a.y.max(b.y).most() },
   }
 }
 
@@ -32,6 +35,17 @@ pub inline fn Spots.at(self, i: Size) -> Point { @rows[i / lanes].at(i % lanes) 
 // hide one, but one that's slightly further may be visited too.
 pub inline fn Spots.each_near(self, bounds: Bounds, reach: F32, visit: fn(Size)) {
   for row, spots in @rows { each_lane(row, lanes_near(spots, bounds, reach), visit) }
+}
+
+// Does the same for the line between two points. The reach has to allow for rounding here, of a few
+// parts in ten million of the line's length.
+pub inline fn Spots.each_near_line(self, from: Point, to: Point, reach: F32, visit: fn(Size)) {
+  (line, per_square) = (Points.all(to - from), 1.0 / (to - from).length_squared())
+  for row, spots in @rows {
+    offsets = spots - Points.all(from)
+    aside = offsets - line.scaled((offsets.dot(line) * per_square).at_least(0.0).at_most(1.0))
+    each_lane(row, aside.dot(aside).below(reach * reach * 1.001), visit)
+  }
 }
 
 pub inline fn Spots.any_near(self, bounds: Bounds, reach: F32) -> Bool {

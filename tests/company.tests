@@ -1,0 +1,31 @@
+// A large company makes many overlaps, narrow gaps and pockets. The birds that are searched for
+// together may be neighbors with nearby places, or have nothing in common.
+
+import random
+import starlings { Bird, Flock, Settings, Shape }
+import ./checks {
+  any_direction, anywhere, distance, hd, point, rectangle, slow_frames, step_and_compare,
+}
+
+test "steps among a large company agree with the plain version" (seed: Int, is_cued: Bool) {
+  set_time_limit(120s)
+  var rng = random.new(seed)
+  settings = Settings { ..slow_frames, berth: rng.choice([hd.berth, hd.berth, 40.0]) else 1.0 }
+  depth = rng.choice([F32(0.5), 1.0]) else 1.0
+  dancers =
+    List.filled_by(rng.between(8, 36), _ => hd.size() - anywhere(edit rng) * point(1.0, depth))
+
+  (center, spread) = (anywhere(edit rng), rng.choice([F32(5), 60.0, 900.0]) else 1.0)
+  birds = List.filled_by(rng.between(1, 20), _ => {
+    spot = center + any_direction(edit rng) * (spread * F32(rng.float()))
+    Bird {
+      position: spot.max(point(0.0, 0.0)).min(hd.size()),
+      velocity: any_direction(edit rng) * 300.0,
+    }
+  })
+
+  (corner, side) = (anywhere(edit rng) * 0.9, rng.choice([F32(20), 500.0]) else 1.0)
+  shape = Shape.filled([rectangle(corner.x, corner.y, side, side)])
+  var flock = Flock.from_birds(birds, settings)
+  step_and_compare(edit flock, dancers, if is_cued { shape } else { none })
+}
