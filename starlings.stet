@@ -3,9 +3,10 @@
 pub module
 
 import math { tau }
+import parallel
 import random
 import ./flock/flight
-import ./flock/moving
+import ./flock/moving { Scene, Sky }
 import ./flock/shapes
 import ./flock/sharing
 import ./flock/stage
@@ -40,6 +41,7 @@ pub type Flock {
   pub readonly frame: Int,           // The number of steps so far.
   pub readonly places: List<Point>,  // Each bird's place in the shape. It's empty if there's none.
   shape: Shape?,
+  sky: Sky,
 }
   // Every bird is on the backdrop, which also rules out a NaN.
   tested claim every bird in @birds {
@@ -82,7 +84,7 @@ pub fn Flock.from_birds(take birds: List<Bird>, settings: Settings) -> Flock fai
     if not stage.is_within_limit(bird.velocity, settings.speed_limit) { fail :bird_too_fast(i) }
   }
 
-  Flock { settings, birds, frame: 0, places: [], shape: none }
+  Flock { sky: Sky(birds, settings), settings, birds, frame: 0, places: [], shape: none }
 }
 
 // Moves the flock on by one frame. `birds` then has each one's new position and heading. The
@@ -105,18 +107,24 @@ pub fn Flock.step(edit self, dancers: [Point], shape: Shape? = none) fails Probl
 
   if dancers.find_where(dancer => not dancer.is_finite()) is some(i) { fail :dancer_not_finite(i) }
 
-  if shape != @shape {
-    @places = if shape is some(cued) { places_in(cued, @birds, @settings) } else { [] }
-    @shape = shape
-  }
+  // The flockmates' sums don't depend on the cue, so cores work on both at once.
+  (settings, birds, is_new) = (@settings, @birds[..], shape != @shape)
+  seconds = F64(@frame) / F64(settings.frames_per_second)
+  edit places = @places
+  edit sky = @sky
+  (scene, _) = parallel.both_complete(
+    () => {
+      if is_new {
+        places = if shape is some(cued) { places_in(cued, birds, settings) } else { [] }
+      }
 
-  moving.advance(
-    edit @birds,
-    @places,
-    dancers,
-    F64(@frame) / F64(@settings.frames_per_second),
-    @settings,
+      Scene(dancers, not places.is_empty(), seconds, settings)
+    },
+    () => sky.sense(settings),
   )
+
+  if is_new { @shape = shape }
+  @sky.move(scene, @places, edit @birds)
   @frame += 1
 }
 

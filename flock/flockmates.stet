@@ -41,11 +41,11 @@ Weighed is vector
 type Fringe { size: Size, x: Packed, y: Packed, near: Packed, draw_x: Packed, draw_y: Packed }
 type Close { size: Size, x: Packed, y: Packed }
 
-// Returns the urge that each bird gets from its flockmates, in rows, in the grid's order.
-pub fn urges(grid: Grid, settings: Settings) -> List<Points> {
-  var found = List.filled(grid.count.ceil_div(lanes), Points.zero())
-  found.parallel_chunks(batch, (row, edit part) => sense(grid, row * lanes, settings, edit part))
-  found
+// Finds the urge that each bird gets from its flockmates, in rows, in the grid's order.
+pub fn find_urges(grid: Grid, settings: Settings, edit urges: [Points]) {
+  require urges.size == grid.count.ceil_div(lanes)
+
+  urges.parallel_chunks(batch, (row, edit part) => sense(grid, row * lanes, settings, edit part))
 }
 
 simd fn sense(grid: Grid, first: Size, settings: Settings, edit found: [Points]) {

@@ -13,7 +13,8 @@ data Senses { separation: Point, alignment: Point, cohesion: Point }
 
 fn urges_by_bird(birds: [Bird], settings: Settings) -> List<Point> {
   sorted = Grid(birds, settings)
-  found = urges(sorted, settings)
+  var found = List.filled(birds.size.ceil_div(lanes), Points.zero())
+  find_urges(sorted, settings, edit found)
   var by_bird = List.filled(birds.size, Point.zero())
   for slot in 0..birds.size {
     by_bird[sorted.numbers[slot]] = found[slot / lanes].at(slot % lanes)

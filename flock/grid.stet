@@ -1,9 +1,13 @@
 // Sorts the birds into level strips, and from left to right in each. So birds in neighboring slots
 // are near each other, and their flockmates lie in a few unbroken runs of memory.
 
+import parallel
 import ./flight { Bird, Birds }
 import ./rows { Points, Row, first_lanes, lanes }
 import ./stage { Length, Point, Settings }
+
+// The number of slots that one core fills at a time.
+const batch = 512
 
 // About how much of the backdrop a flock covers. Only the speed depends on this.
 const usual_cover: F32 = 0.15
@@ -35,6 +39,9 @@ inline fn Ruler.distance_to(self, part: F32, position: F32) -> F32 {
   if distance > 0.0 { distance } else { 0.0 }
 }
 
+// A row of birds, with their indexes in the flock.
+pub data Numbered { birds: Birds, numbers: [u32; lanes] }
+
 // Each bird has a slot in the five lists. They end with at least a row of spare slots, so a row can
 // be read from any bird on.
 pub type Grid {
@@ -49,6 +56,9 @@ pub type Grid {
   pub readonly numbers: List<u32>,  // The birds' indexes in the flock.
 } where y.size == x.size and velocity_x.size == x.size and velocity_y.size == x.size
 
+// Birds that are waiting to be sorted, and the cell of each. The last row may have spare lanes.
+pub data Unsorted { rows: List<Numbered>, cells: List<[u32; lanes]> }
+
 pub fn Grid.new(birds: [Bird], settings: Settings) -> Grid {
   // A strip is about as high as a row of birds in it is wide. If the reach is tiny, the cells grow
   // instead, so that their number stays in proportion to the birds.
@@ -59,9 +69,48 @@ pub fn Grid.new(birds: [Bird], settings: Settings) -> Grid {
   strips = Ruler(settings.height, height, max_strips)
   columns = Ruler(settings.width, height / 3.0, 4 * max_strips)
 
-  cells = cells_of(birds, strips, columns)
-  var starts = List.filled((strips.last + 1) * (columns.last + 1) + 1, u32(0))
-  for cell in cells { starts[cell] += 1 }
+  slots = birds.size.round_up(lanes) + lanes
+  var grid = Grid {
+    strips,
+    columns,
+    starts: List.filled((strips.last + 1) * (columns.last + 1) + 1, 0),
+    count: birds.size,
+    x: List.filled(slots, 0.0),
+    y: List.filled(slots, 0.0),
+    velocity_x: List.filled(slots, 0.0),
+    velocity_y: List.filled(slots, 0.0),
+    numbers: List.filled(slots, 0),
+  }
+
+  rows = List.filled_by(birds.size.ceil_div(lanes), row => {
+    var numbers = [u32(0); lanes]
+    for k in 0..lanes { numbers[k] = u32(min(row * lanes + k, birds.size - 1)) }
+    positions = Points.by(k => birds[numbers[k]].position)
+    Numbered {
+      birds: Birds { positions, velocities: Points.by(k => birds[numbers[k]].velocity) },
+      numbers,
+    }
+  })
+
+  grid.sort(Unsorted { cells: rows.map(row => grid.cells_of(row.birds.positions)), rows })
+  grid
+}
+
+pub inline fn Grid.cells_of(self, positions: Points) -> [u32; lanes] {
+  var cells = [u32(0); lanes]
+  for k in 0..lanes {
+    cells[k] =
+      @strips.part_at(positions.y.at[k]) * (@columns.last + 1) + @columns.part_at(positions.x.at[k])
+  }
+
+  cells
+}
+
+// Replaces the grid's birds. If they come nearly in order, each core mostly reads what it wrote.
+pub fn Grid.sort(edit self, unsorted: Unsorted) {
+  edit starts = @starts[..]
+  starts.fill(0)
+  each_bird(unsorted.cells, @count, (_, cell) => { starts[cell] += 1 })
 
   // Each count becomes the slot where its cell ends. Filling it backward leaves that at its start.
   var end: u32 = 0
@@ -70,32 +119,58 @@ pub fn Grid.new(birds: [Bird], settings: Settings) -> Grid {
     start = end
   }
 
-  slots = birds.size.round_up(lanes) + lanes
-  var numbers = List.filled(slots, u32(0))
-  for i, cell in cells {
+  // For now, these say where each slot's bird is among the unsorted ones.
+  edit numbers = @numbers[..]
+  each_bird(unsorted.cells, @count, (i, cell) => {
     starts[cell] -= 1
     numbers[starts[cell]] = u32(i)
-  }
+  })
 
-  var x = List.filled(slots, F32(0)), y = List.filled(slots, F32(0))
-  var velocity_x = List.filled(slots, F32(0)), velocity_y = List.filled(slots, F32(0))
-  for slot in 0..birds.size {
-    Bird { position, velocity } = birds[numbers[slot]]
-    (x[slot], y[slot]) = (position.x, position.y)
-    (velocity_x[slot], velocity_y[slot]) = (velocity.x, velocity.y)
-  }
-
-  Grid { strips, columns, starts, count: birds.size, x, y, velocity_x, velocity_y, numbers }
+  edit x = @x[..]
+  edit y = @y[..]
+  edit velocity_x = @velocity_x[..]
+  edit velocity_y = @velocity_y[..]
+  count = @count
+  parallel.each_index(count.ceil_div(batch), part => {
+    fetch(
+      unsorted.rows,
+      min(batch, count - part * batch),
+      edit numbers.chunk_up_to(part, batch),
+      edit x.chunk_up_to(part, batch),
+      edit y.chunk_up_to(part, batch),
+      edit velocity_x.chunk_up_to(part, batch),
+      edit velocity_y.chunk_up_to(part, batch),
+    )
+  })
 }
 
-fn cells_of(birds: [Bird], strips: Ruler, columns: Ruler) -> List<u32> {
-  var cells = List.filled(birds.size, u32(0))
-  for i in 0..birds.size {
-    (x, y) = (birds[i].position.x, birds[i].position.y)
-    cells[i] = strips.part_at(y) * (columns.last + 1) + columns.part_at(x)
+inline fn each_bird(cells: [[u32; lanes]], count: Size, visit: fn(Size, u32)) {
+  for row in 0..count / lanes {
+    for k in 0..lanes { visit(row * lanes + k, cells[row][k]) }
   }
 
-  cells
+  for k in 0..count % lanes { visit(count / lanes * lanes + k, cells[count / lanes][k]) }
+}
+
+fn fetch(
+  rows: [Numbered],
+  count: Size,
+  edit numbers: [u32],
+  edit x: [F32],
+  edit y: [F32],
+  edit velocity_x: [F32],
+  edit velocity_y: [F32],
+) {
+  require count <= numbers.size, count <= x.size, count <= y.size
+  require count <= velocity_x.size, count <= velocity_y.size
+
+  for slot in 0..count {
+    (row, k) = (Int(numbers[slot]) / lanes, Int(numbers[slot]) % lanes)
+    Bird { position, velocity } = rows[row].birds.at(k)
+    (x[slot], y[slot]) = (position.x, position.y)
+    (velocity_x[slot], velocity_y[slot]) = (velocity.x, velocity.y)
+    numbers[slot] = rows[row].numbers[k]
+  }
 }
 
 pub inline fn Grid.positions(self, slot: Size) -> Points {
@@ -138,22 +213,22 @@ pub inline fn Grid.runs_near(self, point: Point, radius: F32, strip: Size, end: 
   runs
 }
 
-// Returns a row of birds and their numbers. If too few are left, the first one fills it up.
-pub inline fn Grid.row(self, slot: Size) -> (Birds, [u32; lanes]) {
+// Returns a row of birds. If too few are left, the first one fills it up.
+pub inline fn Grid.row(self, slot: Size) -> Numbered {
   require slot < @count
 
   birds = Birds { positions: @positions(slot), velocities: @velocities(slot) }
   var numbers = [u32(0); lanes]
   numbers[..].copy_from(@numbers[slot..slot + lanes])
-  if slot + lanes <= @count { return (birds, numbers) }
+  if slot + lanes <= @count { return Numbered { birds, numbers } }
 
   numbers[@count - slot..].fill(@numbers[slot])
   real = first_lanes(@count - slot)
-  (
-    Birds {
+  Numbered {
+    birds: Birds {
       positions: birds.positions.only(real, Points.all(birds.positions.at(0))),
       velocities: birds.velocities.only(real, Points.all(birds.velocities.at(0))),
     },
     numbers,
-  )
+  }
 }

@@ -1,14 +1,15 @@
 // Moves the whole flock on by one frame, a row of birds at a time and on all cores.
 
+import parallel
 import ./berths { Berths }
 import ./chart { Chart }
 import ./easing { Limit }
 import ./escape
 import ./flight { Bird, Birds }
 import ./flockmates
-import ./grid { Grid }
+import ./grid { Grid, Numbered, Unsorted }
 import ./routes { Search }
-import ./rows { Points, first_lanes, lanes, mask_where }
+import ./rows { Points, first_lanes, lanes }
 import ./spots { Bounds, Spots }
 import ./stage { Point, Settings }
 import ./steering { Courses, Weather }
@@ -19,35 +20,78 @@ import ./wides { Vecs }
 const batch = 8
 
 // What every bird reacts to in one frame. There's only a chart while the flock has places.
-data Scene { settings: Settings, weather: Weather, dancers: Spots, berths: Berths, chart: Chart? }
-
-// `places` has each bird's place in the shape, and is empty if there's no shape.
-pub fn advance(
-  edit birds: [Bird],
-  places: [Point],
-  dancers: [Point],
-  seconds: F64,
+pub type Scene {
   settings: Settings,
-) {
+  weather: Weather,
+  dancers: Spots,
+  berths: Berths,
+  chart: Chart?,
+}
+
+pub fn Scene.new(dancers: [Point], is_cued: Bool, seconds: F64, settings: Settings) -> Scene {
   berths = Berths(dancers, settings)
-  scene = Scene {
+  Scene {
     settings,
     weather: Weather(seconds, settings),
     dancers: Spots(dancers),
+    chart: if is_cued { Chart(berths, tolls.gates_among(berths)) } else { none },
     berths,
-    chart: if places.is_empty() { none } else { Chart(berths, tolls.gates_among(berths)) },
   }
+}
 
-  // Every bird reacts to where the others were as the frame began.
-  sorted = Grid(birds, settings)
-  urges = flockmates.urges(sorted, settings)
-  var moved = List.filled(urges.size, Birds { positions: Points.zero(), velocities: Points.zero() })
-  moved.parallel_chunks(batch, (first, edit part) => {
-    scene.move_rows(sorted, first, urges, places, edit part)
+// The flock's birds, as they're kept between steps. `urges` and `moved` only matter within one, but
+// making them anew would pull their memory away from the cores that use it.
+pub type Sky { sorted: Grid, urges: List<Points>, moved: Unsorted }
+
+pub fn Sky.new(birds: [Bird], settings: Settings) -> Sky {
+  (sorted, rows) = (Grid(birds, settings), birds.size.ceil_div(lanes))
+  Sky {
+    urges: List.filled(rows, Points.zero()),
+    moved: Unsorted {
+      rows: List.filled_by(rows, row => sorted.row(row * lanes)),
+      cells: List.filled(rows, [0; lanes]),
+    },
+    sorted,
+  }
+}
+
+// This is the first half of a step. Every bird reacts to where the others are as it begins.
+pub fn Sky.sense(edit self, settings: Settings) {
+  flockmates.find_urges(@sorted, settings, edit @urges)
+}
+
+// This is the second half, which also puts each bird in its place in `birds`.
+pub fn Sky.move(edit self, scene: Scene, places: [Point], edit birds: [Bird]) {
+  move_all(scene, @sorted, @urges, places, edit @moved.rows, edit @moved.cells)
+  edit sorted = @sorted
+  moved = @moved
+  _ = parallel.both_complete(() => hand_over(moved.rows, edit birds), () => sorted.sort(moved))
+}
+
+fn move_all(
+  scene: Scene,
+  sorted: Grid,
+  urges: [Points],
+  places: [Point],
+  edit moved: [Numbered],
+  edit cells: [[u32; lanes]],
+) {
+  parallel.each_index(urges.size.ceil_div(batch), part => {
+    scene.move_rows(
+      sorted,
+      part * batch,
+      urges,
+      places,
+      edit moved.chunk_up_to(part, batch),
+      edit cells.chunk_up_to(part, batch),
+    )
   })
+}
 
-  for slot in 0..birds.size {
-    birds[sorted.numbers[slot]] = moved[slot / lanes].at(slot % lanes)
+simd fn hand_over(rows: [Numbered], edit birds: [Bird]) {
+  for row in rows {
+    // A spare lane repeats the row's first bird, so that one is written last.
+    for k in reverse 0..lanes { birds[row.numbers[k]] = row.birds.at(k) }
   }
 }
 
@@ -57,11 +101,12 @@ simd fn Scene.move_rows(
   first: Size,
   urges: [Points],
   places: [Point],
-  edit moved: [Birds],
+  edit moved: [Numbered],
+  edit cells: [[u32; lanes]],
 ) {
   var search = Search(), limits = List<Limit>()
   for i in 0..moved.size {
-    (birds, numbers) = sorted.row((first + i) * lanes)
+    Numbered { birds, numbers } = sorted.row((first + i) * lanes)
     real = first_lanes(sorted.count - (first + i) * lanes)
     flocking = urges[first + i].only(real, Points.all(urges[first + i].at(0)))
     var courses: Courses? = none
@@ -71,7 +116,8 @@ simd fn Scene.move_rows(
 
     steered = steering.steer(birds, numbers, flocking, courses, @dancers, @weather, @settings)
     wanted = @minding_berths(birds.positions, steered, courses, edit limits)
-    moved[i] = flight.fly(birds.positions, wanted, @dancers, @settings)
+    flown = flight.fly(birds.positions, wanted, @dancers, @settings)
+    (moved[i], cells[i]) = (Numbered { birds: flown, numbers }, sorted.cells_of(flown.positions))
   }
 }
 
