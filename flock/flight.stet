@@ -2,6 +2,7 @@
 // whatever it proposes are kept here.
 
 import masks { Lane16 }
+import math { pi }
 import ./rows { Mask, Points, all_lanes, lanes, mask_where }
 import ./spots { Bounds, Spots }
 import ./stage { Length, Point, Settings, is_within_limit }
@@ -17,8 +18,27 @@ pub inline fn Birds.at(self, k: Lane16) -> Bird {
 }
 
 // Returns the way that the bird faces, in radians from the x axis toward the y axis, from -pi to
-// pi.
-pub fn Bird.heading(self) -> F32 { @velocity.y.atan2(@velocity.x) }
+// pi. It's within 4e-7 of the exact angle, and unlike `atan2` it needs no branch.
+pub inline fn Bird.heading(self) -> F32 {
+  (x, y) = (@velocity.x.abs(), @velocity.y.abs())
+  (short, long) = (if x < y { x } else { y }, if y > x { y } else { x })
+
+  // A bird at rest would get 0 / 0.
+  (quotient, if_equal) = (short / long, if x > 0.0 { F32(1) } else { 0.0 })
+  slope = if x == y { if_equal } else { quotient }
+
+  // The terms are paired up so that they needn't wait for each other.
+  square = slope * slope
+  fourth = square * square
+  low = (-0.333_333_23 + 0.199_986_81 * square) + (-0.142_570_45 + 0.108_657_59 * square) * fourth
+  high =
+    (-0.080_096_82 + 0.048_914_32 * square) + (-0.020_026_748 + 0.003_866_739 * square) * fourth
+  off_axis = slope + slope * square * (low + high * (fourth * fourth))
+
+  off_x_axis = if y > x { F32(pi / 2.0) - off_axis } else { off_axis }
+  is_leftward = F32(1).copysign(@velocity.x) < 0.0
+  (if is_leftward { F32(pi) - off_x_axis } else { off_x_axis }).copysign(@velocity.y)
+}
 
 pub fn Bird.is_valid(self, settings: Settings) -> Bool {
   settings.is_on_backdrop(@position) and is_within_limit(@velocity, settings.speed_limit)

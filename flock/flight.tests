@@ -41,6 +41,25 @@ test "the heading turns from the x axis toward the y axis" {
   expect F64(Bird { position: point(0.0, 0.0), velocity }.heading()).is_near(angle, 1e-6)
 }
 
+fn expect_exact_heading(velocity: Point) {
+  heading = Bird { position: point(0.0, 0.0), velocity }.heading()
+  exact = F64(velocity.y).atan2(F64(velocity.x))
+  if exact.is_nan() {
+    expect heading.is_nan()
+  } else {
+    expect (F64(heading) - exact).abs() <= 4e-7 and heading.abs() <= F32(pi)
+  }
+}
+
+test "the heading is within 4e-7 of the exact angle, all the way round" {
+  for i in 0..40_000 {
+    angle = F64(i) * pi / 20_000.0
+    expect_exact_heading(point(F32(angle.cos()), F32(angle.sin())) * 300.0)
+  }
+}
+
+test "so is the heading of any velocity" (velocity: Point) { expect_exact_heading(velocity) }
+
 test "a bird hovers rather than enter a berth, but may leave one" {
   narrow = Settings { ..settings, berth: 5.0 }
   dancers = [point(90.0, 40.0), point(16.0, 10.0)]
