@@ -77,12 +77,12 @@ pub simd fn fly(positions: Points, wanted: Points, dancers: Spots, settings: Set
 }
 
 inline fn velocity_for(position: Point, wanted: Point, settings: Settings) -> Point {
-  claim if wanted.x.abs() <= 1e18 and wanted.y.abs() <= 1e18 {
+  tested claim if wanted.x.abs() <= 1e18 and wanted.y.abs() <= 1e18 {
     is_within_limit(result, settings.speed_limit)
   }
 
   // Away from the edges, a bird gets any velocity that's within the limit.
-  claim if 0.0 < position.x < settings.width and 0.0 < position.y < settings.height {
+  tested claim if 0.0 < position.x < settings.width and 0.0 < position.y < settings.height {
     not is_within_limit(wanted, settings.speed_limit) or result == wanted
   }
 
