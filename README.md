@@ -67,15 +67,21 @@ The backdrop runs from (0, 0) to (width, height), in any unit. `Settings(width, 
 A setting outside its range panics, so test one from a file first, as in `Length.of(x)`. For fewer than 20 frames a second, take several steps for each frame that you draw.
 
 ## Speed
-Birds are sorted into a grid, and each one sums its flockmates eight at a time, with distance masks (flock/flockmates.stet). On one core of a recent x86-64 server, the demo's 2,000 birds and 900 frames take about 0.5 seconds. The work grows with the number of birds that each can see: with the default settings, a frame takes 0.2 ms for 2,000 birds and 7 ms for 20,000. For a larger flock, shrink `sight` and `spacing`.
+A step uses every core, and gives the same answer on any number of them. Set `STET_CORES` to leave some free for drawing. bench/show.stet times a show of 10,000 birds and 1,800 frames, with every position and heading read. These are its times for a frame, on four cores of an x86-64 server with AVX-512:
 
-On cue, each bird that has a berth between it and its place searches for a way in every frame (flock/routes.stet). For 2,000 birds and five to ten dancers, such a frame takes 2 to 10 ms. That grows quickly with the cast, and most when only narrow gaps lead to the shape: it can pass 100 ms for 14 dancers who stand like that, or for 100 anywhere.
+| Dancers | Free flight | A still star | A star that travels and turns |
+|-|-|-|-|
+| 6 | 0.5 ms | 0.7 ms | 1.2 ms |
+| 24 | 0.8 ms | 1.0 ms | 2.4 ms |
+
+One core takes about three times as long.
+
+Birds are sorted into a grid, and each one sums its flockmates sixteen at a time, with distance masks (flock/flockmates.stet). The work grows with the number of birds that each can see, so for a larger flock, shrink `sight` and `spacing`.
+
+On cue, each bird that has a berth between it and its place searches for a way in every frame (flock/routes.stet). That grows quickly with the cast, and most when only narrow gaps lead to the shape.
 
 ## What's proved
 These hold for any settings, dancers and shape, whenever a call returns:
-- Every bird's position is on the backdrop, and so is never a NaN or infinite.
-- No bird's velocity is over the speed limit.
-- A step never takes a bird from outside a dancer's berth to inside it, by the dancer's position in that step. A dancer can still move onto a bird, and what that bird then does in the berth is only tested.
 - A flock has the number of birds that you asked for, and no step changes that.
 - A step fails exactly when a dancer's position isn't finite, and then it changes nothing.
 
@@ -83,6 +89,10 @@ These hold for any settings, dancers and shape, whenever a call returns:
 That steering gives a finite velocity is checked for each bird in every step, and a bug there would panic. Indexes are checked too. It isn't proved that no check fails, but the tests try extreme settings, and up to 2,000 birds on one spot.
 
 ## What's only tested
+- Every bird's position is on the backdrop, and so is never a NaN or infinite.
+- No bird's velocity is over the speed limit.
+- A step never takes a bird from outside a dancer's berth to inside it, by the dancer's position in that step. A dancer can still move onto a bird.
+- A heading is within 4e-7 of its velocity's exact angle.
 - One step agrees with a plain bird-by-bird version in F64 (tests/plain.tests): each velocity to within 1/100,000 of the speed limit, and each position to match, apart from its rounding to an F32. That version is given the package's own `places`, and finds its own ways around the dancers. A bird that would land within rounding of a berth's edge could be stopped by one version and not the other, and one with two ways that tie within rounding could take either. So could a caught bird whose way out is within rounding of one frame's flight fly on from there in one version only.
 - The distance that a bird moves in a frame is within the speed limit, apart from the same rounding.
 - Birds on the same spot part. They swirl around dancers.
