@@ -1,11 +1,13 @@
 // Moves birds by one frame. Steering only proposes a velocity, and the rules that must hold
 // whatever it proposes are kept here.
 
+part proofs/flight
+
 import masks { Lane16 }
 import math { pi }
 import ./rows { Mask, Points, all_lanes, lanes, mask_where }
 import ./spots { Bounds, Spots }
-import ./stage { Length, Point, Settings, is_within_limit }
+import ./stage { FrameRate, Length, Point, Settings, Side, is_within_limit }
 
 // The velocity is the distance in a second.
 pub data Bird { position: Point, velocity: Point }
@@ -44,12 +46,27 @@ pub fn Bird.is_valid(self, settings: Settings) -> Bool {
   settings.is_on_backdrop(@position) and is_within_limit(@velocity, settings.speed_limit)
 }
 
+// Whether a move is within a frame's flight at the speed limit, apart from rounding to an F32.
+pub spec fn is_within_a_frame(from: Point, to: Point, settings: Settings) -> Bool {
+  opaque
+
+  flight = F64(settings.speed_limit) / F64(settings.frames_per_second)
+  most = flight * 1.000_001 + 1.5e-7 * F64(max(settings.width, settings.height))
+  (to.to_f64() - from.to_f64()).length_squared() <= most * most
+}
+
 // Returns the birds a frame later, having flown as near to the wanted velocities as the rules
 // allow.
 pub simd fn fly(positions: Points, wanted: Points, dancers: Spots, settings: Settings) -> Birds {
   // Steering stays far below this, so only a bug could fail it, such as one that makes a NaN.
-  require mask_where(k => (wanted.x.at[k].abs() <= 1e18) & (wanted.y.at[k].abs() <= 1e18))
-    == all_lanes
+  require mask_where(k => is_sane(wanted.at(k))) == all_lanes
+
+  claim every k in 0..lanes {
+    if settings.is_on_backdrop(positions.at(k)) {
+      result.at(k).is_valid(settings)
+        and is_within_a_frame(positions.at(k), result.positions.at(k), settings)
+    }
+  }
 
   // No bird flies into a berth.
   tested claim every k in 0..lanes {
@@ -62,6 +79,16 @@ pub simd fn fly(positions: Points, wanted: Points, dancers: Spots, settings: Set
 
   velocities = Points.by(k => velocity_for(positions.at(k), wanted.at(k), settings))
   ahead = Points.by(k => position_after(positions.at(k), velocities.at(k), settings))
+  prove every k in 0..lanes { is_within_limit(velocities.at(k), settings.speed_limit) }
+  prove every k in 0..lanes { settings.is_on_backdrop(ahead.at(k)) }
+  prove every k in 0..lanes {
+    if settings.is_on_backdrop(positions.at(k)) {
+      is_within_a_frame(positions.at(k), ahead.at(k), settings)
+        and is_within_a_frame(positions.at(k), positions.at(k), settings)
+    }
+  } by {
+    hovering_is_short(positions.at(k), settings)
+  }
 
   // Steering turns birds well before this, unless dancers and edges hem one in. Then it hovers.
   var hovering: Mask = 0
@@ -77,12 +104,10 @@ pub simd fn fly(positions: Points, wanted: Points, dancers: Spots, settings: Set
 }
 
 inline fn velocity_for(position: Point, wanted: Point, settings: Settings) -> Point {
-  tested claim if wanted.x.abs() <= 1e18 and wanted.y.abs() <= 1e18 {
-    is_within_limit(result, settings.speed_limit)
-  }
+  claim if is_sane(wanted) { is_within_limit(result, settings.speed_limit) }
 
   // Away from the edges, a bird gets any velocity that's within the limit.
-  tested claim if 0.0 < position.x < settings.width and 0.0 < position.y < settings.height {
+  claim if 0.0 < position.x < settings.width and 0.0 < position.y < settings.height {
     not is_within_limit(wanted, settings.speed_limit) or result == wanted
   }
 
@@ -91,14 +116,41 @@ inline fn velocity_for(position: Point, wanted: Point, settings: Settings) -> Po
     y: bounced(wanted.y, position.y, settings.height),
   }
 
+  limited(turned, settings.speed_limit)
+}
+
+// Slows a velocity to the limit, and keeps its direction.
+inline fn limited(velocity: Point, limit: Length) -> Point {
+  claim if is_sane(velocity) { is_within_limit(result, limit) }
+  claim if is_within_limit(velocity, limit) { result == velocity }
+
   // This aims a little low, so that rounding can't carry the speed over the limit.
-  limit = settings.speed_limit
-  scale = if is_within_limit(turned, limit) { 1.0 } else { limit * 0.999_999 / turned.length() }
-  turned * scale
+  slowed = velocity / velocity.length() * (limit * 0.999_999)
+  prove if is_sane(velocity) and not is_within_limit(velocity, limit) {
+    is_within_limit(slowed, limit)
+  } by {
+    slowing_is_enough(velocity, limit)
+  }
+
+  is_slow = is_within_limit(velocity, limit)
+  Point {
+    x: if is_slow { velocity.x } else { slowed.x },
+    y: if is_slow { velocity.y } else { slowed.y },
+  }
+}
+
+// This rules out a NaN, and a velocity whose square would overflow.
+inline fn is_sane(velocity: Point) -> Bool {
+  (velocity.x.abs() <= 1e18) & (velocity.y.abs() <= 1e18)
 }
 
 inline fn position_after(position: Point, velocity: Point, settings: Settings) -> Point {
   claim settings.is_on_backdrop(result)
+  claim if settings.is_on_backdrop(position) and is_within_limit(velocity, settings.speed_limit) {
+    is_within_a_frame(position, result, settings)
+  } by {
+    move_is_short(position, velocity, settings)
+  }
 
   ahead = position + velocity / settings.frames_per_second
   Point { x: within(ahead.x, settings.width), y: within(ahead.y, settings.height) }

@@ -17,7 +17,13 @@ pub Row is vector
 pub data Points { x: Row, y: Row }
 pub Points is vector
 
-pub inline fn mask_where(test: fn(Lane16) -> Bool) -> Mask { masks.bitmask_x16(test) }
+pub inline fn has_lane(mask: Mask, k: Lane16) -> Bool { (mask >> k) & 1 != 0 }
+
+pub inline fn mask_where(test: fn(Lane16) -> Bool) -> Mask {
+  claim every k in 0..lanes { has_lane(result, k) == test(k) }
+
+  masks.bitmask_x16(test)
+}
 
 // Returns a mask of the first lanes, which is all of them if the count is 16 or more.
 pub inline fn first_lanes(count: Size) -> Mask { u16.wrap((u32(1) << min(count, lanes)) - 1) }
@@ -82,7 +88,7 @@ pub inline fn Row.above(self, limit: F32) -> Mask { mask_where(k => @at[k] > lim
 
 // Returns this row's values in the lanes of the mask, and the other's in the rest.
 pub inline fn Row.only(self, mask: Mask, other: Row = Row { at: [0.0; lanes] }) -> Row {
-  Row.by(k => if (mask >> k) & 1 != 0 { @at[k] } else { other.at[k] })
+  Row.by(k => if has_lane(mask, k) { @at[k] } else { other.at[k] })
 }
 
 // Moves the lanes of the mask to the front. What follows them is unspecified.
@@ -123,6 +129,8 @@ pub inline fn Points.all(point: Point) -> Points {
 }
 
 pub inline fn Points.by(value: fn(Lane16) -> Point) -> Points {
+  claim every k in 0..lanes { identical(result.at(k), value(k)) }
+
   var x = [F32(0); lanes], y = [F32(0); lanes]
   for k in 0..lanes {
     point = value(k)
@@ -140,6 +148,10 @@ pub inline fn Points.perpendicular(self) -> Points { Points { x: -@y, y: @x } }
 pub inline fn Points.length(self) -> Row { @dot(self).sqrt() }
 
 pub inline fn Points.only(self, mask: Mask, other: Points) -> Points {
+  claim every k in 0..lanes {
+    identical(result.at(k), if has_lane(mask, k) { @at(k) } else { other.at(k) })
+  }
+
   Points { x: @x.only(mask, other.x), y: @y.only(mask, other.y) }
 }
 
