@@ -5,7 +5,7 @@ part proofs/flight
 
 import masks { Lane16 }
 import math { pi }
-import ./rows { Mask, Points, all_lanes, lanes, mask_where }
+import ./rows { Mask, Points, all_lanes, has_lane, lanes, mask_where }
 import ./spots { Bounds, Spots }
 import ./stage { FrameRate, Length, Point, Settings, Side, is_within_limit }
 
@@ -55,6 +55,12 @@ pub spec fn is_within_a_frame(from: Point, to: Point, settings: Settings) -> Boo
   (to.to_f64() - from.to_f64()).length_squared() <= most * most
 }
 
+pub spec fn enters_berth(from: Point, to: Point, dancer: Point, settings: Settings) -> Bool {
+  opaque
+
+  settings.is_in_berth(to, dancer) and not settings.is_in_berth(from, dancer)
+}
+
 // Returns the birds a frame later, having flown as near to the wanted velocities as the rules
 // allow.
 pub simd fn fly(positions: Points, wanted: Points, dancers: Spots, settings: Settings) -> Birds {
@@ -69,11 +75,9 @@ pub simd fn fly(positions: Points, wanted: Points, dancers: Spots, settings: Set
   }
 
   // No bird flies into a berth.
-  tested claim every k in 0..lanes {
-    every i in 0..dancers.rows.size * lanes {
-      if settings.is_in_berth(result.positions.at(k), dancers.at(i)) {
-        settings.is_in_berth(positions.at(k), dancers.at(i))
-      }
+  claim every k in 0..lanes {
+    every i in 0..dancers.count {
+      not enters_berth(positions.at(k), result.positions.at(k), dancers.at(i), settings)
     }
   }
 
@@ -91,16 +95,60 @@ pub simd fn fly(positions: Points, wanted: Points, dancers: Spots, settings: Set
   }
 
   // Steering turns birds well before this, unless dancers and edges hem one in. Then it hovers.
-  var hovering: Mask = 0
-  dancers.each_near(Bounds.of(ahead), settings.berth, i => {
-    dancer = dancers.at(i)
-    inside = mask_where(k => settings.is_in_berth(ahead.at(k), dancer))
-    if inside != 0 {
-      hovering |= inside & ~mask_where(k => settings.is_in_berth(positions.at(k), dancer))
+  hovering = entering_any(positions, ahead, dancers, settings)
+  flown = Birds { positions: positions.only(hovering, ahead), velocities }
+  prove every k in 0..lanes {
+    every i in 0..dancers.count {
+      not enters_berth(positions.at(k), flown.positions.at(k), dancers.at(i), settings)
     }
-  })
+  } by {
+    prove identical(
+      flown.positions.at(k),
+      if has_lane(hovering, k) { positions.at(k) } else { ahead.at(k) },
+    )
+    prove not enters_berth(positions.at(k), positions.at(k), dancers.at(i), settings)
+    cases has_lane(hovering, k)
+  }
 
-  Birds { positions: positions.only(hovering, ahead), velocities }
+  flown
+}
+
+// Returns the lanes whose moves would enter a berth.
+inline fn entering_any(from: Points, to: Points, dancers: Spots, settings: Settings) -> Mask {
+  proved require every k in 0..lanes { settings.is_on_backdrop(to.at(k)) }
+  claim every k in 0..lanes {
+    has_lane(result, k)
+      == any i in 0..dancers.count { enters_berth(from.at(k), to.at(k), dancers.at(i), settings) }
+  }
+
+  bounds = Bounds.of(to)
+  prove every k in 0..lanes {
+    bounds.holds(to.at(k))
+      and settings.is_on_backdrop(bounds.low)
+      and settings.is_on_backdrop(bounds.high)
+  }
+
+  prove every k in 0..lanes {
+    every i in 0..dancers.count {
+      if enters_berth(from.at(k), to.at(k), dancers.at(i), settings) {
+        bounds.is_near(dancers.at(i), settings.berth)
+      }
+    }
+  } by {
+    spots.berth_is_near(bounds, to.at(k), dancers.at(i), settings)
+  }
+
+  dancers.union_near(bounds, settings.berth, i => entering(from, to, dancers.at(i), settings))
+}
+
+inline fn entering(from: Points, to: Points, dancer: Point, settings: Settings) -> Mask {
+  claim every k in 0..lanes {
+    has_lane(result, k) == enters_berth(from.at(k), to.at(k), dancer, settings)
+  }
+
+  inside = mask_where(k => settings.is_in_berth(to.at(k), dancer))
+  if inside == 0 { return 0 }
+  inside & ~mask_where(k => settings.is_in_berth(from.at(k), dancer))
 }
 
 inline fn velocity_for(position: Point, wanted: Point, settings: Settings) -> Point {

@@ -26,7 +26,11 @@ pub inline fn mask_where(test: fn(Lane16) -> Bool) -> Mask {
 }
 
 // Returns a mask of the first lanes, which is all of them if the count is 16 or more.
-pub inline fn first_lanes(count: Size) -> Mask { u16.wrap((u32(1) << min(count, lanes)) - 1) }
+pub inline fn first_lanes(count: Size) -> Mask {
+  claim every k in 0..lanes { has_lane(result, k) == (k < count) }
+
+  u16.wrap((u32(1) << min(count, lanes)) - 1)
+}
 
 pub inline fn Row.by(value: fn(Lane16) -> F32) -> Row {
   var at = [F32(0); lanes]
@@ -98,10 +102,16 @@ pub inline fn Row.packed(self, mask: Mask) -> Row {
 }
 
 pub inline fn Row.least(self) -> F32 {
+  claim @at.any(value => identical(value, result))
+  claim if @at.all(value => not value.is_nan()) { @at.all(value => result <= value) }
+
   @reduce((a, b) => if a < b { a } else { b })
 }
 
 pub inline fn Row.most(self) -> F32 {
+  claim @at.any(value => identical(value, result))
+  claim if @at.all(value => not value.is_nan()) { @at.all(value => result >= value) }
+
   @reduce((a, b) => if a > b { a } else { b })
 }
 
