@@ -43,13 +43,16 @@ pub type Flock {
   shape: Shape?,
   sky: Sky,
 }
+  // The sorted birds are these birds, each once and under its own index.
+  claim @sky.sorted.holds(@birds)
+
   // Every bird is on the backdrop, which also rules out a NaN.
-  tested claim every bird in @birds {
+  claim every bird in @birds {
     0.0 <= bird.position.x <= @settings.width and 0.0 <= bird.position.y <= @settings.height
   }
 
   // No bird is over the speed limit.
-  tested claim every bird in @birds {
+  claim every bird in @birds {
     bird.velocity.to_f64().length_squared()
       <= F64(@settings.speed_limit) * F64(@settings.speed_limit)
   }
@@ -97,11 +100,18 @@ pub fn Flock.step(edit self, dancers: [Point], shape: Shape? = none) fails Probl
   claim @birds.size == old @birds.size and identical(@settings, old @settings)
 
   // No bird flies into a berth, though a dancer may step onto a bird.
-  tested claim every i, bird in @birds {
+  claim every i, bird in @birds {
     every dancer in dancers {
       if @settings.is_in_berth(bird.position, dancer) {
         @settings.is_in_berth((old @birds)[i].position, dancer)
       }
+    }
+  }
+
+  // No bird jumps. It moves a frame's flight at most, apart from rounding to an F32.
+  claim if succeeds {
+    every i, bird in @birds {
+      flight.is_within_a_frame((old @birds)[i].position, bird.position, @settings)
     }
   }
 
@@ -126,6 +136,10 @@ pub fn Flock.step(edit self, dancers: [Point], shape: Shape? = none) fails Probl
   if is_new { @shape = shape }
   @sky.move(scene, @places, edit @birds)
   @frame += 1
+  prove every i, bird in @birds {
+    settings.is_on_backdrop((old @birds)[i].position)
+      and scene.allows((old @birds)[i].position, bird)
+  }
 }
 
 // A place that's off the backdrop moves to the nearest point on it.

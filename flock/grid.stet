@@ -2,6 +2,7 @@
 // are near each other, and their flockmates lie in a few unbroken runs of memory.
 
 import parallel
+import ./counting
 import ./flight { Bird, Birds }
 import ./rows { Points, Row, first_lanes, lanes }
 import ./stage { Length, Point, Settings }
@@ -28,8 +29,9 @@ fn Ruler.new(side: F32, part_size: F32, max_parts: Int) -> Ruler {
 
 // This never goes down as the position goes up, so rounding can't hide a bird from a search.
 inline fn Ruler.part_at(self, position: F32) -> Part {
-  (part, last) = (position * @parts_per_unit, F32(@last))
-  u32((if part < last { part } else { last }).to_int_clamped(0, most_parts - 1))
+  claim result <= @last
+
+  min(u32((position * @parts_per_unit).to_int_clamped(0, most_parts - 1)), @last)
 }
 
 // Returns the distance from a position to a part, less what rounding could add to it.
@@ -55,11 +57,72 @@ pub type Grid {
   pub readonly velocity_y: List<F32>,
   pub readonly numbers: List<u32>,  // The birds' indexes in the flock.
 } where y.size == x.size and velocity_x.size == x.size and velocity_y.size == x.size
+  claim @count <= u32.max_value()
+  claim @x.size >= @count + lanes and @numbers.size == @x.size
+  claim @starts.size == (@strips.last + 1) * (@columns.last + 1) + 1
+  claim every start in @starts { start <= @count }
+
+pub spec fn Grid.cell_count(self) -> Int { @starts.size - 1 }
+
+pub spec fn Grid.bird(self, slot: Int) -> Bird {
+  require 0 <= slot < @x.size
+
+  bird_of(@x[slot], @y[slot], @velocity_x[slot], @velocity_y[slot])
+}
+
+spec fn bird_of(x: F32, y: F32, velocity_x: F32, velocity_y: F32) -> Bird {
+  Bird { position: Point { x, y }, velocity: Point { x: velocity_x, y: velocity_y } }
+}
+
+// Whether the grid has just these birds, each once and under its own index.
+pub spec fn Grid.holds(self, birds: [Bird]) -> Bool {
+  @count == birds.size
+    and (every slot in 0..@count {
+      @numbers[slot] < @count and identical(@bird(slot), birds[@numbers[slot]])
+    })
+    and every b in 0..@count {
+      every a in 0..b { @numbers[a] != @numbers[b] }
+    }
+}
+
+// No bird is missing, since there are as many slots as birds.
+pub proof fn Grid.has_every_bird(self, birds: [Bird], i: Int) {
+  require @holds(birds), 0 <= i < birds.size
+  claim any slot in 0..@count { @numbers[slot] == i }
+
+  pigeonhole_in_range(@numbers[..@count], number => number, 0, @count)
+}
 
 // Birds that are waiting to be sorted, and the cell of each. The last row may have spare lanes.
-pub data Unsorted { rows: List<Numbered>, cells: List<[u32; lanes]> }
+pub data Unsorted { rows: List<Numbered>, cells: List<u32> }
+
+pub spec fn number_in(rows: [Numbered], i: Int) -> u32 {
+  require 0 <= i < rows.size * lanes
+
+  rows[i / lanes].numbers[i % lanes]
+}
+
+pub spec fn bird_in(rows: [Numbered], i: Int) -> Bird {
+  require 0 <= i < rows.size * lanes
+
+  rows[i / lanes].birds.at(i % lanes)
+}
+
+// Whether the rows start with just these birds, each once and under its own index.
+pub spec fn rows_hold(rows: [Numbered], birds: [Bird]) -> Bool {
+  birds.size <= rows.size * lanes
+    and (every i in 0..birds.size {
+      number_in(rows, i) < birds.size and identical(bird_in(rows, i), birds[number_in(rows, i)])
+    })
+    and every b in 0..birds.size {
+      every a in 0..b { number_in(rows, a) != number_in(rows, b) }
+    }
+}
 
 pub fn Grid.new(birds: [Bird], settings: Settings) -> Grid {
+  require birds.size <= u32.max_value()
+  claim result.holds(birds)
+
   // A strip is about as high as a row of birds in it is wide. If the reach is tiny, the cells grow
   // instead, so that their number stays in proportion to the birds.
   reach: Length = max(settings.sight, settings.spacing)
@@ -82,59 +145,82 @@ pub fn Grid.new(birds: [Bird], settings: Settings) -> Grid {
     numbers: List.filled(slots, 0),
   }
 
-  rows = List.filled_by(birds.size.ceil_div(lanes), row => {
-    var numbers = [u32(0); lanes]
-    for k in 0..lanes { numbers[k] = u32(min(row * lanes + k, birds.size - 1)) }
-    positions = Points.by(k => birds[numbers[k]].position)
-    Numbered {
-      birds: Birds { positions, velocities: Points.by(k => birds[numbers[k]].velocity) },
-      numbers,
-    }
-  })
+  rows = List.filled_by(birds.size.ceil_div(lanes), row => row_of(birds, row))
+  prove every i in 0..birds.size {
+    number_in(rows, i) == i and identical(bird_in(rows, i), birds[i])
+  }
 
-  grid.sort(Unsorted { cells: rows.map(row => grid.cells_of(row.birds.positions)), rows })
+  prove rows_hold(rows, birds)
+  grid.sort(Unsorted { rows, cells: birds.map(bird => grid.cell_at(bird.position)) })
   grid
 }
 
-pub inline fn Grid.cells_of(self, positions: Points) -> [u32; lanes] {
-  var cells = [u32(0); lanes]
-  for k in 0..lanes {
-    cells[k] =
-      @strips.part_at(positions.y.at[k]) * (@columns.last + 1) + @columns.part_at(positions.x.at[k])
+// The last bird fills up the last row.
+fn row_of(birds: [Bird], row: Size) -> Numbered {
+  require row * lanes < birds.size <= u32.max_value()
+  claim every k in 0..min(lanes, birds.size - row * lanes) {
+    result.numbers[k] == row * lanes + k and identical(result.birds.at(k), birds[row * lanes + k])
   }
 
+  var numbers = [u32(0); lanes]
+  for k in 0..lanes { numbers[k] = u32(min(row * lanes + k, birds.size - 1)) }
+  positions = Points.by(k => birds[numbers[k]].position)
+  Numbered {
+    birds: Birds { positions, velocities: Points.by(k => birds[numbers[k]].velocity) },
+    numbers,
+  }
+}
+
+inline fn Grid.cell_at(self, position: Point) -> u32 {
+  claim result < @cell_count()
+
+  @strips.part_at(position.y) * (@columns.last + 1) + @columns.part_at(position.x)
+}
+
+pub inline fn Grid.cells_of(self, positions: Points) -> [u32; lanes] {
+  claim every cell in result { cell < @cell_count() }
+
+  var cells = [u32(0); lanes]
+  for k in 0..lanes { cells[k] = @cell_at(positions.at(k)) }
   cells
 }
 
 // Replaces the grid's birds. If they come nearly in order, each core mostly reads what it wrote.
 pub fn Grid.sort(edit self, unsorted: Unsorted) {
-  edit starts = @starts[..]
-  starts.fill(0)
-  each_bird(unsorted.cells, @count, (_, cell) => { starts[cell] += 1 })
+  proved require unsorted.rows.size * lanes >= @count and unsorted.cells.size >= @count
+  proved require every i in 0..@count { unsorted.cells[i] < @cell_count() }
+  claim @count == old @count and @cell_count() == (old self).cell_count()
 
-  // Each count becomes the slot where its cell ends. Filling it backward leaves that at its start.
-  var end: u32 = 0
-  for edit start in starts {
-    end += start
-    start = end
+  // Each bird is kept exactly once, under its own index.
+  claim every birds: List<Bird> {
+    if birds.size == @count and rows_hold(unsorted.rows, birds) { @holds(birds) }
   }
 
   // For now, these say where each slot's bird is among the unsorted ones.
-  edit numbers = @numbers[..]
-  each_bird(unsorted.cells, @count, (i, cell) => {
-    starts[cell] -= 1
-    numbers[starts[cell]] = u32(i)
-  })
-
-  edit x = @x[..]
-  edit y = @y[..]
-  edit velocity_x = @velocity_x[..]
-  edit velocity_y = @velocity_y[..]
   count = @count
+  edit numbers = @numbers[..count]
+  counting.sort_by_cell(unsorted.cells[..count], edit @starts, edit numbers)
+  spec order = numbers
+
+  edit x = @x[..count]
+  edit y = @y[..count]
+  edit velocity_x = @velocity_x[..count]
+  edit velocity_y = @velocity_y[..count]
   parallel.each_index(count.ceil_div(batch), part => {
+    invariant every slot in min(part * batch, count)..count { numbers[slot] == order[slot] }
+    invariant every slot in 0..min(part * batch, count) {
+      numbers[slot] == number_in(unsorted.rows, order[slot])
+    }
+
+    invariant every slot in 0..min(part * batch, count) {
+      identical(
+        bird_of(x[slot], y[slot], velocity_x[slot], velocity_y[slot]),
+        bird_in(unsorted.rows, order[slot]),
+      )
+    }
+
     fetch(
       unsorted.rows,
-      min(batch, count - part * batch),
       edit numbers.chunk_up_to(part, batch),
       edit x.chunk_up_to(part, batch),
       edit y.chunk_up_to(part, batch),
@@ -142,29 +228,42 @@ pub fn Grid.sort(edit self, unsorted: Unsorted) {
       edit velocity_y.chunk_up_to(part, batch),
     )
   })
-}
 
-inline fn each_bird(cells: [[u32; lanes]], count: Size, visit: fn(Size, u32)) {
-  for row in 0..count / lanes {
-    for k in 0..lanes { visit(row * lanes + k, cells[row][k]) }
+  prove every slot in 0..count {
+    @numbers[slot] == number_in(unsorted.rows, order[slot])
+      and identical(@bird(slot), bird_in(unsorted.rows, order[slot]))
   }
-
-  for k in 0..count % lanes { visit(count / lanes * lanes + k, cells[count / lanes][k]) }
 }
 
 fn fetch(
   rows: [Numbered],
-  count: Size,
   edit numbers: [u32],
   edit x: [F32],
   edit y: [F32],
   edit velocity_x: [F32],
   edit velocity_y: [F32],
 ) {
-  require count <= numbers.size, count <= x.size, count <= y.size
-  require count <= velocity_x.size, count <= velocity_y.size
+  require x.size == numbers.size, y.size == numbers.size
+  require velocity_x.size == numbers.size, velocity_y.size == numbers.size
+  proved require every number in numbers { number < rows.size * lanes }
+  claim every slot in 0..numbers.size { numbers[slot] == number_in(rows, (old numbers)[slot]) }
+  claim every slot in 0..numbers.size {
+    identical(
+      bird_of(x[slot], y[slot], velocity_x[slot], velocity_y[slot]),
+      bird_in(rows, (old numbers)[slot]),
+    )
+  }
 
-  for slot in 0..count {
+  for slot in 0..numbers.size {
+    invariant every later in slot..numbers.size { numbers[later] == (old numbers)[later] }
+    invariant every done in 0..slot { numbers[done] == number_in(rows, (old numbers)[done]) }
+    invariant every done in 0..slot {
+      identical(
+        bird_of(x[done], y[done], velocity_x[done], velocity_y[done]),
+        bird_in(rows, (old numbers)[done]),
+      )
+    }
+
     (row, k) = (Int(numbers[slot]) / lanes, Int(numbers[slot]) % lanes)
     Bird { position, velocity } = rows[row].birds.at(k)
     (x[slot], y[slot]) = (position.x, position.y)
@@ -216,6 +315,13 @@ pub inline fn Grid.runs_near(self, point: Point, radius: F32, strip: Size, end: 
 // Returns a row of birds. If too few are left, the first one fills it up.
 pub inline fn Grid.row(self, slot: Size) -> Numbered {
   require slot < @count
+  claim every k in 0..lanes {
+    result.numbers[k] == @numbers[if slot + k < @count { slot + k } else { slot }]
+  }
+
+  claim every k in 0..lanes {
+    identical(result.birds.at(k), @bird(if slot + k < @count { slot + k } else { slot }))
+  }
 
   birds = Birds { positions: @positions(slot), velocities: @velocities(slot) }
   var numbers = [u32(0); lanes]

@@ -1,5 +1,7 @@
 // Moves the whole flock on by one frame, a row of birds at a time and on all cores.
 
+part proofs/moving
+
 import parallel
 import ./berths { Berths }
 import ./chart { Chart }
@@ -7,7 +9,7 @@ import ./easing { Limit }
 import ./escape
 import ./flight { Bird, Birds }
 import ./flockmates
-import ./grid { Grid, Numbered, Unsorted }
+import ./grid { Grid, Numbered, Unsorted, bird_in, number_in, rows_hold }
 import ./routes { Search }
 import ./rows { Points, first_lanes, lanes }
 import ./spots { Bounds, Spots }
@@ -21,14 +23,32 @@ const batch = 8
 
 // What every bird reacts to in one frame. There's only a chart while the flock has places.
 pub type Scene {
-  settings: Settings,
+  pub readonly settings: Settings,
   weather: Weather,
-  dancers: Spots,
+  pub readonly dancers: Spots,
   berths: Berths,
   chart: Chart?,
 }
 
+// Whether a bird's move keeps the rules of flight.
+pub spec fn Scene.allows(self, from: Point, bird: Bird) -> Bool {
+  opaque
+
+  if @settings.is_on_backdrop(from) {
+    bird.is_valid(@settings)
+      and flight.is_within_a_frame(from, bird.position, @settings)
+      and every i in 0..@dancers.count {
+        not flight.enters_berth(from, bird.position, @dancers.at(i), @settings)
+      }
+  } else {
+    true
+  }
+}
+
 pub fn Scene.new(dancers: [Point], is_cued: Bool, seconds: F64, settings: Settings) -> Scene {
+  claim identical(result.settings, settings) and result.dancers.count == dancers.size
+  claim every i, dancer in dancers { identical(result.dancers.at(i), dancer) }
+
   berths = Berths(dancers, settings)
   Scene {
     settings,
@@ -41,15 +61,20 @@ pub fn Scene.new(dancers: [Point], is_cued: Bool, seconds: F64, settings: Settin
 
 // The flock's birds, as they're kept between steps. `urges` and `moved` only matter within one, but
 // making them anew would pull their memory away from the cores that use it.
-pub type Sky { sorted: Grid, urges: List<Points>, moved: Unsorted }
+pub type Sky { pub readonly sorted: Grid, urges: List<Points>, moved: Unsorted }
+  claim @urges.size == @sorted.count.ceil_div(lanes) and @moved.rows.size == @urges.size
+  claim @moved.cells.size == @urges.size * lanes
 
 pub fn Sky.new(birds: [Bird], settings: Settings) -> Sky {
+  require birds.size <= u32.max_value()
+  claim result.sorted.holds(birds)
+
   (sorted, rows) = (Grid(birds, settings), birds.size.ceil_div(lanes))
   Sky {
     urges: List.filled(rows, Points.zero()),
     moved: Unsorted {
       rows: List.filled_by(rows, row => sorted.row(row * lanes)),
-      cells: List.filled(rows, [0; lanes]),
+      cells: List.filled(rows * lanes, 0),
     },
     sorted,
   }
@@ -57,15 +82,31 @@ pub fn Sky.new(birds: [Bird], settings: Settings) -> Sky {
 
 // This is the first half of a step. Every bird reacts to where the others are as it begins.
 pub fn Sky.sense(edit self, settings: Settings) {
+  claim identical(@sorted, old @sorted)
+
   flockmates.find_urges(@sorted, settings, edit @urges)
 }
 
 // This is the second half, which also puts each bird in its place in `birds`.
 pub fn Sky.move(edit self, scene: Scene, places: [Point], edit birds: [Bird]) {
+  proved require @sorted.holds(birds)
+  claim @sorted.holds(birds)
+  claim every i, bird in birds { scene.allows((old birds)[i].position, bird) }
+
   move_all(scene, @sorted, @urges, places, edit @moved.rows, edit @moved.cells)
+  spec before = @sorted
+  proof every_row_is_moved(scene, before, @moved.rows)
   edit sorted = @sorted
   moved = @moved
   _ = parallel.both_complete(() => hand_over(moved.rows, edit birds), () => sorted.sort(moved))
+  prove rows_hold(moved.rows, birds)
+  prove every slot in 0..birds.size {
+    scene.allows((old birds)[before.numbers[slot]].position, birds[before.numbers[slot]])
+  }
+
+  prove every i, bird in birds { scene.allows((old birds)[i].position, bird) } by {
+    before.has_every_bird(old birds, i)
+  }
 }
 
 fn move_all(
@@ -74,24 +115,54 @@ fn move_all(
   urges: [Points],
   places: [Point],
   edit moved: [Numbered],
-  edit cells: [[u32; lanes]],
+  edit cells: [u32],
 ) {
+  proved require urges.size == sorted.count.ceil_div(lanes) and moved.size == urges.size
+  proved require cells.size == urges.size * lanes
+  claim every row in 0..moved.size { scene.has_moved(sorted, row, moved[row]) }
+  claim every cell in cells { cell < sorted.cell_count() }
+
   parallel.each_index(urges.size.ceil_div(batch), part => {
+    invariant every row in 0..min(part * batch, moved.size) {
+      scene.has_moved(sorted, row, moved[row])
+    }
+
+    invariant every i in 0..min(part * batch * lanes, cells.size) { cells[i] < sorted.cell_count() }
+
     scene.move_rows(
       sorted,
       part * batch,
       urges,
       places,
       edit moved.chunk_up_to(part, batch),
-      edit cells.chunk_up_to(part, batch),
+      edit cells.chunk_up_to(part, batch * lanes),
     )
   })
 }
 
 simd fn hand_over(rows: [Numbered], edit birds: [Bird]) {
-  for row in rows {
-    // A spare lane repeats the row's first bird, so that one is written last.
-    for k in reverse 0..lanes { birds[row.numbers[k]] = row.birds.at(k) }
+  proved require rows.size == birds.size.ceil_div(lanes)
+  proved require every i in 0..birds.size { number_in(rows, i) < birds.size }
+  proved require every b in 0..birds.size {
+    every a in 0..b { number_in(rows, a) != number_in(rows, b) }
+  }
+
+  claim every i in 0..birds.size { identical(birds[number_in(rows, i)], bird_in(rows, i)) }
+
+  for at, row in rows {
+    invariant every i in 0..min(at * lanes, birds.size) {
+      identical(birds[number_in(rows, i)], bird_in(rows, i))
+    }
+
+    for k in 0..lanes {
+      invariant every i in 0..min(at * lanes + k, birds.size) {
+        identical(birds[number_in(rows, i)], bird_in(rows, i))
+      }
+
+      prove row.numbers[k] == number_in(rows, at * lanes + k)
+        and identical(row.birds.at(k), bird_in(rows, at * lanes + k))
+      if at * lanes + k < birds.size { birds[row.numbers[k]] = row.birds.at(k) }
+    }
   }
 }
 
@@ -102,10 +173,18 @@ simd fn Scene.move_rows(
   urges: [Points],
   places: [Point],
   edit moved: [Numbered],
-  edit cells: [[u32; lanes]],
+  edit cells: [u32],
 ) {
+  proved require urges.size == sorted.count.ceil_div(lanes) and first + moved.size <= urges.size
+  proved require cells.size == moved.size * lanes
+  claim every i in 0..moved.size { @has_moved(sorted, first + i, moved[i]) }
+  claim every cell in cells { cell < sorted.cell_count() }
+
   var search = Search(), limits = List<Limit>()
   for i in 0..moved.size {
+    invariant every done in 0..i { @has_moved(sorted, first + done, moved[done]) }
+    invariant every done in 0..i * lanes { cells[done] < sorted.cell_count() }
+
     Numbered { birds, numbers } = sorted.row((first + i) * lanes)
     real = first_lanes(sorted.count - (first + i) * lanes)
     flocking = urges[first + i].only(real, Points.all(urges[first + i].at(0)))
@@ -116,9 +195,17 @@ simd fn Scene.move_rows(
 
     steered = steering.steer(birds, numbers, flocking, courses, @dancers, @weather, @settings)
     wanted = @minding_berths(birds.positions, steered, courses, edit limits)
-    flown = flight.fly(birds.positions, wanted, @dancers, @settings)
-    (moved[i], cells[i]) = (Numbered { birds: flown, numbers }, sorted.cells_of(flown.positions))
+    flown = @fly(birds.positions, wanted)
+    moved[i] = Numbered { birds: flown, numbers }
+    prove @has_moved(sorted, first + i, moved[i])
+    cells[i * lanes..i * lanes + lanes].copy_from(sorted.cells_of(flown.positions))
   }
+}
+
+inline fn Scene.fly(self, positions: Points, wanted: Points) -> Birds {
+  claim every k in 0..lanes { @allows(positions.at(k), result.at(k)) }
+
+  flight.fly(positions, wanted, @dancers, @settings)
 }
 
 // Eases birds on cue off the berths, and gets caught birds out.
