@@ -7,8 +7,12 @@ const bird_count = 2000
 const frame_count = 600
 
 // Scripts are built without optimizing or vectors, so a rehearsal takes about 4 seconds here, and a
-// tenth of that in a real build. The limit leaves room for a slow or busy machine.
-const time_limit = 40s
+// tenth of that in a real build. The limit leaves room for a slow or busy machine. speed.sh runs a
+// real build, and passes a tighter limit in seconds.
+fn time_limit() -> Duration {
+  [seconds] = Env.args() else return 40s
+  Duration.from_seconds(seconds.to_int() else panic("that isn't a number of seconds"))
+}
 
 fn main() {
   rehearse("a cloud", Flock(bird_count, settings), crossing)
@@ -53,7 +57,7 @@ fn rehearse(name: Str, take flock: Flock, dancers_at: fn(F32) -> List<Point>) {
 
   spent = Clock.monotonic() - start
   Console.print("from {name}: {bird_count} birds, {frame_count} frames, {spent.ms()} ms")
-  if spent > time_limit { panic("that's too slow") }
+  if spent > time_limit() { panic("that's too slow") }
 }
 
 fn keeps_the_rules(bird: Bird) -> Bool {
