@@ -41,6 +41,14 @@ Weighed is vector
 type Fringe { size: Size, x: Packed, y: Packed, near: Packed, draw_x: Packed, draw_y: Packed }
 type Close { size: Size, x: Packed, y: Packed }
 
+const blank: Packed = [0.0; full + 3 * lanes]
+
+inline fn Fringe.new() -> Fringe {
+  Fringe { size: 0, x: blank, y: blank, near: blank, draw_x: blank, draw_y: blank }
+}
+
+inline fn Close.new() -> Close { Close { size: 0, x: blank, y: blank } }
+
 // Finds the urge that each bird gets from its flockmates, in rows, in the grid's order.
 pub fn find_urges(grid: Grid, settings: Settings, edit urges: [Points]) {
   require urges.size == grid.count.ceil_div(lanes)
@@ -49,9 +57,7 @@ pub fn find_urges(grid: Grid, settings: Settings, edit urges: [Points]) {
 }
 
 simd fn sense(grid: Grid, first: Size, settings: Settings, edit found: [Points]) {
-  blank: Packed = [0.0; full + 3 * lanes]
-  var fringe = Fringe { size: 0, x: blank, y: blank, near: blank, draw_x: blank, draw_y: blank }
-  var close = Close { size: 0, x: blank, y: blank }
+  var fringe = Fringe(), close = Close()
   var urge_x = [F32(0); (batch + 1) * lanes], urge_y = [F32(0); (batch + 1) * lanes]
 
   count = min(found.size * lanes, grid.count - first)
@@ -98,6 +104,24 @@ inline fn Group.urges(
   edit close: Close,
 ) -> Points {
   (spacing, pulls) = (settings.spacing, Pulls(settings))
+  (sums, pushes) = @sums(grid, settings, pulls, edit fringe, edit close)
+
+  // Each bird counts itself, so the mean exists even when it's alone. The push levels off, so that
+  // a crush of birds opens out and doesn't explode.
+  sums.draws.scaled(sums.weights.inverse())
+    - pulls.draws(@offsets, velocities)
+    + pushes.scaled(Row.all(2.4 * settings.separation) / (pushes.length() + Row.all(4.0 * spacing)))
+}
+
+// Returns each bird's sums of its flockmates' draws, and of their pushes.
+inline fn Group.sums(
+  self,
+  grid: Grid,
+  settings: Settings,
+  pulls: Pulls,
+  edit fringe: Fringe,
+  edit close: Close,
+) -> (Weighed, Points) {
   var sums = Weighed { weights: Row.all(0.0), draws: Points.zero() }, pushes = Points.zero()
   var from: Size = 0
 
@@ -105,15 +129,11 @@ inline fn Group.urges(
   while from < grid.count {
     (core, next) = @sift(grid, from, settings, pulls, edit fringe, edit close)
     sums += @weigh_core(core) + fringe.weigh(self)
-    pushes += close.push(self, spacing)
+    pushes += close.push(self, settings.spacing)
     from = next
   }
 
-  // Each bird counts itself, so the mean exists even when it's alone. The push levels off, so that
-  // a crush of birds opens out and doesn't explode.
-  sums.draws.scaled(sums.weights.inverse())
-    - pulls.draws(@offsets, velocities)
-    + pushes.scaled(Row.all(2.4 * settings.separation) / (pushes.length() + Row.all(4.0 * spacing)))
+  (sums, pushes)
 }
 
 // Sorts the flockmates from the given slot on, until there are no more or a list is full. Returns

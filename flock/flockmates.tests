@@ -23,6 +23,24 @@ fn urges_by_bird(birds: [Bird], settings: Settings) -> List<Point> {
   by_bird
 }
 
+// Returns each bird's sum of pushes, in spacings, before it levels off.
+fn pushes_by_bird(birds: [Bird], settings: Settings) -> List<Vec2<F64>> {
+  sorted = Grid(birds, settings)
+  var fringe = Fringe(), close = Close(), by_bird = List.filled(birds.size, Vec2<F64>.zero())
+  var slot: Size = 0
+  while slot < birds.size {
+    group = Group(sorted.positions(slot), birds.size - slot, settings.sight)
+    (_, pushes) = group.sums(sorted, settings, Pulls(settings), edit fringe, edit close)
+    for k in 0..group.size {
+      by_bird[sorted.numbers[slot + k]] = pushes.at(k).to_f64() / F64(settings.spacing)
+    }
+
+    slot += group.size
+  }
+
+  by_bird
+}
+
 fn senses_of(birds: [Bird], settings: Settings) -> List<Senses> {
   calm = Settings { ..settings, separation: 0.0, alignment: 0.0, cohesion: 0.0 }
   separation = urges_by_bird(birds, Settings { ..calm, separation: 1.0 })
@@ -59,6 +77,7 @@ test "birds that are too close push each other apart" {
 // Compares each bird's sums with those of a loop over every other bird, in F64.
 fn expect_plain_sums(birds: [Bird], settings: Settings) {
   (sight, spacing) = (F64(settings.sight), F64(settings.spacing))
+  pushes = pushes_by_bird(birds, settings)
   for i, senses in senses_of(birds, settings) {
     var push = Vec2<F64>.zero(), velocity = push, offset = push, weights = 0.0, close = 0.0
     for other in birds {
@@ -79,6 +98,9 @@ fn expect_plain_sums(birds: [Bird], settings: Settings) {
     }
 
     limit = F64(settings.speed_limit)
+
+    // Leveling off shrinks an error in a crowd, so the sum is compared before that too.
+    expect (pushes[i] - push).length() <= 2e-6 * close
     expect (senses.separation.to_f64() - leveled(push)).length() <= 2e-6 * close
     expect (senses.alignment.to_f64() - velocity / weights).length() <= 2e-6 * limit
     expect (senses.cohesion.to_f64() - offset / weights / sight).length() <= 2e-6
