@@ -1,5 +1,6 @@
 import random
 import ./shapes { Shape }
+import /tests/plain_places { plain_share_out }
 
 fn point(x: Int, y: Int) -> Point { Point { x: F32(x), y: F32(y) } }
 fn resting_at(position: Point) -> Bird { Bird { position, velocity: Point.zero() } }
@@ -19,28 +20,8 @@ test "birds keep their places in a shape that moves and grows" {
   expect share_out(moved.reversed(), positions.map(resting_at)) == moved
 }
 
-type Seeker { number: Size, position: Point }
-
-// The plain version sorts both lists afresh for every cut.
-fn plain_line_up(edit seekers: [Seeker], edit places: [Point]) {
-  if places.size < 2 { return }
-
-  var low = places[0], high = places[0]
-  for place in places { (low, high) = (low.min(place), high.max(place)) }
-  axis = (high - low).dominant_axis()
-  seekers.sort_by(seeker => seeker.position.component(axis))
-  places.sort_by(place => place.component(axis))
-
-  half = places.size / 2
-  plain_line_up(edit seekers[..half], edit places[..half])
-  plain_line_up(edit seekers[half..], edit places[half..])
-}
-
-fn expect_plain_sharing(take places: List<Point>, positions: [Point]) {
-  shared = share_out(places, positions.map(resting_at))
-  var seekers = List.filled_by(positions.size, i => Seeker { number: i, position: positions[i] })
-  plain_line_up(edit seekers, edit places)
-  expect every i, seeker in seekers { shared[seeker.number] == places[i] }
+fn expect_plain_sharing(places: [Point], positions: [Point]) {
+  expect share_out(places, positions.map(resting_at)) == plain_share_out(places, positions)
 }
 
 // Few columns or rows make many ties, and a long shape is cut along one axis many times.

@@ -4,6 +4,7 @@ import math { tau }
 import random { Rng }
 import starlings { Bird, Flock, Point, Settings, Shape }
 import ./plain { plain_step }
+import ./plain_places { plain_places }
 
 pub const hd = Settings(1920.0, 1080.0)
 pub const slow_frames = Settings { ..hd, frames_per_second: 20.0 }
@@ -73,7 +74,10 @@ pub fn step_and_compare(edit flock: Flock, dancers: [Point] = [], shape: Shape? 
 
   before = flock
   step_and_check(edit flock, dancers, shape)
-  plain = plain_step(before, dancers, flock.places)
+  places = plain_places(before, shape)
+  expect flock.places == places
+
+  plain = plain_step(before, dancers, places)
   for i, bird in flock.birds {
     expect (bird.velocity.to_f64() - plain[i].velocity).length() <= velocity_error
     expect (bird.position.to_f64() - plain[i].position).length() <= position_error

@@ -2,10 +2,10 @@ import starlings { Flock, Point, Settings, Shape }
 import ./checks {
   distance, hd, pile, point, rectangle, slow_frames, step_and_check, step_and_compare,
 }
+import ./plain_places { in_order }
 
 fn square(x: F32 = 700.0) -> Shape { Shape.filled([rectangle(x, 300.0, 400.0, 400.0)]) }
 fn ring() -> Shape { Shape.lines([Shape.circle_path(point(960.0, 540.0), 400.0)]) }
-fn in_order(points: [Point]) -> List<Point> { points.sorted_by(each => (each.x, each.y)) }
 
 // Whether the birds are at their places, allowing for their flutter.
 fn has_gathered(flock: Flock) -> Bool {
@@ -61,6 +61,14 @@ test "birds keep their places while the same shape is given, even if it's built 
   places = flock.places
   for _ in 0..20 { flock.step([point(900.0, 500.0)], square()) }
   expect flock.places == places
+}
+
+test "places are shared out afresh for each new shape, as the plain version shares them" {
+  var flock = Flock(50, slow_frames)
+  cues: List<Shape?> = [square(), ring(), square(), none, square(), square(300.0)]
+  for cue in cues {
+    for _ in 0..10 { step_and_compare(edit flock, [], cue) }
+  }
 }
 
 test "the flock follows a shape that moves in every frame" {
