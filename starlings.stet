@@ -45,6 +45,7 @@ pub type Flock {
 }
   // The sorted birds are these birds, each once and under its own index.
   claim @sky.sorted.holds(@birds)
+  claim @places.is_empty() or @places.size == @birds.size
 
   // Every bird is on the backdrop, which also rules out a NaN.
   claim every bird in @birds {
@@ -144,6 +145,8 @@ pub fn Flock.step(edit self, dancers: [Point], shape: Shape? = none) fails Probl
 
 // A place that's off the backdrop moves to the nearest point on it.
 fn places_in(shape: Shape, birds: [Bird], settings: Settings) -> List<Point> {
+  claim result.size == birds.size
+
   places = shape.places(birds.size).map(place => place.max(Point.zero()).min(settings.size()))
   sharing.share_out(places, birds)
 }

@@ -1,5 +1,7 @@
 // A counting sort, which puts items in the order of their cells.
 
+must only panic explicitly
+
 part proofs/counting
 
 // Whether the list has each of its own indexes exactly once.

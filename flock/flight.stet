@@ -1,6 +1,8 @@
 // Moves birds by one frame. Steering only proposes a velocity, and the rules that must hold
 // whatever it proposes are kept here.
 
+must only panic explicitly
+
 part proofs/flight
 
 import masks { Lane16 }
@@ -64,9 +66,6 @@ pub spec fn enters_berth(from: Point, to: Point, dancer: Point, settings: Settin
 // Returns the birds a frame later, having flown as near to the wanted velocities as the rules
 // allow.
 pub simd fn fly(positions: Points, wanted: Points, dancers: Spots, settings: Settings) -> Birds {
-  // Steering stays far below this, so only a bug could fail it, such as one that makes a NaN.
-  require mask_where(k => is_sane(wanted.at(k))) == all_lanes
-
   claim every k in 0..lanes {
     if settings.is_on_backdrop(positions.at(k)) {
       result.at(k).is_valid(settings)
@@ -80,6 +79,8 @@ pub simd fn fly(positions: Points, wanted: Points, dancers: Spots, settings: Set
       not enters_berth(positions.at(k), result.positions.at(k), dancers.at(i), settings)
     }
   }
+
+  if mask_where(k => is_sane(wanted.at(k))) != all_lanes { steering_went_wrong() }
 
   velocities = Points.by(k => velocity_for(positions.at(k), wanted.at(k), settings))
   ahead = Points.by(k => position_after(positions.at(k), velocities.at(k), settings))
@@ -208,6 +209,9 @@ inline fn within(position: F32, side: F32) -> F32 {
   above = if position > 0.0 { position } else { 0.0 }
   if above < side { above } else { side }
 }
+
+// Steering stays far below what's sane, so only a bug could get here, such as one that makes a NaN.
+pub fn steering_went_wrong() -> never { panic("steering gives a finite velocity") }
 
 // Along one axis, points a bird that has reached an edge back toward the middle.
 inline fn bounced(velocity: F32, position: F32, side: F32) -> F32 {

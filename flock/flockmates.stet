@@ -8,6 +8,8 @@
 // A flockmate's effect fades to nothing at the distance where its mask drops it. So rounding can't
 // make much difference by putting one on the other side of that line.
 
+must only panic explicitly
+
 import ./grid { Grid }
 import ./rows { Mask, Points, Row, first_lanes, fold_four, lanes, mask_where }
 import ./stage { Point, Settings }
@@ -57,6 +59,8 @@ pub fn find_urges(grid: Grid, settings: Settings, edit urges: [Points]) {
 }
 
 simd fn sense(grid: Grid, first: Size, settings: Settings, edit found: [Points]) {
+  require found.size <= batch
+
   var fringe = Fringe(), close = Close()
   var urge_x = [F32(0); (batch + 1) * lanes], urge_y = [F32(0); (batch + 1) * lanes]
 
@@ -80,6 +84,8 @@ simd fn sense(grid: Grid, first: Size, settings: Settings, edit found: [Points])
 // Takes birds from the front of the row, until one is far from the first. It fills the spare lanes
 // with that first one.
 inline fn Group.new(row: Points, most: Size, sight: F32) -> Group {
+  claim result.size <= min(most, lanes)
+
   leader = Points.all(row.at(0))
   apart = row - leader
   near = mask_where(k => (apart.x.at[k].abs() <= sight) & (apart.y.at[k].abs() <= sight))
@@ -147,19 +153,27 @@ simd fn Group.sift(
   edit fringe: Fringe,
   edit close: Close,
 ) -> (Row, Size) {
+  claim fringe.size < full + lanes and close.size < full + lanes
+
   sight = settings.sight
   (inner, outer, touch) = (max(sight - @radius, 0.0), sight + @radius, settings.spacing + @radius)
   (first_strip, end_strip) = grid.strips_near(@center, max(outer, touch))
 
   var core = Core.zero(), on_fringe: Size = 0, in_touch: Size = 0, next = grid.count
   for strip in first_strip..end_strip by lanes {
+    invariant 0 <= core.count <= strip << 33
+
     runs = grid.runs_near(@center, max(outer, touch), strip, end_strip)
     for run in 0..runs.count {
+      invariant 0 <= core.count <= (strip + run) << 33
+
       end = Int(runs.ends[run])
-      if end + lanes > grid.x.size { panic("a row can be read from any bird on") }
+      if end > grid.count { never }
 
       var slot = max(Int(runs.firsts[run]), from)
       while slot < end {
+        invariant 0 <= core.count <= ((strip + run) << 33) + min(slot, end + lanes)
+
         if on_fringe >= full or in_touch >= full {
           next = min(next, slot)
           break

@@ -1,6 +1,8 @@
 // Sorts the birds into level strips, and from left to right in each. So birds in neighboring slots
 // are near each other, and their flockmates lie in a few unbroken runs of memory.
 
+must only panic explicitly
+
 import parallel
 import ./counting
 import ./flight { Bird, Birds }
@@ -56,12 +58,18 @@ pub type Grid {
   pub readonly velocity_x: List<F32>,
   pub readonly velocity_y: List<F32>,
   pub readonly numbers: List<u32>,  // The birds' indexes in the flock.
-} where y.size == x.size and velocity_x.size == x.size and velocity_y.size == x.size
+}
+  where y.size == x.size
+    and velocity_x.size == x.size
+    and velocity_y.size == x.size
+    and numbers.size == x.size
+    and x.size >= count + lanes
   claim @count <= u32.max_value()
-  claim @x.size >= @count + lanes and @numbers.size == @x.size
   claim @starts.size == (@strips.last + 1) * (@columns.last + 1) + 1
+  claim every slot in 0..@count { @numbers[slot] < @count }
   claim every start in @starts { start <= @count }
 
+pub spec fn Grid.strip_count(self) -> Int { @strips.last + 1 }
 pub spec fn Grid.cell_count(self) -> Int { @starts.size - 1 }
 
 pub spec fn Grid.bird(self, slot: Int) -> Bird {
@@ -189,6 +197,7 @@ pub inline fn Grid.cells_of(self, positions: Points) -> [u32; lanes] {
 pub fn Grid.sort(edit self, unsorted: Unsorted) {
   proved require unsorted.rows.size * lanes >= @count and unsorted.cells.size >= @count
   proved require every i in 0..@count { unsorted.cells[i] < @cell_count() }
+  proved require every i in 0..@count { number_in(unsorted.rows, i) < @count }
   claim @count == old @count and @cell_count() == (old self).cell_count()
 
   // Each bird is kept exactly once, under its own index.
@@ -273,10 +282,14 @@ fn fetch(
 }
 
 pub inline fn Grid.positions(self, slot: Size) -> Points {
+  require slot <= @count
+
   Points { x: Row.load(@x, slot), y: Row.load(@y, slot) }
 }
 
 pub inline fn Grid.velocities(self, slot: Size) -> Points {
+  require slot <= @count
+
   Points { x: Row.load(@velocity_x, slot), y: Row.load(@velocity_y, slot) }
 }
 
@@ -285,6 +298,8 @@ pub data Runs { count: Int where 0 <= it <= lanes, firsts: [u32; lanes], ends: [
 
 // Returns the first and the end strip that could have a bird within the radius of the point.
 pub inline fn Grid.strips_near(self, point: Point, radius: F32) -> (Size, Size) {
+  claim result.1 <= @strip_count() <= 1 << 15
+
   (@strips.part_at(point.y - radius), @strips.part_at(point.y + radius) + 1)
 }
 
@@ -292,6 +307,8 @@ pub inline fn Grid.strips_near(self, point: Point, radius: F32) -> (Size, Size) 
 // the given strips as there are lanes.
 pub inline fn Grid.runs_near(self, point: Point, radius: F32, strip: Size, end: Size) -> Runs {
   require strip < end
+  proved require end <= @strip_count()
+  claim every run in 0..result.count { result.ends[run] <= @count }
 
   aside = Row.by(k => @strips.distance_to(F32(strip) + F32(k), point.y))
   half_width = (Row.all(radius * radius) - aside * aside).at_least(0.0).sqrt()
@@ -305,6 +322,12 @@ pub inline fn Grid.runs_near(self, point: Point, radius: F32, strip: Size, end: 
   }
 
   for k in 0..runs.count {
+    invariant every run in 0..k { runs.ends[run] <= @count }
+    invariant every run in k..lanes {
+      runs.firsts[run] <= @columns.last and runs.ends[run] <= @columns.last + 1
+    }
+
+    prove (strip + k + 1) * (@columns.last + 1) <= (@strips.last + 1) * (@columns.last + 1)
     starts = @starts[(strip + k) * (@columns.last + 1)..]
     (runs.firsts[k], runs.ends[k]) = (starts[runs.firsts[k]], starts[runs.ends[k]])
   }
@@ -315,6 +338,7 @@ pub inline fn Grid.runs_near(self, point: Point, radius: F32, strip: Size, end: 
 // Returns a row of birds. If too few are left, the first one fills it up.
 pub inline fn Grid.row(self, slot: Size) -> Numbered {
   require slot < @count
+  claim every number in result.numbers { number < @count }
   claim every k in 0..lanes {
     result.numbers[k] == @numbers[if slot + k < @count { slot + k } else { slot }]
   }

@@ -1,5 +1,7 @@
 // Moves the whole flock on by one frame, a row of birds at a time and on all cores.
 
+must only panic explicitly
+
 part proofs/moving
 
 import parallel
@@ -45,9 +47,15 @@ pub spec fn Scene.allows(self, from: Point, bird: Bird) -> Bool {
   }
 }
 
+// Whether there's a place for each bird, if the scene has a cue.
+pub spec fn Scene.suits(self, places: [Point], count: Int) -> Bool {
+  @chart is none or places.size == count
+}
+
 pub fn Scene.new(dancers: [Point], is_cued: Bool, seconds: F64, settings: Settings) -> Scene {
   claim identical(result.settings, settings) and result.dancers.count == dancers.size
   claim every i, dancer in dancers { identical(result.dancers.at(i), dancer) }
+  claim (result.chart is not none) == is_cued
 
   berths = Berths(dancers, settings)
   Scene {
@@ -89,7 +97,7 @@ pub fn Sky.sense(edit self, settings: Settings) {
 
 // This is the second half, which also puts each bird in its place in `birds`.
 pub fn Sky.move(edit self, scene: Scene, places: [Point], edit birds: [Bird]) {
-  proved require @sorted.holds(birds)
+  proved require @sorted.holds(birds) and scene.suits(places, birds.size)
   claim @sorted.holds(birds)
   claim every i, bird in birds { scene.allows((old birds)[i].position, bird) }
 
@@ -118,7 +126,7 @@ fn move_all(
   edit cells: [u32],
 ) {
   proved require urges.size == sorted.count.ceil_div(lanes) and moved.size == urges.size
-  proved require cells.size == urges.size * lanes
+  proved require cells.size == urges.size * lanes and scene.suits(places, sorted.count)
   claim every row in 0..moved.size { scene.has_moved(sorted, row, moved[row]) }
   claim every cell in cells { cell < sorted.cell_count() }
 
@@ -176,7 +184,7 @@ simd fn Scene.move_rows(
   edit cells: [u32],
 ) {
   proved require urges.size == sorted.count.ceil_div(lanes) and first + moved.size <= urges.size
-  proved require cells.size == moved.size * lanes
+  proved require cells.size == moved.size * lanes and @suits(places, sorted.count)
   claim every i in 0..moved.size { @has_moved(sorted, first + i, moved[i]) }
   claim every cell in cells { cell < sorted.cell_count() }
 
@@ -190,7 +198,7 @@ simd fn Scene.move_rows(
     flocking = urges[first + i].only(real, Points.all(urges[first + i].at(0)))
     var courses: Courses? = none
     if @chart is some(chart) {
-      courses = search.courses(birds.positions, Points.by(k => places[numbers[k]]), chart)
+      courses = search.courses(birds.positions, gathered(places, numbers), chart)
     }
 
     steered = steering.steer(birds, numbers, flocking, courses, @dancers, @weather, @settings)
@@ -200,6 +208,12 @@ simd fn Scene.move_rows(
     prove @has_moved(sorted, first + i, moved[i])
     cells[i * lanes..i * lanes + lanes].copy_from(sorted.cells_of(flown.positions))
   }
+}
+
+inline fn gathered(places: [Point], numbers: [u32; lanes]) -> Points {
+  proved require every number in numbers { number < places.size }
+
+  Points.by(k => places[numbers[k]])
 }
 
 inline fn Scene.fly(self, positions: Points, wanted: Points) -> Birds {

@@ -22,6 +22,7 @@ data Pair { bird: u32, place: u32 }
 // into the shape with few paths crossing, and birds keep their part of a shape that moves or grows.
 pub fn share_out(places: [Point], birds: [Bird]) -> List<Point> {
   require places.size == birds.size
+  claim result.size == birds.size
 
   var pairs = List.filled_by(birds.size, i => Pair { bird: u32(i), place: u32(i) })
   line_up(edit pairs, none, 0, places, birds)

@@ -1,5 +1,7 @@
 // Finds which of some spots, such as the dancers, are near enough to matter to a row of birds.
 
+must only panic explicitly
+
 part proofs/spots
 
 import masks
@@ -59,12 +61,16 @@ pub fn Spots.new(points: [Point]) -> Spots {
   }
 }
 
-pub inline fn Spots.at(self, i: Size) -> Point { @rows[i / lanes].at(i % lanes) }
+pub inline fn Spots.at(self, i: Size) -> Point {
+  require i < @count
+
+  @rows[i / lanes].at(i % lanes)
+}
 
 // Gives `visit` the index of each spot that's within reach of the bounds, in order. Rounding can't
 // hide one, but one that's slightly further may be visited too.
 pub inline fn Spots.each_near(self, bounds: Bounds, reach: F32, visit: fn(Size)) {
-  for row, spots in @rows { each_lane(row, lanes_near(spots, bounds, reach), visit) }
+  for row, spots in @rows { @each_lane(row, lanes_near(spots, bounds, reach), visit) }
 }
 
 // Returns the union of the masks that those spots are given.
@@ -123,7 +129,7 @@ pub inline fn Spots.each_near_line(self, from: Point, to: Point, reach: F32, vis
   for row, spots in @rows {
     offsets = spots - Points.all(from)
     aside = offsets - line.scaled((offsets.dot(line) * per_square).at_least(0.0).at_most(1.0))
-    each_lane(row, aside.dot(aside).below(reach * reach * 1.001), visit)
+    @each_lane(row, aside.dot(aside).below(reach * reach * 1.001), visit)
   }
 }
 
@@ -139,10 +145,14 @@ inline fn lanes_near(spots: Points, bounds: Bounds, reach: F32) -> Mask {
   mask_where(k => bounds.is_near(spots.at(k), reach))
 }
 
-inline fn each_lane(row: Size, mask: Mask, visit: fn(Size)) {
+// Leaves out the lanes that only fill up the last row.
+inline fn Spots.each_lane(self, row: Size, mask: Mask, visit: fn(Size)) {
   var left = u64(mask)
   while left != 0 {
-    visit(row * lanes + masks.first_set_bit(left))
+    i = row * lanes + masks.first_set_bit(left)
+    if i >= @count { break }
+
+    visit(i)
     left = masks.clear_first_set_bit(left)
   }
 }

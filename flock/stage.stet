@@ -1,5 +1,7 @@
 // The backdrop that the birds fly on, and the settings that a designer chooses for them.
 
+must only panic explicitly
+
 import vectors
 
 // A position or a velocity. Any unit of length will do, such as pixels or meters.
@@ -34,7 +36,12 @@ pub data Settings {
 
 // Returns settings that are in proportion to the backdrop, whatever its unit is.
 pub fn Settings.new(width: Side, height: Side) -> Settings {
+  claim never panics
+
   size = min(width, height)
+  prove 1e-3 <= size <= 1e6
+  prove 1e-6 <= size * 0.4 <= 1e6 and 1e-6 <= size * 0.06 <= 1e6
+  prove 1e-6 <= size * 0.028 <= 1e6 and 1e-6 <= size * 0.09 <= 1e6
   Settings {
     width,
     height,
