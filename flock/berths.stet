@@ -1,5 +1,7 @@
 // The dancers' berths in one frame, and the open sky that they leave on the backdrop.
 
+must only panic explicitly
+
 import vectors { vec2 }
 import ./spots { Bounds, Spots }
 import ./stage { Point, Settings }
@@ -19,11 +21,14 @@ pub type Berths {
   pub readonly backdrop: Vec,
 
   // For each dancer, the others whose berths could cover part of its rim.
-  overlaps: List<List<Vec>> = [],
+  overlaps: List<List<Vec>>,
 
   // For each dancer, the points of open sky where its rim meets an edge or another rim.
-  corners: List<List<Vec>> = [],
+  corners: List<List<Vec>>,
 }
+  where spots.count == dancers.size
+    and overlaps.size == dancers.size
+    and corners.size == dancers.size
 
 // Another berth or an edge, as a dancer sees it. `reach` is the distance to the edge, or halfway to
 // the other dancer. `gap` is the width that's left for a way, which is negative if there's none.
@@ -37,11 +42,12 @@ pub fn Berths.new(dancers: [Point], settings: Settings) -> Berths {
   })
 
   var berths = Berths.around(on_stage, radius, backdrop)
-  for i in 0..berths.dancers.size { berths.corners.push(berths.corners_of(i)) }
+  for i in 0..berths.dancers.size { berths.corners[i] = berths.corners_of(i) }
   berths
 }
 
-// Returns just some of the berths, for finding ways. They have no exits.
+// Returns just some of the berths, for finding ways. They have no corners, so they're no use for
+// exits.
 pub fn Berths.only(self, keep: fn(Vec) -> Bool) -> Berths {
   Berths.around(@dancers.filter(keep), @radius, @backdrop)
 }
@@ -49,6 +55,8 @@ pub fn Berths.only(self, keep: fn(Vec) -> Bool) -> Berths {
 fn Berths.around(take dancers: List<Vec>, radius: F64, backdrop: Vec) -> Berths {
   spots = Spots(dancers.map(dancer => dancer.to_f32()))
   var berths = Berths {
+    overlaps: List.filled(dancers.size, []),
+    corners: List.filled(dancers.size, []),
     dancers,
     spots,
     radius,
@@ -62,13 +70,15 @@ fn Berths.around(take dancers: List<Vec>, radius: F64, backdrop: Vec) -> Berths 
       if j != i { others.push(berths.dancers[j]) }
     })
 
-    berths.overlaps.push(others)
+    berths.overlaps[i] = others
   }
 
   berths
 }
 
 fn Berths.corners_of(self, i: Size) -> List<Vec> {
+  proved require i < @dancers.size
+
   (dancer, rim) = (@dancers[i], @exit_radius())
   var corners = List<Vec>()
   @each_neighbor(i, rim, neighbor => {
@@ -116,7 +126,9 @@ pub inline fn Berths.edges(self) -> [(Vec, F64); 4] {
 
 // Gives `visit` the edges, and then each berth whose `reach` is at most the given one, or a little
 // more.
-pub fn Berths.each_neighbor(self, i: Size, most: F64, visit: fn(Neighbor)) {
+pub inline fn Berths.each_neighbor(self, i: Size, most: F64, visit: fn(Neighbor)) {
+  proved require i < @dancers.size
+
   dancer = @dancers[i]
   for (direction, edge) in @edges() {
     reach = edge - dancer.dot(direction)
@@ -133,6 +145,8 @@ pub fn Berths.each_neighbor(self, i: Size, most: F64, visit: fn(Neighbor)) {
 // Whether a bird that's sent to a point by this dancer's rim is sure to land on the backdrop, and
 // in no other berth.
 pub fn Berths.is_open_beside(self, i: Size, point: Vec) -> Bool {
+  proved require i < @dancers.size
+
   least = @open_radius()
   0.0 <= point.x <= @backdrop.x
     and 0.0 <= point.y <= @backdrop.y
@@ -141,6 +155,8 @@ pub fn Berths.is_open_beside(self, i: Size, point: Vec) -> Bool {
 
 // Does the same for a point in each lane.
 pub inline fn Berths.open_beside(self, i: Size, points: Vecs) -> Which {
+  proved require i < @dancers.size
+
   var open = @on_backdrop(points)
   for dancer in @overlaps[i] { open &= ~points.within(@open_radius(), dancer) }
   open

@@ -4,6 +4,8 @@
 // along their rims from one leg to the next. The chart has the legs between berths, and the bends
 // between those.
 
+must only panic explicitly
+
 import math { pi, tau }
 import ./berths { Berths }
 import ./spots { Spots }
@@ -45,49 +47,136 @@ pub type Chart {
   pub readonly berths: Berths,
   pub readonly gates: List<Gate>,
   pub readonly gate_spots: Spots,
-  pub readonly rims: List<Rim> = [],
+  pub readonly rims: List<Rim>,
   pub readonly links: List<Link> = [],
   pub readonly bends: List<F64> = [],
-  obstacles: List<Obstacles> = [],
+  obstacles: List<Obstacles>,
+} where gate_spots.count == gates.size
+  claim @rims.size == 2 * @berths.dancers.size and @obstacles.size == @berths.dancers.size
+  claim are_indexed(@links, @rims)
+  claim every link in @links {
+    link.first_bend + @rims[link.to_rim].departures() <= @bends.size
+  }
+
+pub inline fn Rim.departures(self) -> Int { @end_link - @first_link }
+
+spec fn Link.is_among(self, rim_count: Int) -> Bool {
+  @from_rim < rim_count and @to_rim < rim_count
+}
+
+// Whether each rim has just the links that depart from it, and only arrivals that end there.
+pub spec fn are_indexed(links: [Link], rims: [Rim]) -> Bool {
+  (every i, link in links {
+    link.is_among(rims.size) and rims[link.from_rim].first_link <= i < rims[link.from_rim].end_link
+  })
+    and every r, rim in rims {
+      rim.first_link <= rim.end_link <= links.size
+        and (every i in rim.first_link..rim.end_link { links[i].from_rim == r })
+        and every i in rim.arrivals { i < links.size and links[i].to_rim == r }
+    }
 }
 
 pub simd fn Chart.new(take berths: Berths, take gates: List<Gate> = []) -> Chart {
-  var chart = Chart { gate_spots: Spots(gates.map(gate => gate.middle.to_f32())), berths, gates }
-  radius = chart.berths.bend_radius()
-  for i, center in chart.berths.dancers {
-    var stops = List<F64>()
-    chart.berths.each_neighbor(i, radius, neighbor => {
-      if neighbor.gap <= 0.0 { stops.push(angles_of(Vecs.all(neighbor.direction)).at[0]) }
-    })
+  radius = berths.bend_radius()
+  rims = List.filled_by(2 * berths.dancers.size, rim => {
+    Rim { center: berths.dancers[rim / 2], radius: if rim % 2 == 0 { radius } else { -radius } }
+  })
 
-    chart.obstacles.push(Obstacles {
-      stops,
-      gates: chart.gates.filter(gate => gate.is_within(radius, center)),
-    })
-
-    chart.rims.extend([Rim { center, radius }, Rim { center, radius: -radius }])
-  }
+  obstacles = List.filled_by(berths.dancers.size, i => Obstacles(i, berths, gates))
+  gate_spots = Spots(gates.map(gate => gate.middle.to_f32()))
+  var chart = Chart { berths, gates, gate_spots, rims, obstacles }
 
   var links = List<Link>()
   for i in 0..chart.berths.dancers.size {
-    for first in 0..i by width { chart.find_links(i, first, edit links) }
+    invariant every link in links { link.is_among(chart.rims.size) }
+
+    for first in 0..i by width {
+      invariant every link in links { link.is_among(chart.rims.size) }
+
+      chart.find_links(i, first, edit links)
+    }
   }
 
   links.sort_by_int(link => link.from_rim)
-  for i, link in links {
-    edit rim = chart.rims[link.from_rim]
-    if rim.end_link == 0 { rim.first_link = i }
-    rim.end_link = i + 1
-    chart.rims[link.to_rim].arrivals.push(i)
-  }
-
+  index_links(links, edit chart.rims)
+  chart.bends = room_for_bends(edit links, chart.rims)
   chart.links = links
   for rim in 0..chart.rims.size { chart.find_bends(rim) }
   chart
 }
 
+inline fn Obstacles.new(i: Size, berths: Berths, gates: [Gate]) -> Obstacles {
+  proved require i < berths.dancers.size
+
+  radius = berths.bend_radius()
+  var stops = List<F64>()
+  berths.each_neighbor(i, radius, neighbor => {
+    if neighbor.gap <= 0.0 { stops.push(angles_of(Vecs.all(neighbor.direction)).at[0]) }
+  })
+
+  Obstacles { stops, gates: gates.filter(gate => gate.is_within(radius, berths.dancers[i])) }
+}
+
+// Tells each rim which links depart from it, and which end there.
+fn index_links(links: [Link], edit rims: [Rim]) {
+  proved require every link in links { link.is_among(rims.size) }
+  proved require every b in 0..links.size {
+    every a in 0..b { links[a].from_rim <= links[b].from_rim }
+  }
+
+  proved require are_indexed([], rims)
+  claim are_indexed(links, rims)
+
+  for i, link in links {
+    invariant are_indexed(links[..i], rims)
+
+    spec before = rims
+    edit rim = rims[link.from_rim]
+    if rim.end_link == rim.first_link { rim.first_link = i }
+    prove before[link.from_rim].end_link == before[link.from_rim].first_link
+        or before[link.from_rim].end_link == i by {
+      spec end = before[link.from_rim].end_link
+      prove if before[link.from_rim].first_link < end < i {
+        links[..i][end - 1].from_rim == link.from_rim and links[..i][end].from_rim == link.from_rim
+      }
+    }
+
+    rim.end_link = i + 1
+    rims[link.to_rim].arrivals.push(i)
+  }
+}
+
+// Gives each link a stretch of the list that it returns.
+fn room_for_bends(edit links: [Link], rims: [Rim]) -> List<F64> {
+  proved require are_indexed(links, rims)
+  claim are_indexed(links, rims)
+  claim every link in links {
+    link.first_bend + rims[link.to_rim].departures() <= result.size
+  }
+
+  var bends = List<F64>()
+  for i, edit link in links {
+    invariant every j in 0..links.size {
+      links[j].from_rim == (old links)[j].from_rim and links[j].to_rim == (old links)[j].to_rim
+    }
+
+    invariant every j in 0..i {
+      links[j].first_bend + rims[links[j].to_rim].departures() <= bends.size
+    }
+
+    link.first_bend = bends.size
+    bends.grow_by(rims[link.to_rim].departures(), 0.0)
+  }
+
+  bends
+}
+
 // Finds the links between dancer i and some earlier ones, from `first` on, both there and back.
 simd fn Chart.find_links(self, i: Size, first: Size, edit links: List<Link>) {
+  proved require first < i < @berths.dancers.size
+  proved require every link in links { link.is_among(@rims.size) }
+  claim every link in links { link.is_among(@rims.size) }
+
   (center, radius) = (Vecs.all(@berths.dancers[i]), @berths.bend_radius())
   others = Vecs.by(k => @berths.dancers[min(first + k, i)])
   offsets = others - center
@@ -95,17 +184,21 @@ simd fn Chart.find_links(self, i: Size, first: Size, edit links: List<Link>) {
   (per_square, bounds) = (squares.inverse_or_zero(), others.bounds_with(center))
 
   for crosses in 0..2 {
+    invariant every link in links { link.is_among(@rims.size) }
+
     // A leg can't cross between two circles that overlap.
     left = squares - Wide.all(if crosses == 1 { 4.0 * radius * radius } else { 0.0 })
     lengths = left.max(Wide.zero()).sqrt()
     for side in 0..2 {
+      invariant every link in links { link.is_among(@rims.size) }
+
       (from, to) = (@rims[2 * i + side].radius, @rims[side ^ crosses].radius)
       headings =
         (offsets.scaled(lengths) - offsets.perpendicular() * (to - from)).scaled(per_square)
       starts = center - headings.perpendicular() * from
       ends = others - headings.perpendicular() * to
       var open = left.above(Wide.zero()) & @berths.open_beside(i, starts)
-      for k in 0..width {
+      for k in 0..min(width, i - first) {
         if has_lane(open, k) and not @berths.is_open_beside(first + k, ends.at(k)) {
           open ^= u8(1) << k
         }
@@ -123,7 +216,9 @@ simd fn Chart.find_links(self, i: Size, first: Size, edit links: List<Link>) {
       })
 
       (there, back) = (angles_of(headings), angles_of(-headings))
-      for k in 0..width {
+      for k in 0..min(width, i - first) {
+        invariant every link in links { link.is_among(@rims.size) }
+
         if not has_lane(open, k) { continue }
 
         (from_rim, to_rim) = (2 * i + side, 2 * (first + k) + (side ^ crosses))
@@ -143,19 +238,12 @@ simd fn Chart.find_links(self, i: Size, first: Size, edit links: List<Link>) {
 }
 
 simd fn Chart.find_bends(edit self, rim: Size) {
-  (first, end, start) = (@rims[rim].first_link, @rims[rim].end_link, @bends.size)
-  @bends.grow_by(@rims[rim].arrivals.size * (end - first), 0.0)
-  for i in 0..@rims[rim].arrivals.size {
-    @links[@rims[rim].arrivals[i]].first_bend = start + i * (end - first)
-  }
+  proved require rim < @rims.size
+  claim @rims.size == old @rims.size
 
+  (first, end) = (@rims[rim].first_link, @rims[rim].end_link)
   for link in first..end by width {
-    onward = Legs {
-      headings: Vecs.by(k => @links[min(link + k, end - 1)].heading),
-      angles: Wide.by(k => @links[min(link + k, end - 1)].angle),
-      costs: Wide.zero(),
-    }
-
+    onward = legs_of(@links[link..end])
     for i in 0..@rims[rim].arrivals.size {
       arrival = @links[@rims[rim].arrivals[i]]
       costs = @costs_through(rim, arrival.legs(Wide.zero()), onward, Wide.all(F64.infinity()))
@@ -163,6 +251,17 @@ simd fn Chart.find_bends(edit self, rim: Size) {
         @bends[arrival.first_bend + link - first + k] = costs.at[k]
       }
     }
+  }
+}
+
+// Returns the first few links, at no cost. The last one fills up any spare lanes.
+inline fn legs_of(links: [Link]) -> Legs {
+  require not links.is_empty()
+
+  Legs {
+    headings: Vecs.by(k => links[min(k, links.size - 1)].heading),
+    angles: Wide.by(k => links[min(k, links.size - 1)].angle),
+    costs: Wide.zero(),
   }
 }
 
@@ -184,6 +283,8 @@ pub inline fn Chart.costs_through(
   onward: Legs,
   bounds: Wide,
 ) -> Wide {
+  proved require rim < @rims.size
+
   radius = @rims[rim].radius
   sense = if radius > 0.0 { 1.0 } else { -1.0 }
   bends = turned((onward.angles - arrival.angles) * sense)

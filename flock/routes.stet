@@ -5,6 +5,8 @@
 // finds every way that only touches open berths, and stops when no other could be on a shorter one.
 // Any birds can be searched for together, but it's quickest if they and their goals are close.
 
+must only panic explicitly
+
 import ./berths { Berths, lean }
 import ./chart { Chart, Legs, Rim, angles_of }
 import ./rows { Points, Row, all_lanes, lanes, mask_where }
@@ -31,7 +33,7 @@ data Visit { rim: Size, first: Legs? = none, last: Legs? = none, has_last: Bool 
 // The starts or the goals, and a circle around them.
 data Ends { points: Vecs, center: Vec, spread: F64 }
 
-// This keeps its lists from one search to the next, and can only be used with one chart.
+// This keeps its lists from one search to the next.
 pub type Search {
   starts: Ends,
   goals: Ends,
@@ -44,8 +46,26 @@ pub type Search {
   trips: List<Trip> = [],
 
   // For each rim and each link, one more than its index in those lists, or else zero.
-  visit_of: List<u32> = [],
-  trip_of: List<u32> = [],
+  visit_of: List<Size> = [],
+  trip_of: List<Size> = [],
+}
+  claim every visit in @visits { visit.rim < @visit_of.size }
+  claim every trip in @trips { trip.link < @trip_of.size }
+  claim every rim, n in @visit_of { n == 0 or (n <= @visits.size and @visits[n - 1].rim == rim) }
+  claim every link, n in @trip_of { n == 0 or (n <= @trips.size and @trips[n - 1].link == link) }
+
+// Whether the search is under way on this chart. Each trip then ends at a rim that's been visited.
+spec fn Search.is_on(self, chart: Chart) -> Bool {
+  @visit_of.size >= chart.rims.size
+    and @trip_of.size >= chart.links.size
+    and (every visit in @visits { visit.rim < chart.rims.size })
+    and every trip in @trips { @can_take(trip.link, chart) }
+}
+
+spec fn Search.can_take(self, link: Int, chart: Chart) -> Bool {
+  0 <= link < chart.links.size
+    and chart.links[link].to_rim < @visit_of.size
+    and @visit_of[chart.links[link].to_rim] != 0
 }
 
 pub fn Search.new() -> Search {
@@ -112,6 +132,7 @@ inline fn Ends.new(points: Vecs, chosen: Which) -> Ends {
 }
 
 simd fn Search.run(edit self, chart: Chart) {
+  @forget()
   @visit_of.grow_to(chart.rims.size, 0)
   @trip_of.grow_to(chart.links.size, 0)
   @detours.clear()
@@ -123,60 +144,103 @@ simd fn Search.run(edit self, chart: Chart) {
   // A way that touches a berth is shorter than the detour by no more than this, even with rounding.
   saving = 2.001 * chart.berths.radius + @starts.spread + @goals.spread + 8.0 * chart.berths.slack
   for _ in 0..chart.berths.dancers.size {
-    (dancer, detour) = @take_least_detour()
+    invariant @is_on(chart)
+
+    (dancer, detour) = take_least_detour(edit @detours, chart.berths.dancers.size)
     if F64(detour) - saving >= @best.most() { break }
     @open(dancer, chart)
   }
+}
 
-  for visit in @visits { @visit_of[visit.rim] = 0 }
-  for trip in @trips { @trip_of[trip.link] = 0 }
+inline fn Search.forget(edit self) {
+  claim @visits.is_empty() and @trips.is_empty()
+
+  for i, visit in @visits {
+    invariant every rim, n in @visit_of {
+      n == 0 or (i < n <= @visits.size and @visits[n - 1].rim == rim)
+    }
+
+    @visit_of[visit.rim] = 0
+  }
+
+  for i, trip in @trips {
+    invariant every link, n in @trip_of {
+      n == 0 or (i < n <= @trips.size and @trips[n - 1].link == link)
+    }
+
+    @trip_of[trip.link] = 0
+  }
+
   @visits.clear()
   @trips.clear()
 }
 
-inline fn Search.take_least_detour(edit self) -> (Size, F32) {
+inline fn take_least_detour(edit rows: [Row], dancers: Size) -> (Size, F32) {
+  claim result.0 < dancers
+
   var leasts = Row.all(F32.infinity())
-  for detours in @detours { leasts = leasts.min(detours) }
+  for detours in rows { leasts = leasts.min(detours) }
   least = leasts.least()
-  for row, edit detours in @detours {
+  for row, edit detours in rows {
     found = mask_where(k => detours.at[k] == least)
     if found == 0 { continue }
 
-    first = found & ~(found - 1)
+    (first, dancer) = (found & ~(found - 1), row * lanes + found.trailing_zeros())
+    if dancer >= dancers { break }
+
     detours = Row.all(F32.infinity()).only(first, detours)
-    return (row * lanes + found.trailing_zeros(), least)
+    return (dancer, least)
   }
 
-  panic("some berth has the least detour")
+  detours_went_wrong()
 }
 
+// Each dancer's detour is finite until it's taken, so only a bug that makes a NaN could get here.
+pub fn detours_went_wrong() -> never { panic("some berth has the least detour") }
+
 simd fn Search.open(edit self, dancer: Size, chart: Chart) {
+  proved require @is_on(chart) and dancer < chart.berths.dancers.size
+  claim @is_on(chart)
+
   if not @may_touch(chart.berths.dancers[dancer], chart) { return }
 
   sight = Sight(@starts.points, chart.rims[2 * dancer])
   for rim in 2 * dancer..2 * dancer + 2 {
+    invariant @is_on(chart) and every done in 2 * dancer..rim { @visit_of[done] != 0 }
+
     @visits.push(Visit { rim, first: @legs(sight, rim, true, chart) })
-    @visit_of[rim] = u32(@visits.size)
+    @visit_of[rim] = @visits.size
   }
 
   // Each link between this berth and one that's already open can be used now.
+  spec visit_of = @visit_of
   for rim in 2 * dancer..2 * dancer + 2 {
+    invariant @is_on(chart) and @visit_of == visit_of
+
     visit = @visit_of[rim] - 1
     if @visits[visit].first is some(first) {
       @finish(visit, first, first.headings, chart)
       for link in chart.rims[rim].first_link..chart.rims[rim].end_link {
+        invariant @is_on(chart) and @visit_of == visit_of
+
         if @visit_of[chart.links[link].to_rim] != 0 { @set_out(first, link, chart) }
       }
     }
   }
 
   for rim in 2 * dancer..2 * dancer + 2 {
+    invariant @is_on(chart) and @visit_of == visit_of
+
     for link in chart.rims[rim].arrivals {
+      invariant @is_on(chart) and @visit_of == visit_of
+
       from_rim = chart.links[link].from_rim
       if @visit_of[from_rim] == 0 { continue }
 
       if @visits[@visit_of[from_rim] - 1].first is some(first) { @set_out(first, link, chart) }
       for before in chart.rims[from_rim].arrivals {
+        invariant @is_on(chart) and @visit_of == visit_of
+
         if @trip_of[before] != 0 { _ = @go_on(@trip_of[before] - 1, link, chart) }
       }
     }
@@ -195,10 +259,15 @@ inline fn Search.may_touch(self, dancer: Vec, chart: Chart) -> Bool {
 
 // Goes on from each trip that has got cheaper, until none does.
 inline fn Search.follow_fresh_trips(edit self, chart: Chart) {
+  proved require @is_on(chart)
+  claim @is_on(chart)
+
   var next: Size = 0
 
   // allow(may-not-terminate): it only goes back after a cost has fallen, and none is negative.
   while next < @trips.size {
+    invariant @is_on(chart)
+
     trip = next
     next += 1
     if not @trips[trip].is_fresh { continue }
@@ -214,6 +283,10 @@ inline fn Search.follow_fresh_trips(edit self, chart: Chart) {
       chart,
     )
     for onward in chart.rims[link.to_rim].first_link..chart.rims[link.to_rim].end_link {
+      invariant @is_on(chart)
+        and trip < @trips.size
+        and chart.links[@trips[trip].link].to_rim == link.to_rim
+
       if @visit_of[chart.links[onward].to_rim] != 0 and @go_on(trip, onward, chart) {
         next = min(next, @trip_of[onward] - 1)
       }
@@ -229,6 +302,9 @@ inline fn Search.promising(self, costs: Wide, line: Vecs) -> Which {
 
 // Tries a link right after the first legs.
 simd fn Search.set_out(edit self, first: Legs, link: Size, chart: Chart) {
+  proved require @is_on(chart) and @can_take(link, chart)
+  claim @is_on(chart) and @visit_of == old @visit_of
+
   onward = chart.links[link]
   rest = (Vecs.all(onward.end) - @goals.points).length()
   costs =
@@ -238,6 +314,12 @@ simd fn Search.set_out(edit self, first: Legs, link: Size, chart: Chart) {
 
 // Tries a link after a trip, and returns whether that was any cheaper.
 inline fn Search.go_on(edit self, trip: Size, link: Size, chart: Chart) -> Bool {
+  proved require @is_on(chart) and @can_take(link, chart) and trip < @trips.size
+  proved require chart.links[@trips[trip].link].to_rim == chart.links[link].from_rim
+  claim @is_on(chart) and @visit_of == old @visit_of
+  claim @trips.size >= old @trips.size and @trips[trip].link == (old @trips)[trip].link
+  claim if result { @trip_of[link] != 0 }
+
   onward = chart.links[link]
   bend = chart.links[@trips[trip].link].first_bend + link - chart.rims[onward.from_rim].first_link
   costs = @trips[trip].costs + Wide.all(chart.bends[bend] + onward.cost)
@@ -252,11 +334,22 @@ inline fn Search.offer(
   first_headings: Vecs,
   chosen: Which,
 ) -> Bool {
+  proved require link < @trip_of.size
+  claim @visit_of == old @visit_of
+    and identical(@visits, old @visits)
+    and @trip_of.size == old @trip_of.size
+  claim @trips.size >= old @trips.size
+  claim every i, trip in @trips {
+    trip.link == if i < old @trips.size { (old @trips)[i].link } else { link }
+  }
+
+  claim if result { @trip_of[link] != 0 }
+
   if chosen == 0 { return false }
   if @trip_of[link] == 0 {
     kept = costs.only(chosen, Wide.all(F64.infinity()))
     @trips.push(Trip { link, costs: kept, first_headings, is_fresh: true })
-    @trip_of[link] = u32(@trips.size)
+    @trip_of[link] = @trips.size
     return true
   }
 
@@ -272,6 +365,9 @@ inline fn Search.offer(
 
 // Tries the last legs from a rim, after the given ones to it.
 simd fn Search.finish(edit self, visit: Size, arrival: Legs, first_headings: Vecs, chart: Chart) {
+  proved require @is_on(chart) and visit < @visits.size
+  claim @is_on(chart) and @visit_of == old @visit_of and identical(@trips, old @trips)
+
   rim = @visits[visit].rim
   if not @visits[visit].has_last {
     last = @legs(Sight(@goals.points, chart.rims[rim]), rim, false, chart)
@@ -302,6 +398,8 @@ inline fn Sight.new(points: Vecs, rim: Rim) -> Sight {
 // Returns the legs from the starts to a rim, or from it to the goals. It leaves out those that
 // aren't in open sky or can't be on a best way, and returns none if that's all of them.
 simd fn Search.legs(self, sight: Sight, rim: Size, is_first: Bool, chart: Chart) -> Legs? {
+  proved require rim < chart.rims.size
+
   (berths, circle) = (chart.berths, chart.rims[rim])
   ends = if is_first { @starts } else { @goals }
   other_ends = if is_first { @goals.points } else { @starts.points }
