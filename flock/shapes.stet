@@ -1,5 +1,9 @@
 // Shapes for the flock to gather into, and evenly spread places within them.
 
+must only panic explicitly
+
+part proofs/shapes
+
 import math { tau }
 import vectors { Vec2, vec2 }
 import ./stage { Point }
@@ -110,7 +114,7 @@ pub fn Shape.places(self, count: Size) -> List<Point> {
 }
 
 // `first` is the number of the first of these places, among all of them.
-fn Shape.place_on_lines(self, first: Int, share: F64, edit places: [Point]) {
+fn Shape.place_on_lines(self, first: Size, share: F64, edit places: [Point]) {
   var stroke = stroke_at(@strokes, (F64(first) + 0.5) * share)
   for i, edit place in places {
     amount = (F64(first + i) + 0.5) * share
@@ -121,7 +125,9 @@ fn Shape.place_on_lines(self, first: Int, share: F64, edit places: [Point]) {
 
 // Neighboring rows would put their places nearly above each other, so a place's share of the area
 // picks only its row.
-fn Shape.place_in_rows(self, first: Int, share: F64, edit places: [Point]) {
+fn Shape.place_in_rows(self, first: Size, share: F64, edit places: [Point]) {
+  require not @row_ends.is_empty()
+
   last_row = @row_ends.size - 1
   var row = @row_ends[..last_row].partition_point(end => end < (F64(first) + 0.5) * share)
   var low = stroke_at(@strokes, @row_start(row)), high = @next_stroke_at(low, @row_ends[row])
@@ -138,12 +144,17 @@ fn Shape.place_in_rows(self, first: Int, share: F64, edit places: [Point]) {
   }
 }
 
-fn Shape.row_start(self, row: Int) -> F64 {
+fn Shape.row_start(self, row: Size) -> F64 {
+  require row < @row_ends.size
+
   if row == 0 { 0.0 } else { @row_ends[row - 1] }
 }
 
 // Returns the index of the stroke in which the given length or area has been covered.
-inline fn stroke_at(strokes: [Stroke], amount: F64) -> Int {
+inline fn stroke_at(strokes: [Stroke], amount: F64) -> Size {
+  require not strokes.is_empty()
+  claim result < strokes.size
+
   if strokes.size > 8 {
     return strokes[..strokes.size - 1].partition_point(s => s.end < amount)
   }
@@ -155,7 +166,10 @@ inline fn stroke_at(strokes: [Stroke], amount: F64) -> Int {
 }
 
 // Does the same, for a stroke that's known to be at `from` or soon after.
-fn Shape.next_stroke_at(self, from: Int, amount: F64) -> Int {
+fn Shape.next_stroke_at(self, from: Size, amount: F64) -> Size {
+  require from < @strokes.size
+  claim from <= result < @strokes.size
+
   var index = from
   while index < @strokes.size - 1 and @strokes[index].end < amount { index += 1 }
   index
@@ -204,34 +218,82 @@ fn row_borders(outlines: [List<Point>]) -> List<F64> {
   borders
 }
 
+// A side of an outline, which crosses the heights from `first` up to `end`.
+data Side { a: Vec2<F64>, b: Vec2<F64>, first: Size, end: Size }
+
 // Returns where the outlines cross each of the rising heights, all in one list, and the index where
 // each height's crossings start. The last index is the list's end.
 fn crossings(outlines: [List<Point>], heights: [F64]) -> (List<F64>, List<Int>) {
+  claim result.1.size == heights.size + 1
+  claim every row in 0..heights.size { 0 <= result.1[row] <= result.1[row + 1] <= result.0.size }
+
+  sides = sides_of(outlines, heights)
   var starts = List.filled(heights.size + 1, 0)
-  each_side(outlines, heights, (_, _, first, end) => {
-    for edit count in starts[first..end] { count += 1 }
-  })
+  for i, side in sides {
+    invariant every row in 0..starts.size { starts[row] == crossings_at(sides[..i], row) }
+
+    proof one_more_side(sides, i)
+    for at in side.first..side.end {
+      invariant every row in 0..starts.size {
+        starts[row] == crossings_at(sides[..i], row) + Int(side.first <= row < at)
+      }
+
+      starts[at] += 1
+    }
+  }
 
   // Each count becomes its row's end, and filling the row backward then leaves it at the start.
-  for row in 1..starts.size { starts[row] += starts[row - 1] }
-  var xs = List.filled(starts[heights.size], 0.0)
-  each_side(outlines, heights, (a, b, first, end) => {
-    for row in first..end {
-      starts[row] -= 1
-      xs[starts[row]] = a.x + (b.x - a.x) * (heights[row] - a.y) / (b.y - a.y)
-    }
-  })
+  for at in 1..starts.size {
+    invariant every row in 0..at { starts[row] == crossings_before(sides, row + 1) }
+    invariant every row in at..starts.size { starts[row] == crossings_at(sides, row) }
 
+    starts[at] = starts[at].checked_add(starts[at - 1]) else panic("the crossings fit in memory")
+  }
+
+  var xs = List.filled(starts[heights.size], 0.0)
+  prove every row in 0..starts.size { crossings_before(sides, row + 1) <= xs.size } by {
+    fewer_before(sides, row + 1, starts.size)
+  }
+
+  for i, side in sides {
+    invariant every row in 0..starts.size {
+      starts[row] == crossings_before(sides, row + 1) - crossings_at(sides[..i], row)
+    }
+
+    proof one_more_side(sides, i)
+    Side { a, b, first, end } = side
+    for at in first..end {
+      invariant every row in 0..starts.size {
+        starts[row]
+          == crossings_before(sides, row + 1)
+            - crossings_at(sides[..i], row)
+            - Int(first <= row < at)
+      }
+
+      prove crossings_at(sides[..i + 1], at)
+        <= crossings_at(sides, at)
+        <= crossings_before(sides, at + 1)
+      starts[at] -= 1
+      xs[starts[at]] = a.x + (b.x - a.x) * (heights[at] - a.y) / (b.y - a.y)
+    }
+  }
+
+  prove every row in 0..starts.size { starts[row] == crossings_before(sides, row) }
   (xs, starts)
 }
 
-// Gives `visit` each side's two corners, and the range of the heights that it crosses.
-fn each_side(outlines: [List<Point>], heights: [F64], visit: fn(Vec2<F64>, Vec2<F64>, Int, Int)) {
+fn sides_of(outlines: [List<Point>], heights: [F64]) -> List<Side> {
+  claim every side in result { side.first <= side.end <= heights.size }
+
+  var sides = List<Side>()
   for outline in outlines {
     for i, corner in outline {
       (a, b) = (corner.to_f64(), outline[(i + 1) % outline.size].to_f64())
       first = heights.partition_point(y => y < min(a.y, b.y))
-      visit(a, b, first, heights.partition_point(y => y < max(a.y, b.y)))
+      end = first + heights[first..].partition_point(y => y < max(a.y, b.y))
+      sides.push(Side { a, b, first, end })
     }
   }
+
+  sides
 }
