@@ -45,7 +45,14 @@ pub type Flock {
 }
   // The sorted birds are these birds, each once and under its own index.
   claim @sky.sorted.holds(@birds)
-  claim @places.is_empty() or @places.size == @birds.size
+
+  // On cue, each of the shape's places goes to exactly one bird.
+  claim if @shape is some(shape) {
+    @places.size == @birds.size
+      and is_permutation(@places, places_of(shape, @birds.size, @settings))
+  } else {
+    @places.is_empty()
+  }
 
   // Every bird is on the backdrop, which also rules out a NaN.
   claim every bird in @birds {
@@ -99,6 +106,7 @@ pub fn Flock.step(edit self, dancers: [Point], shape: Shape? = none) fails Probl
   claim succeeds == dancers.all(dancer => dancer.is_finite())
   claim if fails { identical(self, old self) }
   claim @birds.size == old @birds.size and identical(@settings, old @settings)
+  claim if succeeds { identical(@shape, shape) or @shape == shape }
 
   // No bird flies into a berth, though a dancer may step onto a bird.
   claim every i, bird in @birds {
@@ -143,10 +151,17 @@ pub fn Flock.step(edit self, dancers: [Point], shape: Shape? = none) fails Probl
   }
 }
 
-// A place that's off the backdrop moves to the nearest point on it.
+// Returns each bird's place.
 fn places_in(shape: Shape, birds: [Bird], settings: Settings) -> List<Point> {
-  claim result.size == birds.size
+  require birds.size <= u32.max_value()
+  claim result.size == birds.size and is_permutation(result, places_of(shape, birds.size, settings))
 
-  places = shape.places(birds.size).map(place => place.max(Point.zero()).min(settings.size()))
-  sharing.share_out(places, birds)
+  sharing.share_out(places_of(shape, birds.size, settings), birds)
+}
+
+// A place that's off the backdrop moves to the nearest point on it.
+fn places_of(shape: Shape, count: Size, settings: Settings) -> List<Point> {
+  claim result.size == count
+
+  shape.places(count).map(place => place.max(Point.zero()).min(settings.size()))
 }

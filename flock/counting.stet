@@ -4,12 +4,7 @@ must only panic explicitly
 
 part proofs/counting
 
-// Whether the list has each of its own indexes exactly once.
-pub spec fn is_an_order(order: [u32]) -> Bool {
-  (every slot in 0..order.size { order[slot] < order.size }) and every b in 0..order.size {
-    every a in 0..b { order[a] != order[b] }
-  }
-}
+import ./orders { is_an_order }
 
 // Returns the number of items in earlier cells.
 pub spec fn count_before(cells: [u32], cell: Int) -> Int {
@@ -25,7 +20,6 @@ pub fn sort_by_cell(cells: [u32], edit starts: [u32], edit order: [u32]) {
   proved require cells.size <= u32.max_value() and every cell in cells { cell < starts.size }
   claim is_an_order(order)
   claim every cell in 0..starts.size { starts[cell] == count_before(cells, cell) }
-  claim never panics
 
   starts.fill(0)
   for i, cell in cells {

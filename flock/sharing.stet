@@ -4,10 +4,13 @@
 // is left with one place. The sorts are stable, so two of them settle every tie, and after a third
 // a part's order along each axis is known for good. flock/halving.stet takes it from there.
 
+must only panic explicitly
+
 import parallel
 import sorted/numbers
 import ./flight { Bird }
-import ./halving
+import ./halving { Axis }
+import ./orders { is_an_order }
 import ./stage { Point }
 
 // A smaller part isn't worth handing to another core.
@@ -21,52 +24,152 @@ data Pair { bird: u32, place: u32 }
 // Birds on the left get places on the left, and likewise from top to bottom. So the flock flows
 // into the shape with few paths crossing, and birds keep their part of a shape that moves or grows.
 pub fn share_out(places: [Point], birds: [Bird]) -> List<Point> {
-  require places.size == birds.size
-  claim result.size == birds.size
+  require places.size == birds.size <= u32.max_value()
+  claim result.size == birds.size and is_permutation(result, places)
 
   var pairs = List.filled_by(birds.size, i => Pair { bird: u32(i), place: u32(i) })
+  spec unmatched = pairs
   line_up(edit pairs, none, 0, places, birds)
+  proof orders.same_numbers(birds_of(pairs), birds_of(unmatched))
+  proof orders.same_numbers(places_of(pairs), places_of(unmatched))
+  prove is_an_order(birds_of(pairs)) and is_an_order(places_of(pairs))
 
   var shared = List.filled(birds.size, Point.zero())
-  for pair in pairs { shared[pair.bird] = places[pair.place] }
+  for i, pair in pairs {
+    invariant every done in 0..i {
+      identical(shared[pairs[done].bird], places[pairs[done].place])
+    }
+
+    prove every done in 0..i { birds_of(pairs)[done] != birds_of(pairs)[i] }
+    shared[pair.bird] = places[pair.place]
+  }
+
+  spec paired = pairs.map(pair => places.get(pair.place) else Point.zero())
+  proof orders.reordering(paired, shared, birds_of(pairs))
+  proof orders.reordering(paired, places, places_of(pairs))
+  proof permutation_transitive(shared, paired, places)
   shared
 }
 
+spec fn birds_of(pairs: [Pair]) -> [u32] { pairs.map(pair => pair.bird) }
+spec fn places_of(pairs: [Pair]) -> [u32] { pairs.map(pair => pair.place) }
+
+// Whether both lists have the same birds and the same places, however they're paired.
+spec fn is_reshuffled(after: [Pair], before: [Pair]) -> Bool {
+  after.size == before.size
+    and is_permutation(birds_of(after), birds_of(before))
+    and is_permutation(places_of(after), places_of(before))
+}
+
+fn are_among(pairs: [Pair], places: [Point], birds: [Bird]) -> Bool {
+  pairs.size <= u32.max_value()
+    and pairs.all(pair => pair.bird < birds.size and pair.place < places.size)
+}
+
+proof fn staying_among(after: [Pair], before: [Pair], places: [Point], birds: [Bird]) {
+  require is_reshuffled(after, before), are_among(before, places, birds)
+  claim are_among(after, places, birds)
+
+  permutation_all(birds_of(after), birds_of(before), bird => bird < birds.size)
+  permutation_all(places_of(after), places_of(before), place => place < places.size)
+  prove every i, pair in after {
+    birds_of(after)[i] == pair.bird and places_of(after)[i] == pair.place
+  }
+}
+
+proof fn reshuffling_halves(after: [Pair], sorted: [Pair], before: [Pair], half: Int) {
+  require 0 <= half <= sorted.size == after.size, is_reshuffled(sorted, before)
+  require is_reshuffled(after[..half], sorted[..half]), is_reshuffled(after[half..], sorted[half..])
+  claim is_reshuffled(after, before)
+
+  prove birds_of(after) == birds_of(after[..half]) + birds_of(after[half..])
+  prove birds_of(sorted) == birds_of(sorted[..half]) + birds_of(sorted[half..])
+  prove places_of(after) == places_of(after[..half]) + places_of(after[half..])
+  prove places_of(sorted) == places_of(sorted[..half]) + places_of(sorted[half..])
+  prove is_reshuffled(after, sorted)
+}
+
 // Puts each bird beside its place. Both have been sorted `sorts` times, last along `sorted_axis`.
-fn line_up(edit pairs: [Pair], sorted_axis: Int?, sorts: Int, places: [Point], birds: [Bird]) {
-  decreases pairs.size
+fn line_up(edit pairs: [Pair], sorted_axis: Axis?, sorts: Int, places: [Point], birds: [Bird]) {
+  // The prover can't follow a recursion through a closure to a `proved require`, so this is tested
+  // as well as proved.
+  require 0 <= sorts <= 2, are_among(pairs, places, birds)
+  claim is_reshuffled(pairs, old pairs)
+  decreases 2 * pairs.size + 1
 
   if pairs.size < 2 { return }
 
   axis = longer_side(pairs, places)
   if axis != sorted_axis {
-    var (bird_order, place_order) = orders_along(axis, pairs, places, birds)
+    (bird_order, place_order) = orders_along(axis, pairs, places, birds)
     if sorts == 2 {
       spots = pairs.map(pair => places[pair.place])
-      place_order = halving.match_up(bird_order, place_order, axis, spots)
-      for edit place in place_order { place = pairs[place].place }
-      for i, edit pair in pairs { pair.place = place_order[i] }
+      reorder_places(edit pairs, halving.match_up(bird_order, place_order, axis, spots))
       return
     }
 
-    for edit bird in bird_order { bird = pairs[bird].bird }
-    for edit place in place_order { place = pairs[place].place }
-    for i, edit pair in pairs { pair = Pair { bird: bird_order[i], place: place_order[i] } }
+    reorder_birds(edit pairs, bird_order)
+    reorder_places(edit pairs, place_order)
+    proof staying_among(pairs, old pairs, places, birds)
   }
 
   (half, sorts_now) = (pairs.size / 2, sorts + Int(axis != sorted_axis))
-  if pairs.size >= least_for_two_cores {
-    // allow(may-not-terminate): each part is half of the pairs.
-    parallel.parts(edit pairs, [0, half, pairs.size], (_, edit part) => {
-      line_up(edit part, axis, sorts_now, places, birds)
-    })
+  spec sorted = pairs
+  prove is_reshuffled(sorted, old pairs)
+
+  // allow(deep-input): each part is half of the pairs, so this goes 32 levels deep at most.
+  line_up_both(edit pairs[..half], edit pairs[half..], axis, sorts_now, places, birds)
+  proof reshuffling_halves(pairs, sorted, old pairs, half)
+}
+
+fn line_up_both(
+  edit low: [Pair],
+  edit high: [Pair],
+  axis: Axis,
+  sorts: Int,
+  places: [Point],
+  birds: [Bird],
+) {
+  require low.size > 0, high.size > 0, 0 <= sorts <= 2
+  require are_among(low, places, birds), are_among(high, places, birds)
+  claim is_reshuffled(low, old low) and is_reshuffled(high, old high)
+  decreases 2 * (low.size + high.size)
+
+  if low.size + high.size >= least_for_two_cores {
+    _ = parallel.both_complete(
+      () => line_up(edit low, axis, sorts, places, birds),
+      () => line_up(edit high, axis, sorts, places, birds),
+    )
   } else {
-    line_up(edit pairs[..half], axis, sorts_now, places, birds)
-    line_up(edit pairs[half..], axis, sorts_now, places, birds)
+    line_up(edit low, axis, sorts, places, birds)
+    line_up(edit high, axis, sorts, places, birds)
   }
 }
 
-fn longer_side(pairs: [Pair], places: [Point]) -> Int {
+// Gives the ith pair the bird of the pair whose index is `order[i]`.
+inline fn reorder_birds(edit pairs: [Pair], take order: List<u32>) {
+  proved require order.size == pairs.size and is_an_order(order)
+  claim is_permutation(birds_of(pairs), birds_of(old pairs))
+    and places_of(pairs) == places_of(old pairs)
+
+  for edit bird in order { bird = pairs[bird].bird }
+  for i, edit pair in pairs { pair.bird = order[i] }
+  proof orders.reordering(birds_of(pairs), birds_of(old pairs), old order)
+}
+
+inline fn reorder_places(edit pairs: [Pair], take order: List<u32>) {
+  proved require order.size == pairs.size and is_an_order(order)
+  claim is_permutation(places_of(pairs), places_of(old pairs))
+    and birds_of(pairs) == birds_of(old pairs)
+
+  for edit place in order { place = pairs[place].place }
+  for i, edit pair in pairs { pair.place = order[i] }
+  proof orders.reordering(places_of(pairs), places_of(old pairs), old order)
+}
+
+fn longer_side(pairs: [Pair], places: [Point]) -> Axis {
+  proved require pairs.size > 0 and every pair in pairs { pair.place < places.size }
+
   var low = places[pairs[0].place], high = places[pairs[0].place]
   for pair in pairs {
     Point { x, y } = places[pair.place]
@@ -79,11 +182,15 @@ fn longer_side(pairs: [Pair], places: [Point]) -> Int {
 
 // Returns the indexes of the pairs, once in the order of their birds and once of their places.
 fn orders_along(
-  axis: Int,
+  axis: Axis,
   pairs: [Pair],
   places: [Point],
   birds: [Bird],
 ) -> (List<u32>, List<u32>) {
+  proved require are_among(pairs, places, birds)
+  claim result.0.size == pairs.size and is_an_order(result.0)
+  claim result.1.size == pairs.size and is_an_order(result.1)
+
   if pairs.size < least_for_two_cores {
     return (
       order_of(pairs.map(pair => birds[pair.bird].position.component(axis))),
@@ -99,9 +206,21 @@ fn orders_along(
 
 // Returns the indexes in the order that a stable sort would put the values in.
 fn order_of(values: [F32]) -> List<u32> {
-  // Adding zero makes -0 tie with 0.
-  var keys =
-    List.filled_by(values.size, i => (u64((values[i] + 0.0).ordered_bits()) << 32) | u32(i))
+  require values.size <= u32.max_value()
+  claim result.size == values.size and is_an_order(result)
+
+  var keys = List.filled_by(values.size, i => key_of(values[i], u32(i)))
+  spec unsorted = keys
+  prove is_an_order(unsorted.map(key => u32.wrap(key)))
   if not keys.is_sorted() { numbers.sort_u64s(edit keys) }
+  proof permutation_map(keys, unsorted, key => u32.wrap(key))
+  proof orders.same_numbers(keys.map(key => u32.wrap(key)), unsorted.map(key => u32.wrap(key)))
   keys.map(key => u32.wrap(key))
+}
+
+inline fn key_of(value: F32, index: u32) -> u64 {
+  claim u32.wrap(result) == index
+
+  // Adding zero makes -0 tie with 0.
+  (u64((value + 0.0).ordered_bits()) << 32) | index
 }
