@@ -2,6 +2,10 @@
 
 pub module
 
+// Every index, sum and conversion in the package is proved, and no claim may be left to tests.
+must only panic explicitly
+must be proved
+
 import math { tau }
 import parallel
 import random
@@ -68,6 +72,7 @@ pub type Flock {
 // Returns a loose cloud of birds, wheeling around the middle of the backdrop. The same seed gives
 // the same flock.
 pub fn Flock.new(count: Size, settings: Settings, seed: Int = 0) -> Flock {
+  require count <= u32.max_value()
   claim result.birds.size == count and identical(result.settings, settings)
 
   var rng = random.new(seed)
@@ -85,6 +90,7 @@ pub fn Flock.new(count: Size, settings: Settings, seed: Int = 0) -> Flock {
 
 // Returns a flock that starts with the given birds. Any number of them may share a spot.
 pub fn Flock.from_birds(take birds: List<Bird>, settings: Settings) -> Flock fails Problem {
+  require birds.size <= u32.max_value()
   claim succeeds == (old birds).all(bird => bird.is_valid(settings))
   claim if succeeds {
     identical(result.birds, old birds) and identical(result.settings, settings)

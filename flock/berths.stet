@@ -1,7 +1,5 @@
 // The dancers' berths in one frame, and the open sky that they leave on the backdrop.
 
-must only panic explicitly
-
 import vectors { vec2 }
 import ./spots { Bounds, Spots }
 import ./stage { Point, Settings }

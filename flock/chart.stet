@@ -4,8 +4,6 @@
 // along their rims from one leg to the next. The chart has the legs between berths, and the bends
 // between those.
 
-must only panic explicitly
-
 import math { pi, tau }
 import ./berths { Berths }
 import ./spots { Spots }

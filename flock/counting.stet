@@ -1,7 +1,5 @@
 // A counting sort, which puts items in the order of their cells.
 
-must only panic explicitly
-
 part proofs/counting
 
 import ./orders { is_an_order }

@@ -1,8 +1,6 @@
 // Limits how fast a bird on cue closes in on each berth, so that it glides along a rim and doesn't
 // hit it. Unlike a push, this lets it come as near as its way or its place needs.
 
-must only panic explicitly
-
 import ./berths { Berths }
 import ./stage { Settings }
 import ./wides { Vecs, Wide }

@@ -1,8 +1,6 @@
 // Gets a bird out of the berths after a dancer has stepped onto it. This comes before every urge,
 // or a bird could be drawn on through the berth and over the dancer.
 
-must only panic explicitly
-
 import ./berths { Berths, Exits }
 import ./chart { Chart }
 import ./easing { Limit }

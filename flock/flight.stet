@@ -1,8 +1,6 @@
 // Moves birds by one frame. Steering only proposes a velocity, and the rules that must hold
 // whatever it proposes are kept here.
 
-must only panic explicitly
-
 part proofs/flight
 
 import masks { Lane16 }
@@ -80,7 +78,8 @@ pub simd fn fly(positions: Points, wanted: Points, dancers: Spots, settings: Set
     }
   }
 
-  if mask_where(k => is_sane(wanted.at(k))) != all_lanes { steering_went_wrong() }
+  // Steering stays far below this, so only a bug could fail it, such as one that makes a NaN.
+  if mask_where(k => is_sane(wanted.at(k))) != all_lanes { panic("steering is finite") }
 
   velocities = Points.by(k => velocity_for(positions.at(k), wanted.at(k), settings))
   ahead = Points.by(k => position_after(positions.at(k), velocities.at(k), settings))
@@ -209,9 +208,6 @@ inline fn within(position: F32, side: F32) -> F32 {
   above = if position > 0.0 { position } else { 0.0 }
   if above < side { above } else { side }
 }
-
-// Steering stays far below what's sane, so only a bug could get here, such as one that makes a NaN.
-pub fn steering_went_wrong() -> never { panic("steering gives a finite velocity") }
 
 // Along one axis, points a bird that has reached an edge back toward the middle.
 inline fn bounced(velocity: F32, position: F32, side: F32) -> F32 {

@@ -8,8 +8,6 @@
 // A flockmate's effect fades to nothing at the distance where its mask drops it. So rounding can't
 // make much difference by putting one on the other side of that line.
 
-must only panic explicitly
-
 import ./grid { Grid }
 import ./rows { Mask, Points, Row, first_lanes, fold_four, lanes, mask_where }
 import ./stage { Point, Settings }

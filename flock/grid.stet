@@ -1,8 +1,6 @@
 // Sorts the birds into level strips, and from left to right in each. So birds in neighboring slots
 // are near each other, and their flockmates lie in a few unbroken runs of memory.
 
-must only panic explicitly
-
 import parallel
 import ./counting
 import ./flight { Bird, Birds }

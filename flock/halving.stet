@@ -1,8 +1,6 @@
 // Cuts birds and places in half until they're matched one to one, given their orders along both
 // axes. A cut keeps both orders, so nothing has to be sorted again.
 
-must only panic explicitly
-
 part proofs/halving, proofs/leaves
 
 import masks

@@ -1,7 +1,5 @@
 // Moves the whole flock on by one frame, a row of birds at a time and on all cores.
 
-must only panic explicitly
-
 part proofs/moving
 
 import parallel

@@ -5,8 +5,6 @@
 // finds every way that only touches open berths, and stops when no other could be on a shorter one.
 // Any birds can be searched for together, but it's quickest if they and their goals are close.
 
-must only panic explicitly
-
 import ./berths { Berths, lean }
 import ./chart { Chart, Legs, Rim, angles_of }
 import ./rows { Points, Row, all_lanes, lanes, mask_where }
@@ -192,11 +190,9 @@ inline fn take_least_detour(edit rows: [Row], dancers: Size) -> (Size, F32) {
     return (dancer, least)
   }
 
-  detours_went_wrong()
+  // Each dancer's detour is finite until it's taken, so only a bug that makes a NaN could get here.
+  panic("some berth has the least detour")
 }
-
-// Each dancer's detour is finite until it's taken, so only a bug that makes a NaN could get here.
-pub fn detours_went_wrong() -> never { panic("some berth has the least detour") }
 
 simd fn Search.open(edit self, dancer: Size, chart: Chart) {
   proved require @is_on(chart) and dancer < chart.berths.dancers.size

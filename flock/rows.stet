@@ -1,7 +1,5 @@
 // Sixteen F32s side by side, which a `simd fn` keeps in one AVX-512 register or two for AVX2.
 
-must only panic explicitly
-
 import masks { Lane16 }
 import cpu/filters
 import ./stage { Point }

@@ -1,7 +1,5 @@
 // Shapes for the flock to gather into, and evenly spread places within them.
 
-must only panic explicitly
-
 part proofs/shapes
 
 import math { tau }

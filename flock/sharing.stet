@@ -4,8 +4,6 @@
 // is left with one place. The sorts are stable, so two of them settle every tie, and after a third
 // a part's order along each axis is known for good. flock/halving.stet takes it from there.
 
-must only panic explicitly
-
 import parallel
 import sorted/numbers
 import ./flight { Bird }

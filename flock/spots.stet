@@ -1,7 +1,5 @@
 // Finds which of some spots, such as the dancers, are near enough to matter to a row of birds.
 
-must only panic explicitly
-
 part proofs/spots
 
 import masks

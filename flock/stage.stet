@@ -1,7 +1,5 @@
 // The backdrop that the birds fly on, and the settings that a designer chooses for them.
 
-must only panic explicitly
-
 import vectors
 
 // A position or a velocity. Any unit of length will do, such as pixels or meters.

@@ -3,8 +3,6 @@
 // An urge is a change of velocity in a second. Here velocities are fractions of the speed limit, so
 // a flock moves the same way in any unit of length.
 
-must only panic explicitly
-
 import math { tau }
 import ./flight { Birds }
 import ./rows { Mask, Points, Row, all_lanes, lanes }

@@ -3,8 +3,6 @@
 // The toll grows smoothly, from nothing at a berth's radius to no end as the gap shuts. With a
 // plain cutoff at any width, a sway could switch a short way on and off, and leave birds dithering.
 
-must only panic explicitly
-
 import ./berths { Berths }
 import ./wides { Vec, Vecs, Which, Wide }
 

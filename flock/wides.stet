@@ -1,8 +1,6 @@
 // Eight F64s side by side, for half a row of birds. Ways are planned in F64, since a berth may be
 // tiny beside the backdrop.
 
-must only panic explicitly
-
 import vectors { Vec2 }
 import ./rows { Mask, Points, Row, lanes }
 import ./spots { Bounds }
