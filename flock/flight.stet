@@ -78,6 +78,18 @@ pub simd fn fly(positions: Points, wanted: Points, dancers: Spots, settings: Set
     }
   }
 
+  // Nothing else holds a bird back.
+  claim every k in 0..lanes {
+    identical(result.velocities.at(k), velocity_for(positions.at(k), wanted.at(k), settings))
+  }
+
+  claim every k in 0..lanes {
+    spec ahead = position_after(positions.at(k), result.velocities.at(k), settings)
+    identical(result.positions.at(k), ahead) or any i in 0..dancers.count {
+      enters_berth(positions.at(k), ahead, dancers.at(i), settings)
+    }
+  }
+
   // Steering stays far below this, so only a bug could fail it, such as one that makes a NaN.
   if mask_where(k => is_sane(wanted.at(k))) != all_lanes { panic("steering is finite") }
 
