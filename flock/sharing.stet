@@ -4,6 +4,8 @@
 // is left with one place. The sorts are stable, so two of them settle every tie, and after a third
 // a part's order along each axis is known for good. flock/halving.stet takes it from there.
 
+part proofs/sharing
+
 import parallel
 import sorted/numbers
 import ./flight { Bird }
@@ -49,42 +51,9 @@ pub fn share_out(places: [Point], birds: [Bird]) -> List<Point> {
   shared
 }
 
-spec fn birds_of(pairs: [Pair]) -> [u32] { pairs.map(pair => pair.bird) }
-spec fn places_of(pairs: [Pair]) -> [u32] { pairs.map(pair => pair.place) }
-
-// Whether both lists have the same birds and the same places, however they're paired.
-spec fn is_reshuffled(after: [Pair], before: [Pair]) -> Bool {
-  after.size == before.size
-    and is_permutation(birds_of(after), birds_of(before))
-    and is_permutation(places_of(after), places_of(before))
-}
-
 fn are_among(pairs: [Pair], places: [Point], birds: [Bird]) -> Bool {
   pairs.size <= u32.max_value()
     and pairs.all(pair => pair.bird < birds.size and pair.place < places.size)
-}
-
-proof fn staying_among(after: [Pair], before: [Pair], places: [Point], birds: [Bird]) {
-  require is_reshuffled(after, before), are_among(before, places, birds)
-  claim are_among(after, places, birds)
-
-  permutation_all(birds_of(after), birds_of(before), bird => bird < birds.size)
-  permutation_all(places_of(after), places_of(before), place => place < places.size)
-  prove every i, pair in after {
-    birds_of(after)[i] == pair.bird and places_of(after)[i] == pair.place
-  }
-}
-
-proof fn reshuffling_halves(after: [Pair], sorted: [Pair], before: [Pair], half: Int) {
-  require 0 <= half <= sorted.size == after.size, is_reshuffled(sorted, before)
-  require is_reshuffled(after[..half], sorted[..half]), is_reshuffled(after[half..], sorted[half..])
-  claim is_reshuffled(after, before)
-
-  prove birds_of(after) == birds_of(after[..half]) + birds_of(after[half..])
-  prove birds_of(sorted) == birds_of(sorted[..half]) + birds_of(sorted[half..])
-  prove places_of(after) == places_of(after[..half]) + places_of(after[half..])
-  prove places_of(sorted) == places_of(sorted[..half]) + places_of(sorted[half..])
-  prove is_reshuffled(after, sorted)
 }
 
 // Puts each bird beside its place. Both have been sorted `sorts` times, last along `sorted_axis`.
