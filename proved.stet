@@ -10,8 +10,6 @@ pub fn hold_pose(edit flock: Flock, dancers: [Point], cues: [Shape?]) {
   claim stays_outside(flock, old flock, dancers)
 
   for cue in cues {
-    invariant flock.birds.size == old flock.birds.size
-      and identical(flock.settings, old flock.settings)
     invariant stays_outside(flock, old flock, dancers)
 
     flock.step(dancers, cue)

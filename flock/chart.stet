@@ -86,13 +86,7 @@ pub simd fn Chart.new(take berths: Berths, take gates: List<Gate> = []) -> Chart
 
   var links = List<Link>()
   for i in 0..chart.berths.dancers.size {
-    invariant every link in links { link.is_among(chart.rims.size) }
-
-    for first in 0..i by width {
-      invariant every link in links { link.is_among(chart.rims.size) }
-
-      chart.find_links(i, first, edit links)
-    }
+    for first in 0..i by width { chart.find_links(i, first, edit links) }
   }
 
   links.sort_by_int(link => link.from_rim)
@@ -128,16 +122,8 @@ fn index_links(links: [Link], edit rims: [Rim]) {
   for i, link in links {
     invariant are_indexed(links[..i], rims)
 
-    spec before = rims
     edit rim = rims[link.from_rim]
     if rim.end_link == rim.first_link { rim.first_link = i }
-    prove before[link.from_rim].end_link == before[link.from_rim].first_link
-        or before[link.from_rim].end_link == i by {
-      spec end = before[link.from_rim].end_link
-      prove if before[link.from_rim].first_link < end < i {
-        links[..i][end - 1].from_rim == link.from_rim and links[..i][end].from_rim == link.from_rim
-      }
-    }
 
     rim.end_link = i + 1
     rims[link.to_rim].arrivals.push(i)
@@ -153,15 +139,7 @@ fn room_for_bends(edit links: [Link], rims: [Rim]) -> List<F64> {
   }
 
   var bends = List<F64>()
-  for i, edit link in links {
-    invariant every j in 0..links.size {
-      links[j].from_rim == (old links)[j].from_rim and links[j].to_rim == (old links)[j].to_rim
-    }
-
-    invariant every j in 0..i {
-      links[j].first_bend + rims[links[j].to_rim].departures() <= bends.size
-    }
-
+  for edit link in links {
     link.first_bend = bends.size
     bends.grow_by(rims[link.to_rim].departures(), 0.0)
   }
@@ -188,8 +166,6 @@ simd fn Chart.find_links(self, i: Size, first: Size, edit links: List<Link>) {
     left = squares - Wide.all(if crosses == 1 { 4.0 * radius * radius } else { 0.0 })
     lengths = left.max(Wide.zero()).sqrt()
     for side in 0..2 {
-      invariant every link in links { link.is_among(@rims.size) }
-
       (from, to) = (@rims[2 * i + side].radius, @rims[side ^ crosses].radius)
       headings =
         (offsets.scaled(lengths) - offsets.perpendicular() * (to - from)).scaled(per_square)
@@ -215,8 +191,6 @@ simd fn Chart.find_links(self, i: Size, first: Size, edit links: List<Link>) {
 
       (there, back) = (angles_of(headings), angles_of(-headings))
       for k in 0..min(width, i - first) {
-        invariant every link in links { link.is_among(@rims.size) }
-
         if not has_lane(open, k) { continue }
 
         (from_rim, to_rim) = (2 * i + side, 2 * (first + k) + (side ^ crosses))

@@ -23,12 +23,6 @@ pub fn sort_by_cell(cells: [u32], edit starts: [u32], edit order: [u32]) {
   for i, cell in cells {
     invariant every c in 0..starts.size { starts[c] == count_in(cells[..i], c) }
 
-    prove every c in 0..starts.size {
-      count_in(cells[..i + 1], c) == count_in(cells[..i], c) + Int(cell == c)
-    } by {
-      one_more(cells, i, c)
-    }
-
     starts[cell] += 1
   }
 
@@ -37,9 +31,7 @@ pub fn sort_by_cell(cells: [u32], edit starts: [u32], edit order: [u32]) {
   for cell, edit start in starts {
     invariant end == count_before(cells, cell)
     invariant every c in 0..cell { starts[c] == count_before(cells, c + 1) }
-    invariant every c in cell..starts.size { starts[c] == count_in(cells, c) }
 
-    proof next_cell(cells, cell)
     end += start
     start = end
   }
@@ -51,14 +43,7 @@ pub fn sort_by_cell(cells: [u32], edit starts: [u32], edit order: [u32]) {
 
     invariant every j in 0..i { order[slot_of(cells, j)] == j }
 
-    prove every c in 0..starts.size {
-      count_in(cells[..i + 1], c) == count_in(cells[..i], c) + Int(cell == c)
-    } by {
-      one_more(cells, i, c)
-    }
-
     proof slot_is_in_its_cell(cells, i)
-    prove starts[cell] - 1 == slot_of(cells, i)
     prove every j in 0..i { slot_of(cells, j) != slot_of(cells, i) } by {
       slots_differ(cells, j, i)
     }

@@ -96,7 +96,6 @@ pub simd fn fly(positions: Points, wanted: Points, dancers: Spots, settings: Set
   velocities = Points.by(k => velocity_for(positions.at(k), wanted.at(k), settings))
   ahead = Points.by(k => position_after(positions.at(k), velocities.at(k), settings))
   prove every k in 0..lanes { is_within_limit(velocities.at(k), settings.speed_limit) }
-  prove every k in 0..lanes { settings.is_on_backdrop(ahead.at(k)) }
   prove every k in 0..lanes {
     if settings.is_on_backdrop(positions.at(k)) {
       is_within_a_frame(positions.at(k), ahead.at(k), settings)
@@ -114,12 +113,7 @@ pub simd fn fly(positions: Points, wanted: Points, dancers: Spots, settings: Set
       not enters_berth(positions.at(k), flown.positions.at(k), dancers.at(i), settings)
     }
   } by {
-    prove identical(
-      flown.positions.at(k),
-      if has_lane(hovering, k) { positions.at(k) } else { ahead.at(k) },
-    )
     prove not enters_berth(positions.at(k), positions.at(k), dancers.at(i), settings)
-    cases has_lane(hovering, k)
   }
 
   flown

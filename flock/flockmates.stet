@@ -163,8 +163,6 @@ simd fn Group.sift(
 
     runs = grid.runs_near(@center, max(outer, touch), strip, end_strip)
     for run in 0..runs.count {
-      invariant 0 <= core.count <= (strip + run) << 33
-
       end = Int(runs.ends[run])
       if end > grid.count { never }
 

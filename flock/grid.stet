@@ -152,11 +152,7 @@ pub fn Grid.new(birds: [Bird], settings: Settings) -> Grid {
   }
 
   rows = List.filled_by(birds.size.ceil_div(lanes), row => row_of(birds, row))
-  prove every i in 0..birds.size {
-    number_in(rows, i) == i and identical(bird_in(rows, i), birds[i])
-  }
 
-  prove rows_hold(rows, birds)
   grid.sort(Unsorted { rows, cells: birds.map(bird => grid.cell_at(bird.position)) })
   grid
 }
@@ -235,11 +231,6 @@ pub fn Grid.sort(edit self, unsorted: Unsorted) {
       edit velocity_y.chunk_up_to(part, batch),
     )
   })
-
-  prove every slot in 0..count {
-    @numbers[slot] == number_in(unsorted.rows, order[slot])
-      and identical(@bird(slot), bird_in(unsorted.rows, order[slot]))
-  }
 }
 
 fn fetch(
@@ -262,15 +253,6 @@ fn fetch(
   }
 
   for slot in 0..numbers.size {
-    invariant every later in slot..numbers.size { numbers[later] == (old numbers)[later] }
-    invariant every done in 0..slot { numbers[done] == number_in(rows, (old numbers)[done]) }
-    invariant every done in 0..slot {
-      identical(
-        bird_of(x[done], y[done], velocity_x[done], velocity_y[done]),
-        bird_in(rows, (old numbers)[done]),
-      )
-    }
-
     (row, k) = (Int(numbers[slot]) / lanes, Int(numbers[slot]) % lanes)
     Bird { position, velocity } = rows[row].birds.at(k)
     (x[slot], y[slot]) = (position.x, position.y)
@@ -320,12 +302,6 @@ pub inline fn Grid.runs_near(self, point: Point, radius: F32, strip: Size, end: 
   }
 
   for k in 0..runs.count {
-    invariant every run in 0..k { runs.ends[run] <= @count }
-    invariant every run in k..lanes {
-      runs.firsts[run] <= @columns.last and runs.ends[run] <= @columns.last + 1
-    }
-
-    prove (strip + k + 1) * (@columns.last + 1) <= (@strips.last + 1) * (@columns.last + 1)
     starts = @starts[(strip + k) * (@columns.last + 1)..]
     (runs.firsts[k], runs.ends[k]) = (starts[runs.firsts[k]], starts[runs.ends[k]])
   }

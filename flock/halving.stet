@@ -67,7 +67,6 @@ pub fn match_up(
   }
 
   spec bird_numbers = halving.birds.numbers(0, spots.size, 1 - axis)
-  proof halving.birds.numbers_differ(0, spots.size, 1 - axis)
   proof halving.places.numbers_differ(0, spots.size, 1 - axis)
   proof orders.has_every_index(bird_numbers)
   halving.cut(0, spots.size, 1 - axis, spots)
@@ -87,8 +86,6 @@ fn Ranks.new(take order: List<u32>, axis: Axis) -> Ranks {
   }
 
   proof orders.has_every_index(order)
-  prove are_inverses(order, inverse)
-  proof inverses_line_up(order, inverse)
   across = if axis == 0 { [order, inverse] } else { [inverse, order] }
   Ranks { across, parts: across }
 }
@@ -131,10 +128,7 @@ fn Halving.cut(edit self, start: Size, end: Size, numbered: Axis, spots: [Point]
   spec second = @matches
   proof @birds.keeping(halved.birds, start, middle, end, numbered)
   proof @places.keeping(halved.places, start, middle, end, numbered)
-  spec between = self
   @cut(middle, end, numbered, spots)
-  proof @birds.chaining(between.birds, halved.birds, old @birds, start, middle, end)
-  proof @places.chaining(between.places, halved.places, old @places, start, middle, end)
   proof matching_halves(
     old @matches,
     second,
@@ -151,7 +145,6 @@ fn Halving.cut(edit self, start: Size, end: Size, numbered: Axis, spots: [Point]
 inline fn Ranks.longer_side(self, start: Size, end: Size, numbered: Axis, spots: [Point]) -> Axis {
   proved require start < end and @has_part(start, end) and spots.size == @size()
 
-  proof @ranks_fit(start, end)
   Point {
     x: spots[@number(0, end - 1, numbered)].x - spots[@number(0, start, numbered)].x,
     y: spots[@number(1, end - 1, numbered)].y - spots[@number(1, start, numbered)].y,
@@ -164,24 +157,14 @@ fn Ranks.cut(edit self, axis: Axis, start: Size, middle: Size, end: Size, edit s
   claim @only_differs_in(old self, start, end)
   claim is_permutation(@parts[0][start..end], (old @parts)[0][start..end])
 
-  proof @ranks_fit(start, end)
-  prove @parts[axis].size == @size()
-    and @parts[1 - axis].size == @size()
-    and @across[1 - axis].size == @size()
-  prove @parts[axis][middle] < @size() by { cases axis }
   spec own = @parts[axis][start..end]
   spec other = @parts[1 - axis][start..end]
   proof either_way(@parts[0][start..end], @parts[1][start..end], @across[1], @across[0])
   proof cutting(own, other, @across[1 - axis], @across[axis], middle - start)
   pivot = @across[1 - axis][@parts[axis][middle]]
   split(edit @parts[1 - axis][start..end], pivot, edit spare)
-  prove @parts[1 - axis][start..end] == below(other, pivot) + not_below(other, pivot)
   prove @parts[1 - axis][start..middle] == below(other, pivot)
     and @parts[1 - axis][middle..end] == not_below(other, pivot)
-  prove @parts[axis][start..middle] == own[..middle - start]
-    and @parts[axis][middle..end] == own[middle - start..]
-  proof either_way(@parts[0][start..middle], @parts[1][start..middle], @across[1], @across[0])
-  proof either_way(@parts[0][middle..end], @parts[1][middle..end], @across[1], @across[0])
 }
 
 // Moves the ranks that are below the pivot to the front, and keeps the order otherwise.
@@ -233,11 +216,6 @@ fn Halving.match_leaf(edit self, start: Size, end: Size, numbered: Axis, spots: 
   proof @birds.numbers_differ(start, end, numbered)
   proof @places.numbers_differ(start, end, numbered)
   for i in 0..size {
-    invariant every done in 0..i { @matches[birds[done]] == places[pairing[done]] }
-    invariant every bird in 0..@matches.size {
-      @matches[bird] == (old @matches)[bird] or any each in birds { each == bird }
-    }
-
     (bird, place) =
       (@birds.number(0, start + i, numbered), @places.number(0, start + pairing[i], numbered))
     prove bird == birds[i] and place == places[pairing[i]]
@@ -273,7 +251,6 @@ fn Ranks.fill(self, start: Size, end: Size, edit leaf: Orders, edit leaf_ranks: 
     invariant every rank in 0..i + 1 { is_front(leaf.before[0][rank], rank, to_x) }
     invariant every done in 0..i { leaf.before[1][to_y[done] + 1] == u64(1) << done }
 
-    prove leaf_ranks[y_rank] == to_y[i]
     proof growing_front(bits, i, to_x, to_y)
     bits |= u64(1) << leaf_ranks[y_rank]
     leaf.before[0][i + 1] = bits
@@ -303,12 +280,8 @@ inline fn Leaf.pair_off(self, size: Int) -> Pairing {
   }
 
   all = @birds.before[0][size]
-  prove every k in 0..64 { has_bit(all, k) == (k < size) } by {
-    prove is_front(all, size, @birds.to_x)
-  }
 
   proof @birds.has_everything(all, size)
-  proof @places.has_everything(all, size)
   var pairing: Pairing = [0; leaf_size]
   @cut([all, all], [all, all], size, edit pairing)
   pairing
@@ -328,8 +301,6 @@ fn Leaf.cut(self, birds: Group, places: Group, size: Int, edit pairing: Pairing)
     return
   }
 
-  proof no_ones(places[0])
-  proof no_ones(places[1])
   axis = Point { x: @extent(places, 0), y: @extent(places, 1) }.dominant_axis()
   low_birds = @birds.first_of(birds, size / 2, axis)
   low_places = @places.first_of(places, size / 2, axis)
@@ -369,10 +340,8 @@ inline fn Orders.first_of(self, group: Group, count: Size, axis: Axis) -> Group 
   pivot = rest.trailing_zeros()
   across = @before[axis][pivot]
   proof if axis == 0 {
-    prove pivot < @to_x.size and is_front(across, pivot, @to_x)
     cutting_bits(group[0], group[1], rest, across, pivot, @to_x, @to_y)
   } else {
-    prove pivot < @to_y.size and is_front(across, pivot, @to_y)
     cutting_bits(group[1], group[0], rest, across, pivot, @to_y, @to_x)
   }
 
@@ -399,8 +368,6 @@ inline fn without_first(mask: u64, count: Size) -> u64 {
     rest = masks.clear_first_set_bit(rest)
   }
 
-  proof no_ones(rest)
-  prove rest.trailing_zeros() == masks.first_set_bit(rest)
   rest
 }
 

@@ -101,14 +101,12 @@ pub fn Sky.move(edit self, scene: Scene, places: [Point], edit birds: [Bird]) {
 
   move_all(scene, @sorted, @urges, places, edit @moved.rows, edit @moved.cells)
   spec before = @sorted
-  proof every_row_is_moved(scene, before, @moved.rows)
   edit sorted = @sorted
   moved = @moved
   _ = parallel.both_complete(() => hand_over(moved.rows, edit birds), () => sorted.sort(moved))
+
+  // Both jobs read the same rows, which is why the two copies of the flock agree.
   prove rows_hold(moved.rows, birds)
-  prove every slot in 0..birds.size {
-    scene.allows((old birds)[before.numbers[slot]].position, birds[before.numbers[slot]])
-  }
 
   prove every i, bird in birds { scene.allows((old birds)[i].position, bird) } by {
     before.has_every_bird(old birds, i)
@@ -129,12 +127,6 @@ fn move_all(
   claim every cell in cells { cell < sorted.cell_count() }
 
   parallel.each_index(urges.size.ceil_div(batch), part => {
-    invariant every row in 0..min(part * batch, moved.size) {
-      scene.has_moved(sorted, row, moved[row])
-    }
-
-    invariant every i in 0..min(part * batch * lanes, cells.size) { cells[i] < sorted.cell_count() }
-
     scene.move_rows(
       sorted,
       part * batch,
@@ -156,10 +148,6 @@ simd fn hand_over(rows: [Numbered], edit birds: [Bird]) {
   claim every i in 0..birds.size { identical(birds[number_in(rows, i)], bird_in(rows, i)) }
 
   for at, row in rows {
-    invariant every i in 0..min(at * lanes, birds.size) {
-      identical(birds[number_in(rows, i)], bird_in(rows, i))
-    }
-
     for k in 0..lanes {
       invariant every i in 0..min(at * lanes + k, birds.size) {
         identical(birds[number_in(rows, i)], bird_in(rows, i))
@@ -188,9 +176,6 @@ simd fn Scene.move_rows(
 
   var search = Search(), limits = List<Limit>()
   for i in 0..moved.size {
-    invariant every done in 0..i { @has_moved(sorted, first + done, moved[done]) }
-    invariant every done in 0..i * lanes { cells[done] < sorted.cell_count() }
-
     Numbered { birds, numbers } = sorted.row((first + i) * lanes)
     real = first_lanes(sorted.count - (first + i) * lanes)
     flocking = urges[first + i].only(real, Points.all(urges[first + i].at(0)))

@@ -31,9 +31,6 @@ pub proof fn same_numbers(a: [u32], b: [u32]) {
   require is_permutation(a, b)
   claim a.size == b.size and is_distinct(a) == is_distinct(b)
   claim (every number in a { b.has(number) }) and every number in b { a.has(number) }
-
-  permutation_distinct(a, b, number => number)
-  permutation_has_same_items(a, b)
 }
 
 // Taking a list's items in some order keeps each exactly once.
@@ -45,7 +42,6 @@ pub proof fn reordering<T: Exact>(after: [T], before: [T], order: [u32]) {
   (numbers, indexes) = (order.map(number => Int(number)), range_list(0, order.size))
   shuffles_indexes(order)
   if before.size > 0 {
-    permutation_map(numbers, indexes, i => item_at(before, i))
     prove identical(numbers.map(i => item_at(before, i)), after)
     prove identical(indexes.map(i => item_at(before, i)), before)
   }
@@ -56,15 +52,10 @@ proof fn shuffles_indexes(order: [u32]) {
   claim is_permutation(order.map(number => Int(number)), range_list(0, order.size))
 
   (numbers, indexes) = (order.map(number => Int(number)), range_list(0, order.size))
-  prove numbers.all_distinct(n => n) and indexes.all_distinct(n => n)
   pigeonhole_in_range(numbers, n => n, 0, order.size)
   prove every n in numbers + indexes { numbers.count_of(n) == indexes.count_of(n) } by {
-    prove 0 <= n < order.size
     prove indexes[n] == n
     prove any each in numbers { each == n }
-    prove numbers.has(n) and indexes.has(n)
-    counted_once(numbers, n)
-    counted_once(indexes, n)
   }
 }
 
@@ -72,9 +63,4 @@ spec fn item_at<T: Exact>(items: [T], i: Int) -> T {
   require items.size > 0
 
   items[if 0 <= i < items.size { i } else { 0 }]
-}
-
-proof fn counted_once(numbers: [Int], n: Int) {
-  require numbers.all_distinct(number => number)
-  claim numbers.count_of(n) == Int(numbers.has(n))
 }

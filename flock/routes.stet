@@ -153,21 +153,9 @@ simd fn Search.run(edit self, chart: Chart) {
 inline fn Search.forget(edit self) {
   claim @visits.is_empty() and @trips.is_empty()
 
-  for i, visit in @visits {
-    invariant every rim, n in @visit_of {
-      n == 0 or (i < n <= @visits.size and @visits[n - 1].rim == rim)
-    }
+  for visit in @visits { @visit_of[visit.rim] = 0 }
 
-    @visit_of[visit.rim] = 0
-  }
-
-  for i, trip in @trips {
-    invariant every link, n in @trip_of {
-      n == 0 or (i < n <= @trips.size and @trips[n - 1].link == link)
-    }
-
-    @trip_of[trip.link] = 0
-  }
+  for trip in @trips { @trip_of[trip.link] = 0 }
 
   @visits.clear()
   @trips.clear()
@@ -211,25 +199,17 @@ simd fn Search.open(edit self, dancer: Size, chart: Chart) {
   // Each link between this berth and one that's already open can be used now.
   spec visit_of = @visit_of
   for rim in 2 * dancer..2 * dancer + 2 {
-    invariant @is_on(chart) and @visit_of == visit_of
-
     visit = @visit_of[rim] - 1
     if @visits[visit].first is some(first) {
       @finish(visit, first, first.headings, chart)
       for link in chart.rims[rim].first_link..chart.rims[rim].end_link {
-        invariant @is_on(chart) and @visit_of == visit_of
-
         if @visit_of[chart.links[link].to_rim] != 0 { @set_out(first, link, chart) }
       }
     }
   }
 
   for rim in 2 * dancer..2 * dancer + 2 {
-    invariant @is_on(chart) and @visit_of == visit_of
-
     for link in chart.rims[rim].arrivals {
-      invariant @is_on(chart) and @visit_of == visit_of
-
       from_rim = chart.links[link].from_rim
       if @visit_of[from_rim] == 0 { continue }
 
@@ -279,10 +259,6 @@ inline fn Search.follow_fresh_trips(edit self, chart: Chart) {
       chart,
     )
     for onward in chart.rims[link.to_rim].first_link..chart.rims[link.to_rim].end_link {
-      invariant @is_on(chart)
-        and trip < @trips.size
-        and chart.links[@trips[trip].link].to_rim == link.to_rim
-
       if @visit_of[chart.links[onward].to_rim] != 0 and @go_on(trip, onward, chart) {
         next = min(next, @trip_of[onward] - 1)
       }

@@ -230,7 +230,6 @@ fn crossings(outlines: [List<Point>], heights: [F64]) -> (List<F64>, List<Int>) 
   for i, side in sides {
     invariant every row in 0..starts.size { starts[row] == crossings_at(sides[..i], row) }
 
-    proof one_more_side(sides, i)
     for at in side.first..side.end {
       invariant every row in 0..starts.size {
         starts[row] == crossings_at(sides[..i], row) + Int(side.first <= row < at)
@@ -249,34 +248,19 @@ fn crossings(outlines: [List<Point>], heights: [F64]) -> (List<F64>, List<Int>) 
   }
 
   var xs = List.filled(starts[heights.size], 0.0)
-  prove every row in 0..starts.size { crossings_before(sides, row + 1) <= xs.size } by {
-    fewer_before(sides, row + 1, starts.size)
-  }
 
   for i, side in sides {
     invariant every row in 0..starts.size {
       starts[row] == crossings_before(sides, row + 1) - crossings_at(sides[..i], row)
     }
 
-    proof one_more_side(sides, i)
     Side { a, b, first, end } = side
     for at in first..end {
-      invariant every row in 0..starts.size {
-        starts[row]
-          == crossings_before(sides, row + 1)
-            - crossings_at(sides[..i], row)
-            - Int(first <= row < at)
-      }
-
-      prove crossings_at(sides[..i + 1], at)
-        <= crossings_at(sides, at)
-        <= crossings_before(sides, at + 1)
       starts[at] -= 1
       xs[starts[at]] = a.x + (b.x - a.x) * (heights[at] - a.y) / (b.y - a.y)
     }
   }
 
-  prove every row in 0..starts.size { starts[row] == crossings_before(sides, row) }
   (xs, starts)
 }
 

@@ -28,26 +28,15 @@ pub fn share_out(places: [Point], birds: [Bird]) -> List<Point> {
   claim result.size == birds.size and is_permutation(result, places)
 
   var pairs = List.filled_by(birds.size, i => Pair { bird: u32(i), place: u32(i) })
-  spec unmatched = pairs
   line_up(edit pairs, none, 0, places, birds)
-  proof orders.same_numbers(birds_of(pairs), birds_of(unmatched))
-  proof orders.same_numbers(places_of(pairs), places_of(unmatched))
   prove is_an_order(birds_of(pairs)) and is_an_order(places_of(pairs))
 
   var shared = List.filled(birds.size, Point.zero())
-  for i, pair in pairs {
-    invariant every done in 0..i {
-      identical(shared[pairs[done].bird], places[pairs[done].place])
-    }
-
-    prove every done in 0..i { birds_of(pairs)[done] != birds_of(pairs)[i] }
-    shared[pair.bird] = places[pair.place]
-  }
+  for pair in pairs { shared[pair.bird] = places[pair.place] }
 
   spec paired = pairs.map(pair => places.get(pair.place) else Point.zero())
   proof orders.reordering(paired, shared, birds_of(pairs))
   proof orders.reordering(paired, places, places_of(pairs))
-  proof permutation_transitive(shared, paired, places)
   shared
 }
 
@@ -77,12 +66,10 @@ fn line_up(edit pairs: [Pair], sorted_axis: Axis?, sorts: Int, places: [Point], 
 
     reorder_birds(edit pairs, bird_order)
     reorder_places(edit pairs, place_order)
-    proof staying_among(pairs, old pairs, places, birds)
   }
 
   (half, sorts_now) = (pairs.size / 2, sorts + Int(axis != sorted_axis))
   spec sorted = pairs
-  prove is_reshuffled(sorted, old pairs)
 
   // allow(deep-input): each part is half of the pairs, so this goes 32 levels deep at most.
   line_up_both(edit pairs[..half], edit pairs[half..], axis, sorts_now, places, birds)

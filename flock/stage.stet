@@ -38,8 +38,6 @@ pub fn Settings.new(width: Side, height: Side) -> Settings {
 
   size = min(width, height)
   prove 1e-3 <= size <= 1e6
-  prove 1e-6 <= size * 0.4 <= 1e6 and 1e-6 <= size * 0.06 <= 1e6
-  prove 1e-6 <= size * 0.028 <= 1e6 and 1e-6 <= size * 0.09 <= 1e6
   Settings {
     width,
     height,

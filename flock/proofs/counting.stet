@@ -21,17 +21,8 @@ spec fn slot_of(cells: [u32], i: Int) -> Int {
   count_before(cells, cells[i] + 1) - count_in(cells[..i], cells[i]) - 1
 }
 
-proof fn one_more(cells: [u32], i: Int, cell: Int) {
-  require 0 <= i < cells.size
-  claim count_in(cells[..i + 1], cell) == count_in(cells[..i], cell) + Int(cells[i] == cell)
-}
-
 proof fn next_cell(cells: [u32], cell: Int) {
   claim count_before(cells, cell + 1) == count_before(cells, cell) + count_in(cells, cell)
-}
-
-proof fn later_cell(cells: [u32], a: Int, b: Int) {
-  claim if a <= b { count_before(cells, a) <= count_before(cells, b) }
 }
 
 proof fn fewer_before(cells: [u32], i: Int, end: Int) {
@@ -42,9 +33,6 @@ proof fn fewer_before(cells: [u32], i: Int, end: Int) {
 proof fn slot_is_in_its_cell(cells: [u32], i: Int) {
   require 0 <= i < cells.size
   claim count_before(cells, cells[i]) <= slot_of(cells, i) < count_before(cells, cells[i] + 1)
-
-  next_cell(cells, cells[i])
-  fewer_before(cells, i, cells.size)
 }
 
 proof fn slots_differ(cells: [u32], i: Int, j: Int) {
@@ -52,10 +40,7 @@ proof fn slots_differ(cells: [u32], i: Int, j: Int) {
   claim slot_of(cells, i) != slot_of(cells, j)
 
   slot_is_in_its_cell(cells, i)
-  slot_is_in_its_cell(cells, j)
   fewer_before(cells, i, j)
-  later_cell(cells, cells[i] + 1, cells[j])
-  later_cell(cells, cells[j] + 1, cells[i])
 }
 
 // There are as many items as slots, so none is left with what it held before.
@@ -65,11 +50,5 @@ proof fn slots_are_filled(cells: [u32], order: [u32]) {
 
   slots =
     range_list(0, cells.size).map(i => if 0 <= i < cells.size { slot_of(cells, i) } else { 0 })
-  prove every i in 0..cells.size { slots[i] == slot_of(cells, i) and order[slots[i]] == i }
   pigeonhole_in_range(slots, slot => slot, 0, cells.size)
-  prove every slot in 0..order.size {
-    order[slot] < order.size and slot_of(cells, order[slot]) == slot
-  } by {
-    prove any each in slots { each == slot }
-  }
 }

@@ -53,16 +53,6 @@ proof fn in_one_frame(x: F64, y: F64, limit: F64, rate: F64) {
   spec flight = limit / rate
   claim a * a + b * b <= flight * flight * 1.000_001
   claim a <= flight * 1.01 and b <= flight * 1.01
-
-  prove x.abs() <= limit * 1.001 by {
-    cases x.abs() <= limit * 1.001
-    prove if x.abs() > limit * 1.001 { x * x > limit * limit * 1.001 }
-  }
-
-  prove y.abs() <= limit * 1.001 by {
-    cases y.abs() <= limit * 1.001
-    prove if y.abs() > limit * 1.001 { y * y > limit * limit * 1.001 }
-  }
 }
 
 // This is the triangle inequality, with some room to spare.
@@ -76,8 +66,6 @@ proof fn on_both_axes(dx: F64, dy: F64, a: F64, b: F64, flight: F64, side: F64) 
   claim dx * dx + dy * dy <= most * most
 
   error = side * 7e-8
-  prove dx * dx <= (a + error) * (a + error) * 1.000_000_000_1
-  prove dy * dy <= (b + error) * (b + error) * 1.000_000_000_1
   prove a * error <= flight * error * 1.02
   prove b * error <= flight * error * 1.02
 }

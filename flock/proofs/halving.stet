@@ -31,13 +31,6 @@ proof fn splitting_keeps_order(own: [u32], to_own: [u32], pivot: u32) {
   if own.size > 0 {
     (earlier, last) = (own[..own.size - 1], own[own.size - 1])
     splitting_keeps_order(earlier, to_own, pivot)
-    filter_is(earlier, rank => rank < pivot)
-    filter_is(earlier, rank => rank >= pivot)
-    prove below(own, pivot) == below(earlier, pivot) + if last < pivot { [last] } else { [] }
-    prove not_below(own, pivot)
-      == not_below(earlier, pivot) + if last >= pivot { [last] } else { [] }
-    prove every rank in below(earlier, pivot) { to_own[rank] < to_own[last] }
-    prove every rank in not_below(earlier, pivot) { to_own[rank] < to_own[last] }
   }
 }
 
@@ -59,15 +52,8 @@ proof fn cutting(own: [u32], other: [u32], to_own: [u32], to_other: [u32], middl
   claim is_permutation(below(other, pivot) + not_below(other, pivot), other)
 
   (low, high) = (below(other, pivot), not_below(other, pivot))
-  prove is_lined_up(own, other, to_own) and is_lined_up(other, own, to_other)
-  filter_is(other, rank => rank < pivot)
-  filter_is(other, rank => rank >= pivot)
   splitting_keeps_order(other, to_other, pivot)
-  prove every i, rank in own { (to_own[rank] < pivot) == (i < middle) }
   prove is_lined_up(own[..middle], low, to_own) and is_lined_up(own[middle..], high, to_own)
-  prove every rank in other {
-    rank < to_other.size and own.has(to_other[rank]) and to_own[to_other[rank]] == rank
-  }
 
   prove every rank in low { own[..middle].has(to_other[rank]) }
   prove every rank in high { own[middle..].has(to_other[rank]) }
@@ -75,7 +61,6 @@ proof fn cutting(own: [u32], other: [u32], to_own: [u32], to_other: [u32], middl
   no_more_items(low, own[..middle], to_other)
   no_more_items(own[middle..], high, to_own)
   no_more_items(high, own[middle..], to_other)
-  permutation_partition(other, rank => rank < pivot, rank => rank >= pivot)
 }
 
 // Whether a range of the parts has the same items along both axes, each in order.
@@ -114,8 +99,6 @@ proof fn Ranks.numbers_differ(self, start: Int, end: Int, numbered: Axis) {
   require @has_part(start, end)
   claim is_distinct(@numbers(start, end, numbered))
   claim every number in @numbers(start, end, numbered) { number < @size() }
-
-  prove is_rising(@parts[0][start..end], @across[1])
 }
 
 // Whether `after` gives each of these birds one of these places to itself, and is otherwise the
@@ -152,23 +135,9 @@ proof fn Ranks.splitting(self, before: Ranks, start: Int, middle: Int, end: Int,
 
   (whole, now) = (before.numbers(start, end, numbered), @numbers(start, end, numbered))
   before.numbers_differ(start, end, numbered)
-  permutation_map(@parts[0][start..end], before.parts[0][start..end], rank => if numbered == 0 {
-    @across[1].get(rank) else 0
-  } else {
-    rank
-  })
 
   orders.same_numbers(now, whole)
-  prove @numbers(start, middle, numbered) == now[..middle - start]
   prove @numbers(middle, end, numbered) == now[middle - start..]
-  halves_split(whole, now, middle - start)
-}
-
-proof fn halves_split(whole: [u32], now: [u32], half: Int) {
-  require is_distinct(now), 0 <= half <= now.size
-  require every number in now { whole.has(number) }
-  require every number in whole { now.has(number) }
-  claim splits(whole, now[..half], now[half..])
 }
 
 proof fn matching_halves(
@@ -186,21 +155,6 @@ proof fn matching_halves(
   require are_matched(second, first, low_birds, low_places)
   require are_matched(third, second, high_birds, high_places)
   claim are_matched(third, first, birds, places)
-
-  prove third.size == first.size and second.size == first.size
-  prove every bird in low_birds {
-    bird < third.size and third[bird] == second[bird] and low_places.has(third[bird])
-  }
-
-  prove every bird in high_birds { bird < third.size and high_places.has(third[bird]) }
-}
-
-proof fn inverses_line_up(a: [u32], b: [u32]) {
-  require are_inverses(a, b)
-  claim are_lined_up(a, b, b, a) and are_lined_up(b, a, a, b)
-
-  prove every i, j in a { b[j] == i and b.has(b[j]) }
-  prove every j, i in b { a[i] == j and a.has(a[i]) }
 }
 
 proof fn either_way(own: [u32], other: [u32], to_own: [u32], to_other: [u32]) {
@@ -209,12 +163,7 @@ proof fn either_way(own: [u32], other: [u32], to_own: [u32], to_other: [u32]) {
 
 proof fn Ranks.ranks_fit(self, start: Int, end: Int) {
   require @has_part(start, end)
-  claim every i in start..end { @parts[0][i] < @size() and @parts[1][i] < @size() } by {
-    prove is_rising(@parts[0][start..end], @across[1])
-      and is_rising(@parts[1][start..end], @across[0])
-    prove @parts[0][i] == @parts[0][start..end][i - start]
-      and @parts[1][i] == @parts[1][start..end][i - start]
-  }
+  claim every i in start..end { @parts[0][i] < @size() and @parts[1][i] < @size() }
 }
 
 // Work on the first half leaves the second alone.
@@ -222,23 +171,6 @@ proof fn Ranks.keeping(self, before: Ranks, start: Int, middle: Int, end: Int, n
   require @only_differs_in(before, start, middle), before.has_part(middle, end)
   claim @has_part(middle, end)
     and @numbers(middle, end, numbered) == before.numbers(middle, end, numbered)
-
-  prove @parts[0][middle..end] == before.parts[0][middle..end]
-  prove @parts[1][middle..end] == before.parts[1][middle..end]
-}
-
-proof fn Ranks.chaining(
-  self,
-  third: Ranks,
-  second: Ranks,
-  first: Ranks,
-  start: Int,
-  middle: Int,
-  end: Int,
-) {
-  require second.only_differs_in(first, start, end), third.only_differs_in(second, start, middle)
-  require @only_differs_in(third, middle, end)
-  claim @only_differs_in(first, start, end)
 }
 
 proof fn matching_pairs(after: [u32], before: [u32], birds: [u32], places: [u32], pairing: [u8]) {

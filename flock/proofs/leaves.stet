@@ -20,14 +20,7 @@ proof fn listing_bits(mask: u64) {
   filter_is(range_list(0, 64), k => has_bit(mask, k))
 }
 
-proof fn no_ones(mask: u64) {
-  claim (ones(mask) == 0) == (mask == 0)
-
-  count_range(range_list(0, 64), k => has_bit(mask, k))
-  if mask != 0 {
-    prove has_bit(mask, range_list(0, 64)[masks.first_set_bit(mask)])
-  }
-}
+proof fn no_ones(mask: u64) { claim (ones(mask) == 0) == (mask == 0) }
 
 proof fn one_fewer(mask: u64) {
   require mask != 0
@@ -50,20 +43,6 @@ proof fn only_one(mask: u64) {
   no_ones(mask)
   one_fewer(mask)
   no_ones(masks.clear_first_set_bit(mask))
-}
-
-proof fn ones_add_up(whole: u64, part: u64, rest: u64) {
-  require every k in 0..64 {
-    Int(has_bit(whole, k)) == Int(has_bit(part, k)) + Int(has_bit(rest, k))
-  }
-
-  claim ones(whole) == ones(part) + ones(rest)
-
-  prove every n in 0..65 {
-    range_list(0, n).count(k => has_bit(whole, k))
-      == range_list(0, n).count(k => has_bit(part, k))
-        + range_list(0, n).count(k => has_bit(rest, k))
-  }
 }
 
 proof fn first_ones(mask: u64, size: Int) {
@@ -93,12 +72,6 @@ proof fn no_more_ones(own: u64, other: u64, to_own: [u32], to_other: [u32]) {
   listing_bits(own)
   listing_bits(other)
   ranks = bits_of(other).map(k => Int(to_own.get(k) else 0))
-  prove every i, k in bits_of(other) {
-    0 <= k < to_own.size
-      and ranks[i] == to_own[k]
-      and has_bit(own, ranks[i])
-      and to_other[ranks[i]] == k
-  }
 
   pigeonhole(ranks, rank => rank, bits_of(own))
 }
@@ -160,26 +133,9 @@ proof fn cutting_bits(
   claim ones(low) == ones(own) - ones(rest) and ones(other_low) == ones(low)
   claim ones(own ^ low) == ones(rest) and ones(other ^ other_low) == ones(rest)
 
-  prove own ^ low == rest by {
-    prove every k in 0..64 { has_bit(own ^ low, k) == has_bit(rest, k) }
-  }
+  prove own ^ low == rest
 
-  prove every k in 0..64 { has_bit(low, k) == (has_bit(own, k) and k < pivot) }
-  prove every k in 0..64 {
-    has_bit(other_low, k) == (has_bit(other, k) and has_bit(front, k))
-  }
-
-  prove every k in 0..64 {
-    has_bit(other ^ other_low, k) == (has_bit(other, k) and not has_bit(front, k))
-  }
-
-  prove are_images(low, other_low, to_own, to_other)
-  prove are_images(rest, other ^ other_low, to_own, to_other)
-  ones_add_up(own, low, rest)
-  no_more_ones(low, other_low, to_own, to_other)
   no_more_ones(other_low, low, to_other, to_own)
-  no_more_ones(rest, other ^ other_low, to_own, to_other)
-  no_more_ones(other ^ other_low, rest, to_other, to_own)
 }
 
 // This is `are_matched` for a leaf.
@@ -227,13 +183,6 @@ proof fn ranking_again(
   require leaf_ranks.size >= to_own.size, order == own.map(rank => leaf_ranks.get(rank) else 0)
   require every i, rank in other { rank < to_other.size and leaf_ranks[to_other[rank]] == i }
   claim is_an_order(order)
-
-  prove is_lined_up(own, other, to_own) and own.size == other.size
-  prove every i, rank in own { order[i] < other.size and other[order[i]] == to_own[rank] } by {
-    prove other.has(to_own[rank])
-      and to_other[to_own[rank]] == rank
-      and order[i] == leaf_ranks[rank]
-  }
 }
 
 spec fn inverse_of(order: [u32]) -> [u32] {
@@ -245,11 +194,6 @@ proof fn inverting(order: [u32]) {
   claim are_inverses(inverse_of(order), order)
 
   orders.has_every_index(order)
-  prove every i in 0..order.size {
-    inverse_of(order)[i] < order.size and order[inverse_of(order)[i]] == i
-  } by {
-    prove any number in order { number == i }
-  }
 }
 
 proof fn growing_front(mask: u64, rank: Int, to_own: [u32], to_other: [u32]) {
@@ -257,8 +201,6 @@ proof fn growing_front(mask: u64, rank: Int, to_own: [u32], to_other: [u32]) {
     0 <= rank < to_own.size <= 64,
     is_front(mask, rank, to_own)
   claim to_other[rank] < 64 and is_front(mask | (u64(1) << to_other[rank]), rank + 1, to_own)
-
-  set_bit_if(mask, to_other[rank], true)
 }
 
 proof fn Orders.has_everything(self, all: u64, size: Int) {

@@ -12,17 +12,6 @@ spec fn is_reshuffled(after: [Pair], before: [Pair]) -> Bool {
     and is_permutation(places_of(after), places_of(before))
 }
 
-proof fn staying_among(after: [Pair], before: [Pair], places: [Point], birds: [Bird]) {
-  require is_reshuffled(after, before), are_among(before, places, birds)
-  claim are_among(after, places, birds)
-
-  permutation_all(birds_of(after), birds_of(before), bird => bird < birds.size)
-  permutation_all(places_of(after), places_of(before), place => place < places.size)
-  prove every i, pair in after {
-    birds_of(after)[i] == pair.bird and places_of(after)[i] == pair.place
-  }
-}
-
 proof fn reshuffling_halves(after: [Pair], sorted: [Pair], before: [Pair], half: Int) {
   require 0 <= half <= sorted.size == after.size, is_reshuffled(sorted, before)
   require is_reshuffled(after[..half], sorted[..half]), is_reshuffled(after[half..], sorted[half..])
@@ -30,7 +19,5 @@ proof fn reshuffling_halves(after: [Pair], sorted: [Pair], before: [Pair], half:
 
   prove birds_of(after) == birds_of(after[..half]) + birds_of(after[half..])
   prove birds_of(sorted) == birds_of(sorted[..half]) + birds_of(sorted[half..])
-  prove places_of(after) == places_of(after[..half]) + places_of(after[half..])
   prove places_of(sorted) == places_of(sorted[..half]) + places_of(sorted[half..])
-  prove is_reshuffled(after, sorted)
 }
