@@ -84,18 +84,31 @@ On cue, each bird that has a berth between it and its place searches for a way i
 These hold for any settings, dancers and shape, whenever a call returns:
 - A flock has the number of birds that you asked for, and no step changes that.
 - A step fails exactly when a dancer's position isn't finite, and then it changes nothing.
-
-## What's checked as it runs
-That steering gives a finite velocity is checked for each bird in every step, and a bug there would panic. Indexes are checked too. It isn't proved that no check fails, but the tests try extreme settings, and up to 2,000 birds on one spot.
-
-## What's only tested
 - Every bird's position is on the backdrop, and so is never a NaN or infinite.
 - No bird's velocity is over the speed limit.
-- A step never takes a bird from outside a dancer's berth to inside it, by the dancer's position in that step. A dancer can still move onto a bird.
+- No bird moves further in a step than the speed limit allows in a frame, apart from rounding. That adds at most a millionth of the distance, and 1.5e-7 of the backdrop's longer side.
+- A step never takes a bird from outside a dancer's berth to inside it, by the dancer's position in that step. So while dancers hold a pose, a bird that's outside their berths stays outside (proved.stet). A dancer can still move onto a bird, and only where a bird ends a step counts.
+- The sorted copy of the flock that a step works on has each of `birds` exactly once, under its own index.
+- On cue, each of the shape's places goes to exactly one bird. Those are the ones from `shape.places`, moved onto the backdrop. Where they lie, and which bird gets which, is only tested.
+- No index is out of range, no sum overflows and no conversion fails in the package's own code, apart from the checks below.
+
+The proofs stop at steering. They hold whatever velocity it asks for, so they say nothing of where birds choose to fly. It's proved that a bird gets that velocity if it's within the limit and the bird isn't on an edge, and that only an edge or a berth cuts its move short (flock/flight.stet).
+
+## What's checked as it runs
+It isn't proved that a step can't panic. Two checks remain, and only a bug in the floating-point arithmetic could fail either:
+- Steering gives each bird a finite velocity, of at most 1e18 along each axis.
+- The search for ways gets a finite distance for each dancer.
+
+To fail them, tests try extreme settings, 2,000 birds on one spot, and birds, dancers and places that coincide or nearly do (tests/awkward.tests).
+
+`Flock(count, settings)` also checks that its own cloud is valid, and a flock of more than 2^32 - 1 birds panics. Counts, such as of frames or of an outline's crossings, are checked for overflow. The proofs don't cover Stet's own libraries, running out of memory or stack, or that a step ends.
+
+## What's only tested
 - A heading is within 4e-7 of its velocity's exact angle.
-- One step agrees with a plain bird-by-bird version in F64 (tests/plain.tests): each velocity to within 1/100,000 of the speed limit, and each position to match, apart from its rounding to an F32. That version is given the package's own `places`, and finds its own ways around the dancers. A bird that would land within rounding of a berth's edge could be stopped by one version and not the other, and one with two ways that tie within rounding could take either. So could a caught bird whose way out is within rounding of one frame's flight fly on from there in one version only.
-- The distance that a bird moves in a frame is within the speed limit, apart from the same rounding.
+- One step agrees with a plain bird-by-bird version in F64 (tests/plain.tests): each velocity to within 1/100,000 of the speed limit, and each position to match, apart from its rounding to an F32. That version shares out the points from `shape.places` itself, and finds its own ways around the dancers. A bird that would land within rounding of a berth's edge could be stopped by one version and not the other, and one with two ways that tie within rounding could take either. So could a caught bird whose way out is within rounding of one frame's flight fly on from there in one version only.
+- The separation, alignment and cohesion sums match a plain loop over every bird, so the grid misses no flockmate. Separation is compared both before and after it levels off.
+- An optimized build agrees with the plain version too (test/optimized.sh). With and without AVX-512, and on 1, 2, 3, 4 or 8 cores, it gives the same bits as a development build (test/same_answers.sh). Both only try the instructions that the testing machine has.
 - Birds on the same spot part. They swirl around dancers.
-- All of "Dancers and cues" above: that birds with a way arrive, that the others wait, and that a caught bird leaves and takes no shortcut. The tests draw stages of up to 29 still or swaying dancers (tests/ways.tests and tests/caught.tests), and groups of up to six who travel (tests/travels.tests). Lifts also cross a shape of 2,000 birds (tests/lifts.tests).
-- Places are spread evenly over a shape, and each goes to one bird. The birds reach them, and fly on afterward.
-- The rehearsal takes seconds at most (test/rehearsal.stet).
+- The rest of "Dancers and cues" above: that birds with a way arrive, that the others come when one opens, and that a caught bird leaves by the shortest way and takes no shortcut. The tests draw stages of up to 29 still or swaying dancers (tests/ways.tests and tests/caught.tests), and groups of up to six who travel (tests/travels.tests). Lifts also cross a shape of 2,000 birds (tests/lifts.tests).
+- Places are spread evenly over a shape. The birds reach them, and fly on afterward.
+- The rehearsal takes seconds at most (test/rehearsal.stet). Excerpts of the benchmark take at most 15% more instructions than they did when last tuned (test/speed.sh). That count needs valgrind and AVX2, and is skipped without them. It doesn't see time that's lost to memory, to waiting cores or in the AVX-512 code.
