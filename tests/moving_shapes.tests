@@ -1,7 +1,8 @@
 // Shapes that are a little different in every frame.
 
-import starlings { Flock, Shape }
-import ./checks { has_arrived, hd, rectangle }
+import random { Rng }
+import starlings { Flock, Point, Shape }
+import ./checks { distance, has_arrived, hd, point, rectangle, slow_frames, step_and_check, unit }
 
 test "the flock settles on an outline that sways by half a pixel" {
   set_time_limit(480s)
@@ -12,5 +13,58 @@ test "the flock settles on an outline that sways by half a pixel" {
     left = 400.0 + 0.5 * (F32(frame) / 60.0).sin()
     flock.step([], Shape.lines([rectangle(left, 200.0, 1100.0, 600.0)]))
     if frame >= 600 { expect has_arrived(flock) }
+  }
+}
+
+// Each of these is how far a shape goes each way. `growth` is a share of its size, and `turn` is in
+// radians.
+data Motion { travel: Point, growth: F32, turn: F32 }
+
+// Without a turn, this rounds nothing, so the shape stays exactly the same in form.
+fn Motion.move(self, spot: Point, seconds: F32) -> Point {
+  swing = (16.0 * (0.5 * seconds).sin()).round() / 16.0
+  turned = spot.rotate(unit(F64(@turn * swing)))
+  hd.size() * 0.5 + turned * (1.0 + @growth * swing) + @travel * swing
+}
+
+fn any_spot(reach: Int, edit rng: Rng) -> Point {
+  point(F32(rng.between(-reach, reach)), F32(rng.between(-reach, reach)))
+}
+
+// The paths cross, nest or lie apart, so they leave plenty of empty space between places.
+fn any_paths(edit rng: Rng) -> List<List<Point>> {
+  List.filled_by(rng.between(1, 4), _ => {
+    (center, reach) = (any_spot(180, edit rng), rng.between(40, 150))
+    List.filled_by(rng.between(3, 6), _ => center + any_spot(reach, edit rng))
+  })
+}
+
+// No point of these shapes moves faster than 40 a second, so a bird trails its place by under 14,
+// and flutters by under 5. One whose place has been in a berth may have had to wait.
+test "birds reach a moving shape, and each stays with its own part of it" (seed: Int) {
+  set_time_limit(120s)
+  var rng = random.new(seed)
+  (paths, is_filled) = (any_paths(edit rng), rng.chance(0.5))
+  motion = Motion {
+    travel: any_spot(rng.choice([1, 20]) else 1, edit rng),
+    growth: rng.choice([F32(0), 1.0 / 32.0]) else 0.0,
+    turn: if is_filled { 0.0 } else { rng.choice([F32(0), 0.05]) else 0.0 },
+  }
+
+  // A soloist or a duet may stand in the shape. They're too few to shut a bird in.
+  dancers = List.filled_by(rng.below(3), _ => hd.size() * 0.5 + any_spot(300, edit rng))
+  var flock = Flock(rng.between(1, 200), slow_frames, seed), covered = Set<Int>()
+  for frame in 0..200 {
+    moved = paths.map(path => path.map(spot => motion.move(spot, F32(frame) / 20.0)))
+    shape = if is_filled { Shape.filled(moved) } else { Shape.lines(moved) }
+    before = flock.places
+    step_and_check(edit flock, dancers, shape)
+    for i, place in flock.places {
+      if frame > 0 { expect distance(place, before[i]) < 10.0 }
+      if dancers.any(dancer => distance(place, dancer) < F64(hd.berth)) { covered.add(i) }
+      if frame >= 140 and not covered.has(i) {
+        expect distance(flock.birds[i].position, place) < 20.0
+      }
+    }
   }
 }
