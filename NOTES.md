@@ -21,7 +21,9 @@
 - A bird whose move would enter a berth hovers for that frame, and keeps its velocity. Only the position at the end of a frame counts, so in free flight a bird may hop over a berth that's narrower than one frame's flight.
 - Birds turn away from an edge before they reach it. One that does reach it stops there, and bounces off in the next frame.
 - Without a shape, the flock cruises at about 70% of the speed limit, around a point that wanders over the backdrop. That point's path is the same for every seed.
-- Places are shared out whenever the shape differs from the last step's. Birds on the left get places on the left, and likewise from top to bottom.
+- As a flock gathers, birds on the left get places on the left, and likewise from top to bottom. Each then keeps its place as the shape moves or changes.
+- If any place moves by over 2% of the backdrop's shorter side in one step, as with a new cue, they're all shared out again in the same way. That goes by the birds' last places, and not by where the birds are.
+- As a filled shape turns or changes its form, the number of places in each of its parts varies, so a few birds cross the space between them.
 - On cue, flockmates can slow a bird on its way, but not stop it, however strong their urges are. While a berth is between it and its place, they slow it by a fifth at most.
 - A bird at its place flutters in a circle, whose radius is under 0.4% of the backdrop's shorter side. It ignores `spacing` there, so a small shape is as dense as it needs to be.
 - Birds trail a moving shape by about a third of a second.

@@ -33,7 +33,7 @@ demo/main.stet is a longer rehearsal, with three dancers and two cues. This draw
 | `Flock.from_birds(birds, settings)` | Starts from your own birds. It fails if one is off the backdrop or too fast. |
 | `flock.step(dancers, shape)` | Moves on by one frame. The shape is optional, and the flock holds it for as long as you pass it. It fails, and changes nothing, if a dancer's position is a NaN or infinite. |
 | `flock.birds` | Has each bird's `position`, its `velocity` in a second, and its `heading()` in radians from the x axis toward the y axis. A bird keeps its index. |
-| `flock.places` | Has each bird's place in the current shape. |
+| `flock.places` | Has each bird's place in the current shape. `flock.place_numbers` has that place's index in `shape.places`. |
 | `Shape.lines(paths)` | Describes a drawing in lines. Each path is a list of points. |
 | `Shape.filled(outlines)` | Describes an area. An outline inside another makes a hole. |
 | `Shape.circle_path(center, radius)` | Makes a path for either of those. |
@@ -105,10 +105,10 @@ To fail them, tests try extreme settings, 2,000 birds on one spot, and birds, da
 
 ## What's only tested
 - A heading is within 4e-7 of its velocity's exact angle.
-- One step agrees with a plain bird-by-bird version in F64 (tests/plain.tests): each velocity to within 1/100,000 of the speed limit, and each position to match, apart from its rounding to an F32. That version shares out the points from `shape.places` itself, and finds its own ways around the dancers. A bird that would land within rounding of a berth's edge could be stopped by one version and not the other, and one with two ways that tie within rounding could take either. So could a caught bird whose way out is within rounding of one frame's flight fly on from there in one version only.
+- One step agrees with a plain bird-by-bird version in F64 (tests/plain.tests): each velocity to within 1/100,000 of the speed limit, and each position to match, apart from its rounding to an F32. That version shares out the points from `shape.places` itself, given each bird's last place, and finds its own ways around the dancers. A bird that would land within rounding of a berth's edge could be stopped by one version and not the other, and one with two ways that tie within rounding could take either. So could a caught bird whose way out is within rounding of one frame's flight fly on from there in one version only.
 - The separation, alignment and cohesion sums match a plain loop over every bird, so the grid misses no flockmate. Separation is compared both before and after it levels off.
 - An optimized build agrees with the plain version too (test/optimized.sh). With and without AVX-512, and on 1, 2, 3, 4 or 8 cores, it gives the same bits as a development build (test/same_answers.sh). Both only try the instructions that the testing machine has.
 - Birds on the same spot part. They swirl around dancers.
 - The rest of "Dancers and cues" above: that birds with a way arrive, that the others come when one opens, and that a caught bird leaves by the shortest way and takes no shortcut. The tests draw stages of up to 29 still or swaying dancers (tests/ways.tests and tests/caught.tests), and groups of up to six who travel (tests/travels.tests). Lifts also cross a shape of 2,000 birds (tests/lifts.tests).
-- Places are spread evenly over a shape. The birds reach them, and fly on afterward.
+- Places are spread evenly over a shape. The birds reach them, keep to them as the shape moves (tests/moving_shapes.tests), and fly on afterward.
 - The rehearsal takes seconds at most (test/rehearsal.stet). Excerpts of the benchmark take at most 15% more instructions than they did when last tuned (test/speed.sh). That count needs valgrind and AVX2, and is skipped without them. It doesn't see time that's lost to memory, to waiting cores or in the AVX-512 code.

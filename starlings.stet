@@ -10,9 +10,10 @@ import math { tau }
 import parallel
 import random
 import ./flock/flight
+import ./flock/following
 import ./flock/moving { Scene, Sky }
+import ./flock/orders { is_an_order }
 import ./flock/shapes
-import ./flock/sharing
 import ./flock/stage
 
 pub type Bird = flight.Bird
@@ -42,8 +43,9 @@ Problem is Shown {
 pub type Flock {
   pub readonly settings: Settings,
   pub readonly birds: List<Bird>,
-  pub readonly frame: Int,           // The number of steps so far.
+  pub readonly frame: Int,  // The number of steps so far.
   pub readonly places: List<Point>,  // Each bird's place in the shape. It's empty if there's none.
+  pub readonly place_numbers: List<u32>,  // The index of each of those in `shape.places`.
   shape: Shape?,
   sky: Sky,
 }
@@ -57,6 +59,8 @@ pub type Flock {
   } else {
     @places.is_empty()
   }
+
+  claim @place_numbers.size == @places.size and is_an_order(@place_numbers)
 
   // Every bird is on the backdrop, which also rules out a NaN.
   claim every bird in @birds {
@@ -101,7 +105,15 @@ pub fn Flock.from_birds(take birds: List<Bird>, settings: Settings) -> Flock fai
     if not stage.is_within_limit(bird.velocity, settings.speed_limit) { fail :bird_too_fast(i) }
   }
 
-  Flock { sky: Sky(birds, settings), settings, birds, frame: 0, places: [], shape: none }
+  Flock {
+    sky: Sky(birds, settings),
+    settings,
+    birds,
+    frame: 0,
+    places: [],
+    place_numbers: [],
+    shape: none,
+  }
 }
 
 // Moves the flock on by one frame. `birds` then has each one's new position and heading. The
@@ -136,11 +148,22 @@ pub fn Flock.step(edit self, dancers: [Point], shape: Shape? = none) fails Probl
   (settings, birds, is_new) = (@settings, @birds[..], shape != @shape)
   seconds = F64(@frame) / F64(settings.frames_per_second)
   edit places = @places
+  edit numbers = @place_numbers
   edit sky = @sky
   (scene, _) = parallel.both_complete(
     () => {
       if is_new {
-        places = if shape is some(cued) { places_in(cued, birds, settings) } else { [] }
+        if shape is some(cued) {
+          following.follow(
+            places_of(cued, birds.size, settings),
+            birds,
+            settings,
+            edit places,
+            edit numbers,
+          )
+        } else {
+          (places, numbers) = ([], [])
+        }
       }
 
       Scene(dancers, not places.is_empty(), seconds, settings)
@@ -155,14 +178,6 @@ pub fn Flock.step(edit self, dancers: [Point], shape: Shape? = none) fails Probl
     settings.is_on_backdrop((old @birds)[i].position)
       and scene.allows((old @birds)[i].position, bird)
   }
-}
-
-// Returns each bird's place.
-fn places_in(shape: Shape, birds: [Bird], settings: Settings) -> List<Point> {
-  require birds.size <= u32.max_value()
-  claim result.size == birds.size and is_permutation(result, places_of(shape, birds.size, settings))
-
-  sharing.share_out(places_of(shape, birds.size, settings), birds)
 }
 
 // A place that's off the backdrop moves to the nearest point on it.

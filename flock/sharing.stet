@@ -8,7 +8,6 @@ part proofs/sharing
 
 import parallel
 import sorted/numbers
-import ./flight { Bird }
 import ./halving { Axis }
 import ./orders { is_an_order }
 import ./stage { Point }
@@ -19,34 +18,33 @@ const least_for_two_cores = 1000
 // The indexes of a bird and of a place.
 data Pair { bird: u32, place: u32 }
 
-// Returns the places in the order of the birds that get them, one each.
+// Takes a point for each bird, and returns the index of each one's place.
 //
 // Birds on the left get places on the left, and likewise from top to bottom. So the flock flows
-// into the shape with few paths crossing, and birds keep their part of a shape that moves or grows.
-pub fn share_out(places: [Point], birds: [Bird]) -> List<Point> {
+// into the shape with few paths crossing.
+pub fn share_out(places: [Point], birds: [Point]) -> List<u32> {
   require places.size == birds.size <= u32.max_value()
-  claim result.size == birds.size and is_permutation(result, places)
+  claim result.size == birds.size and is_an_order(result)
 
   var pairs = List.filled_by(birds.size, i => Pair { bird: u32(i), place: u32(i) })
   line_up(edit pairs, none, 0, places, birds)
   prove is_an_order(birds_of(pairs)) and is_an_order(places_of(pairs))
 
-  var shared = List.filled(birds.size, Point.zero())
-  for pair in pairs { shared[pair.bird] = places[pair.place] }
+  var shared = List.filled(birds.size, u32(0))
+  for pair in pairs { shared[pair.bird] = pair.place }
 
-  spec paired = pairs.map(pair => places.get(pair.place) else Point.zero())
-  proof orders.reordering(paired, shared, birds_of(pairs))
-  proof orders.reordering(paired, places, places_of(pairs))
+  proof orders.reordering(places_of(pairs), shared, birds_of(pairs))
+  proof orders.same_numbers(places_of(pairs), shared)
   shared
 }
 
-fn are_among(pairs: [Pair], places: [Point], birds: [Bird]) -> Bool {
+fn are_among(pairs: [Pair], places: [Point], birds: [Point]) -> Bool {
   pairs.size <= u32.max_value()
     and pairs.all(pair => pair.bird < birds.size and pair.place < places.size)
 }
 
 // Puts each bird beside its place. Both have been sorted `sorts` times, last along `sorted_axis`.
-fn line_up(edit pairs: [Pair], sorted_axis: Axis?, sorts: Int, places: [Point], birds: [Bird]) {
+fn line_up(edit pairs: [Pair], sorted_axis: Axis?, sorts: Int, places: [Point], birds: [Point]) {
   // The prover can't follow a recursion through a closure to a `proved require`, so this is tested
   // as well as proved.
   require 0 <= sorts <= 2, are_among(pairs, places, birds)
@@ -82,7 +80,7 @@ fn line_up_both(
   axis: Axis,
   sorts: Int,
   places: [Point],
-  birds: [Bird],
+  birds: [Point],
 ) {
   require low.size > 0, high.size > 0, 0 <= sorts <= 2
   require are_among(low, places, birds), are_among(high, places, birds)
@@ -139,7 +137,7 @@ fn orders_along(
   axis: Axis,
   pairs: [Pair],
   places: [Point],
-  birds: [Bird],
+  birds: [Point],
 ) -> (List<u32>, List<u32>) {
   proved require are_among(pairs, places, birds)
   claim result.0.size == pairs.size and is_an_order(result.0)
@@ -147,13 +145,13 @@ fn orders_along(
 
   if pairs.size < least_for_two_cores {
     return (
-      order_of(pairs.map(pair => birds[pair.bird].position.component(axis))),
+      order_of(pairs.map(pair => birds[pair.bird].component(axis))),
       order_of(pairs.map(pair => places[pair.place].component(axis))),
     )
   }
 
   parallel.both_complete(
-    () => order_of(pairs.map(pair => birds[pair.bird].position.component(axis))),
+    () => order_of(pairs.map(pair => birds[pair.bird].component(axis))),
     () => order_of(pairs.map(pair => places[pair.place].component(axis))),
   )
 }

@@ -3,13 +3,16 @@ import ./shapes { Shape }
 import /tests/plain_places { plain_share_out }
 
 fn point(x: Int, y: Int) -> Point { Point { x: F32(x), y: F32(y) } }
-fn resting_at(position: Point) -> Bird { Bird { position, velocity: Point.zero() } }
+
+fn places_for(places: [Point], positions: [Point]) -> List<Point> {
+  share_out(places, positions).map(number => places[number])
+}
 
 test "every place is given out once, even where birds or places tie" (
   items: List<(u8, u8, u8, u8)>,
 ) {
   places = items.map(item => point(item.0 % 8, item.1 % 8))
-  shared = share_out(places, items.map(item => resting_at(point(item.2 % 8, item.3 % 8))))
+  shared = places_for(places, items.map(item => point(item.2 % 8, item.3 % 8)))
   expect shared.sorted_by(place => (place.x, place.y))
     == places.sorted_by(place => (place.x, place.y))
 }
@@ -17,11 +20,11 @@ test "every place is given out once, even where birds or places tie" (
 test "birds keep their places in a shape that moves and grows" {
   positions = List.filled_by(100, i => point(i * 37 % 101, i * i * i % 101))
   moved = positions.map(position => position * 3.0 + point(500, -40))
-  expect share_out(moved.reversed(), positions.map(resting_at)) == moved
+  expect places_for(moved.reversed(), positions) == moved
 }
 
 fn expect_plain_sharing(places: [Point], positions: [Point]) {
-  expect share_out(places, positions.map(resting_at)) == plain_share_out(places, positions)
+  expect places_for(places, positions) == plain_share_out(places, positions)
 }
 
 // Few columns or rows make many ties, and a long shape is cut along one axis many times.

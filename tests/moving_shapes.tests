@@ -2,7 +2,9 @@
 
 import random { Rng }
 import starlings { Flock, Point, Shape }
-import ./checks { distance, has_arrived, hd, point, rectangle, slow_frames, step_and_check, unit }
+import ./checks {
+  distance, has_arrived, hd, point, rectangle, slow_frames, step_and_check, step_and_compare, unit,
+}
 
 test "the flock settles on an outline that sways by half a pixel" {
   set_time_limit(480s)
@@ -66,5 +68,36 @@ test "birds reach a moving shape, and each stays with its own part of it" (seed:
         expect distance(flock.birds[i].position, place) < 20.0
       }
     }
+  }
+}
+
+// A fill's places run along level rows, so as this one turns, they jump across its hole. Birds that
+// went with them would fill the hole.
+test "a hollow fill stays hollow as it turns" {
+  set_time_limit(120s)
+  outlines = [rectangle(-300.0, -300.0, 600.0, 600.0), rectangle(-250.0, -250.0, 500.0, 500.0)]
+  middle = hd.size() * 0.5
+  var flock = Flock(300, slow_frames)
+  for frame in 0..200 {
+    turn = unit(0.01 * F64(frame))
+    turned = outlines.map(outline => outline.map(corner => middle + corner.rotate(turn)))
+    step_and_compare(edit flock, [], Shape.filled(turned))
+    if frame >= 100 {
+      expect flock.birds.all(bird => distance(bird.position, middle) > 200.0)
+    }
+  }
+}
+
+test "steps agree with the plain version, however far a shape moves in each" (seed: Int) {
+  var rng = random.new(seed), flock = Flock(rng.below(40), slow_frames, seed)
+  (paths, is_filled) = (any_paths(edit rng), rng.chance(0.5))
+  for _ in 0..10 {
+    center = hd.size() * 0.5 + any_spot(rng.choice([0, 15, 900]) else 0, edit rng)
+    moved = paths.map(path => path.map(spot => center + spot))
+    step_and_compare(
+      edit flock,
+      [],
+      if is_filled { Shape.filled(moved) } else { Shape.lines(moved) },
+    )
   }
 }

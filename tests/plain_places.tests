@@ -5,8 +5,8 @@ import starlings { Flock, Point, Shape }
 
 type Seeker { number: Size, position: Point }
 
-// Returns each bird's place, after a step with this shape. Birds keep the places that they have, if
-// those are the shape's.
+// Returns each bird's place, after a step with this shape. Birds go along with the places that they
+// have, unless one of those jumps.
 pub fn plain_places(flock: Flock, shape: Shape?) -> List<Point> {
   cued = shape else return []
   places = cued.places(flock.birds.size).map(place => Point {
@@ -14,8 +14,19 @@ pub fn plain_places(flock: Flock, shape: Shape?) -> List<Point> {
     y: place.y.clamp(0.0, flock.settings.height),
   })
 
-  if in_order(places) == in_order(flock.places) { return flock.places }
-  plain_share_out(places, flock.birds.map(bird => bird.position))
+  if flock.places.is_empty() {
+    return plain_share_out(places, flock.birds.map(bird => bird.position))
+  }
+
+  kept = flock.place_numbers.map(number => places[number])
+  side = F64(min(flock.settings.width, flock.settings.height))
+  for i, place in kept {
+    if (place.to_f64() - flock.places[i].to_f64()).length() > side / 50.0 {
+      return plain_share_out(places, flock.places)
+    }
+  }
+
+  kept
 }
 
 pub fn in_order(points: [Point]) -> List<Point> { points.sorted_by(each => (each.x, each.y)) }
