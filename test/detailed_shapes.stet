@@ -1,5 +1,6 @@
 // Fails if holding a detailed shape makes a step much slower than holding a plain one.
 
+import math { tau }
 import random
 import starlings { Flock, Point, Settings, Shape }
 
@@ -8,9 +9,21 @@ const settings = Settings(1920.0, 1080.0)
 fn main() {
   corners: List<Point> = [Point.zero(), Point { x: 1920.0, y: 0.0 }, settings.size()]
   plain = step_time(Shape.filled([corners]))
-  detailed = step_time(Shape.filled([waveform(2000)]))
-  Console.print("a step takes {detailed} for a waveform, and {plain} for a triangle")
-  if detailed > plain * 5 { panic("that's too slow") }
+
+  // A shape can have many strokes in a row, many rows, many paths or long ones.
+  times = [
+    ("a filled waveform", step_time(Shape.filled([waveform(2000)]))),
+    ("a line's waveform", step_time(Shape.lines([waveform(1_000_000)]))),
+    ("a smooth disc", step_time(Shape.filled([smooth_circle(1_000_000)]))),
+    ("dots", step_time(Shape.filled(circles(700)))),
+    ("rings", step_time(Shape.lines(circles(8000)))),
+  ]
+
+  for (name, time) in times {
+    Console.print("a step takes {time} for {name}, against {plain}")
+  }
+
+  if times.any(((_, time)) => time > plain * 5) { panic("that's too slow") }
 }
 
 // Returns the outline of the area under a noisy sound.
@@ -21,6 +34,21 @@ fn waveform(samples: Size) -> List<Point> {
   })
 
   wave + [settings.size(), Point { x: 0.0, y: settings.height }]
+}
+
+fn smooth_circle(sides: Size) -> List<Point> {
+  List.filled_by(sides, i => {
+    angle = 0.1 + F32(tau) * F32(i) / F32(sides)
+    settings.size() * 0.5 + Point { x: angle.cos(), y: angle.sin() } * 500.0
+  })
+}
+
+fn circles(count: Size) -> List<List<Point>> {
+  var rng = random.new(1)
+  List.filled_by(count, _ => {
+    (x, y) = rng.float32_pair()
+    Shape.circle_path(Point { x, y } * settings.size(), 10.0)
+  })
 }
 
 // Returns the time of the quickest step, which a busy machine hardly changes.
