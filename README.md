@@ -71,14 +71,16 @@ A step uses every core, and gives the same answer on any number of them. Set `ST
 
 | Dancers | Free flight | A still star | A star that travels and turns |
 |-|-|-|-|
-| 6 | 0.5 ms | 0.7 ms | 1.2 ms |
-| 24 | 0.8 ms | 1.0 ms | 2.4 ms |
+| 6 | 0.5 ms | 0.8 ms | 1.3 ms |
+| 24 | 0.8 ms | 1.1 ms | 3.0 ms |
 
 One core takes about three times as long.
 
 Birds are sorted into a grid, and each one sums its flockmates sixteen at a time, with distance masks (flock/flockmates.stet). The work grows with the number of birds that each can see, so for a larger flock, shrink `sight` and `spacing`.
 
 On cue, each bird that has a berth between it and its place searches for a way in every frame (flock/routes.stet). That grows quickly with the cast, and most when only narrow gaps lead to the shape.
+
+A shape's detail costs little in a step, but building a fill takes time and memory for each corner, times the number of sides that are level with it. A jagged outline of 8,000 points takes half a second and 700 MB. So build a detailed shape once, and pass it in every frame.
 
 ## What's proved
 These hold for any settings, dancers and shape, whenever a call returns:
@@ -111,4 +113,4 @@ To fail them, tests try extreme settings, 2,000 birds on one spot, and birds, da
 - Birds on the same spot part. They swirl around dancers.
 - The rest of "Dancers and cues" above: that birds with a way arrive, that the others come when one opens, and that a caught bird leaves by the shortest way and takes no shortcut. The tests draw stages of up to 29 still or swaying dancers (tests/ways.tests and tests/caught.tests), and groups of up to six who travel (tests/travels.tests). Lifts also cross a shape of 2,000 birds (tests/lifts.tests).
 - Places are spread evenly over a shape. The birds reach them, keep to them as the shape moves (tests/moving_shapes.tests), and fly on afterward.
-- The rehearsal takes seconds at most (test/rehearsal.stet). Excerpts of the benchmark take at most 15% more instructions than they did when last tuned (test/speed.sh). That count needs valgrind and AVX2, and is skipped without them. It doesn't see time that's lost to memory, to waiting cores or in the AVX-512 code.
+- The rehearsal takes seconds at most (test/rehearsal.stet), and holding a detailed shape doesn't slow it much (test/detailed_shapes.stet). Excerpts of the benchmark take at most 15% more instructions than they did when last tuned (test/speed.sh). That count needs valgrind and AVX2, and is skipped without them. It doesn't see time that's lost to memory, to waiting cores or in the AVX-512 code.

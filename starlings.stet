@@ -46,20 +46,13 @@ pub type Flock {
   pub readonly frame: Int,  // The number of steps so far.
   pub readonly places: List<Point>,  // Each bird's place in the shape. It's empty if there's none.
   pub readonly place_numbers: List<u32>,  // The index of each of those in `shape.places`.
-  shape: Shape?,
   sky: Sky,
 }
   // The sorted birds are these birds, each once and under its own index.
   claim @sky.sorted.holds(@birds)
 
-  // On cue, each of the shape's places goes to exactly one bird.
-  claim if @shape is some(shape) {
-    @places.size == @birds.size
-      and is_permutation(@places, places_of(shape, @birds.size, @settings))
-  } else {
-    @places.is_empty()
-  }
-
+  // Either no bird has a place, or each has a different one of the shape's.
+  claim @places.is_empty() or @places.size == @birds.size
   claim @place_numbers.size == @places.size and is_an_order(@place_numbers)
 
   // Every bird is on the backdrop, which also rules out a NaN.
@@ -105,15 +98,7 @@ pub fn Flock.from_birds(take birds: List<Bird>, settings: Settings) -> Flock fai
     if not stage.is_within_limit(bird.velocity, settings.speed_limit) { fail :bird_too_fast(i) }
   }
 
-  Flock {
-    sky: Sky(birds, settings),
-    settings,
-    birds,
-    frame: 0,
-    places: [],
-    place_numbers: [],
-    shape: none,
-  }
+  Flock { sky: Sky(birds, settings), settings, birds, frame: 0, places: [], place_numbers: [] }
 }
 
 // Moves the flock on by one frame. `birds` then has each one's new position and heading. The
@@ -124,7 +109,18 @@ pub fn Flock.step(edit self, dancers: [Point], shape: Shape? = none) fails Probl
   claim succeeds == dancers.all(dancer => dancer.is_finite())
   claim if fails { identical(self, old self) }
   claim @birds.size == old @birds.size and identical(@settings, old @settings)
-  claim if succeeds { identical(@shape, shape) or @shape == shape }
+
+  // On cue, each of the shape's places goes to exactly one bird.
+  claim if succeeds {
+    if shape is some(cued) {
+      spec all = places_of(cued, @birds.size, @settings)
+      @places.size == @birds.size
+        and is_permutation(@places, all)
+        and every i, number in @place_numbers { identical(@places[i], all[number]) }
+    } else {
+      @places.is_empty()
+    }
+  }
 
   // No bird flies into a berth, though a dancer may step onto a bird.
   claim every i, bird in @birds {
@@ -145,25 +141,18 @@ pub fn Flock.step(edit self, dancers: [Point], shape: Shape? = none) fails Probl
   if dancers.find_where(dancer => not dancer.is_finite()) is some(i) { fail :dancer_not_finite(i) }
 
   // The flockmates' sums don't depend on the cue, so cores work on both at once.
-  (settings, birds, is_new) = (@settings, @birds[..], shape != @shape)
+  (settings, birds) = (@settings, @birds[..])
   seconds = F64(@frame) / F64(settings.frames_per_second)
   edit places = @places
   edit numbers = @place_numbers
   edit sky = @sky
   (scene, _) = parallel.both_complete(
     () => {
-      if is_new {
-        if shape is some(cued) {
-          following.follow(
-            places_of(cued, birds.size, settings),
-            birds,
-            settings,
-            edit places,
-            edit numbers,
-          )
-        } else {
-          (places, numbers) = ([], [])
-        }
+      if shape is some(cued) {
+        all = places_of(cued, birds.size, settings)
+        following.follow(all, birds, settings, edit places, edit numbers)
+      } else {
+        (places, numbers) = ([], [])
       }
 
       Scene(dancers, not places.is_empty(), seconds, settings)
@@ -171,7 +160,6 @@ pub fn Flock.step(edit self, dancers: [Point], shape: Shape? = none) fails Probl
     () => sky.sense(settings),
   )
 
-  if is_new { @shape = shape }
   @sky.move(scene, @places, edit @birds)
   @frame += 1
   prove every i, bird in @birds {

@@ -33,8 +33,8 @@ ShapeProblem is Shown {
 data Stroke { from: Vec2<F64>, to: Vec2<F64>, start: F64, end: F64 }
 
 // A filled shape's strokes are level, and `row_ends` has the area up to the end of each row of
-// them. A shape of lines has no rows.
-pub type Shape { strokes: List<Stroke>, row_ends: List<F64> } where strokes.size > 0
+// them. A shape of lines has no rows. There may be millions of either, so copies share them.
+pub type Shape { strokes: Frozen<List<Stroke>>, row_ends: Frozen<List<F64>> } where strokes.size > 0
 
 pub Shape is Equal
 
@@ -52,7 +52,7 @@ pub fn Shape.lines(paths: [List<Point>]) -> Shape fails ShapeProblem {
   }
 
   if strokes.is_empty() { fail :nothing_to_cover }
-  Shape { strokes, row_ends: [] }
+  Shape { strokes: Frozen.of(strokes), row_ends: Frozen.of([]) }
 }
 
 // Returns the area inside some outlines, which are closed for you. An outline inside another makes
@@ -83,7 +83,7 @@ pub fn Shape.filled(outlines: [List<Point>]) -> Shape fails ShapeProblem {
   }
 
   if strokes.is_empty() { fail :nothing_to_cover }
-  Shape { strokes, row_ends }
+  Shape { strokes: Frozen.of(strokes), row_ends: Frozen.of(row_ends) }
 }
 
 // Returns a closed path, which makes a ring in `Shape.lines` and a disc in `Shape.filled`.
@@ -113,7 +113,7 @@ pub fn Shape.places(self, count: Size) -> List<Point> {
 
 // `first` is the number of the first of these places, among all of them.
 fn Shape.place_on_lines(self, first: Size, share: F64, edit places: [Point]) {
-  var stroke = stroke_at(@strokes, (F64(first) + 0.5) * share)
+  var stroke: Size = 0
   for i, edit place in places {
     amount = (F64(first + i) + 0.5) * share
     stroke = @next_stroke_at(stroke, amount)
@@ -126,14 +126,13 @@ fn Shape.place_on_lines(self, first: Size, share: F64, edit places: [Point]) {
 fn Shape.place_in_rows(self, first: Size, share: F64, edit places: [Point]) {
   require not @row_ends.is_empty()
 
-  last_row = @row_ends.size - 1
-  var row = @row_ends[..last_row].partition_point(end => end < (F64(first) + 0.5) * share)
-  var low = stroke_at(@strokes, @row_start(row)), high = @next_stroke_at(low, @row_ends[row])
+  var row: Size = 0, low: Size = 0, high = @next_stroke_at(0, @row_ends[0])
   for i, edit place in places {
     middle = F64(first + i) + 0.5
-    while row < last_row and @row_ends[row] < middle * share {
-      row += 1
-      (low, high) = (high, @next_stroke_at(high, @row_ends[row]))
+    if @row_ends[row] < middle * share {
+      row = skip_while(@row_ends, row, end => end < middle * share)
+      low = @next_stroke_at(low, @row_start(row))
+      high = @next_stroke_at(low, @row_ends[row])
     }
 
     (start, turns) = (@row_start(row), middle * golden_fraction)
@@ -163,14 +162,26 @@ inline fn stroke_at(strokes: [Stroke], amount: F64) -> Size {
   index
 }
 
-// Does the same, for a stroke that's known to be at `from` or soon after.
-fn Shape.next_stroke_at(self, from: Size, amount: F64) -> Size {
+// Does the same, for a stroke that's known to be at `from` or after it.
+inline fn Shape.next_stroke_at(self, from: Size, amount: F64) -> Size {
   require from < @strokes.size
   claim from <= result < @strokes.size
 
-  var index = from
-  while index < @strokes.size - 1 and @strokes[index].end < amount { index += 1 }
-  index
+  skip_while(@strokes, from, stroke => stroke.end < amount)
+}
+
+// Returns the index of the first item from `from` on that isn't early, or else of the last. Its
+// strides double, so it's quick whether that's the next item or millions further on.
+inline fn skip_while<T>(items: [T], from: Size, is_early: fn(T) -> Bool) -> Size {
+  require from < items.size
+  claim from <= result < items.size
+
+  var start = from, end = from
+  while end < items.size - 1 and is_early(items[end]) {
+    (start, end) = (end + 1, min(2 * end - from + 1, items.size - 1))
+  }
+
+  start + items[start..end].partition_point(is_early)
 }
 
 fn Stroke.point_at(self, amount: F64) -> Point {

@@ -23,7 +23,11 @@ fn plain_filled(outlines: [List<Point>]) -> Shape? {
     row_ends.push(covered(strokes))
   }
 
-  if strokes.is_empty() { none } else { Shape { strokes, row_ends } }
+  if strokes.is_empty() {
+    none
+  } else {
+    Shape { strokes: Frozen.of(strokes), row_ends: Frozen.of(row_ends) }
+  }
 }
 
 fn plain_crossings(outline: [Point], y: F64) -> List<F64> {
@@ -37,7 +41,7 @@ fn plain_crossings(outline: [Point], y: F64) -> List<F64> {
 }
 
 fn plain_places(shape: Shape, count: Size) -> List<Point> {
-  (strokes, row_ends) = (shape.strokes, shape.row_ends)
+  (strokes, row_ends) = (shape.strokes.value, shape.row_ends.value)
   share = covered(strokes) / F64(count)
   List.filled_by(count, i => {
     var amount = (F64(i) + 0.5) * share
