@@ -2,6 +2,10 @@
 
 ## Open questions about the spec
 - Does rule 5 have to hold for dancers who cover most of a berth's radius in one frame? That takes a far smaller berth or a far higher speed limit than the default. In rare poses such a group still carries a bird along, and README.md says to take more steps.
+- May a bird that's ringed by dancers leave through another berth? Today it stays. When six dancers closed around a seventh, 5 of 2,000 birds stayed inside the berths for as long as the pose was held.
+- Should a berth also stop a bird that would cross it within one frame? Today only the end of a frame counts. At 20 frames a second, 2,000 birds hopped a berth of 3 pixels 136 times in a minute, and one of the default size never.
+- How large a cast has to run live? On cue, with 2,000 birds, a close line of 30 dancers takes 5 ms a frame, 50 take 26 ms, and 100 take half a second. Limiting the search would be quicker, but some birds would then miss a way.
+- Should settings be refused if a frame's flight is too short to change an F32 position? Today such birds stand still. That takes a flight of under a ten-millionth of the backdrop, such as 40 pixels a second at a million frames a second.
 
 ## Rules that must always hold
 1. No bird ever flies faster than the speed limit.
@@ -27,6 +31,7 @@
 - On cue, flockmates can slow a bird on its way, but not stop it, however strong their urges are. While a berth is between it and its place, they slow it by a fifth at most.
 - A bird at its place flutters in a circle, whose radius is under 0.4% of the backdrop's shorter side. It ignores `spacing` there, so a small shape is as dense as it needs to be.
 - Birds trail a moving shape by about a third of a second.
+- Where two outlines of a fill overlap, the overlap is a hole too. A path of one point has no length, and gets no birds.
 - A place that's off the backdrop moves to the nearest point on it, so several birds may share a corner.
 - A dancer's berth comes before a shape. A bird whose place is in a berth waits at the nearest point outside it, if it can get there, and one whose place is just outside goes right to it.
 - A bird that isn't moving has no meaningful heading, but its heading is still a finite number.

@@ -91,10 +91,10 @@ These hold for any settings, dancers and shape, whenever a call returns:
 - No bird moves further in a step than the speed limit allows in a frame, apart from rounding. That adds at most a millionth of the distance, and 1.5e-7 of the backdrop's longer side.
 - A step never takes a bird from outside a dancer's berth to inside it, by the dancer's position in that step. So while dancers hold a pose, a bird that's outside their berths stays outside (proved.stet). A dancer can still move onto a bird, and only where a bird ends a step counts.
 - The sorted copy of the flock that a step works on has each of `birds` exactly once, under its own index.
-- On cue, each of the shape's places goes to exactly one bird. Those are the ones from `shape.places`, moved onto the backdrop. Where they lie, and which bird gets which, is only tested.
+- On cue, each of the shape's places goes to exactly one bird. Those are the ones from `shape.places`, moved onto the backdrop. Where they lie, which bird gets which, and that it keeps it from step to step, are only tested.
 - No index is out of range, no sum overflows and no conversion fails in the package's own code, apart from the checks below.
 
-The proofs stop at steering. They hold whatever velocity it asks for, so they say nothing of where birds choose to fly. It's proved that a bird gets that velocity if it's within the limit and the bird isn't on an edge, and that only an edge or a berth cuts its move short (flock/flight.stet).
+These rules say what birds never do, and a flock that never moved would keep them all. Where birds choose to fly is only tested. The function that moves them is proved to give a bird the velocity that it wants, if that's within the limit and the bird isn't on an edge, and to cut a move short only at an edge or a berth (flock/flight.stet). That a step uses its answer is only tested.
 
 ## What's checked as it runs
 It isn't proved that a step can't panic. Two checks remain, and only a bug in the floating-point arithmetic could fail either:
