@@ -1,0 +1,39 @@
+// What a designer asks of the flock in one step, and when that's refused.
+
+import ./shapes { Shape }
+import ./stage { Point, Settings }
+
+// Asks for `count` birds in a shape. A cue is known by its number from step to step.
+pub data Cue { number: Int, shape: Shape, count: Size }
+
+// `too_many_birds` holds the number that were asked for, which may not fit in an Int, and then the
+// number in the flock.
+pub type CueProblem = number_repeated(Int) | too_many_birds(i128, Size)
+
+CueProblem is Shown {
+  fn text(self) -> Text {
+    match self {
+      :number_repeated(number) => "more than one cue is numbered {number}"
+      :too_many_birds(asked, size) => "the cues ask for {asked} birds of {size}"
+    }
+  }
+}
+
+// A place that's off the backdrop moves to the nearest point on it.
+pub fn Cue.places(self, settings: Settings) -> List<Point> {
+  claim result.size == @count
+
+  @shape.places(@count).map(place => place.max(Point.zero()).min(settings.size()))
+}
+
+// Names the lowest repeated number, so that the order of the cues doesn't matter.
+pub fn check(cues: [Cue], flock_size: Size) fails CueProblem {
+  numbers = cues.map(cue => cue.number).sorted()
+  for i in 1..numbers.size {
+    if numbers[i - 1] == numbers[i] { fail :number_repeated(numbers[i]) }
+  }
+
+  var asked: i128 = 0
+  for cue in cues { asked += cue.count }
+  if asked > flock_size { fail :too_many_birds(asked, flock_size) }
+}
