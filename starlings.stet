@@ -9,14 +9,18 @@ must be proved
 import math { tau }
 import parallel
 import random
+import ./flock/casting { Cast }
+import ./flock/cues { check_cues }
 import ./flock/flight
 import ./flock/following
-import ./flock/moving { Scene, Sky }
-import ./flock/orders { is_an_order }
+import ./flock/moving { Scene }
 import ./flock/shapes
+import ./flock/skies { Skies }
 import ./flock/stage
 
 pub type Bird = flight.Bird
+pub type Cue = cues.Cue
+pub type CueProblem = cues.CueProblem
 pub type FrameRate = stage.FrameRate
 pub type Length = stage.Length
 pub type Point = stage.Point
@@ -44,17 +48,14 @@ pub type Flock {
   pub readonly settings: Settings,
   pub readonly birds: List<Bird>,
   pub readonly frame: Int,  // The number of steps so far.
-  pub readonly places: List<Point>,  // Each bird's place in the shape. It's empty if there's none.
-  pub readonly place_numbers: List<u32>,  // The index of each of those in `shape.places`.
-  sky: Sky,
+
+  // Each bird's place, and that place's index in `shape.places` for its cue. Both are zero for a
+  // free bird, and are empty if every bird is free.
+  pub readonly places: List<Point>,
+  pub readonly place_numbers: List<u32>,
+  cast: Cast,
+  skies: Skies,
 }
-  // The sorted birds are these birds, each once and under its own index.
-  claim @sky.sorted.holds(@birds)
-
-  // Either no bird has a place, or each has a different one of the shape's.
-  claim @places.is_empty() or @places.size == @birds.size
-  claim @place_numbers.size == @places.size and is_an_order(@place_numbers)
-
   // Every bird is on the backdrop, which also rules out a NaN.
   claim every bird in @birds {
     0.0 <= bird.position.x <= @settings.width and 0.0 <= bird.position.y <= @settings.height
@@ -98,13 +99,30 @@ pub fn Flock.from_birds(take birds: List<Bird>, settings: Settings) -> Flock fai
     if not stage.is_within_limit(bird.velocity, settings.speed_limit) { fail :bird_too_fast(i) }
   }
 
-  Flock { sky: Sky(birds, settings), settings, birds, frame: 0, places: [], place_numbers: [] }
+  cast = Cast(birds.size)
+  skies = Skies(cast, birds, settings)
+  Flock { settings, birds, frame: 0, places: [], place_numbers: [], cast, skies }
+}
+
+// Returns the number of the cue that has the bird with this index, or none if it's free.
+pub fn Flock.cue_of(self, bird: Size) -> Int? {
+  require bird < @birds.size
+
+  @cast.cue_of[bird]
+}
+
+// Returns that bird's place, or none if it's free.
+pub fn Flock.place_of(self, bird: Size) -> Point? {
+  require bird < @birds.size
+
+  if @cue_of(bird) is none { none } else { @places[bird] }
 }
 
 // Moves the flock on by one frame. `birds` then has each one's new position and heading. The
 // dancers may be anywhere, even off the backdrop, and may come and go.
 //
 // The flock gathers into a shape for as long as each step is given one, which may move or change.
+// That's the same as giving `step_with_cues` a cue 0 with every bird.
 pub fn Flock.step(edit self, dancers: [Point], shape: Shape? = none) fails Problem {
   claim succeeds == dancers.all(dancer => dancer.is_finite())
   claim if fails { identical(self, old self) }
@@ -113,7 +131,7 @@ pub fn Flock.step(edit self, dancers: [Point], shape: Shape? = none) fails Probl
   // On cue, each of the shape's places goes to exactly one bird.
   claim if succeeds {
     if shape is some(cued) {
-      spec all = places_of(cued, @birds.size, @settings)
+      spec all = Cue { number: 0, shape: cued, count: @birds.size }.places(@settings)
       @places.size == @birds.size
         and is_permutation(@places, all)
         and every i, number in @place_numbers { identical(@places[i], all[number]) }
@@ -138,39 +156,50 @@ pub fn Flock.step(edit self, dancers: [Point], shape: Shape? = none) fails Probl
     }
   }
 
-  if dancers.find_where(dancer => not dancer.is_finite()) is some(i) { fail :dancer_not_finite(i) }
-
-  // The flockmates' sums don't depend on the cue, so cores work on both at once.
-  (settings, birds) = (@settings, @birds[..])
-  seconds = F64(@frame) / F64(settings.frames_per_second)
-  edit places = @places
-  edit numbers = @place_numbers
-  edit sky = @sky
-  (scene, _) = parallel.both_complete(
-    () => {
-      if shape is some(cued) {
-        all = places_of(cued, birds.size, settings)
-        following.follow(all, birds, settings, edit places, edit numbers)
-      } else {
-        (places, numbers) = ([], [])
-      }
-
-      Scene(dancers, not places.is_empty(), seconds, settings)
-    },
-    () => sky.sense(settings),
-  )
-
-  @sky.move(scene, @places, edit @birds)
-  @frame += 1
-  prove every i, bird in @birds {
-    settings.is_on_backdrop((old @birds)[i].position)
-      and scene.allows((old @birds)[i].position, bird)
+  check_dancers(dancers)
+  if shape is some(cued) {
+    @advance(dancers, [Cue { number: 0, shape: cued, count: @birds.size }])
+  } else {
+    @advance(dancers, [])
   }
 }
 
-// A place that's off the backdrop moves to the nearest point on it.
-fn places_of(shape: Shape, count: Size, settings: Settings) -> List<Point> {
-  claim result.size == count
+// Does the same with any number of cues, in any order. Each has its own share of the flock for as
+// long as each step is given its number, and the other birds are free.
+pub fn Flock.step_with_cues(edit self, dancers: [Point], cues: [Cue]) fails Problem | CueProblem {
+  check_dancers(dancers)
+  check_cues(cues, @birds.size)
+  @advance(dancers, cues)
+}
 
-  shape.places(count).map(place => place.max(Point.zero()).min(settings.size()))
+fn check_dancers(dancers: [Point]) fails Problem {
+  if dancers.find_where(dancer => not dancer.is_finite()) is some(i) { fail :dancer_not_finite(i) }
+}
+
+fn Flock.advance(edit self, dancers: [Point], cues: [Cue]) {
+  if not @cast.suits(cues) { @change_cast(cues) }
+
+  // The flockmates' sums don't depend on the places, so cores work on both at once.
+  (settings, cast) = (@settings, @cast)
+  seconds = F64(@frame) / F64(settings.frames_per_second)
+  edit places = @places[..]
+  edit numbers = @place_numbers[..]
+  edit skies = @skies
+  (scene, _) = parallel.both_complete(
+    () => {
+      following.follow(cues, cast, settings, edit places, edit numbers)
+      Scene(dancers, not places.is_empty(), seconds, settings)
+    },
+    () => skies.sense(settings),
+  )
+
+  @skies.move(scene, @places, edit @birds)
+  @frame += 1
+}
+
+fn Flock.change_cast(edit self, cues: [Cue]) {
+  cast = @cast.next(cues, @birds, @settings)
+  following.change_cast(cues, @cast, cast, @birds, @settings, edit @places, edit @place_numbers)
+  @skies.regroup(@cast, cast, @birds, @settings)
+  @cast = cast
 }

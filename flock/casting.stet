@@ -35,7 +35,7 @@ pub fn Cast.suits(self, cues: [Cue]) -> Bool { @counts == counts_of(cues) }
 
 fn counts_of(cues: [Cue]) -> Map<Int, Size> { Map.of(cues, cue => (cue.number, cue.count)) }
 
-// Returns the cast for a step with these cues, which have passed `cues.check`.
+// Returns the cast for a step with these cues, which have passed `check_cues`.
 pub fn Cast.next(self, cues: [Cue], birds: [Bird], settings: Settings) -> Cast {
   var cue_of = copy @cue_of
   counts = counts_of(cues)

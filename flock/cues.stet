@@ -27,7 +27,7 @@ pub fn Cue.places(self, settings: Settings) -> List<Point> {
 }
 
 // Names the lowest repeated number, so that the order of the cues doesn't matter.
-pub fn check(cues: [Cue], flock_size: Size) fails CueProblem {
+pub fn check_cues(cues: [Cue], flock_size: Size) fails CueProblem {
   numbers = cues.map(cue => cue.number).sorted()
   for i in 1..numbers.size {
     if numbers[i - 1] == numbers[i] { fail :number_repeated(numbers[i]) }

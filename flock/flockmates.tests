@@ -12,7 +12,7 @@ fn bird(x: F32, y: F32, velocity_x: F32 = 0.0) -> Bird {
 data Senses { separation: Point, alignment: Point, cohesion: Point }
 
 fn urges_by_bird(birds: [Bird], settings: Settings) -> List<Point> {
-  sorted = Grid(birds, settings)
+  sorted = Grid(birds, List.filled_by(birds.size, i => u32(i)), settings)
   var found = List.filled(birds.size.ceil_div(lanes), Points.zero())
   find_urges(sorted, settings, edit found)
   var by_bird = List.filled(birds.size, Point.zero())
@@ -25,7 +25,7 @@ fn urges_by_bird(birds: [Bird], settings: Settings) -> List<Point> {
 
 // Returns each bird's sum of pushes, in spacings, before it levels off.
 fn pushes_by_bird(birds: [Bird], settings: Settings) -> List<Vec2<F64>> {
-  sorted = Grid(birds, settings)
+  sorted = Grid(birds, List.filled_by(birds.size, i => u32(i)), settings)
   var fringe = Fringe(), close = Close(), by_bird = List.filled(birds.size, Vec2<F64>.zero())
   var slot: Size = 0
   while slot < birds.size {
@@ -141,4 +141,15 @@ test "the sums match a plain loop with any settings" (settings: Settings, count:
 test "the sums match a plain loop when the lists of flockmates fill up" {
   set_time_limit(120s)
   expect_plain_sums(scatter(1500, hd, each(F32(12), 60.0), 2), Settings { ..hd, spacing: 30.0 })
+}
+
+test "a grid of some birds has them under their own indexes, and leaves the others out" {
+  birds = [bird(100.0, 100.0, 70.0), bird(105.0, 100.0), bird(101.0, 101.0), bird(100.0, 100.0)]
+  sorted = Grid(birds, [1, 3], hd)
+  var found = [Points.zero()]
+  find_urges(sorted, hd, edit found)
+
+  expect sorted.numbers[..sorted.count].sorted() == [1, 3]
+  alone = urges_by_bird([birds[1], birds[3]], hd)
+  for slot in 0..2 { expect found[0].at(slot) == alone[sorted.numbers[slot] / 2] }
 }

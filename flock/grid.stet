@@ -1,9 +1,10 @@
-// Sorts the birds into level strips, and from left to right in each. So birds in neighboring slots
-// are near each other, and their flockmates lie in a few unbroken runs of memory.
+// Sorts a team of birds into level strips, and from left to right in each. So birds in neighboring
+// slots are near each other, and their flockmates lie in a few unbroken runs of memory.
 
 import parallel
 import ./counting
 import ./flight { Bird, Birds }
+import ./orders { is_distinct }
 import ./rows { Points, Row, first_lanes, lanes }
 import ./stage { Length, Point, Settings }
 
@@ -64,7 +65,6 @@ pub type Grid {
     and x.size >= count + lanes
   claim @count <= u32.max_value()
   claim @starts.size == (@strips.last + 1) * (@columns.last + 1) + 1
-  claim every slot in 0..@count { @numbers[slot] < @count }
   claim every start in @starts { start <= @count }
 
 pub spec fn Grid.strip_count(self) -> Int { @strips.last + 1 }
@@ -80,23 +80,13 @@ spec fn bird_of(x: F32, y: F32, velocity_x: F32, velocity_y: F32) -> Bird {
   Bird { position: Point { x, y }, velocity: Point { x: velocity_x, y: velocity_y } }
 }
 
-// Whether the grid has just these birds, each once and under its own index.
-pub spec fn Grid.holds(self, birds: [Bird]) -> Bool {
-  @count == birds.size
-    and (every slot in 0..@count {
-      @numbers[slot] < @count and identical(@bird(slot), birds[@numbers[slot]])
-    })
-    and every b in 0..@count {
-      every a in 0..b { @numbers[a] != @numbers[b] }
+// Whether the grid has just the team's birds, each once and under its own index in `birds`.
+pub spec fn Grid.holds(self, birds: [Bird], team: [u32]) -> Bool {
+  is_permutation(@numbers[..@count], team)
+    and is_distinct(@numbers[..@count])
+    and every slot in 0..@count {
+      @numbers[slot] < birds.size and identical(@bird(slot), birds[@numbers[slot]])
     }
-}
-
-// No bird is missing, since there are as many slots as birds.
-pub proof fn Grid.has_every_bird(self, birds: [Bird], i: Int) {
-  require @holds(birds), 0 <= i < birds.size
-  claim any slot in 0..@count { @numbers[slot] == i }
-
-  pigeonhole_in_range(@numbers[..@count], number => number, 0, @count)
 }
 
 // Birds that are waiting to be sorted, and the cell of each. The last row may have spare lanes.
@@ -114,36 +104,41 @@ pub spec fn bird_in(rows: [Numbered], i: Int) -> Bird {
   rows[i / lanes].birds.at(i % lanes)
 }
 
-// Whether the rows start with just these birds, each once and under its own index.
-pub spec fn rows_hold(rows: [Numbered], birds: [Bird]) -> Bool {
-  birds.size <= rows.size * lanes
-    and (every i in 0..birds.size {
-      number_in(rows, i) < birds.size and identical(bird_in(rows, i), birds[number_in(rows, i)])
-    })
-    and every b in 0..birds.size {
-      every a in 0..b { number_in(rows, a) != number_in(rows, b) }
-    }
+pub spec fn numbers_in(rows: [Numbered], count: Int) -> [u32] {
+  require 0 <= count <= rows.size * lanes
+  claim result.size == count and every i in 0..count { result[i] == number_in(rows, i) }
+
+  if count == 0 { [] } else { numbers_in(rows, count - 1) + [number_in(rows, count - 1)] }
 }
 
-pub fn Grid.new(birds: [Bird], settings: Settings) -> Grid {
-  require birds.size <= u32.max_value()
-  claim result.holds(birds)
+// Whether the rows start with that many of these birds, each under its own index.
+pub spec fn rows_hold(rows: [Numbered], count: Int, birds: [Bird]) -> Bool {
+  count <= rows.size * lanes and every i in 0..count {
+    number_in(rows, i) < birds.size and identical(bird_in(rows, i), birds[number_in(rows, i)])
+  }
+}
+
+// `team` has the indexes of the birds to sort.
+pub fn Grid.new(birds: [Bird], team: [u32], settings: Settings) -> Grid {
+  require team.size <= u32.max_value()
+  proved require is_distinct(team) and every bird in team { bird < birds.size }
+  claim result.holds(birds, team)
 
   // A strip is about as high as a row of birds in it is wide. If the reach is tiny, the cells grow
   // instead, so that their number stays in proportion to the birds.
   reach: Length = max(settings.sight, settings.spacing)
-  room = usual_cover * settings.width * settings.height / F32(birds.size + 1)
+  room = usual_cover * settings.width * settings.height / F32(team.size + 1)
   height = (room * F32(lanes)).sqrt().clamp(reach / 6.0, reach * 0.7)
-  max_strips = birds.size.isqrt() + 1
+  max_strips = team.size.isqrt() + 1
   strips = Ruler(settings.height, height, max_strips)
   columns = Ruler(settings.width, height / 3.0, 4 * max_strips)
 
-  slots = birds.size.round_up(lanes) + lanes
+  slots = team.size.round_up(lanes) + lanes
   var grid = Grid {
     strips,
     columns,
     starts: List.filled((strips.last + 1) * (columns.last + 1) + 1, 0),
-    count: birds.size,
+    count: team.size,
     x: List.filled(slots, 0.0),
     y: List.filled(slots, 0.0),
     velocity_x: List.filled(slots, 0.0),
@@ -151,21 +146,23 @@ pub fn Grid.new(birds: [Bird], settings: Settings) -> Grid {
     numbers: List.filled(slots, 0),
   }
 
-  rows = List.filled_by(birds.size.ceil_div(lanes), row => row_of(birds, row))
+  rows = List.filled_by(team.size.ceil_div(lanes), row => row_of(birds, team, row))
 
-  grid.sort(Unsorted { rows, cells: birds.map(bird => grid.cell_at(bird.position)) })
+  grid.sort(Unsorted { rows, cells: team.map(bird => grid.cell_at(birds[bird].position)) })
   grid
 }
 
 // The last bird fills up the last row.
-fn row_of(birds: [Bird], row: Size) -> Numbered {
-  require row * lanes < birds.size <= u32.max_value()
-  claim every k in 0..min(lanes, birds.size - row * lanes) {
-    result.numbers[k] == row * lanes + k and identical(result.birds.at(k), birds[row * lanes + k])
+fn row_of(birds: [Bird], team: [u32], row: Size) -> Numbered {
+  require row * lanes < team.size
+  proved require every bird in team { bird < birds.size }
+  claim every k in 0..min(lanes, team.size - row * lanes) {
+    result.numbers[k] == team[row * lanes + k]
+      and identical(result.birds.at(k), birds[team[row * lanes + k]])
   }
 
   var numbers = [u32(0); lanes]
-  for k in 0..lanes { numbers[k] = u32(min(row * lanes + k, birds.size - 1)) }
+  for k in 0..lanes { numbers[k] = team[min(row * lanes + k, team.size - 1)] }
   positions = Points.by(k => birds[numbers[k]].position)
   Numbered {
     birds: Birds { positions, velocities: Points.by(k => birds[numbers[k]].velocity) },
@@ -191,12 +188,15 @@ pub inline fn Grid.cells_of(self, positions: Points) -> [u32; lanes] {
 pub fn Grid.sort(edit self, unsorted: Unsorted) {
   proved require unsorted.rows.size * lanes >= @count and unsorted.cells.size >= @count
   proved require every i in 0..@count { unsorted.cells[i] < @cell_count() }
-  proved require every i in 0..@count { number_in(unsorted.rows, i) < @count }
   claim @count == old @count and @cell_count() == (old self).cell_count()
 
   // Each bird is kept exactly once, under its own index.
-  claim every birds: List<Bird> {
-    if birds.size == @count and rows_hold(unsorted.rows, birds) { @holds(birds) }
+  claim is_permutation(@numbers[..@count], numbers_in(unsorted.rows, @count))
+  claim every slot in 0..@count {
+    any i in 0..@count {
+      @numbers[slot] == number_in(unsorted.rows, i)
+        and identical(@bird(slot), bird_in(unsorted.rows, i))
+    }
   }
 
   // For now, these say where each slot's bird is among the unsorted ones.
@@ -312,7 +312,6 @@ pub inline fn Grid.runs_near(self, point: Point, radius: F32, strip: Size, end: 
 // Returns a row of birds. If too few are left, the first one fills it up.
 pub inline fn Grid.row(self, slot: Size) -> Numbered {
   require slot < @count
-  claim every number in result.numbers { number < @count }
   claim every k in 0..lanes {
     result.numbers[k] == @numbers[if slot + k < @count { slot + k } else { slot }]
   }

@@ -1,4 +1,4 @@
-// Moves the whole flock on by one frame, a row of birds at a time and on all cores.
+// Moves a team of birds on by one frame, a row of birds at a time and on all cores.
 
 part proofs/moving
 
@@ -21,7 +21,7 @@ import ./wides { Vecs }
 // The number of rows that one core takes at a time.
 const batch = 8
 
-// What every bird reacts to in one frame. There's only a chart while the flock has places.
+// What every bird reacts to in one frame. There's only a chart while some bird is on cue.
 pub type Scene {
   pub readonly settings: Settings,
   weather: Weather,
@@ -45,15 +45,9 @@ pub spec fn Scene.allows(self, from: Point, bird: Bird) -> Bool {
   }
 }
 
-// Whether there's a place for each bird, if the scene has a cue.
-pub spec fn Scene.suits(self, places: [Point], count: Int) -> Bool {
-  @chart is none or places.size == count
-}
-
 pub fn Scene.new(dancers: [Point], is_cued: Bool, seconds: F64, settings: Settings) -> Scene {
   claim identical(result.settings, settings) and result.dancers.count == dancers.size
   claim every i, dancer in dancers { identical(result.dancers.at(i), dancer) }
-  claim (result.chart is not none) == is_cued
 
   berths = Berths(dancers, settings)
   Scene {
@@ -65,18 +59,19 @@ pub fn Scene.new(dancers: [Point], is_cued: Bool, seconds: F64, settings: Settin
   }
 }
 
-// The flock's birds, as they're kept between steps. `urges` and `moved` only matter within one, but
-// making them anew would pull their memory away from the cores that use it.
-pub type Sky { pub readonly sorted: Grid, urges: List<Points>, moved: Unsorted }
+// The birds of one cue, or the free birds, as they're kept between steps. `urges` and `moved` only
+// matter within one, but making them anew would pull their memory away from the cores that use it.
+pub type Sky { pub cue: Int?, pub readonly sorted: Grid, urges: List<Points>, moved: Unsorted }
   claim @urges.size == @sorted.count.ceil_div(lanes) and @moved.rows.size == @urges.size
   claim @moved.cells.size == @urges.size * lanes
 
-pub fn Sky.new(birds: [Bird], settings: Settings) -> Sky {
-  require birds.size <= u32.max_value()
-  claim result.sorted.holds(birds)
+pub fn Sky.new(cue: Int?, birds: [Bird], team: [u32], settings: Settings) -> Sky {
+  require team.size <= u32.max_value()
+  claim result.sorted.holds(birds, team)
 
-  (sorted, rows) = (Grid(birds, settings), birds.size.ceil_div(lanes))
+  (sorted, rows) = (Grid(birds, team, settings), team.size.ceil_div(lanes))
   Sky {
+    cue,
     urges: List.filled(rows, Points.zero()),
     moved: Unsorted {
       rows: List.filled_by(rows, row => sorted.row(row * lanes)),
@@ -86,33 +81,33 @@ pub fn Sky.new(birds: [Bird], settings: Settings) -> Sky {
   }
 }
 
-// This is the first half of a step. Every bird reacts to where the others are as it begins.
+// This is the first part of a step. Every bird reacts to where its flockmates are as it begins.
 pub fn Sky.sense(edit self, settings: Settings) {
   claim identical(@sorted, old @sorted)
 
   flockmates.find_urges(@sorted, settings, edit @urges)
 }
 
-// This is the second half, which also puts each bird in its place in `birds`.
-pub fn Sky.move(edit self, scene: Scene, places: [Point], edit birds: [Bird]) {
-  proved require @sorted.holds(birds) and scene.suits(places, birds.size)
-  claim @sorted.holds(birds)
-  claim every i, bird in birds { scene.allows((old birds)[i].position, bird) }
-
-  move_all(scene, @sorted, @urges, places, edit @moved.rows, edit @moved.cells)
-  spec before = @sorted
-  edit sorted = @sorted
-  moved = @moved
-  _ = parallel.both_complete(() => hand_over(moved.rows, edit birds), () => sorted.sort(moved))
-
-  // Both jobs read the same rows, which is why the two copies of the flock agree.
-  prove rows_hold(moved.rows, birds)
-
-  prove every i, bird in birds { scene.allows((old birds)[i].position, bird) } by {
-    before.has_every_bird(old birds, i)
-  }
+// This is the second. `places` has an item for every bird in the flock, if any is on cue.
+pub fn Sky.move(edit self, scene: Scene, places: [Point]) {
+  own_places = if @cue is none { places[..0] } else { places }
+  move_all(scene, @sorted, @urges, own_places, edit @moved.rows, edit @moved.cells)
 }
 
+// This is the last, which puts each moved bird at its index in `birds`, and sorts them again.
+pub fn Sky.finish(edit self, edit birds: [Bird]) {
+  edit sorted = @sorted
+  (moved, count) = (@moved, sorted.count)
+  _ = parallel.both_complete(
+    () => hand_over(moved.rows, count, edit birds),
+    () => sorted.sort(moved),
+  )
+
+  // Both jobs read the same rows, which is why the two copies of the birds agree.
+  prove rows_hold(moved.rows, count, birds)
+}
+
+// `places` is empty for free birds.
 fn move_all(
   scene: Scene,
   sorted: Grid,
@@ -122,7 +117,7 @@ fn move_all(
   edit cells: [u32],
 ) {
   proved require urges.size == sorted.count.ceil_div(lanes) and moved.size == urges.size
-  proved require cells.size == urges.size * lanes and scene.suits(places, sorted.count)
+  proved require cells.size == urges.size * lanes
   claim every row in 0..moved.size { scene.has_moved(sorted, row, moved[row]) }
   claim every cell in cells { cell < sorted.cell_count() }
 
@@ -138,24 +133,24 @@ fn move_all(
   })
 }
 
-simd fn hand_over(rows: [Numbered], edit birds: [Bird]) {
-  proved require rows.size == birds.size.ceil_div(lanes)
-  proved require every i in 0..birds.size { number_in(rows, i) < birds.size }
-  proved require every b in 0..birds.size {
+simd fn hand_over(rows: [Numbered], count: Size, edit birds: [Bird]) {
+  proved require rows.size == count.ceil_div(lanes)
+  proved require every i in 0..count { number_in(rows, i) < birds.size }
+  proved require every b in 0..count {
     every a in 0..b { number_in(rows, a) != number_in(rows, b) }
   }
 
-  claim every i in 0..birds.size { identical(birds[number_in(rows, i)], bird_in(rows, i)) }
+  claim every i in 0..count { identical(birds[number_in(rows, i)], bird_in(rows, i)) }
 
   for at, row in rows {
     for k in 0..lanes {
-      invariant every i in 0..min(at * lanes + k, birds.size) {
+      invariant every i in 0..min(at * lanes + k, count) {
         identical(birds[number_in(rows, i)], bird_in(rows, i))
       }
 
       prove row.numbers[k] == number_in(rows, at * lanes + k)
         and identical(row.birds.at(k), bird_in(rows, at * lanes + k))
-      if at * lanes + k < birds.size { birds[row.numbers[k]] = row.birds.at(k) }
+      if at * lanes + k < count { birds[row.numbers[k]] = row.birds.at(k) }
     }
   }
 }
@@ -170,7 +165,7 @@ simd fn Scene.move_rows(
   edit cells: [u32],
 ) {
   proved require urges.size == sorted.count.ceil_div(lanes) and first + moved.size <= urges.size
-  proved require cells.size == moved.size * lanes and @suits(places, sorted.count)
+  proved require cells.size == moved.size * lanes
   claim every i in 0..moved.size { @has_moved(sorted, first + i, moved[i]) }
   claim every cell in cells { cell < sorted.cell_count() }
 
@@ -180,7 +175,7 @@ simd fn Scene.move_rows(
     real = first_lanes(sorted.count - (first + i) * lanes)
     flocking = urges[first + i].only(real, Points.all(urges[first + i].at(0)))
     var courses: Courses? = none
-    if @chart is some(chart) {
+    if @chart is some(chart) and not places.is_empty() {
       courses = search.courses(birds.positions, gathered(places, numbers), chart)
     }
 

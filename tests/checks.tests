@@ -2,9 +2,9 @@
 
 import math { tau }
 import random { Rng }
-import starlings { Bird, Flock, Point, Settings, Shape }
+import starlings { Bird, Cue, Flock, Point, Settings, Shape }
 import ./plain { plain_step }
-import ./plain_places { plain_places }
+import ./plain_places { plain_roles }
 
 pub const hd = Settings(1920.0, 1080.0)
 pub const slow_frames = Settings { ..hd, frames_per_second: 20.0 }
@@ -25,6 +25,19 @@ pub fn anywhere(edit rng: Rng) -> Point { point(F32(rng.float()), F32(rng.float(
 // Returns a shape whose places are all within 0.01 of the spot.
 pub fn dot_at(spot: Point) -> Shape { Shape.lines([[spot, spot + point(0.01, 0.0)]]) }
 
+pub fn ring(center: Point, radius: F32) -> Shape {
+  Shape.lines([Shape.circle_path(center, radius)])
+}
+
+pub fn disc(center: Point, radius: F32) -> Shape {
+  Shape.filled([Shape.circle_path(center, radius)])
+}
+
+// Returns the indexes of a cue's birds, or of the free ones.
+pub fn birds_in(flock: Flock, cue: Int?) -> List<Size> {
+  List<Size>.filled_by(flock.birds.size, i => i).filter(i => flock.cue_of(i) == cue)
+}
+
 pub fn pile(count: Size, position: Point, velocity: Point = point(0.0, 0.0)) -> List<Bird> {
   List.filled(count, Bird { position, velocity })
 }
@@ -43,13 +56,23 @@ fn position_rounding(settings: Settings) -> F64 {
   F64(max(settings.width, settings.height)) * 1.2e-7
 }
 
-// Steps the flock, and checks its rules in F64 without any of the package's own tests of them.
 pub fn step_and_check(edit flock: Flock, dancers: [Point] = [], shape: Shape? = none) {
   before = flock.birds
+  flock.step(dancers, shape)
+  check_flight(flock, before, dancers)
+}
+
+pub fn cue_and_check(edit flock: Flock, dancers: [Point], cues: [Cue]) {
+  before = flock.birds
+  flock.step_with_cues(dancers, cues)
+  check_flight(flock, before, dancers)
+}
+
+// Checks a step's rules in F64, without any of the package's own tests of them.
+fn check_flight(flock: Flock, before: [Bird], dancers: [Point]) {
   settings = flock.settings
   limit = F64(settings.speed_limit)
 
-  flock.step(dancers, shape)
   expect flock.birds.size == before.size
   for i, bird in flock.birds {
     expect 0.0 <= bird.position.x <= settings.width and 0.0 <= bird.position.y <= settings.height
@@ -66,18 +89,41 @@ pub fn step_and_check(edit flock: Flock, dancers: [Point] = [], shape: Shape? = 
   }
 }
 
-// Does the same, and also compares the step with the plain version's.
+// These two also compare the step with the plain version's.
 pub fn step_and_compare(edit flock: Flock, dancers: [Point] = [], shape: Shape? = none) {
+  before = flock
+  step_and_check(edit flock, dancers, shape)
+  var cues = List<Cue>()
+  if shape is some(cued) {
+    cues.push(Cue { number: 0, shape: cued, count: flock.birds.size })
+  }
+
+  compare(flock, before, dancers, cues)
+}
+
+pub fn cue_and_compare(edit flock: Flock, dancers: [Point], cues: [Cue]) {
+  before = flock
+  cue_and_check(edit flock, dancers, cues)
+  compare(flock, before, dancers, cues)
+}
+
+fn compare(flock: Flock, before: Flock, dancers: [Point], cues: [Cue]) {
   settings = flock.settings
   velocity_error = 1e-5 * F64(settings.speed_limit)
   position_error = velocity_error / F64(settings.frames_per_second) + position_rounding(settings)
 
-  before = flock
-  step_and_check(edit flock, dancers, shape)
-  places = plain_places(before, shape)
-  expect flock.places == places
+  roles = plain_roles(before, cues)
+  for i, role in roles {
+    expect flock.cue_of(i) == role?.cue and flock.place_of(i) == role?.place
+  }
 
-  plain = plain_step(before, dancers, places)
+  if roles.all(role => role is none) {
+    expect flock.places.is_empty()
+  } else {
+    expect flock.places == roles.map(role => role?.place else Point.zero())
+  }
+
+  plain = plain_step(before, dancers, roles)
   for i, bird in flock.birds {
     expect (bird.velocity.to_f64() - plain[i].velocity).length() <= velocity_error
     expect (bird.position.to_f64() - plain[i].position).length() <= position_error

@@ -3,13 +3,14 @@
 
 import starlings { Flock, Point, Settings }
 import vectors { Vec2, vec2 }
+import ./plain_places { Role }
 import ./plain_ways { Sky, unit }
 
 type Vec = Vec2<F64>
 pub data PlainBird { position: Vec2<F64>, velocity: Vec2<F64> }
 
-// `places` has each bird's place in the shape, and is empty if there's no shape.
-pub fn plain_step(flock: Flock, dancer_points: [Point], places: [Point]) -> List<PlainBird> {
+// `roles` has each bird's cue and place, or none if it's free.
+pub fn plain_step(flock: Flock, dancer_points: [Point], roles: [Role?]) -> List<PlainBird> {
   settings = flock.settings
   (limit, rate) = (F64(settings.speed_limit), F64(settings.frames_per_second))
   size = vec2(F64(settings.width), F64(settings.height))
@@ -24,10 +25,15 @@ pub fn plain_step(flock: Flock, dancer_points: [Point], places: [Point]) -> List
   var next = List<PlainBird>()
   for i, bird in birds {
     whim = unit(F64(i) * 137.507_764_050_037_85.to_radians() + 4.0 * seconds)
-    var freedom = 1.0, has_way = false, social = flocking(bird, birds, settings)
+    var mates = List<PlainBird>()
+    for j, other in birds {
+      if roles[j]?.cue == roles[i]?.cue { mates.push(other) }
+    }
+
+    var freedom = 1.0, has_way = false, social = flocking(bird, mates, settings)
     var goal = roaming(bird, size, limit, seconds) + edges(bird.position, size) + whim * 0.5
-    if not places.is_empty() {
-      (place, side) = (places[i].to_f64(), min(size.x, size.y))
+    if roles[i] is some(role) {
+      (place, side) = (role.place.to_f64(), min(size.x, size.y))
       way = sky.way_to_place(bird.position, place)
       has_way = way is not none
       (ahead, is_detour) = way else (place - bird.position, false)
@@ -48,7 +54,7 @@ pub fn plain_step(flock: Flock, dancer_points: [Point], places: [Point]) -> List
     }
 
     var velocity = bird.velocity + urge * (limit / rate)
-    if not places.is_empty() { velocity = sky.eased(bird.position, velocity, false) }
+    if roles[i] is not none { velocity = sky.eased(bird.position, velocity, false) }
     if sky.way_out(bird.position) is some(out) {
       velocity = if has_way and out.longest * rate <= limit {
         going_on(bird.position, velocity, out.exit, sky, limit, rate)

@@ -1,28 +1,74 @@
-// The plain version's sharing out of places. It sorts both lists afresh for every cut. Of the
-// package's code it only calls `Shape.places`, which tests/shapes.tests checks.
+// The plain version's choice of birds and sharing out of places. It sorts both lists afresh for
+// every cut. Of the package's code it only calls `Shape.places`, which tests/shapes.tests checks.
 
-import starlings { Flock, Point, Shape }
+import starlings { Cue, Flock, Point }
 
+pub data Role { cue: Int, place: Point }
 type Seeker { number: Size, position: Point }
 
-// Returns each bird's place, after a step with this shape. Birds go along with the places that they
-// have, unless one of those jumps.
-pub fn plain_places(flock: Flock, shape: Shape?) -> List<Point> {
-  cued = shape else return []
-  places = cued.places(flock.birds.size).map(place => Point {
+// Returns each bird's cue and place after a step with these cues, or none if it's free.
+pub fn plain_roles(flock: Flock, cues: [Cue]) -> List<Role?> {
+  cast = plain_cast(flock, cues)
+  var roles = List<Role?>.filled(cast.size, none)
+  for cue in cues {
+    team = birds_in(cast, cue.number)
+    for i, place in plain_places(flock, cue, team) {
+      roles[team[i]] = Role { cue: cue.number, place }
+    }
+  }
+
+  roles
+}
+
+fn cast_of(flock: Flock) -> List<Int?> { List.filled_by(flock.birds.size, i => flock.cue_of(i)) }
+
+fn birds_in(cast: [Int?], cue: Int?) -> List<Size> {
+  List<Size>.filled_by(cast.size, i => i).filter(i => cast[i] == cue)
+}
+
+fn plain_cast(flock: Flock, cues: [Cue]) -> List<Int?> {
+  var cast = cast_of(flock)
+  for i in reverse 0..cast.size {
+    number = cast[i] else continue
+    count = cues.first_where(cue => cue.number == number)?.count else 0
+    if cast.count(each => each == number) > count { cast[i] = none }
+  }
+
+  for cue in cues.sorted_by(cue => cue.number) {
+    places = places_on_backdrop(flock, cue)
+    var low = places.first() else continue
+    var high = low
+    for place in places { (low, high) = (low.min(place), high.max(place)) }
+
+    middle = (low.to_f64() + high.to_f64()) / 2.0
+    free = birds_in(cast, none)
+      .sorted_by(i => (flock.birds[i].position.to_f64() - middle).length_squared())
+    for i in free[..cue.count - birds_in(cast, cue.number).size] { cast[i] = cue.number }
+  }
+
+  cast
+}
+
+fn places_on_backdrop(flock: Flock, cue: Cue) -> List<Point> {
+  cue.shape.places(cue.count).map(place => Point {
     x: place.x.clamp(0.0, flock.settings.width),
     y: place.y.clamp(0.0, flock.settings.height),
   })
+}
 
-  if flock.places.is_empty() {
-    return plain_share_out(places, flock.birds.map(bird => bird.position))
+// Returns the place of each of a cue's birds. They go along with the places that they have, unless
+// one of those jumps.
+fn plain_places(flock: Flock, cue: Cue, team: [Size]) -> List<Point> {
+  places = places_on_backdrop(flock, cue)
+  if birds_in(cast_of(flock), cue.number) != team {
+    return plain_share_out(places, team.map(i => flock.birds[i].position))
   }
 
-  kept = flock.place_numbers.map(number => places[number])
+  (last, kept) = (team.map(i => flock.places[i]), team.map(i => places[flock.place_numbers[i]]))
   side = F64(min(flock.settings.width, flock.settings.height))
   for i, place in kept {
-    if (place.to_f64() - flock.places[i].to_f64()).length() > side / 50.0 {
-      return plain_share_out(places, flock.places)
+    if (place.to_f64() - last[i].to_f64()).length() > side / 50.0 {
+      return plain_share_out(places, last)
     }
   }
 
