@@ -20,6 +20,7 @@ These hold for any mix of cues and free birds, within the limits that README.md 
 - In each step, birds are let go first: all of an ended cue's, and those with the highest indexes if its count has fallen.
 - Then each cue that's short takes free birds, lowest number first. It takes those nearest to the middle of the box around its places on the backdrop, and a tie goes to the lower index.
 - When a count changes, the birds that stay get places near their last ones, and newcomers fill in among them. One cue never changes another's places.
+- A new count moves all of a shape's places, so a few birds may cross between its separate parts or cut across a hollow. If it falls at once, those that stay spread out by straight lines, and cut corners for a moment.
 - A bird's flockmates are the birds in its own cue, and a free bird's are the other free birds.
 - Free birds feel a dancer from three berths away. They all circle the same way, from the x axis toward the y axis, which is clockwise if y points down. Birds on cue only swirl like this while they have no way to their places.
 - On cue, a bird takes the shortest way, except that it goes out of its way to avoid a gap that's narrower than a berth's radius, and further the narrower that is. It uses any gap that it can see its place through, or if there's no other way.

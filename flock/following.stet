@@ -6,6 +6,7 @@
 import ./casting { Cast }
 import ./cues { Cue }
 import ./flight { Bird }
+import ./resharing { share_again }
 import ./sharing { share_out }
 import ./stage { Point, Settings }
 
@@ -35,8 +36,16 @@ pub fn change_cast(
     if cue.count == last.team(cue.number).size { continue }
 
     (cued, team) = (cue.places(settings), cast.team(cue.number))
-    shared = share_out(cued, team.map(bird => birds[bird].position))
-    for i, bird in team { (places[bird], numbers[bird]) = (cued[shared[i]], shared[i]) }
+    staying = team.filter(bird => last.cue_of[bird] == cue.number).sorted_by(bird => numbers[bird])
+    joining = team.filter(bird => last.cue_of[bird] != cue.number)
+    shared = share_again(
+      cued,
+      staying.map(bird => places[bird]),
+      joining.map(bird => birds[bird].position),
+    )
+    for i, bird in staying + joining {
+      (places[bird], numbers[bird]) = (cued[shared[i]], shared[i])
+    }
   }
 }
 

@@ -47,8 +47,7 @@ test "one cue hands a bird over to another" {
   cue_and_compare(edit flock, [], [seven(3), three(1)])
   expect cues_of(flock) == [none, 3, 7, 7, 7, none]
   expect flock.place_of(1) == point(500.0, 800.0)
-  expect in_order(flock.places[2..5]).map(place => place.x.to_fixed(1))
-    == ["466.7", "600.0", "733.3"]
+  expect flock.places[2..5].map(place => place.x.to_fixed(1)) == ["600.0", "466.7", "733.3"]
 
   cue_and_compare(edit flock, [], [seven(0), three(6)])
   expect cues_of(flock) == [3, 3, 3, 3, 3, 3]

@@ -61,7 +61,7 @@ fn places_on_backdrop(flock: Flock, cue: Cue) -> List<Point> {
 fn plain_places(flock: Flock, cue: Cue, team: [Size]) -> List<Point> {
   places = places_on_backdrop(flock, cue)
   if birds_in(cast_of(flock), cue.number) != team {
-    return plain_share_out(places, team.map(i => flock.birds[i].position))
+    return places_for_new_count(flock, cue.number, team, places)
   }
 
   (last, kept) = (team.map(i => flock.places[i]), team.map(i => places[flock.place_numbers[i]]))
@@ -74,6 +74,45 @@ fn plain_places(flock: Flock, cue: Cue, team: [Size]) -> List<Point> {
 
   kept
 }
+
+// A bird counts as being at its host's last place. One that stays in its cue is its own host.
+type Guest { bird: Size, host: Size, from: Point }
+
+fn places_for_new_count(flock: Flock, cue: Int, team: [Size], places: [Point]) -> List<Point> {
+  staying = team.filter(i => flock.cue_of(i) == cue).sorted_by(i => flock.place_numbers[i])
+  joining = team.filter(i => flock.cue_of(i) != cue)
+  positions = joining.map(i => flock.birds[i].position)
+  if staying.is_empty() { return plain_share_out(places, positions) }
+
+  phase = F64(staying.size) * (5.0.sqrt() - 1.0) / 2.0 % 1.0
+  var all = List<Guest>()
+  for i, bird in staying + joining {
+    along = (F64(i - staying.size) + phase) * F64(staying.size) / F64(joining.size)
+    host = if i < staying.size { i } else { along.to_int() else panic("it's finite") }
+    all.push(Guest { bird, host, from: flock.places[staying[host]] })
+  }
+
+  in_turn = all.sorted_by(each => each.host).map(each => each.bird)
+  by_order = all.map(each => places[in_turn.find(each.bird) else panic("it has every bird")])
+  by_halves = plain_share_out(places, all.map(each => each.from))
+  var given = if effort(all, by_halves) < effort(all, by_order) { by_halves } else { by_order }
+  for i, each in all {
+    if square(each.from, given[i]) < square(each.from, given[each.host]) {
+      given.swap(i, each.host)
+    }
+  }
+
+  given = given[..staying.size] + plain_share_out(given[staying.size..], positions)
+  team.map(bird => given[all.find_where(each => each.bird == bird) else panic("it has every bird")])
+}
+
+fn effort(all: [Guest], places: [Point]) -> F64 {
+  var total = 0.0
+  for i, each in all { total += square(each.from, places[i]) }
+  total
+}
+
+fn square(a: Point, b: Point) -> F64 { (a.to_f64() - b.to_f64()).length_squared() }
 
 pub fn in_order(points: [Point]) -> List<Point> { points.sorted_by(each => (each.x, each.y)) }
 

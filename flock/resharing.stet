@@ -1,0 +1,66 @@
+// Shares out a cue's places when its count has changed, so that the shape keeps its form.
+//
+// Each newcomer has a host among the birds that stay, and counts as being at the host's last place.
+// The hosts are evenly spread, so that opens gaps all over the shape, and no bird has far to move.
+
+import ./sharing { share_out }
+import ./stage { Point }
+
+// Steps of this fraction spread the hosts evenly, even if newcomers come one at a time.
+const golden_fraction = 0.618_033_988_749_895
+
+// Takes the last places of the birds that stay, in the order that the shape gave them, and the
+// positions of the newcomers. Returns the index of each one's place, with the newcomers last.
+pub fn share_again(places: [Point], last: [Point], newcomers: [Point]) -> List<u32> {
+  require places.size == last.size + newcomers.size <= u32.max_value()
+
+  if last.is_empty() { return share_out(places, newcomers) }
+
+  hosts = hosts_for(last.size, newcomers.size)
+  from = hosts.map(host => last[host])
+
+  // Keeping the order slides birds along a line, where halving would send some across to another
+  // stretch of it. But in a fill, or in a shape that has changed too, the order means little.
+  (by_order, by_halves) = (ranks_of(hosts), share_out(places, from))
+  is_order_better = effort(from, by_order, places) <= effort(from, by_halves, places)
+  var numbers = if is_order_better { by_order } else { by_halves }
+
+  // A host keeps the nearest of its own place and its guests'.
+  for guest in last.size..places.size {
+    host = hosts[guest]
+    if square(last[host], places[numbers[guest]]) < square(last[host], places[numbers[host]]) {
+      numbers.swap(host, guest)
+    }
+  }
+
+  gaps = numbers.split_off(last.size)
+  numbers + share_out(gaps.map(number => places[number]), newcomers).map(i => gaps[i])
+}
+
+// Returns each bird's host. One that stays is its own.
+fn hosts_for(staying: Size, joining: Size) -> List<Size> {
+  require staying > 0
+
+  phase = (F64(staying) * golden_fraction).floor_mod(1.0)
+  List.filled_by(staying + joining, i => {
+    if i < staying { return i }
+    ((F64(i - staying) + phase) * F64(staying) / F64(joining)).to_int_clamped(0, staying - 1)
+  })
+}
+
+// Returns the index that a stable sort would give each host.
+fn ranks_of(hosts: [Size]) -> List<u32> {
+  order = List.filled_by(hosts.size, i => u32(i)).sorted_by(i => hosts[i])
+  var ranks = List.filled(hosts.size, u32(0))
+  for rank, i in order { ranks[i] = u32(rank) }
+  ranks
+}
+
+// Squaring makes one long move count for more than several short ones.
+fn effort(from: [Point], numbers: [u32], places: [Point]) -> F64 {
+  var total = 0.0
+  for i, number in numbers { total += square(from[i], places[number]) }
+  total
+}
+
+fn square(a: Point, b: Point) -> F64 { (a.to_f64() - b.to_f64()).length_squared() }
