@@ -3,8 +3,8 @@
 // other, so that lengths are zero or too small to square.
 
 import random { Rng }
-import starlings { Bird, Flock, Point, Settings, Shape }
-import ./checks { any_direction, point, step_and_check }
+import starlings { Bird, Cue, Flock, Point, Settings, Shape }
+import ./checks { any_direction, cue_and_check, point, step_and_check }
 
 fn one_of(values: [F32], edit rng: Rng) -> F32 { values[rng.below(values.size)] }
 
@@ -54,6 +54,17 @@ test "steps keep the rules on awkward stages" (seed: Int) {
     dancers = rng.sample(spots, rng.below(min(spots.size, 8)))
     path = List.filled_by(4, _ => spots[rng.below(spots.size)])
     step_and_check(edit flock, dancers, awkward_shape(path, edit rng))
+  }
+
+  for _ in 0..8 {
+    var cues = List<Cue>()
+    for number in 0..3 {
+      path = List.filled_by(4, _ => spots[rng.below(spots.size)])
+      shape = awkward_shape(path, edit rng) else continue
+      cues.push(Cue { number, shape, count: rng.below(birds.size / 3 + 1) })
+    }
+
+    cue_and_check(edit flock, rng.sample(spots, rng.below(min(spots.size, 8))), cues)
   }
 }
 
