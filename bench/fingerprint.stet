@@ -2,7 +2,7 @@
 // what it prints in different builds, and on different numbers of cores.
 
 import random
-import starlings { Bird, Flock, Point, Settings, Shape }
+import starlings { Bird, Cue, Flock, Point, Settings, Shape }
 
 const hd = Settings { ..Settings(1920.0, 1080.0), frames_per_second: 20.0 }
 
@@ -21,6 +21,8 @@ fn main() {
   for i in 0..40 {
     perform("drawn settings {i}", Flock(40, any_settings(edit rng), i), 4, 9)
   }
+
+  perform_cues()
 }
 
 fn any_settings(edit rng: random.Rng) -> Settings {
@@ -53,18 +55,41 @@ fn perform(name: Str, take flock: Flock, cast: Size, frames: Size) {
       else => Shape.filled([Shape.circle_path(size * time * 0.1, radius)])
     })
 
-    for bird in flock.birds {
-      for value in [bird.position.x, bird.position.y, bird.velocity.x, bird.velocity.y] {
-        hash = mixed(hash, value)
-      }
-
-      hash = mixed(hash, bird.heading())
-    }
-
-    for place in flock.places { hash = mixed(mixed(hash, place.x), place.y) }
+    hash = with_flock(hash, flock)
   }
 
   Console.print("{name}: {hash.hex(16)}")
+}
+
+// Halos of many sizes build and dissolve, and trade birds with each other and the free ones.
+fn perform_cues() {
+  var flock = Flock(4100, hd), hash: u64 = 0
+  for frame in 0..18 {
+    dancers = List.filled_by(5, i => Point { x: 300.0 * F32(i + 1), y: 400.0 + 9.0 * F32(frame) })
+    flock.step_with_cues(dancers, List.filled_by(5, i => Cue {
+      number: i,
+      shape: Shape.lines([Shape.circle_path(dancers[i], 150.0)]),
+      count: (frame / 2 + i) % 4 * (1 + 25 * i * i),
+    }))
+
+    hash = with_flock(hash, flock)
+  }
+
+  Console.print("several cues: {hash.hex(16)}")
+}
+
+fn with_flock(start: u64, flock: Flock) -> u64 {
+  var hash = start
+  for bird in flock.birds {
+    for value in [bird.position.x, bird.position.y, bird.velocity.x, bird.velocity.y] {
+      hash = mixed(hash, value)
+    }
+
+    hash = mixed(hash, bird.heading())
+  }
+
+  for place in flock.places { hash = mixed(mixed(hash, place.x), place.y) }
+  hash
 }
 
 fn mixed(hash: u64, value: F32) -> u64 {

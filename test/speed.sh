@@ -15,6 +15,10 @@ if grep 'runs sequentially' "$work/report"; then exit 1; fi
 # The slowest of these takes about a second on one core, and the limit is ten.
 STET_CORES=1 "$work/rehearsal" 10
 
+# This takes about a second on one core too.
+stet build bench/company.stet --no-avx512 -o "$work/company"
+STET_CORES=1 "$work/company" 10
+
 if ! command -v valgrind > /dev/null || ! grep -qw avx2 /proc/cpuinfo; then
   echo "counting instructions takes valgrind, and Linux on a processor with AVX2" > "$SKIP_FILE"
   exit 0
