@@ -1,7 +1,7 @@
 // A made-up rehearsal. It prints an SVG sheet of stills, and logs how long the flock took.
 
 import math { tau }
-import starlings { Flock, Point, Settings, Shape }
+import starlings { Cue, Flock, Point, Settings, Shape }
 import ./sheet { Sheet }
 
 const bird_count = 2000
@@ -17,7 +17,7 @@ fn main() {
     dancers = dancers_at(seconds)
 
     start = Clock.monotonic()
-    flock.step(dancers, shape_at(seconds))
+    flock.step_with_cues(dancers, cues_at(seconds, dancers[0]))
     spent += Clock.monotonic() - start
 
     if frame % frames_per_still == 0 { sheet.add_still(flock, dancers) }
@@ -40,17 +40,28 @@ fn dancers_at(seconds: F32) -> [Point; 3] {
   [soloist, middle + arm, middle - arm]
 }
 
-// The cue sheet. The flock flies freely between cues.
-fn shape_at(seconds: F32) -> Shape? {
-  if 6.0 < seconds <= 12.5 { return Shape.filled([heart(Point { x: 960.0, y: 300.0 })]) }
-
-  // This halo rises, so it's a new shape in every frame.
-  if 18.0 < seconds <= 25.0 {
-    center = Point { x: 1200.0, y: 480.0 - 25.0 * (seconds - 18.0) }
-    return Shape.lines([Shape.circle_path(center, 250.0), Shape.circle_path(center, 170.0)])
+// The cue sheet. Birds in no cue fly freely.
+fn cues_at(seconds: F32, soloist: Point) -> List<Cue> {
+  var cues = List<Cue>()
+  if 6.0 < seconds <= 12.5 {
+    shape = Shape.filled([heart(Point { x: 960.0, y: 300.0 })])
+    cues.push(Cue { number: 0, shape, count: bird_count })
   }
 
-  none
+  // This halo stays over the soloist, so it's a new shape in every frame.
+  if 14.0 < seconds <= 27.5 {
+    shape = Shape.lines([Shape.circle_path(soloist - Point { x: 0.0, y: 300.0 }, 130.0)])
+    cues.push(Cue { number: 1, shape, count: 300 })
+  }
+
+  // A moon builds up bit by bit, and then dissolves.
+  if 16.0 < seconds <= 28.0 {
+    shape = Shape.filled([Shape.circle_path(Point { x: 260.0, y: 240.0 }, 170.0)])
+    count = (150.0 * (6.0 - (seconds - 22.0).abs())).to_int_clamped(0, 600)
+    cues.push(Cue { number: 2, shape, count })
+  }
+
+  cues
 }
 
 fn heart(center: Point) -> List<Point> {

@@ -5,6 +5,8 @@ import starlings { Bird, Flock, Point, Settings }
 
 const columns = 3
 const gap: F32 = 20.0
+const free_color = "#1c1a2e"
+const cue_colors: List<Text> = ["#a3195b", "#0b7a5a", "#1d55c4"]
 
 pub type Sheet { stills: List<Html> }
 
@@ -14,12 +16,13 @@ pub fn Sheet.add_still(edit self, flock: Flock, dancers: [Point]) {
   Settings { width, height, berth, .. } = flock.settings
   left = F32(@stills.size % columns) * (width + gap)
   top = F32(@stills.size / columns) * (height + gap)
-  wings = flock.birds.map(chevron).join("")
+  teams = List<Size>.filled_by(flock.birds.size, i => i).group_by(i => flock.cue_of(i))
+  wings = teams.map((cue, team) => team_path(cue, team.map(i => flock.birds[i])))
   marks = dancers.map(dancer => mark(dancer, 0.6 * berth))
   @stills.push("""
     <g transform="translate({left} {top})">
     <rect width="{width}" height="{height}" fill="#f4dcc0"/>{marks}
-    <path d="{wings}" fill="none" stroke="#1c1a2e" stroke-width="2.5"/>
+    {wings}
     </g>
     """)
 }
@@ -35,6 +38,18 @@ pub fn Sheet.svg(self, settings: Settings) -> Html {
 fn mark(dancer: Point, radius: F32) -> Html {
   """
     <circle cx="{dancer.x}" cy="{dancer.y}" r="{radius}" fill="#c8553d"/>
+    """
+}
+
+fn team_path(cue: Int?, birds: [Bird]) -> Html {
+  color = if cue is some(number) {
+    cue_colors[number.floor_mod(cue_colors.size)][..]
+  } else {
+    free_color
+  }
+
+  """
+    <path d="{birds.map(chevron).join("")}" fill="none" stroke="{color}" stroke-width="2.5"/>
     """
 }
 
