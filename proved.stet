@@ -1,6 +1,6 @@
 // Rules about several steps, proved of the package as a designer calls it.
 
-import ./starlings { Flock, Point, Shape }
+import ./starlings { Cue, Flock, Point, Shape }
 
 // While the dancers hold a pose, a bird that's outside the berths stays outside, however long it
 // waits and whatever cues come.
@@ -13,6 +13,17 @@ pub fn hold_pose(edit flock: Flock, dancers: [Point], cues: [Shape?]) {
     invariant stays_outside(flock, old flock, dancers)
 
     flock.step(dancers, cue)
+  }
+}
+
+// The same holds for any mix of cues and free birds, even if a step is refused.
+pub fn hold_pose_with_cues(edit flock: Flock, dancers: [Point], steps: [List<Cue>]) {
+  claim flock.birds.size == old flock.birds.size and stays_outside(flock, old flock, dancers)
+
+  for cues in steps {
+    invariant stays_outside(flock, old flock, dancers)
+
+    flock.step_with_cues(dancers, cues)
   }
 }
 

@@ -9,10 +9,10 @@ must be proved
 import math { tau }
 import parallel
 import random
-import ./flock/casting { Cast }
-import ./flock/cues { check_cues }
+import ./flock/casting { Cast, keeps_birds, meets }
+import ./flock/cues { can_be_met, check_cues }
 import ./flock/flight
-import ./flock/following
+import ./flock/following { are_numbered, is_placed }
 import ./flock/moving { Scene }
 import ./flock/shapes
 import ./flock/skies { Skies }
@@ -56,6 +56,12 @@ pub type Flock {
   cast: Cast,
   skies: Skies,
 }
+  // The sorted birds are these birds, each once, under its own index and among its own flockmates.
+  claim @skies.hold(@cast, @birds)
+
+  // Each of a cue's birds has a different one of its places.
+  claim @places.size == @place_numbers.size and are_numbered(@cast, @place_numbers)
+
   // Every bird is on the backdrop, which also rules out a NaN.
   claim every bird in @birds {
     0.0 <= bird.position.x <= @settings.width and 0.0 <= bird.position.y <= @settings.height
@@ -114,6 +120,8 @@ pub fn Flock.cue_of(self, bird: Size) -> Int? {
 // Returns that bird's place, or none if it's free.
 pub fn Flock.place_of(self, bird: Size) -> Point? {
   require bird < @birds.size
+  claim (result is none) == (@cue_of(bird) is none)
+  claim if result is some(place) { identical(place, @places[bird]) }
 
   if @cue_of(bird) is none { none } else { @places[bird] }
 }
@@ -132,33 +140,24 @@ pub fn Flock.step(edit self, dancers: [Point], shape: Shape? = none) fails Probl
   claim if succeeds {
     if shape is some(cued) {
       spec all = Cue { number: 0, shape: cued, count: @birds.size }.places(@settings)
-      @places.size == @birds.size
+      @cast.cue_of.count_of(0) == @birds.size
+        and @places.size == @birds.size
         and is_permutation(@places, all)
         and every i, number in @place_numbers { identical(@places[i], all[number]) }
     } else {
-      @places.is_empty()
+      @places.is_empty() and @cast.cue_of.all(cue => cue is none)
     }
   }
 
-  // No bird flies into a berth, though a dancer may step onto a bird.
-  claim every i, bird in @birds {
-    every dancer in dancers {
-      if @settings.is_in_berth(bird.position, dancer) {
-        @settings.is_in_berth((old @birds)[i].position, dancer)
-      }
-    }
-  }
-
-  // No bird jumps. It moves a frame's flight at most, apart from rounding to an F32.
-  claim if succeeds {
-    every i, bird in @birds {
-      flight.is_within_a_frame((old @birds)[i].position, bird.position, @settings)
-    }
-  }
+  claim keeps_out_of_berths(@birds, old @birds, dancers, @settings)
+  claim if succeeds { makes_no_jumps(@birds, old @birds, @settings) }
 
   check_dancers(dancers)
   if shape is some(cued) {
-    @advance(dancers, [Cue { number: 0, shape: cued, count: @birds.size }])
+    cue = Cue { number: 0, shape: cued, count: @birds.size }
+    spec all = cue.places(@settings)
+    @advance(dancers, [cue])
+    proof following.one_cue_has_all(@cast, all, @places, @place_numbers)
   } else {
     @advance(dancers, [])
   }
@@ -167,9 +166,68 @@ pub fn Flock.step(edit self, dancers: [Point], shape: Shape? = none) fails Probl
 // Does the same with any number of cues, in any order. Each has its own share of the flock for as
 // long as each step is given its number, and the other birds are free.
 pub fn Flock.step_with_cues(edit self, dancers: [Point], cues: [Cue]) fails Problem | CueProblem {
+  claim succeeds == (dancers.all(dancer => dancer.is_finite()) and can_be_met(cues, @birds.size))
+  claim if fails { identical(self, old self) }
+  claim @birds.size == old @birds.size and identical(@settings, old @settings)
+
+  // Every cue has exactly its count of birds, and each of its places has one.
+  claim if succeeds { meets(@cast.cue_of, cues) }
+  claim if succeeds {
+    every cue in cues {
+      spec (team, all) = (@cast.team(cue.number), cue.places(@settings))
+      is_placed(team, all, @places, @place_numbers)
+        and is_permutation(team.map(bird => @places[bird]), all)
+    }
+  }
+
+  // A bird leaves a cue only when that ends or its count falls, and the highest indexes go first.
+  claim if succeeds { keeps_birds(@cast.cue_of, (old @cast).cue_of, cues) }
+  claim every cue in cues {
+    if cue.count >= (old @cast).cue_of.count_of(cue.number) {
+      every i, number in (old @cast).cue_of { number != cue.number or @cast.cue_of[i] == number }
+    }
+  } by {
+    casting.each_bird_counts((old @cast).cue_of, cue.number)
+  }
+
+  claim keeps_out_of_berths(@birds, old @birds, dancers, @settings)
+  claim if succeeds { makes_no_jumps(@birds, old @birds, @settings) }
+
   check_dancers(dancers)
   check_cues(cues, @birds.size)
   @advance(dancers, cues)
+  prove every cue in cues {
+    is_permutation(@cast.team(cue.number).map(bird => @places[bird]), cue.places(@settings))
+  } by {
+    following.each_place_has_one(
+      @cast.team(cue.number),
+      cue.places(@settings),
+      @places,
+      @place_numbers,
+    )
+  }
+}
+
+// No bird flies into a berth, though a dancer may step onto a bird.
+spec fn keeps_out_of_berths(
+  after: [Bird],
+  before: [Bird],
+  dancers: [Point],
+  settings: Settings,
+) -> Bool {
+  after.size == before.size and every i, bird in after {
+    every dancer in dancers {
+      not settings.is_in_berth(bird.position, dancer)
+        or settings.is_in_berth(before[i].position, dancer)
+    }
+  }
+}
+
+// Each bird moves a frame's flight at most, apart from rounding to an F32.
+spec fn makes_no_jumps(after: [Bird], before: [Bird], settings: Settings) -> Bool {
+  after.size == before.size and every i, bird in after {
+    flight.is_within_a_frame(before[i].position, bird.position, settings)
+  }
 }
 
 fn check_dancers(dancers: [Point]) fails Problem {
@@ -177,6 +235,16 @@ fn check_dancers(dancers: [Point]) fails Problem {
 }
 
 fn Flock.advance(edit self, dancers: [Point], cues: [Cue]) {
+  proved require can_be_met(cues, @birds.size)
+  claim identical(@settings, old @settings)
+  claim meets(@cast.cue_of, cues) and keeps_birds(@cast.cue_of, (old @cast).cue_of, cues)
+  claim every cue in cues {
+    is_placed(@cast.team(cue.number), cue.places(@settings), @places, @place_numbers)
+  }
+
+  claim keeps_out_of_berths(@birds, old @birds, dancers, @settings)
+  claim makes_no_jumps(@birds, old @birds, @settings)
+
   if not @cast.suits(cues) { @change_cast(cues) }
 
   // The flockmates' sums don't depend on the places, so cores work on both at once.
@@ -193,11 +261,19 @@ fn Flock.advance(edit self, dancers: [Point], cues: [Cue]) {
     () => skies.sense(settings),
   )
 
-  @skies.move(scene, @places, edit @birds)
+  @skies.move(scene, @cast, @places, edit @birds)
   @frame += 1
+  prove every i, bird in @birds {
+    settings.is_on_backdrop((old @birds)[i].position)
+      and scene.allows((old @birds)[i].position, bird)
+  }
 }
 
 fn Flock.change_cast(edit self, cues: [Cue]) {
+  proved require can_be_met(cues, @birds.size)
+  claim identical(@birds, old @birds) and identical(@settings, old @settings)
+  claim meets(@cast.cue_of, cues) and keeps_birds(@cast.cue_of, (old @cast).cue_of, cues)
+
   cast = @cast.next(cues, @birds, @settings)
   following.change_cast(cues, @cast, cast, @birds, @settings, edit @places, edit @place_numbers)
   @skies.regroup(@cast, cast, @birds, @settings)

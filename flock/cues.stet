@@ -26,14 +26,28 @@ pub fn Cue.places(self, settings: Settings) -> List<Point> {
   @shape.places(@count).map(place => place.max(Point.zero()).min(settings.size()))
 }
 
+pub spec fn can_be_met(cues: [Cue], flock_size: Int) -> Bool {
+  cues.all_distinct(cue => cue.number) and cues.sum(cue => cue.count) <= flock_size
+}
+
 // Names the lowest repeated number, so that the order of the cues doesn't matter.
 pub fn check_cues(cues: [Cue], flock_size: Size) fails CueProblem {
+  claim succeeds == can_be_met(cues, flock_size)
+
   numbers = cues.map(cue => cue.number).sorted()
+  proof permutation_distinct(numbers, cues.map(cue => cue.number), number => number)
   for i in 1..numbers.size {
+    invariant every j in 1..min(i, numbers.size) { numbers[j - 1] < numbers[j] }
+
     if numbers[i - 1] == numbers[i] { fail :number_repeated(numbers[i]) }
   }
 
   var asked: i128 = 0
-  for cue in cues { asked += cue.count }
+  for i, cue in cues {
+    invariant asked == cues[..i].sum(each => each.count) and 0 <= asked <= i << 56
+
+    asked += cue.count
+  }
+
   if asked > flock_size { fail :too_many_birds(asked, flock_size) }
 }

@@ -3,9 +3,12 @@
 // `places` has the place of each bird in the flock, and `numbers` its index among its cue's places.
 // Both are zero for a free bird, and are empty if every bird is free.
 
-import ./casting { Cast }
+part proofs/following
+
+import ./casting { Cast, meets }
 import ./cues { Cue }
 import ./flight { Bird }
+import ./orders { is_an_order, is_distinct, only_differ_for }
 import ./resharing { share_again }
 import ./sharing { share_out }
 import ./stage { Point, Settings }
@@ -13,7 +16,30 @@ import ./stage { Point, Settings }
 // A place that moves further than this share of the backdrop's shorter side in a step has jumped.
 const longest_glide = 0.02
 
-// Shares out the places of each cue whose count has changed since the last cast.
+// Whether no two of the team have the same place number, and none is past their count. That leaves
+// exactly one bird for each place.
+pub spec fn is_numbered(team: [u32], numbers: [u32]) -> Bool {
+  (every bird in team { bird < numbers.size and numbers[bird] < team.size }) and every a in team {
+    every b in team { a == b or numbers[a] != numbers[b] }
+  }
+}
+
+// Whether that holds for every cue, and the list is empty exactly when every bird is free.
+pub spec fn are_numbered(cast: Cast, numbers: [u32]) -> Bool {
+  numbers.size == (if cast.cue_of.all(cue => cue is none) { 0 } else { cast.cue_of.size })
+    and every number: Int { is_numbered(cast.team(number), numbers) }
+}
+
+// Whether each of the team has the `cued` place that its number gives.
+pub spec fn is_placed(team: [u32], cued: [Point], places: [Point], numbers: [u32]) -> Bool {
+  numbers.size == places.size and every bird in team {
+    bird < places.size
+      and numbers[bird] < cued.size
+      and identical(places[bird], cued[numbers[bird]])
+  }
+}
+
+// Shares out the places of each cue whose birds have changed since the last cast.
 pub fn change_cast(
   cues: [Cue],
   last: Cast,
@@ -23,30 +49,73 @@ pub fn change_cast(
   edit places: List<Point>,
   edit numbers: List<u32>,
 ) {
-  if cues.all(cue => cue.count == 0) {
+  proved require cast.cue_of.size == birds.size and last.cue_of.size == birds.size
+  proved require meets(cast.cue_of, cues) and cues.all_distinct(cue => cue.number)
+  proved require places.size == numbers.size and are_numbered(last, numbers)
+  claim places.size == numbers.size and are_numbered(cast, numbers)
+
+  if cast.cue_of.all(cue => cue is none) {
     (places, numbers) = ([], [])
     return
   }
 
   places.grow_to(birds.size, Point.zero())
   numbers.grow_to(birds.size, 0)
-  for bird in cast.team(none) { (places[bird], numbers[bird]) = (Point.zero(), 0) }
+  spec before = numbers
+  prove every number: Int { is_numbered(last.team(number), before) }
+  for bird in cast.team(none) {
+    invariant places.size == birds.size and numbers.size == birds.size
+    invariant every i in 0..birds.size { cast.cue_of[i] is none or numbers[i] == before[i] }
 
-  for cue in cues {
-    if cue.count == last.team(cue.number).size { continue }
+    (places[bird], numbers[bird]) = (Point.zero(), 0)
+  }
 
-    (cued, team) = (cue.places(settings), cast.team(cue.number))
-    staying = team.filter(bird => last.cue_of[bird] == cue.number).sorted_by(bird => numbers[bird])
-    joining = team.filter(bird => last.cue_of[bird] != cue.number)
-    shared = share_again(
-      cued,
-      staying.map(bird => places[bird]),
-      joining.map(bird => birds[bird].position),
-    )
-    for i, bird in staying + joining {
-      (places[bird], numbers[bird]) = (cued[shared[i]], shared[i])
+  for at, cue in cues {
+    invariant places.size == birds.size and numbers.size == birds.size
+    invariant every k in 0..at { is_numbered(cast.team(cues[k].number), numbers) }
+    invariant every k in at..cues.size {
+      every bird in cast.team(cues[k].number) { numbers[bird] == before[bird] }
+    }
+
+    team = cast.team(cue.number)
+    if team != last.team(cue.number) {
+      regather(cue, team, last, birds, settings, edit places, edit numbers)
     }
   }
+}
+
+// Shares out one cue's places again, among the birds that stay and any newcomers.
+fn regather(
+  cue: Cue,
+  team: [u32],
+  last: Cast,
+  birds: [Bird],
+  settings: Settings,
+  edit places: [Point],
+  edit numbers: [u32],
+) {
+  proved require places.size == birds.size and numbers.size == birds.size
+  proved require last.cue_of.size == birds.size and team.size == cue.count <= u32.max_value()
+  proved require is_distinct(team) and every bird in team { bird < birds.size }
+  claim is_numbered(team, numbers) and only_differ_for(team, numbers, old numbers)
+
+  var staying = List<u32>(), joining = List<u32>()
+  for i, bird in team {
+    invariant is_permutation(staying + joining, team[..i])
+    invariant every each in staying { each < numbers.size }
+
+    if last.cue_of[bird] == cue.number { staying.push(bird) } else { joining.push(bird) }
+  }
+
+  staying.sort_by(bird => numbers[bird])
+  prove is_permutation(staying + joining, team)
+  proof orders.same_numbers(staying + joining, team)
+
+  cued = cue.places(settings)
+  shared =
+    share_again(cued, staying.map(bird => places[bird]), joining.map(bird => birds[bird].position))
+  renumber(staying + joining, shared, edit numbers)
+  put_in_places(team, cued, numbers, edit places)
 }
 
 // Moves each place along with its shape.
@@ -60,14 +129,65 @@ pub fn follow(
   edit places: [Point],
   edit numbers: [u32],
 ) {
-  for cue in cues {
-    (cued, team) = (cue.places(settings), cast.team(cue.number))
-    if any_jumps(cued, team, places, numbers, settings) {
-      shared = share_out(cued, team.map(bird => places[bird]))
-      for i, bird in team { numbers[bird] = shared[i] }
+  proved require meets(cast.cue_of, cues) and cues.all_distinct(cue => cue.number)
+  proved require places.size == numbers.size and are_numbered(cast, numbers)
+  claim are_numbered(cast, numbers)
+  claim every cue in cues {
+    is_placed(cast.team(cue.number), cue.places(settings), places, numbers)
+  }
+
+  for at, cue in cues {
+    invariant every number: Int { is_numbered(cast.team(number), numbers) }
+    invariant every k in 0..at {
+      is_placed(cast.team(cues[k].number), cues[k].places(settings), places, numbers)
     }
 
-    for bird in team { places[bird] = cued[numbers[bird]] }
+    follow_shape(cue.places(settings), cast.team(cue.number), settings, edit places, edit numbers)
+  }
+}
+
+fn follow_shape(
+  cued: [Point],
+  team: [u32],
+  settings: Settings,
+  edit places: [Point],
+  edit numbers: [u32],
+) {
+  proved require places.size == numbers.size and cued.size == team.size <= u32.max_value()
+  proved require is_distinct(team) and is_numbered(team, numbers)
+  claim is_numbered(team, numbers) and is_placed(team, cued, places, numbers)
+  claim only_differ_for(team, numbers, old numbers) and only_differ_for(team, places, old places)
+
+  if any_jumps(cued, team, places, numbers, settings) {
+    renumber(team, share_out(cued, team.map(bird => places[bird])), edit numbers)
+  }
+
+  put_in_places(team, cued, numbers, edit places)
+}
+
+fn renumber(team: [u32], shared: [u32], edit numbers: [u32]) {
+  proved require shared.size == team.size and is_an_order(shared)
+  proved require is_distinct(team) and every bird in team { bird < numbers.size }
+  claim is_numbered(team, numbers) and only_differ_for(team, numbers, old numbers)
+
+  for i, bird in team {
+    invariant every done in 0..i { numbers[team[done]] == shared[done] }
+    invariant only_differ_for(team, numbers, old numbers)
+
+    numbers[bird] = shared[i]
+  }
+}
+
+fn put_in_places(team: [u32], cued: [Point], numbers: [u32], edit places: [Point]) {
+  proved require places.size == numbers.size and cued.size == team.size
+  proved require is_numbered(team, numbers)
+  claim is_placed(team, cued, places, numbers) and only_differ_for(team, places, old places)
+
+  for i, bird in team {
+    invariant is_placed(team[..i], cued, places, numbers)
+    invariant only_differ_for(team, places, old places)
+
+    places[bird] = cued[numbers[bird]]
   }
 }
 
@@ -78,6 +198,9 @@ fn any_jumps(
   numbers: [u32],
   settings: Settings,
 ) -> Bool {
+  proved require places.size == numbers.size and cued.size == team.size
+  proved require is_numbered(team, numbers)
+
   most = longest_glide * F64(settings.shorter_side())
   team.any(bird => {
     (cued[numbers[bird]].to_f64() - places[bird].to_f64()).length_squared() > most * most

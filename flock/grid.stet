@@ -80,13 +80,14 @@ spec fn bird_of(x: F32, y: F32, velocity_x: F32, velocity_y: F32) -> Bird {
   Bird { position: Point { x, y }, velocity: Point { x: velocity_x, y: velocity_y } }
 }
 
-// Whether the grid has just the team's birds, each once and under its own index in `birds`.
-pub spec fn Grid.holds(self, birds: [Bird], team: [u32]) -> Bool {
-  is_permutation(@numbers[..@count], team)
-    and is_distinct(@numbers[..@count])
-    and every slot in 0..@count {
-      @numbers[slot] < birds.size and identical(@bird(slot), birds[@numbers[slot]])
-    }
+// Returns the indexes of its birds, slot by slot.
+pub spec fn Grid.team(self) -> [u32] { @numbers[..@count] }
+
+// Whether the grid has some of these birds, each once and under its own index.
+pub spec fn Grid.holds(self, birds: [Bird]) -> Bool {
+  is_distinct(@team()) and every slot in 0..@count {
+    @numbers[slot] < birds.size and identical(@bird(slot), birds[@numbers[slot]])
+  }
 }
 
 // Birds that are waiting to be sorted, and the cell of each. The last row may have spare lanes.
@@ -104,17 +105,12 @@ pub spec fn bird_in(rows: [Numbered], i: Int) -> Bird {
   rows[i / lanes].birds.at(i % lanes)
 }
 
-pub spec fn numbers_in(rows: [Numbered], count: Int) -> [u32] {
-  require 0 <= count <= rows.size * lanes
-  claim result.size == count and every i in 0..count { result[i] == number_in(rows, i) }
-
-  if count == 0 { [] } else { numbers_in(rows, count - 1) + [number_in(rows, count - 1)] }
-}
-
-// Whether the rows start with that many of these birds, each under its own index.
-pub spec fn rows_hold(rows: [Numbered], count: Int, birds: [Bird]) -> Bool {
-  count <= rows.size * lanes and every i in 0..count {
-    number_in(rows, i) < birds.size and identical(bird_in(rows, i), birds[number_in(rows, i)])
+// Whether the rows start with the team's birds, each under its own index.
+pub spec fn rows_hold(rows: [Numbered], team: [u32], birds: [Bird]) -> Bool {
+  team.size <= rows.size * lanes and is_distinct(team) and every i, number in team {
+    number_in(rows, i) == number
+      and number < birds.size
+      and identical(bird_in(rows, i), birds[number])
   }
 }
 
@@ -122,7 +118,7 @@ pub spec fn rows_hold(rows: [Numbered], count: Int, birds: [Bird]) -> Bool {
 pub fn Grid.new(birds: [Bird], team: [u32], settings: Settings) -> Grid {
   require team.size <= u32.max_value()
   proved require is_distinct(team) and every bird in team { bird < birds.size }
-  claim result.holds(birds, team)
+  claim result.holds(birds) and is_permutation(result.team(), team)
 
   // A strip is about as high as a row of birds in it is wide. If the reach is tiny, the cells grow
   // instead, so that their number stays in proportion to the birds.
@@ -148,6 +144,7 @@ pub fn Grid.new(birds: [Bird], team: [u32], settings: Settings) -> Grid {
 
   rows = List.filled_by(team.size.ceil_div(lanes), row => row_of(birds, team, row))
 
+  prove rows_hold(rows, team, birds)
   grid.sort(Unsorted { rows, cells: team.map(bird => grid.cell_at(birds[bird].position)) })
   grid
 }
@@ -163,6 +160,7 @@ fn row_of(birds: [Bird], team: [u32], row: Size) -> Numbered {
 
   var numbers = [u32(0); lanes]
   for k in 0..lanes { numbers[k] = team[min(row * lanes + k, team.size - 1)] }
+  prove every number in numbers { number < birds.size }
   positions = Points.by(k => birds[numbers[k]].position)
   Numbered {
     birds: Birds { positions, velocities: Points.by(k => birds[numbers[k]].velocity) },
@@ -191,11 +189,11 @@ pub fn Grid.sort(edit self, unsorted: Unsorted) {
   claim @count == old @count and @cell_count() == (old self).cell_count()
 
   // Each bird is kept exactly once, under its own index.
-  claim is_permutation(@numbers[..@count], numbers_in(unsorted.rows, @count))
-  claim every slot in 0..@count {
-    any i in 0..@count {
-      @numbers[slot] == number_in(unsorted.rows, i)
-        and identical(@bird(slot), bird_in(unsorted.rows, i))
+  claim every team: List<u32> {
+    every birds: List<Bird> {
+      if team.size == @count and rows_hold(unsorted.rows, team, birds) {
+        @holds(birds) and is_permutation(@team(), team)
+      }
     }
   }
 
@@ -231,6 +229,14 @@ pub fn Grid.sort(edit self, unsorted: Unsorted) {
       edit velocity_y.chunk_up_to(part, batch),
     )
   })
+
+  prove every team: List<u32> {
+    if team.size == count and every i, number in team { number_in(unsorted.rows, i) == number } {
+      is_permutation(numbers, team)
+    }
+  } by {
+    orders.reordering(numbers, team, order)
+  }
 }
 
 fn fetch(

@@ -10,6 +10,7 @@ import ./escape
 import ./flight { Bird, Birds }
 import ./flockmates
 import ./grid { Grid, Numbered, Unsorted, bird_in, number_in, rows_hold }
+import ./orders { is_distinct, only_differ_for }
 import ./routes { Search }
 import ./rows { Points, first_lanes, lanes }
 import ./spots { Bounds, Spots }
@@ -45,6 +46,11 @@ pub spec fn Scene.allows(self, from: Point, bird: Bird) -> Bool {
   }
 }
 
+// Whether there's a place for each of the grid's birds, if there are any places.
+pub spec fn can_look_up(places: [Point], sorted: Grid) -> Bool {
+  places.is_empty() or every slot in 0..sorted.count { sorted.numbers[slot] < places.size }
+}
+
 pub fn Scene.new(dancers: [Point], is_cued: Bool, seconds: F64, settings: Settings) -> Scene {
   claim identical(result.settings, settings) and result.dancers.count == dancers.size
   claim every i, dancer in dancers { identical(result.dancers.at(i), dancer) }
@@ -67,7 +73,9 @@ pub type Sky { pub cue: Int?, pub readonly sorted: Grid, urges: List<Points>, mo
 
 pub fn Sky.new(cue: Int?, birds: [Bird], team: [u32], settings: Settings) -> Sky {
   require team.size <= u32.max_value()
-  claim result.sorted.holds(birds, team)
+  proved require is_distinct(team) and every bird in team { bird < birds.size }
+  claim result.cue == cue and result.sorted.holds(birds)
+  claim is_permutation(result.sorted.team(), team)
 
   (sorted, rows) = (Grid(birds, team, settings), team.size.ceil_div(lanes))
   Sky {
@@ -81,21 +89,55 @@ pub fn Sky.new(cue: Int?, birds: [Bird], team: [u32], settings: Settings) -> Sky
   }
 }
 
+// Returns where the bird in a slot has moved to, between `move` and `finish`.
+pub spec fn Sky.moved_bird(self, slot: Int) -> Bird {
+  require 0 <= slot < @sorted.count
+
+  bird_in(@moved.rows, slot)
+}
+
+pub spec fn Sky.can_finish(self) -> Bool {
+  (every cell in @moved.cells { cell < @sorted.cell_count() })
+    and every slot in 0..@sorted.count { number_in(@moved.rows, slot) == @sorted.numbers[slot] }
+}
+
+pub spec fn Sky.has_moved(self, scene: Scene) -> Bool {
+  @can_finish() and every slot in 0..@sorted.count {
+    scene.allows(@sorted.bird(slot).position, @moved_bird(slot))
+  }
+}
+
 // This is the first part of a step. Every bird reacts to where its flockmates are as it begins.
 pub fn Sky.sense(edit self, settings: Settings) {
-  claim identical(@sorted, old @sorted)
+  claim identical(@sorted, old @sorted) and @cue == old @cue
 
   flockmates.find_urges(@sorted, settings, edit @urges)
 }
 
 // This is the second. `places` has an item for every bird in the flock, if any is on cue.
 pub fn Sky.move(edit self, scene: Scene, places: [Point]) {
+  proved require can_look_up(places, @sorted)
+  claim identical(@sorted, old @sorted) and @cue == old @cue and @has_moved(scene)
+
   own_places = if @cue is none { places[..0] } else { places }
   move_all(scene, @sorted, @urges, own_places, edit @moved.rows, edit @moved.cells)
+  prove every slot in 0..@sorted.count {
+    number_in(@moved.rows, slot) == @sorted.numbers[slot]
+      and scene.allows(@sorted.bird(slot).position, @moved_bird(slot))
+  } by {
+    prove scene.has_moved(@sorted, slot / lanes, @moved.rows[slot / lanes])
+  }
 }
 
 // This is the last, which puts each moved bird at its index in `birds`, and sorts them again.
 pub fn Sky.finish(edit self, edit birds: [Bird]) {
+  spec team = (old @sorted).team()
+
+  proved require @can_finish() and @sorted.holds(birds)
+  claim @sorted.holds(birds) and is_permutation(@sorted.team(), team) and @cue == old @cue
+  claim every slot, bird in team { identical(birds[bird], (old self).moved_bird(slot)) }
+  claim only_differ_for(team, birds, old birds)
+
   edit sorted = @sorted
   (moved, count) = (@moved, sorted.count)
   _ = parallel.both_complete(
@@ -104,7 +146,7 @@ pub fn Sky.finish(edit self, edit birds: [Bird]) {
   )
 
   // Both jobs read the same rows, which is why the two copies of the birds agree.
-  prove rows_hold(moved.rows, count, birds)
+  prove rows_hold(moved.rows, team, birds)
 }
 
 // `places` is empty for free birds.
@@ -117,7 +159,7 @@ fn move_all(
   edit cells: [u32],
 ) {
   proved require urges.size == sorted.count.ceil_div(lanes) and moved.size == urges.size
-  proved require cells.size == urges.size * lanes
+  proved require cells.size == urges.size * lanes and can_look_up(places, sorted)
   claim every row in 0..moved.size { scene.has_moved(sorted, row, moved[row]) }
   claim every cell in cells { cell < sorted.cell_count() }
 
@@ -141,11 +183,19 @@ simd fn hand_over(rows: [Numbered], count: Size, edit birds: [Bird]) {
   }
 
   claim every i in 0..count { identical(birds[number_in(rows, i)], bird_in(rows, i)) }
+  claim every bird in 0..birds.size {
+    identical(birds[bird], (old birds)[bird]) or any i in 0..count { number_in(rows, i) == bird }
+  }
 
   for at, row in rows {
     for k in 0..lanes {
       invariant every i in 0..min(at * lanes + k, count) {
         identical(birds[number_in(rows, i)], bird_in(rows, i))
+      }
+
+      invariant every bird in 0..birds.size {
+        identical(birds[bird], (old birds)[bird])
+          or any i in 0..count { number_in(rows, i) == bird }
       }
 
       prove row.numbers[k] == number_in(rows, at * lanes + k)
@@ -165,7 +215,7 @@ simd fn Scene.move_rows(
   edit cells: [u32],
 ) {
   proved require urges.size == sorted.count.ceil_div(lanes) and first + moved.size <= urges.size
-  proved require cells.size == moved.size * lanes
+  proved require cells.size == moved.size * lanes and can_look_up(places, sorted)
   claim every i in 0..moved.size { @has_moved(sorted, first + i, moved[i]) }
   claim every cell in cells { cell < sorted.cell_count() }
 

@@ -11,6 +11,13 @@ pub spec fn is_distinct(numbers: [u32]) -> Bool {
   }
 }
 
+// Whether two lists are the same, except at the given indexes.
+pub spec fn only_differ_for<T: Exact>(indexes: [u32], after: [T], before: [T]) -> Bool {
+  after.size == before.size and every i in 0..after.size {
+    identical(after[i], before[i]) or any index in indexes { index == i }
+  }
+}
+
 // Whether each list gives the index in the other at which that has its own index.
 pub spec fn are_inverses(a: [u32], b: [u32]) -> Bool {
   a.size == b.size

@@ -3,6 +3,7 @@
 // Each newcomer has a host among the birds that stay, and counts as being at the host's last place.
 // The hosts are evenly spread, so that opens gaps all over the shape, and no bird has far to move.
 
+import ./orders { is_an_order }
 import ./sharing { share_out }
 import ./stage { Point }
 
@@ -13,6 +14,7 @@ const golden_fraction = 0.618_033_988_749_895
 // positions of the newcomers. Returns the index of each one's place, with the newcomers last.
 pub fn share_again(places: [Point], last: [Point], newcomers: [Point]) -> List<u32> {
   require places.size == last.size + newcomers.size <= u32.max_value()
+  claim result.size == places.size and is_an_order(result)
 
   if last.is_empty() { return share_out(places, newcomers) }
 
@@ -27,6 +29,8 @@ pub fn share_again(places: [Point], last: [Point], newcomers: [Point]) -> List<u
 
   // A host keeps the nearest of its own place and its guests'.
   for guest in last.size..places.size {
+    invariant numbers.size == places.size and is_an_order(numbers)
+
     host = hosts[guest]
     if square(last[host], places[numbers[guest]]) < square(last[host], places[numbers[host]]) {
       numbers.swap(host, guest)
@@ -39,7 +43,8 @@ pub fn share_again(places: [Point], last: [Point], newcomers: [Point]) -> List<u
 
 // Returns each bird's host. One that stays is its own.
 fn hosts_for(staying: Size, joining: Size) -> List<Size> {
-  require staying > 0
+  require staying > 0, staying + joining <= u32.max_value()
+  claim result.size == staying + joining and every host in result { host < staying }
 
   phase = (F64(staying) * golden_fraction).floor_mod(1.0)
   List.filled_by(staying + joining, i => {
@@ -50,14 +55,29 @@ fn hosts_for(staying: Size, joining: Size) -> List<Size> {
 
 // Returns the index that a stable sort would give each host.
 fn ranks_of(hosts: [Size]) -> List<u32> {
-  order = List.filled_by(hosts.size, i => u32(i)).sorted_by(i => hosts[i])
+  require hosts.size <= u32.max_value()
+  claim result.size == hosts.size and is_an_order(result)
+
+  indexes = List.filled_by(hosts.size, i => u32(i))
+  spec unsorted = indexes
+  order = indexes.sorted_by(i => hosts[i])
+  proof orders.same_numbers(order, unsorted)
+  proof orders.has_every_index(order)
+
   var ranks = List.filled(hosts.size, u32(0))
-  for rank, i in order { ranks[i] = u32(rank) }
+  for rank, i in order {
+    invariant every done in 0..rank { ranks[order[done]] == done }
+
+    ranks[i] = u32(rank)
+  }
+
   ranks
 }
 
 // Squaring makes one long move count for more than several short ones.
 fn effort(from: [Point], numbers: [u32], places: [Point]) -> F64 {
+  proved require numbers.size == from.size and every number in numbers { number < places.size }
+
   var total = 0.0
   for i, number in numbers { total += square(from[i], places[number]) }
   total
