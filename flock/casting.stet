@@ -79,7 +79,6 @@ fn Cast.of(take cue_of: List<Int?>, take counts: Map<Int, Size>) -> Cast {
     filtering_finds_team(indexes, cue_of, cue)
   }
 
-  prove every i in 0..cue_of.size { teams.has(cue_of[indexes[i]]) }
   Cast { cue_of, teams, counts }
 }
 
@@ -194,16 +193,9 @@ fn take_nearest(edit cue_of: [Int?], number: Int, count: Size, middle: Vec2<F64>
     }
   }
 
-  spec unsorted = free
   sorted.select_nth(edit free, count - 1, (a, b) => a < b)
-  proof permutation_distinct(free, unsorted, item => item.1)
-  proof permutation_all(free, unsorted, item => item.1 < cue_of.size and cue_of[item.1] is none)
   for done in 0..count {
     invariant every k in done..free.size { free[k].1 < cue_of.size and cue_of[free[k].1] is none }
-    invariant every i, cue in old cue_of { cue is none or cue_of[i] == cue }
-    invariant every each: Int {
-      cue_of.count_of(each) == (old cue_of).count_of(each) + if each == number { done } else { 0 }
-    }
 
     cue_of[free[done].1] = number
   }

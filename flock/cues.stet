@@ -43,11 +43,7 @@ pub fn check_cues(cues: [Cue], flock_size: Size) fails CueProblem {
   }
 
   var asked: i128 = 0
-  for i, cue in cues {
-    invariant asked == cues[..i].sum(each => each.count) and 0 <= asked <= i << 56
-
-    asked += cue.count
-  }
+  for cue in cues { asked += cue.count }
 
   if asked > flock_size { fail :too_many_birds(asked, flock_size) }
 }

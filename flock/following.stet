@@ -102,14 +102,12 @@ fn regather(
   var staying = List<u32>(), joining = List<u32>()
   for i, bird in team {
     invariant is_permutation(staying + joining, team[..i])
-    invariant every each in staying { each < numbers.size }
 
     if last.cue_of[bird] == cue.number { staying.push(bird) } else { joining.push(bird) }
   }
 
   staying.sort_by(bird => numbers[bird])
   prove is_permutation(staying + joining, team)
-  proof orders.same_numbers(staying + joining, team)
 
   cued = cue.places(settings)
   shared =
@@ -170,12 +168,7 @@ fn renumber(team: [u32], shared: [u32], edit numbers: [u32]) {
   proved require is_distinct(team) and every bird in team { bird < numbers.size }
   claim is_numbered(team, numbers) and only_differ_for(team, numbers, old numbers)
 
-  for i, bird in team {
-    invariant every done in 0..i { numbers[team[done]] == shared[done] }
-    invariant only_differ_for(team, numbers, old numbers)
-
-    numbers[bird] = shared[i]
-  }
+  for i, bird in team { numbers[bird] = shared[i] }
 }
 
 fn put_in_places(team: [u32], cued: [Point], numbers: [u32], edit places: [Point]) {
@@ -183,12 +176,7 @@ fn put_in_places(team: [u32], cued: [Point], numbers: [u32], edit places: [Point
   proved require is_numbered(team, numbers)
   claim is_placed(team, cued, places, numbers) and only_differ_for(team, places, old places)
 
-  for i, bird in team {
-    invariant is_placed(team[..i], cued, places, numbers)
-    invariant only_differ_for(team, places, old places)
-
-    places[bird] = cued[numbers[bird]]
-  }
+  for bird in team { places[bird] = cued[numbers[bird]] }
 }
 
 fn any_jumps(

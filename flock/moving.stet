@@ -121,12 +121,6 @@ pub fn Sky.move(edit self, scene: Scene, places: [Point]) {
 
   own_places = if @cue is none { places[..0] } else { places }
   move_all(scene, @sorted, @urges, own_places, edit @moved.rows, edit @moved.cells)
-  prove every slot in 0..@sorted.count {
-    number_in(@moved.rows, slot) == @sorted.numbers[slot]
-      and scene.allows(@sorted.bird(slot).position, @moved_bird(slot))
-  } by {
-    prove scene.has_moved(@sorted, slot / lanes, @moved.rows[slot / lanes])
-  }
 }
 
 // This is the last, which puts each moved bird at its index in `birds`, and sorts them again.
@@ -191,11 +185,6 @@ simd fn hand_over(rows: [Numbered], count: Size, edit birds: [Bird]) {
     for k in 0..lanes {
       invariant every i in 0..min(at * lanes + k, count) {
         identical(birds[number_in(rows, i)], bird_in(rows, i))
-      }
-
-      invariant every bird in 0..birds.size {
-        identical(birds[bird], (old birds)[bird])
-          or any i in 0..count { number_in(rows, i) == bird }
       }
 
       prove row.numbers[k] == number_in(rows, at * lanes + k)

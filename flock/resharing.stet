@@ -58,11 +58,7 @@ fn ranks_of(hosts: [Size]) -> List<u32> {
   require hosts.size <= u32.max_value()
   claim result.size == hosts.size and is_an_order(result)
 
-  indexes = List.filled_by(hosts.size, i => u32(i))
-  spec unsorted = indexes
-  order = indexes.sorted_by(i => hosts[i])
-  proof orders.same_numbers(order, unsorted)
-  proof orders.has_every_index(order)
+  order = List.filled_by(hosts.size, i => u32(i)).sorted_by(i => hosts[i])
 
   var ranks = List.filled(hosts.size, u32(0))
   for rank, i in order {

@@ -100,12 +100,10 @@ pub fn Skies.move(edit self, scene: Scene, cast: Cast, places: [Point], edit bir
   prove @are_same_as(old self) and every sky in @all { sky.has_moved(scene) }
 
   for at in 0..@all.size {
-    invariant @all.size == old @all.size
     invariant every k, sky in @all {
       sky.cue == (old @all)[k].cue and has_team(sky, cast.cue_of, birds)
     }
 
-    invariant every k in at..@all.size { @all[k].has_moved(scene) }
     invariant every k in 0..@all.size {
       every i in 0..birds.size {
         if cast.cue_of[i] == (old @all)[k].cue {

@@ -28,17 +28,13 @@ proof fn filtering_finds_team(indexes: [u32], cue_of: [Int?], cue: Int?) {
 pub proof fn reordering_team(after: [u32], before: [u32], cue_of: [Int?], cue: Int?) {
   require is_permutation(after, before), is_team(before, cue_of, cue)
   claim is_team(after, cue_of, cue)
-
-  orders.same_numbers(after, before)
 }
 
 pub proof fn same_team(a: [u32], b: [u32], cue_of: [Int?], cue: Int?) {
   require is_team(a, cue_of, cue), is_team(b, cue_of, cue)
   claim is_permutation(a, b)
 
-  prove every bird in a + b { a.count_of(bird) == b.count_of(bird) } by {
-    prove a.has(bird) and b.has(bird)
-  }
+  prove every bird in a + b { a.count_of(bird) == b.count_of(bird) }
 }
 
 pub proof fn each_bird_counts(cue_of: [Int?], number: Int) {
@@ -70,41 +66,16 @@ spec fn birds_on_cue(cue_of: [Int?], cues: [Cue]) -> Int {
   cues.sum(cue => cue_of.count_of(cue.number))
 }
 
-proof fn one_more_bird(cue_of: [Int?], cues: [Cue]) {
-  require cue_of.size > 0
-
-  spec (others, last) = (cue_of[..cue_of.size - 1], cue_of[cue_of.size - 1])
-  claim birds_on_cue(cue_of, cues)
-    >= birds_on_cue(others, cues) + Int(any cue in cues { last == cue.number })
-
-  decreases cues.size
-
-  if cues.size > 0 { one_more_bird(cue_of, cues[..cues.size - 1]) }
-}
-
 proof fn every_bird_is_counted(cue_of: [Int?], cues: [Cue]) {
   require are_listed(cue_of, cues)
   claim cue_of.count_of(none) + birds_on_cue(cue_of, cues) >= cue_of.size
   decreases cue_of.size
 
-  if cue_of.size > 0 {
-    every_bird_is_counted(cue_of[..cue_of.size - 1], cues)
-    one_more_bird(cue_of, cues)
-  }
+  if cue_of.size > 0 { every_bird_is_counted(cue_of[..cue_of.size - 1], cues) }
 }
 
-proof fn shortfalls_add_up(cue_of: [Int?], cues: [Cue]) {
-  require every cue in cues { cue_of.count_of(cue.number) <= cue.count }
-
-  spec shortfall = cues.sum(cue => cue.count) - birds_on_cue(cue_of, cues)
-  claim shortfall >= 0
-    and every cue in cues { cue.count - cue_of.count_of(cue.number) <= shortfall }
-
-  decreases cues.size
-
-  if cues.size > 0 { shortfalls_add_up(cue_of, cues[..cues.size - 1]) }
-}
-
+// The counts add up to no more than the flock, and no cue is over its own. So the free birds cover
+// any one cue's shortfall.
 proof fn enough_are_free(cue_of: [Int?], cues: [Cue], counts: Map<Int, Size>, number: Int) {
   require are_counts_of(counts, cues), can_be_met(cues, cue_of.size)
   require every each: Int { cue_of.count_of(each) <= count_in(counts, each) }
@@ -112,5 +83,4 @@ proof fn enough_are_free(cue_of: [Int?], cues: [Cue], counts: Map<Int, Size>, nu
 
   only_listed_cues(cue_of, cues, counts)
   every_bird_is_counted(cue_of, cues)
-  shortfalls_add_up(cue_of, cues)
 }

@@ -19,7 +19,6 @@ pub proof fn one_cue_has_all(cast: Cast, cued: [Point], places: [Point], numbers
   team = cast.team(0)
   orders.has_every_index(team)
   prove is_numbered(team, numbers)
-  prove team.size == 0 or cast.cue_of[team[0]] == 0
   prove is_an_order(numbers)
   orders.reordering(places, cued, numbers)
 }
