@@ -54,6 +54,7 @@ pub spec fn can_look_up(places: [Point], sorted: Grid) -> Bool {
 pub fn Scene.new(dancers: [Point], is_cued: Bool, seconds: F64, settings: Settings) -> Scene {
   claim identical(result.settings, settings) and result.dancers.count == dancers.size
   claim every i, dancer in dancers { identical(result.dancers.at(i), dancer) }
+  claim (result.chart is not none) == is_cued
 
   berths = Berths(dancers, settings)
   Scene {
