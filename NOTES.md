@@ -16,18 +16,15 @@ These hold for any mix of cues and free birds, within the limits that README.md 
 9. A bird leaves a cue only when that cue ends or its count falls.
 
 ## Other rules that a user would notice
-- The order of the cues never matters, even to a refusal. If several numbers are repeated, it names the lowest, and it reports that before too many birds.
-- In each step, birds are let go first: all of an ended cue's, and those with the highest indexes if its count has fallen.
-- Then each cue that's short takes free birds, lowest number first. It takes those nearest to the middle of the box around its places on the backdrop, and a tie goes to the lower index.
-- When a count changes, the birds that stay get places near their last ones, and newcomers fill in among them. One cue never changes another's places.
-- A new count moves all of a shape's places, so a few birds may cross between its separate parts or cut across a hollow. If it falls at once, those that stay spread out by straight lines, and cut corners for a moment.
-- A bird's flockmates are the birds in its own cue, and a free bird's are the other free birds.
+- If several cue numbers are repeated, a refusal names the lowest. It reports that before too many birds.
+- If a count falls at once, the birds that stay spread out over the shape by straight lines, so they may cut its corners or cross its hollows for a moment. They go further the more bunched their last places were.
+- As a fill's count changes, a few birds may move by several places at once, or cut across a hollow in it.
 - Free birds feel a dancer from three berths away. They all circle the same way, from the x axis toward the y axis, which is clockwise if y points down. Birds on cue only swirl like this while they have no way to their places.
 - On cue, a bird takes the shortest way, except that it goes out of its way to avoid a gap that's narrower than a berth's radius, and further the narrower that is. It uses any gap that it can see its place through, or if there's no other way.
 - On cue, a bird may skim a berth, but it slows any approach so that the rim is always a tenth of a second away. If it can fly a berth's radius in less time than that, it keeps that time instead, but at least a frame.
 - A caught bird is hurried no more than gets it out in that frame, so a sway only nudges it. Its way out only leads nearer to the dancer if edges or other berths close the shorter ones.
 - A caught bird with a way to its place flies on along that way in the same frame that gets it out, with the speed that's left. So it slides around a traveling group, and rides with it a little as it does. Birds don't foresee where a dancer is going.
-- A bird whose move would enter a berth hovers for that frame, and keeps its velocity. Only the position at the end of a frame counts, so in free flight a bird may hop over a berth that's narrower than one frame's flight.
+- A bird whose move would enter a berth hovers for that frame, and keeps its velocity.
 - Birds turn away from an edge before they reach it. One that does reach it stops there, and bounces off in the next frame.
 - Free birds cruise at about 70% of the speed limit, around a point that wanders over the backdrop. That point's path is the same for every seed.
 - As a cue's birds first gather, birds on the left get places on the left, and likewise from top to bottom. Each then keeps its place as the shape moves or changes.

@@ -1,5 +1,5 @@
 # starlings
-A Stet package that steers a flock of starlings across a stage backdrop, swirling around dancers and gathering into shapes on cue. For each frame you give it the dancers' positions, and a shape if you like, and it gives you every bird's position and heading. Drawing them is up to you.
+A Stet package that steers a flock of starlings across a stage backdrop, swirling around dancers and gathering into shapes on cue. For each frame you give it the dancers' positions, and any shapes that you like, and it gives you every bird's position and heading. Drawing them is up to you.
 
 ## Getting started
 Add the package to your program with `stet add PATH/TO/THIS/FOLDER stage/starlings`.
@@ -22,7 +22,7 @@ fn main() {
 }
 ```
 
-demo/main.stet is a longer rehearsal, with three dancers and two cues. This draws twelve stills of it, for a browser to open:
+demo/main.stet is a longer rehearsal, with three dancers and three cues, two of which overlap. This draws twelve stills of it, with a color for each cue, for a browser to open:
 
     stet build demo/main.stet -o tmp/demo && tmp/demo > tmp/rehearsal.svg
 
@@ -31,9 +31,11 @@ demo/main.stet is a longer rehearsal, with three dancers and two cues. This draw
 |-|-|
 | `Flock(count, settings, seed)` | Makes a cloud of birds. The seed is optional, and the same seed and steps give the same flight. |
 | `Flock.from_birds(birds, settings)` | Starts from your own birds. It fails if one is off the backdrop or too fast. |
-| `flock.step(dancers, shape)` | Moves on by one frame. The shape is optional, and the flock holds it for as long as you pass it. It fails, and changes nothing, if a dancer's position is a NaN or infinite. |
+| `flock.step(dancers, shape)` | Moves on by one frame. The shape is optional, and the whole flock holds it for as long as you pass it, as cue 0. It fails, and changes nothing, if a dancer's position is a NaN or infinite. |
+| `flock.step_with_cues(dancers, cues)` | Does the same with any number of cues, each a `Cue { number, shape, count }`. See "Several cues". |
 | `flock.birds` | Has each bird's `position`, its `velocity` in a second, and its `heading()` in radians from the x axis toward the y axis. A bird keeps its index. |
-| `flock.places` | Has each bird's place in the current shape. `flock.place_numbers` has that place's index in `shape.places`. |
+| `flock.cue_of(i)`, `flock.place_of(i)` | Give the number of bird i's cue, and its place. Both are none if it's free. |
+| `flock.places` | Has every bird's place. `flock.place_numbers` has that place's index in `shape.places(count)` for its cue. Both are zero for a free bird, and are empty if every bird is free. |
 | `Shape.lines(paths)` | Describes a drawing in lines. Each path is a list of points. |
 | `Shape.filled(outlines)` | Describes an area. An outline inside another makes a hole. |
 | `Shape.circle_path(center, radius)` | Makes a path for either of those. |
@@ -41,15 +43,53 @@ demo/main.stet is a longer rehearsal, with three dancers and two cues. This draw
 
 A shape may move or change in every frame. Building one fails if a point isn't finite, or if it has no length or area. To go back to a cue in rehearsal, keep a copy of the Flock.
 
+## Several cues
+A cue has a whole number of your choosing, a shape and a count of birds, which may be zero. Birds in no cue are free.
+
+```stet
+import stage/starlings { Cue, Flock, Point, Settings, Shape }
+
+fn main() {
+  var flock = Flock(2000, Settings(1920.0, 1080.0))
+  moon = Shape.filled([Shape.circle_path(Point { x: 1500.0, y: 250.0 }, 150.0)])
+
+  for frame in 0..600 {
+    dancer = Point { x: 300.0 + 2.0 * F32(frame), y: 800.0 }
+    halo = Shape.lines([Shape.circle_path(dancer, 200.0)])
+    flock.step_with_cues([dancer], [
+      Cue { number: 1, shape: halo, count: 300 },
+      Cue { number: 2, shape: moon, count: frame },
+    ])
+
+    // Color each bird by its cue here.
+    Console.print(if flock.cue_of(0) is some(number) { "cue {number}" } else { "free" })
+  }
+}
+```
+
+- A cue is known by its number from step to step, and ends when you leave it out. Its shape and count may change in any step. The order of the list never matters.
+- From its first step, a cue has exactly its count of birds, on the places that its shape gives for that count.
+- In each step, birds are let go first: all of an ended cue's, and those with the highest indexes if its count has fallen.
+- Then each cue that's short takes free birds, lowest number first. It takes those nearest to the middle of the box around its places, once those are moved onto the backdrop. A tie goes to the lower index.
+- When a count changes, the birds that stay get places near their last ones, and newcomers fill in among them. A new count moves every place, so a few birds may cross between a shape's parts. Give separate figures their own cues, since one cue never takes another's birds or changes their places.
+- A bird's flockmates are only the birds in its own cue, and a free bird's are only the other free birds. So they fly through each other.
+- A step fails with a `CueProblem`, and changes nothing, if two cues have the same number (`number_repeated`) or the counts add up to more than the flock (`too_many_birds`). A lost dancer is reported before either, as a `Problem`.
+
 ## Dancers and cues
 On cue, every bird that has a way to its place flies around the dancers and gets there, whether they're still, swaying or traveling, and on whichever side the way lies.
 - Dancers may travel in any direction at up to half of `speed_limit`, which is 216 a second by default on a 1920 by 1080 backdrop. Faster ones may overrun birds or carry them along.
 - A shape closes behind a group while it's still moving. That takes longer behind a wide or hollow group, since birds have further to go around it.
-- If berths are so small that a dancer covers most of one's radius in a frame, a group can still carry a bird along in rare poses. Take several steps for each frame that you draw. With the default settings, a dancer at half the speed limit covers a 27th of it.
 - A gap counts as a way if it's at least a berth's radius wide, between two berths or between a berth and an edge. So leave 3 × `berth` between two dancers, or 2 × `berth` between a dancer and an edge.
 - A bird may use a narrower gap or go around, so don't count on one to let birds through or to hold them back. A traveling group may carry a bird that it has shut in behind one.
 - A bird with no way waits outside the berths, and comes when a way opens. So does one whose place is in a berth.
-- A bird that a dancer steps onto flies out by the shortest way, within the speed limit, with or without a cue. It won't enter another berth to do so, so one that's ringed by other dancers stays until they part. Birds don't foresee a move, so berths that close on each other or on an edge can overrun one for a moment.
+- A bird that a dancer steps onto flies out by the shortest way, within the speed limit, with or without a cue. Birds don't foresee a move, so berths that close on each other or on an edge can overrun one for a moment.
+
+## Limits
+- A tiny berth may carry a bird along, in rare poses where a dancer covers most of its radius in a frame (by default, one at half the speed limit covers a 27th), so take several steps for each frame that you draw.
+- A bird that's ringed by dancers stays until they part, since it won't enter one berth to leave another.
+- Only the end of a frame counts for a berth, so a bird may hop over one that's narrower than a frame's flight.
+- Two dozen dancers run live, and a larger cast may be slow but loses no way: on cue, a close line of 50 takes 26 ms a frame, and 100 take half a second.
+- Settings with too short a flight to move a bird aren't refused, so birds stand still if a frame's flight is under about a ten-millionth of the backdrop.
 
 ## Settings
 The backdrop runs from (0, 0) to (width, height), in any unit. `Settings(width, height)` chooses the rest in proportion to the shorter side. To change some, write `Settings { ..Settings(12.0, 7.0), berth: 0.9, frames_per_second: 30.0 }`.
@@ -76,6 +116,8 @@ A step uses every core, and gives the same answer on any number of them. Set `ST
 
 One core takes about three times as long.
 
+Twelve dancers, each with a cue of 400 of the 10,000 birds, take 0.7 ms a frame (bench/company.stet), and a thousand cues of ten take 4 ms. A step in which counts change takes about 3 ms, since each cue that's short looks through all the free birds. That's 0.1 s if a thousand cues start at once.
+
 Birds are sorted into a grid, and each one sums its flockmates sixteen at a time, with distance masks (flock/flockmates.stet). The work grows with the number of birds that each can see, so for a larger flock, shrink `sight` and `spacing`.
 
 On cue, each bird that has a berth between it and its place searches for a way in every frame (flock/routes.stet). That grows quickly with the cast, and most when only narrow gaps lead to the shape.
@@ -83,15 +125,17 @@ On cue, each bird that has a berth between it and its place searches for a way i
 A shape's detail costs little in a step, but building a fill takes time and memory for each corner, times the number of sides that are level with it. A jagged outline of 8,000 points takes half a second and 700 MB. So build a detailed shape once, and pass it in every frame.
 
 ## What's proved
-These hold for any settings, dancers and shape, whenever a call returns:
+These hold for any settings, dancers and mix of cues and free birds, whenever a call returns:
 - A flock has the number of birds that you asked for, and no step changes that.
-- A step fails exactly when a dancer's position isn't finite, and then it changes nothing.
+- A step fails exactly when a dancer's position isn't finite, two cues have the same number or the counts add up to more than the flock. Then it changes nothing. Which problem it reports is only tested.
+- Every cue has exactly its count of birds, no bird is in two, and the rest are free.
+- A bird leaves a cue only when that cue ends or its count falls, and then those with the lowest indexes stay. Which free birds a cue takes is only tested.
 - Every bird's position is on the backdrop, and so is never a NaN or infinite.
 - No bird's velocity is over the speed limit.
 - No bird moves further in a step than the speed limit allows in a frame, apart from rounding. That adds at most a millionth of the distance, and 1.5e-7 of the backdrop's longer side.
 - A step never takes a bird from outside a dancer's berth to inside it, by the dancer's position in that step. So while dancers hold a pose, a bird that's outside their berths stays outside (proved.stet). A dancer can still move onto a bird, and only where a bird ends a step counts.
-- The sorted copy of the flock that a step works on has each of `birds` exactly once, under its own index.
-- On cue, each of the shape's places goes to exactly one bird. Those are the ones from `shape.places`, moved onto the backdrop. Where they lie, which bird gets which, and that it keeps it from step to step, are only tested.
+- The sorted copy of the flock that a step works on has each of `birds` exactly once, under its own index, in a grid with just the birds of its own cue, or just the free ones.
+- Each of a cue's places goes to exactly one of its birds. Those are the ones from `shape.places(count)`, moved onto the backdrop. Where they lie, which bird gets which, and that it keeps it from step to step, are only tested.
 - No index is out of range, no sum overflows and no conversion fails in the package's own code, apart from the checks below.
 
 These rules say what birds never do, and a flock that never moved would keep them all. Where birds choose to fly is only tested. The function that moves them is proved to give a bird the velocity that it wants, if that's within the limit and the bird isn't on an edge, and to cut a move short only at an edge or a berth (flock/flight.stet). That a step uses its answer is only tested.
@@ -107,10 +151,12 @@ To fail them, tests try extreme settings, 2,000 birds on one spot, and birds, da
 
 ## What's only tested
 - A heading is within 4e-7 of its velocity's exact angle.
-- One step agrees with a plain bird-by-bird version in F64 (tests/plain.tests): each velocity to within 1/100,000 of the speed limit, and each position to match, apart from its rounding to an F32. That version shares out the points from `shape.places` itself, given each bird's last place, and finds its own ways around the dancers. A bird that would land within rounding of a berth's edge could be stopped by one version and not the other, and one with two ways that tie within rounding could take either. So could a caught bird whose way out is within rounding of one frame's flight fly on from there in one version only.
+- One step agrees with a plain bird-by-bird version in F64 (tests/plain.tests): each velocity to within 1/100,000 of the speed limit, and each position to match, apart from its rounding to an F32. That version chooses each cue's birds and shares out the points from `shape.places` itself, given each bird's last cue and place. It also finds its own ways around the dancers. A bird that would land within rounding of a berth's edge could be stopped by one version and not the other, and one with two ways that tie within rounding could take either. So could a caught bird whose way out is within rounding of one frame's flight fly on from there in one version only.
 - The separation, alignment and cohesion sums match a plain loop over every bird, so the grid misses no flockmate. Separation is compared both before and after it levels off.
 - An optimized build agrees with the plain version too (test/optimized.sh). With and without AVX-512, and on 1, 2, 3, 4 or 8 cores, it gives the same bits as a development build (test/same_answers.sh). Both only try the instructions that the testing machine has.
 - Birds on the same spot part. They swirl around dancers.
 - The rest of "Dancers and cues" above: that birds with a way arrive, that the others come when one opens, and that a caught bird leaves by the shortest way and takes no shortcut. The tests draw stages of up to 29 still or swaying dancers (tests/ways.tests and tests/caught.tests), and groups of up to six who travel (tests/travels.tests). Lifts also cross a shape of 2,000 birds (tests/lifts.tests).
 - Places are spread evenly over a shape. The birds reach them, keep to them as the shape moves (tests/moving_shapes.tests), and fly on afterward.
-- The rehearsal takes seconds at most (test/rehearsal.stet), and holding a detailed shape doesn't slow it much (test/detailed_shapes.stet). Excerpts of the benchmark take at most 15% more instructions than they did when last tuned (test/speed.sh). That count needs valgrind and AVX2, and is skipped without them. It doesn't see time that's lost to memory, to waiting cores or in the AVX-512 code.
+- The order of the cues doesn't matter, and one shape flies as cue 0 with every bird does (tests/cues.tests). One cue doesn't disturb another's places, and a cue's birds follow a dancer and find their ways while free birds fly on (tests/figures.tests).
+- A shape keeps its form as its count changes, and newcomers fill in evenly (tests/counts.tests).
+- The rehearsal and the twelve dancers' cues take seconds at most (test/rehearsal.stet and test/speed.sh), and holding a detailed shape doesn't slow a step much (test/detailed_shapes.stet). Excerpts of the benchmark take at most 15% more instructions than they did when last tuned (test/speed.sh). That count needs valgrind and AVX2, and is skipped without them. It doesn't see time that's lost to memory, to waiting cores or in the AVX-512 code.
