@@ -4,18 +4,22 @@
 None.
 
 ## Rules that must always hold
-These hold for any mix of cues and free birds, within the limits that README.md gives.
-1. No bird ever flies faster than the speed limit.
+These hold for any mix of cues and free birds, and however the settings change, within the limits that README.md gives.
+1. No bird ever flies faster than the speed limit, even just after that's lowered.
 2. Every bird is always somewhere on the backdrop, even after two land on the same spot. None is lost or added.
 3. From the same starting state, one step agrees with a plain bird-by-bird version, within rounding.
-4. No bird flies into a dancer's berth. One that a dancer steps onto flies out within the speed limit, and never jumps or takes the berth as a shortcut.
+4. No bird flies into a dancer's berth. One that a dancer steps onto, or that a berth widens over, flies out within the speed limit, and never jumps or takes the berth as a shortcut.
 5. A cue's birds gather into its shape, each at a place of its own, and they fly on when they're let go. Every bird with a way to its place gets there, whether the dancers are still, swaying or traveling at up to half the speed limit. One with no way waits outside the berths, and comes when a way opens.
-6. Bad input, such as a dancer whom the tracker has lost or cues that ask for too many birds, is refused and leaves the flock as it was.
+6. Bad input, such as a dancer whom the tracker has lost, cues that ask for too many birds or settings for another projector, is refused and leaves the flock as it was.
 7. A rehearsal of two thousand birds, a few dancers and several hundred frames takes seconds at most. Two dozen dancers run live.
 8. Every cue has exactly its count of birds, each of its places has one, and no bird is in two cues.
 9. A bird leaves a cue only when that cue ends or its count falls.
+10. A change of settings never moves a bird, or changes its cue or its place. It isn't a step, and it's in force at once.
+11. A change to the settings that a flock already has leaves it as it was.
 
 ## Other rules that a user would notice
+- A lower speed limit slows the birds that are over it at once, to that limit, and they keep their headings apart from rounding. No other change touches a velocity, so birds take a moment to use a higher limit, and putting a limit back doesn't undo the slowing.
+- A change is refused if its width, height or frames per second differ from the flock's at all, and names the first of those that does.
 - If several cue numbers are repeated, a refusal names the lowest. It reports that before too many birds.
 - If a count falls at once, the birds that stay spread out over the shape by straight lines, so they may cut its corners or cross its hollows for a moment. They go further the more bunched their last places were.
 - As a fill's count changes, a few birds may move by several places at once, or cut across a hollow in it.
