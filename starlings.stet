@@ -25,6 +25,7 @@ pub type FrameRate = stage.FrameRate
 pub type Length = stage.Length
 pub type Point = stage.Point
 pub type Settings = stage.Settings
+pub type SettingsProblem = stage.SettingsProblem
 pub type Shape = shapes.Shape
 pub type ShapeProblem = shapes.ShapeProblem
 pub type Side = stage.Side
@@ -124,6 +125,20 @@ pub fn Flock.place_of(self, bird: Size) -> Point? {
   claim if result is some(place) { identical(place, @places[bird]) }
 
   if @cue_of(bird) is none { none } else { @places[bird] }
+}
+
+// Gives the flock new settings, which are in force at once. The width, the height and the frames
+// per second have to stay as they are. A bird that's over the new speed limit slows to it.
+pub fn Flock.change_settings(edit self, settings: Settings) fails SettingsProblem {
+  stage.check_same_projector(settings, @settings)
+
+  limit = settings.speed_limit
+  if not @birds.all(bird => stage.is_within_limit(bird.velocity, limit)) {
+    for edit bird in @birds { bird.velocity = flight.limited(bird.velocity, limit) }
+    @skies = Skies(@cast, @birds, settings)
+  }
+
+  @settings = settings
 }
 
 // Moves the flock on by one frame. `birds` then has each one's new position and heading. The

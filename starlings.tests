@@ -5,3 +5,9 @@ test "a problem says which item is wrong" {
   expect "{ShapeProblem.point_not_finite(2, 7)}" == "point 7 of path 2 isn't finite"
   expect "{ShapeProblem.nothing_to_cover}" == "the shape has no length or area for birds to cover"
 }
+
+test "a refused change says which setting differs" {
+  expect "{SettingsProblem.width_differs}" == "a flock's width can't change"
+  expect "{SettingsProblem.height_differs}" == "a flock's height can't change"
+  expect "{SettingsProblem.frames_per_second_differs}" == "a flock's frames per second can't change"
+}

@@ -174,7 +174,7 @@ inline fn velocity_for(position: Point, wanted: Point, settings: Settings) -> Po
 }
 
 // Slows a velocity to the limit, and keeps its direction.
-inline fn limited(velocity: Point, limit: Length) -> Point {
+pub inline fn limited(velocity: Point, limit: Length) -> Point {
   claim if is_sane(velocity) { is_within_limit(result, limit) }
   claim if is_within_limit(velocity, limit) { result == velocity }
 

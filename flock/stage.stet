@@ -49,6 +49,25 @@ pub fn Settings.new(width: Side, height: Side) -> Settings {
   }
 }
 
+// The backdrop and the frame rate are the projector's, which doesn't change during a show.
+pub type SettingsProblem = width_differs | height_differs | frames_per_second_differs
+
+SettingsProblem is Shown {
+  fn text(self) -> Text {
+    match self {
+      :width_differs => "a flock's width can't change"
+      :height_differs => "a flock's height can't change"
+      :frames_per_second_differs => "a flock's frames per second can't change"
+    }
+  }
+}
+
+pub fn check_same_projector(a: Settings, b: Settings) fails SettingsProblem {
+  if a.width != b.width { fail :width_differs }
+  if a.height != b.height { fail :height_differs }
+  if a.frames_per_second != b.frames_per_second { fail :frames_per_second_differs }
+}
+
 pub fn Settings.size(self) -> Point { Point { x: @width, y: @height } }
 pub fn Settings.shorter_side(self) -> F32 { min(@width, @height) }
 

@@ -4,7 +4,7 @@
 
 import random { Rng }
 import starlings { Bird, Cue, Flock, Point, Settings, Shape }
-import ./checks { any_direction, cue_and_check, point, step_and_check }
+import ./checks { any_direction, change_and_check, cue_and_check, point, step_and_check }
 
 fn one_of(values: [F32], edit rng: Rng) -> F32 { values[rng.below(values.size)] }
 
@@ -65,6 +65,17 @@ test "steps keep the rules on awkward stages" (seed: Int) {
     }
 
     cue_and_check(edit flock, rng.sample(spots, rng.below(min(spots.size, 8))), cues)
+  }
+}
+
+test "so do changes from one end of each setting's range to the other" (seed: Int) {
+  var rng = random.new(seed), flock = Flock(rng.between(1, 20), awkward_settings(edit rng), seed)
+  Settings { width, height, frames_per_second, .. } = flock.settings
+  for _ in 0..12 {
+    spots = awkward_spots(8, flock.settings, edit rng)
+    step_and_check(edit flock, rng.sample(spots, rng.below(8)), awkward_shape(spots, edit rng))
+    settings = Settings { ..awkward_settings(edit rng), width, height, frames_per_second }
+    change_and_check(edit flock, settings)
   }
 }
 

@@ -130,6 +130,29 @@ fn compare(flock: Flock, before: Flock, dancers: [Point], cues: [Cue]) {
   }
 }
 
+// Checks a change's rules in F64, without any of the package's own tests of them.
+pub fn change_and_check(edit flock: Flock, settings: Settings) {
+  before = flock
+  flock.change_settings(settings)
+  expect flock.settings == settings and flock.frame == before.frame
+  expect flock.birds.size == before.birds.size and flock.place_numbers == before.place_numbers
+
+  limit = F64(settings.speed_limit)
+  for i, bird in flock.birds {
+    was = before.birds[i]
+    expect bird.position == was.position
+    expect flock.cue_of(i) == before.cue_of(i) and flock.place_of(i) == before.place_of(i)
+
+    (speed, old_speed) = (bird.velocity.to_f64().length(), was.velocity.to_f64().length())
+    if old_speed <= limit {
+      expect bird.velocity == was.velocity and bird.heading() == was.heading()
+    } else {
+      expect limit * (1.0 - 2e-6) <= speed <= limit
+      expect (bird.heading() - was.heading()).abs() <= 1e-6
+    }
+  }
+}
+
 pub fn closest_pair(points: [Point]) -> F32 {
   var closest = F32.infinity()
   for i, a in points {
