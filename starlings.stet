@@ -13,6 +13,7 @@ import ./flock/casting { Cast, keeps_birds, meets }
 import ./flock/cues { can_be_met, check_cues }
 import ./flock/flight
 import ./flock/following { are_numbered, is_placed }
+import ./flock/grid { reach_of }
 import ./flock/moving { Scene }
 import ./flock/shapes
 import ./flock/skies { Skies }
@@ -133,8 +134,15 @@ pub fn Flock.change_settings(edit self, settings: Settings) fails SettingsProble
   stage.check_same_projector(settings, @settings)
 
   limit = settings.speed_limit
-  if not @birds.all(bird => stage.is_within_limit(bird.velocity, limit)) {
+  must_slow = @birds.any(bird => not stage.is_within_limit(bird.velocity, limit))
+  if must_slow {
     for edit bird in @birds { bird.velocity = flight.limited(bird.velocity, limit) }
+  }
+
+  // The skies have a copy of the birds, in cells that suit their reach. They're kept if they can
+  // be, since new ones would round their sums differently, and a long flight would take another
+  // path.
+  if must_slow or reach_of(settings) != reach_of(@settings) {
     @skies = Skies(@cast, @birds, settings)
   }
 

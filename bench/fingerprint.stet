@@ -23,6 +23,7 @@ fn main() {
   }
 
   perform_cues()
+  perform_changes()
 }
 
 fn any_settings(edit rng: random.Rng) -> Settings {
@@ -76,6 +77,28 @@ fn perform_cues() {
   }
 
   Console.print("several cues: {hash.hex(16)}")
+}
+
+// The speed limit falls, and the berth and the sight widen.
+fn perform_changes() {
+  var flock = Flock(4100, hd), hash: u64 = 0
+  dancer = hd.size() * 0.5
+  halo = Cue { number: 1, shape: Shape.lines([Shape.circle_path(dancer, 150.0)]), count: 600 }
+  for frame in 1..=9 {
+    fader = F32(frame)
+    flock.change_settings(Settings {
+      ..hd,
+      speed_limit: 400.0 / fader,
+      berth: 20.0 * fader,
+      sight: 10.0 * fader,
+    })
+
+    hash = with_flock(hash, flock)
+    flock.step_with_cues([dancer], [halo])
+    hash = with_flock(hash, flock)
+  }
+
+  Console.print("changes of settings: {hash.hex(16)}")
 }
 
 fn with_flock(start: u64, flock: Flock) -> u64 {

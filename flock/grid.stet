@@ -114,6 +114,9 @@ pub spec fn rows_hold(rows: [Numbered], team: [u32], birds: [Bird]) -> Bool {
   }
 }
 
+// A grid's cells are cut for this distance. It finds flockmates at any other, but may be very slow.
+pub fn reach_of(settings: Settings) -> Length { max(settings.sight, settings.spacing) }
+
 // `team` has the indexes of the birds to sort.
 pub fn Grid.new(birds: [Bird], team: [u32], settings: Settings) -> Grid {
   require team.size <= u32.max_value()
@@ -122,7 +125,7 @@ pub fn Grid.new(birds: [Bird], team: [u32], settings: Settings) -> Grid {
 
   // A strip is about as high as a row of birds in it is wide. If the reach is tiny, the cells grow
   // instead, so that their number stays in proportion to the birds.
-  reach: Length = max(settings.sight, settings.spacing)
+  reach = reach_of(settings)
   room = usual_cover * settings.width * settings.height / F32(team.size + 1)
   height = (room * F32(lanes)).sqrt().clamp(reach / 6.0, reach * 0.7)
   max_strips = team.size.isqrt() + 1

@@ -19,6 +19,10 @@ STET_CORES=1 "$work/rehearsal" 10
 stet build bench/company.stet --no-avx512 -o "$work/company"
 STET_CORES=1 "$work/company" 10
 
+# So does each of these scenes. With cells that were cut for its first sight, one takes forty.
+stet build bench/faders.stet --no-avx512 -o "$work/faders"
+STET_CORES=1 "$work/faders" 10
+
 if ! command -v valgrind > /dev/null || ! grep -qw avx2 /proc/cpuinfo; then
   echo "counting instructions takes valgrind, and Linux on a processor with AVX2" > "$SKIP_FILE"
   exit 0

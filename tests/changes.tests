@@ -57,6 +57,21 @@ test "a change for another projector is refused, for the first thing that differ
   expect flock.settings == hd and flock.birds == before.birds
 }
 
+// Cells of another size would put the birds in another order, and so round their sums differently.
+test "a flock is sorted for its new sight and spacing, as if it had been made with them" {
+  (first, second) = each(
+    (Settings { ..hd, sight: 1e6 }, hd),
+    (Settings { ..hd, spacing: 1e6 }, hd),
+    (hd, Settings { ..hd, sight: 500.0 }),
+  )
+
+  var changed = Flock(200, first), made = Flock(200, second)
+  change_and_check(edit changed, second)
+  changed.step([])
+  made.step([])
+  expect changed.birds == made.birds
+}
+
 // Each fader either stays where it is or jumps.
 fn next_mood(last: Settings, edit rng: Rng) -> Settings {
   Settings {
