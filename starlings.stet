@@ -131,6 +131,38 @@ pub fn Flock.place_of(self, bird: Size) -> Point? {
 // Gives the flock new settings, which are in force at once. The width, the height and the frames
 // per second have to stay as they are. A bird that's over the new speed limit slows to it.
 pub fn Flock.change_settings(edit self, settings: Settings) fails SettingsProblem {
+  spec last = old @settings
+
+  claim if settings.width != last.width {
+    fails :width_differs
+  } else if settings.height != last.height {
+    fails :height_differs
+  } else if settings.frames_per_second != last.frames_per_second {
+    fails :frames_per_second_differs
+  } else {
+    succeeds and identical(@settings, settings)
+  }
+
+  claim if fails or identical(settings, last) { identical(self, old self) }
+
+  // A change isn't a step. Every bird keeps its index, its position, its cue and its place.
+  claim @frame == old @frame and @birds.size == old @birds.size
+  claim identical(@places, old @places) and @place_numbers == old @place_numbers
+  claim every i, bird in @birds {
+    identical(bird.position, (old @birds)[i].position)
+      and @cue_of(i) == (old self).cue_of(i)
+      and identical(@place_of(i), (old self).place_of(i))
+  }
+
+  // Only a bird that's too fast is slowed, and it isn't stopped or turned.
+  claim every i, bird in old @birds {
+    if stage.is_within_limit(bird.velocity, @settings.speed_limit) {
+      identical(@birds[i], bird)
+    } else {
+      flight.is_slowed_to(@settings.speed_limit, bird.velocity, @birds[i].velocity)
+    }
+  }
+
   stage.check_same_projector(settings, @settings)
 
   limit = settings.speed_limit

@@ -55,6 +55,15 @@ pub spec fn is_within_a_frame(from: Point, to: Point, settings: Settings) -> Boo
   (to.to_f64() - from.to_f64()).length_squared() <= most * most
 }
 
+// Whether a velocity points the way that it did, and is as fast as the limit, apart from rounding.
+pub spec fn is_slowed_to(limit: Length, before: Point, after: Point) -> Bool {
+  opaque
+
+  exact = before.to_f64() / before.to_f64().length() * F64(limit)
+  (F64(after.x) - exact.x).abs() <= 2e-6 * F64(limit)
+    and (F64(after.y) - exact.y).abs() <= 2e-6 * F64(limit)
+}
+
 pub spec fn enters_berth(from: Point, to: Point, dancer: Point, settings: Settings) -> Bool {
   opaque
 
@@ -176,7 +185,12 @@ inline fn velocity_for(position: Point, wanted: Point, settings: Settings) -> Po
 // Slows a velocity to the limit, and keeps its direction.
 pub inline fn limited(velocity: Point, limit: Length) -> Point {
   claim if is_sane(velocity) { is_within_limit(result, limit) }
-  claim if is_within_limit(velocity, limit) { result == velocity }
+  claim if is_within_limit(velocity, limit) { identical(result, velocity) }
+  claim if is_sane(velocity) and not is_within_limit(velocity, limit) {
+    is_slowed_to(limit, velocity, result)
+  } by {
+    slowing_is_gentle(velocity, limit)
+  }
 
   // This aims a little low, so that rounding can't carry the speed over the limit.
   slowed = velocity / velocity.length() * (limit * 0.999_999)

@@ -13,6 +13,37 @@ proof fn slowing_is_enough(velocity: Point, limit: Length) {
   prove direction.to_f64().length_squared() <= 1.000_000_5
 }
 
+proof fn slowing_is_gentle(velocity: Point, limit: Length) {
+  require is_sane(velocity), not is_within_limit(velocity, limit)
+  claim is_slowed_to(limit, velocity, velocity / velocity.length() * (limit * 0.999_999))
+
+  (speed, exact_speed) = (velocity.length(), velocity.to_f64().length())
+  prove 9e-7 <= speed <= 2e18
+  prove 9e-7 <= exact_speed <= 2e18
+  prove (F64(speed) - exact_speed).abs() <= 2e-7 * exact_speed
+  slowing_one_axis(velocity.x, speed, exact_speed, limit)
+  slowing_one_axis(velocity.y, speed, exact_speed, limit)
+}
+
+proof fn slowing_one_axis(part: F32, speed: F32, exact_speed: F64, limit: Length) {
+  require 9e-7 <= speed <= 2e18, 9e-7 <= exact_speed <= 2e18
+  require part.abs() <= 1e18, F64(part).abs() <= 1.01 * exact_speed
+  require (F64(speed) - exact_speed).abs() <= 2e-7 * exact_speed
+  claim (F64(part / speed * (limit * 0.999_999)) - F64(part) / exact_speed * F64(limit)).abs()
+    <= 2e-6 * F64(limit)
+
+  (share, exact_share) = (part / speed, F64(part) / exact_speed)
+  prove exact_share.abs() <= 1.02
+  prove (F64(part) / F64(speed)).abs() <= 1.03
+  prove (F64(part) / F64(speed) - exact_share).abs() <= 3e-7
+  scaling_a_share(share, exact_share, limit)
+}
+
+proof fn scaling_a_share(share: F32, exact: F64, limit: Length) {
+  require share.abs() <= 1.1, exact.abs() <= 1.02, (F64(share) - exact).abs() <= 4e-7
+  claim (F64(share * (limit * 0.999_999)) - exact * F64(limit)).abs() <= 2e-6 * F64(limit)
+}
+
 proof fn hovering_is_short(position: Point, settings: Settings) {
   claim if settings.is_on_backdrop(position) { is_within_a_frame(position, position, settings) }
 }
