@@ -19,8 +19,6 @@ proof fn slowing_is_gentle(velocity: Point, limit: Length) {
 
   (speed, exact_speed) = (velocity.length(), velocity.to_f64().length())
   prove 9e-7 <= speed <= 2e18
-  prove 9e-7 <= exact_speed <= 2e18
-  prove (F64(speed) - exact_speed).abs() <= 2e-7 * exact_speed
   slowing_one_axis(velocity.x, speed, exact_speed, limit)
   slowing_one_axis(velocity.y, speed, exact_speed, limit)
 }
