@@ -33,6 +33,7 @@ demo/main.stet is a longer rehearsal, with three dancers and three cues, two of 
 | `Flock.from_birds(birds, settings)` | Starts from your own birds. It fails if one is off the backdrop or too fast. |
 | `flock.step(dancers, shape)` | Moves on by one frame. The shape is optional, and the whole flock holds it for as long as you pass it, as cue 0. It fails, and changes nothing, if a dancer's position is a NaN or infinite. |
 | `flock.step_with_cues(dancers, cues)` | Does the same with any number of cues, each a `Cue { number, shape, count }`. See "Several cues". |
+| `flock.change_settings(settings)` | Gives the flock new settings between steps, and `flock.settings` reads them back. See "Changing the mood". |
 | `flock.birds` | Has each bird's `position`, its `velocity` in a second, and its `heading()` in radians from the x axis toward the y axis. A bird keeps its index. |
 | `flock.cue_of(i)`, `flock.place_of(i)` | Give the number of bird i's cue, and its place. Both are none if it's free. |
 | `flock.places` | Has every bird's place. `flock.place_numbers` has that place's index in `shape.places(count)` for its cue. Both are zero for a free bird, and are empty if every bird is free. |
@@ -106,6 +107,32 @@ The backdrop runs from (0, 0) to (width, height), in any unit. `Settings(width, 
 
 A setting outside its range panics, so test one from a file first, as in `Length.of(x)`. For fewer than 20 frames a second, take several steps for each frame that you draw.
 
+## Changing the mood
+You may change the speed limit, the berth, the sight, the spacing and the three urges between any two steps, as often as every frame.
+
+```stet
+import stage/starlings { Flock, Settings }
+
+fn main() {
+  var flock = Flock(2000, Settings(1920.0, 1080.0))
+  for frame in 0..600 {
+    fader = F32(frame) / 600.0
+    flock.change_settings(
+      Settings { ..flock.settings, cohesion: 5.0 * fader, speed_limit: 432.0 - 300.0 * fader }
+    )
+
+    flock.step([])
+  }
+}
+```
+
+- The new settings are in force at once, for every bird, on cue or free.
+- A change isn't a step. Birds keep their indexes, positions, headings, cues and places, and `flock.frame` stays as it is.
+- A bird that's over a lower speed limit slows to it at once, which may round its heading. Dancers should still keep to half of the new limit.
+- A bird that a berth widens over flies out in the next steps, as if the dancer had stepped onto it.
+- A change fails with a `SettingsProblem`, and changes nothing, if the projector's settings differ from the flock's. It names the first of `width_differs`, `height_differs` and `frames_per_second_differs`.
+- Giving a flock the settings that it already has changes nothing, so you can pass your faders in every frame.
+
 ## Speed
 A step uses every core, and gives the same answer on any number of them. Set `STET_CORES` to leave some free for drawing. bench/show.stet times a show of 10,000 birds and 1,800 frames, with every position and heading read. These are its times for a frame, on four cores of an x86-64 server with AVX-512:
 
@@ -118,6 +145,8 @@ One core takes about three times as long.
 
 Twelve dancers, each with a cue of 400 of the 10,000 birds, take 0.7 ms a frame (bench/company.stet), and a thousand cues of ten take 4 ms. A step in which counts change takes about 3 ms, since each cue that's short looks through all the free birds. That's 0.1 s if a thousand cues start at once.
 
+A change of settings takes about 0.03 ms for 10,000 birds. One that slows a bird, or changes the longer of `sight` and `spacing`, sorts the flock again, which takes about as long as a step (bench/faders.stet).
+
 Birds are sorted into a grid, and each one sums its flockmates sixteen at a time, with distance masks (flock/flockmates.stet). The work grows with the number of birds that each can see, so for a larger flock, shrink `sight` and `spacing`.
 
 On cue, each bird that has a berth between it and its place searches for a way in every frame (flock/routes.stet). That grows quickly with the cast, and most when only narrow gaps lead to the shape.
@@ -126,14 +155,16 @@ A shape's detail costs little in a step, but building a fill takes time and memo
 
 ## What's proved
 These hold for any settings, dancers and mix of cues and free birds, whenever a call returns:
-- A flock has the number of birds that you asked for, and no step changes that.
+- A flock has the number of birds that you asked for, and no step or change of settings alters that.
 - A step fails exactly when a dancer's position isn't finite, two cues have the same number or the counts add up to more than the flock. Then it changes nothing. Which problem it reports is only tested.
 - Every cue has exactly its count of birds, no bird is in two, and the rest are free.
 - A bird leaves a cue only when that cue ends or its count falls, and then those with the lowest indexes stay. Which free birds a cue takes is only tested.
 - Every bird's position is on the backdrop, and so is never a NaN or infinite.
-- No bird's velocity is over the speed limit.
+- No bird's velocity is over the speed limit, even just after that's lowered.
 - No bird moves further in a step than the speed limit allows in a frame, apart from rounding. That adds at most a millionth of the distance, and 1.5e-7 of the backdrop's longer side.
-- A step never takes a bird from outside a dancer's berth to inside it, by the dancer's position in that step. So while dancers hold a pose, a bird that's outside their berths stays outside (proved.stet). A dancer can still move onto a bird, and only where a bird ends a step counts.
+- A step never takes a bird from outside a dancer's berth to inside it, by the dancer's position in that step. So while dancers hold a pose and the settings stay the same, a bird that's outside their berths stays outside (proved.stet). A dancer can still move onto a bird, or a berth widen over one, and only where a bird ends a step counts.
+- A change of settings fails exactly when the width, the height or the frames per second differ, and names the first that does. Then it changes nothing, and nor does a change to the very settings that the flock has. Otherwise the flock has the new ones.
+- A change never moves a bird, or alters its index, its cue, its place or the count of frames. A bird within the new speed limit keeps its exact velocity. Any other gets the limit's speed in the direction that it had, to within two millionths of the limit along each axis. That the next step steers by the new sight, spacing and urges is only tested.
 - The sorted copy of the flock that a step works on has each of `birds` exactly once, under its own index, in a grid with just the birds of its own cue, or just the free ones.
 - Each of a cue's places goes to exactly one of its birds. Those are the ones from `shape.places(count)`, moved onto the backdrop. Where they lie, which bird gets which, and that it keeps it from step to step, are only tested.
 - No index is out of range, no sum overflows and no conversion fails in the package's own code, apart from the checks below.
@@ -145,7 +176,7 @@ It isn't proved that a step can't panic. Two checks remain, and only a bug in th
 - Steering gives each bird a finite velocity, of at most 1e18 along each axis.
 - The search for ways gets a finite distance for each dancer.
 
-To fail them, tests try extreme settings, 2,000 birds on one spot, and birds, dancers and places that coincide or nearly do (tests/awkward.tests).
+To fail them, tests try extreme settings and changes between them, 2,000 birds on one spot, and birds, dancers and places that coincide or nearly do (tests/awkward.tests).
 
 `Flock(count, settings)` also checks that its own cloud is valid, and a flock of more than 2^32 - 1 birds panics. Counts, such as of frames or of an outline's crossings, are checked for overflow. The proofs don't cover Stet's own libraries, running out of memory or stack, or that a step ends.
 
@@ -159,4 +190,5 @@ To fail them, tests try extreme settings, 2,000 birds on one spot, and birds, da
 - Places are spread evenly over a shape. The birds reach them, keep to them as the shape moves (tests/moving_shapes.tests), and fly on afterward.
 - The order of the cues doesn't matter, and one shape flies as cue 0 with every bird does (tests/cues.tests). One cue doesn't disturb another's places, and a cue's birds follow a dancer and find their ways while free birds fly on (tests/figures.tests).
 - A shape keeps its form as its count changes, and newcomers fill in evenly (tests/counts.tests).
-- The rehearsal and the twelve dancers' cues take seconds at most (test/rehearsal.stet and test/speed.sh), and holding a detailed shape doesn't slow a step much (test/detailed_shapes.stet). Excerpts of the benchmark take at most 15% more instructions than they did when last tuned (test/speed.sh). That count needs valgrind and AVX2, and is skipped without them. It doesn't see time that's lost to memory, to waiting cores or in the AVX-512 code.
+- Steps agree with the plain version after any changes of settings (tests/changes.tests). Birds speed up to use a higher limit, come in as a berth narrows and leave as it widens (tests/moods.tests).
+- The rehearsal, the twelve dancers' cues and 10,000 birds on faders take seconds at most (test/rehearsal.stet and test/speed.sh), and holding a detailed shape doesn't slow a step much (test/detailed_shapes.stet). Excerpts of the benchmark take at most 15% more instructions than they did when last tuned (test/speed.sh). That count needs valgrind and AVX2, and is skipped without them. It doesn't see time that's lost to memory, to waiting cores or in the AVX-512 code.
