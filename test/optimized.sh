@@ -3,4 +3,4 @@
 set -eu
 
 stet test --optimized tests/full_size.tests tests/flight.tests tests/company.tests \
-  tests/gathering.tests tests/cues.tests
+  tests/gathering.tests tests/cues.tests tests/changes.tests
