@@ -154,22 +154,34 @@ On cue, each bird that has a berth between it and its place searches for a way i
 A shape's detail costs little in a step, but building a fill takes time and memory for each corner, times the number of sides that are level with it. A jagged outline of 8,000 points takes half a second and 700 MB. So build a detailed shape once, and pass it in every frame.
 
 ## What's proved
-These hold for any settings, dancers and mix of cues and free birds, whenever a call returns:
+These hold for any settings, dancers and mix of cues and free birds, whenever a call returns.
+
+**Flight**
 - A flock has the number of birds that you asked for, and no step or change of settings alters that.
-- A step fails exactly when a dancer's position isn't finite, two cues have the same number or the counts add up to more than the flock. Then it changes nothing. Which problem it reports is only tested.
-- Every cue has exactly its count of birds, no bird is in two, and the rest are free.
-- A bird leaves a cue only when that cue ends or its count falls, and then those with the lowest indexes stay. Which free birds a cue takes is only tested.
 - Every bird's position is on the backdrop, and so is never a NaN or infinite.
 - No bird's velocity is over the speed limit, even just after that's lowered.
-- No bird moves further in a step than the speed limit allows in a frame, apart from rounding. That adds at most a millionth of the distance, and 1.5e-7 of the backdrop's longer side.
-- A step never takes a bird from outside a dancer's berth to inside it, by the dancer's position in that step. So while dancers hold a pose and the settings stay the same, a bird that's outside their berths stays outside (proved.stet). A dancer can still move onto a bird, or a berth widen over one, and only where a bird ends a step counts.
-- A change of settings fails exactly when the width, the height or the frames per second differ, and names the first that does. Then it changes nothing, and nor does a change to the very settings that the flock has. Otherwise the flock has the new ones.
-- A change never moves a bird, or alters its index, its cue, its place or the count of frames. A bird within the new speed limit keeps its exact velocity. Any other gets the limit's speed in the direction that it had, to within two millionths of the limit along each axis. That the next step steers by the new sight, spacing and urges is only tested.
-- The sorted copy of the flock that a step works on has each of `birds` exactly once, under its own index, in a grid with just the birds of its own cue, or just the free ones.
-- Each of a cue's places goes to exactly one of its birds. Those are the ones from `shape.places(count)`, moved onto the backdrop. Where they lie, which bird gets which, and that it keeps it from step to step, are only tested.
-- No index is out of range, no sum overflows and no conversion fails in the package's own code, apart from the checks below.
+- No bird moves further in a step than the speed limit allows in a frame. Rounding adds at most a millionth of that distance, and 1.5e-7 of the backdrop's longer side.
+- A bird that starts a step outside a dancer's berth ends it outside. That goes by where the dancer is in that step, so a dancer can still move onto a bird, or a berth widen over one. While the dancers and the settings stay as they are, a bird that's outside the berths stays outside (proved.stet).
+- A step fails exactly when a dancer's position isn't finite, two cues have the same number or the counts add up to more than the flock. Then it changes nothing. Which problem it reports is only tested.
 
-These rules say what birds never do, and a flock that never moved would keep them all. Where birds choose to fly is only tested. The function that moves them is proved to give a bird the velocity that it wants, if that's within the limit and the bird isn't on an edge, and to cut a move short only at an edge or a berth (flock/flight.stet). That a step uses its answer is only tested.
+**Cues**
+- Every cue has exactly its count of birds, no bird is in two, and the rest are free.
+- A bird leaves a cue only when that cue ends or its count falls. If the count falls, those with the lowest indexes stay. Which free birds a cue takes is only tested.
+- Each of a cue's places is given to exactly one of its birds. It's only tested that the places lie on the shape or are moved onto the backdrop, which bird gets which, and that it keeps its place from step to step.
+- Each bird is listed exactly once as a flockmate, for its own cue or for the free birds. That a bird finds all of those in its sight is only tested.
+
+**Changes of settings**
+- A change fails exactly when the width, the height or the frames per second differ, and names the first that does. Otherwise the flock has the new settings.
+- A refused change leaves the flock as it was. So does a change to the settings that it already has.
+- A change never moves a bird, or alters its index, its cue, its place or the count of frames.
+- A bird within the new speed limit keeps its exact velocity. A faster one slows to the limit and keeps its direction, to within two millionths of the limit along each axis.
+
+**Arithmetic**
+- No index is out of range, no sum overflows and no conversion fails in the package's own code, apart from the checks in the next section.
+
+**Where birds fly isn't proved.** A flock that never moved would keep all of these rules. So it's only tested that birds reach their places, that they leave a berth once they're in it, and that they steer by the sight, the spacing and the urges, old or new. REVIEWS.md has settings at which the first two fail.
+
+Once steering has chosen a bird's velocity, the function that moves it is proved to hold it back only for the speed limit, an edge or a berth (flock/flight.stet). That a step uses that function's answer is only tested.
 
 ## What's checked as it runs
 It isn't proved that a step can't panic. Two checks remain, and only a bug in the floating-point arithmetic could fail either:
@@ -178,7 +190,7 @@ It isn't proved that a step can't panic. Two checks remain, and only a bug in th
 
 To fail them, tests try extreme settings and changes between them, 2,000 birds on one spot, and birds, dancers and places that coincide or nearly do (tests/awkward.tests).
 
-`Flock(count, settings)` also checks that its own cloud is valid, and a flock of more than 2^32 - 1 birds panics. Counts, such as of frames or of an outline's crossings, are checked for overflow. The proofs don't cover Stet's own libraries, running out of memory or stack, or that a step ends.
+`Flock(count, settings)` also checks that its own cloud is valid, and a flock of more than 2^32 - 1 birds panics. So do `cue_of` and `place_of`, if there's no bird with that index. Counts, such as of frames or of an outline's crossings, are checked for overflow. The proofs don't cover Stet's own libraries, running out of memory or stack, or that a step ends.
 
 ## What's only tested
 - A heading is within 4e-7 of its velocity's exact angle.
