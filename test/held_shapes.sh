@@ -1,0 +1,9 @@
+#!/bin/sh
+# Holds unsteady shapes for a minute each, at full size. That needs an optimized build.
+set -eu
+
+work=$(mktemp -d)
+trap 'rm -rf "$work"' EXIT
+
+stet build test/shows/held_shapes.stet -o "$work/held_shapes"
+"$work/held_shapes"

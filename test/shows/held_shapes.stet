@@ -1,0 +1,67 @@
+// Fails if too many birds are astray while a shape is held. test/held_shapes.sh runs it.
+
+import random { Rng }
+import starlings { Cue, Flock, Point, Settings, Shape }
+
+const settings = Settings(1920.0, 1080.0)
+
+fn main() -> u8 {
+  var rng = random.new(1)
+  cross: List<List<Point>> = [
+    [at(960.0, 140.0), at(960.0, 940.0)],
+    [at(560.0, 540.0), at(1360.0, 540.0)],
+  ]
+
+  squares = eight_centers().map(square_around)
+  results = [
+    hold("a cross", 2000, 10, _ => (Shape.lines(trembling(cross, edit rng)), 2000)),
+    hold("a dense cross", 10_000, 50, _ => (Shape.lines(trembling(cross, edit rng)), 10_000)),
+    hold("eight squares", 2000, 40, _ => {
+      (Shape.lines(trembling(squares, edit rng).map(path => path + [path[0]])), 2000)
+    }),
+    hold("eight filled squares", 2000, 40, _ => (Shape.filled(trembling(squares, edit rng)), 2000)),
+  ]
+
+  if results.has(false) { 1 } else { 0 }
+}
+
+fn at(x: F32, y: F32) -> Point { Point { x, y } }
+
+fn eight_centers() -> List<Point> {
+  List.filled_by(8, i => at(300.0 + 400.0 * F32(i % 4), 300.0 + 400.0 * F32(i / 4)))
+}
+
+fn square_around(center: Point) -> List<Point> {
+  [at(-1.0, -1.0), at(1.0, -1.0), at(1.0, 1.0), at(-1.0, 1.0)].map(way => center + way * 100.0)
+}
+
+fn trembling(paths: [List<Point>], edit rng: Rng) -> List<List<Point>> {
+  paths.map(path => path.map(spot => spot + at(F32(rng.float()) - 0.5, F32(rng.float()) - 0.5)))
+}
+
+// Flies for a minute, with the shape and the count that each frame is given. Returns whether no
+// more than `most` birds are ever astray after ten seconds. A bird is astray if it's been in the
+// cue for five seconds, and is over 40 from its place.
+fn hold<E>(name: Str, birds: Size, most: Int, cue_at: fn(Int) -> (Shape, Size) fails E) -> Bool
+    fails E {
+  var flock = Flock(birds, settings), last_free = List.filled(birds, -1), worst = 0
+  for frame in 0..60 * 60 {
+    (shape, count) = cue_at(frame)
+    flock.step_with_cues([], [Cue { number: 1, shape, count }]) catch e { panic("{e}") }
+
+    var astray = 0
+    for i, bird in flock.birds {
+      place = flock.place_of(i) else {
+        last_free[i] = frame
+        continue
+      }
+
+      astray += Int(frame - last_free[i] > 5 * 60 and (bird.position - place).length() > 40.0)
+    }
+
+    if frame >= 10 * 60 { worst = max(worst, astray) }
+  }
+
+  Console.print("{name}: up to {worst} astray, where {most} may be")
+  worst <= most
+}
