@@ -1,0 +1,60 @@
+// A shape keeps its form while it's unsteady, whatever its parts are.
+
+import random { Rng }
+import starlings { Flock, Point, Shape }
+import ./checks { distance, hd, point, rectangle, slow_frames, unit }
+
+// Parts of many kinds and sizes. Most have level and upright sides, along which places tie.
+fn any_parts(edit rng: Rng) -> List<List<Point>> {
+  cells = rng.sample(List.filled_by(8, i => i), rng.between(1, 8))
+  cells.flat_map(cell => {
+    center = point(300.0 + 400.0 * F32(cell % 4), 300.0 + 400.0 * F32(cell / 4))
+    size = rng.choice([F32(100), F32(80.0 + 100.0 * rng.float())]) else 1.0
+    any_part(edit rng).map(path => path.map(spot => center + spot * size))
+  })
+}
+
+fn any_part(edit rng: Rng) -> List<List<Point>> {
+  match rng.below(4) {
+    0 => [rectangle(-1.0, -1.0, 2.0, 2.0)]
+    1 => [rectangle(-1.0, -1.0, 2.0, 2.0), rectangle(-0.5, -0.5, 1.0, 1.0)]
+    2 => [rectangle(-1.0, -0.25, 2.0, 0.5), rectangle(-0.25, -1.0, 0.5, 2.0)]
+    else => [List.filled_by(12, i => unit(F64(30 * i).to_radians()))]
+  }
+}
+
+fn shape_of(parts: [List<Point>], is_filled: Bool) -> Shape {
+  if is_filled { Shape.filled(parts) } else { Shape.lines(parts) }
+}
+
+fn trembling(parts: [List<Point>], edit rng: Rng) -> List<List<Point>> {
+  parts.map(path => path.map(spot => spot + point(F32(rng.float()) - 0.5, F32(rng.float()) - 0.5)))
+}
+
+// Adds the index of each point that's over 10 from where it was at first, apart from a slide.
+fn note_moved(edit moved: Set<Int>, points: [Point], first: [Point], slide: Point) {
+  for i, spot in points {
+    if distance(spot, first[i] + slide) > 10.0 { moved.add(i) }
+  }
+}
+
+test "a tremble disturbs no more birds than it moves places" (seed: Int, is_filled: Bool) {
+  set_time_limit(120s)
+  var rng = random.new(seed), flock = Flock(rng.between(100, 400), slow_frames, seed)
+  (parts, travel) = (any_parts(edit rng), point(rng.choice([F32(0), 4.0]) else 0.0, 0.0))
+  still = shape_of(parts, is_filled)
+  flock.step([], still)
+
+  (first_places, first_given) = (still.places(flock.birds.size), flock.places)
+  var moved_places = Set<Int>(), moved_birds = Set<Int>()
+  for frame in 1..=20 {
+    slide = travel * F32(frame)
+    slid = parts.map(path => path.map(spot => spot + slide))
+    shape = shape_of(trembling(slid, edit rng), is_filled)
+    flock.step([], shape)
+    note_moved(edit moved_places, shape.places(flock.birds.size), first_places, slide)
+    note_moved(edit moved_birds, flock.places, first_given, slide)
+  }
+
+  expect moved_birds.size <= moved_places.size <= flock.birds.size / 8
+}
