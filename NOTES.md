@@ -16,6 +16,7 @@ These hold for any mix of cues and free birds, and however the settings change, 
 9. A bird leaves a cue only when that cue ends or its count falls.
 10. A change of settings never moves a bird, or changes its cue or its place. It isn't a step, and it's in force at once.
 11. A change to the settings that a flock already has leaves it as it was.
+12. A shape keeps its form while its points tremble, however long it's held. The odd bird may cross between its parts, and the others stay at their places.
 
 ## Other rules that a user would notice
 - A lower speed limit slows the birds that are over it at once, to that limit, and they keep their headings apart from rounding. No other change touches a velocity, so birds take a moment to use a higher limit, and putting a limit back doesn't undo the slowing.
@@ -32,8 +33,10 @@ These hold for any mix of cues and free birds, and however the settings change, 
 - Birds turn away from an edge before they reach it. One that does reach it stops there, and bounces off in the next frame.
 - Free birds cruise at about 70% of the speed limit, around a point that wanders over the backdrop. That point's path is the same for every seed.
 - As a cue's birds first gather, birds on the left get places on the left, and likewise from top to bottom. Each then keeps its place as the shape moves or changes.
-- If any of a cue's places moves by over 2% of the backdrop's shorter side in one step, as with a new shape, they're all shared out again in the same way. That goes by the birds' last places, and not by where the birds are.
-- As a filled shape turns or changes its form, the number of places in each of its parts varies, so a few birds cross the space between them.
+- A place leaps if it moves by over 2% of the backdrop's shorter side in one step. If most of a cue's places leap, as with a new shape, they're all shared out again in the same way. That goes by the birds' last places, and not by where the birds are.
+- If only some leap, their birds go with them, or trade them if that's much shorter. A bird whose place keeps leaping back and forth hangs between the two spots.
+- As a filled shape turns or changes its form, and for four seconds afterward, any leap has all of its places shared out again, which keeps its hollows empty. The number in each of its parts varies, so a few birds cross the space between them.
+- A fill has changed its form once an eighth of its places have moved within its box by 1% of the backdrop's shorter side. Until then it's taken to tremble, so as it starts to turn, a few birds may cross a hollow.
 - On cue, flockmates can slow a bird on its way, but not stop it, however strong their urges are. While a berth is between it and its place, they slow it by a fifth at most.
 - A bird at its place flutters in a circle, whose radius is under 0.4% of the backdrop's shorter side. It ignores `spacing` there, so a small shape is as dense as it needs to be.
 - Birds trail a moving shape by about a third of a second.

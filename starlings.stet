@@ -15,6 +15,7 @@ import ./flock/flight
 import ./flock/following { are_numbered, is_placed }
 import ./flock/grid { reach_of }
 import ./flock/moving { Scene }
+import ./flock/pasts { Past }
 import ./flock/shapes
 import ./flock/skies { Skies }
 import ./flock/stage
@@ -55,6 +56,7 @@ pub type Flock {
   // free bird, and are empty if every bird is free.
   pub readonly places: List<Point>,
   pub readonly place_numbers: List<u32>,
+  internal readonly pasts: Map<Int, Past> = Map(),  // What each cue remembers, by its number.
   cast: Cast,
   skies: Skies,
 }
@@ -307,10 +309,11 @@ fn Flock.advance(edit self, dancers: [Point], cues: [Cue]) {
   seconds = F64(@frame) / F64(settings.frames_per_second)
   edit places = @places[..]
   edit numbers = @place_numbers[..]
+  edit pasts = @pasts
   edit skies = @skies
   (scene, _) = parallel.both_complete(
     () => {
-      following.follow(cues, cast, settings, edit places, edit numbers)
+      following.follow(cues, cast, seconds, settings, edit pasts, edit places, edit numbers)
       Scene(dancers, not places.is_empty(), seconds, settings)
     },
     () => skies.sense(settings),
@@ -332,5 +335,6 @@ fn Flock.change_cast(edit self, cues: [Cue]) {
   cast = @cast.next(cues, @birds, @settings)
   following.change_cast(cues, @cast, cast, @birds, @settings, edit @places, edit @place_numbers)
   @skies.regroup(@cast, cast, @birds, @settings)
+  @pasts.retain((number, _) => not cast.team(number).is_empty())
   @cast = cast
 }

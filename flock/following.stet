@@ -9,12 +9,9 @@ import ./casting { Cast, meets }
 import ./cues { Cue }
 import ./flight { Bird }
 import ./orders { is_an_order, is_distinct, only_differ_for }
+import ./pasts { Past, is_leap }
 import ./resharing { share_again }
-import ./sharing { share_out }
 import ./stage { Point, Settings }
-
-// A place that moves further than this share of the backdrop's shorter side in a step has jumped.
-const longest_glide = 0.02
 
 // Whether no two of the team have the same place number, and none is past their count. That leaves
 // exactly one bird for each place.
@@ -123,7 +120,9 @@ fn regather(
 pub fn follow(
   cues: [Cue],
   cast: Cast,
+  seconds: F64,
   settings: Settings,
+  edit pasts: Map<Int, Past>,
   edit places: [Point],
   edit numbers: [u32],
 ) {
@@ -140,14 +139,18 @@ pub fn follow(
       is_placed(cast.team(cues[k].number), cues[k].places(settings), places, numbers)
     }
 
-    follow_shape(cue.places(settings), cast.team(cue.number), settings, edit places, edit numbers)
+    (cued, team) = (cue.places(settings), cast.team(cue.number))
+    follow_shape(cue, cued, team, seconds, settings, edit pasts, edit places, edit numbers)
   }
 }
 
 fn follow_shape(
+  cue: Cue,
   cued: [Point],
   team: [u32],
+  seconds: F64,
   settings: Settings,
+  edit pasts: Map<Int, Past>,
   edit places: [Point],
   edit numbers: [u32],
 ) {
@@ -156,8 +159,10 @@ fn follow_shape(
   claim is_numbered(team, numbers) and is_placed(team, cued, places, numbers)
   claim only_differ_for(team, numbers, old numbers) and only_differ_for(team, places, old places)
 
-  if any_jumps(cued, team, places, numbers, settings) {
-    renumber(team, share_out(cued, team.map(bird => places[bird])), edit numbers)
+  if team.any(bird => is_leap(places[bird], cued[numbers[bird]], settings)) {
+    (last, own) = (team.map(bird => places[bird]), team.map(bird => numbers[bird]))
+    edit past = pasts.get_or_insert(cue.number, Past {})
+    renumber(team, past.after_leaps(cue.shape, cued, last, own, seconds, settings), edit numbers)
   }
 
   put_in_places(team, cued, numbers, edit places)
@@ -177,20 +182,4 @@ fn put_in_places(team: [u32], cued: [Point], numbers: [u32], edit places: [Point
   claim is_placed(team, cued, places, numbers) and only_differ_for(team, places, old places)
 
   for bird in team { places[bird] = cued[numbers[bird]] }
-}
-
-fn any_jumps(
-  cued: [Point],
-  team: [u32],
-  places: [Point],
-  numbers: [u32],
-  settings: Settings,
-) -> Bool {
-  proved require places.size == numbers.size and cued.size == team.size
-  proved require is_numbered(team, numbers)
-
-  most = longest_glide * F64(settings.shorter_side())
-  team.any(bird => {
-    (cued[numbers[bird]].to_f64() - places[bird].to_f64()).length_squared() > most * most
-  })
 }

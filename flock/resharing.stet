@@ -71,7 +71,7 @@ fn ranks_of(hosts: [Size]) -> List<u32> {
 }
 
 // Squaring makes one long move count for more than several short ones.
-fn effort(from: [Point], numbers: [u32], places: [Point]) -> F64 {
+pub fn effort(from: [Point], numbers: [u32], places: [Point]) -> F64 {
   proved require numbers.size == from.size and every number in numbers { number < places.size }
 
   var total = 0.0

@@ -111,6 +111,19 @@ pub fn Shape.places(self, count: Size) -> List<Point> {
   places
 }
 
+// These two aren't methods, since a Shape's public methods are part of the package's interface.
+pub fn is_filled(shape: Shape) -> Bool { not shape.row_ends.is_empty() }
+
+// Returns the lowest and the highest corner of the box around the strokes.
+pub fn box_around(shape: Shape) -> (Vec2<F64>, Vec2<F64>) {
+  var low = shape.strokes[0].from, high = shape.strokes[0].from
+  for stroke in shape.strokes.value {
+    (low, high) = (low.min(stroke.from.min(stroke.to)), high.max(stroke.from.max(stroke.to)))
+  }
+
+  (low, high)
+}
+
 // `first` is the number of the first of these places, among all of them.
 fn Shape.place_on_lines(self, first: Size, share: F64, edit places: [Point]) {
   var stroke: Size = 0

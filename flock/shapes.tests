@@ -69,6 +69,13 @@ test "a shape and its places are exactly the plain version's" (paths: Paths, cou
   }
 }
 
+test "the box around a fill is its outline's, to within a row" {
+  corners = [Point { x: 10.0, y: 90.0 }, Point { x: 40.0, y: -10.0 }, Point { x: 70.0, y: 50.0 }]
+  (low, high) = box_around(Shape.filled([corners]))
+  expect (low - vec2(10.0, -10.0)).length() < 0.1 and (high - vec2(70.0, 90.0)).length() < 0.1
+  expect is_filled(Shape.filled([corners])) and not is_filled(Shape.lines([corners]))
+}
+
 test "a comb, which has many strokes in each row, has the plain version's places" {
   teeth = List.filled_by(60, i => Point { x: 10.0 * F32(i), y: F32(i % 2) * (300.0 + F32(i)) })
   shape = Shape.filled([teeth])

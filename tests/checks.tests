@@ -4,7 +4,7 @@ import math { tau }
 import random { Rng }
 import starlings { Bird, Cue, Flock, Point, Settings, Shape }
 import ./plain { plain_step }
-import ./plain_places { plain_roles }
+import ./plain_places { plain_roles, remembers }
 
 pub const hd = Settings(1920.0, 1080.0)
 pub const slow_frames = Settings { ..hd, frames_per_second: 20.0 }
@@ -112,7 +112,8 @@ fn compare(flock: Flock, before: Flock, dancers: [Point], cues: [Cue]) {
   velocity_error = 1e-5 * F64(settings.speed_limit)
   position_error = velocity_error / F64(settings.frames_per_second) + position_rounding(settings)
 
-  roles = plain_roles(before, cues)
+  (roles, pasts) = plain_roles(before, cues)
+  expect remembers(flock, pasts)
   for i, role in roles {
     expect flock.cue_of(i) == role?.cue and flock.place_of(i) == role?.place
   }

@@ -1,29 +1,41 @@
 // The plain version's choice of birds and sharing out of places. It sorts both lists afresh for
-// every cut. Of the package's code it only calls `Shape.places`, which tests/shapes.tests checks.
+// every cut. Of the package's code it only calls what describes a shape, which has its own tests.
 
-import starlings { Cue, Flock, Point }
+import /flock/forms { Form }
+import /flock/pasts { Past }
+import /flock/shapes { box_around, is_filled }
+import /starlings { Cue, Flock, Point }
 
 pub data Role { cue: Int, place: Point }
-type Seeker { number: Size, position: Point }
+type Numbered { number: Size, point: Point }
 
-// Returns each bird's cue and place after a step with these cues, or none if it's free.
-pub fn plain_roles(flock: Flock, cues: [Cue]) -> List<Role?> {
+// Returns each bird's cue and place after a step with these cues, or none if it's free. It also
+// returns what each cue then remembers.
+pub fn plain_roles(flock: Flock, cues: [Cue]) -> (List<Role?>, Map<Int, Past>) {
   cast = plain_cast(flock, cues)
-  var roles = List<Role?>.filled(cast.size, none)
+  var roles = List<Role?>.filled(cast.size, none), pasts = Map<Int, Past>()
   for cue in cues {
     team = birds_in(cast, cue.number)
-    for i, place in plain_places(flock, cue, team) {
+    if team.is_empty() { continue }
+
+    edit past = pasts.get_or_insert(cue.number, flock.pasts.get(cue.number) else Past {})
+    for i, place in plain_places(flock, cue, team, edit past) {
       roles[team[i]] = Role { cue: cue.number, place }
     }
   }
 
-  roles
+  (roles, pasts)
+}
+
+// A cue that has nothing to remember may be left out.
+pub fn remembers(flock: Flock, pasts: Map<Int, Past>) -> Bool {
+  flock.pasts.filter((_, past) => past != Past {}) == pasts.filter((_, past) => past != Past {})
 }
 
 fn cast_of(flock: Flock) -> List<Int?> { List.filled_by(flock.birds.size, i => flock.cue_of(i)) }
 
 fn birds_in(cast: [Int?], cue: Int?) -> List<Size> {
-  List<Size>.filled_by(cast.size, i => i).filter(i => cast[i] == cue)
+  indexes(cast.size).filter(i => cast[i] == cue)
 }
 
 fn plain_cast(flock: Flock, cues: [Cue]) -> List<Int?> {
@@ -56,24 +68,62 @@ fn places_on_backdrop(flock: Flock, cue: Cue) -> List<Point> {
   })
 }
 
-// Returns the place of each of a cue's birds. They go along with the places that they have, unless
-// one of those jumps.
-fn plain_places(flock: Flock, cue: Cue, team: [Size]) -> List<Point> {
+// Returns the place of each of a cue's birds.
+fn plain_places(flock: Flock, cue: Cue, team: [Size], edit past: Past) -> List<Point> {
   places = places_on_backdrop(flock, cue)
   if birds_in(cast_of(flock), cue.number) != team {
     return places_for_new_count(flock, cue.number, team, places)
   }
 
-  (last, kept) = (team.map(i => flock.places[i]), team.map(i => places[flock.place_numbers[i]]))
-  side = F64(min(flock.settings.width, flock.settings.height))
-  for i, place in kept {
-    if (place.to_f64() - last[i].to_f64()).length() > side / 50.0 {
-      return plain_share_out(places, last)
-    }
+  followed(flock, cue, team, edit past).map(number => places[number])
+}
+
+// Returns each bird's place number, when only the shape may have changed.
+fn followed(flock: Flock, cue: Cue, team: [Size], edit past: Past) -> List<Size> {
+  (places, side) = (places_on_backdrop(flock, cue), shorter_side(flock))
+  last = team.map(i => flock.places[i])
+  var numbers: List<Size> = team.map(i => flock.place_numbers[i])
+  leapers = indexes(team.size).filter(i => square(last[i], places[numbers[i]]).sqrt() > side / 50.0)
+  if leapers.is_empty() { return numbers }
+
+  is_new = 2 * leapers.size > team.size
+  if is_new { past = Past {} }
+  if is_filled(cue.shape) {
+    (low, high) = box_around(cue.shape)
+    form = Form { samples: cue.shape.places(256), low, high }
+    has_changed = past.form is some(earlier) and count_moved(earlier, form, side / 100.0) > 32
+    if has_changed { past.changing_until = seconds_of(flock) + 4.0 }
+    if has_changed or past.form is none { past.form = form }
   }
 
-  kept
+  if is_new or seconds_of(flock) < past.changing_until { return plain_numbers(places, last) }
+
+  (from, own) = (leapers.map(i => last[i]), leapers.map(i => numbers[i]))
+  traded = plain_numbers(own.map(number => places[number]), from).map(k => own[k])
+  var kept_effort = 0.0, traded_effort = 0.0
+  for k, spot in from {
+    kept_effort += square(spot, places[own[k]])
+    traded_effort += square(spot, places[traded[k]])
+  }
+
+  if traded_effort < kept_effort / 4.0 {
+    for k, i in leapers { numbers[i] = traded[k] }
+  }
+
+  numbers
 }
+
+// Counts the samples that have moved by more than the distance, within their box.
+fn count_moved(before: Form, after: Form, distance: F64) -> Int {
+  indexes(256).count(i => {
+    share = (before.samples[i].to_f64() - before.low) / (before.high - before.low)
+    (after.samples[i].to_f64() - after.low - share * (after.high - after.low)).length() > distance
+  })
+}
+
+fn indexes(count: Size) -> List<Size> { List.filled_by(count, i => i) }
+fn shorter_side(flock: Flock) -> F64 { F64(min(flock.settings.width, flock.settings.height)) }
+fn seconds_of(flock: Flock) -> F64 { F64(flock.frame) / F64(flock.settings.frames_per_second) }
 
 // A bird counts as being at its host's last place. One that stays in its cue is its own host.
 type Guest { bird: Size, host: Size, from: Point }
@@ -116,22 +166,31 @@ fn square(a: Point, b: Point) -> F64 { (a.to_f64() - b.to_f64()).length_squared(
 
 pub fn in_order(points: [Point]) -> List<Point> { points.sorted_by(each => (each.x, each.y)) }
 
-pub fn plain_share_out(take places: List<Point>, positions: [Point]) -> List<Point> {
-  var seekers = List.filled_by(positions.size, i => Seeker { number: i, position: positions[i] })
-  line_up(edit seekers, edit places)
-  var shared = List.filled(positions.size, Point.zero())
-  for i, seeker in seekers { shared[seeker.number] = places[i] }
+pub fn plain_share_out(places: [Point], positions: [Point]) -> List<Point> {
+  plain_numbers(places, positions).map(number => places[number])
+}
+
+// Returns the index of each position's place.
+fn plain_numbers(places: [Point], positions: [Point]) -> List<Size> {
+  var seekers = numbered(positions), spots = numbered(places)
+  line_up(edit seekers, edit spots)
+  var shared = List<Size>.filled(positions.size, 0)
+  for i, seeker in seekers { shared[seeker.number] = spots[i].number }
   shared
 }
 
-fn line_up(edit seekers: [Seeker], edit places: [Point]) {
+fn numbered(points: [Point]) -> List<Numbered> {
+  List.filled_by(points.size, number => Numbered { number, point: points[number] })
+}
+
+fn line_up(edit seekers: [Numbered], edit places: [Numbered]) {
   if places.size < 2 { return }
 
-  var low = places[0], high = places[0]
-  for place in places { (low, high) = (low.min(place), high.max(place)) }
+  var low = places[0].point, high = places[0].point
+  for place in places { (low, high) = (low.min(place.point), high.max(place.point)) }
   axis = (high - low).dominant_axis()
-  seekers.sort_by(seeker => seeker.position.component(axis))
-  places.sort_by(place => place.component(axis))
+  seekers.sort_by(seeker => seeker.point.component(axis))
+  places.sort_by(place => place.point.component(axis))
 
   half = places.size / 2
   line_up(edit seekers[..half], edit places[..half])

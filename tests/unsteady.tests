@@ -2,7 +2,7 @@
 
 import random { Rng }
 import starlings { Flock, Point, Shape }
-import ./checks { distance, hd, point, rectangle, slow_frames, unit }
+import ./checks { distance, hd, point, rectangle, slow_frames, step_and_compare, unit }
 
 // Parts of many kinds and sizes. Most have level and upright sides, along which places tie.
 fn any_parts(edit rng: Rng) -> List<List<Point>> {
@@ -57,4 +57,46 @@ test "a tremble disturbs no more birds than it moves places" (seed: Int, is_fill
   }
 
   expect moved_birds.size <= moved_places.size <= flock.birds.size / 8
+}
+
+test "birds keep their places when two parts are drawn in the other order" {
+  var parts = List.filled_by(5, i => Shape.circle_path(point(200.0 + 350.0 * F32(i), 500.0), 99.0))
+  var flock = Flock(100, slow_frames)
+  step_and_compare(edit flock, [], Shape.lines(parts))
+  before = flock.places
+  parts.swap(1, 4)
+  step_and_compare(edit flock, [], Shape.lines(parts))
+  for i, place in flock.places { expect distance(place, before[i]) < 0.01 }
+}
+
+test "a fill that has stopped turning comes to rest, though it still trembles" {
+  set_time_limit(120s)
+  parts = List.filled_by(4, i => rectangle(-700.0 + 400.0 * F32(i), -100.0, 200.0, 200.0))
+  var rng = random.new(1), flock = Flock(300, slow_frames), given = List<Point>()
+  var moved = Set<Int>()
+  for frame in 0..200 {
+    turn = unit(0.01 * F64(min(frame, 40)))
+    turned = parts.map(path => path.map(spot => hd.size() * 0.5 + spot.rotate(turn)))
+    flock.step([], Shape.filled(trembling(turned, edit rng)))
+    if frame == 130 { given = flock.places }
+    if frame > 130 { note_moved(edit moved, flock.places, given, Point.zero()) }
+  }
+
+  expect moved.size <= 6
+}
+
+test "steps agree with the plain version while a shape is unsteady" (seed: Int, is_filled: Bool) {
+  set_time_limit(120s)
+  var rng = random.new(seed), flock = Flock(rng.between(1, 60), slow_frames, seed)
+  var parts = any_parts(edit rng)
+  for _ in 0..10 {
+    match rng.below(8) {
+      0 => parts.swap(0, parts.size - 1)
+      1 => parts[0] = parts[0].map(spot => spot + point(30.0, 30.0))
+      2 => parts = parts.map(path => path.map(spot => spot.rotate(unit(0.01))))
+      else => parts = trembling(parts, edit rng)
+    }
+
+    step_and_compare(edit flock, [], shape_of(parts, is_filled))
+  }
 }

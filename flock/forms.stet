@@ -1,0 +1,32 @@
+// Tells a fill that's turning or changing its form from one that only trembles, slides or grows.
+
+import vectors { Vec2 }
+import ./shapes { Shape, box_around }
+import ./stage { Point, Settings }
+
+const sample_count = 256
+
+// A tremble moves most places by less than this share of the backdrop's shorter side.
+const widest_tremble = 0.01
+
+// A few of a fill's places, and the corners of the box around it.
+pub data Form { samples: List<Point>, low: Vec2<F64>, high: Vec2<F64> }
+  where samples.size == sample_count
+
+pub fn Form.of(shape: Shape) -> Form {
+  (low, high) = box_around(shape)
+  Form { samples: shape.places(sample_count), low, high }
+}
+
+// Whether over an eighth of the places have moved within the box. A tremble makes a few leap too.
+pub fn Form.differs_from(self, earlier: Form, settings: Settings) -> Bool {
+  growth = (@high - @low) / (earlier.high - earlier.low)
+  most = widest_tremble * F64(settings.shorter_side())
+  var moved = 0
+  for i, sample in @samples {
+    expected = @low + (earlier.samples[i].to_f64() - earlier.low) * growth
+    moved += Int((sample.to_f64() - expected).length_squared() > most * most)
+  }
+
+  moved > sample_count / 8
+}
