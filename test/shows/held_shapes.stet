@@ -13,6 +13,8 @@ fn main() -> u8 {
   ]
 
   squares = eight_centers().map(square_around)
+  rings = Shape.lines(eight_centers().map(center => Shape.circle_path(center, 100.0)))
+  disc = Shape.filled([Shape.circle_path(at(960.0, 540.0), 300.0)])
   results = [
     hold("a cross", 2000, 10, _ => (Shape.lines(trembling(cross, edit rng)), 2000)),
     hold("a dense cross", 10_000, 50, _ => (Shape.lines(trembling(cross, edit rng)), 10_000)),
@@ -20,6 +22,10 @@ fn main() -> u8 {
       (Shape.lines(trembling(squares, edit rng).map(path => path + [path[0]])), 2000)
     }),
     hold("eight filled squares", 2000, 40, _ => (Shape.filled(trembling(squares, edit rng)), 2000)),
+    hold("eight rings on a fader", 2000, 20, frame => (rings, 1000 + frame % 2)),
+    hold("eight rings on a noisy fader", 2000, 20, _ => (rings, 1000 + rng.below(2))),
+    hold("a disc on a fader", 2000, 20, frame => (disc, 1000 + frame % 2)),
+    hold("a disc on a noisy fader", 2000, 20, _ => (disc, 1000 + rng.below(2))),
   ]
 
   if results.has(false) { 1 } else { 0 }
