@@ -1,8 +1,8 @@
 // A shape keeps its form while it's unsteady, whatever its parts are.
 
 import random { Rng }
-import starlings { Flock, Point, Shape }
-import ./checks { distance, hd, point, rectangle, slow_frames, step_and_compare, unit }
+import starlings { Cue, Flock, Point, Shape }
+import ./checks { birds_in, distance, hd, point, rectangle, slow_frames, step_and_compare, unit }
 
 // Parts of many kinds and sizes. Most have level and upright sides, along which places tie.
 fn any_parts(edit rng: Rng) -> List<List<Point>> {
@@ -83,6 +83,29 @@ test "a fill that has stopped turning comes to rest, though it still trembles" {
   }
 
   expect moved.size <= 6
+}
+
+test "whenever a wavering count is at its lowest, the birds that stayed have their first places" (
+  seed: Int,
+  is_filled: Bool,
+) {
+  set_time_limit(120s)
+  var rng = random.new(seed), flock = Flock(200, slow_frames, seed)
+  (shape, lowest) = (shape_of(any_parts(edit rng), is_filled), rng.between(1, 150))
+  higher =
+    List.filled_by(rng.between(1, 4), _ => lowest + rng.between(1, rng.choice([2, 50]) else 1))
+  flock.step_with_cues([], [Cue { number: 1, shape, count: lowest }])
+
+  var stayed = birds_in(flock, 1)
+  first = flock.places
+  for _ in 0..4 {
+    for count in List.filled_by(rng.between(1, 5), _ => rng.choice(higher) else 0) + [lowest] {
+      flock.step_with_cues([], [Cue { number: 1, shape, count }])
+      stayed.retain(i => flock.cue_of(i) == 1)
+    }
+
+    expect stayed.all(i => flock.places[i] == first[i])
+  }
 }
 
 test "steps agree with the plain version while a shape is unsteady" (seed: Int, is_filled: Bool) {
