@@ -16,13 +16,14 @@ These hold for any mix of cues and free birds, and however the settings change, 
 9. A bird leaves a cue only when that cue ends or its count falls.
 10. A change of settings never moves a bird, or changes its cue or its place. It isn't a step, and it's in force at once.
 11. A change to the settings that a flock already has leaves it as it was.
-12. A shape keeps its form while its points tremble, however long it's held. The odd bird may cross between its parts, and the others stay at their places.
+12. A shape keeps its form while its points tremble or its count wavers, however long it's held. The odd bird may cross between its parts, and the others stay at their places.
 
 ## Other rules that a user would notice
 - A lower speed limit slows the birds that are over it at once, to that limit, and they keep their headings apart from rounding. No other change touches a velocity, so birds take a moment to use a higher limit, and putting a limit back doesn't undo the slowing.
 - A change is refused if its width, height or frames per second differ from the flock's at all, and names the first of those that does.
 - If several cue numbers are repeated, a refusal names the lowest. It reports that before too many birds.
 - If a count falls at once, the birds that stay spread out over the shape by straight lines, so they may cut its corners or cross its hollows for a moment. They go further the more bunched their last places were.
+- A count wavers once it has fallen within a second of a rise, five times in five seconds. A fall then undoes any of the last 16 rises that came within a second. The birds from before a rise get their places back, and newcomers take over the places of any who are let go.
 - As a fill's count changes, a few birds may move by several places at once, or cut across a hollow in it.
 - Free birds feel a dancer from three berths away. They all circle the same way, from the x axis toward the y axis, which is clockwise if y points down. Birds on cue only swirl like this while they have no way to their places.
 - On cue, a bird takes the shortest way, except that it goes out of its way to avoid a gap that's narrower than a berth's radius, and further the narrower that is. It uses any gap that it can see its place through, or if there's no other way.

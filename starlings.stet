@@ -302,11 +302,11 @@ fn Flock.advance(edit self, dancers: [Point], cues: [Cue]) {
   claim keeps_out_of_berths(@birds, old @birds, dancers, @settings)
   claim makes_no_jumps(@birds, old @birds, @settings)
 
-  if not @cast.suits(cues) { @change_cast(cues) }
+  seconds = F64(@frame) / F64(@settings.frames_per_second)
+  if not @cast.suits(cues) { @change_cast(cues, seconds) }
 
   // The flockmates' sums don't depend on the places, so cores work on both at once.
   (settings, cast) = (@settings, @cast)
-  seconds = F64(@frame) / F64(settings.frames_per_second)
   edit places = @places[..]
   edit numbers = @place_numbers[..]
   edit pasts = @pasts
@@ -327,14 +327,32 @@ fn Flock.advance(edit self, dancers: [Point], cues: [Cue]) {
   }
 }
 
-fn Flock.change_cast(edit self, cues: [Cue]) {
+fn Flock.change_cast(edit self, cues: [Cue], seconds: F64) {
   proved require can_be_met(cues, @birds.size)
   claim identical(@birds, old @birds) and identical(@settings, old @settings)
   claim meets(@cast.cue_of, cues) and keeps_birds(@cast.cue_of, (old @cast).cue_of, cues)
 
   cast = @cast.next(cues, @birds, @settings)
-  following.change_cast(cues, @cast, cast, @birds, @settings, edit @places, edit @place_numbers)
+  following.catch_up(
+    cues,
+    @cast,
+    seconds,
+    @settings,
+    edit @pasts,
+    edit @places,
+    edit @place_numbers,
+  )
+  following.change_cast(
+    cues,
+    @cast,
+    cast,
+    @birds,
+    seconds,
+    @settings,
+    edit @pasts,
+    edit @places,
+    edit @place_numbers,
+  )
   @skies.regroup(@cast, cast, @birds, @settings)
-  @pasts.retain((number, _) => not cast.team(number).is_empty())
   @cast = cast
 }

@@ -9,7 +9,7 @@ import ./casting { Cast, meets }
 import ./cues { Cue }
 import ./flight { Bird }
 import ./orders { is_an_order, is_distinct, only_differ_for }
-import ./pasts { Past, is_leap }
+import ./pasts { Past, Rise, Seat, Seats, is_leap }
 import ./resharing { share_again }
 import ./stage { Point, Settings }
 
@@ -36,13 +36,40 @@ pub spec fn is_placed(team: [u32], cued: [Point], places: [Point], numbers: [u32
   }
 }
 
+// Follows the shape of each cue whose count is about to change, with the birds that it has so far.
+// The new count then meets a still shape, so a tremble isn't taken for part of that change.
+pub fn catch_up(
+  cues: [Cue],
+  last: Cast,
+  seconds: F64,
+  settings: Settings,
+  edit pasts: Map<Int, Past>,
+  edit places: [Point],
+  edit numbers: [u32],
+) {
+  proved require places.size == numbers.size and are_numbered(last, numbers)
+  claim are_numbered(last, numbers)
+
+  for cue in cues {
+    invariant every number: Int { is_numbered(last.team(number), numbers) }
+
+    team = last.team(cue.number)
+    if team.size != cue.count {
+      cued = Cue { ..cue, count: team.size }.places(settings)
+      follow_shape(cue, cued, team, seconds, settings, edit pasts, edit places, edit numbers)
+    }
+  }
+}
+
 // Shares out the places of each cue whose birds have changed since the last cast.
 pub fn change_cast(
   cues: [Cue],
   last: Cast,
   cast: Cast,
   birds: [Bird],
+  seconds: F64,
   settings: Settings,
+  edit pasts: Map<Int, Past>,
   edit places: List<Point>,
   edit numbers: List<u32>,
 ) {
@@ -51,6 +78,7 @@ pub fn change_cast(
   proved require places.size == numbers.size and are_numbered(last, numbers)
   claim places.size == numbers.size and are_numbered(cast, numbers)
 
+  pasts.retain((number, _) => not cast.team(number).is_empty())
   if cast.cue_of.all(cue => cue is none) {
     (places, numbers) = ([], [])
     return
@@ -75,8 +103,9 @@ pub fn change_cast(
     }
 
     team = cast.team(cue.number)
-    if team != last.team(cue.number) {
-      regather(cue, team, last, birds, settings, edit places, edit numbers)
+    if not team.is_empty() and team != last.team(cue.number) {
+      edit past = pasts.get_or_insert(cue.number, Past {})
+      regather(cue, team, last, birds, seconds, settings, edit past, edit places, edit numbers)
     }
   }
 }
@@ -87,7 +116,9 @@ fn regather(
   team: [u32],
   last: Cast,
   birds: [Bird],
+  seconds: F64,
   settings: Settings,
+  edit past: Past,
   edit places: [Point],
   edit numbers: [u32],
 ) {
@@ -96,21 +127,46 @@ fn regather(
   proved require is_distinct(team) and every bird in team { bird < birds.size }
   claim is_numbered(team, numbers) and only_differ_for(team, numbers, old numbers)
 
+  has_risen = team.size > last.team(cue.number).size
+  earlier = if has_risen { none } else { past.undo_rises(team, birds, seconds) }
+  if earlier is some(seats) { put_in_seats(team, seats, edit places, edit numbers) }
+
   var staying = List<u32>(), joining = List<u32>()
   for i, bird in team {
     invariant is_permutation(staying + joining, team[..i])
 
-    if last.cue_of[bird] == cue.number { staying.push(bird) } else { joining.push(bird) }
+    is_seated = earlier?.has(bird) else (last.cue_of[bird] == cue.number)
+    if is_seated { staying.push(bird) } else { joining.push(bird) }
   }
 
-  staying.sort_by(bird => numbers[bird])
+  staying.sort_by_int(bird => numbers[bird])
   prove is_permutation(staying + joining, team)
 
+  // Earlier seats have gone along with the shape, unless it's a fill that has been changing.
+  from = if earlier is not none and not past.is_changing(seconds) {
+    Cue { ..cue, count: staying.size }.places(settings)
+  } else {
+    staying.map(bird => places[bird])
+  }
+
+  if has_risen and not staying.is_empty() {
+    seats = staying.map(bird => Seat { bird, number: numbers[bird], place: places[bird] })
+    past.note_rise(Rise { seconds, seats })
+  }
+
   cued = cue.places(settings)
-  shared =
-    share_again(cued, staying.map(bird => places[bird]), joining.map(bird => birds[bird].position))
+  shared = share_again(cued, from, joining.map(bird => birds[bird].position))
   renumber(staying + joining, shared, edit numbers)
   put_in_places(team, cued, numbers, edit places)
+}
+
+fn put_in_seats(team: [u32], seats: Seats, edit places: [Point], edit numbers: [u32]) {
+  proved require places.size == numbers.size and every bird in team { bird < numbers.size }
+  claim only_differ_for(team, numbers, old numbers)
+
+  for bird in team {
+    if seats.get(bird) is some(seat) { (numbers[bird], places[bird]) = (seat.number, seat.place) }
+  }
 }
 
 // Moves each place along with its shape.

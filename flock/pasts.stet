@@ -1,8 +1,10 @@
 // What a cue remembers of its earlier steps, so that its shape keeps its form while it's unsteady.
 //
-// Sharing out all of the places again can't be undone: if the shape goes back to what it was, many
-// birds don't. Doing that in every step stirs the shape, so it's kept for real changes.
+// Sharing out all of the places again can't be undone: if the shape or the count goes back to what
+// it was, many birds don't. Doing that in every step stirs the shape, so it's kept for real
+// changes.
 
+import ./flight { Bird }
 import ./forms { Form }
 import ./orders { is_an_order }
 import ./resharing { effort }
@@ -16,9 +18,32 @@ const longest_glide = 0.02
 // A fill counts as changing for this long after it last did, which covers a very slow turn.
 const seconds_to_rest = 4.0
 
-// `form` is the one that a fill last changed to, as of a step in which some place leapt. Times are
-// in seconds of the show.
-pub data Past { form: Form? = none, changing_until: F64 = 0.0 }
+// A fall of the count can undo a rise for this long, while the newcomers are still on their way.
+const seconds_to_undo = 1.0
+const most_rises = 16
+
+// A count wavers if it has already turned back this many times in as many seconds. Until then it
+// may be a fade that goes up and comes down, which is cleaner if the birds just slide along.
+const turns_to_waver = 5
+
+// A bird's index, with its place and that place's number.
+pub data Seat { bird: u32, number: u32, place: Point }
+
+// Has each seat under its bird's index.
+pub type Seats = Map<u32, Seat>
+
+// A rise of the count, and the seats just before it.
+pub data Rise { seconds: F64, seats: List<Seat> }
+
+// `form` is the one that a fill last changed to, as of a step in which some place leapt. `rises`
+// has the latest that could be undone, in order, and `turns` the latest times that a fall came soon
+// after one. Times are in seconds of the show.
+pub data Past {
+  form: Form? = none,
+  changing_until: F64 = 0.0,
+  rises: List<Rise> = [],
+  turns: List<F64> = [],
+}
 
 pub inline fn is_leap(from: Point, to: Point, settings: Settings) -> Bool {
   most = longest_glide * F64(settings.shorter_side())
@@ -64,7 +89,7 @@ fn Past.watch(edit self, take form: Form, seconds: F64, settings: Settings) {
   @form = form
 }
 
-fn Past.is_changing(self, seconds: F64) -> Bool { seconds < @changing_until }
+pub fn Past.is_changing(self, seconds: F64) -> Bool { seconds < @changing_until }
 
 // Shares out the places that leapt among their own birds, if that saves most of the effort, as when
 // two parts are drawn in the other order. Otherwise each bird goes with its place, which may well
@@ -82,4 +107,69 @@ fn trade(leapers: [Size], places: [Point], last: [Point], take numbers: List<u32
   }
 
   numbers
+}
+
+pub fn Past.note_rise(edit self, take rise: Rise) {
+  if @rises.size >= most_rises { @rises.remove(0) }
+  @rises.push(rise)
+}
+
+// Takes the birds that are left after a fall. If the count wavers, it returns their seats from
+// before the last rise from this count or a lower one.
+pub fn Past.undo_rises(edit self, team: [u32], birds: [Bird], seconds: F64) -> Seats? {
+  proved require team.size <= u32.max_value() and every bird in team { bird < birds.size }
+
+  @rises.retain(rise => rise.seats.size <= team.size and seconds - rise.seconds <= seconds_to_undo)
+  var rise = try @rises.pop()
+  if not @note_turn(seconds) {
+    @rises.clear()
+    return none
+  }
+
+  // The birds that are let go needn't be the ones that came, so newcomers inherit their seats.
+  heirs = heirs_to(rise.by_bird(), team, birds)
+  rise.hand_down(heirs)
+  for edit earlier in @rises { earlier.hand_down(heirs) }
+
+  // A rise that's only partly undone is kept for the next fall.
+  seats = rise.by_bird()
+  if rise.seats.size < team.size { @rises.push(rise) }
+  seats
+}
+
+// Returns whether the count wavers.
+fn Past.note_turn(edit self, seconds: F64) -> Bool {
+  @turns.retain(turn => seconds - turn <= F64(turns_to_waver))
+  wavers = @turns.size >= turns_to_waver
+  if wavers { @turns.remove(0) }
+  @turns.push(seconds)
+  wavers
+}
+
+fn Rise.by_bird(self) -> Seats {
+  claim result.size <= @seats.size
+
+  Map.of(@seats, seat => (seat.bird, seat))
+}
+
+fn Rise.hand_down(edit self, heirs: Map<u32, u32>) {
+  for edit seat in @seats { seat.bird = heirs.get(seat.bird) else seat.bird }
+}
+
+// Gives each seated bird that has left the team an heir, from among those that have no seats.
+fn heirs_to(take seats: Seats, team: [u32], birds: [Bird]) -> Map<u32, u32> {
+  proved require seats.size <= team.size <= u32.max_value()
+  proved require every bird in team { bird < birds.size }
+
+  var unseated = List<u32>()
+  for i, bird in team {
+    invariant seats.size - unseated.size == (old seats).size - i
+
+    if seats.swap_remove(bird) is none { unseated.push(bird) }
+  }
+
+  vacant = seats.values().sorted_by(seat => seat.number)
+  heirs = unseated[..vacant.size]
+  shared = share_out(vacant.map(seat => seat.place), heirs.map(bird => birds[bird].position))
+  Map.of_pairs(List.filled_by(heirs.size, i => (vacant[shared[i]].bird, heirs[i])))
 }

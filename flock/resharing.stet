@@ -58,7 +58,8 @@ fn ranks_of(hosts: [Size]) -> List<u32> {
   require hosts.size <= u32.max_value()
   claim result.size == hosts.size and is_an_order(result)
 
-  order = List.filled_by(hosts.size, i => u32(i)).sorted_by(i => hosts[i])
+  var order = List.filled_by(hosts.size, i => u32(i))
+  order.sort_by_int(i => hosts[i])
 
   var ranks = List.filled(hosts.size, u32(0))
   for rank, i in order {

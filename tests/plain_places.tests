@@ -2,7 +2,7 @@
 // every cut. Of the package's code it only calls what describes a shape, which has its own tests.
 
 import /flock/forms { Form }
-import /flock/pasts { Past }
+import /flock/pasts { Past, Rise, Seat }
 import /flock/shapes { box_around, is_filled }
 import /starlings { Cue, Flock, Point }
 
@@ -71,11 +71,54 @@ fn places_on_backdrop(flock: Flock, cue: Cue) -> List<Point> {
 // Returns the place of each of a cue's birds.
 fn plain_places(flock: Flock, cue: Cue, team: [Size], edit past: Past) -> List<Point> {
   places = places_on_backdrop(flock, cue)
-  if birds_in(cast_of(flock), cue.number) != team {
-    return places_for_new_count(flock, cue.number, team, places)
+  last_team = birds_in(cast_of(flock), cue.number)
+  last_cue = Cue { ..cue, count: last_team.size }
+  numbers = followed(flock, last_cue, last_team, edit past)
+  if last_team == team { return numbers.map(number => places[number]) }
+
+  // The count changes after the shape has.
+  last_places = places_on_backdrop(flock, last_cue)
+  var seats = indexes(last_team.size).sorted_by(i => numbers[i]).map(i => {
+    Seat { bird: u32(last_team[i]), number: u32(numbers[i]), place: last_places[numbers[i]] }
+  })
+
+  if team.size < last_team.size {
+    seats = seats_before_rise(flock, cue, team, edit past) else seats
+  } else if not last_team.is_empty() {
+    past.rises = past.rises.last_items(15) + [Rise { seconds: seconds_of(flock), seats }]
   }
 
-  followed(flock, cue, team, edit past).map(number => places[number])
+  places_for_new_count(flock, seats.filter(seat => team.has(seat.bird)), team, places)
+}
+
+// Goes back to before the last rise from this count or less, if that was in the last second and
+// the same has happened five times in the last five.
+fn seats_before_rise(flock: Flock, cue: Cue, team: [Size], edit past: Past) -> List<Seat>? {
+  now = seconds_of(flock)
+  past.rises.retain(rise => rise.seats.size <= team.size and now - rise.seconds <= 1.0)
+  before = (try past.rises.last()).seats
+  turns = past.turns.filter(turn => now - turn <= 5.0)
+  past.turns = turns.last_items(4) + [now]
+  if turns.size < 5 {
+    past.rises = []
+    return none
+  }
+
+  gone = before.filter(seat => not team.has(seat.bird))
+  heirs = team.filter(bird => before.all(seat => seat.bird != bird))[..gone.size]
+  given = plain_numbers(gone.map(seat => seat.place), heirs.map(i => flock.birds[i].position))
+  for edit rise in past.rises {
+    for edit seat in rise.seats {
+      if given.find_where(k => gone[k].bird == seat.bird) is some(i) { seat.bird = u32(heirs[i]) }
+    }
+  }
+
+  seats = (try past.rises.last()).seats
+  past.rises.retain(rise => rise.seats.size < team.size)
+  if now < past.changing_until { return seats }
+
+  places = places_on_backdrop(flock, Cue { ..cue, count: seats.size })
+  seats.map(seat => Seat { ..seat, place: places[seat.number] })
 }
 
 // Returns each bird's place number, when only the shape may have changed.
@@ -128,9 +171,9 @@ fn seconds_of(flock: Flock) -> F64 { F64(flock.frame) / F64(flock.settings.frame
 // A bird counts as being at its host's last place. One that stays in its cue is its own host.
 type Guest { bird: Size, host: Size, from: Point }
 
-fn places_for_new_count(flock: Flock, cue: Int, team: [Size], places: [Point]) -> List<Point> {
-  staying = team.filter(i => flock.cue_of(i) == cue).sorted_by(i => flock.place_numbers[i])
-  joining = team.filter(i => flock.cue_of(i) != cue)
+fn places_for_new_count(flock: Flock, seats: [Seat], team: [Size], places: [Point]) -> List<Point> {
+  staying = seats.map(seat => Size(seat.bird))
+  joining = team.filter(i => not staying.has(i))
   positions = joining.map(i => flock.birds[i].position)
   if staying.is_empty() { return plain_share_out(places, positions) }
 
@@ -139,7 +182,7 @@ fn places_for_new_count(flock: Flock, cue: Int, team: [Size], places: [Point]) -
   for i, bird in staying + joining {
     along = (F64(i - staying.size) + phase) * F64(staying.size) / F64(joining.size)
     host = if i < staying.size { i } else { along.to_int() else panic("it's finite") }
-    all.push(Guest { bird, host, from: flock.places[staying[host]] })
+    all.push(Guest { bird, host, from: seats[host].place })
   }
 
   in_turn = all.sorted_by(each => each.host).map(each => each.bird)

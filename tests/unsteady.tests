@@ -2,7 +2,10 @@
 
 import random { Rng }
 import starlings { Cue, Flock, Point, Shape }
-import ./checks { birds_in, distance, hd, point, rectangle, slow_frames, step_and_compare, unit }
+import ./checks {
+  birds_in, cue_and_compare, distance, hd, point, rectangle, ring, slow_frames, step_and_compare,
+  unit,
+}
 
 // Parts of many kinds and sizes. Most have level and upright sides, along which places tie.
 fn any_parts(edit rng: Rng) -> List<List<Point>> {
@@ -94,7 +97,11 @@ test "whenever a wavering count is at its lowest, the birds that stayed have the
   (shape, lowest) = (shape_of(any_parts(edit rng), is_filled), rng.between(1, 150))
   higher =
     List.filled_by(rng.between(1, 4), _ => lowest + rng.between(1, rng.choice([2, 50]) else 1))
-  flock.step_with_cues([], [Cue { number: 1, shape, count: lowest }])
+
+  // It takes a few turns to tell a count that wavers from a fade that goes up and comes down.
+  for frame in 0..=10 {
+    flock.step_with_cues([], [Cue { number: 1, shape, count: lowest + frame % 2 }])
+  }
 
   var stayed = birds_in(flock, 1)
   first = flock.places
@@ -108,11 +115,59 @@ test "whenever a wavering count is at its lowest, the birds that stayed have the
   }
 }
 
-test "steps agree with the plain version while a shape is unsteady" (seed: Int, is_filled: Bool) {
+test "a trembling cross keeps its form as its count rises" {
+  cross: List<List<Point>> = [
+    [point(960.0, 140.0), point(960.0, 940.0)],
+    [point(560.0, 540.0), point(1360.0, 540.0)],
+  ]
+
+  var rng = random.new(1), flock = Flock(1100, slow_frames)
+  for count in 1000..1060 {
+    (staying, before) = (birds_in(flock, 1), flock.places)
+    flock.step_with_cues(
+      [],
+      [Cue { number: 1, shape: Shape.lines(trembling(cross, edit rng)), count }],
+    )
+    expect staying.count(i => distance(flock.places[i], before[i]) > 40.0) <= 3
+  }
+}
+
+// By then the newcomers have arrived, so sending one to a seat that's let go would cross the ring.
+test "a fall that comes long after a rise only slides the birds along" {
+  var flock = Flock(60, slow_frames)
+  for frame in 0..70 {
+    (staying, before) = (birds_in(flock, 1), flock.places)
+    count = if frame <= 20 { 30 + frame % 2 } else { min(50, 100 - frame) }
+    cue_and_compare(
+      edit flock,
+      [],
+      [Cue { number: 1, shape: ring(point(960.0, 540.0), 300.0), count }],
+    )
+    for i in staying.filter(i => frame > 20 and flock.cue_of(i) == 1) {
+      expect distance(flock.places[i], before[i]) < 65.0
+    }
+  }
+}
+
+test "a long rise amid a wavering agrees with the plain version as it's undone" {
+  (shape, stride) = (ring(point(960.0, 540.0), 300.0), each(1, 3))
+  var flock = Flock(60, hd)
+  for frame in 0..52 {
+    count = if frame < 12 { 30 + frame % 2 } else { min(18 + frame, 50 - stride * (frame - 32)) }
+    cue_and_compare(edit flock, [], [Cue { number: 1, shape, count: max(count, 0) }])
+  }
+}
+
+test "steps agree with the plain version while a cue is unsteady" (seed: Int, is_filled: Bool) {
   set_time_limit(120s)
-  var rng = random.new(seed), flock = Flock(rng.between(1, 60), slow_frames, seed)
-  var parts = any_parts(edit rng)
-  for _ in 0..10 {
+  var rng = random.new(seed), flock = Flock(60, slow_frames, seed)
+  var parts = any_parts(edit rng), count = rng.between(1, 60)
+  reach = rng.choice([0, 1, 9]) else 0
+  for frame in 0..32 {
+    // The count is steady, wavers or runs up and down.
+    count = (
+      count + if frame < 12 { reach * (1 - frame % 2 * 2) } else { rng.between(-reach, reach) }
+    ).clamp(0, 60)
     match rng.below(8) {
       0 => parts.swap(0, parts.size - 1)
       1 => parts[0] = parts[0].map(spot => spot + point(30.0, 30.0))
@@ -120,6 +175,6 @@ test "steps agree with the plain version while a shape is unsteady" (seed: Int, 
       else => parts = trembling(parts, edit rng)
     }
 
-    step_and_compare(edit flock, [], shape_of(parts, is_filled))
+    cue_and_compare(edit flock, [], [Cue { number: 1, shape: shape_of(parts, is_filled), count }])
   }
 }
