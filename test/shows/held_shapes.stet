@@ -26,6 +26,9 @@ fn main() -> u8 {
     hold("eight rings on a noisy fader", 2000, 20, _ => (rings, 1000 + rng.below(2))),
     hold("a disc on a fader", 2000, 20, frame => (disc, 1000 + frame % 2)),
     hold("a disc on a noisy fader", 2000, 20, _ => (disc, 1000 + rng.below(2))),
+    sway_two_rings(300),
+    sway_two_rings(301),
+    sway_two_rings(2001),
   ]
 
   if results.has(false) { 1 } else { 0 }
@@ -43,6 +46,27 @@ fn square_around(center: Point) -> List<Point> {
 
 fn trembling(paths: [List<Point>], edit rng: Rng) -> List<List<Point>> {
   paths.map(path => path.map(spot => spot + at(F32(rng.float()) - 0.5, F32(rng.float()) - 0.5)))
+}
+
+// Returns whether every bird is on its ring, and none is between them, after ten seconds.
+fn sway_two_rings(birds: Size) -> Bool {
+  var flock = Flock(birds, settings), worst = 0
+  for frame in 0..60 * 60 {
+    sway = 0.5 * (F32(frame) / 60.0).sin()
+    paths = [F32(500), 1400.0].map(x => Shape.circle_path(at(x + sway, 540.0), 200.0))
+    flock.step([], Shape.lines(paths))
+
+    var astray = 0
+    for i, bird in flock.birds {
+      is_between = 720.0 < bird.position.x < 1180.0
+      astray += Int(is_between or (bird.position - flock.places[i]).length() > 40.0)
+    }
+
+    if frame >= 10 * 60 { worst = max(worst, astray) }
+  }
+
+  Console.print("two rings of {birds} birds: up to {worst} astray, where none may be")
+  worst == 0
 }
 
 // Flies for a minute, with the shape and the count that each frame is given. Returns whether no
