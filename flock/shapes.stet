@@ -17,6 +17,10 @@ const batch = 1024
 // Steps of this fraction spread points evenly along a row, whichever steps the row gets.
 const golden_fraction = 0.618_033_988_749_895
 
+// A place goes on the path that has this point of its share. With a half, equal paths would put a
+// place right between two of them, and rounding would choose. This is near no simple fraction.
+const deciding_point = 0.5 - golden_fraction / 100.0
+
 // `point_not_finite` holds the index of the path, and of the point within it.
 pub type ShapeProblem = point_not_finite(Int, Int) | nothing_to_cover
 
@@ -33,8 +37,13 @@ ShapeProblem is Shown {
 data Stroke { from: Vec2<F64>, to: Vec2<F64>, start: F64, end: F64 }
 
 // A filled shape's strokes are level, and `row_ends` has the area up to the end of each row of
-// them. A shape of lines has no rows. There may be millions of either, so copies share them.
-pub type Shape { strokes: Frozen<List<Stroke>>, row_ends: Frozen<List<F64>> } where strokes.size > 0
+// them. A shape of lines has no rows, and `path_ends` has its length up to the end of each path.
+// There may be millions of any of these, so copies share them.
+pub type Shape {
+  strokes: Frozen<List<Stroke>>,
+  row_ends: Frozen<List<F64>> = Frozen.of([]),
+  path_ends: Frozen<List<F64>> = Frozen.of([]),
+} where strokes.size > 0 and (row_ends.size > 0 or path_ends.size > 0)
 
 pub Shape is Equal
 
@@ -43,16 +52,18 @@ pub Shape is Equal
 pub fn Shape.lines(paths: [List<Point>]) -> Shape fails ShapeProblem {
   check_finite(paths)
 
-  var strokes = List<Stroke>()
+  var strokes = List<Stroke>(), path_ends = List<F64>()
   for path in paths {
     for i in 1..path.size {
       (from, to) = (path[i - 1].to_f64(), path[i].to_f64())
       add_stroke(edit strokes, from, to, (to - from).length())
     }
+
+    if not strokes.is_empty() { path_ends.push(covered(strokes)) }
   }
 
   if strokes.is_empty() { fail :nothing_to_cover }
-  Shape { strokes: Frozen.of(strokes), row_ends: Frozen.of([]) }
+  Shape { strokes: Frozen.of(strokes), path_ends: Frozen.of(path_ends) }
 }
 
 // Returns the area inside some outlines, which are closed for you. An outline inside another makes
@@ -126,9 +137,12 @@ pub fn box_around(shape: Shape) -> (Vec2<F64>, Vec2<F64>) {
 
 // `first` is the number of the first of these places, among all of them.
 fn Shape.place_on_lines(self, first: Size, share: F64, edit places: [Point]) {
-  var stroke: Size = 0
+  require not @path_ends.is_empty()
+
+  var path: Size = 0, stroke: Size = 0
   for i, edit place in places {
-    amount = (F64(first + i) + 0.5) * share
+    path = skip_while(@path_ends, path, end => end < (F64(first + i) + deciding_point) * share)
+    amount = min((F64(first + i) + 0.5) * share, @path_ends[path])
     stroke = @next_stroke_at(stroke, amount)
     place = @strokes[stroke].point_at(amount)
   }

@@ -45,7 +45,10 @@ fn plain_places(shape: Shape, count: Size) -> List<Point> {
   share = covered(strokes) / F64(count)
   List.filled_by(count, i => {
     var amount = (F64(i) + 0.5) * share
-    if not row_ends.is_empty() {
+    if row_ends.is_empty() {
+      end = shape.path_ends.first_where(end => end >= (F64(i) + deciding_point) * share)
+      amount = min(amount, end else panic("every place is on a path"))
+    } else {
       row = row_ends[..row_ends.size - 1].partition_point(end => end < amount)
       start = if row == 0 { 0.0 } else { row_ends[row - 1] }
       along = ((F64(i) + 0.5) * golden_fraction).floor_mod(1.0)
