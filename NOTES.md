@@ -16,7 +16,7 @@ These hold for any mix of cues and free birds, and however the settings change, 
 9. A bird leaves a cue only when that cue ends or its count falls.
 10. A change of settings never moves a bird, or changes its cue or its place. It isn't a step, and it's in force at once.
 11. A change to the settings that a flock already has leaves it as it was.
-12. A shape keeps its form while its points tremble or its count wavers, however long it's held. The odd bird may cross between its parts, and the others stay at their places.
+12. A shape keeps its form while its points tremble or its count wavers, however long it's held. The odd bird may cross between its parts, and the others stay at their places. In a drawing in lines that only slides, every bird keeps its place, whatever the count.
 
 ## Other rules that a user would notice
 - A lower speed limit slows the birds that are over it at once, to that limit, and they keep their headings apart from rounding. No other change touches a velocity, so birds take a moment to use a higher limit, and putting a limit back doesn't undo the slowing.

@@ -10,7 +10,7 @@ import math { tau }
 import parallel
 import random
 import ./flock/casting { Cast, keeps_birds, meets }
-import ./flock/cues { can_be_met, check_cues }
+import ./flock/cues { Measures, can_be_met, check_cues, measures_of, steadied }
 import ./flock/flight
 import ./flock/following { are_numbered, is_placed }
 import ./flock/grid { reach_of }
@@ -57,6 +57,7 @@ pub type Flock {
   pub readonly places: List<Point>,
   pub readonly place_numbers: List<u32>,
   internal readonly pasts: Map<Int, Past> = Map(),  // What each cue remembers, by its number.
+  internal readonly measures: Measures = Map(),
   cast: Cast,
   skies: Skies,
 }
@@ -196,7 +197,7 @@ pub fn Flock.step(edit self, dancers: [Point], shape: Shape? = none) fails Probl
   // On cue, each of the shape's places goes to exactly one bird.
   claim if succeeds {
     if shape is some(cued) {
-      spec all = Cue { number: 0, shape: cued, count: @birds.size }.places(@settings)
+      spec all = (old self).places_for(Cue { number: 0, shape: cued, count: @birds.size })
       @cast.cue_of.count_of(0) == @birds.size
         and @places.size == @birds.size
         and is_permutation(@places, all)
@@ -212,7 +213,7 @@ pub fn Flock.step(edit self, dancers: [Point], shape: Shape? = none) fails Probl
   check_dancers(dancers)
   if shape is some(cued) {
     cue = Cue { number: 0, shape: cued, count: @birds.size }
-    spec all = cue.places(@settings)
+    spec all = @places_for(cue)
     @advance(dancers, [cue])
     proof following.one_cue_has_all(@cast, all, @places, @place_numbers)
   } else {
@@ -231,7 +232,7 @@ pub fn Flock.step_with_cues(edit self, dancers: [Point], cues: [Cue]) fails Prob
   claim if succeeds { meets(@cast.cue_of, cues) }
   claim if succeeds {
     every cue in cues {
-      spec (team, all) = (@cast.team(cue.number), cue.places(@settings))
+      spec (team, all) = (@cast.team(cue.number), (old self).places_for(cue))
       is_placed(team, all, @places, @place_numbers)
         and is_permutation(team.map(bird => @places[bird]), all)
     }
@@ -254,15 +255,21 @@ pub fn Flock.step_with_cues(edit self, dancers: [Point], cues: [Cue]) fails Prob
   check_cues(cues, @birds.size)
   @advance(dancers, cues)
   prove every cue in cues {
-    is_permutation(@cast.team(cue.number).map(bird => @places[bird]), cue.places(@settings))
+    is_permutation(@cast.team(cue.number).map(bird => @places[bird]), (old self).places_for(cue))
   } by {
     following.each_place_has_one(
       @cast.team(cue.number),
-      cue.places(@settings),
+      (old self).places_for(cue),
       @places,
       @place_numbers,
     )
   }
+}
+
+// Returns a cue's places in the next step. They're the ones that its shape gives, except that
+// rounding moves none from the end of one path to the start of the next, or back.
+spec fn Flock.places_for(self, cue: Cue) -> List<Point> {
+  steadied(cue, @measures).places(@settings)
 }
 
 // No bird flies into a berth, though a dancer may step onto a bird.
@@ -296,14 +303,16 @@ fn Flock.advance(edit self, dancers: [Point], cues: [Cue]) {
   claim identical(@settings, old @settings)
   claim meets(@cast.cue_of, cues) and keeps_birds(@cast.cue_of, (old @cast).cue_of, cues)
   claim every cue in cues {
-    is_placed(@cast.team(cue.number), cue.places(@settings), @places, @place_numbers)
+    is_placed(@cast.team(cue.number), (old self).places_for(cue), @places, @place_numbers)
   }
 
   claim keeps_out_of_berths(@birds, old @birds, dancers, @settings)
   claim makes_no_jumps(@birds, old @birds, @settings)
 
   seconds = F64(@frame) / F64(@settings.frames_per_second)
-  if not @cast.suits(cues) { @change_cast(cues, seconds) }
+  steady = cues.map(cue => steadied(cue, @measures))
+  @measures = measures_of(steady)
+  if not @cast.suits(steady) { @change_cast(steady, seconds) }
 
   // The flockmates' sums don't depend on the places, so cores work on both at once.
   (settings, cast) = (@settings, @cast)
@@ -313,7 +322,7 @@ fn Flock.advance(edit self, dancers: [Point], cues: [Cue]) {
   edit skies = @skies
   (scene, _) = parallel.both_complete(
     () => {
-      following.follow(cues, cast, seconds, settings, edit pasts, edit places, edit numbers)
+      following.follow(steady, cast, seconds, settings, edit pasts, edit places, edit numbers)
       Scene(dancers, not places.is_empty(), seconds, settings)
     },
     () => skies.sense(settings),

@@ -36,6 +36,10 @@ ShapeProblem is Shown {
 // A straight piece of a shape. It covers the shape's total length or area from `start` to `end`.
 data Stroke { from: Vec2<F64>, to: Vec2<F64>, start: F64, end: F64 }
 
+// The lengths that decide which of a drawing's paths each place is on, and how far the rounding of
+// its points may have put those out.
+pub data Measure { path_ends: Frozen<List<F64>> = Frozen.of([]), error: F64 = 0.0 }
+
 // A filled shape's strokes are level, and `row_ends` has the area up to the end of each row of
 // them. A shape of lines has no rows, and `path_ends` has its length up to the end of each path.
 // There may be millions of any of these, so copies share them.
@@ -43,7 +47,11 @@ pub type Shape {
   strokes: Frozen<List<Stroke>>,
   row_ends: Frozen<List<F64>> = Frozen.of([]),
   path_ends: Frozen<List<F64>> = Frozen.of([]),
-} where strokes.size > 0 and (row_ends.size > 0 or path_ends.size > 0)
+  measure: Measure = Measure {},
+}
+  where strokes.size > 0
+    and (row_ends.size > 0 or path_ends.size > 0)
+    and measure.path_ends.size == path_ends.size
 
 pub Shape is Equal
 
@@ -52,18 +60,22 @@ pub Shape is Equal
 pub fn Shape.lines(paths: [List<Point>]) -> Shape fails ShapeProblem {
   check_finite(paths)
 
-  var strokes = List<Stroke>(), path_ends = List<F64>()
+  var strokes = List<Stroke>(), ends = List<F64>(), extent = 0.0
   for path in paths {
     for i in 1..path.size {
       (from, to) = (path[i - 1].to_f64(), path[i].to_f64())
       add_stroke(edit strokes, from, to, (to - from).length())
+      extent = max(extent, from.abs().max(to.abs()).max_abs_component())
     }
 
-    if not strokes.is_empty() { path_ends.push(covered(strokes)) }
+    if not strokes.is_empty() { ends.push(covered(strokes)) }
   }
 
   if strokes.is_empty() { fail :nothing_to_cover }
-  Shape { strokes: Frozen.of(strokes), path_ends: Frozen.of(path_ends) }
+
+  // Each stroke is out by about a ten-millionth of the extent, and those errors partly cancel.
+  (path_ends, error) = (Frozen.of(ends), 1e-6 * extent * F64(strokes.size).sqrt())
+  Shape { strokes: Frozen.of(strokes), path_ends, measure: Measure { path_ends, error } }
 }
 
 // Returns the area inside some outlines, which are closed for you. An outline inside another makes
@@ -113,7 +125,7 @@ pub fn Shape.places(self, count: Size) -> List<Point> {
   var places = List.filled(count, Point.zero())
   places.parallel_chunks(batch, (first, edit chunk) => {
     if @row_ends.is_empty() {
-      @place_on_lines(first, share, edit chunk)
+      @place_on_lines(first, count, edit chunk)
     } else {
       @place_in_rows(first, share, edit chunk)
     }
@@ -122,8 +134,23 @@ pub fn Shape.places(self, count: Size) -> List<Point> {
   places
 }
 
-// These two aren't methods, since a Shape's public methods are part of the package's interface.
+// These four aren't methods, since a Shape's public methods are part of the package's interface.
 pub fn is_filled(shape: Shape) -> Bool { not shape.row_ends.is_empty() }
+pub fn measure_of(shape: Shape) -> Measure { shape.measure }
+
+// Gives the shape an earlier measure, if that only differs by rounding, as when a drawing slides.
+// Its places stay as they are, except that one at the very end of a path may be at the start of the
+// next, or the reverse.
+pub fn measured_as(shape: Shape, earlier: Measure) -> Shape {
+  if earlier.path_ends.size != shape.path_ends.size { return shape }
+
+  error = max(shape.measure.error, earlier.error)
+  for i, end in shape.path_ends.value {
+    if (end - earlier.path_ends[i]).abs() > error { return shape }
+  }
+
+  Shape { ..shape, measure: earlier }
+}
 
 // Returns the lowest and the highest corner of the box around the strokes.
 pub fn box_around(shape: Shape) -> (Vec2<F64>, Vec2<F64>) {
@@ -136,13 +163,18 @@ pub fn box_around(shape: Shape) -> (Vec2<F64>, Vec2<F64>) {
 }
 
 // `first` is the number of the first of these places, among all of them.
-fn Shape.place_on_lines(self, first: Size, share: F64, edit places: [Point]) {
+fn Shape.place_on_lines(self, first: Size, count: Size, edit places: [Point]) {
   require not @path_ends.is_empty()
 
+  (measured, share) = (@measure.path_ends.value, covered(@strokes) / F64(count))
+  measured_share = measured[measured.size - 1] / F64(count)
   var path: Size = 0, stroke: Size = 0
   for i, edit place in places {
-    path = skip_while(@path_ends, path, end => end < (F64(first + i) + deciding_point) * share)
-    amount = min((F64(first + i) + 0.5) * share, @path_ends[path])
+    number = F64(first + i)
+    path = skip_while(measured, path, end => end < (number + deciding_point) * measured_share)
+    (start, end) = (if path == 0 { 0.0 } else { @path_ends[path - 1] }, @path_ends[path])
+    var amount = min((number + 0.5) * share, end)
+    if amount <= start { amount = start.nextafter(end) }
     stroke = @next_stroke_at(stroke, amount)
     place = @strokes[stroke].point_at(amount)
   }

@@ -1,6 +1,7 @@
 // The plain version's choice of birds and sharing out of places. It sorts both lists afresh for
 // every cut. Of the package's code it only calls what describes a shape, which has its own tests.
 
+import /flock/cues { steadied }
 import /flock/forms { Form }
 import /flock/pasts { Past, Rise, Seat }
 import /flock/shapes { box_around, is_filled }
@@ -11,7 +12,8 @@ type Numbered { number: Size, point: Point }
 
 // Returns each bird's cue and place after a step with these cues, or none if it's free. It also
 // returns what each cue then remembers.
-pub fn plain_roles(flock: Flock, cues: [Cue]) -> (List<Role?>, Map<Int, Past>) {
+pub fn plain_roles(flock: Flock, given: [Cue]) -> (List<Role?>, Map<Int, Past>) {
+  cues = given.map(cue => steadied(cue, flock.measures))
   cast = plain_cast(flock, cues)
   var roles = List<Role?>.filled(cast.size, none), pasts = Map<Int, Past>()
   for cue in cues {

@@ -10,12 +10,13 @@ fn expect_places_kept(paths: [List<Point>], count: Size, move: fn(Point, Int) ->
   flock.step([], Shape.lines(paths))
   first = flock.places
   for frame in 1..=12 {
-    step_and_compare(
-      edit flock,
-      [],
-      Shape.lines(paths.map(path => path.map(spot => move(spot, frame)))),
-    )
+    shape = Shape.lines(paths.map(path => path.map(spot => move(spot, frame))))
+    step_and_compare(edit flock, [], shape)
     for i, place in flock.places { expect distance(place, move(first[i], frame)) < 0.1 }
+
+    // Only a place at the end of a path can differ from the shape's own.
+    own = shape.places(count)
+    expect flock.places.count(place => not own.has(place)) < paths.size
   }
 }
 
@@ -67,4 +68,15 @@ test "a drawing keeps its birds as it slides, even if one part all but has anoth
     count,
     (spot, frame) => { spot + slide * F32(frame) },
   )
+}
+
+test "a part that grows by a hair in each step still gains its places" {
+  paths: List<List<Point>> = [[point(100.0, 400.0), point(200.0, 400.0)]]
+  var flock = Flock(10, slow_frames)
+  for frame in 0..400 {
+    flock.step([], Shape.lines(with_line(paths, 122.49 + 0.0002 * F32(frame))))
+    if frame == 0 { expect flock.places.count(place => place.y > 800.0) == 5 }
+  }
+
+  expect flock.places.count(place => place.y > 800.0) == 6
 }
