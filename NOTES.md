@@ -11,7 +11,7 @@ These hold for any mix of cues and free birds, and however the settings change, 
 4. No bird flies into a dancer's berth. One that a dancer steps onto, or that a berth widens over, flies out within the speed limit, and never jumps or takes the berth as a shortcut.
 5. A cue's birds gather into its shape, each at a place of its own, and they fly on when they're let go. Every bird with a way to its place gets there, whether the dancers are still, swaying or traveling at up to half the speed limit. One with no way waits outside the berths, and comes when a way opens.
 6. Bad input, such as a dancer whom the tracker has lost, cues that ask for too many birds or settings for another projector, is refused and leaves the flock as it was.
-7. A rehearsal of two thousand birds, a few dancers and several hundred frames takes seconds at most. Two dozen dancers run live.
+7. A rehearsal of two thousand birds, a few dancers and several hundred frames takes seconds at most. Two dozen dancers run live, however close they stand.
 8. Every cue has exactly its count of birds, each of its places has one, and no bird is in two cues.
 9. A bird leaves a cue only when that cue ends or its count falls.
 10. A change of settings never moves a bird, or changes its cue or its place. It isn't a step, and it's in force at once.

@@ -2,8 +2,8 @@
 // or a bird could be drawn on through the berth and over the dancer.
 
 import ./berths { Berths, Exits }
-import ./chart { Chart }
 import ./easing { Limit }
+import ./holds { Holds, hold_at }
 import ./routes { Search }
 import ./stage { Settings }
 import ./wides { Lane, Vec, Vecs, Which, Wide, has_lane, width }
@@ -13,7 +13,8 @@ data WaysOut { exits: Vecs, costs: Wide, forward: Vecs, strides: Wide }
 
 // Returns the velocity that takes a caught bird out by the shortest way. Any other bird gets the
 // one that it wants, and so does one that's shut in by other berths. `has_way` has the birds that
-// are on cue and have ways to their places. `limits` is only room to work in.
+// are on cue and have ways to their places. `limits` is only room to work in, and `holds` has to be
+// from this frame.
 pub simd fn if_caught(
   here: Vecs,
   wanted: Vecs,
@@ -21,6 +22,7 @@ pub simd fn if_caught(
   berths: Berths,
   settings: Settings,
   edit limits: List<Limit>,
+  edit holds: Holds,
 ) -> Vecs {
   bounds = here.bounds()
   var caught: Which = 0
@@ -53,7 +55,8 @@ pub simd fn if_caught(
 
   if (blocked & caught) != 0 {
     for k in 0..width {
-      if has_lane(blocked & caught, k) and not ways.bend(k, here.at(k), berths, longest) {
+      if has_lane(blocked & caught, k)
+          and not ways.bend(k, here.at(k), berths, longest, edit holds) {
         caught ^= u8(1) << k
       }
     }
@@ -112,11 +115,16 @@ inline fn out_with_drift(
 
 // For a bird whose nearest exit is behind another berth, finds the exit with the shortest way that
 // keeps out of the others. Returns false if there's none.
-simd fn WaysOut.bend(edit self, k: Lane, here: Vec, berths: Berths, longest: F64) -> Bool {
-  // Only dancers this near can overlap the berths that hold the bird.
-  chart = Chart(berths.only(dancer => {
-    not berths.holds(dancer, here) and (dancer - here).length() < 3.0 * berths.bend_radius()
-  }))
+simd fn WaysOut.bend(
+  edit self,
+  k: Lane,
+  here: Vec,
+  berths: Berths,
+  longest: F64,
+  edit holds: Holds,
+) -> Bool {
+  edit hold = hold_at(edit holds, here, berths)
+  if hold.is_known_ringed(here) { return false }
 
   var exits = List<Vec>()
   _ = berths.each_exit(Vecs.all(here), (points, chosen) => {
@@ -126,7 +134,7 @@ simd fn WaysOut.bend(edit self, k: Lane, here: Vec, berths: Berths, longest: F64
   var search = Search(), cost = F64.infinity()
   for some_exits in exits.chunks(width) {
     ends = Vecs.by(i => some_exits[min(i, some_exits.size - 1)])
-    ways = search.ways(Vecs.all(here), ends, wides.everyone, chart)
+    ways = search.ways(Vecs.all(here), ends, wides.everyone, hold.chart)
     costs = ways.costs(berths)
     for i, exit in some_exits {
       if costs.at[i] >= cost { continue }
@@ -136,12 +144,15 @@ simd fn WaysOut.bend(edit self, k: Lane, here: Vec, berths: Berths, longest: F64
     }
   }
 
-  if cost == F64.infinity() { return false }
+  if cost == F64.infinity() {
+    hold.note_ringed(here)
+    return false
+  }
 
   // Where the way bends through a narrow gap, a whole frame's flight could miss the bend and end in
   // another berth.
   var stride = min((@exits.at(k) - here).length(), longest)
-  while chart.berths.covers(here + @forward.at(k) * stride) { stride /= 2.0 }
+  while hold.chart.berths.covers(here + @forward.at(k) * stride) { stride /= 2.0 }
   (@costs.at[k], @strides.at[k]) = (cost, stride)
   true
 }

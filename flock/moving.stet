@@ -10,6 +10,7 @@ import ./escape
 import ./flight { Bird, Birds }
 import ./flockmates
 import ./grid { Grid, Numbered, Unsorted, bird_in, number_in, rows_hold }
+import ./holds { Holds }
 import ./orders { is_distinct, only_differ_for }
 import ./routes { Search }
 import ./rows { Points, first_lanes, lanes }
@@ -209,7 +210,7 @@ simd fn Scene.move_rows(
   claim every i in 0..moved.size { @has_moved(sorted, first + i, moved[i]) }
   claim every cell in cells { cell < sorted.cell_count() }
 
-  var search = Search(), limits = List<Limit>()
+  var search = Search(), limits = List<Limit>(), holds = Holds()
   for i in 0..moved.size {
     Numbered { birds, numbers } = sorted.row((first + i) * lanes)
     real = first_lanes(sorted.count - (first + i) * lanes)
@@ -220,7 +221,7 @@ simd fn Scene.move_rows(
     }
 
     steered = steering.steer(birds, numbers, flocking, courses, @dancers, @weather, @settings)
-    wanted = @minding_berths(birds.positions, steered, courses, edit limits)
+    wanted = @minding_berths(birds.positions, steered, courses, edit limits, edit holds)
     flown = @fly(birds.positions, wanted)
     moved[i] = Numbered { birds: flown, numbers }
     prove @has_moved(sorted, first + i, moved[i])
@@ -247,6 +248,7 @@ inline fn Scene.minding_berths(
   steered: Points,
   courses: Courses?,
   edit limits: List<Limit>,
+  edit holds: Holds,
 ) -> Points {
   var reach = @berths.bend_radius()
   if courses is not none {
@@ -263,7 +265,8 @@ inline fn Scene.minding_berths(
     }
 
     has_way = wides.half_of(courses?.has_way else 0, half)
-    halves[half] = escape.if_caught(here, halves[half], has_way, @berths, @settings, edit limits)
+    halves[half] =
+      escape.if_caught(here, halves[half], has_way, @berths, @settings, edit limits, edit holds)
   }
 
   wides.joined(halves[0], halves[1])

@@ -29,3 +29,26 @@ test "steps among a large company agree with the plain version" (seed: Int, is_c
   var flock = Flock.from_birds(birds, settings)
   step_and_compare(edit flock, dancers, if is_cued { shape } else { none })
 }
+
+// Birds that are in the same berths share what they find, so this packs many into a small huddle.
+test "steps under a huddle agree with the plain version" (seed: Int, is_on_lattice: Bool) {
+  set_time_limit(120s)
+  var rng = random.new(seed)
+  center = anywhere(edit rng)
+  dancers = List.filled_by(rng.between(5, 14), _ => {
+    offset = any_direction(edit rng) * (190.0 * F32(rng.float()).sqrt())
+    center
+      + if is_on_lattice { offset.map(length => (length / 60.0).round() * 60.0) } else { offset }
+  })
+
+  birds = List.filled_by(24, _ => {
+    spot = center + any_direction(edit rng) * (40.0 * F32(rng.float()))
+    Bird {
+      position: spot.max(point(0.0, 0.0)).min(hd.size()),
+      velocity: any_direction(edit rng) * 300.0,
+    }
+  })
+
+  var flock = Flock.from_birds(birds, slow_frames)
+  for _ in 0..2 { step_and_compare(edit flock, dancers) }
+}
