@@ -25,6 +25,13 @@ pub fn gates_among(berths: Berths) -> List<Gate> {
     berths.each_neighbor(i, berths.bend_radius() + berths.radius / 2.0, neighbor => {
       if not 0.0 < neighbor.gap < berths.radius or (neighbor.dancer else i) < i { return }
 
+      // No way crosses a gap that another berth covers, and most of a huddle's are covered.
+      near = dancer + neighbor.direction * berths.radius
+      far = dancer + neighbor.direction * (berths.bend_radius() + neighbor.gap + 2.0 * berths.slack)
+      if berths.dancers.any(other => berths.holds(other, near) and berths.holds(other, far)) {
+        return
+      }
+
       toll = half_gap_toll * berths.radius * (berths.radius / neighbor.gap - 1.0)
       gates.push(Gate {
         from: dancer,
