@@ -1,5 +1,5 @@
 #!/bin/sh
-# Holds unsteady shapes for a minute each, at full size. That needs an optimized build.
+# Holds shapes for up to a minute each, at full size. That needs an optimized build.
 set -eu
 
 work=$(mktemp -d)

@@ -4,6 +4,7 @@ import random { Rng }
 import starlings { Cue, Flock, Point, Settings, Shape }
 
 const settings = Settings(1920.0, 1080.0)
+const fast = Settings { ..settings, speed_limit: 4320.0, spacing: 200.0, separation: 5.0 }
 
 fn main() -> u8 {
   var rng = random.new(1)
@@ -15,6 +16,8 @@ fn main() -> u8 {
   squares = eight_centers().map(square_around)
   rings = Shape.lines(eight_centers().map(center => Shape.circle_path(center, 100.0)))
   disc = Shape.filled([Shape.circle_path(at(960.0, 540.0), 300.0)])
+  moon = Shape.filled([Shape.circle_path(at(1800.0, 100.0), 200.0)])
+  corner = Shape.filled([square_around(at(100.0, 980.0))])
   results = [
     hold("a cross", 2000, 10, _ => (Shape.lines(trembling(cross, edit rng)), 2000)),
     hold("a dense cross", 10_000, 50, _ => (Shape.lines(trembling(cross, edit rng)), 10_000)),
@@ -29,6 +32,8 @@ fn main() -> u8 {
     sway_two_rings(300),
     sway_two_rings(301),
     sway_two_rings(2001),
+    reach("a moon in the corner", fast, moon, [10, 60]),
+    reach("a square in the corner", Settings { ..fast, frames_per_second: 30.0 }, corner, [20, 40]),
   ]
 
   if results.has(false) { 1 } else { 0 }
@@ -66,6 +71,24 @@ fn sway_two_rings(birds: Size) -> Bool {
   }
 
   Console.print("two rings of {birds} birds: up to {worst} astray, where none may be")
+  worst == 0
+}
+
+// Returns whether each of 1,000 birds is within 10 of its place after each number of seconds.
+fn reach(name: Str, mood: Settings, shape: Shape, times: [Int]) -> Bool {
+  var flock = Flock(1000, mood), worst = 0
+  for seconds in times {
+    while F32(flock.frame) < F32(seconds) * mood.frames_per_second { flock.step([], shape) }
+
+    var away = 0
+    for i, bird in flock.birds {
+      away += Int((bird.position - flock.places[i]).length() > 10.0)
+    }
+
+    worst = max(worst, away)
+  }
+
+  Console.print("{name}: up to {worst} haven't arrived")
   worst == 0
 }
 
