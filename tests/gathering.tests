@@ -1,6 +1,8 @@
+import random
 import starlings { Flock, Point, Settings, Shape }
 import ./checks {
-  distance, hd, pile, point, rectangle, slow_frames, step_and_check, step_and_compare,
+  anywhere, disc, distance, has_arrived, hd, pile, point, rectangle, slow_frames, step_and_check,
+  step_and_compare,
 }
 import ./plain_places { in_order }
 
@@ -41,6 +43,31 @@ test "the strongest flocking doesn't keep birds from a small shape" {
   var flock = Flock(100, strong)
   for _ in 0..160 { step_and_check(edit flock, [], shape) }
   expect has_gathered(flock)
+}
+
+test "birds reach any shape and stay, whatever their urges and however fast they are" (seed: Int) {
+  set_time_limit(120s)
+  var rng = random.new(seed)
+  strengths = List.filled_by(3, _ => rng.choice([F32(0), 1.0, 5.0, 5.0]) else 0.0)
+  lengths = List.filled_by(2, _ => F32(20.0 * 100.0.pow(rng.float())))
+  settings = Settings {
+    ..slow_frames,
+    speed_limit: rng.choice([F32(2000.0 + 3400.0 * rng.float()), 5400.0, 1e6]) else 1.0,
+    sight: lengths[0],
+    spacing: lengths[1],
+    separation: strengths[0],
+    alignment: strengths[1],
+    cohesion: strengths[2],
+  }
+
+  // The middle of the shape is often on an edge, or in a corner.
+  center = (anywhere(edit rng) * 3.0 - hd.size()).max(Point.zero()).min(hd.size())
+  shape = disc(center, F32(10.0 + 290.0 * rng.float()))
+  var flock = Flock(rng.between(2, 60), settings, seed)
+  for frame in 1..=14 * 20 {
+    flock.step([], shape)
+    if frame >= 12 * 20 { expect has_arrived(flock) }
+  }
 }
 
 test "the flock follows each cue, and flies on when the shape is taken away" {
