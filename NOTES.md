@@ -9,7 +9,7 @@ These hold for any mix of cues and free birds, and however the settings change, 
 2. Every bird is always somewhere on the backdrop, even after two land on the same spot. None is lost or added.
 3. From the same starting state, one step agrees with a plain bird-by-bird version, within rounding.
 4. No bird flies into a dancer's berth. One that a dancer steps onto, or that a berth widens over, flies out within the speed limit, and never jumps or takes the berth as a shortcut.
-5. A cue's birds gather into its shape, each at a place of its own, and they fly on when they're let go. Every bird with a way to its place gets there, whether the dancers are still, swaying or traveling at up to half the speed limit. One with no way waits outside the berths, and comes when a way opens.
+5. A cue's birds gather into its shape, each at a place of its own, and they fly on when they're let go. Every bird with a way to its place gets there, at an edge too and however strong the urges are, whether the dancers are still, swaying or traveling at up to half the speed limit. One with no way waits outside the berths, and comes when a way opens.
 6. Bad input, such as a dancer whom the tracker has lost, cues that ask for too many birds or settings for another projector, is refused and leaves the flock as it was.
 7. A rehearsal of two thousand birds, a few dancers and several hundred frames takes seconds at most. Two dozen dancers run live, however close they stand.
 8. Every cue has exactly its count of birds, each of its places has one, and no bird is in two cues.
@@ -38,7 +38,7 @@ These hold for any mix of cues and free birds, and however the settings change, 
 - If only some leap, their birds go with them, or trade them if that's much shorter. A bird whose place keeps leaping back and forth hangs between the two spots.
 - As a filled shape turns or changes its form, and for four seconds afterward, any leap has all of its places shared out again, which keeps its hollows empty. The number in each of its parts varies, so a few birds cross the space between them.
 - A fill has changed its form once an eighth of its places have moved within its box by 1% of the backdrop's shorter side. Until then it's taken to tremble, so as it starts to turn, a few birds may cross a hollow.
-- On cue, flockmates can slow a bird on its way, but not stop it, however strong their urges are. While a berth is between it and its place, they slow it by a fifth at most.
+- On cue, flockmates can slow a bird on its way or push it aside, but never by more than four fifths of its place's pull, however strong their urges are. While a berth is between it and its place, they slow it by a fifth at most.
 - A bird at its place flutters in a circle, whose radius is under 0.4% of the backdrop's shorter side. It ignores `spacing` there, so a small shape is as dense as it needs to be.
 - Birds trail a moving shape by about a third of a second.
 - Where two outlines of a fill overlap, the overlap is a hole too. A path of one point has no length, and gets no birds.

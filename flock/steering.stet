@@ -120,9 +120,9 @@ inline fn settling(ahead: Points, velocities: Points, whims: Points, settings: S
   (approach.scaled(approach.length().at_least(1.0).inverse()) - velocities) * 10.0
 }
 
-// Keeps flocking from holding a bird back by more than 80% of `settling`'s pull. Otherwise a strong
-// separation could shut out a latecomer, or one that has to pass the birds that wait on a rim. On a
-// way around a berth it's 20%, since the bird may have to outfly dancers at half the speed limit.
+// Keeps flocking to 80% of `settling`'s pull, in any direction. Otherwise a strong separation could
+// shut out a latecomer, or keep fast birds circling their places. On a way around a berth it holds a
+// bird back by 20% at most, since that may have to outfly dancers at half the speed limit.
 inline fn pressing_on(
   urges: Points,
   courses: Courses,
@@ -132,7 +132,9 @@ inline fn pressing_on(
   forward = courses.ahead.scaled(distances.inverse().only(distances.above(0.0)))
   shares = Row.all(0.2).only(courses.is_bent, Row.all(0.8))
   pulls = (distances * (3.0 / settings.speed_limit)).at_most(1.0) * 10.0
-  urges - forward.scaled((urges.dot(forward) + shares * pulls).at_most(0.0))
+  pressed = urges - forward.scaled((urges.dot(forward) + shares * pulls).at_most(0.0))
+  (lengths, most) = (pressed.length(), pulls * 0.8)
+  pressed.scaled((most / lengths).only((lengths - most).above(0.0), Row.all(1.0)))
 }
 
 // Pushes inward from a margin along each edge, and harder toward the edge itself.

@@ -44,8 +44,10 @@ pub fn plain_step(flock: Flock, dancer_points: [Point], roles: [Role?]) -> List<
       social = social * freedom
       forward = ahead.normalize_or_zero()
       most_drag = if is_detour { 2.0 } else { 8.0 }
-      excess = -social.dot(forward) - most_drag * capped(ahead * 3.0, limit).length() / limit
+      pull = capped(ahead * 3.0, limit).length() / limit
+      excess = -social.dot(forward) - most_drag * pull
       if excess > 0.0 { social += forward * excess }
+      social = capped(social, 8.0 * pull)
     }
 
     var urge = goal + social
