@@ -82,6 +82,14 @@ test "a caught bird gets out through a narrow gap between two other berths" {
   expect dancers.all(dancer => distance(flock.birds[0].position, dancer) >= F64(hd.berth))
 }
 
+test "a caught bird gets out where its exit all but touches another berth" {
+  settings = Settings { ..slow_frames, speed_limit: 69.49445, berth: 573.00616 }
+  dancers = [point(1783.7882, 371.51993), point(727.9057, 261.70767), point(1193.2445, 907.83307)]
+  var flock = Flock.from_birds(pile(1, point(1276.7169, 102.31777)), settings)
+  for _ in 0..3 { step_and_compare(edit flock, dancers) }
+  expect dancers.all(dancer => distance(flock.birds[0].position, dancer) >= F64(settings.berth))
+}
+
 test "swaying dancers never get deeper into the flock than they sway" (seed: Int, is_cued: Bool) {
   var rng = random.new(seed)
   (middle, along) = (point(960.0, 540.0), any_direction(edit rng))
