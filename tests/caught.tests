@@ -90,6 +90,30 @@ test "a caught bird gets out where its exit all but touches another berth" {
   expect dancers.all(dancer => distance(flock.birds[0].position, dancer) >= F64(settings.berth))
 }
 
+test "a caught bird gets out, however near another berth is to its exit" (
+  seed: Int,
+  is_cued: Bool,
+) {
+  var rng = random.new(seed)
+  (dancer, outward) = (point(960.0, 540.0), any_direction(edit rng))
+  exit = dancer + outward * hd.berth
+
+  // The other berth is off to one side, and is within a few slacks of the exit.
+  aside =
+    outward.rotate(unit(rng.choice([-1.0, 1.0]).map(side => side * (0.3 + rng.float())) else 0.0))
+  dancers = [dancer, exit + aside * (hd.berth + 0.012 * F32(rng.float()))]
+  shape = if is_cued { dot_at(anywhere(edit rng)) } else { none }
+  birds = List.filled_by(8, _ => {
+    Bird { position: exit - outward * 2.0, velocity: any_direction(edit rng) * 400.0 }
+  })
+
+  var flock = Flock.from_birds(birds, hd)
+  step_and_check(edit flock, dancers, shape)
+  for bird in flock.birds {
+    expect dancers.all(each => distance(bird.position, each) >= F64(hd.berth))
+  }
+}
+
 test "swaying dancers never get deeper into the flock than they sway" (seed: Int, is_cued: Bool) {
   var rng = random.new(seed)
   (middle, along) = (point(960.0, 540.0), any_direction(edit rng))
