@@ -110,7 +110,18 @@ inline fn out_with_drift(
   drift = own - ways.forward.scaled(ways.forward.dot(own).min(ways.strides))
   spare = (Wide.all(longest) - ways.strides).min(berths.room_at(here + out, 2.0 * longest) * 0.5)
   lengths = drift.length()
-  out + drift.scaled(lengths.min(spare) * lengths.inverse_or_zero())
+  moves = out + drift.scaled(lengths.min(spare) * lengths.inverse_or_zero())
+
+  // If another rim is nearer to the exit than the bird's own, the room is too generous. A bird
+  // whose drift ended in that berth would hover, and try the same again for good.
+  (ends, least) = (here + moves, berths.radius + berths.slack / 2.0)
+  var grazing: Which = 0
+  berths.each_near(ends.bounds(), least, i => {
+    dancer = berths.dancers[i]
+    grazing |= ends.within(least, dancer) & ~here.within(berths.radius, dancer)
+  })
+
+  out.only(grazing, moves)
 }
 
 // For a bird whose nearest exit is behind another berth, finds the exit with the shortest way that

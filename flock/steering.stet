@@ -121,8 +121,8 @@ inline fn settling(ahead: Points, velocities: Points, whims: Points, settings: S
 }
 
 // Keeps flocking to 80% of `settling`'s pull, in any direction. Otherwise a strong separation could
-// shut out a latecomer, or keep fast birds circling their places. On a way around a berth it holds a
-// bird back by 20% at most, since that may have to outfly dancers at half the speed limit.
+// shut out a latecomer, or keep fast birds circling their places. On a way around a berth it holds
+// a bird back by 20% at most, since that may have to outfly dancers at half the speed limit.
 inline fn pressing_on(
   urges: Points,
   courses: Courses,

@@ -103,7 +103,7 @@ fn going_on(position: Vec, velocity: Vec, exit: Vec, sky: Sky, limit: F64, rate:
 }
 
 // Any other caught bird flies out, and drifts with the speed that's left, by up to half the room
-// outside.
+// outside, unless that would take it to another berth.
 fn leaving(position: Vec, velocity: Vec, out: Vec, sky: Sky, limit: F64, rate: F64) -> Vec {
   var straight = capped(out * rate, limit)
   while is_entering(position, position + straight / rate, sky) { straight = straight / 2.0 }
@@ -111,7 +111,8 @@ fn leaving(position: Vec, velocity: Vec, out: Vec, sky: Sky, limit: F64, rate: F
   drift = velocity + out * (lag / out.length()) - straight
   spare =
     min(limit - straight.length(), sky.second_nearest(position + straight / rate) * rate / 2.0)
-  straight + capped(drift, max(spare, 0.0))
+  drifting = straight + capped(drift, max(spare, 0.0))
+  if sky.grazes(position, position + drifting / rate) { straight } else { drifting }
 }
 
 fn flocking(bird: PlainBird, birds: [PlainBird], settings: Settings) -> Vec {

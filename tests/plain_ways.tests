@@ -43,6 +43,13 @@ pub fn Sky.second_nearest(self, point: Vec2<F64>) -> F64 {
   (to_berths + [point.x, @size.x - point.x, point.y, @size.y - point.y]).sorted_by(d => d)[1]
 }
 
+// Whether a move ends within half a slack of a berth that it didn't start in.
+pub fn Sky.grazes(self, from: Vec2<F64>, to: Vec2<F64>) -> Bool {
+  @on_stage().any(dancer => {
+    (from - dancer).length() >= @berth and (to - dancer).length() < @berth + @slack() / 2.0
+  })
+}
+
 fn Sky.is_open(self, point: Vec) -> Bool {
   0.0 <= point.x <= @size.x
     and 0.0 <= point.y <= @size.y
