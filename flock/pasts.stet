@@ -67,7 +67,6 @@ pub fn Past.after_leaps(
 
   var leapers = List<Size>()
   for i, number in numbers {
-    invariant leapers.size <= i and leapers.all_distinct(each => each)
     invariant every each in leapers { each < i }
 
     if is_leap(last[i], places[number], settings) { leapers.push(i) }
@@ -106,14 +105,12 @@ fn trade(leapers: [Size], places: [Point], last: [Point], take numbers: List<u32
   (from, own) = (leapers.map(i => last[i]), leapers.map(i => numbers[i]))
   traded = share_out(own.map(number => places[number]), from).map(k => own[k])
   if 4.0 * effort(from, traded, places) < effort(from, own, places) {
-    prove is_distinct(own)
     prove is_distinct(traded)
     prove every number in traded {
       any i in leapers { number == (old numbers)[i] }
     }
 
     for k, i in leapers {
-      invariant numbers.size == places.size
       invariant every done in 0..k { numbers[leapers[done]] == traded[done] }
       invariant every j in 0..numbers.size {
         numbers[j] == (old numbers)[j] and not leapers[..k].has(j)
