@@ -80,3 +80,16 @@ test "a part that grows by a hair in each step still gains its places" {
 
   expect flock.places.count(place => place.y > 800.0) == 6
 }
+
+test "a drawing keeps its birds however far it slides in a step" (seed: Int) {
+  set_time_limit(120s)
+  var rng = random.new(seed)
+  cross: List<List<Point>> = [
+    [point(960.0, 340.0), point(960.0, 740.0)],
+    [point(760.0, 540.0), point(1160.0, 540.0)],
+  ]
+
+  paths = cross + List.filled_by(rng.below(3), _ => any_path(point(960.0, 540.0), edit rng))
+  slide = any_direction(edit rng) * F32(20.0 + 280.0 * rng.float())
+  expect_places_kept(paths, rng.between(1, 40), (spot, frame) => spot + slide * F32(frame % 2))
+}
