@@ -34,7 +34,7 @@ These hold for any mix of cues and free birds, and however the settings change, 
 - Birds turn away from an edge before they reach it. One that does reach it stops there, and bounces off in the next frame.
 - Free birds cruise at about 70% of the speed limit, around a point that wanders over the backdrop. That point's path is the same for every seed.
 - As a cue's birds first gather, birds on the left get places on the left, and likewise from top to bottom. Each then keeps its place as the shape moves or changes.
-- A place leaps if it moves by over 2% of the backdrop's shorter side in one step. If most of a cue's places leap, as with a new shape, they're all shared out again in the same way. That goes by the birds' last places, and not by where the birds are.
+- A place leaps if it moves by over 2% of the backdrop's shorter side in one step. If most of a cue's places leap, as with a new shape, they're all shared out again in the same way, unless the ones that the birds have are as near. That goes by the birds' last places, and not by where the birds are.
 - If only some leap, their birds go with them, or trade them if that's much shorter. A bird whose place keeps leaping back and forth hangs between the two spots.
 - As a filled shape turns or changes its form, and for four seconds afterward, any leap has all of its places shared out again, which keeps its hollows empty. The number in each of its parts varies, so a few birds cross the space between them.
 - A fill has changed its form once an eighth of its places have moved within its box by 1% of the backdrop's shorter side. Until then it's taken to tremble, so as it starts to turn, a few birds may cross a hollow.

@@ -76,9 +76,16 @@ pub fn Past.after_leaps(
   if is_new_shape { self = Past {} }
   if is_filled(shape) { @watch(Form.of(shape), seconds, settings) }
 
+  if is_new_shape {
+    // If it has only slid, however far, nothing beats the places that the birds have.
+    shared = share_out(places, last)
+    is_better = effort(last, shared, places) < effort(last, numbers, places)
+    return if is_better { shared } else { numbers }
+  }
+
   // A fill's places run along level rows, so as it turns, they keep leaping across its hollows.
   // Birds that went with them would fill those in.
-  if is_new_shape or @is_changing(seconds) { return share_out(places, last) }
+  if @is_changing(seconds) { return share_out(places, last) }
   trade(leapers, places, last, numbers)
 }
 

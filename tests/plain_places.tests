@@ -141,21 +141,24 @@ fn followed(flock: Flock, cue: Cue, team: [Size], edit past: Past) -> List<Size>
     if has_changed or past.form is none { past.form = form }
   }
 
-  if is_new or seconds_of(flock) < past.changing_until { return plain_numbers(places, last) }
+  shared = plain_numbers(places, last)
+  if is_new {
+    return if cost(last, shared, places) < cost(last, numbers, places) { shared } else { numbers }
+  }
+
+  if seconds_of(flock) < past.changing_until { return shared }
 
   (from, own) = (leapers.map(i => last[i]), leapers.map(i => numbers[i]))
   traded = plain_numbers(own.map(number => places[number]), from).map(k => own[k])
-  var kept_effort = 0.0, traded_effort = 0.0
-  for k, spot in from {
-    kept_effort += square(spot, places[own[k]])
-    traded_effort += square(spot, places[traded[k]])
-  }
-
-  if traded_effort < kept_effort / 4.0 {
+  if cost(from, traded, places) < cost(from, own, places) / 4.0 {
     for k, i in leapers { numbers[i] = traded[k] }
   }
 
   numbers
+}
+
+fn cost(from: [Point], numbers: [Size], places: [Point]) -> F64 {
+  indexes(from.size).sum(i => square(from[i], places[numbers[i]]))
 }
 
 // Counts the samples that have moved by more than the distance, within their box.
