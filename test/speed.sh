@@ -44,5 +44,5 @@ expect_instructions() {
 
 expect_instructions 13490 free 2000 6
 expect_instructions 51190 free 6000 6
-expect_instructions 42360 still_star 2000 24
-expect_instructions 30250 moving_star 2000 6
+expect_instructions 41350 still_star 2000 24
+expect_instructions 26780 moving_star 2000 6
