@@ -40,7 +40,7 @@ demo/main.stet is a longer rehearsal, with three dancers and three cues, two of 
 | `Shape.lines(paths)` | Describes a drawing in lines. Each path is a list of points. |
 | `Shape.filled(outlines)` | Describes an area. An outline inside another makes a hole. |
 | `Shape.circle_path(center, radius)` | Makes a path for either of those. |
-| `shape.places(count)` | Shows where that many birds would go. |
+| `shape.places(count)` | Shows where that many birds would go. "Unsteady shapes" has the one exception. |
 
 A shape may move or change in every frame. Building one fails if a point isn't finite, or if it has no length or area. To go back to a cue in rehearsal, keep a copy of the Flock.
 
@@ -76,8 +76,14 @@ fn main() {
 - A bird's flockmates are only the birds in its own cue, and a free bird's are only the other free birds. So they fly through each other.
 - A step fails with a `CueProblem`, and changes nothing, if two cues have the same number (`number_repeated`) or the counts add up to more than the flock (`too_many_birds`). A lost dancer is reported before either, as a `Problem`.
 
+## Unsteady shapes
+You can pass a tracker's points and a fader's count as they come.
+- A shape whose points tremble looks like the still one, however long it's held. The odd bird crosses between its parts as their sizes change, or hangs between them, and the others stay at their places. With a tremble of half a pixel, that's about 2 of 2,000 birds in a cross, and 15 in eight squares.
+- A shape whose count wavers looks as it does with a steady one, apart from the birds that come and go. Each fall undoes the rise before it, and a newcomer takes over the place of any older bird that's let go. That starts once the count has turned back five times in five seconds.
+- When a drawing in lines only slides, every bird keeps its place, whatever the count. So if rounding would move a place from the very end of one path to the start of the next, or back, it stays where it is. Only then does `flock.places` differ from `shape.places`.
+
 ## Dancers and cues
-On cue, every bird that has a way to its place flies around the dancers and gets there, whether they're still, swaying or traveling, and on whichever side the way lies.
+On cue, every bird that has a way to its place flies around the dancers and gets there, whether they're still, swaying or traveling, and on whichever side the way lies. That holds at an edge too, however strong the urges are and however high the speed limit is.
 - Dancers may travel in any direction at up to half of `speed_limit`, which is 216 a second by default on a 1920 by 1080 backdrop. Faster ones may overrun birds or carry them along.
 - A shape closes behind a group while it's still moving. That takes longer behind a wide or hollow group, since birds have further to go around it.
 - A gap counts as a way if it's at least a berth's radius wide, between two berths or between a berth and an edge. So leave 3 × `berth` between two dancers, or 2 × `berth` between a dancer and an edge.
@@ -88,9 +94,15 @@ On cue, every bird that has a way to its place flies around the dancers and gets
 ## Limits
 - A tiny berth may carry a bird along, in rare poses where a dancer covers most of its radius in a frame (by default, one at half the speed limit covers a 27th), so take several steps for each frame that you draw.
 - A bird that's ringed by dancers stays until they part, since it won't enter one berth to leave another.
+- Berths that widen may ring birds in, also against an edge. Those stay in the berths until the dancers part or the berths narrow.
+- A low speed limit lets dancers overrun birds, since a dancer should keep to half of it.
 - Only the end of a frame counts for a berth, so a bird may hop over one that's narrower than a frame's flight.
-- Two dozen dancers run live, and a larger cast may be slow but loses no way: on cue, a close line of 50 takes 26 ms a frame, and 100 take half a second.
+- Two dozen dancers run live, however close they stand. A larger cast may be slow but loses no way: on cue, a close line of 50 takes 26 ms a frame, and 100 take half a second.
 - Settings with too short a flight to move a bird aren't refused, so birds stand still if a frame's flight is under about a ten-millionth of the backdrop.
+- The speed limit, the berth, the sight and the spacing can't fade all the way to 0. Stop a fader at 1e-6 or more, since a setting below that panics.
+- The "few" birds that cross between a shape's parts, as its count runs up or down or as a fill turns, can be several in a hundred. That goes for a fill that trembles as it turns or changes its form too.
+- A line that's drawn twice, such as a side that two outlines share, gets two birds on each spot.
+- A fill of thousands of dots is slow to build: 4,000 take 2 seconds and 1.3 GB, and the time grows with the square of their number.
 
 ## Settings
 The backdrop runs from (0, 0) to (width, height), in any unit. `Settings(width, height)` chooses the rest in proportion to the shorter side. To change some, write `Settings { ..Settings(12.0, 7.0), berth: 0.9, frames_per_second: 30.0 }`.
@@ -129,7 +141,7 @@ fn main() {
 - The new settings are in force at once, for every bird, on cue or free.
 - A change isn't a step. Birds keep their indexes, positions, headings, cues and places, and `flock.frame` stays as it is.
 - A bird that's over a lower speed limit slows to it at once, which may round its heading. Dancers should still keep to half of the new limit.
-- A bird that a berth widens over flies out in the next steps, as if the dancer had stepped onto it.
+- A bird that a berth widens over flies out in the next steps, as if the dancer had stepped onto it, unless it's ringed in.
 - A change fails with a `SettingsProblem`, and changes nothing, if the projector's settings differ from the flock's. It names the first of `width_differs`, `height_differs` and `frames_per_second_differs`.
 - Giving a flock the settings that it already has changes nothing, so you can pass your faders in every frame.
 
@@ -151,6 +163,8 @@ Birds are sorted into a grid, and each one sums its flockmates sixteen at a time
 
 On cue, each bird that has a berth between it and its place searches for a way in every frame (flock/routes.stet). That grows quickly with the cast, and most when only narrow gaps lead to the shape.
 
+Two dozen dancers who huddle over a small disc of 10,000 birds take under 10 ms a frame (test/shows/huddles.stet). If they appear there all at once, the first few frames can take twice that.
+
 A shape's detail costs little in a step, but building a fill takes time and memory for each corner, times the number of sides that are level with it. A jagged outline of 8,000 points takes half a second and 700 MB. So build a detailed shape once, and pass it in every frame.
 
 ## What's proved
@@ -167,7 +181,7 @@ These hold for any settings, dancers and mix of cues and free birds, whenever a 
 **Cues**
 - Every cue has exactly its count of birds, no bird is in two, and the rest are free.
 - A bird leaves a cue only when that cue ends or its count falls. If the count falls, those with the lowest indexes stay. Which free birds a cue takes is only tested.
-- Each of a cue's places is given to exactly one of its birds. It's only tested that the places lie on the shape or are moved onto the backdrop, which bird gets which, and that it keeps its place from step to step.
+- Each of a cue's places is given to exactly one of its birds. For a drawing in several paths, those are its places with the exception in "Unsteady shapes", and it's only tested that this changes no others. It's also only tested that the places lie on the shape or are moved onto the backdrop, which bird gets which, and that it keeps its place from step to step.
 - Each bird is listed exactly once as a flockmate, for its own cue or for the free birds. That a bird finds all of those in its sight is only tested.
 
 **Changes of settings**
@@ -179,7 +193,7 @@ These hold for any settings, dancers and mix of cues and free birds, whenever a 
 **Arithmetic**
 - No index is out of range, no sum overflows and no conversion fails in the package's own code, apart from the checks in the next section.
 
-**Where birds fly isn't proved.** A flock that never moved would keep all of these rules. So it's only tested that birds reach their places, that they leave a berth once they're in it, and that they steer by the sight, the spacing and the urges, old or new. REVIEWS.md has settings at which the first two fail.
+**Where birds fly isn't proved.** A flock that never moved would keep all of these rules. So it's only tested that birds reach their places, that they leave a berth once they're in it, and that they steer by the sight, the spacing and the urges, old or new.
 
 Once steering has chosen a bird's velocity, the function that moves it is proved to hold it back only for the speed limit, an edge or a berth (flock/flight.stet). That a step uses that function's answer is only tested.
 
@@ -194,13 +208,14 @@ To fail them, tests try extreme settings and changes between them, 2,000 birds o
 
 ## What's only tested
 - A heading is within 4e-7 of its velocity's exact angle.
-- One step agrees with a plain bird-by-bird version in F64 (tests/plain.tests): each velocity to within 1/100,000 of the speed limit, and each position to match, apart from its rounding to an F32. That version chooses each cue's birds and shares out the points from `shape.places` itself, given each bird's last cue and place. It also finds its own ways around the dancers. A bird that would land within rounding of a berth's edge could be stopped by one version and not the other, and one with two ways that tie within rounding could take either. So could a caught bird whose way out is within rounding of one frame's flight fly on from there in one version only.
+- One step agrees with a plain bird-by-bird version in F64 (tests/plain.tests): each velocity to within 1/100,000 of the speed limit, and each position to match, apart from its rounding to an F32. That version chooses each cue's birds and shares out the points from `shape.places` itself, given each bird's last cue and place, and what its cue remembers. It also finds its own ways around the dancers. A gap that's only as wide as rounding may let a caught bird out in one version only. A bird that would land within rounding of a berth's edge could be stopped by one version and not the other, and one with two ways that tie within rounding could take either. So could a caught bird whose way out is within rounding of one frame's flight fly on from there in one version only.
 - The separation, alignment and cohesion sums match a plain loop over every bird, so the grid misses no flockmate. Separation is compared both before and after it levels off.
 - An optimized build agrees with the plain version too (test/optimized.sh). With and without AVX-512, and on 1, 2, 3, 4 or 8 cores, it gives the same bits as a development build (test/same_answers.sh). Both only try the instructions that the testing machine has.
 - Birds on the same spot part. They swirl around dancers.
 - The rest of "Dancers and cues" above: that birds with a way arrive, that the others come when one opens, and that a caught bird leaves by the shortest way and takes no shortcut. The tests draw stages of up to 29 still or swaying dancers (tests/ways.tests and tests/caught.tests), and groups of up to six who travel (tests/travels.tests). Lifts also cross a shape of 2,000 birds (tests/lifts.tests).
-- Places are spread evenly over a shape. The birds reach them, keep to them as the shape moves (tests/moving_shapes.tests), and fly on afterward.
+- Places are spread evenly over a shape. The birds reach them, whatever the urges and the speed limit are (tests/gathering.tests), keep to them as the shape moves (tests/moving_shapes.tests), and fly on afterward.
 - The order of the cues doesn't matter, and one shape flies as cue 0 with every bird does (tests/cues.tests). One cue doesn't disturb another's places, and a cue's birds follow a dancer and find their ways while free birds fly on (tests/figures.tests).
 - A shape keeps its form as its count changes, and newcomers fill in evenly (tests/counts.tests).
+- All of "Unsteady shapes": drawn shapes tremble and their counts waver (tests/unsteady.tests), drawings slide with a place right between two paths (tests/slides.tests), and full-size ones are held for a minute (test/held_shapes.sh).
 - Steps agree with the plain version after any changes of settings (tests/changes.tests). Birds speed up to use a higher limit, come in as a berth narrows and leave as it widens (tests/moods.tests).
-- The rehearsal, the twelve dancers' cues and 10,000 birds on faders take seconds at most (test/rehearsal.stet and test/speed.sh), and holding a detailed shape doesn't slow a step much (test/detailed_shapes.stet). Excerpts of the benchmark take at most 15% more instructions than they did when last tuned (test/speed.sh). That count needs valgrind and AVX2, and is skipped without them. It doesn't see time that's lost to memory, to waiting cores or in the AVX-512 code.
+- The rehearsal, the twelve dancers' cues and 10,000 birds on faders take seconds at most (test/rehearsal.stet and test/speed.sh), and holding a detailed shape doesn't slow a step much (test/detailed_shapes.stet). Two dozen dancers in a huddle or another close pose make a step of 10,000 birds at most seven times as slow as it is without them (test/huddles.sh). Excerpts of the benchmark take at most 15% more instructions than they did when last tuned (test/speed.sh). That count needs valgrind and AVX2, and is skipped without them. It doesn't see time that's lost to memory, to waiting cores or in the AVX-512 code.
