@@ -163,7 +163,7 @@ Birds are sorted into a grid, and each one sums its flockmates sixteen at a time
 
 On cue, each bird that has a berth between it and its place searches for a way in every frame (flock/routes.stet). That grows quickly with the cast, and most when only narrow gaps lead to the shape.
 
-Two dozen dancers who huddle over a small disc of 10,000 birds take under 10 ms a frame (test/shows/huddles.stet). If they appear there all at once, the first few frames can take twice that.
+Two dozen dancers who huddle over a small disc of 10,000 birds take under 10 ms a frame (bench/huddles.stet). If they appear there all at once, the first few frames can take twice that.
 
 A shape's detail costs little in a step, but building a fill takes time and memory for each corner, times the number of sides that are level with it. A jagged outline of 8,000 points takes half a second and 700 MB. So build a detailed shape once, and pass it in every frame.
 

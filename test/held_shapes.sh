@@ -5,5 +5,5 @@ set -eu
 work=$(mktemp -d)
 trap 'rm -rf "$work"' EXIT
 
-stet build test/shows/held_shapes.stet -o "$work/held_shapes"
+stet build bench/held_shapes.stet -o "$work/held_shapes"
 "$work/held_shapes"

@@ -5,5 +5,5 @@ set -eu
 work=$(mktemp -d)
 trap 'rm -rf "$work"' EXIT
 
-stet build test/shows/huddles.stet -o "$work/huddles"
+stet build bench/huddles.stet -o "$work/huddles"
 STET_CORES=1 "$work/huddles"
