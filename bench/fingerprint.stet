@@ -3,14 +3,15 @@
 
 import random
 import starlings { Bird, Cue, Flock, Point, Settings, Shape }
+import ./props { at, block, eight_centers, middle, square_around, trembling }
 
 const hd = Settings { ..Settings(1920.0, 1080.0), frames_per_second: 20.0 }
 
 fn main() {
   // These are large enough for every part of a step to be shared among cores.
   perform("a large flock", Flock(4100, hd), 5, 18)
-  middle = Bird { position: hd.size() * 0.5, velocity: Point.zero() }
-  perform("one spot", Flock.from_birds(List.filled(1200, middle), hd), 3, 9)
+  at_rest = Bird { position: middle, velocity: Point.zero() }
+  perform("one spot", Flock.from_birds(List.filled(1200, at_rest), hd), 3, 9)
 
   // These fill the last row of birds, and of dancers, to different lengths.
   for count in [0, 1, 15, 16, 17, 130] { perform("{count} birds", Flock(count, hd), 6, 60) }
@@ -24,6 +25,10 @@ fn main() {
 
   perform_cues()
   perform_changes()
+  perform_trembling_drawing()
+  perform_turning_fill()
+  perform_wavering_count()
+  perform_huddle()
 }
 
 fn any_settings(edit rng: random.Rng) -> Settings {
@@ -99,6 +104,70 @@ fn perform_changes() {
   }
 
   Console.print("changes of settings: {hash.hex(16)}")
+}
+
+// Eight squares tremble, and two are sometimes drawn in the other order. Then they only slide.
+fn perform_trembling_drawing() {
+  var rng = random.new(1), flock = Flock(601, hd), hash: u64 = 0
+  var squares = eight_centers().map(square_around)
+  for frame in 0..60 {
+    if frame % 15 == 14 { squares.swap(1, 6) }
+    slid = squares.map(path => path.map(spot => spot + at(0.7, 0.3) * F32(frame)))
+    flock.step([], Shape.lines(if frame < 40 { trembling(slid, edit rng) } else { slid }))
+    hash = with_flock(hash, flock)
+  }
+
+  Console.print("a trembling drawing: {hash.hex(16)}")
+}
+
+// A hollow square turns for two seconds, and then trembles for long enough to come to rest.
+fn perform_turning_fill() {
+  var rng = random.new(1), flock = Flock(300, hd), hash: u64 = 0
+  outlines = [F32(3), 2.0].map(size => square_around(Point.zero()).map(corner => corner * size))
+  for frame in 0..140 {
+    angle = 0.01 * F32(min(frame, 40))
+    turned = outlines.map(outline => {
+      outline.map(corner => middle + corner.rotate(at(angle.cos(), angle.sin())))
+    })
+
+    flock.step([], Shape.filled(trembling(turned, edit rng)))
+    hash = with_flock(hash, flock)
+  }
+
+  Console.print("a turning fill: {hash.hex(16)}")
+}
+
+// One count flips between two values. Another is noisy, and drops to nothing on the way.
+fn perform_wavering_count() {
+  var rng = random.new(1), flock = Flock(600, hd), hash: u64 = 0
+  rings = Shape.lines(eight_centers().map(center => Shape.circle_path(center, 100.0)))
+  disc = Shape.filled([Shape.circle_path(middle, 300.0)])
+  for frame in 0..80 {
+    flock.step_with_cues(
+      [],
+      [
+        Cue { number: 1, shape: rings, count: 250 + frame % 2 },
+        Cue { number: 2, shape: disc, count: if frame == 50 { 0 } else { 200 + rng.below(9) } },
+      ],
+    )
+
+    hash = with_flock(hash, flock)
+  }
+
+  Console.print("a wavering count: {hash.hex(16)}")
+}
+
+// Two dozen dancers appear over a small disc and close in, and then the cue ends.
+fn perform_huddle() {
+  disc = Shape.filled([Shape.circle_path(middle, 60.0)])
+  birds = disc.places(300).map(position => Bird { position, velocity: Point.zero() })
+  var flock = Flock.from_birds(birds, hd), hash: u64 = 0
+  for frame in 0..24 {
+    flock.step(block(max(130.0 - 5.0 * F32(frame), 60.0)), if frame < 18 { disc } else { none })
+    hash = with_flock(hash, flock)
+  }
+
+  Console.print("a huddle: {hash.hex(16)}")
 }
 
 fn with_flock(start: u64, flock: Flock) -> u64 {

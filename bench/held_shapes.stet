@@ -1,18 +1,15 @@
 // Fails if too many birds are astray while a shape is held. test/held_shapes.sh runs it.
 
-import random { Rng }
-import starlings { Cue, Flock, Point, Settings, Shape }
+import random
+import starlings { Cue, Flock, Settings, Shape }
+import ./props { at, eight_centers, square_around, trembling }
 
 const settings = Settings(1920.0, 1080.0)
 const fast = Settings { ..settings, speed_limit: 4320.0, spacing: 200.0, separation: 5.0 }
 
 fn main() -> u8 {
   var rng = random.new(1)
-  cross: List<List<Point>> = [
-    [at(960.0, 140.0), at(960.0, 940.0)],
-    [at(560.0, 540.0), at(1360.0, 540.0)],
-  ]
-
+  cross = props.cross()
   squares = eight_centers().map(square_around)
   rings = Shape.lines(eight_centers().map(center => Shape.circle_path(center, 100.0)))
   disc = Shape.filled([Shape.circle_path(at(960.0, 540.0), 300.0)])
@@ -37,20 +34,6 @@ fn main() -> u8 {
   ]
 
   if results.has(false) { 1 } else { 0 }
-}
-
-fn at(x: F32, y: F32) -> Point { Point { x, y } }
-
-fn eight_centers() -> List<Point> {
-  List.filled_by(8, i => at(300.0 + 400.0 * F32(i % 4), 300.0 + 400.0 * F32(i / 4)))
-}
-
-fn square_around(center: Point) -> List<Point> {
-  [at(-1.0, -1.0), at(1.0, -1.0), at(1.0, 1.0), at(-1.0, 1.0)].map(way => center + way * 100.0)
-}
-
-fn trembling(paths: [List<Point>], edit rng: Rng) -> List<List<Point>> {
-  paths.map(path => path.map(spot => spot + at(F32(rng.float()) - 0.5, F32(rng.float()) - 0.5)))
 }
 
 // Returns whether every bird is on its ring, and none is between them, after ten seconds.

@@ -6,8 +6,8 @@
 import math { tau }
 import random { Rng }
 import starlings { Flock, Point, Settings, Shape }
+import ./props { block, middle }
 
-const middle = Point { x: 960.0, y: 540.0 }
 const most_slowdown = 7.0
 
 // A small disc, and a flock that has gathered into it.
@@ -56,10 +56,6 @@ fn Pose.spot(self, i: Int, edit rng: Rng) -> Point {
 
 fn around(turns: F32) -> Point {
   Point { x: (F32(tau) * turns).cos(), y: (F32(tau) * turns).sin() }
-}
-
-fn block(apart: F32) -> List<Point> {
-  List.filled_by(24, i => middle + Point { x: F32(i % 6) - 2.5, y: F32(i / 6) - 1.5 } * apart)
 }
 
 // Returns where the dancers are in each frame.
