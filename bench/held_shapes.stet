@@ -26,6 +26,7 @@ fn main() -> u8 {
     hold("eight rings on a noisy fader", 2000, 20, _ => (rings, 1000 + rng.below(2))),
     hold("a disc on a fader", 2000, 20, frame => (disc, 1000 + frame % 2)),
     hold("a disc on a noisy fader", 2000, 20, _ => (disc, 1000 + rng.below(2))),
+    rest_in_crossfade(),
     sway_two_rings(300),
     sway_two_rings(301),
     sway_two_rings(2001),
@@ -75,24 +76,41 @@ fn reach(name: Str, mood: Settings, shape: Shape, times: [Int]) -> Bool {
   worst == 0
 }
 
-// Flies for a minute, with the shape and the count that each frame is given. Returns whether no
-// more than `most` birds are ever astray after ten seconds. A bird is astray if it's been in the
-// cue for five seconds, and is over 40 from its place.
+// Holds one cue for a minute, with the shape and the count that each frame is given.
 fn hold<E>(name: Str, birds: Size, most: Int, cue_at: fn(Int) -> (Shape, Size) fails E) -> Bool
     fails E {
-  var flock = Flock(birds, settings), last_free = List.filled(birds, -1), worst = 0
-  for frame in 0..60 * 60 {
+  hold_cues(name, birds, most, frame => {
     (shape, count) = cue_at(frame)
-    flock.step_with_cues([], [Cue { number: 1, shape, count }]) catch e { panic("{e}") }
+    [Cue { number: 1, shape, count }]
+  })
+}
+
+// The faders of two cues rest where one bird keeps passing between them.
+fn rest_in_crossfade() -> Bool {
+  rings = Shape.lines([F32(300), 700.0].map(x => Shape.circle_path(at(x, 540.0), 150.0)))
+  disc = Shape.filled([Shape.circle_path(at(1400.0, 540.0), 250.0)])
+  hold_cues("a crossfade at rest", 2000, 20, frame => [
+    Cue { number: 1, shape: rings, count: 1000 + frame % 2 },
+    Cue { number: 2, shape: disc, count: 1000 - frame % 2 },
+  ])
+}
+
+// Flies for a minute, and returns whether no more than `most` birds are ever astray after ten
+// seconds. A bird is astray if it's been in one cue for five seconds, and is over 40 from its
+// place.
+fn hold_cues<E>(name: Str, birds: Size, most: Int, cues_at: fn(Int) -> List<Cue> fails E) -> Bool
+    fails E {
+  var flock = Flock(birds, settings), worst = 0
+  var last_cues = List<Int?>.filled(birds, none), joined = List.filled(birds, 0)
+  for frame in 0..60 * 60 {
+    cues = cues_at(frame)
+    flock.step_with_cues([], cues) catch e { panic("{e}") }
 
     var astray = 0
     for i, bird in flock.birds {
-      place = flock.place_of(i) else {
-        last_free[i] = frame
-        continue
-      }
-
-      astray += Int(frame - last_free[i] > 5 * 60 and (bird.position - place).length() > 40.0)
+      if flock.cue_of(i) != last_cues[i] { (last_cues[i], joined[i]) = (flock.cue_of(i), frame) }
+      place = flock.place_of(i) else continue
+      astray += Int(frame - joined[i] >= 5 * 60 and (bird.position - place).length() > 40.0)
     }
 
     if frame >= 10 * 60 { worst = max(worst, astray) }

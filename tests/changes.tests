@@ -42,6 +42,15 @@ test "a lower speed limit slows just the birds that are over it, at once" {
   step_and_compare(edit flock)
 }
 
+test "putting a speed limit back doesn't undo the slowing" {
+  bird = Bird { position: point(900.0, 500.0), velocity: point(240.0, 320.0) }
+  var flock = Flock.from_birds([bird], hd)
+  change_and_check(edit flock, Settings { ..hd, speed_limit: 100.0 })
+  change_and_check(edit flock, Settings { ..hd, speed_limit: 432.0 })
+  expect flock.birds[0].position == bird.position and flock.frame == 0
+  expect distance(flock.birds[0].velocity, point(60.0, 80.0)) < 0.001
+}
+
 test "a change for another projector is refused, for the first thing that differs" {
   var flock = three_birds()
   before = flock

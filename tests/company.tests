@@ -4,7 +4,8 @@
 import random
 import starlings { Bird, Flock, Settings, Shape }
 import ./checks {
-  any_direction, anywhere, distance, hd, point, rectangle, slow_frames, step_and_compare,
+  any_direction, anywhere, disc, distance, hd, point, rectangle, slow_frames, step_and_check,
+  step_and_compare,
 }
 
 test "steps among a large company agree with the plain version" (seed: Int, is_cued: Bool) {
@@ -51,4 +52,21 @@ test "steps under a huddle agree with the plain version" (seed: Int, is_on_latti
 
   var flock = Flock.from_birds(birds, slow_frames)
   for _ in 0..2 { step_and_compare(edit flock, dancers) }
+}
+
+test "birds that a huddle has shut in get to their places once it leaves" {
+  set_time_limit(120s)
+  middle = point(960.0, 540.0)
+  shape = disc(middle, 60.0)
+  var flock = Flock(200, hd)
+  for _ in 0..400 { flock.step([], shape) }
+
+  block = List.filled_by(24, i => middle + point(F32(i % 6) - 2.5, F32(i / 6) - 1.5) * 60.0)
+  for _ in 0..120 { step_and_check(edit flock, block, shape) }
+  expect flock.birds.any(
+    bird => block.any(dancer => distance(bird.position, dancer) < F64(hd.berth))
+  )
+
+  for _ in 0..5 * 60 { step_and_check(edit flock, [], shape) }
+  for i, bird in flock.birds { expect distance(bird.position, flock.places[i]) < 5.0 }
 }

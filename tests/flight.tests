@@ -6,6 +6,14 @@ test "a seed always gives the same flock" {
   expect Flock(50, hd, 7).birds != Flock(50, hd, 8).birds
 }
 
+test "the settings for a backdrop in meters are in proportion to it" {
+  settings = Settings(12.0, 7.0)
+  expect settings.speed_limit.is_near(2.8, 1e-6) and settings.berth.is_near(0.63, 1e-6)
+  expect settings.sight.is_near(0.42, 1e-6) and settings.spacing.is_near(0.196, 1e-6)
+  expect settings.frames_per_second == 60.0
+  expect settings.separation == 1.0 and settings.alignment == 1.0 and settings.cohesion == 1.0
+}
+
 test "a flock may be empty" {
   var flock = Flock(0, hd)
   flock.step([])

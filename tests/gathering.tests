@@ -134,6 +134,15 @@ test "places that are off the backdrop move to its edge" {
   expect flock.places.all(place => place.x == 0.0) and has_gathered(flock)
 }
 
+test "a line that's drawn twice gets two birds on each spot" {
+  shape = Shape.lines([[point(400.0, 540.0), point(1400.0, 540.0), point(400.0, 540.0)]])
+  expect shape.places(4) == [F32(650), 1150.0, 1150.0, 650.0].map(x => point(x, 540.0))
+
+  var flock = Flock(4, hd)
+  for _ in 0..10 * 60 { step_and_check(edit flock, [], shape) }
+  expect in_order(flock.places) == in_order(shape.places(4)) and has_gathered(flock)
+}
+
 test "a flock of none or one can take a cue" {
   var flock = Flock(each(0, 1), slow_frames)
   for _ in 0..100 { step_and_compare(edit flock, [], ring()) }

@@ -33,6 +33,18 @@ test "a fill is even, and leaves holes empty" {
   expect closest_pair(band) > 5.0 and closest_pair(places) > 1.0
 }
 
+fn count_in_square(places: [Point], low: F32, high: F32) -> Int {
+  places.count(place => low <= place.x <= high and low <= place.y <= high)
+}
+
+test "where two outlines of a fill overlap, there's a hole" {
+  squares = [F32(100), 200.0].map(corner => rectangle(corner, corner, 200.0, 200.0))
+  places = Shape.filled(squares).places(600)
+  expect count_in_square(places, 200.0, 300.0) == 0
+  expect 295 <= count_in_square(places, 100.0, 300.0) <= 305
+  expect 295 <= count_in_square(places, 200.0, 400.0) <= 305
+}
+
 test "thin parts of a fill get their share, however far apart they are" {
   bars = Shape.filled([rectangle(0.0, 0.0, 300.0, 0.125), rectangle(0.0, 5000.0, 100.0, 0.125)])
   expect bars.places(100).count(place => place.y < 1.0) == 75
