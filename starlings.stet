@@ -10,12 +10,12 @@ import math { tau }
 import parallel
 import random
 import ./flock/casting { Cast, keeps_birds, meets }
-import ./flock/cues { Measures, can_be_met, check_cues, measures_of, steadied }
+import ./flock/cues { can_be_met, check_cues }
 import ./flock/flight
 import ./flock/following { are_numbered, is_placed }
 import ./flock/grid { reach_of }
+import ./flock/memories { Memories }
 import ./flock/moving { Scene }
-import ./flock/pasts { Past }
 import ./flock/shapes
 import ./flock/skies { Skies }
 import ./flock/stage
@@ -56,8 +56,7 @@ pub type Flock {
   // free bird, and are empty if every bird is free.
   pub readonly places: List<Point>,
   pub readonly place_numbers: List<u32>,
-  internal readonly pasts: Map<Int, Past> = Map(),  // What each cue remembers, by its number.
-  internal readonly measures: Measures = Map(),
+  internal readonly memories: Memories = Memories(),
   cast: Cast,
   skies: Skies,
 }
@@ -269,7 +268,7 @@ pub fn Flock.step_with_cues(edit self, dancers: [Point], cues: [Cue]) fails Prob
 // Returns a cue's places in the next step. They're the ones that its shape gives, except that
 // rounding moves none from the end of one path to the start of the next, or back.
 spec fn Flock.places_for(self, cue: Cue) -> List<Point> {
-  steadied(cue, @measures).places(@settings)
+  @memories.steadied(cue).places(@settings)
 }
 
 // No bird flies into a berth, though a dancer may step onto a bird.
@@ -310,19 +309,19 @@ fn Flock.advance(edit self, dancers: [Point], cues: [Cue]) {
   claim makes_no_jumps(@birds, old @birds, @settings)
 
   seconds = F64(@frame) / F64(@settings.frames_per_second)
-  steady = cues.map(cue => steadied(cue, @measures))
-  @measures = measures_of(steady)
+  steady = cues.map(cue => @memories.steadied(cue))
+  @memories.carry_over(steady)
   if not @cast.suits(steady) { @change_cast(steady, seconds) }
 
   // The flockmates' sums don't depend on the places, so cores work on both at once.
   (settings, cast) = (@settings, @cast)
   edit places = @places[..]
   edit numbers = @place_numbers[..]
-  edit pasts = @pasts
+  edit memories = @memories
   edit skies = @skies
   (scene, _) = parallel.both_complete(
     () => {
-      following.follow(steady, cast, seconds, settings, edit pasts, edit places, edit numbers)
+      following.follow(steady, cast, seconds, settings, edit memories, edit places, edit numbers)
       Scene(dancers, not places.is_empty(), seconds, settings)
     },
     () => skies.sense(settings),
@@ -347,7 +346,7 @@ fn Flock.change_cast(edit self, cues: [Cue], seconds: F64) {
     @cast,
     seconds,
     @settings,
-    edit @pasts,
+    edit @memories,
     edit @places,
     edit @place_numbers,
   )
@@ -358,7 +357,7 @@ fn Flock.change_cast(edit self, cues: [Cue], seconds: F64) {
     @birds,
     seconds,
     @settings,
-    edit @pasts,
+    edit @memories,
     edit @places,
     edit @place_numbers,
   )

@@ -1,6 +1,6 @@
 // What a designer asks of the flock in one step, and when that's refused.
 
-import ./shapes { Measure, Shape, measure_of, measured_as }
+import ./shapes { Shape }
 import ./stage { Point, Settings }
 
 // Asks for `count` birds in a shape. A cue is known by its number from step to step.
@@ -24,32 +24,6 @@ pub fn Cue.places(self, settings: Settings) -> List<Point> {
   claim result.size == @count
 
   @shape.places(@count).map(place => place.max(Point.zero()).min(settings.size()))
-}
-
-// Has the measure of each drawing in several paths as of the last step, by its cue's number.
-pub type Measures = Map<Int, Measure>
-
-// However places are divided among paths, some drawing has one right on the line. Only its last
-// measure can keep that place from flipping between two paths as the drawing slides.
-pub fn steadied(cue: Cue, last: Measures) -> Cue {
-  claim result.number == cue.number and result.count == cue.count
-  claim last.has(cue.number) or identical(result, cue)
-
-  if last.get(cue.number) is some(measure) {
-    Cue { ..cue, shape: measured_as(cue.shape, measure) }
-  } else {
-    cue
-  }
-}
-
-pub fn measures_of(cues: [Cue]) -> Measures {
-  var measures = Measures()
-  for cue in cues {
-    measure = measure_of(cue.shape)
-    if measure.path_ends.size > 1 { measures[cue.number] = measure }
-  }
-
-  measures
 }
 
 pub spec fn can_be_met(cues: [Cue], flock_size: Int) -> Bool {

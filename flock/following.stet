@@ -8,10 +8,12 @@ part proofs/following
 import ./casting { Cast, meets }
 import ./cues { Cue }
 import ./flight { Bird }
+import ./leaps { Leaps, is_leap }
+import ./memories { Memories, Memory }
 import ./orders { is_an_order, is_distinct, only_differ_for }
-import ./pasts { Past, Rise, Seat, Seats, is_leap }
 import ./resharing { share_again }
 import ./stage { Point, Settings }
+import ./wavering { Rise, Seat, Seats }
 
 // Whether no two of the team have the same place number, and none is past their count. That leaves
 // exactly one bird for each place.
@@ -36,14 +38,15 @@ pub spec fn is_placed(team: [u32], cued: [Point], places: [Point], numbers: [u32
   }
 }
 
-// Follows the shape of each cue whose count is about to change, with the birds that it has so far.
-// The new count then meets a still shape, so a tremble isn't taken for part of that change.
+// Follows the shape of each cue that will have birds, but another number of them, with those that
+// it has so far. The new count then meets a still shape, so a tremble isn't taken for part of that
+// change.
 pub fn catch_up(
   cues: [Cue],
   last: Cast,
   seconds: F64,
   settings: Settings,
-  edit pasts: Map<Int, Past>,
+  edit memories: Memories,
   edit places: [Point],
   edit numbers: [u32],
 ) {
@@ -54,9 +57,9 @@ pub fn catch_up(
     invariant every number: Int { is_numbered(last.team(number), numbers) }
 
     team = last.team(cue.number)
-    if team.size != cue.count {
+    if cue.count > 0 and team.size != cue.count {
       cued = Cue { ..cue, count: team.size }.places(settings)
-      follow_shape(cue, cued, team, seconds, settings, edit pasts, edit places, edit numbers)
+      follow_shape(cue, cued, team, seconds, settings, edit memories, edit places, edit numbers)
     }
   }
 }
@@ -69,7 +72,7 @@ pub fn change_cast(
   birds: [Bird],
   seconds: F64,
   settings: Settings,
-  edit pasts: Map<Int, Past>,
+  edit memories: Memories,
   edit places: List<Point>,
   edit numbers: List<u32>,
 ) {
@@ -78,7 +81,6 @@ pub fn change_cast(
   proved require places.size == numbers.size and are_numbered(last, numbers)
   claim places.size == numbers.size and are_numbered(cast, numbers)
 
-  pasts.retain((number, _) => not cast.team(number).is_empty())
   if cast.cue_of.all(cue => cue is none) {
     (places, numbers) = ([], [])
     return
@@ -104,8 +106,8 @@ pub fn change_cast(
 
     team = cast.team(cue.number)
     if not team.is_empty() and team != last.team(cue.number) {
-      edit past = pasts.get_or_insert(cue.number, Past {})
-      regather(cue, team, last, birds, seconds, settings, edit past, edit places, edit numbers)
+      edit memory = memories.of(cue.number)
+      regather(cue, team, last, birds, seconds, settings, edit memory, edit places, edit numbers)
     }
   }
 }
@@ -118,7 +120,7 @@ fn regather(
   birds: [Bird],
   seconds: F64,
   settings: Settings,
-  edit past: Past,
+  edit memory: Memory,
   edit places: [Point],
   edit numbers: [u32],
 ) {
@@ -128,7 +130,7 @@ fn regather(
   claim is_numbered(team, numbers) and only_differ_for(team, numbers, old numbers)
 
   has_risen = team.size > last.team(cue.number).size
-  earlier = if has_risen { none } else { past.undo_rises(team, birds, seconds) }
+  earlier = if has_risen { none } else { memory.wavering.undo_rises(team, birds, seconds) }
   if earlier is some(seats) { put_in_seats(team, seats, edit places, edit numbers) }
 
   var staying = List<u32>(), joining = List<u32>()
@@ -143,7 +145,7 @@ fn regather(
   prove is_permutation(staying + joining, team)
 
   // Earlier seats have gone along with the shape, unless it's a fill that has been changing.
-  from = if earlier is not none and not past.is_changing(seconds) {
+  from = if earlier is not none and not memory.reshaping.is_under_way(seconds) {
     Cue { ..cue, count: staying.size }.places(settings)
   } else {
     staying.map(bird => places[bird])
@@ -151,7 +153,7 @@ fn regather(
 
   if has_risen and not staying.is_empty() {
     seats = staying.map(bird => Seat { bird, number: numbers[bird], place: places[bird] })
-    past.note_rise(Rise { seconds, seats })
+    memory.wavering.note_rise(Rise { seconds, seats })
   }
 
   cued = cue.places(settings)
@@ -178,7 +180,7 @@ pub fn follow(
   cast: Cast,
   seconds: F64,
   settings: Settings,
-  edit pasts: Map<Int, Past>,
+  edit memories: Memories,
   edit places: [Point],
   edit numbers: [u32],
 ) {
@@ -196,7 +198,7 @@ pub fn follow(
     }
 
     (cued, team) = (cue.places(settings), cast.team(cue.number))
-    follow_shape(cue, cued, team, seconds, settings, edit pasts, edit places, edit numbers)
+    follow_shape(cue, cued, team, seconds, settings, edit memories, edit places, edit numbers)
   }
 }
 
@@ -206,7 +208,7 @@ fn follow_shape(
   team: [u32],
   seconds: F64,
   settings: Settings,
-  edit pasts: Map<Int, Past>,
+  edit memories: Memories,
   edit places: [Point],
   edit numbers: [u32],
 ) {
@@ -217,8 +219,9 @@ fn follow_shape(
 
   if team.any(bird => is_leap(places[bird], cued[numbers[bird]], settings)) {
     (last, own) = (team.map(bird => places[bird]), team.map(bird => numbers[bird]))
-    edit past = pasts.get_or_insert(cue.number, Past {})
-    renumber(team, past.after_leaps(cue.shape, cued, last, own, seconds, settings), edit numbers)
+    leaps = Leaps(cued, last, own, settings)
+    shared = memories.of(cue.number).after_leaps(cue.shape, leaps, seconds, settings)
+    renumber(team, shared, edit numbers)
   }
 
   put_in_places(team, cued, numbers, edit places)

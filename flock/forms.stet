@@ -9,6 +9,9 @@ const sample_count = 256
 // A tremble moves most places by less than this share of the backdrop's shorter side.
 const widest_tremble = 0.01
 
+// A fill counts as changing for this long after it last did, which covers a very slow turn.
+const seconds_to_rest = 4.0
+
 // A few of a fill's places, and the corners of the box around it.
 pub data Form { samples: List<Point>, low: Vec2<F64>, high: Vec2<F64> }
   where samples.size == sample_count
@@ -19,7 +22,7 @@ pub fn Form.of(shape: Shape) -> Form {
 }
 
 // Whether over an eighth of the places have moved within the box. A tremble makes a few leap too.
-pub fn Form.differs_from(self, earlier: Form, settings: Settings) -> Bool {
+fn Form.differs_from(self, earlier: Form, settings: Settings) -> Bool {
   growth = (@high - @low) / (earlier.high - earlier.low)
   most = widest_tremble * F64(settings.shorter_side())
   var moved = 0
@@ -30,3 +33,18 @@ pub fn Form.differs_from(self, earlier: Form, settings: Settings) -> Bool {
 
   moved > sample_count / 8
 }
+
+// `form` is the one that a fill last changed to, as of a step in which some place leapt. It counts
+// as changing `until` that second of the show.
+pub data Reshaping { form: Form? = none, until: F64 = 0.0 }
+
+pub fn Reshaping.watch(edit self, take form: Form, seconds: F64, settings: Settings) {
+  if @form is some(earlier) {
+    if not form.differs_from(earlier, settings) { return }
+    @until = seconds + seconds_to_rest
+  }
+
+  @form = form
+}
+
+pub fn Reshaping.is_under_way(self, seconds: F64) -> Bool { seconds < @until }

@@ -112,8 +112,8 @@ fn compare(flock: Flock, before: Flock, dancers: [Point], cues: [Cue]) {
   velocity_error = 1e-5 * F64(settings.speed_limit)
   position_error = velocity_error / F64(settings.frames_per_second) + position_rounding(settings)
 
-  (roles, pasts) = plain_roles(before, cues)
-  expect remembers(flock, pasts)
+  (roles, memories) = plain_roles(before, cues)
+  expect remembers(flock, memories)
   for i, role in roles {
     expect flock.cue_of(i) == role?.cue and flock.place_of(i) == role?.place
   }

@@ -1,10 +1,10 @@
 // The plain version's choice of birds and sharing out of places. It sorts both lists afresh for
 // every cut. Of the package's code it only calls what describes a shape, which has its own tests.
 
-import /flock/cues { steadied }
-import /flock/forms { Form }
-import /flock/pasts { Past, Rise, Seat }
+import /flock/forms { Form, Reshaping }
+import /flock/memories { Memory }
 import /flock/shapes { box_around, is_filled }
+import /flock/wavering { Rise, Seat, Wavering }
 import /starlings { Cue, Flock, Point }
 
 pub data Role { cue: Int, place: Point }
@@ -12,26 +12,33 @@ type Numbered { number: Size, point: Point }
 
 // Returns each bird's cue and place after a step with these cues, or none if it's free. It also
 // returns what each cue then remembers.
-pub fn plain_roles(flock: Flock, given: [Cue]) -> (List<Role?>, Map<Int, Past>) {
-  cues = given.map(cue => steadied(cue, flock.measures))
+pub fn plain_roles(flock: Flock, given: [Cue]) -> (List<Role?>, Map<Int, Memory>) {
+  cues = given.map(cue => flock.memories.steadied(cue))
   cast = plain_cast(flock, cues)
-  var roles = List<Role?>.filled(cast.size, none), pasts = Map<Int, Past>()
+  var roles = List<Role?>.filled(cast.size, none), memories = Map<Int, Memory>()
   for cue in cues {
     team = birds_in(cast, cue.number)
     if team.is_empty() { continue }
 
-    edit past = pasts.get_or_insert(cue.number, flock.pasts.get(cue.number) else Past {})
-    for i, place in plain_places(flock, cue, team, edit past) {
+    edit memory =
+      memories.get_or_insert(cue.number, flock.memories.by_cue.get(cue.number) else Memory {})
+    for i, place in plain_places(flock, cue, team, edit memory) {
       roles[team[i]] = Role { cue: cue.number, place }
     }
   }
 
-  (roles, pasts)
+  (roles, memories)
 }
 
 // A cue that has nothing to remember may be left out.
-pub fn remembers(flock: Flock, pasts: Map<Int, Past>) -> Bool {
-  flock.pasts.filter((_, past) => past != Past {}) == pasts.filter((_, past) => past != Past {})
+pub fn remembers(flock: Flock, memories: Map<Int, Memory>) -> Bool {
+  without_measures(flock.memories.by_cue) == without_measures(memories)
+}
+
+fn without_measures(memories: Map<Int, Memory>) -> Map<Int, Memory> {
+  var rest = copy memories
+  for _, edit memory in rest { memory.measure = none }
+  rest.filter((_, memory) => memory != Memory {})
 }
 
 fn cast_of(flock: Flock) -> List<Int?> { List.filled_by(flock.birds.size, i => flock.cue_of(i)) }
@@ -71,11 +78,11 @@ fn places_on_backdrop(flock: Flock, cue: Cue) -> List<Point> {
 }
 
 // Returns the place of each of a cue's birds.
-fn plain_places(flock: Flock, cue: Cue, team: [Size], edit past: Past) -> List<Point> {
+fn plain_places(flock: Flock, cue: Cue, team: [Size], edit memory: Memory) -> List<Point> {
   places = places_on_backdrop(flock, cue)
   last_team = birds_in(cast_of(flock), cue.number)
   last_cue = Cue { ..cue, count: last_team.size }
-  numbers = followed(flock, last_cue, last_team, edit past)
+  numbers = followed(flock, last_cue, last_team, edit memory)
   if last_team == team { return numbers.map(number => places[number]) }
 
   // The count changes after the shape has.
@@ -85,9 +92,10 @@ fn plain_places(flock: Flock, cue: Cue, team: [Size], edit past: Past) -> List<P
   })
 
   if team.size < last_team.size {
-    seats = seats_before_rise(flock, cue, team, edit past) else seats
+    seats = seats_before_rise(flock, cue, team, edit memory) else seats
   } else if not last_team.is_empty() {
-    past.rises = past.rises.last_items(15) + [Rise { seconds: seconds_of(flock), seats }]
+    memory.wavering.rises =
+      memory.wavering.rises.last_items(15) + [Rise { seconds: seconds_of(flock), seats }]
   }
 
   places_for_new_count(flock, seats.filter(seat => team.has(seat.bird)), team, places)
@@ -95,36 +103,36 @@ fn plain_places(flock: Flock, cue: Cue, team: [Size], edit past: Past) -> List<P
 
 // Goes back to before the last rise from this count or less, if that was in the last second and
 // the same has happened five times in the last five.
-fn seats_before_rise(flock: Flock, cue: Cue, team: [Size], edit past: Past) -> List<Seat>? {
+fn seats_before_rise(flock: Flock, cue: Cue, team: [Size], edit memory: Memory) -> List<Seat>? {
   now = seconds_of(flock)
-  past.rises.retain(rise => rise.seats.size <= team.size and now - rise.seconds <= 1.0)
-  before = (try past.rises.last()).seats
-  turns = past.turns.filter(turn => now - turn <= 5.0)
-  past.turns = turns.last_items(4) + [now]
+  memory.wavering.rises.retain(rise => rise.seats.size <= team.size and now - rise.seconds <= 1.0)
+  before = (try memory.wavering.rises.last()).seats
+  turns = memory.wavering.turns.filter(turn => now - turn <= 5.0)
+  memory.wavering.turns = turns.last_items(4) + [now]
   if turns.size < 5 {
-    past.rises = []
+    memory.wavering.rises = []
     return none
   }
 
   gone = before.filter(seat => not team.has(seat.bird))
   heirs = team.filter(bird => before.all(seat => seat.bird != bird))[..gone.size]
   given = plain_numbers(gone.map(seat => seat.place), heirs.map(i => flock.birds[i].position))
-  for edit rise in past.rises {
+  for edit rise in memory.wavering.rises {
     for edit seat in rise.seats {
       if given.find_where(k => gone[k].bird == seat.bird) is some(i) { seat.bird = u32(heirs[i]) }
     }
   }
 
-  seats = (try past.rises.last()).seats
-  past.rises.retain(rise => rise.seats.size < team.size)
-  if now < past.changing_until { return seats }
+  seats = (try memory.wavering.rises.last()).seats
+  memory.wavering.rises.retain(rise => rise.seats.size < team.size)
+  if now < memory.reshaping.until { return seats }
 
   places = places_on_backdrop(flock, Cue { ..cue, count: seats.size })
   seats.map(seat => Seat { ..seat, place: places[seat.number] })
 }
 
 // Returns each bird's place number, when only the shape may have changed.
-fn followed(flock: Flock, cue: Cue, team: [Size], edit past: Past) -> List<Size> {
+fn followed(flock: Flock, cue: Cue, team: [Size], edit memory: Memory) -> List<Size> {
   (places, side) = (places_on_backdrop(flock, cue), shorter_side(flock))
   last = team.map(i => flock.places[i])
   var numbers: List<Size> = team.map(i => flock.place_numbers[i])
@@ -132,13 +140,17 @@ fn followed(flock: Flock, cue: Cue, team: [Size], edit past: Past) -> List<Size>
   if leapers.is_empty() { return numbers }
 
   is_new = 2 * leapers.size > team.size
-  if is_new { past = Past {} }
+  if is_new {
+    (memory.reshaping, memory.wavering) = (Reshaping {}, Wavering {})
+  }
+
   if is_filled(cue.shape) {
     (low, high) = box_around(cue.shape)
     form = Form { samples: cue.shape.places(256), low, high }
-    has_changed = past.form is some(earlier) and count_moved(earlier, form, side / 100.0) > 32
-    if has_changed { past.changing_until = seconds_of(flock) + 4.0 }
-    if has_changed or past.form is none { past.form = form }
+    has_changed =
+      memory.reshaping.form is some(earlier) and count_moved(earlier, form, side / 100.0) > 32
+    if has_changed { memory.reshaping.until = seconds_of(flock) + 4.0 }
+    if has_changed or memory.reshaping.form is none { memory.reshaping.form = form }
   }
 
   shared = plain_numbers(places, last)
@@ -146,7 +158,7 @@ fn followed(flock: Flock, cue: Cue, team: [Size], edit past: Past) -> List<Size>
     return if cost(last, shared, places) < cost(last, numbers, places) { shared } else { numbers }
   }
 
-  if seconds_of(flock) < past.changing_until { return shared }
+  if seconds_of(flock) < memory.reshaping.until { return shared }
 
   (from, own) = (leapers.map(i => last[i]), leapers.map(i => numbers[i]))
   traded = plain_numbers(own.map(number => places[number]), from).map(k => own[k])
