@@ -12,7 +12,7 @@ import random
 import ./flock/casting { Cast, keeps_birds, meets }
 import ./flock/cues { can_be_met, check_cues }
 import ./flock/flight
-import ./flock/following { are_numbered, is_placed }
+import ./flock/following { Seating, are_numbered, is_placed }
 import ./flock/grid { reach_of }
 import ./flock/memories { Memories }
 import ./flock/moving { Scene }
@@ -308,59 +308,41 @@ fn Flock.advance(edit self, dancers: [Point], cues: [Cue]) {
   claim keeps_out_of_berths(@birds, old @birds, dancers, @settings)
   claim makes_no_jumps(@birds, old @birds, @settings)
 
-  seconds = F64(@frame) / F64(@settings.frames_per_second)
+  (settings, seconds) = (@settings, F64(@frame) / F64(@settings.frames_per_second))
   steady = cues.map(cue => @memories.steadied(cue))
   @memories.carry_over(steady)
-  if not @cast.suits(steady) { @change_cast(steady, seconds) }
+  var seating = Seating {
+    places: replace(edit @places, []),
+    numbers: replace(edit @place_numbers, []),
+    memories: replace(edit @memories, Memories()),
+    seconds,
+    settings,
+  }
+
+  if not @cast.suits(steady) {
+    next = @cast.next(steady, @birds, settings)
+    seating.catch_up(steady, @cast)
+    seating.change_cast(steady, @cast, next, @birds)
+    @skies.regroup(@cast, next, @birds, settings)
+    @cast = next
+  }
 
   // The flockmates' sums don't depend on the places, so cores work on both at once.
-  (settings, cast) = (@settings, @cast)
-  edit places = @places[..]
-  edit numbers = @place_numbers[..]
-  edit memories = @memories
+  cast = @cast
   edit skies = @skies
   (scene, _) = parallel.both_complete(
     () => {
-      following.follow(steady, cast, seconds, settings, edit memories, edit places, edit numbers)
-      Scene(dancers, not places.is_empty(), seconds, settings)
+      seating.follow(steady, cast)
+      Scene(dancers, not seating.places.is_empty(), seconds, settings)
     },
     () => skies.sense(settings),
   )
 
+  (@places, @place_numbers, @memories) = (seating.places, seating.numbers, seating.memories)
   @skies.move(scene, @cast, @places, edit @birds)
   @frame += 1
   prove every i, bird in @birds {
     settings.is_on_backdrop((old @birds)[i].position)
       and scene.allows((old @birds)[i].position, bird)
   }
-}
-
-fn Flock.change_cast(edit self, cues: [Cue], seconds: F64) {
-  proved require can_be_met(cues, @birds.size)
-  claim identical(@birds, old @birds) and identical(@settings, old @settings)
-  claim meets(@cast.cue_of, cues) and keeps_birds(@cast.cue_of, (old @cast).cue_of, cues)
-
-  cast = @cast.next(cues, @birds, @settings)
-  following.catch_up(
-    cues,
-    @cast,
-    seconds,
-    @settings,
-    edit @memories,
-    edit @places,
-    edit @place_numbers,
-  )
-  following.change_cast(
-    cues,
-    @cast,
-    cast,
-    @birds,
-    seconds,
-    @settings,
-    edit @memories,
-    edit @places,
-    edit @place_numbers,
-  )
-  @skies.regroup(@cast, cast, @birds, @settings)
-  @cast = cast
 }
