@@ -1,6 +1,7 @@
 // The ways to share out a cue's places in a step in which some of them leap. Each returns the
 // birds' new place numbers, and flock/memories.stet chooses among them.
 
+import ./geometry { distance_squared }
 import ./orders { is_an_order, is_distinct }
 import ./resharing { effort }
 import ./sharing { share_out }
@@ -11,7 +12,7 @@ const longest_glide = 0.02
 
 pub inline fn is_leap(from: Point, to: Point, settings: Settings) -> Bool {
   most = longest_glide * F64(settings.shorter_side())
-  (to.to_f64() - from.to_f64()).length_squared() > most * most
+  distance_squared(to, from) > most * most
 }
 
 // `places` are the new ones. `last` and `numbers` have each bird's last place and its number, and

@@ -3,12 +3,10 @@
 // Each newcomer has a host among the birds that stay, and counts as being at the host's last place.
 // The hosts are evenly spread, so that opens gaps all over the shape, and no bird has far to move.
 
+import ./geometry { distance_squared, golden_fraction }
 import ./orders { is_an_order }
 import ./sharing { share_out }
 import ./stage { Point }
-
-// Steps of this fraction spread the hosts evenly, even if newcomers come one at a time.
-const golden_fraction = 0.618_033_988_749_895
 
 // Takes the last places of the birds that stay, in the order that the shape gave them, and the
 // positions of the newcomers. Returns the index of each one's place, with the newcomers last.
@@ -32,7 +30,8 @@ pub fn share_again(places: [Point], last: [Point], newcomers: [Point]) -> List<u
     invariant numbers.size == places.size and is_an_order(numbers)
 
     host = hosts[guest]
-    if square(last[host], places[numbers[guest]]) < square(last[host], places[numbers[host]]) {
+    (own, other) = (places[numbers[host]], places[numbers[guest]])
+    if distance_squared(last[host], other) < distance_squared(last[host], own) {
       numbers.swap(host, guest)
     }
   }
@@ -46,6 +45,7 @@ fn hosts_for(staying: Size, joining: Size) -> List<Size> {
   require staying > 0, staying + joining <= u32.max_value()
   claim result.size == staying + joining and every host in result { host < staying }
 
+  // This phase spreads the hosts evenly, even if newcomers come one at a time.
   phase = (F64(staying) * golden_fraction).floor_mod(1.0)
   List.filled_by(staying + joining, i => {
     if i < staying { return i }
@@ -76,8 +76,6 @@ pub fn effort(from: [Point], numbers: [u32], places: [Point]) -> F64 {
   proved require numbers.size == from.size and every number in numbers { number < places.size }
 
   var total = 0.0
-  for i, number in numbers { total += square(from[i], places[number]) }
+  for i, number in numbers { total += distance_squared(from[i], places[number]) }
   total
 }
-
-fn square(a: Point, b: Point) -> F64 { (a.to_f64() - b.to_f64()).length_squared() }

@@ -1,21 +1,15 @@
 // Shapes for the flock to gather into, and evenly spread places within them.
 
-part proofs/shapes
-
 import math { tau }
 import vectors { Vec2, vec2 }
+import ./geometry { golden_fraction }
+import ./outlines { crossings, row_borders }
 import ./stage { Point }
-
-// A filled shape is cut into at least this many rows, which is about one for each row of pixels.
-const min_rows = 1024
 
 const circle_sides = 128
 
 // The number of places that one core works out at a time.
 const batch = 1024
-
-// Steps of this fraction spread points evenly along a row, whichever steps the row gets.
-const golden_fraction = 0.618_033_988_749_895
 
 // A place goes on the path that has this point of its share. With a half, equal paths would put a
 // place right between two of them, and rounding would choose. This is near no simple fraction.
@@ -261,91 +255,4 @@ fn add_stroke(edit strokes: List<Stroke>, from: Vec2<F64>, to: Vec2<F64>, amount
   if start + amount > start {
     strokes.push(Stroke { from, to, start, end: start + amount })
   }
-}
-
-// Returns the heights between rows, in order. Each corner is on one, so no thin part is missed.
-fn row_borders(outlines: [List<Point>]) -> List<F64> {
-  corners = outlines.flat_map(outline => outline.map(point => F64(point.y))).sorted_by(y => y)
-  low = corners.first() else return []
-  high = corners.last() else return []
-
-  var borders = List<F64>(), next = 0
-  borders.reserve(corners.size + min_rows)
-  for i in 1..min_rows {
-    border = low + (high - low) * F64(i) / F64(min_rows)
-    while next < corners.size and corners[next] <= border {
-      borders.push(corners[next])
-      next += 1
-    }
-
-    borders.push(border)
-  }
-
-  borders.extend(corners[next..])
-  borders.dedup()
-  borders
-}
-
-// A side of an outline, which crosses the heights from `first` up to `end`.
-data Side { a: Vec2<F64>, b: Vec2<F64>, first: Size, end: Size }
-
-// Returns where the outlines cross each of the rising heights, all in one list, and the index where
-// each height's crossings start. The last index is the list's end.
-fn crossings(outlines: [List<Point>], heights: [F64]) -> (List<F64>, List<Int>) {
-  claim result.1.size == heights.size + 1
-  claim every row in 0..heights.size { 0 <= result.1[row] <= result.1[row + 1] <= result.0.size }
-
-  sides = sides_of(outlines, heights)
-  var starts = List.filled(heights.size + 1, 0)
-  for i, side in sides {
-    invariant every row in 0..starts.size { starts[row] == crossings_at(sides[..i], row) }
-
-    for at in side.first..side.end {
-      invariant every row in 0..starts.size {
-        starts[row] == crossings_at(sides[..i], row) + Int(side.first <= row < at)
-      }
-
-      starts[at] += 1
-    }
-  }
-
-  // Each count becomes its row's end, and filling the row backward then leaves it at the start.
-  for at in 1..starts.size {
-    invariant every row in 0..at { starts[row] == crossings_before(sides, row + 1) }
-    invariant every row in at..starts.size { starts[row] == crossings_at(sides, row) }
-
-    starts[at] = starts[at].checked_add(starts[at - 1]) else panic("the crossings fit in memory")
-  }
-
-  var xs = List.filled(starts[heights.size], 0.0)
-
-  for i, side in sides {
-    invariant every row in 0..starts.size {
-      starts[row] == crossings_before(sides, row + 1) - crossings_at(sides[..i], row)
-    }
-
-    Side { a, b, first, end } = side
-    for at in first..end {
-      starts[at] -= 1
-      xs[starts[at]] = a.x + (b.x - a.x) * (heights[at] - a.y) / (b.y - a.y)
-    }
-  }
-
-  (xs, starts)
-}
-
-fn sides_of(outlines: [List<Point>], heights: [F64]) -> List<Side> {
-  claim every side in result { side.first <= side.end <= heights.size }
-
-  var sides = List<Side>()
-  for outline in outlines {
-    for i, corner in outline {
-      (a, b) = (corner.to_f64(), outline[(i + 1) % outline.size].to_f64())
-      first = heights.partition_point(y => y < min(a.y, b.y))
-      end = first + heights[first..].partition_point(y => y < max(a.y, b.y))
-      sides.push(Side { a, b, first, end })
-    }
-  }
-
-  sides
 }

@@ -1,6 +1,8 @@
 // Compares shapes with a plain version, which keeps a list for each row and searches for each
 // place.
 
+import ./outlines { min_rows }
+
 fn plain_filled(outlines: [List<Point>]) -> Shape? {
   corners = outlines.flat_map(outline => outline)
   sliver = F64(try corners.map(point => point.x.abs()).max()) * 1e-12
