@@ -16,7 +16,7 @@ import ./flock/following { Seating, are_numbered, is_placed }
 import ./flock/grid { reach_of }
 import ./flock/memories { Memories }
 import ./flock/moving { Scene }
-import ./flock/shapes
+import ./flock/shapes { drawing_of }
 import ./flock/skies { Skies }
 import ./flock/stage
 
@@ -268,7 +268,13 @@ pub fn Flock.step_with_cues(edit self, dancers: [Point], cues: [Cue]) fails Prob
 // Returns a cue's places in the next step. They're the ones that its shape gives, except that
 // rounding moves none from the end of one path to the start of the next, or back.
 spec fn Flock.places_for(self, cue: Cue) -> List<Point> {
-  @memories.steadied(cue).places(@settings)
+  if drawing_of(cue.shape) is some(drawing)
+      and @memories.measure_of(cue.number) is some(last)
+      and last.is_like(drawing.measure) {
+    cues.onto_backdrop(drawing.places(cue.count, last), @settings)
+  } else {
+    cue.places(@settings)
+  }
 }
 
 // No bird flies into a berth, though a dancer may step onto a bird.
@@ -309,8 +315,7 @@ fn Flock.advance(edit self, dancers: [Point], cues: [Cue]) {
   claim makes_no_jumps(@birds, old @birds, @settings)
 
   (settings, seconds) = (@settings, F64(@frame) / F64(@settings.frames_per_second))
-  steady = cues.map(cue => @memories.steadied(cue))
-  @memories.carry_over(steady)
+  @memories.carry_over(cues)
   var seating = Seating {
     places: replace(edit @places, []),
     numbers: replace(edit @place_numbers, []),
@@ -319,10 +324,10 @@ fn Flock.advance(edit self, dancers: [Point], cues: [Cue]) {
     settings,
   }
 
-  if not @cast.suits(steady) {
-    next = @cast.next(steady, @birds, settings)
-    seating.catch_up(steady, @cast)
-    seating.change_cast(steady, @cast, next, @birds)
+  if not @cast.suits(cues) {
+    next = @cast.next(cues, seating.memories, @birds, settings)
+    seating.catch_up(cues, @cast)
+    seating.change_cast(cues, @cast, next, @birds)
     @skies.regroup(@cast, next, @birds, settings)
     @cast = next
   }
@@ -332,7 +337,7 @@ fn Flock.advance(edit self, dancers: [Point], cues: [Cue]) {
   edit skies = @skies
   (scene, _) = parallel.both_complete(
     () => {
-      seating.follow(steady, cast)
+      seating.follow(cues, cast)
       Scene(dancers, not seating.places.is_empty(), seconds, settings)
     },
     () => skies.sense(settings),

@@ -6,6 +6,7 @@ import sorted
 import vectors { Vec2 }
 import ./cues { Cue, can_be_met }
 import ./flight { Bird }
+import ./memories { Memories }
 import ./orders { is_distinct }
 import ./stage { Point, Settings }
 
@@ -107,7 +108,7 @@ fn counts_of(cues: [Cue]) -> Map<Int, Size> {
 }
 
 // Returns the cast for a step with these cues.
-pub fn Cast.next(self, cues: [Cue], birds: [Bird], settings: Settings) -> Cast {
+pub fn Cast.next(self, cues: [Cue], memories: Memories, birds: [Bird], settings: Settings) -> Cast {
   proved require birds.size == @cue_of.size and can_be_met(cues, birds.size)
   claim meets(result.cue_of, cues) and keeps_birds(result.cue_of, @cue_of, cues)
 
@@ -130,7 +131,7 @@ pub fn Cast.next(self, cues: [Cue], birds: [Bird], settings: Settings) -> Cast {
 
     if wanted[cue.number] > 0 {
       proof enough_are_free(cue_of, cues, counts, cue.number)
-      middle = middle_of(cue.places(settings))
+      middle = middle_of(memories.places(cue, settings))
       take_nearest(edit cue_of, cue.number, wanted[cue.number], middle, birds)
     }
   }

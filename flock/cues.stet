@@ -23,7 +23,11 @@ CueProblem is Shown {
 pub fn Cue.places(self, settings: Settings) -> List<Point> {
   claim result.size == @count
 
-  @shape.places(@count).map(place => place.max(Point.zero()).min(settings.size()))
+  onto_backdrop(@shape.places(@count), settings)
+}
+
+pub fn onto_backdrop(places: [Point], settings: Settings) -> List<Point> {
+  places.map(place => place.max(Point.zero()).min(settings.size()))
 }
 
 pub spec fn can_be_met(cues: [Cue], flock_size: Int) -> Bool {

@@ -52,6 +52,12 @@ pub spec fn is_placed(team: [u32], cued: [Point], places: [Point], numbers: [u32
   }
 }
 
+fn Seating.places_of(self, cue: Cue) -> List<Point> {
+  claim result.size == cue.count
+
+  @memories.places(cue, @settings)
+}
+
 // Follows the shape of each cue that will have birds, but another number of them, with those that
 // it has so far. The new count then meets a still shape, so a tremble isn't taken for part of that
 // change.
@@ -118,7 +124,7 @@ fn Seating.regather(edit self, cue: Cue, team: [u32], last: Cast, birds: [Bird])
     @line_up_for_fall(cue, team, birds)
   }
 
-  cued = cue.places(@settings)
+  cued = @places_of(cue)
   shared = share_again(cued, lineup.from, lineup.joining.map(bird => birds[bird].position))
   @renumber(lineup.staying + lineup.joining, shared)
   @put_in_places(team, cued)
@@ -159,7 +165,7 @@ fn Seating.line_up_for_fall(edit self, cue: Cue, team: [u32], birds: [Bird]) -> 
 
   // Those seats have gone along with the shape, unless it's a fill that has been changing.
   if is_reshaping { return lineup }
-  Lineup { ..lineup, from: Cue { ..cue, count: lineup.staying.size }.places(@settings) }
+  Lineup { ..lineup, from: @places_of(Cue { ..cue, count: lineup.staying.size }) }
 }
 
 inline fn Seating.line_up(self, team: [u32], is_staying: fn(u32) -> Bool) -> Lineup {
@@ -196,14 +202,14 @@ pub fn Seating.follow(edit self, cues: [Cue], cast: Cast) {
   proved require @places.size == @numbers.size and are_numbered(cast, @numbers)
   claim @places.size == @numbers.size and are_numbered(cast, @numbers)
   claim every cue in cues {
-    is_placed(cast.team(cue.number), cue.places(@settings), @places, @numbers)
+    is_placed(cast.team(cue.number), @places_of(cue), @places, @numbers)
   }
 
   for at, cue in cues {
     invariant @places.size == @numbers.size == (old @numbers).size
     invariant every number: Int { is_numbered(cast.team(number), @numbers) }
     invariant every k in 0..at {
-      is_placed(cast.team(cues[k].number), cues[k].places(@settings), @places, @numbers)
+      is_placed(cast.team(cues[k].number), @places_of(cues[k]), @places, @numbers)
     }
 
     @follow_shape(cue, cast.team(cue.number))
@@ -213,11 +219,11 @@ pub fn Seating.follow(edit self, cues: [Cue], cast: Cast) {
 fn Seating.follow_shape(edit self, cue: Cue, team: [u32]) {
   proved require @places.size == @numbers.size and cue.count == team.size <= u32.max_value()
   proved require is_distinct(team) and is_numbered(team, @numbers)
-  claim is_numbered(team, @numbers) and is_placed(team, cue.places(@settings), @places, @numbers)
+  claim is_numbered(team, @numbers) and is_placed(team, @places_of(cue), @places, @numbers)
   claim only_differ_for(team, @numbers, old @numbers)
   claim only_differ_for(team, @places, old @places)
 
-  cued = cue.places(@settings)
+  cued = @places_of(cue)
   if team.any(bird => is_leap(@places[bird], cued[@numbers[bird]], @settings)) {
     (last, own) = (team.map(bird => @places[bird]), team.map(bird => @numbers[bird]))
     leaps = Leaps(cued, last, own, @settings)

@@ -1,7 +1,7 @@
 // Tells a fill that's turning or changing its form from one that only trembles, slides or grows.
 
 import vectors { Vec2 }
-import ./shapes { Shape, box_around }
+import ./fills { Fill }
 import ./stage { Point, Settings }
 
 const sample_count = 256
@@ -16,9 +16,9 @@ const seconds_to_rest = 4.0
 pub data Form { samples: List<Point>, low: Vec2<F64>, high: Vec2<F64> }
   where samples.size == sample_count
 
-pub fn Form.of(shape: Shape) -> Form {
-  (low, high) = box_around(shape)
-  Form { samples: shape.places(sample_count), low, high }
+pub fn Form.of(fill: Fill) -> Form {
+  (low, high) = fill.box()
+  Form { samples: fill.places(sample_count), low, high }
 }
 
 // Whether over an eighth of the places have moved within the box. A tremble makes a few leap too.

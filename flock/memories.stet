@@ -4,12 +4,13 @@
 // it was, many birds don't. Doing that in every step stirs the shape, so it's kept for real
 // changes.
 
-import ./cues { Cue }
+import ./cues { Cue, onto_backdrop }
+import ./drawings { Measure }
 import ./forms { Form, Reshaping }
 import ./leaps { Leaps }
 import ./orders { is_an_order }
-import ./shapes { Measure, Shape, is_filled, measure_of, measured_as }
-import ./stage { Settings }
+import ./shapes { Shape, drawing_of, fill_of }
+import ./stage { Point, Settings }
 import ./wavering { Wavering }
 
 // Only a drawing in several paths has a `measure`, and only a fill is ever `reshaping`.
@@ -27,30 +28,48 @@ pub fn Memories.of(edit self, number: Int) -> edit Memory {
   @by_cue.get_or_insert(number, Memory {})
 }
 
-// However places are divided among paths, some drawing has one right on the line. Only its last
-// measure can keep that place from flipping between two paths as the drawing slides.
-pub fn Memories.steadied(self, cue: Cue) -> Cue {
-  claim result.number == cue.number and result.count == cue.count
-  claim @by_cue.has(cue.number) or identical(result, cue)
-
-  if @by_cue.get(cue.number) is some(memory) and memory.measure is some(measure) {
-    Cue { ..cue, shape: measured_as(cue.shape, measure) }
+pub fn Memories.measure_of(self, number: Int) -> read Measure? {
+  if @by_cue.get(number) is some(memory) and memory.measure is some(measure) {
+    measure
   } else {
-    cue
+    none
   }
 }
 
-// Begins a step with these cues. Any other cue has ended, and is forgotten. One with no birds keeps
-// only its measure.
+// Begins a step with these cues. Any other cue has ended, and is forgotten.
 pub fn Memories.carry_over(edit self, cues: [Cue]) {
-  var last = replace(edit @by_cue, Map())
-  for cue in cues {
-    var memory = last.swap_remove(cue.number) else Memory {}
-    measure = measure_of(cue.shape)
-    memory.measure = if measure.path_ends.size > 1 { measure } else { none }
-    if cue.count == 0 { memory.start_afresh() }
-    @by_cue[cue.number] = memory
+  for cue in cues { @of(cue.number).carry_over(cue) }
+
+  if @by_cue.size > cues.size {
+    numbers = Set.of(cues.map(cue => cue.number))
+    @by_cue.retain((number, _) => numbers.has(number))
   }
+}
+
+// Returns a cue's places in the step that has begun.
+pub fn Memories.places(self, cue: Cue, settings: Settings) -> List<Point> {
+  claim result.size == cue.count
+
+  if drawing_of(cue.shape) is some(drawing)
+      and @measure_of(cue.number) is some(measure)
+      and measure.path_ends.size == drawing.measure.path_ends.size {
+    onto_backdrop(drawing.places(cue.count, measure), settings)
+  } else {
+    cue.places(settings)
+  }
+}
+
+// However places are divided among paths, some drawing has one right on the line. Only its last
+// measure can keep that place from flipping between two paths as the drawing slides.
+fn Memory.carry_over(edit self, cue: Cue) {
+  if drawing_of(cue.shape) is some(drawing) and drawing.measure.path_ends.size > 1 {
+    is_steady = @measure is some(last) and last.is_like(drawing.measure)
+    if not is_steady { @measure = drawing.measure }
+  } else {
+    @measure = none
+  }
+
+  if cue.count == 0 { @start_afresh() }
 }
 
 // The measure stays, since it belongs to this step's shape.
@@ -67,7 +86,7 @@ pub fn Memory.after_leaps(
   claim result.size == old leaps.places.size and is_an_order(result)
 
   if leaps.make_a_new_shape() { @start_afresh() }
-  if is_filled(shape) { @reshaping.watch(Form.of(shape), seconds, settings) }
+  if fill_of(shape) is some(fill) { @reshaping.watch(Form.of(fill), seconds, settings) }
   if leaps.make_a_new_shape() { return leaps.shared_out_if_shorter() }
 
   // A fill's places run along level rows, so as it turns, they keep leaping across its hollows.

@@ -1,9 +1,10 @@
 // The plain version's choice of birds and sharing out of places. It sorts both lists afresh for
 // every cut. Of the package's code it only calls what describes a shape, which has its own tests.
 
+import /flock/drawings { Measure }
 import /flock/forms { Form, Reshaping }
 import /flock/memories { Memory }
-import /flock/shapes { box_around, is_filled }
+import /flock/shapes { drawing_of, fill_of }
 import /flock/wavering { Rise, Seat, Wavering }
 import /starlings { Cue, Flock, Point }
 
@@ -12,16 +13,19 @@ type Numbered { number: Size, point: Point }
 
 // Returns each bird's cue and place after a step with these cues, or none if it's free. It also
 // returns what each cue then remembers.
-pub fn plain_roles(flock: Flock, given: [Cue]) -> (List<Role?>, Map<Int, Memory>) {
-  cues = given.map(cue => flock.memories.steadied(cue))
+pub fn plain_roles(flock: Flock, cues: [Cue]) -> (List<Role?>, Map<Int, Memory>) {
   cast = plain_cast(flock, cues)
   var roles = List<Role?>.filled(cast.size, none), memories = Map<Int, Memory>()
   for cue in cues {
     team = birds_in(cast, cue.number)
+    edit memory = memories.get_or_insert(cue.number, Memory {})
+    if not team.is_empty() {
+      memory = flock.memories.by_cue.get(cue.number) else Memory {}
+    }
+
+    memory.measure = plain_measure(flock, cue)
     if team.is_empty() { continue }
 
-    edit memory =
-      memories.get_or_insert(cue.number, flock.memories.by_cue.get(cue.number) else Memory {})
     for i, place in plain_places(flock, cue, team, edit memory) {
       roles[team[i]] = Role { cue: cue.number, place }
     }
@@ -30,15 +34,8 @@ pub fn plain_roles(flock: Flock, given: [Cue]) -> (List<Role?>, Map<Int, Memory>
   (roles, memories)
 }
 
-// A cue that has nothing to remember may be left out.
 pub fn remembers(flock: Flock, memories: Map<Int, Memory>) -> Bool {
-  without_measures(flock.memories.by_cue) == without_measures(memories)
-}
-
-fn without_measures(memories: Map<Int, Memory>) -> Map<Int, Memory> {
-  var rest = copy memories
-  for _, edit memory in rest { memory.measure = none }
-  rest.filter((_, memory) => memory != Memory {})
+  flock.memories.by_cue == memories
 }
 
 fn cast_of(flock: Flock) -> List<Int?> { List.filled_by(flock.birds.size, i => flock.cue_of(i)) }
@@ -70,8 +67,28 @@ fn plain_cast(flock: Flock, cues: [Cue]) -> List<Int?> {
   cast
 }
 
+// A drawing in several paths keeps its cue's last measure, if no path's end differs by more than
+// the rounding of either.
+fn plain_measure(flock: Flock, cue: Cue) -> Measure? {
+  own = (try drawing_of(cue.shape)).measure
+  if own.path_ends.size < 2 { return none }
+
+  last = (flock.memories.by_cue.get(cue.number) else Memory {}).measure else return own
+  is_steady = last.path_ends.size == own.path_ends.size and indexes(own.path_ends.size).all(i => {
+    change = (own.path_ends[i] - last.path_ends[i]).abs()
+    change <= own.error or change <= last.error
+  })
+
+  if is_steady { last } else { own }
+}
+
 fn places_on_backdrop(flock: Flock, cue: Cue) -> List<Point> {
-  cue.shape.places(cue.count).map(place => Point {
+  var places = cue.shape.places(cue.count)
+  if drawing_of(cue.shape) is some(drawing) and plain_measure(flock, cue) is some(measure) {
+    places = drawing.places(cue.count, measure)
+  }
+
+  places.map(place => Point {
     x: place.x.clamp(0.0, flock.settings.width),
     y: place.y.clamp(0.0, flock.settings.height),
   })
@@ -144,8 +161,8 @@ fn followed(flock: Flock, cue: Cue, team: [Size], edit memory: Memory) -> List<S
     (memory.reshaping, memory.wavering) = (Reshaping {}, Wavering {})
   }
 
-  if is_filled(cue.shape) {
-    (low, high) = box_around(cue.shape)
+  if fill_of(cue.shape) is some(fill) {
+    (low, high) = fill.box()
     form = Form { samples: cue.shape.places(256), low, high }
     has_changed =
       memory.reshaping.form is some(earlier) and count_moved(earlier, form, side / 100.0) > 32
