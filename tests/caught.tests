@@ -4,8 +4,8 @@ import math { tau }
 import random { Rng }
 import starlings { Bird, Flock, Point, Settings, Shape }
 import ./checks {
-  any_direction, anywhere, distance, dot_at, hd, pile, point, slow_frames, step_and_check,
-  step_and_compare, swaying, unit,
+  any_direction, anywhere, distance, dot_at, hd, is_clear, is_outside_berths, pile, point,
+  slow_frames, step_and_check, step_and_compare, swaying, unit,
 }
 
 // Each dancer's berth overlaps an earlier one's. A huddle often reaches an edge or a corner.
@@ -59,7 +59,7 @@ test "a caught bird is out as soon as the nearest way out allows" (seed: Int, is
   for frame in 0..60 {
     step_and_compare(edit flock, dancers, shape)
     for i, bird in flock.birds {
-      if dancers.all(dancer => distance(bird.position, dancer) >= F64(hd.berth)) { ways[i] = none }
+      if is_outside_berths(bird.position, dancers, settings) { ways[i] = none }
 
       // The one frame to spare is for a way that bends.
       flown = F64(frame) * F64(settings.speed_limit / settings.frames_per_second)
@@ -79,7 +79,7 @@ test "a caught bird gets out through a narrow gap between two other berths" {
 
   var flock = Flock.from_birds(pile(1, point(486.16293, 390.40326)), slow_frames)
   for _ in 0..7 { step_and_compare(edit flock, dancers) }
-  expect dancers.all(dancer => distance(flock.birds[0].position, dancer) >= F64(hd.berth))
+  expect is_clear(flock, dancers)
 }
 
 test "a caught bird gets out where its exit all but touches another berth" {
@@ -87,7 +87,7 @@ test "a caught bird gets out where its exit all but touches another berth" {
   dancers = [point(1783.7882, 371.51993), point(727.9057, 261.70767), point(1193.2445, 907.83307)]
   var flock = Flock.from_birds(pile(1, point(1276.7169, 102.31777)), settings)
   for _ in 0..3 { step_and_compare(edit flock, dancers) }
-  expect dancers.all(dancer => distance(flock.birds[0].position, dancer) >= F64(settings.berth))
+  expect is_clear(flock, dancers)
 }
 
 test "a caught bird gets out, however near another berth is to its exit" (
@@ -109,9 +109,7 @@ test "a caught bird gets out, however near another berth is to its exit" (
 
   var flock = Flock.from_birds(birds, hd)
   step_and_check(edit flock, dancers, shape)
-  for bird in flock.birds {
-    expect dancers.all(each => distance(bird.position, each) >= F64(hd.berth))
-  }
+  expect is_clear(flock, dancers)
 }
 
 test "swaying dancers never get deeper into the flock than they sway" (seed: Int, is_cued: Bool) {

@@ -33,6 +33,22 @@ pub fn disc(center: Point, radius: F32) -> Shape {
   Shape.filled([Shape.circle_path(center, radius)])
 }
 
+pub fn shape_of(paths: [List<Point>], is_filled: Bool) -> Shape {
+  if is_filled { Shape.filled(paths) } else { Shape.lines(paths) }
+}
+
+pub fn cues_of(flock: Flock) -> List<Int?> {
+  List.filled_by(flock.birds.size, i => flock.cue_of(i))
+}
+
+pub fn places_of(flock: Flock) -> List<Point?> {
+  List.filled_by(flock.birds.size, i => flock.place_of(i))
+}
+
+pub fn have_same_roles(a: Flock, b: Flock) -> Bool {
+  cues_of(a) == cues_of(b) and places_of(a) == places_of(b)
+}
+
 // Returns the indexes of a cue's birds, or of the free ones.
 pub fn birds_in(flock: Flock, cue: Int?) -> List<Size> {
   List<Size>.filled_by(flock.birds.size, i => i).filter(i => flock.cue_of(i) == cue)
@@ -47,8 +63,24 @@ pub fn swaying(pose: [Point], frame: Int, reach: F32 = 1.0) -> List<Point> {
   List.filled_by(pose.size, i => pose[i] + point(reach * (F32(frame) / 30.0 + F32(i)).sin(), 0.0))
 }
 
-pub fn has_arrived(flock: Flock) -> Bool {
-  every i, bird in flock.birds { distance(bird.position, flock.places[i]) <= 10.0 }
+// A free bird has no place, so it isn't at one.
+pub fn is_at_place(flock: Flock, bird: Size, within: F64 = 10.0) -> Bool {
+  flock.place_of(bird) is some(place) and distance(flock.birds[bird].position, place) < within
+}
+
+// Asks that of one cue's birds, or else of every bird. A flutter takes one up to 5 from its place.
+pub fn has_arrived(flock: Flock, within: F64 = 10.0, cue: Int? = none) -> Bool {
+  every i in 0..flock.birds.size {
+    (cue is not none and flock.cue_of(i) != cue) or is_at_place(flock, i, within)
+  }
+}
+
+pub fn is_outside_berths(spot: Point, dancers: [Point], settings: Settings) -> Bool {
+  dancers.all(dancer => distance(spot, dancer) >= F64(settings.berth))
+}
+
+pub fn is_clear(flock: Flock, dancers: [Point]) -> Bool {
+  flock.birds.all(bird => is_outside_berths(bird.position, dancers, flock.settings))
 }
 
 // A position is rounded to an F32, so it may be this far from the exact one.
@@ -137,12 +169,12 @@ pub fn change_and_check(edit flock: Flock, settings: Settings) {
   flock.change_settings(settings)
   expect flock.settings == settings and flock.frame == before.frame
   expect flock.birds.size == before.birds.size and flock.place_numbers == before.place_numbers
+  expect have_same_roles(flock, before)
 
   limit = F64(settings.speed_limit)
   for i, bird in flock.birds {
     was = before.birds[i]
     expect bird.position == was.position
-    expect flock.cue_of(i) == before.cue_of(i) and flock.place_of(i) == before.place_of(i)
 
     (speed, old_speed) = (bird.velocity.to_f64().length(), was.velocity.to_f64().length())
     if old_speed <= limit {

@@ -4,8 +4,8 @@
 import random
 import starlings { Bird, Flock, Settings, Shape }
 import ./checks {
-  any_direction, anywhere, disc, distance, hd, point, rectangle, slow_frames, step_and_check,
-  step_and_compare,
+  any_direction, anywhere, disc, has_arrived, hd, is_clear, point, rectangle, slow_frames,
+  step_and_check, step_and_compare,
 }
 
 test "steps among a large company agree with the plain version" (seed: Int, is_cued: Bool) {
@@ -63,10 +63,8 @@ test "birds that a huddle has shut in get to their places once it leaves" {
 
   block = List.filled_by(24, i => middle + point(F32(i % 6) - 2.5, F32(i / 6) - 1.5) * 60.0)
   for _ in 0..120 { step_and_check(edit flock, block, shape) }
-  expect flock.birds.any(
-    bird => block.any(dancer => distance(bird.position, dancer) < F64(hd.berth))
-  )
+  expect not is_clear(flock, block)
 
   for _ in 0..5 * 60 { step_and_check(edit flock, [], shape) }
-  for i, bird in flock.birds { expect distance(bird.position, flock.places[i]) < 5.0 }
+  expect has_arrived(flock, within: 5.0)
 }

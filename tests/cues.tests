@@ -3,7 +3,8 @@
 import random { Rng }
 import starlings { Bird, Cue, CueProblem, Flock, Point, Problem, Shape }
 import ./checks {
-  anywhere, birds_in, cue_and_compare, disc, distance, hd, point, ring, slow_frames,
+  anywhere, birds_in, cue_and_compare, cues_of, disc, distance, have_same_roles, hd, places_of,
+  point, ring, slow_frames,
 }
 import ./plain_places { in_order }
 
@@ -19,12 +20,6 @@ fn seven(count: Size) -> Cue {
 
 fn three(count: Size) -> Cue {
   Cue { number: 3, shape: Shape.lines([[point(300.0, 800.0), point(700.0, 800.0)]]), count }
-}
-
-fn cues_of(flock: Flock) -> List<Int?> { List.filled_by(flock.birds.size, i => flock.cue_of(i)) }
-
-fn places_of(flock: Flock) -> List<Point?> {
-  List.filled_by(flock.birds.size, i => flock.place_of(i))
 }
 
 test "who goes where doesn't depend on the order of the cues" {
@@ -67,7 +62,7 @@ test "a refused step changes nothing, and a lost dancer is reported first" {
   flock.step_with_cues([], [seven(3), three(1)])
   untried.step_with_cues([], [seven(3), three(1)])
   expect flock.birds == untried.birds and flock.frame == untried.frame
-  expect cues_of(flock) == cues_of(untried) and places_of(flock) == places_of(untried)
+  expect have_same_roles(flock, untried)
 }
 
 test "a free bird's only flockmates are other free birds" {

@@ -1,10 +1,5 @@
-import starlings { Flock, Point, Settings }
-import ./checks { distance, hd, pile, point, slow_frames, step_and_check, step_and_compare }
-
-fn is_clear(flock: Flock, dancers: [Point]) -> Bool {
-  berth = F64(flock.settings.berth)
-  flock.birds.all(bird => dancers.all(dancer => distance(bird.position, dancer) >= berth))
-}
+import starlings { Flock, Settings }
+import ./checks { hd, is_clear, pile, point, slow_frames, step_and_check, step_and_compare }
 
 test "steps among dancers agree with the plain version" (settings: Settings, count: u8, seed: Int) {
   var flock = Flock(3 + count % 20, settings, seed)

@@ -2,7 +2,7 @@
 
 import random
 import starlings { Bird, Cue, Flock, Point }
-import ./checks { birds_in, cue_and_check, disc, distance, hd, point, ring }
+import ./checks { birds_in, cue_and_check, disc, distance, has_arrived, hd, point, ring }
 
 fn places_in(flock: Flock, cue: Int) -> List<Point> {
   birds_in(flock, cue).map(i => flock.places[i])
@@ -10,10 +10,6 @@ fn places_in(flock: Flock, cue: Int) -> List<Point> {
 
 fn is_within(flock: Flock, team: [Size], center: Point, radius: F32) -> Bool {
   team.all(i => distance(flock.birds[i].position, center) <= F64(radius))
-}
-
-fn is_near_places(flock: Flock, cue: Int, most: F64) -> Bool {
-  birds_in(flock, cue).all(i => distance(flock.birds[i].position, flock.places[i]) <= most)
 }
 
 test "one figure pulses, jumps and ends without disturbing another" {
@@ -50,7 +46,7 @@ test "a halo follows a dancer while the other birds fly on" {
     cue_and_check(edit flock, [dancer], [Cue { number: 1, shape: ring(dancer, 200.0), count: 300 }])
     if frame < 8 * 60 { continue }
 
-    expect is_near_places(flock, 1, 45.0)
+    expect has_arrived(flock, within: 45.0, cue: 1)
     var speeds: F32 = 0.0
     for i in birds_in(flock, none) { speeds += flock.birds[i].velocity.length() }
     expect speeds / 1700.0 > hd.speed_limit / 2.0
@@ -74,5 +70,5 @@ test "each cue's birds find their ways around a line of dancers" {
   // Every bird starts outside the berths, and each step checks that none enters one.
   var flock = Flock.from_birds(birds, hd)
   for _ in 0..600 { cue_and_check(edit flock, dancers, cues) }
-  expect is_near_places(flock, 1, 10.0) and is_near_places(flock, 2, 10.0)
+  expect has_arrived(flock, cue: 1) and has_arrived(flock, cue: 2)
 }

@@ -1,18 +1,14 @@
 import random
 import starlings { Flock, Point, Settings, Shape }
 import ./checks {
-  anywhere, disc, distance, has_arrived, hd, pile, point, rectangle, slow_frames, step_and_check,
-  step_and_compare,
+  anywhere, disc, distance, has_arrived, hd, is_at_place, is_clear, pile, point, rectangle, ring,
+  slow_frames, step_and_check, step_and_compare,
 }
 import ./plain_places { in_order }
 
-fn square(x: F32 = 700.0) -> Shape { Shape.filled([rectangle(x, 300.0, 400.0, 400.0)]) }
-fn ring() -> Shape { Shape.lines([Shape.circle_path(point(960.0, 540.0), 400.0)]) }
+const middle = point(960.0, 540.0)
 
-// Whether the birds are at their places, allowing for their flutter.
-fn has_gathered(flock: Flock) -> Bool {
-  every i, bird in flock.birds { distance(bird.position, flock.places[i]) < 5.0 }
-}
+fn square(x: F32 = 700.0) -> Shape { Shape.filled([rectangle(x, 300.0, 400.0, 400.0)]) }
 
 test "steps toward a shape agree with the plain version" (
   settings: Settings,
@@ -28,13 +24,13 @@ test "steps toward a shape agree with the plain version" (
 }
 
 test "the birds gather within six seconds, each at a place of its own" {
-  shape = each(square(), ring(), Shape.filled([rectangle(0.0, 0.0, 1920.0, 1080.0)]))
+  shape = each(square(), ring(middle, 400.0), Shape.filled([rectangle(0.0, 0.0, 1920.0, 1080.0)]))
   var flock =
     each(Flock(40, slow_frames), Flock.from_birds(pile(40, point(300.0, 900.0)), slow_frames))
   for _ in 0..120 { step_and_compare(edit flock, [], shape) }
 
   expect in_order(flock.places) == in_order(shape.places(40))
-  expect has_gathered(flock)
+  expect has_arrived(flock, within: 5.0)
 }
 
 test "the strongest flocking doesn't keep birds from a small shape" {
@@ -42,7 +38,7 @@ test "the strongest flocking doesn't keep birds from a small shape" {
   shape = Shape.filled([rectangle(900.0, 500.0, 20.0, 20.0)])
   var flock = Flock(100, strong)
   for _ in 0..160 { step_and_check(edit flock, [], shape) }
-  expect has_gathered(flock)
+  expect has_arrived(flock, within: 5.0)
 }
 
 test "birds reach any shape and stay, whatever their urges and however fast they are" (seed: Int) {
@@ -72,9 +68,9 @@ test "birds reach any shape and stay, whatever their urges and however fast they
 
 test "the flock follows each cue, and flies on when the shape is taken away" {
   var flock = Flock(50, slow_frames)
-  for shape in [square(), ring()] {
+  for shape in [square(), ring(middle, 400.0)] {
     for _ in 0..100 { step_and_check(edit flock, [], shape) }
-    expect in_order(flock.places) == in_order(shape.places(50)) and has_gathered(flock)
+    expect in_order(flock.places) == in_order(shape.places(50)) and has_arrived(flock, within: 5.0)
   }
 
   for _ in 0..60 { step_and_check(edit flock) }
@@ -92,7 +88,7 @@ test "birds keep their places while the same shape is given, even if it's built 
 
 test "places are shared out afresh for each new shape, as the plain version shares them" {
   var flock = Flock(50, slow_frames)
-  cues: List<Shape?> = [square(), ring(), square(), none, square(), square(300.0)]
+  cues: List<Shape?> = [square(), ring(middle, 400.0), square(), none, square(), square(300.0)]
   for cue in cues {
     for _ in 0..10 { step_and_compare(edit flock, [], cue) }
   }
@@ -116,22 +112,20 @@ test "a shape parts around a dancer, and closes up afterward" {
   for _ in 0..100 { step_and_check(edit flock, [], shape) }
 
   for _ in 0..60 { step_and_compare(edit flock, [dancer], shape) }
-  for i, bird in flock.birds {
-    expect distance(bird.position, dancer) >= F64(hd.berth)
-    if distance(flock.places[i], dancer) > 2.0 * F64(hd.berth) {
-      expect distance(bird.position, flock.places[i]) < 10.0
-    }
+  expect is_clear(flock, [dancer])
+  for i, place in flock.places {
+    if distance(place, dancer) > 2.0 * F64(hd.berth) { expect is_at_place(flock, i) }
   }
 
   for _ in 0..60 { step_and_check(edit flock, [], shape) }
-  expect has_gathered(flock)
+  expect has_arrived(flock, within: 5.0)
 }
 
 test "places that are off the backdrop move to its edge" {
   shape = Shape.lines([[point(-1e30, 100.0), point(-50.0, 900.0)]])
   var flock = Flock(20, slow_frames)
   for _ in 0..160 { step_and_check(edit flock, [], shape) }
-  expect flock.places.all(place => place.x == 0.0) and has_gathered(flock)
+  expect flock.places.all(place => place.x == 0.0) and has_arrived(flock, within: 5.0)
 }
 
 test "a line that's drawn twice gets two birds on each spot" {
@@ -140,17 +134,17 @@ test "a line that's drawn twice gets two birds on each spot" {
 
   var flock = Flock(4, hd)
   for _ in 0..10 * 60 { step_and_check(edit flock, [], shape) }
-  expect in_order(flock.places) == in_order(shape.places(4)) and has_gathered(flock)
+  expect in_order(flock.places) == in_order(shape.places(4)) and has_arrived(flock, within: 5.0)
 }
 
 test "a flock of none or one can take a cue" {
   var flock = Flock(each(0, 1), slow_frames)
-  for _ in 0..100 { step_and_compare(edit flock, [], ring()) }
-  expect has_gathered(flock)
+  for _ in 0..100 { step_and_compare(edit flock, [], ring(middle, 400.0)) }
+  expect has_arrived(flock, within: 5.0)
 }
 
 test "a refused step doesn't take its cue" {
   var flock = Flock(5, hd)
-  expect flock.step([point(F32.nan(), 0.0)], ring()) fails :dancer_not_finite(0)
+  expect flock.step([point(F32.nan(), 0.0)], ring(middle, 400.0)) fails :dancer_not_finite(0)
   expect flock.places.is_empty()
 }

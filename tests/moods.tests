@@ -2,7 +2,8 @@
 
 import starlings { Cue, Flock, Settings }
 import ./checks {
-  change_and_check, cue_and_check, disc, distance, has_arrived, hd, point, ring, step_and_check,
+  change_and_check, cue_and_check, disc, distance, has_arrived, have_same_roles, hd, is_clear,
+  point, ring, step_and_check,
 }
 
 fn ring_and_disc() -> List<Cue> {
@@ -10,12 +11,6 @@ fn ring_and_disc() -> List<Cue> {
     Cue { number: 1, shape: ring(point(500.0, 540.0), 200.0), count: 300 },
     Cue { number: 2, shape: disc(point(1400.0, 540.0), 200.0), count: 800 },
   ]
-}
-
-fn have_same_roles(a: Flock, b: Flock) -> Bool {
-  every i in 0..a.birds.size {
-    a.cue_of(i) == b.cue_of(i) and a.place_of(i) == b.place_of(i)
-  }
 }
 
 test "a higher speed limit makes a livelier scene" {
@@ -52,7 +47,7 @@ test "birds that wait at a berth's rim come in as it narrows, and leave as it wi
   // The rim is then up to 260 away, which is 37 frames at the speed limit.
   change_and_check(edit flock, Settings { ..hd, berth: 300.0 })
   for _ in 0..37 { step_and_check(edit flock, [dancer], halo) }
-  expect flock.birds.all(bird => distance(bird.position, dancer) >= 300.0)
+  expect is_clear(flock, [dancer])
 }
 
 test "a cue's birds still arrive if the speed limit falls as they fly in" {

@@ -3,7 +3,8 @@
 import random { Rng }
 import starlings { Flock, Point, Shape }
 import ./checks {
-  distance, has_arrived, hd, point, rectangle, slow_frames, step_and_check, step_and_compare, unit,
+  distance, has_arrived, hd, is_at_place, is_outside_berths, point, rectangle, shape_of,
+  slow_frames, step_and_check, step_and_compare, unit,
 }
 
 test "the flock settles on an outline that sways by half a pixel" {
@@ -58,15 +59,13 @@ test "birds reach a moving shape, and each stays with its own part of it" (seed:
   var flock = Flock(rng.between(1, 200), slow_frames, seed), covered = Set<Int>()
   for frame in 0..200 {
     moved = paths.map(path => path.map(spot => motion.move(spot, F32(frame) / 20.0)))
-    shape = if is_filled { Shape.filled(moved) } else { Shape.lines(moved) }
+    shape = shape_of(moved, is_filled)
     before = flock.places
     step_and_check(edit flock, dancers, shape)
     for i, place in flock.places {
       if frame > 0 { expect distance(place, before[i]) < 10.0 }
-      if dancers.any(dancer => distance(place, dancer) < F64(hd.berth)) { covered.add(i) }
-      if frame >= 140 and not covered.has(i) {
-        expect distance(flock.birds[i].position, place) < 20.0
-      }
+      if not is_outside_berths(place, dancers, hd) { covered.add(i) }
+      if frame >= 140 and not covered.has(i) { expect is_at_place(flock, i, within: 20.0) }
     }
   }
 }
@@ -94,10 +93,6 @@ test "steps agree with the plain version, however far a shape moves in each" (se
   for _ in 0..10 {
     center = hd.size() * 0.5 + any_spot(rng.choice([0, 15, 900]) else 0, edit rng)
     moved = paths.map(path => path.map(spot => center + spot))
-    step_and_compare(
-      edit flock,
-      [],
-      if is_filled { Shape.filled(moved) } else { Shape.lines(moved) },
-    )
+    step_and_compare(edit flock, [], shape_of(moved, is_filled))
   }
 }

@@ -1,7 +1,9 @@
 // Cues that come while the dancers hold a pose, with the default settings.
 
 import starlings { Flock, Point, Shape }
-import ./checks { distance, has_arrived, hd, pile, point, rectangle, step_and_check, swaying }
+import ./checks {
+  distance, has_arrived, hd, is_outside_berths, pile, point, rectangle, step_and_check, swaying,
+}
 
 // The flock has fifteen seconds to arrive.
 const frames = 900
@@ -28,9 +30,7 @@ test "the flock gets around dancers who sway, and doesn't cut through their bert
   for frame in 0..400 { flock.step(swaying(pose, frame)) }
 
   (shape, at_cue) = (banner(), swaying(pose, 400))
-  were_outside = flock.birds.map(bird => {
-    at_cue.all(dancer => distance(bird.position, dancer) >= F64(hd.berth))
-  })
+  were_outside = flock.birds.map(bird => is_outside_berths(bird.position, at_cue, hd))
 
   for frame in 400..400 + frames {
     dancers = swaying(pose, frame)

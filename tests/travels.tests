@@ -5,8 +5,8 @@ import math { pi, tau }
 import random { Rng }
 import starlings { Bird, Flock, Point, Settings, Shape }
 import ./checks {
-  any_direction, anywhere, distance, has_arrived, hd, point, rectangle, slow_frames, step_and_check,
-  step_and_compare, unit,
+  any_direction, anywhere, distance, has_arrived, hd, is_at_place, point, rectangle, slow_frames,
+  step_and_check, step_and_compare, unit,
 }
 
 // The group travels along the x axis of its `pose`, which lies along `forward` on the stage.
@@ -155,7 +155,7 @@ test "the strongest alignment doesn't keep birds in a cup that travels" {
 
   // The cup left these places more than ten seconds ago.
   for i, place in flock.places {
-    if place.x < 2000.0 { expect distance(flock.birds[i].position, place) <= 10.0 }
+    if place.x < 2000.0 { expect is_at_place(flock, i) }
   }
 }
 

@@ -3,8 +3,8 @@
 import random { Rng }
 import starlings { Cue, Flock, Point, Shape }
 import ./checks {
-  birds_in, cue_and_compare, distance, hd, point, rectangle, ring, slow_frames, step_and_compare,
-  unit,
+  birds_in, cue_and_compare, distance, hd, point, rectangle, ring, shape_of, slow_frames,
+  step_and_compare, unit,
 }
 
 // Parts of many kinds and sizes. Most have level and upright sides, along which places tie.
@@ -24,10 +24,6 @@ fn any_part(edit rng: Rng) -> List<List<Point>> {
     2 => [rectangle(-1.0, -0.25, 2.0, 0.5), rectangle(-0.25, -1.0, 0.5, 2.0)]
     else => [List.filled_by(12, i => unit(F64(30 * i).to_radians()))]
   }
-}
-
-fn shape_of(parts: [List<Point>], is_filled: Bool) -> Shape {
-  if is_filled { Shape.filled(parts) } else { Shape.lines(parts) }
 }
 
 fn trembling(parts: [List<Point>], edit rng: Rng) -> List<List<Point>> {

@@ -4,8 +4,8 @@
 import random { Rng }
 import starlings { Bird, Flock, Point, Settings, Shape }
 import ./checks {
-  any_direction, anywhere, distance, dot_at, has_arrived, hd, pile, point, rectangle, slow_frames,
-  step_and_check, step_and_compare, swaying, unit,
+  any_direction, anywhere, distance, dot_at, has_arrived, hd, is_at_place, is_outside_berths, pile,
+  point, rectangle, slow_frames, step_and_check, step_and_compare, swaying, unit,
 }
 
 // A way has half a berth's radius of open sky on each side.
@@ -111,9 +111,7 @@ test "the strongest separation doesn't keep birds from passing those who wait" {
   for _ in 0..300 { step_and_check(edit flock, dancers, shape) }
 
   for i, place in flock.places {
-    if dancers.all(dancer => distance(place, dancer) >= F64(hd.berth)) {
-      expect distance(flock.birds[i].position, place) <= 10.0
-    }
+    if is_outside_berths(place, dancers, settings) { expect is_at_place(flock, i) }
   }
 
   step_and_compare(edit flock, dancers, shape)
@@ -147,7 +145,7 @@ test "each bird finds its own way, when others nearby have none" {
 
   expect flock.birds[0].position.x < 500.0 and flock.birds[3].position.x < 500.0
   expect distance(flock.birds[1].position, starts[1]) < 155.0  // The ring is thinnest at 156.
-  expect distance(flock.birds[2].position, flock.places[2]) <= 10.0
+  expect is_at_place(flock, 2)
 }
 
 fn compare_near_dancers(settings: Settings, seed: Int) {
