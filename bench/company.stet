@@ -4,6 +4,7 @@
 //     stet build bench/company.stet -o tmp/company && tmp/company [LIMIT]
 
 import starlings { Cue, Flock, Point, Settings, Shape }
+import ./timing { check_time_limit }
 
 fn main() {
   var flock = Flock(10_000, Settings(1920.0, 1080.0))
@@ -21,8 +22,5 @@ fn main() {
 
   spent = Clock.monotonic() - start
   Console.print("12 halos, 600 frames: {spent.ms()} ms")
-  if Env.args() is [limit] {
-    seconds = limit.to_int() else panic("that isn't a number of seconds")
-    if spent > Duration.from_seconds(seconds) { panic("that's too slow") }
-  }
+  check_time_limit(spent)
 }

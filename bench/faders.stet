@@ -4,6 +4,7 @@
 //     stet build bench/faders.stet -o tmp/faders && tmp/faders [LIMIT]
 
 import starlings { Cue, Flock, Point, Settings, Shape }
+import ./timing { check_time_limit }
 
 const hd = Settings(1920.0, 1080.0)
 const frame_count = 600
@@ -33,8 +34,5 @@ fn perform(name: Str, first: Settings, faders: fn(F32) -> Settings) {
 
   spent = Clock.monotonic() - start
   Console.print("{name}, {frame_count} frames: {spent.ms()} ms")
-  if Env.args() is [limit] {
-    seconds = limit.to_int() else panic("that isn't a number of seconds")
-    if spent > Duration.from_seconds(seconds) { panic("that's too slow") }
-  }
+  check_time_limit(spent)
 }

@@ -37,6 +37,13 @@ fn main() -> u8 {
   if results.has(false) { 1 } else { 0 }
 }
 
+// Returns the indexes of the birds on cue that are over that distance from their places.
+fn birds_away(flock: Flock, distance: F32) -> List<Size> {
+  List<Size>.filled_by(flock.birds.size, i => i).filter(i => {
+    flock.place_of(i) is some(place) and (flock.birds[i].position - place).length() > distance
+  })
+}
+
 // Returns whether every bird is on its ring, and none is between them, after ten seconds.
 fn sway_two_rings(birds: Size) -> Bool {
   var flock = Flock(birds, settings), worst = 0
@@ -44,14 +51,11 @@ fn sway_two_rings(birds: Size) -> Bool {
     sway = 0.5 * (F32(frame) / 60.0).sin()
     paths = [F32(500), 1400.0].map(x => Shape.circle_path(at(x + sway, 540.0), 200.0))
     flock.step([], Shape.lines(paths))
+    if frame < 10 * 60 { continue }
 
-    var astray = 0
-    for i, bird in flock.birds {
-      is_between = 720.0 < bird.position.x < 1180.0
-      astray += Int(is_between or (bird.position - flock.places[i]).length() > 40.0)
-    }
-
-    if frame >= 10 * 60 { worst = max(worst, astray) }
+    astray = birds_away(flock, 40.0)
+    between = flock.birds.count(bird => 720.0 < bird.position.x < 1180.0)
+    worst = max(worst, max(astray.size, between))
   }
 
   Console.print("two rings of {birds} birds: up to {worst} astray, where none may be")
@@ -63,13 +67,7 @@ fn reach(name: Str, mood: Settings, shape: Shape, times: [Int]) -> Bool {
   var flock = Flock(1000, mood), worst = 0
   for seconds in times {
     while F32(flock.frame) < F32(seconds) * mood.frames_per_second { flock.step([], shape) }
-
-    var away = 0
-    for i, bird in flock.birds {
-      away += Int((bird.position - flock.places[i]).length() > 10.0)
-    }
-
-    worst = max(worst, away)
+    worst = max(worst, birds_away(flock, 10.0).size)
   }
 
   Console.print("{name}: up to {worst} haven't arrived")
@@ -105,14 +103,11 @@ fn hold_cues<E>(name: Str, birds: Size, most: Int, cues_at: fn(Int) -> List<Cue>
   for frame in 0..60 * 60 {
     cues = cues_at(frame)
     flock.step_with_cues([], cues) catch e { panic("{e}") }
-
-    var astray = 0
-    for i, bird in flock.birds {
-      if flock.cue_of(i) != last_cues[i] { (last_cues[i], joined[i]) = (flock.cue_of(i), frame) }
-      place = flock.place_of(i) else continue
-      astray += Int(frame - joined[i] >= 5 * 60 and (bird.position - place).length() > 40.0)
+    for i, edit last in last_cues {
+      if flock.cue_of(i) != last { (last, joined[i]) = (flock.cue_of(i), frame) }
     }
 
+    astray = birds_away(flock, 40.0).count(i => frame - joined[i] >= 5 * 60)
     if frame >= 10 * 60 { worst = max(worst, astray) }
   }
 

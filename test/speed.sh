@@ -6,7 +6,7 @@ set -eu
 work=$(mktemp -d)
 trap 'rm -rf "$work"' EXIT
 
-stet build test/rehearsal.stet --no-avx512 -o "$work/rehearsal" > "$work/report" 2>&1 ||
+stet build bench/rehearsal.stet --no-avx512 -o "$work/rehearsal" > "$work/report" 2>&1 ||
   { cat "$work/report"; exit 1; }
 
 # A loop that has lost its threads takes no more instructions, but the build warns of it.

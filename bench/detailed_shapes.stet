@@ -1,4 +1,5 @@
 // Fails if holding a detailed shape makes a step much slower than holding a plain one.
+// test/detailed_shapes.sh runs it.
 
 import math { tau }
 import random

@@ -1,18 +1,14 @@
-// Runs the spec's rehearsal at full size, and fails if a bird breaks a rule or it takes too long.
+// Runs the spec's rehearsal at full size, and fails if a bird breaks a rule. It also fails if a
+// rehearsal takes over the limit, which test/rehearsal.sh and test/speed.sh pass in seconds.
+//
+//     stet build bench/rehearsal.stet -o tmp/rehearsal && tmp/rehearsal [LIMIT]
 
 import starlings { Bird, Flock, Point, Settings, Shape }
+import ./timing { check_time_limit }
 
 const settings = Settings(1920.0, 1080.0)
 const bird_count = 2000
 const frame_count = 600
-
-// Scripts are built without optimizing or vectors, so a rehearsal takes about 4 seconds here, and a
-// tenth of that in a real build. The limit leaves room for a slow or busy machine. speed.sh runs a
-// real build, and passes a tighter limit in seconds.
-fn time_limit() -> Duration {
-  [seconds] = Env.args() else return 40s
-  Duration.from_seconds(seconds.to_int() else panic("that isn't a number of seconds"))
-}
 
 fn main() {
   rehearse("a cloud", Flock(bird_count, settings), crossing)
@@ -47,7 +43,7 @@ fn rehearse(name: Str, take flock: Flock, dancers_at: fn(F32) -> List<Point>) {
     time = F32(frame) / settings.frames_per_second
     dancers = dancers_at(time)
 
-    // The shape moves, so its places are shared out again in each frame.
+    // The shape moves, so it's built anew in each frame, and each bird follows its own place.
     path = Shape.circle_path(Point { x: 700.0 + 50.0 * time, y: 300.0 }, 200.0)
     flock.step(dancers, if 200 <= frame < 450 { Shape.filled([path]) } else { none })
     if flock.birds.size != bird_count or not flock.birds.all(keeps_the_rules) {
@@ -57,7 +53,7 @@ fn rehearse(name: Str, take flock: Flock, dancers_at: fn(F32) -> List<Point>) {
 
   spent = Clock.monotonic() - start
   Console.print("from {name}: {bird_count} birds, {frame_count} frames, {spent.ms()} ms")
-  if spent > time_limit() { panic("that's too slow") }
+  check_time_limit(spent)
 }
 
 fn keeps_the_rules(bird: Bird) -> Bool {
