@@ -9,8 +9,9 @@ import ./wides { Vec, Vecs, Which, Wide, which }
 // direction, so that rounding doesn't decide. Stages are seldom symmetric about it.
 pub const lean = Vec { x: 0.540_302_305_868_139_8, y: 0.841_470_984_807_896_5 }
 
-// `slack` is several times what rounding can move a bird by. Open sky begins one slack outside a
-// berth, ways bend at two and end at three, so that rounding closes none of them.
+// `slack` is several times what rounding can move a bird by, so a move that ends half a slack
+// outside a berth is safe from it. Open sky begins at one slack, ways bend at two and end at three,
+// so that rounding closes none of them.
 pub type Berths {
   pub readonly dancers: List<Vec>,
   pub readonly spots: Spots,
@@ -91,16 +92,37 @@ fn Berths.corners_of(self, i: Size) -> List<Vec> {
   corners
 }
 
+inline fn Berths.safe_radius(self) -> F64 { @radius + @slack / 2.0 }
 pub inline fn Berths.open_radius(self) -> F64 { @radius + @slack }
 pub inline fn Berths.bend_radius(self) -> F64 { @radius + 2.0 * @slack }
 pub inline fn Berths.exit_radius(self) -> F64 { @radius + 3.0 * @slack }
 
-pub fn Berths.holds(self, dancer: Vec, point: Vec) -> Bool {
+pub fn Berths.is_in_berth(self, point: Vec, dancer: Vec) -> Bool {
   (point - dancer).length_squared() < @radius * @radius
 }
 
 // Whether the point is in any berth.
-pub fn Berths.covers(self, point: Vec) -> Bool { @dancers.any(dancer => @holds(dancer, point)) }
+pub fn Berths.covers(self, point: Vec) -> Bool {
+  @dancers.any(dancer => @is_in_berth(point, dancer))
+}
+
+// Does the same for a point in each lane.
+pub inline fn Berths.covered(self, points: Vecs) -> Which {
+  var covered: Which = 0
+  @each_near(points.bounds(), @radius, i => { covered |= points.within(@radius, @dancers[i]) })
+  covered
+}
+
+// Returns the lanes whose moves could end in a berth that they don't start in, once they're
+// rounded.
+pub inline fn Berths.could_enter(self, starts: Vecs, ends: Vecs) -> Which {
+  var entering: Which = 0
+  @each_near(ends.bounds(), @safe_radius(), i => {
+    entering |= ends.within(@safe_radius(), @dancers[i]) & ~starts.within(@radius, @dancers[i])
+  })
+
+  entering
+}
 
 // Gives `visit` the index of each dancer who's within reach of the bounds, and maybe a few more.
 // The slack allows for bounds that were rounded.
@@ -182,17 +204,17 @@ pub inline fn Berths.blocks(self, dancer: Vec, from: Vecs, line: Vecs) -> Which 
 pub inline fn Berths.each_exit(self, points: Vecs, visit: fn(Vecs, Which)) -> Which {
   var inside: Which = 0
   @each_near(points.bounds(), @bend_radius(), i => {
-    held = points.within(@bend_radius(), @dancers[i])
-    if held == 0 { return }
+    in_this = points.within(@bend_radius(), @dancers[i])
+    if in_this == 0 { return }
 
-    inside |= held
+    inside |= in_this
     offsets = points - Vecs.all(@dancers[i])
     distances = offsets.length()
     outward =
       offsets.scaled(distances.inverse_or_zero()).only(distances.above(Wide.zero()), Vecs.all(lean))
     straight_out = Vecs.all(@dancers[i]) + outward * @exit_radius()
-    visit(straight_out, held & @open_beside(i, straight_out))
-    for corner in @corners[i] { visit(Vecs.all(corner), held) }
+    visit(straight_out, in_this & @open_beside(i, straight_out))
+    for corner in @corners[i] { visit(Vecs.all(corner), in_this) }
   })
 
   inside
@@ -224,9 +246,9 @@ pub inline fn Berths.straight_costs(self, ahead: Vecs) -> Wide {
   lengths - ahead.dot(Vecs.all(lean * @slack)) * lengths.inverse_or_zero()
 }
 
-// Returns how far a point that's on or inside one rim is from the next berth or edge, if that's no
+// Returns how far each point is from the second nearest of the berths and the edges, if that's no
 // more than `most`. Otherwise it returns something more than that.
-pub inline fn Berths.room_at(self, points: Vecs, most: F64) -> Wide {
+pub inline fn Berths.second_nearest(self, points: Vecs, most: F64) -> Wide {
   var least = Wide.all(F64.infinity()), next = Wide.all(F64.infinity())
   for (direction, edge) in @edges() {
     room = Wide.all(edge) - points.dot(Vecs.all(direction))

@@ -5,12 +5,11 @@ part proofs/moving
 import parallel
 import ./berths { Berths }
 import ./chart { Chart }
-import ./easing { Limit }
-import ./escape
+import ./easing
+import ./escape { Scratch }
 import ./flight { Bird, Birds }
 import ./flockmates
 import ./grid { Grid, Numbered, Unsorted, bird_in, number_in, rows_hold }
-import ./holds { Holds }
 import ./orders { is_distinct, only_differ_for }
 import ./routes { Search }
 import ./rows { Points, first_lanes, lanes }
@@ -210,7 +209,7 @@ simd fn Scene.move_rows(
   claim every i in 0..moved.size { @has_moved(sorted, first + i, moved[i]) }
   claim every cell in cells { cell < sorted.cell_count() }
 
-  var search = Search(), limits = List<Limit>(), holds = Holds()
+  var search = Search(), scratch = Scratch {}
   for i in 0..moved.size {
     Numbered { birds, numbers } = sorted.row((first + i) * lanes)
     real = first_lanes(sorted.count - (first + i) * lanes)
@@ -221,7 +220,7 @@ simd fn Scene.move_rows(
     }
 
     steered = steering.steer(birds, numbers, flocking, courses, @dancers, @weather, @settings)
-    wanted = @minding_berths(birds.positions, steered, courses, edit limits, edit holds)
+    wanted = @minding_berths(birds.positions, steered, courses, edit scratch)
     flown = @fly(birds.positions, wanted)
     moved[i] = Numbered { birds: flown, numbers }
     prove @has_moved(sorted, first + i, moved[i])
@@ -247,8 +246,7 @@ inline fn Scene.minding_berths(
   positions: Points,
   steered: Points,
   courses: Courses?,
-  edit limits: List<Limit>,
-  edit holds: Holds,
+  edit scratch: Scratch,
 ) -> Points {
   var reach = @berths.bend_radius()
   if courses is not none {
@@ -261,12 +259,12 @@ inline fn Scene.minding_berths(
   for half in 0..2 {
     here = Vecs.half_of(positions, half)
     if courses is not none {
-      halves[half] = easing.ease_off(here, halves[half], false, @berths, @settings, edit limits)
+      halves[half] =
+        easing.ease_off(here, halves[half], false, @berths, @settings, edit scratch.limits)
     }
 
     has_way = wides.half_of(courses?.has_way else 0, half)
-    halves[half] =
-      escape.if_caught(here, halves[half], has_way, @berths, @settings, edit limits, edit holds)
+    halves[half] = escape.if_caught(here, halves[half], has_way, @berths, @settings, edit scratch)
   }
 
   wides.joined(halves[0], halves[1])

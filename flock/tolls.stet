@@ -28,7 +28,9 @@ pub fn gates_among(berths: Berths) -> List<Gate> {
       // No way crosses a gap that another berth covers, and most of a huddle's are covered.
       near = dancer + neighbor.direction * berths.radius
       far = dancer + neighbor.direction * (berths.bend_radius() + neighbor.gap + 2.0 * berths.slack)
-      if berths.dancers.any(other => berths.holds(other, near) and berths.holds(other, far)) {
+      if berths.dancers.any(
+        other => berths.is_in_berth(near, other) and berths.is_in_berth(far, other)
+      ) {
         return
       }
 
