@@ -14,6 +14,19 @@ const golden_turn = 0.381_966_011_250_105_15
 
 const cruising_speed: F32 = 0.7
 
+// A bird on cue wants to cover its distance from its place this many times in a second, up to the
+// speed limit. It makes up the difference from that velocity at the settling rate.
+const approach_rate: F32 = 3.0
+const settling_rate: F32 = 10.0
+
+// The most that flocking may be, as a share of a place's pull. Birds only arrive if it's under 1.
+// Otherwise a strong separation could shut out a latecomer, or keep fast birds circling.
+const most_flocking: F32 = 0.8
+
+// The most of that pull that flocking may cancel on a way around a berth, since a bird there may
+// have to outfly dancers at half the speed limit.
+const most_drag_on_detour: F32 = 0.2
+
 // Birds swirl around a dancer who is within this many berths.
 const swirl_range: F32 = 3.0
 
@@ -60,8 +73,8 @@ inline fn Weather.whims(self, numbers: [u32; lanes]) -> Points {
   Points { x: (angles + 0.25).sine_of_turns(), y: angles.sine_of_turns() }
 }
 
-// Returns the velocities that the birds want for this frame, which may be over the limit. They have
-// courses only while the flock is gathering into a shape.
+// Returns the velocities that the birds want for this frame, which may be over the limit. A row's
+// birds are either all in one cue, and have courses, or are all free.
 pub simd fn steer(
   birds: Birds,
   numbers: [u32; lanes],
@@ -116,13 +129,18 @@ inline fn roaming(
 // Brings a bird to its place, slowing as it arrives, and then keeps it fluttering in a tiny circle.
 inline fn settling(ahead: Points, velocities: Points, whims: Points, settings: Settings) -> Points {
   flutter = whims * (0.004 * settings.shorter_side())
-  approach = (ahead + flutter) * (3.0 / settings.speed_limit)
-  (approach.scaled(approach.length().at_least(1.0).inverse()) - velocities) * 10.0
+  approach = (ahead + flutter) * approach_per_length(settings)
+  (approach.scaled(approach.length().at_least(1.0).inverse()) - velocities) * settling_rate
 }
 
-// Keeps flocking to 80% of `settling`'s pull, in any direction. Otherwise a strong separation could
-// shut out a latecomer, or keep fast birds circling their places. On a way around a berth it holds
-// a bird back by 20% at most, since that may have to outfly dancers at half the speed limit.
+// Returns how hard `settling` pulls a bird that's at rest at each distance, apart from its flutter.
+inline fn pulls_at(distances: Row, settings: Settings) -> Row {
+  (distances * approach_per_length(settings)).at_most(1.0) * settling_rate
+}
+
+inline fn approach_per_length(settings: Settings) -> F32 { approach_rate / settings.speed_limit }
+
+// Keeps flocking to its share of each place's pull, both against the course and in any direction.
 inline fn pressing_on(
   urges: Points,
   courses: Courses,
@@ -130,10 +148,10 @@ inline fn pressing_on(
   settings: Settings,
 ) -> Points {
   forward = courses.ahead.scaled(distances.inverse().only(distances.above(0.0)))
-  shares = Row.all(0.2).only(courses.is_bent, Row.all(0.8))
-  pulls = (distances * (3.0 / settings.speed_limit)).at_most(1.0) * 10.0
+  shares = Row.all(most_drag_on_detour).only(courses.is_bent, Row.all(most_flocking))
+  pulls = pulls_at(distances, settings)
   pressed = urges - forward.scaled((urges.dot(forward) + shares * pulls).at_most(0.0))
-  (lengths, most) = (pressed.length(), pulls * 0.8)
+  (lengths, most) = (pressed.length(), pulls * most_flocking)
   pressed.scaled((most / lengths).only((lengths - most).above(0.0), Row.all(1.0)))
 }
 
