@@ -11,12 +11,13 @@ import parallel
 import random
 import ./flock/casting { Cast, keeps_birds, meets }
 import ./flock/cues { can_be_met, check_cues }
+import ./flock/drawings { only_differ_by_rounding }
 import ./flock/flight
 import ./flock/following { Seating, are_numbered, is_placed }
 import ./flock/grid { reach_of }
 import ./flock/memories { Memories }
 import ./flock/moving { Scene }
-import ./flock/shapes { drawing_of }
+import ./flock/shapes { drawing_of, is_in_several_paths }
 import ./flock/skies { Skies }
 import ./flock/stage
 
@@ -265,16 +266,21 @@ pub fn Flock.step_with_cues(edit self, dancers: [Point], cues: [Cue]) fails Prob
   }
 }
 
-// Returns a cue's places in the next step. They're the ones that its shape gives, except that
-// rounding moves none from the end of one path to the start of the next, or back.
+// Returns a cue's places in the next step, which are its shape's own, moved onto the backdrop. The
+// one exception is a drawing in several paths whose lengths only differ by rounding from the cue's
+// last measure. It's still the same drawing, but that measure says which path each place is on.
 spec fn Flock.places_for(self, cue: Cue) -> List<Point> {
-  if drawing_of(cue.shape) is some(drawing)
+  places = if is_in_several_paths(cue.shape)
+      and drawing_of(cue.shape) is some(drawing)
       and @memories.measure_of(cue.number) is some(last)
-      and last.is_like(drawing.measure) {
-    cues.onto_backdrop(drawing.places(cue.count, last), @settings)
+      and only_differ_by_rounding(last, drawing.measure) {
+    drawing.places(cue.count, last)
   } else {
-    cue.places(@settings)
+    cue.shape.places(cue.count)
   }
+
+  places.map(place => place.max(Point.zero())
+    .min(Point { x: @settings.width, y: @settings.height }))
 }
 
 // No bird flies into a berth, though a dancer may step onto a bird.

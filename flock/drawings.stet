@@ -20,6 +20,8 @@ pub Drawing is Equal
 
 // Returns none if the paths have no length.
 pub fn Drawing.of(paths: [List<Point>]) -> Drawing? {
+  claim if result is some(drawing) { drawing.measure.path_ends.size <= paths.size }
+
   var strokes = List<Stroke>(), ends = List<F64>(), extent = 0.0
   for path in paths {
     for i in 1..path.size {
@@ -38,8 +40,16 @@ pub fn Drawing.of(paths: [List<Point>]) -> Drawing? {
   Drawing { strokes: Frozen.of(strokes), measure: Measure { path_ends: Frozen.of(ends), error } }
 }
 
-// Whether the two only differ by rounding, as they do when a drawing slides.
+pub spec fn only_differ_by_rounding(a: Measure, b: Measure) -> Bool {
+  a.path_ends.size == b.path_ends.size and every i in 0..a.path_ends.size {
+    not (a.path_ends[i] - b.path_ends[i]).abs() > max(a.error, b.error)
+  }
+}
+
+// The measures of a drawing that only slides are all like each other.
 pub fn Measure.is_like(self, other: Measure) -> Bool {
+  claim result == only_differ_by_rounding(self, other)
+
   if @path_ends.size != other.path_ends.size { return false }
 
   error = max(@error, other.error)

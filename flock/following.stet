@@ -64,9 +64,11 @@ fn Seating.places_of(self, cue: Cue) -> List<Point> {
 pub fn Seating.catch_up(edit self, cues: [Cue], last: Cast) {
   proved require @places.size == @numbers.size and are_numbered(last, @numbers)
   claim @places.size == @numbers.size and are_numbered(last, @numbers)
+  claim @memories.have_measures_of(old @memories)
 
   for cue in cues {
     invariant @places.size == @numbers.size == (old @numbers).size
+    invariant @memories.have_measures_of(old @memories)
     invariant every number: Int { is_numbered(last.team(number), @numbers) }
 
     team = last.team(cue.number)
@@ -82,6 +84,7 @@ pub fn Seating.change_cast(edit self, cues: [Cue], last: Cast, cast: Cast, birds
   proved require meets(cast.cue_of, cues) and cues.all_distinct(cue => cue.number)
   proved require @places.size == @numbers.size and are_numbered(last, @numbers)
   claim @places.size == @numbers.size and are_numbered(cast, @numbers)
+  claim @memories.have_measures_of(old @memories)
 
   if cast.cue_of.all(cue => cue is none) {
     (@places, @numbers) = ([], [])
@@ -101,6 +104,7 @@ pub fn Seating.change_cast(edit self, cues: [Cue], last: Cast, cast: Cast, birds
 
   for at, cue in cues {
     invariant @places.size == birds.size and @numbers.size == birds.size
+    invariant @memories.have_measures_of(old @memories)
     invariant every k in 0..at { is_numbered(cast.team(cues[k].number), @numbers) }
     invariant every k in at..cues.size {
       every bird in cast.team(cues[k].number) { @numbers[bird] == before[bird] }
@@ -116,7 +120,7 @@ fn Seating.regather(edit self, cue: Cue, team: [u32], last: Cast, birds: [Bird])
   proved require @has_room_for(team) and @numbers.size == birds.size == last.cue_of.size
   proved require is_distinct(team) and team.size == cue.count
   claim is_numbered(team, @numbers) and only_differ_for(team, @numbers, old @numbers)
-  claim @places.size == @numbers.size
+  claim @places.size == @numbers.size and @memories.have_measures_of(old @memories)
 
   lineup = if team.size > last.team(cue.number).size {
     @line_up_for_rise(cue, team, last)
@@ -202,14 +206,15 @@ pub fn Seating.follow(edit self, cues: [Cue], cast: Cast) {
   proved require @places.size == @numbers.size and are_numbered(cast, @numbers)
   claim @places.size == @numbers.size and are_numbered(cast, @numbers)
   claim every cue in cues {
-    is_placed(cast.team(cue.number), @places_of(cue), @places, @numbers)
+    is_placed(cast.team(cue.number), (old self).places_of(cue), @places, @numbers)
   }
 
   for at, cue in cues {
     invariant @places.size == @numbers.size == (old @numbers).size
+    invariant @memories.have_measures_of(old @memories)
     invariant every number: Int { is_numbered(cast.team(number), @numbers) }
     invariant every k in 0..at {
-      is_placed(cast.team(cues[k].number), @places_of(cues[k]), @places, @numbers)
+      is_placed(cast.team(cues[k].number), (old self).places_of(cues[k]), @places, @numbers)
     }
 
     @follow_shape(cue, cast.team(cue.number))
@@ -219,9 +224,10 @@ pub fn Seating.follow(edit self, cues: [Cue], cast: Cast) {
 fn Seating.follow_shape(edit self, cue: Cue, team: [u32]) {
   proved require @places.size == @numbers.size and cue.count == team.size <= u32.max_value()
   proved require is_distinct(team) and is_numbered(team, @numbers)
-  claim is_numbered(team, @numbers) and is_placed(team, @places_of(cue), @places, @numbers)
+  claim is_numbered(team, @numbers)
+    and is_placed(team, (old self).places_of(cue), @places, @numbers)
   claim only_differ_for(team, @numbers, old @numbers)
-  claim only_differ_for(team, @places, old @places)
+  claim only_differ_for(team, @places, old @places) and @memories.have_measures_of(old @memories)
 
   cued = @places_of(cue)
   if team.any(bird => is_leap(@places[bird], cued[@numbers[bird]], @settings)) {

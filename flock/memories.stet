@@ -5,11 +5,11 @@
 // changes.
 
 import ./cues { Cue, onto_backdrop }
-import ./drawings { Measure }
+import ./drawings { Measure, only_differ_by_rounding }
 import ./forms { Form, Reshaping }
 import ./leaps { Leaps }
 import ./orders { is_an_order }
-import ./shapes { Shape, drawing_of, fill_of }
+import ./shapes { Shape, drawing_of, fill_of, is_in_several_paths }
 import ./stage { Point, Settings }
 import ./wavering { Wavering }
 
@@ -28,17 +28,43 @@ pub fn Memories.of(edit self, number: Int) -> edit Memory {
   @by_cue.get_or_insert(number, Memory {})
 }
 
-pub fn Memories.measure_of(self, number: Int) -> read Measure? {
-  if @by_cue.get(number) is some(memory) and memory.measure is some(measure) {
-    measure
-  } else {
-    none
-  }
+pub fn Memories.measure_of(self, number: Int) -> Measure? { @by_cue.get(number)?.measure }
+
+pub spec fn Memories.have_measures_of(self, other: Memories) -> Bool {
+  every number: Int { identical(@measure_of(number), other.measure_of(number)) }
+}
+
+// Whether a cue with this shape has the right measure, given the one that it had in the last step.
+spec fn is_measure_for(shape: Shape, measure: Measure?, last: Measure?) -> Bool {
+  if not is_in_several_paths(shape) { return measure is none }
+
+  drawing = drawing_of(shape) else return false
+  is_steady = last is some(earlier) and only_differ_by_rounding(earlier, drawing.measure)
+  if is_steady { identical(measure, last) } else { identical(measure, some(drawing.measure)) }
 }
 
 // Begins a step with these cues. Any other cue has ended, and is forgotten.
 pub fn Memories.carry_over(edit self, cues: [Cue]) {
-  for cue in cues { @of(cue.number).carry_over(cue) }
+  proved require cues.all_distinct(cue => cue.number)
+  claim every cue in cues {
+    is_measure_for(cue.shape, @measure_of(cue.number), (old self).measure_of(cue.number))
+  }
+
+  for at, cue in cues {
+    invariant every k in 0..at {
+      is_measure_for(
+        cues[k].shape,
+        @measure_of(cues[k].number),
+        (old self).measure_of(cues[k].number),
+      )
+    }
+
+    invariant every k in at..cues.size {
+      identical(@measure_of(cues[k].number), (old self).measure_of(cues[k].number))
+    }
+
+    @of(cue.number).carry_over(cue)
+  }
 
   if @by_cue.size > cues.size {
     numbers = Set.of(cues.map(cue => cue.number))
@@ -62,6 +88,8 @@ pub fn Memories.places(self, cue: Cue, settings: Settings) -> List<Point> {
 // However places are divided among paths, some drawing has one right on the line. Only its last
 // measure can keep that place from flipping between two paths as the drawing slides.
 fn Memory.carry_over(edit self, cue: Cue) {
+  claim is_measure_for(cue.shape, @measure, old @measure)
+
   if drawing_of(cue.shape) is some(drawing) and drawing.measure.path_ends.size > 1 {
     is_steady = @measure is some(last) and last.is_like(drawing.measure)
     if not is_steady { @measure = drawing.measure }

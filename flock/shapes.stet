@@ -27,6 +27,8 @@ pub Shape is Equal
 // Returns a drawing in lines. Each path joins its points in order, so to close one, repeat its
 // first.
 pub fn Shape.lines(paths: [List<Point>]) -> Shape fails ShapeProblem {
+  claim if succeeds and paths.size == 1 { not is_in_several_paths(result) }
+
   check_finite(paths)
   Shape { kind: :drawing(Drawing.of(paths) else fail :nothing_to_cover) }
 }
@@ -34,6 +36,8 @@ pub fn Shape.lines(paths: [List<Point>]) -> Shape fails ShapeProblem {
 // Returns the area inside some outlines, which are closed for you. An outline inside another makes
 // a hole, as with SVG's even-odd rule.
 pub fn Shape.filled(outlines: [List<Point>]) -> Shape fails ShapeProblem {
+  claim if succeeds { not is_in_several_paths(result) }
+
   check_finite(outlines)
   Shape { kind: :fill(Fill.of(outlines) else fail :nothing_to_cover) }
 }
@@ -63,6 +67,10 @@ pub fn drawing_of(shape: Shape) -> read Drawing? {
 
 pub fn fill_of(shape: Shape) -> read Fill? {
   if shape.kind is :fill(fill) { fill } else { none }
+}
+
+pub spec fn is_in_several_paths(shape: Shape) -> Bool {
+  shape.kind is :drawing(drawing) and drawing.measure.path_ends.size > 1
 }
 
 fn check_finite(paths: [List<Point>]) fails ShapeProblem {
