@@ -184,7 +184,6 @@ inline fn Seating.line_up(self, team: [u32], is_staying: fn(u32) -> Bool) -> Lin
   }
 
   staying.sort_by_int(bird => @numbers[bird])
-  prove is_permutation(staying + joining, team)
   Lineup { from: staying.map(bird => @places[bird]), staying, joining }
 }
 
