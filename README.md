@@ -1,28 +1,38 @@
 # starlings
-A Stet package that steers a flock of starlings across a stage backdrop, swirling around dancers and gathering into shapes on cue. For each frame you give it the dancers' positions, and any shapes that you like, and it gives you every bird's position and heading. Drawing them is up to you.
+This is a Stet package for projection designers. It steers a flock of starlings across a stage backdrop, so that they swirl around dancers and gather into shapes on cue. For each frame, your program gives it the dancers' positions and any shapes that you like, and gets back every bird's position and heading. Drawing the birds is up to you.
 
 ## Getting started
-Add the package to your program with `stet add PATH/TO/THIS/FOLDER stage/starlings`.
+In the folder that has this one, which is called starlings here, make a program and add the package to it:
+
+    stet new show tool empty
+    cd show
+    stet add ../starlings stage/starlings
+
+Put this in src/main.stet. A dancer crosses the stage for ten seconds, and halfway through, the flock is cued to form a halo.
 
 ```stet
 import stage/starlings { Flock, Point, Settings, Shape }
 
 fn main() {
   var flock = Flock(2000, Settings(1920.0, 1080.0))
-  halo = Shape.lines([Shape.circle_path(Point { x: 960.0, y: 300.0 }, 200.0)])
+  center = Point { x: 960.0, y: 300.0 }
+  halo = Shape.lines([Shape.circle_path(center, 200.0)])
 
-  for frame in 0..600 {
+  for frame in 1..=600 {
     dancer = Point { x: 300.0 + 2.0 * F32(frame), y: 800.0 }
-    flock.step([dancer], if frame >= 300 { halo } else { none })
+    flock.step([dancer], if frame > 300 { halo } else { none })
 
-    // Draw each of flock.birds here.
-    bird = flock.birds[0]
-    Console.print("{bird.position.x} {bird.position.y} {bird.heading()}")
+    // A show would draw each of flock.birds here, by its position and its heading().
   }
+
+  gathered = flock.birds.count(bird => (bird.position - center).length().is_near(200.0, 10.0))
+  Console.print("{gathered} of {flock.birds.size} birds are on the halo")
 }
 ```
 
-demo/main.stet is a longer rehearsal, with three dancers and three cues, two of which overlap. This draws twelve stills of it, with a color for each cue, for a browser to open:
+`stet build && tmp/main` then prints `2000 of 2000 birds are on the halo`. Use that for a show, since `stet run` doesn't optimize.
+
+To see a flock, run this in the package's own folder, and open tmp/rehearsal.svg in a browser. It draws twelve stills of a longer rehearsal, with three dancers and three cues, each in its own color.
 
     stet build demo/main.stet -o tmp/demo && tmp/demo > tmp/rehearsal.svg
 
@@ -40,9 +50,28 @@ demo/main.stet is a longer rehearsal, with three dancers and three cues, two of 
 | `Shape.lines(paths)` | Describes a drawing in lines. Each path is a list of points. |
 | `Shape.filled(outlines)` | Describes an area. An outline inside another makes a hole. |
 | `Shape.circle_path(center, radius)` | Makes a path for either of those. |
-| `shape.places(count)` | Shows where that many birds would go. "Unsteady shapes" has the one exception. |
+| `shape.places(count)` | Shows where that many birds would go. |
 
 A shape may move or change in every frame. Building one fails if a point isn't finite, or if it has no length or area. To go back to a cue in rehearsal, keep a copy of the Flock.
+
+A cue's birds get the places that `shape.places` shows, with two exceptions:
+- A place that's off the backdrop moves to the nearest point on it, so several birds may share a corner.
+- As a drawing in several paths slides, rounding can move a place from the very end of one path to the start of the next, or back. The flock leaves that place on the path where it was.
+
+## Settings
+The backdrop runs from (0, 0) to (width, height), in any unit. `Settings(width, height)` chooses the rest in proportion to the shorter side. To change some, write `Settings { ..Settings(12.0, 7.0), berth: 0.9, frames_per_second: 30.0 }`.
+
+| Setting | Meaning | Default | Range |
+|-|-|-|-|
+| `width`, `height` | The backdrop's size | | 0.001 to 1e6 |
+| `frames_per_second` | How many steps make a second | 60 | 20 to 1e6 |
+| `speed_limit` | The most that a bird flies in a second | 40% of the side | 1e-6 to 1e6 |
+| `berth` | The radius that birds keep clear around a dancer | 9% of the side | 1e-6 to 1e6 |
+| `sight` | How far a bird looks for flockmates to follow | 6% of the side | 1e-6 to 1e6 |
+| `spacing` | How near a flockmate is before a bird pushes away | 2.8% of the side | 1e-6 to 1e6 |
+| `separation`, `alignment`, `cohesion` | The strength of each urge | 1 | 0 to 5 |
+
+A setting outside its range panics, so test one from a file first, as in `Length.of(x)`. For fewer than 20 frames a second, take several steps for each frame that you draw.
 
 ## Several cues
 A cue has a whole number of your choosing, a shape and a count of birds, which may be zero. Birds in no cue are free.
@@ -68,19 +97,13 @@ fn main() {
 }
 ```
 
-- A cue is known by its number from step to step, and ends when you leave it out. Its shape and count may change in any step. The order of the list never matters.
+- A cue is known by its number from step to step, and ends when you leave it out. It's then forgotten, so you can use its number again. Its shape and count may change in any step. The order of the list never matters.
 - From its first step, a cue has exactly its count of birds, on the places that its shape gives for that count.
 - In each step, birds are let go first: all of an ended cue's, and those with the highest indexes if its count has fallen.
 - Then each cue that's short takes free birds, lowest number first. It takes those nearest to the middle of the box around its places, once those are moved onto the backdrop. A tie goes to the lower index.
 - When a count changes, the birds that stay get places near their last ones, and newcomers fill in among them. A new count moves every place, so a few birds may cross between a shape's parts. Give separate figures their own cues, since one cue never takes another's birds or changes their places.
 - A bird's flockmates are only the birds in its own cue, and a free bird's are only the other free birds. So they fly through each other.
 - A step fails with a `CueProblem`, and changes nothing, if two cues have the same number (`number_repeated`) or the counts add up to more than the flock (`too_many_birds`). A lost dancer is reported before either, as a `Problem`.
-
-## Unsteady shapes
-You can pass a tracker's points and a fader's count as they come.
-- A shape whose points tremble looks like the still one, however long it's held. The odd bird crosses between its parts as their sizes change, or hangs between them, and the others stay at their places. With a tremble of half a pixel, that's about 2 of 2,000 birds in a cross, and 15 in eight squares.
-- A shape whose count wavers looks as it does with a steady one, apart from the birds that come and go. Each fall undoes the rise before it, and a newcomer takes over the place of any older bird that's let go. That starts once the count has turned back five times in five seconds.
-- When a drawing in lines only slides, every bird keeps its place, whatever the count. So if rounding would move a place from the very end of one path to the start of the next, or back, it stays where it is. Only then does `flock.places` differ from `shape.places`.
 
 ## Dancers and cues
 On cue, every bird that has a way to its place flies around the dancers and gets there, whether they're still, swaying or traveling, and on whichever side the way lies. That holds at an edge too, however strong the urges are and however high the speed limit is.
@@ -91,33 +114,11 @@ On cue, every bird that has a way to its place flies around the dancers and gets
 - A bird with no way waits outside the berths, and comes when a way opens. So does one whose place is in a berth.
 - A bird that a dancer steps onto flies out by the shortest way, within the speed limit, with or without a cue. Birds don't foresee a move, so berths that close on each other or on an edge can overrun one for a moment.
 
-## Limits
-- A tiny berth may carry a bird along, in rare poses where a dancer covers most of its radius in a frame (by default, one at half the speed limit covers a 27th), so take several steps for each frame that you draw.
-- A bird that's ringed by dancers stays until they part, since it won't enter one berth to leave another.
-- Berths that widen may ring birds in, also against an edge. Those stay in the berths until the dancers part or the berths narrow.
-- A low speed limit lets dancers overrun birds, since a dancer should keep to half of it.
-- Only the end of a frame counts for a berth, so a bird may hop over one that's narrower than a frame's flight.
-- Two dozen dancers run live, however close they stand. A larger cast may be slow but loses no way: on cue, a close line of 50 takes 26 ms a frame, and 100 take half a second.
-- Settings with too short a flight to move a bird aren't refused, so birds stand still if a frame's flight is under about a ten-millionth of the backdrop.
-- The speed limit, the berth, the sight and the spacing can't fade all the way to 0. Stop a fader at 1e-6 or more, since a setting below that panics.
-- The "few" birds that cross between a shape's parts, as its count runs up or down or as a fill turns, can be several in a hundred. That goes for a fill that trembles as it turns or changes its form too.
-- A line that's drawn twice, such as a side that two outlines share, gets two birds on each spot.
-- A fill of thousands of dots is slow to build: 4,000 take 2 seconds and 1.3 GB, and the time grows with the square of their number.
-
-## Settings
-The backdrop runs from (0, 0) to (width, height), in any unit. `Settings(width, height)` chooses the rest in proportion to the shorter side. To change some, write `Settings { ..Settings(12.0, 7.0), berth: 0.9, frames_per_second: 30.0 }`.
-
-| Setting | Meaning | Default | Range |
-|-|-|-|-|
-| `width`, `height` | The backdrop's size | | 0.001 to 1e6 |
-| `frames_per_second` | How many steps make a second | 60 | 20 to 1e6 |
-| `speed_limit` | The most that a bird flies in a second | 40% of the side | 1e-6 to 1e6 |
-| `berth` | The radius that birds keep clear around a dancer | 9% of the side | 1e-6 to 1e6 |
-| `sight` | How far a bird looks for flockmates to follow | 6% of the side | 1e-6 to 1e6 |
-| `spacing` | How near a flockmate is before a bird pushes away | 2.8% of the side | 1e-6 to 1e6 |
-| `separation`, `alignment`, `cohesion` | The strength of each urge | 1 | 0 to 5 |
-
-A setting outside its range panics, so test one from a file first, as in `Length.of(x)`. For fewer than 20 frames a second, take several steps for each frame that you draw.
+## Unsteady shapes
+You can pass a tracker's points and a fader's count as they come.
+- A shape whose points tremble looks like the still one, however long it's held. The odd bird crosses between its parts as their sizes change, or hangs between them, and the others stay at their places. With a tremble of half a pixel, that's about 2 of 2,000 birds in a cross, and 15 in eight squares.
+- A shape whose count wavers looks as it does with a steady one, apart from the birds that come and go. Each fall undoes the rise before it, and a newcomer takes over the place of any older bird that's let go. That starts once the count has turned back five times in five seconds.
+- When a drawing in lines only slides, every bird keeps its place, whatever the count.
 
 ## Changing the mood
 You may change the speed limit, the berth, the sight, the spacing and the three urges between any two steps, as often as every frame.
@@ -142,8 +143,22 @@ fn main() {
 - A change isn't a step. Birds keep their indexes, positions, headings, cues and places, and `flock.frame` stays as it is.
 - A bird that's over a lower speed limit slows to it at once, which may round its heading. Dancers should still keep to half of the new limit.
 - A bird that a berth widens over flies out in the next steps, as if the dancer had stepped onto it, unless it's ringed in.
-- A change fails with a `SettingsProblem`, and changes nothing, if the projector's settings differ from the flock's. It names the first of `width_differs`, `height_differs` and `frames_per_second_differs`.
+- A change fails with a `SettingsProblem`, and changes nothing, if the projector's settings differ from the flock's at all. It names the first of `width_differs`, `height_differs` and `frames_per_second_differs`.
 - Giving a flock the settings that it already has changes nothing, so you can pass your faders in every frame.
+
+## Limits
+- A tiny berth may carry a bird along, in rare poses where a dancer covers most of its radius in a frame (by default, one at half the speed limit covers a 27th), so take several steps for each frame that you draw.
+- A bird that's ringed by dancers stays until they part, since it won't enter one berth to leave another.
+- Berths that widen may ring birds in, also against an edge. Those stay in the berths until the dancers part or the berths narrow.
+- A low speed limit lets dancers overrun birds, since a dancer should keep to half of it.
+- Only the end of a frame counts for a berth, so a bird may hop over one that's narrower than a frame's flight.
+- Two dozen dancers run live, however close they stand. A larger cast may be slow but loses no way: on cue, a close line of 50 takes 26 ms a frame, and 100 take half a second.
+- Settings with too short a flight to move a bird aren't refused, so birds stand still if a frame's flight is under about a ten-millionth of the backdrop.
+- The speed limit, the berth, the sight and the spacing can't fade all the way to 0. Stop a fader at 1e-6 or more, since a setting below that panics.
+- The "few" birds that cross between a shape's parts, as its count runs up or down or as a fill turns, can be several in a hundred. That goes for a fill that trembles as it turns or changes its form too.
+- A hollow fill that trembles may have a few birds hanging in its hole, about 5 of 2,000.
+- A line that's drawn twice, such as a side that two outlines share, gets two birds on each spot.
+- A fill of thousands of dots is slow to build: 4,000 take 2 seconds and 1.3 GB, and the time grows with the square of their number.
 
 ## Speed
 A step uses every core, and gives the same answer on any number of them. Set `STET_CORES` to leave some free for drawing. bench/show.stet times a show of 10,000 birds and 1,800 frames, with every position and heading read. These are its times for a frame, on four cores of an x86-64 server with AVX-512:
@@ -159,63 +174,55 @@ Twelve dancers, each with a cue of 400 of the 10,000 birds, take 0.7 ms a frame 
 
 A change of settings takes about 0.03 ms for 10,000 birds. One that slows a bird, or changes the longer of `sight` and `spacing`, sorts the flock again, which takes about as long as a step (bench/faders.stet).
 
-Birds are sorted into a grid, and each one sums its flockmates sixteen at a time, with distance masks (flock/flockmates.stet). The work grows with the number of birds that each can see, so for a larger flock, shrink `sight` and `spacing`.
+Birds are sorted into a grid, and each one sums its flockmates sixteen at a time, with distance masks. The work grows with the number of birds that each can see, so for a larger flock, shrink `sight` and `spacing`.
 
-On cue, each bird that has a berth between it and its place searches for a way in every frame (flock/routes.stet). That grows quickly with the cast, and most when only narrow gaps lead to the shape.
+On cue, each bird that has a berth between it and its place searches for a way in every frame. That grows quickly with the cast, and most when only narrow gaps lead to the shape.
 
 Two dozen dancers who huddle over a small disc of 10,000 birds take under 10 ms a frame (bench/huddles.stet). If they appear there all at once, the first few frames can take twice that.
 
 A shape's detail costs little in a step, but building a fill takes time and memory for each corner, times the number of sides that are level with it. A jagged outline of 8,000 points takes half a second and 700 MB. So build a detailed shape once, and pass it in every frame.
 
-## What's proved
-These hold for any settings, dancers and mix of cues and free birds, whenever a call returns.
+## What's proved and what's tested
+The proofs show that a flock keeps its rules, for any settings, dancers and cues, whenever a call returns. They don't show where birds fly, since a flock that never moved would keep all of those rules. That's only tested.
 
-**Flight**
-- A flock has the number of birds that you asked for, and no step or change of settings alters that.
-- Every bird's position is on the backdrop, and so is never a NaN or infinite.
-- No bird's velocity is over the speed limit, even just after that's lowered.
-- No bird moves further in a step than the speed limit allows in a frame. Rounding adds at most a millionth of that distance, and 1.5e-7 of the backdrop's longer side.
-- A bird that starts a step outside a dancer's berth ends it outside. That goes by where the dancer is in that step, so a dancer can still move onto a bird, or a berth widen over one. While the dancers and the settings stay as they are, a bird that's outside the berths stays outside (proved.stet).
-- A step fails exactly when a dancer's position isn't finite, two cues have the same number or the counts add up to more than the flock. Then it changes nothing. Which problem it reports is only tested.
+**These are proved.**
+- A flock always has the number of birds that you asked for. Every bird is on the backdrop, so its position is never a NaN or infinite.
+- No bird's velocity is over the speed limit, even just after that's lowered. No bird moves further in a step than the limit allows, apart from rounding, which adds at most a millionth of that distance and 1.5e-7 of the backdrop's longer side.
+- A bird that starts a step outside a dancer's berth ends it outside. That goes by where the dancer is in that step, so a dancer can still move onto a bird, or a berth widen over one. While the dancers and the settings stay as they are, a bird that's outside the berths stays outside.
+- A step fails exactly when a dancer's position isn't finite, two cues have the same number or the counts add up to more than the flock. Then it changes nothing.
+- Every cue has exactly its count of birds, no bird is in two, and the rest are free. A bird leaves a cue only when that ends or its count falls, and then those with the lowest indexes stay.
+- Each of a cue's places is given to exactly one of its birds. For a fill, or a drawing in one path, those are exactly the shape's own places, moved onto the backdrop, whatever the cue had before. A drawing in several paths gets its own too, except that it may be divided among its paths by the lengths that the cue last used, if those only differ by rounding.
+- Each bird is listed exactly once as a flockmate, for its own cue or for the free birds.
+- A change of settings fails exactly when the width, the height or the frames per second differ, and names the first that does. Otherwise the flock has the new settings. A refused change leaves the flock as it was, and so does a change to the settings that it already has.
+- A change never moves a bird, or alters its index, its cue, its place or the count of frames. A bird within the new speed limit keeps its exact velocity. A faster one slows to the limit and keeps its direction, to within two millionths of the limit along each axis.
+- The function that moves a bird only holds it back for the speed limit, an edge or a berth. That a step uses that function's answer is only tested.
+- No index is out of range, no sum overflows and no conversion fails in the package's own code, apart from the checks below.
 
-**Cues**
-- Every cue has exactly its count of birds, no bird is in two, and the rest are free.
-- A bird leaves a cue only when that cue ends or its count falls. If the count falls, those with the lowest indexes stay. Which free birds a cue takes is only tested.
-- Each of a cue's places is given to exactly one of its birds. For a drawing in several paths, those are its places with the exception in "Unsteady shapes", and it's only tested that this changes no others. It's also only tested that the places lie on the shape or are moved onto the backdrop, which bird gets which, and that it keeps its place from step to step.
-- Each bird is listed exactly once as a flockmate, for its own cue or for the free birds. That a bird finds all of those in its sight is only tested.
+**These are checked as it runs,** and panic if they fail.
+- Steering gives each bird a finite velocity, of at most 1e18 along each axis, and the search for ways gets a finite distance for each dancer. Only a bug in the arithmetic could fail either. Tests try to, with extreme settings, 2,000 birds on one spot, and birds, dancers and places that coincide.
+- A new flock's own cloud is valid, and it has at most 2^32 - 1 birds. `cue_of` and `place_of` are given the index of a bird. Counts, such as of frames, don't overflow.
 
-**Changes of settings**
-- A change fails exactly when the width, the height or the frames per second differ, and names the first that does. Otherwise the flock has the new settings.
-- A refused change leaves the flock as it was. So does a change to the settings that it already has.
-- A change never moves a bird, or alters its index, its cue, its place or the count of frames.
-- A bird within the new speed limit keeps its exact velocity. A faster one slows to the limit and keeps its direction, to within two millionths of the limit along each axis.
+The proofs don't cover Stet's own libraries, running out of memory or stack, or that a step ends.
 
-**Arithmetic**
-- No index is out of range, no sum overflows and no conversion fails in the package's own code, apart from the checks in the next section.
+**Everything else on this page is only tested.**
+- One step agrees with a plain bird-by-bird version in F64, also after changes of settings. Each velocity is within 1/100,000 of the speed limit, and each position matches apart from its rounding. Where a bird's choice ties within rounding, the two versions may choose differently.
+- The separation, alignment and cohesion sums match a plain loop over every bird, so no flockmate in sight is missed. Birds steer by the sight, the spacing and the urges, old or new. They part if they're on the same spot, and they swirl around dancers. A heading is within 4e-7 of its velocity's exact angle.
+- Places lie on their shape and are spread evenly. Dividing a drawing by its last lengths only moves a place at the end of a path.
+- Birds reach their places, whatever the urges and the speed limit are, keep them as the shape moves, and fly on afterward. A shape keeps its form as its count changes, and as "Unsteady shapes" says, for a minute at full size.
+- Birds find their ways and leave berths as "Dancers and cues" says. The tests draw stages of up to 29 still or swaying dancers, and groups of up to six who travel.
+- Cues take the free birds and share out their places as "Several cues" says, in any order, and one doesn't disturb another. A refused step reports the right problem.
+- An optimized build gives the same bits as a development build, with and without AVX-512, and on 1, 2, 3, 4 or 8 cores. That only tries the instructions that the testing machine has.
+- The rehearsal, the twelve dancers' cues and 10,000 birds on faders take seconds at most, and holding a detailed shape doesn't slow a step much. Two dozen dancers in a close pose make a step of 10,000 birds at most seven times as slow as it is without them.
 
-**Where birds fly isn't proved.** A flock that never moved would keep all of these rules. So it's only tested that birds reach their places, that they leave a berth once they're in it, and that they steer by the sight, the spacing and the urges, old or new.
+## Working on the package
+Run `stet prove --thorough` and then `stet test --thorough --scripts` before you hand in a change. While you work, `stet test --optimized` is much quicker. NOTES.md has the rules that must always hold, and the finer points of how birds behave.
 
-Once steering has chosen a bird's velocity, the function that moves it is proved to hold it back only for the speed limit, an edge or a berth (flock/flight.stet). That a step uses that function's answer is only tested.
+| Where | What belongs there |
+|-|-|
+| starlings.stet | It has the package's calls and their claims. proved.stet has the claims about several steps. |
+| flock/ | It has the private modules. A test of one module's insides goes beside it, in a .tests file of the same name. |
+| tests/ | It has the tests of what a designer sees, which `stet test` runs. Their helpers are in checks.tests. The plain version is in the files named plain, and must not share code with what it checks. |
+| bench/ | It has the programs that have to be built, because they time a show, run one at full size or compare builds. |
+| test/ | It has only the shell scripts that `--scripts` runs. They build and run the programs in bench/, and run some of tests/ optimized. |
 
-## What's checked as it runs
-It isn't proved that a step can't panic. Two checks remain, and only a bug in the floating-point arithmetic could fail either:
-- Steering gives each bird a finite velocity, of at most 1e18 along each axis.
-- The search for ways gets a finite distance for each dancer.
-
-To fail them, tests try extreme settings and changes between them, 2,000 birds on one spot, and birds, dancers and places that coincide or nearly do (tests/awkward.tests).
-
-`Flock(count, settings)` also checks that its own cloud is valid, and a flock of more than 2^32 - 1 birds panics. So do `cue_of` and `place_of`, if there's no bird with that index. Counts, such as of frames or of an outline's crossings, are checked for overflow. The proofs don't cover Stet's own libraries, running out of memory or stack, or that a step ends.
-
-## What's only tested
-- A heading is within 4e-7 of its velocity's exact angle.
-- One step agrees with a plain bird-by-bird version in F64 (tests/plain.tests): each velocity to within 1/100,000 of the speed limit, and each position to match, apart from its rounding to an F32. That version chooses each cue's birds and shares out the points from `shape.places` itself, given each bird's last cue and place, and what its cue remembers. It also finds its own ways around the dancers. A gap that's only as wide as rounding may let a caught bird out in one version only. A bird that would land within rounding of a berth's edge could be stopped by one version and not the other, and one with two ways that tie within rounding could take either. So could a caught bird whose way out is within rounding of one frame's flight fly on from there in one version only.
-- The separation, alignment and cohesion sums match a plain loop over every bird, so the grid misses no flockmate. Separation is compared both before and after it levels off.
-- An optimized build agrees with the plain version too (test/optimized.sh). With and without AVX-512, and on 1, 2, 3, 4 or 8 cores, it gives the same bits as a development build (test/same_answers.sh). Both only try the instructions that the testing machine has.
-- Birds on the same spot part. They swirl around dancers.
-- The rest of "Dancers and cues" above: that birds with a way arrive, that the others come when one opens, and that a caught bird leaves by the shortest way and takes no shortcut. The tests draw stages of up to 29 still or swaying dancers (tests/ways.tests and tests/caught.tests), and groups of up to six who travel (tests/travels.tests). Lifts also cross a shape of 2,000 birds (tests/lifts.tests).
-- Places are spread evenly over a shape. The birds reach them, whatever the urges and the speed limit are (tests/gathering.tests), keep to them as the shape moves (tests/moving_shapes.tests), and fly on afterward.
-- The order of the cues doesn't matter, and one shape flies as cue 0 with every bird does (tests/cues.tests). One cue doesn't disturb another's places, and a cue's birds follow a dancer and find their ways while free birds fly on (tests/figures.tests).
-- A shape keeps its form as its count changes, and newcomers fill in evenly (tests/counts.tests).
-- All of "Unsteady shapes": drawn shapes tremble and their counts waver (tests/unsteady.tests), drawings slide with a place right between two paths (tests/slides.tests), and full-size ones are held for a minute (test/held_shapes.sh).
-- Steps agree with the plain version after any changes of settings (tests/changes.tests). Birds speed up to use a higher limit, come in as a berth narrows and leave as it widens (tests/moods.tests).
-- The rehearsal, the twelve dancers' cues and 10,000 birds on faders take seconds at most (test/rehearsal.stet and test/speed.sh), and holding a detailed shape doesn't slow a step much (test/detailed_shapes.stet). Two dozen dancers in a huddle or another close pose make a step of 10,000 birds at most seven times as slow as it is without them (test/huddles.sh). Excerpts of the benchmark take at most 15% more instructions than they did when last tuned (test/speed.sh). That count needs valgrind and AVX2, and is skipped without them. It doesn't see time that's lost to memory, to waiting cores or in the AVX-512 code.
+A change that shouldn't alter any answer should leave what bench/fingerprint.stet prints as it was. test/speed.sh allows excerpts of the benchmark 15% more instructions than they took when last tuned. That count needs valgrind and AVX2, and it doesn't see time that's lost to memory, to waiting cores or in the AVX-512 code.

@@ -66,13 +66,15 @@ pub fn Memories.carry_over(edit self, cues: [Cue]) {
     @of(cue.number).carry_over(cue)
   }
 
+  // Each of these cues has a memory by now, so there are only more if some have ended.
   if @by_cue.size > cues.size {
     numbers = Set.of(cues.map(cue => cue.number))
     @by_cue.retain((number, _) => numbers.has(number))
   }
 }
 
-// Returns a cue's places in the step that has begun.
+// Returns a cue's places in the step that has begun. `carry_over` has left any measure with as many
+// paths as the shape, but comparing them here saves every caller from proving it.
 pub fn Memories.places(self, cue: Cue, settings: Settings) -> List<Point> {
   claim result.size == cue.count
 

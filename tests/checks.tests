@@ -139,6 +139,11 @@ pub fn cue_and_compare(edit flock: Flock, dancers: [Point], cues: [Cue]) {
   compare(flock, before, dancers, cues)
 }
 
+// A step that's within rounding of a tie could rightly go one way in each version:
+// - A gap that's only as wide as rounding may let a caught bird out in just one.
+// - A bird that would land within rounding of a berth's edge may be stopped by just one.
+// - A bird with two ways that tie within rounding may take either.
+// - A caught bird whose way out is within rounding of a frame's flight may fly on in just one.
 fn compare(flock: Flock, before: Flock, dancers: [Point], cues: [Cue]) {
   settings = flock.settings
   velocity_error = 1e-5 * F64(settings.speed_limit)

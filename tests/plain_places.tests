@@ -1,5 +1,6 @@
-// The plain version's choice of birds and sharing out of places. It sorts both lists afresh for
-// every cut. Of the package's code it only calls what describes a shape, which has its own tests.
+// The plain version's choice of birds and measures, and its sharing out of places. It sorts both
+// lists afresh for every cut. Of the package's code it only calls what describes a shape, which has
+// its own tests.
 
 import /flock/drawings { Measure }
 import /flock/forms { Form, Reshaping }
